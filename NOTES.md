@@ -1,0 +1,38 @@
+# Notes
+
+## Open questions
+- **Which criterion "accounts for most of their preference"?** We take it to be their preference for their favorite *over the winner*: the criterion with the largest weight × (favorite's score − winner's score). The other reading, the largest weight × score, can name a criterion on which the winner is better.
+- **Does someone lose if they have tied favorites, and one of them wins?** We say no.
+- **Must the researcher choose the team's favorite?** We say no, but any other choice needs a reason, and is shown as going against the weights.
+- **When do members see each other's weights?** We keep them sealed until the researcher reveals them, so that nobody's are swayed by anyone else's.
+
+## Rules that always hold
+Who may see and do what:
+- Anyone with an account can start a shortlist, and is its researcher for good.
+- Only a shortlist's team can see it. Someone who is invited sees just its title and its researcher. The site's staff and admins manage accounts, and see no more of a shortlist than a stranger does.
+- Only the researcher edits a shortlist, scores its candidates, invites people, moves it to another stage and records the choice.
+- Nobody is on a team unless they were invited, and accepted.
+- Members control only their own weights. The researcher has none.
+- While weighting is open, nobody sees anyone else's weights, not even the researcher.
+
+The decision:
+- A shortlist goes from scoring to weighting to comparing to decided, and never back to scoring.
+- Weighting opens only when there are two criteria and two candidates or more, and every score is in.
+- Once weighting has opened, nobody changes the scores, the criteria or the candidates.
+- A member's weights are whole points, one number for each criterion, and add up to one hundred.
+- Weights change only while weighting is open.
+- Nobody whose weights are in can be taken off the team.
+- A candidate's total is the sum of its scores times the weights. Equal totals are shown as ties.
+- Everyone whose favorite loses has a criterion named for them, and the team can see that before the choice is recorded.
+- The choice is one of the candidates, and is final.
+
+## Other rules
+- A score is a whole number from 0 to 10, and higher is always better, so a cheap supplier scores high on price.
+- A shortlist has up to 8 criteria and 12 candidates, each with its own name, and up to 20 members, counting those who are invited.
+- The combined weights are everyone's points added together, so nothing is rounded. A member who saved no weights isn't counted.
+- If criteria tie as the reason, all of them are named. If favorites or winners tie, each pair is explained.
+- The researcher can reveal the weights as soon as one member's are in, and can reopen weighting for another round until the choice is recorded. Saved weights carry over.
+- An invitation is for an email address, and waits on the home screen of whoever signs in with it. The app doesn't mail it. Only the researcher sees the addresses.
+- Someone can join at any stage, and then sees what the rest of the team does.
+- A shortlist can be renamed or deleted only during scoring. After that it can be called off, which is final and hides the weights. To correct a locked score, the researcher starts again from a copy.
+- The weights of someone whose account is disabled still count.
