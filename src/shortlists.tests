@@ -1,0 +1,37 @@
+import test_tabs { css, open_tab }
+import server/scenarios
+import ./account { join_by_form, joined }
+import ./main { play }
+
+with scenarios
+
+test "someone joins and starts two shortlists, which are listed newest first" with test_tabs {
+  play(() => {
+    tab = open_tab("/")
+    join_by_form(tab, "Rita")
+    expect tab.is_visible("No shortlists yet")
+    for title in ["Couriers", "Caterers"] {
+      tab.click("New shortlist")
+      tab.type("What are you choosing?", title)
+      tab.click("Start")
+      tab.visit("/")
+    }
+
+    expect tab.texts(css(".shortlists h2")) == ["Caterers", "Couriers"]
+    open_tab("/").click("Sign out")
+    expect tab.is_visible("Sign in") and not tab.is_visible("Couriers")
+  })
+}
+
+test "a shortlist is started once, whatever the network does" with test_tabs {
+  play(() => {
+    rita = joined("Rita")
+    tab = rita.open_tab("/")
+    tab.click("New shortlist")
+    tab.type("What are you choosing?", "Couriers")
+    tab.set_network(each(:lost_request(1), :lost_reply(1), :repeat(5s)))
+    tab.click("Start")
+    test_tabs.wait(45s)
+    expect rita.send(Server.shortlists.mine()).size == 1
+  })
+}
