@@ -1,5 +1,7 @@
 // The tests behind `State.rules`. Each compares the saved data before and after one change.
-import ./state { State }
+import server/private_rows
+import ../share/sheet { Sheet }
+import ./state { Stage, State }
 
 pub fn only_researcher_changes_shortlist(before: State, after: State, user_id: Str) -> Bool {
   after.shortlists.all_old_rows(before.shortlists, row => row.researcher_id == user_id)
@@ -8,4 +10,49 @@ pub fn only_researcher_changes_shortlist(before: State, after: State, user_id: S
       row => row.researcher_id,
       id => id == user_id,
     )
+}
+
+pub fn stages_go_in_order(before: State, after: State) -> Bool {
+  after.shortlists.all_changes(before.shortlists, (_, old_row, new_row) => {
+    may_follow(old_row?.stage, new_row?.stage)
+  })
+}
+
+// A shortlist has no stage before it's started, or after it's deleted.
+table may_follow(old_stage: Stage?, new_stage: Stage?) -> Bool {
+  none             | some(:scoring) => true
+  some(:scoring)   | none or some(:scoring) or some(:weighting) => true
+  some(:weighting) | some(:weighting) or some(:comparing) or some(:called_off) => true
+  some(:comparing) | some(:weighting) or some(:comparing) or some(:decided) or some(:called_off) => true
+  _                | _              => false
+}
+
+pub fn scores_lock(before: State, after: State, user_id: Str) -> Bool {
+  after.sheets.all_changes(before.sheets, (id, _, _) => {
+    if before.shortlists.get(id) is some(shortlist) {
+      shortlist.researcher_id == user_id and shortlist.stage is :scoring
+    } else {
+      after.shortlists.get(id) is some(started) and started.researcher_id == user_id
+    }
+  })
+}
+
+pub fn opens_complete(before: State, after: State) -> Bool {
+  after.shortlists.all_changes(before.shortlists, (id, old_row, new_row) => {
+    is_opening = old_row?.stage == :scoring and new_row?.stage == :weighting
+    not is_opening or (sheet_of(after, id) is some(sheet) and sheet.is_complete())
+  })
+}
+
+pub fn choice_is_candidate(before: State, after: State) -> Bool {
+  after.shortlists.all_changes(before.shortlists, (id, _, new_row) => {
+    choice = new_row?.choice else return true
+    sheet_of(after, id) is some(sheet) and sheet.candidates.any(it => it.id == choice.candidate_id)
+  })
+}
+
+// This reads any team's sheet, so the claim in main.stet lets only `State.rules` reach it.
+fn sheet_of(db: State, id: Str) -> Sheet? {
+  stored = try db.sheets.get(id)
+  stored.read(private_rows.read_as(id))
 }

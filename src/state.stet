@@ -1,8 +1,10 @@
 // What the server saves, and the rules that it follows. Rows are held in memory, and each change is
 // synced to a log on disk before the reply is sent.
 import server/members
+import server/private_rows { Private }
 import server/saved_state
 import server/store
+import ../share/sheet { Sheet }
 import ./roles { Role }
 import ./rules
 
@@ -18,7 +20,19 @@ pub type Brief = Text where it.char_count() <= 500, "Keep the background to 500 
 
 pub data Details { title: Title, brief: Brief = "" }
 
-pub data Shortlist { researcher_id: Text, details: Details }
+pub type Stage = scoring | weighting | comparing | decided | called_off
+
+pub type Reason = Text where it.char_count() <= 1_000, "Keep the reason to 1,000 characters."
+
+pub data Choice { candidate_id: Text, reason: Reason, made_at: Moment }
+
+pub data Shortlist {
+  researcher_id: Text,
+  details: Details,
+  stage: Stage = :scoring,
+  round: Int = 0,  // how many times weighting has opened
+  choice: Choice? = none,
+} where (stage is :decided) == (choice is not none)
 
 pub data ShortlistIndexes { researcher: store.Index<Text> }
 
@@ -32,6 +46,9 @@ pub type State {
   // By user id. Show these to others, and not email addresses.
   pub names: store.Table<Text, UserName> = store.Table(),
   pub shortlists: store.Table<Text, Shortlist, store.InMemory, ShortlistIndexes> = store.Table(),
+
+  // A sheet's key and its owner are both its shortlist's id.
+  pub sheets: store.Table<Text, Private<Sheet>> = store.Table(),
 }
 
 pub State is store.Tables
@@ -58,7 +75,7 @@ pub State is saved_state.Stored {
   // nothing is saved. Each `proved require` also shows that no mutation can break its rule.
   fn rules(before: State, after: State, edit tx: saved_state.Tx) {
     // A new table won't compile until it's listed here. Give it a rule in rules.stet.
-    State { names, shortlists: _ } = after
+    State { names, shortlists: _, sheets: _ } = after
 
     only_own_name = names.all_changes(before.names, (member_id, _, _) => member_id == tx.user_id)
     tx.guard_rule(
@@ -71,5 +88,27 @@ pub State is saved_state.Stored {
       rules.only_researcher_changes_shortlist(before, after, tx.user_id),
     )
     proved require kept_researcher
+
+    kept_order = tx.keeps_rule(
+      "the stages go in order, and a choice is final",
+      rules.stages_go_in_order(before, after),
+    )
+    proved require kept_order
+
+    kept_scores = tx.keeps_rule(
+      "only the researcher changes scores, and only before weighting opens",
+      rules.scores_lock(before, after, tx.user_id),
+    )
+    proved require kept_scores
+
+    kept_complete = tx.keeps_rule(
+      "weighting opens only when every score is in",
+      rules.opens_complete(before, after),
+    )
+    proved require kept_complete
+
+    kept_choice =
+      tx.keeps_rule("the choice is one of the candidates", rules.choice_is_candidate(before, after))
+    proved require kept_choice
   }
 }

@@ -1,33 +1,87 @@
 // These tests break each rule in `State.rules` on purpose. The mutations never do, so nothing else
-// would notice if a rule were weakened or removed. The same works for a rule that you add.
+// would notice if a rule were weakened or removed.
+import ../share/sheet { courier_sheet }
 
-fn couriers() -> Shortlist {
-  Shortlist { researcher_id: "rita", details: Details { title: "Couriers" } }
+fn couriers(stage: Stage, chosen: Str = "Cedar") -> Shortlist {
+  choice = Choice { candidate_id: chosen, reason: "", made_at: Moment.epoch() }
+  Shortlist {
+    researcher_id: "rita",
+    details: Details { title: "Couriers" },
+    stage,
+    choice: if stage is :decided { some(choice) } else { none },
+  }
 }
 
-// Returns whether the rules let `user_id` make this edit, starting from a State in which Rita has
-// one shortlist.
-fn is_allowed(user_id: Str, role: Int = 0, make_edit: fn(edit State)) -> Bool {
-  var before = State {}
-  before.shortlists.insert("s", couriers())
+// Rita is the researcher of the shortlist "s".
+fn sample_state(stage: Stage) -> State {
+  var db = State {}
+  db.shortlists.insert("s", couriers(stage))
+  db.sheets.insert("s", Private("s", courier_sheet()))
+  db
+}
+
+// Returns whether the rules let `user_id` make this edit to the sample.
+fn is_allowed(user_id: Str, stage: Stage, role: Int = 0, make_edit: fn(edit State)) -> Bool {
+  before = sample_state(stage)
   var after = copy before, tx = saved_state.fake_tx(user_id, Moment.epoch(), role)
   make_edit(edit after)
   saved_state.run_rules(before, after, edit tx)
-  tx.broken_rule is none  // It's an Error, whose text() is the rule's message, or else its name.
+  tx.broken_rule is none
 }
 
 test "only staff can set someone else's name" {
-  expect is_allowed("ann", current => current.names.put("ann", "Ann"))
-  expect not is_allowed("bo", current => current.names.put("ann", "Ann"))
-  expect is_allowed("bo", Role.staff.rank(), current => current.names.put("ann", "Ann"))
+  expect is_allowed("ann", :scoring, db => db.names.put("ann", "Ann"))
+  expect not is_allowed("bo", :scoring, db => db.names.put("ann", "Ann"))
+  expect is_allowed("bo", :scoring, Role.staff.rank(), db => db.names.put("ann", "Ann"))
 }
 
 test "only its researcher changes a shortlist" {
-  renamed = Shortlist { ..couriers(), details: Details { title: "Vans" } }
-  expect is_allowed("rita", db => db.shortlists.put("s", renamed))
-  expect not is_allowed("ann", db => db.shortlists.put(each("s", "new"), renamed))
-  expect not is_allowed("ann", db => db.shortlists.remove("s"))
+  renamed = Shortlist { ..couriers(:scoring), details: Details { title: "Vans" } }
+  expect is_allowed("rita", :scoring, db => db.shortlists.put("s", renamed))
+  expect not is_allowed("ann", :scoring, db => db.shortlists.put(each("s", "new"), renamed))
+  expect not is_allowed("ann", :scoring, db => db.shortlists.remove("s"))
 
-  handed_over = Shortlist { ..couriers(), researcher_id: "ann" }
-  expect not is_allowed(each("rita", "ann"), db => db.shortlists.put("s", handed_over))
+  handed_over = Shortlist { ..couriers(:scoring), researcher_id: "ann" }
+  expect not is_allowed(each("rita", "ann"), :scoring, db => db.shortlists.put("s", handed_over))
+}
+
+fn stages_after(stage: Stage) -> List<Stage> {
+  Stage.all.filter(next => {
+    next != stage and is_allowed("rita", stage, db => db.shortlists.put("s", couriers(next)))
+  })
+}
+
+test "the stages go in order, and a choice is final" {
+  expect stages_after(:scoring) == [:weighting]
+  expect stages_after(:weighting) == [:comparing, :called_off]
+  expect stages_after(:comparing) == [:weighting, :decided, :called_off]
+  expect stages_after(:decided).is_empty() and stages_after(:called_off).is_empty()
+  expect not is_allowed("rita", :decided, db => db.shortlists.put("s", couriers(:decided, "Acme")))
+}
+
+test "a shortlist is deleted only during scoring" (stage: Stage) {
+  expect is_allowed("rita", stage, db => db.shortlists.remove("s")) == (stage is :scoring)
+}
+
+test "only the researcher changes scores, and only before weighting opens" (stage: Stage) {
+  var rescored = courier_sheet()
+  rescored.candidates[0].ratings[0].score = 1
+  for user_id in ["rita", "ann"] {
+    may = user_id == "rita" and stage is :scoring
+    expect is_allowed(user_id, stage, db => db.sheets.put("s", Private("s", rescored))) == may
+    expect is_allowed(user_id, stage, db => db.sheets.remove("s")) == may
+  }
+}
+
+test "weighting opens only when every score is in" {
+  var unfinished = courier_sheet()
+  unfinished.candidates[1].ratings[2].score = none
+  expect not is_allowed("rita", :scoring, db => {
+    db.sheets.put("s", Private("s", unfinished))
+    db.shortlists.put("s", couriers(:weighting))
+  })
+}
+
+test "the choice is one of the candidates" {
+  expect not is_allowed("rita", :comparing, db => db.shortlists.put("s", couriers(:decided, "Zed")))
 }

@@ -1,0 +1,53 @@
+// The facts that a team shares: the criteria, the candidates and their scores.
+import unicode
+
+pub const top_score = 10
+pub const max_criteria = 8
+pub const max_candidates = 12
+
+pub type Score = Int where 0 <= it <= top_score, "Give a whole score from 0 to 10."
+
+pub type Name = Text
+  where not unicode.trim(it).is_empty() and it.char_count() <= 40,
+    "Enter a name of up to 40 characters."
+
+pub type Note = Text where it.char_count() <= 200, "Keep this to 200 characters."
+
+pub data Criterion { key id: Text = "", name: Name, hint: Note = "" }
+
+// `evidence` is the fact behind the score, such as a quoted price.
+pub data Rating { key criterion_id: Text, score: Score? = none, evidence: Note = "" }
+
+pub data Candidate { key id: Text = "", name: Name, note: Note = "", ratings: List<Rating> }
+
+// Each candidate's ratings are in the order of the criteria.
+pub data Sheet { criteria: List<Criterion> = [], candidates: List<Candidate> = [] }
+
+pub fn Sheet.blank_ratings(self) -> List<Rating> {
+  @criteria.map(criterion => Rating { criterion_id: criterion.id })
+}
+
+pub fn Sheet.is_complete(self) -> Bool {
+  @criteria.size >= 2 and @candidates.size >= 2 and @candidates.all(candidate => {
+    candidate.ratings.size == @criteria.size
+      and candidate.ratings.all(rating => rating.score is not none)
+  })
+}
+
+// Says what the researcher has to do next to complete the sheet.
+pub fn Sheet.what_is_missing(self) -> Text? {
+  if @is_complete() { return none }
+  if @criteria.size < 2 { return "Add at least two criteria." }
+  if @candidates.size < 2 { return "Add at least two candidates." }
+  blanks = @candidates.sum(candidate => candidate.ratings.count(rating => rating.score is none))
+  "Fill in {blanks.with_noun("missing score", "missing scores")}."
+}
+
+// Returns each candidate's scores, as tally.stet takes them.
+pub fn Sheet.scores(self) -> List<List<Int>> {
+  require @is_complete()
+
+  @candidates.map(candidate => {
+    candidate.ratings.map(rating => Int(rating.score else panic("the sheet is complete")))
+  })
+}
