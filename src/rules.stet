@@ -51,6 +51,52 @@ pub fn choice_is_candidate(before: State, after: State) -> Bool {
   })
 }
 
+// `address` is the user's own.
+pub fn joins_by_invitation(before: State, after: State, user_id: Str, address: Str) -> Bool {
+  researcher_invites = after.invitations.all_changes(before.invitations, (key, _, new_row) => {
+    is_researcher(before, key.0, user_id)
+      or is_researcher(after, key.0, user_id)
+      or (new_row is none and key.1 == address)
+  })
+
+  invited_join = after.seats.all_changes(before.seats, (key, _, new_row) => {
+    new_row is none or (key.1 == user_id and before.invitations.has((key.0, address)))
+  })
+
+  researcher_invites and invited_join
+}
+
+pub fn seats_are_kept(before: State, after: State, user_id: Str) -> Bool {
+  after.seats.all_changes(before.seats, (key, _, new_row) => {
+    may_remove = key.1 == user_id or is_researcher(before, key.0, user_id)
+    new_row is not none or (may_remove and not after.weights.has(key))
+  })
+}
+
+pub fn only_own_weights(before: State, after: State, user_id: Str) -> Bool {
+  after.weights.all_changes(before.weights, (key, _, _) => {
+    key.1 == user_id
+      and before.seats.has(key)
+      and before.shortlists.get(key.0) is some(shortlist)
+      and shortlist.stage is :weighting
+      and shortlist.researcher_id != user_id
+  })
+}
+
+// Like `sheet_of`, this is only for `State.rules`.
+pub fn weights_add_up(before: State, after: State) -> Bool {
+  after.weights.all_changes(before.weights, (key, _, new_row) => {
+    stored = new_row else return true
+    stored.read(private_rows.read_as(key.1)) is some(weights)
+      and weights.sum(points => points) == 100
+      and sheet_of(after, key.0)?.criteria.size == weights.size
+  })
+}
+
+fn is_researcher(db: State, id: Str, user_id: Str) -> Bool {
+  db.shortlists.get(id) is some(shortlist) and shortlist.researcher_id == user_id
+}
+
 // This reads any team's sheet, so the claim in main.stet lets only `State.rules` reach it.
 fn sheet_of(db: State, id: Str) -> Sheet? {
   stored = try db.sheets.get(id)

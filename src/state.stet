@@ -4,7 +4,9 @@ import server/members
 import server/private_rows { Private }
 import server/saved_state
 import server/store
+import ../share/points { Weights }
 import ../share/sheet { Sheet }
+import ./account
 import ./roles { Role }
 import ./rules
 
@@ -42,6 +44,21 @@ pub ShortlistIndexes is store.Indexes<Text, Shortlist> {
   }
 }
 
+pub data Invitation { sent_at: Moment }
+pub data InvitationIndexes { address: store.Index<Text> }
+
+pub InvitationIndexes is store.Indexes<(Text, Text), Invitation> {
+  fn add_keys(edit self, key: (Text, Text), _invitation: Invitation) { @address.add(key.1) }
+}
+
+// A member's place on a team. The researcher doesn't have one.
+pub data Seat { joined_at: Moment }
+pub data SeatIndexes { member: store.Index<Text> }
+
+pub SeatIndexes is store.Indexes<(Text, Text), Seat> {
+  fn add_keys(edit self, key: (Text, Text), _seat: Seat) { @member.add(key.1) }
+}
+
 pub type State {
   // By user id. Show these to others, and not email addresses.
   pub names: store.Table<Text, UserName> = store.Table(),
@@ -49,6 +66,14 @@ pub type State {
 
   // A sheet's key and its owner are both its shortlist's id.
   pub sheets: store.Table<Text, Private<Sheet>> = store.Table(),
+
+  // By shortlist and email address.
+  pub invitations: store.Table<(Text, Text), Invitation, store.InMemory, InvitationIndexes> =
+    store.Table(),
+
+  // These two are by shortlist and member. Each member owns their weights.
+  pub seats: store.Table<(Text, Text), Seat, store.InMemory, SeatIndexes> = store.Table(),
+  pub weights: store.Table<(Text, Text), Private<Weights>> = store.Table(),
 }
 
 pub State is store.Tables
@@ -75,7 +100,7 @@ pub State is saved_state.Stored {
   // nothing is saved. Each `proved require` also shows that no mutation can break its rule.
   fn rules(before: State, after: State, edit tx: saved_state.Tx) {
     // A new table won't compile until it's listed here. Give it a rule in rules.stet.
-    State { names, shortlists: _, sheets: _ } = after
+    State { names, shortlists: _, sheets: _, invitations: _, seats: _, weights: _ } = after
 
     only_own_name = names.all_changes(before.names, (member_id, _, _) => member_id == tx.user_id)
     tx.guard_rule(
@@ -110,5 +135,30 @@ pub State is saved_state.Stored {
     kept_choice =
       tx.keeps_rule("the choice is one of the candidates", rules.choice_is_candidate(before, after))
     proved require kept_choice
+
+    address = account.address_of(tx.members, tx.user_id)
+    kept_invitations = tx.keeps_rule(
+      "only the researcher invites, and only the invited join",
+      rules.joins_by_invitation(before, after, tx.user_id, address),
+    )
+    proved require kept_invitations
+
+    kept_seats = tx.keeps_rule(
+      "a seat is only given up or taken away while it has no weights",
+      rules.seats_are_kept(before, after, tx.user_id),
+    )
+    proved require kept_seats
+
+    kept_own_weights = tx.keeps_rule(
+      "members control only their own weights, and only while weighting is open",
+      rules.only_own_weights(before, after, tx.user_id),
+    )
+    proved require kept_own_weights
+
+    kept_hundred = tx.keeps_rule(
+      "weights cover every criterion, and add up to one hundred",
+      rules.weights_add_up(before, after),
+    )
+    proved require kept_hundred
   }
 }

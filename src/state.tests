@@ -12,12 +12,22 @@ fn couriers(stage: Stage, chosen: Str = "Cedar") -> Shortlist {
   }
 }
 
-// Rita is the researcher of the shortlist "s".
+const seat = Seat { joined_at: Moment.epoch() }
+const invitation = Invitation { sent_at: Moment.epoch() }
+
+// Rita is the researcher of the shortlist "s". Ann has weighed it, Bo hasn't, and Cy is invited.
 fn sample_state(stage: Stage) -> State {
   var db = State {}
   db.shortlists.insert("s", couriers(stage))
   db.sheets.insert("s", Private("s", courier_sheet()))
+  for member_id in ["ann", "bo"] { db.seats.insert(("s", member_id), seat) }
+  db.invitations.insert(("s", "cy@example.com"), invitation)
+  put_weights(edit db, "ann", [70, 10, 20])
   db
+}
+
+fn put_weights(edit db: State, member_id: Str, weights: Weights) {
+  db.weights.put(("s", member_id), Private(member_id, weights))
 }
 
 // Returns whether the rules let `user_id` make this edit to the sample.
@@ -84,4 +94,40 @@ test "weighting opens only when every score is in" {
 
 test "the choice is one of the candidates" {
   expect not is_allowed("rita", :comparing, db => db.shortlists.put("s", couriers(:decided, "Zed")))
+}
+
+test "only the researcher invites, and only the invited join" {
+  expect is_allowed("rita", :scoring, db => db.invitations.put(("s", "di@example.com"), invitation))
+  expect not is_allowed(
+    "ann",
+    :scoring,
+    db => db.invitations.put(("s", "di@example.com"), invitation),
+  )
+  expect not is_allowed("ann", :scoring, db => db.invitations.remove(("s", "cy@example.com")))
+  expect not is_allowed(each("di", "rita"), :scoring, db => db.seats.put(("s", "di"), seat))
+}
+
+test "a seat is only given up or taken away while it has no weights" {
+  expect is_allowed(each("rita", "bo"), :weighting, db => db.seats.remove(("s", "bo")))
+  expect not is_allowed("ann", :weighting, db => db.seats.remove(("s", "bo")))
+  expect not is_allowed(each("rita", "ann"), :weighting, db => db.seats.remove(("s", "ann")))
+}
+
+test "members control only their own weights, and only while weighting is open" (stage: Stage) {
+  expect is_allowed("ann", stage, db => put_weights(edit db, "ann", [0, 0, 100]))
+    == (stage is :weighting)
+  expect is_allowed("ann", stage, db => db.weights.remove(("s", "ann"))) == (stage is :weighting)
+  for other in ["rita", "bo"] {
+    expect not is_allowed(other, stage, db => put_weights(edit db, "ann", [0, 0, 100]))
+    expect not is_allowed(other, stage, db => db.weights.remove(("s", "ann")))
+  }
+
+  for seatless in ["rita", "cy"] {
+    expect not is_allowed(seatless, stage, db => put_weights(edit db, seatless, [0, 0, 100]))
+  }
+}
+
+test "weights cover every criterion, and add up to one hundred" {
+  expect not is_allowed("bo", :weighting, db => put_weights(edit db, "bo", [50, 50]))
+  expect Weights.of([50, 30, each(19, 21)]) is none
 }
