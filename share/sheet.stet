@@ -1,4 +1,5 @@
 // The facts that a team shares: the criteria, the candidates and their scores.
+import json { Json }
 import unicode
 
 pub const top_score = 10
@@ -22,6 +23,9 @@ pub data Candidate { key id: Text = "", name: Name, note: Note = "", ratings: Li
 
 // Each candidate's ratings are in the order of the criteria.
 pub data Sheet { criteria: List<Criterion> = [], candidates: List<Candidate> = [] }
+
+// The team sees all of a sheet.
+pub Sheet is Json
 
 pub fn Sheet.blank_ratings(self) -> List<Rating> {
   @criteria.map(criterion => Rating { criterion_id: criterion.id })

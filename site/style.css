@@ -8,6 +8,9 @@ h1, h2, h3, p, li { overflow-wrap: anywhere }
 .shell > main { max-width: 72rem }
 .shell > main > form.card { max-width: 30rem }
 
+.shortlist-header { flex-wrap: nowrap; align-items: start }
+.prose-text { max-width: 48rem; white-space: pre-line }
+
 .tiles {
   display: grid;
   grid-template-columns: repeat(auto-fill, minmax(min(var(--tile-width, 19rem), 100%), 1fr));

@@ -1,20 +1,70 @@
-// Starting a shortlist, and listing the ones that someone is on.
+// Starting, listing, renaming and deleting shortlists.
+import calls { Edit, Seen }
 import server/backend { Tx, User }
+import server/private_rows { Private }
+import ../share/sheet { Criterion, Sheet }
 import ./access
-import ./state { Shortlist, State }
+import ./account
+import ./state { Shortlist, Stage, State }
 
 pub type Details = state.Details
 
-pub data Summary { key id: Text, details: Details }
-
-export query mine(user: User, db: State) -> List<Summary> {
-  access.shortlists_of(db, user)
-    .map(((id, shortlist)) => Summary { id, details: shortlist.details })
+pub data Summary {
+  key id: Text,
+  details: Details,
+  stage: Stage,
+  researcher: Text,
+  is_researcher: Bool,
 }
 
-// Returns the new shortlist's id.
-export mutation start(user: User, edit db: State, edit tx: Tx, details: Details) -> Text {
+export query mine(user: User, db: State) -> List<Summary> {
+  access.shortlists_of(db, user).map(viewer => Summary {
+    id: viewer.shortlist_id,
+    details: viewer.shortlist.details,
+    stage: viewer.shortlist.stage,
+    researcher: account.name_of(db, viewer.shortlist.researcher_id),
+    is_researcher: viewer.is_researcher(),
+  })
+}
+
+// Returns the new shortlist's id. It begins with the usual criteria, which can be changed.
+export mutation start(edit db: State, edit tx: Tx, details: Details) -> Text {
+  criteria: List<Criterion> = [
+    Criterion { id: tx.new_id(), name: "Price", hint: "The cheaper, the higher the score." },
+    Criterion {
+      id: tx.new_id(),
+      name: "Support",
+      hint: "How well they help when something goes wrong.",
+    },
+    Criterion { id: tx.new_id(), name: "Speed", hint: "How soon they deliver." },
+  ]
+
+  add_shortlist(edit db, edit tx, details, Sheet { criteria })
+}
+
+fn add_shortlist(edit db: State, edit tx: Tx, details: Details, sheet: Sheet) -> Text {
   id = tx.new_id()
-  db.shortlists.insert(id, Shortlist { researcher_id: user.id, details })
+  db.shortlists.insert(id, Shortlist { researcher_id: tx.user_id, details })
+  db.sheets.insert(id, Private(id, sheet))
   id
+}
+
+export mutation rename(user: User, edit db: State, id: Text, change: Edit<Details>) -> Details {
+  viewer = access.viewer(db, user, id, :prepare)
+  details = change.over(viewer.shortlist.details)
+  db.shortlists.put(id, Shortlist { ..viewer.shortlist, details })
+  details
+}
+
+// allow(mass-assignment): The sheet that was seen is only compared.
+export mutation delete(user: User, edit db: State, id: Text, seen: Seen<Sheet>) {
+  seen.check_unchanged(access.viewer(db, user, id, :prepare).sheet(db))
+  for key in db.invitations.all().under(id).keys() { db.invitations.remove(key) }
+  for key in db.seats.all().under(id).keys() {
+    if db.weights.has(key) { panic("nobody has weights before weighting opens") }
+    db.seats.remove(key)
+  }
+
+  db.sheets.remove(id)
+  db.shortlists.remove(id)
 }

@@ -35,3 +35,26 @@ test "a shortlist is started once, whatever the network does" with test_tabs {
     expect rita.send(Server.shortlists.mine()).size == 1
   })
 }
+
+test "the researcher renames a shortlist, and then deletes it" with test_tabs {
+  play(() => {
+    rita = joined("Rita")
+    _ = rita.send(Server.shortlists.start(Details { title: "Couriers" }))
+    tab = rita.open_tab("/")
+    tab.click("Couriers")
+    expect tab.texts(css(".stepper [aria-current] b")) == ["Scoring"]
+    tab.click("More")
+    tab.click("Edit title and background")
+    tab.type("What are you choosing?", " ")
+    tab.click("Save")
+    expect tab.is_visible("Say what you're choosing, in up to 80 characters.")
+    tab.type("What are you choosing?", "Vans")
+    tab.click("Save")
+    expect tab.texts(css("h1")) == ["Vans"]
+
+    tab.click("More")
+    tab.click("Delete")
+    tab.click("Delete it")
+    expect tab.address() == "/" and tab.is_visible("No shortlists yet")
+  })
+}

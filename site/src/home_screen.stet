@@ -1,8 +1,10 @@
 // The first screen, which lists the shortlists that someone is on.
 import icons { Icon }
+import router
 import widgets/dialog
 import ../../src/shortlists { Summary }
 import ./layout { Field, FormButtons, Shell }
+import ./stage_marks { StageBadge }
 
 view HomeScreen() at "/" in Shell {
   live summaries = await Server.shortlists.mine()
@@ -32,8 +34,18 @@ view HomeScreen() at "/" in Shell {
 
 view SummaryCard(summary: Summary) {
   <li class="card stack">
-    <h2>{summary.details.title}</h2>
+    <h2><a href="/shortlists/{summary.id}">{summary.details.title}</a></h2>
     <p class="muted brief">{summary.details.brief}</p>
+    <div class="row">
+      <StageBadge stage={summary.stage}/>
+      <small class="muted end">
+        if summary.is_researcher {
+          "You're the researcher"
+        } else {
+          "Researched by {summary.researcher}"
+        }
+      </small>
+    </div>
   </li>
 }
 
@@ -41,8 +53,8 @@ view StartDialog(on.close) {
   <dialog.Dialog aria-label="Start a shortlist" on.close={on.close()}>
     <form
       on.submit={
-        _ = await Server.shortlists.start(form)
-        on.close()
+        id = await Server.shortlists.start(form)
+        router.push("/shortlists/{id}")
       }
     >
       <h2>"Start a shortlist"</h2>
