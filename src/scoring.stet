@@ -1,0 +1,116 @@
+// The researcher's edits to the criteria, the candidates and their scores.
+import calls { Edit, Seen }
+import unicode
+import server/backend { Tx, User }
+import server/private_rows { Private }
+import ../share/sheet {
+  Candidate, Criterion, Name, Note, Rating, Sheet, max_candidates, max_criteria,
+}
+import ./access
+import ./state { State }
+
+export mutation add_criterion(user: User, edit db: State, edit tx: Tx, id: Text, typed: Criterion) {
+  var sheet = unlocked_sheet(db, user, id)
+  if sheet.criteria.size >= max_criteria {
+    fail calls.invalid("A shortlist can have up to {max_criteria} criteria.")
+  }
+
+  criterion_id = tx.new_id()
+  sheet.criteria.push(Criterion { ..typed, id: criterion_id })
+  for edit candidate in sheet.candidates { candidate.ratings.push(Rating { criterion_id }) }
+  save(edit db, id, sheet)
+}
+
+export mutation edit_criterion(
+  user: User,
+  edit db: State,
+  id: Text,
+  criterion_id: Text,
+  change: Edit<Criterion>,
+) -> Criterion {
+  var sheet = unlocked_sheet(db, user, id)
+  at = find_criterion(sheet, criterion_id)
+  criterion = Criterion { ..change.over(sheet.criteria[at]), id: criterion_id }
+  sheet.criteria[at] = criterion
+  save(edit db, id, sheet)
+  criterion
+}
+
+export mutation remove_criterion(user: User, edit db: State, id: Text, seen: Seen<Criterion>) {
+  var sheet = unlocked_sheet(db, user, id)
+  at = find_criterion(sheet, seen.value.id)
+  seen.check_unchanged(sheet.criteria.remove(at))
+  for edit candidate in sheet.candidates { _ = candidate.ratings.remove(at) }
+  save(edit db, id, sheet)
+}
+
+export mutation add_candidate(user: User, edit db: State, edit tx: Tx, id: Text, typed: Candidate) {
+  var sheet = unlocked_sheet(db, user, id)
+  if sheet.candidates.size >= max_candidates {
+    fail calls.invalid("A shortlist can have up to {max_candidates} candidates.")
+  }
+
+  sheet.candidates.push(fitted(sheet, tx.new_id(), typed))
+  save(edit db, id, sheet)
+}
+
+export mutation edit_candidate(
+  user: User,
+  edit db: State,
+  id: Text,
+  candidate_id: Text,
+  change: Edit<Candidate>,
+) -> Candidate {
+  var sheet = unlocked_sheet(db, user, id)
+  at = find_candidate(sheet, candidate_id)
+  candidate = fitted(sheet, candidate_id, change.over(sheet.candidates[at]))
+  sheet.candidates[at] = candidate
+  save(edit db, id, sheet)
+  candidate
+}
+
+export mutation remove_candidate(user: User, edit db: State, id: Text, seen: Seen<Candidate>) {
+  var sheet = unlocked_sheet(db, user, id)
+  at = find_candidate(sheet, seen.value.id)
+  seen.check_unchanged(sheet.candidates.remove(at))
+  save(edit db, id, sheet)
+}
+
+fn unlocked_sheet(db: State, user: User, id: Str) -> Sheet {
+  access.viewer(db, user, id, :prepare).sheet(db)
+}
+
+fn find_criterion(sheet: Sheet, id: Str) -> Int {
+  sheet.criteria.find_where(it => it.id == id)
+    else fail calls.not_found("That criterion has been removed.")
+}
+
+fn find_candidate(sheet: Sheet, id: Str) -> Int {
+  sheet.candidates.find_where(it => it.id == id)
+    else fail calls.not_found("That candidate has been removed.")
+}
+
+// The criteria may have changed since the form was opened, so its ratings are matched by id.
+fn fitted(sheet: Sheet, id: Str, typed: Candidate) -> Candidate {
+  ratings = sheet.blank_ratings().map(blank => {
+    copy (typed.ratings.first_where(it => it.criterion_id == blank.criterion_id) else blank)
+  })
+
+  Candidate { ..typed, id, ratings }
+}
+
+fn save(edit db: State, id: Str, sheet: Sheet) {
+  check_distinct(sheet.criteria.map(it => Text(it.name)), "criterion")
+  check_distinct(sheet.candidates.map(it => Text(it.name)), "candidate")
+  db.sheets.put(id, Private(id, sheet))
+}
+
+// The results speak of candidates and criteria by name, so two that shared one would be confused.
+fn check_distinct(names: [Text], kind: Str) {
+  var taken = Set<Text>()
+  for name in names {
+    if not taken.add(unicode.name_key(name)) {
+      fail calls.invalid("There's already a {kind} called {unicode.trim(name)}.", field: "name")
+    }
+  }
+}

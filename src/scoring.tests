@@ -1,0 +1,91 @@
+import tasks
+import server/scenarios { TestClient }
+import ./account { joined }
+import ./main { play }
+import ./state { Details }
+import ./shortlists
+import ./board
+
+with scenarios
+
+// Starts a shortlist with these scores, which most scenes work their answers out from.
+//
+//            Price  Support  Speed
+//     Acme     9       4       5
+//     Bolt     5       6       9
+//     Cedar    6       9       6
+pub fn scored_shortlist(researcher: TestClient, title: Str = "Couriers") -> Text {
+  id = researcher.send(Server.shortlists.start(Details { title }))
+  add_scored(researcher, id, "Acme", [9, 4, 5])
+  add_scored(researcher, id, "Bolt", [5, 6, 9])
+  add_scored(researcher, id, "Cedar", [6, 9, 6])
+  id
+}
+
+pub fn add_scored(researcher: TestClient, id: Str, name: Str, scores: [Int]) {
+  var ratings = sheet_of(researcher, id).blank_ratings()
+  for at, score in scores { ratings[at].score = score }
+  researcher.send(Server.scoring.add_candidate(id, Candidate { name, ratings }))
+}
+
+pub fn sheet_of(client: TestClient, id: Str) -> Sheet { client.send(Server.board.get(id)).sheet }
+
+test "scores stay with their criteria, even from a form that was opened before those changed" {
+  play(() => {
+    rita = joined("Rita")
+    id = scored_shortlist(rita)
+    earlier = sheet_of(rita, id)
+    rita.send(Server.scoring.remove_criterion(id, Seen.of(earlier.criteria[1])))
+    expect sheet_of(rita, id).scores() == [[9, 5], [5, 9], [6, 6]]
+
+    rita.send(Server.scoring.add_criterion(id, Criterion { name: "Reach" }))
+    rita.send(Server.scoring.add_candidate(id, Candidate { ..earlier.candidates[0], name: "Dart" }))
+    dart = copy sheet_of(rita, id).candidates[3]
+    expect dart.ratings.map(it => it.score) == [some(9), some(5), none]
+    expect dart.id != earlier.candidates[0].id
+  })
+}
+
+test "a screen that's out of date can't overwrite or remove a candidate" {
+  play(() => {
+    rita = joined("Rita")
+    id = scored_shortlist(rita)
+    acme = copy sheet_of(rita, id).candidates[0]
+    _ = rita.send(Server.scoring.edit_candidate(id, acme.id, Edit.of(acme, Candidate {
+      ..acme,
+      note: "New",
+    })))
+
+    late = Edit.of(acme, Candidate { ..acme, note: "Old" })
+    expect rita.send(Server.scoring.edit_candidate(id, acme.id, late)) fails e
+      and e.code == "changed_elsewhere"
+    expect rita.send(Server.scoring.remove_candidate(id, Seen.of(acme))) fails e
+      and e.code == "changed_elsewhere"
+  })
+}
+
+test "names are distinct, whatever their case" {
+  play(() => {
+    rita = joined("Rita")
+    id = scored_shortlist(rita)
+    expect add_scored(rita, id, " ACME", []) fails e
+      and e.message == "There's already a candidate called ACME."
+    expect rita.send(Server.scoring.add_criterion(id, Criterion { name: "price" })) fails e
+      and e.message == "There's already a criterion called price."
+  })
+}
+
+test "a sheet stops at 8 criteria and 12 candidates, even if they're added at once" {
+  play(() => {
+    rita = joined("Rita")
+    id = scored_shortlist(rita)
+    _ = tasks.map_index(6, n => rita.post_call(Server.scoring.add_criterion(id, Criterion {
+      name: "{n}",
+    })))
+
+    for n in 4..=12 { add_scored(rita, id, "{n}", []) }
+    expect sheet_of(rita, id).criteria.size == 8
+    expect add_scored(rita, id, "13", []) fails e
+      and e.message == "A shortlist can have up to 12 candidates."
+  })
+}
