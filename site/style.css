@@ -20,6 +20,17 @@ h1, h2, h3, p, li { overflow-wrap: anywhere }
 }
 .tiles > li { margin: 0; align-content: start }
 
+/* Each criterion's color. Neighbors differ in lightness as well as in hue. */
+.criterion-0 { --swatch: light-dark(#3f5bc4, #7f96ee) }
+.criterion-1 { --swatch: #eba430 }
+.criterion-2 { --swatch: #1f9485 }
+.criterion-3 { --swatch: #e77b78 }
+.criterion-4 { --swatch: light-dark(#7d4aa8, #a677d0) }
+.criterion-5 { --swatch: #6ebbe6 }
+.criterion-6 { --swatch: #94653f }
+.criterion-7 { --swatch: #a3bd52 }
+[class*="criterion-"] { print-color-adjust: exact }
+
 /* Signing in */
 .welcome {
   display: grid;

@@ -1,4 +1,5 @@
 import tasks
+import test_tabs { css }
 import server/scenarios { TestClient }
 import ./account { joined }
 import ./main { play }
@@ -87,5 +88,59 @@ test "a sheet stops at 8 criteria and 12 candidates, even if they're added at on
     expect sheet_of(rita, id).criteria.size == 8
     expect add_scored(rita, id, "13", []) fails e
       and e.message == "A shortlist can have up to 12 candidates."
+  })
+}
+
+// ## Through the page
+
+test "the researcher adds a candidate, mends a bad score and fills in a blank one" with test_tabs {
+  play(() => {
+    rita = joined("Rita")
+    tab = rita.open_tab(
+      "/shortlists/{rita.send(Server.shortlists.start(Details { title: "Vans" }))}"
+    )
+    expect tab.is_visible("No candidates yet.")
+    tab.click("Add candidate")
+    tab.type("Name", "Acme")
+    tab.type("Price score", "11")
+    tab.type("Price evidence", "$4 a parcel")
+    tab.type("Speed score", "0")
+    tab.click("Add")
+    expect tab.is_visible("Give a whole score from 0 to 10.")
+    tab.type("Price score", "9")
+    tab.click("Add")
+    expect tab.texts(css(".score")) == ["9", "No score", "0"] and tab.is_visible("$4 a parcel")
+    expect tab.attribute(css(".criterion-0 .gauge span"), "style") == "width: 90%;"
+
+    tab.click("Edit Acme")
+    tab.type("Support score", "4")
+    tab.click("Save")
+    expect tab.texts(css(".score")) == ["9", "4", "0"]
+  })
+}
+
+test "the table follows as criteria and candidates come and go" with test_tabs {
+  play(() => {
+    rita = joined("Rita")
+    tab = rita.open_tab("/shortlists/{scored_shortlist(rita)}")
+    expect tab.texts(css(".score")).join(" ") == "9 4 5 5 6 9 6 9 6"
+    for name in ["Support", "Bolt"] {
+      tab.click("Edit {name}")
+      tab.click("Remove")
+      tab.click("Remove it")
+    }
+
+    tab.click("Edit Price")
+    tab.type("Name", "Cost")
+    tab.click("Save")
+    tab.click("Add criterion")
+    tab.type("Name", "cost")
+    tab.click("Add")
+    expect tab.is_visible("There's already a criterion called cost.")
+    tab.type("Name", "Reach")
+    tab.click("Add")
+    expect tab.texts(css(".scores thead th")) == ["Candidate", "Cost", "Speed", "Reach", "Edit"]
+    expect tab.texts(css(".scores strong")) == ["Acme", "Cedar"]
+    expect tab.texts(css(".score")) == ["9", "5", "No score", "6", "6", "No score"]
   })
 }

@@ -1,6 +1,7 @@
 // One shortlist, as its researcher or a member sees it.
 import ../../src/board
 import ./layout { Shell }
+import ./scores_panel { ScoresPanel }
 import ./shortlist_menu { ShortlistMenu }
 import ./stage_marks { Stepper }
 
@@ -16,4 +17,5 @@ view ShortlistScreen(id: Text) at "/shortlists/{id}" in Shell {
     <ShortlistMenu board={@board}/>
   </header>
   <Stepper stage={@board.stage}/>
+  <ScoresPanel board={@board}/>
 }

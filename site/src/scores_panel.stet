@@ -1,0 +1,147 @@
+// The shared facts. The researcher edits them here until weighting opens.
+import fields
+import icons { Icon }
+import extra/data_table
+import ../../share/sheet {
+  Candidate, Criterion, Rating, Sheet, max_candidates, max_criteria, top_score,
+}
+import ../../src/board { Board }
+import ./charts { Swatch }
+import ./sheet_dialogs { CandidateDialog, CriterionDialog }
+
+pub view ScoresPanel(board: Board) {
+  live may_edit = board.allowed.has(:prepare)
+
+  <Candidates id={board.id} sheet={board.sheet} may_edit={@may_edit}/>
+  <Criteria id={board.id} sheet={board.sheet} may_edit={@may_edit}/>
+}
+
+view Candidates(id: Text, sheet: Sheet, may_edit: Bool) {
+  var is_adding = false
+  var editing_id: Text? = none
+
+  <section class="stack">
+    <header class="row">
+      <hgroup>
+        <h2>"Candidates"</h2>
+        <p>"Scores go from 0 to 10, and higher is always better."</p>
+      </hgroup>
+      if may_edit and sheet.candidates.size < max_candidates {
+        <button class="end" on.click={@is_adding = true}>
+          <Icon name={icons.plus}/>"Add candidate"
+        </button>
+      }
+    </header>
+    <ScoreTable sheet={sheet} may_edit={may_edit} on.pick={@editing_id = value}/>
+  </section>
+  if @is_adding {
+    <CandidateDialog id={id} sheet={sheet} saved={none} on.close={@is_adding = false}/>
+  }
+  if sheet.candidates.first_where(it => it.id == @editing_id) is some(candidate) {
+    <CandidateDialog id={id} sheet={sheet} saved={candidate} on.close={@editing_id = none}/>
+  }
+}
+
+data ScoreRow { candidate: Candidate }
+
+ScoreRow is fields.Fields
+
+fn score_columns(criteria: [Criterion], may_edit: Bool) -> List<data_table.Column> {
+  var columns: List<data_table.Column> = [
+    data_table.column("candidate.name", "Candidate", sortable: false, cell_class: "wrap"),
+  ]
+
+  for criterion in criteria {
+    columns.push(
+      data_table.column(criterion.id, criterion.name, cell_class: "wrap", has_data: false)
+    )
+  }
+
+  if may_edit { columns.push(data_table.actions_column("Edit")) }
+  columns
+}
+
+view ScoreTable(sheet: Sheet, may_edit: Bool, on.pick: Text) {
+  live rows = sheet.candidates.map(candidate => ScoreRow { candidate })
+  live columns = score_columns(sheet.criteria, may_edit)
+  live table = data_table.table(@rows, row => row.candidate.id, @columns)
+
+  <data_table.Table
+    table={@table}
+    label="Scores"
+    empty="No candidates yet."
+    class="scores pin-first"
+  >
+    view cell(row, field) {
+      candidate = row.candidate
+      if candidate.ratings.find_where(it => it.criterion_id == field) is some(at) {
+        <ScoreCell rating={candidate.ratings[at]} criterion={at}/>
+      } else if field == "actions" {
+        <button
+          class="ghost icon"
+          aria-label="Edit {candidate.name}"
+          on.click={on.pick(candidate.id)}
+        >
+          <Icon name={icons.pencil}/>
+        </button>
+      } else {
+        <div class="cell"><strong>{candidate.name}</strong><small>{candidate.note}</small></div>
+      }
+    }
+  </data_table.Table>
+}
+
+view ScoreCell(rating: Rating, criterion: Int) {
+  <div class="cell criterion-{criterion}">
+    if rating.score is some(score) {
+      <span class="score">
+        <b>"{score}"</b>
+        <span class="gauge"><span style.width="{100 * score / top_score}%"></span></span>
+      </span>
+    } else {
+      <span class="score"><span class="badge warning">"No score"</span></span>
+    }
+    <small>{rating.evidence}</small>
+  </div>
+}
+
+view Criteria(id: Text, sheet: Sheet, may_edit: Bool) {
+  var is_adding = false
+  var editing_id: Text? = none
+
+  <section class="stack">
+    <header class="row">
+      <h2>"Criteria"</h2>
+      if may_edit and sheet.criteria.size < max_criteria {
+        <button class="end" on.click={@is_adding = true}>
+          <Icon name={icons.plus}/>"Add criterion"
+        </button>
+      }
+    </header>
+    <ul class="criteria tiles">
+      for at, criterion in sheet.criteria {
+        <li class="card">
+          <div class="cell">
+            <strong><Swatch criterion={at}/>{criterion.name}</strong>
+            <small>{criterion.hint}</small>
+          </div>
+          if may_edit {
+            <button
+              class="ghost icon"
+              aria-label="Edit {criterion.name}"
+              on.click={@editing_id = criterion.id}
+            >
+              <Icon name={icons.pencil}/>
+            </button>
+          }
+        </li>
+      }
+    </ul>
+  </section>
+  if @is_adding {
+    <CriterionDialog id={id} saved={none} on.close={@is_adding = false}/>
+  }
+  if sheet.criteria.first_where(it => it.id == @editing_id) is some(criterion) {
+    <CriterionDialog id={id} saved={criterion} on.close={@editing_id = none}/>
+  }
+}
