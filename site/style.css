@@ -9,6 +9,7 @@ h1, h2, h3, p, li { overflow-wrap: anywhere }
 .shell > main > form.card { max-width: 30rem }
 
 .shortlist-header { flex-wrap: nowrap; align-items: start }
+.panel { display: grid; grid-template-columns: minmax(0, 1fr); gap: 2.5rem }
 .prose-text { max-width: 48rem; white-space: pre-line }
 
 .tiles {
@@ -19,6 +20,19 @@ h1, h2, h3, p, li { overflow-wrap: anywhere }
   list-style: none;
 }
 .tiles > li { margin: 0; align-content: start }
+
+/* What someone is asked to do next: an icon, some words and the buttons. */
+.callout {
+  display: flex;
+  flex-wrap: wrap;
+  align-items: center;
+  gap: .75rem 1rem;
+  padding: .875rem 1.25rem;
+  border-radius: var(--radius);
+  background: color-mix(in oklab, var(--primary) 9%, var(--background));
+}
+.callout > svg { width: 1.25rem; height: 1.25rem; color: var(--primary-text) }
+.callout > p { flex: 1 1 14rem }
 
 /* Each criterion's color. Neighbors differ in lightness as well as in hue. */
 .criterion-0 { --swatch: light-dark(#3f5bc4, #7f96ee) }

@@ -1,19 +1,23 @@
 // Who may see and do what. Queries and mutations get their rows from these functions, and don't
 // test the user themselves.
 import calls
-import server/backend { User }
+import server/backend { Tx, User }
 import server/private_rows
 import ../share/sheet { Sheet }
+import ./account
 import ./state { Shortlist, Stage, State }
 
-pub type Action = see | prepare
+pub type Action = see | leave | manage_team | prepare
 
 // Says why someone on a team may not do something. The first row that matches wins.
 table refusal(action: Action, is_researcher: Bool, stage: Stage) -> Str? {
-  :see     | _     | _        => none
-  _        | false | _        => "Only the researcher can do that."
-  :prepare | _     | :scoring => none
-  :prepare | _     | _        => "Weighting has opened, so the shortlist and its scores are locked."
+  :see         | _     | _        => none
+  :leave       | false | _        => none
+  :leave       | true  | _        => "A researcher can't leave their own shortlist."
+  _            | false | _        => "Only the researcher can do that."
+  :manage_team | _     | _        => none
+  :prepare     | _     | :scoring => none
+  :prepare     | _     | _        => "Weighting has opened, so the shortlist and its scores are locked."
 }
 
 // Someone on a shortlist's team. Only this module can make one, so an export can't skip the test.
@@ -62,4 +66,30 @@ pub fn shortlists_of(db: State, user: User) -> List<Viewer> {
 pub fn Viewer.sheet(self, db: State) -> Sheet {
   stored = db.sheets.get(@shortlist_id) else panic("every shortlist has a sheet")
   stored.read(private_rows.read_as(@shortlist_id)) else panic("a shortlist owns its sheet")
+}
+
+// ## The team
+
+// Returns the members' ids, in the order that they joined.
+pub fn Viewer.member_ids(self, db: State) -> List<Text> {
+  seats = db.seats.all().under(@shortlist_id).to_list()
+  seats.sorted_by(((_, seat)) => seat.joined_at).map(((key, _)) => copy key.1)
+}
+
+// Only the researcher, who typed them, sees the addresses.
+pub fn Viewer.invited(self, db: State) -> List<Text> {
+  if not @is_researcher() { return [] }
+  db.invitations.all().under(@shortlist_id).keys().map(key => copy key.1)
+}
+
+pub fn shortlists_inviting(db: State, address: Str) -> List<(Text, Shortlist)> {
+  keys = db.invitations.all_with_key(it => it.address, address).keys()
+  db.shortlists.get_all(keys.map(key => copy key.0))
+}
+
+// Returns the key of the caller's invitation to this shortlist.
+pub fn own_invitation(db: State, tx: Tx, id: Str) -> (Text, Text) {
+  key = (Text(id), account.address_of(tx.members, tx.user_id))
+  if not db.invitations.has(key) { fail calls.not_found("That invitation is no longer open.") }
+  key
 }

@@ -1,11 +1,13 @@
 // All that someone sees of one shortlist. It's a single query, so a screen never mixes two stages.
 import server/backend { User }
 import ../share/sheet { Sheet }
-import ./access { Action }
+import ./access { Action, Viewer }
 import ./account
 import ./state { Details, State }
 
 pub type Stage = state.Stage
+
+pub data Member { key id: Text, name: Text, is_me: Bool, has_weighed: Bool }
 
 pub data Board {
   id: Text,
@@ -15,6 +17,8 @@ pub data Board {
   is_researcher: Bool,
   allowed: List<Action>,
   sheet: Sheet,
+  members: List<Member>,
+  invited: List<Text>,
 }
 
 export query get(user: User, db: State, id: Text) -> Board {
@@ -28,5 +32,16 @@ export query get(user: User, db: State, id: Text) -> Board {
     is_researcher: viewer.is_researcher(),
     allowed: viewer.allowed(),
     sheet: viewer.sheet(db),
+    members: viewer.member_ids(db).map(member_id => member(db, viewer, member_id)),
+    invited: viewer.invited(db),
+  }
+}
+
+fn member(db: State, viewer: Viewer, id: Str) -> Member {
+  Member {
+    id,
+    name: account.name_of(db, id),
+    is_me: id == viewer.user_id,
+    has_weighed: db.weights.has((viewer.shortlist_id, id)),
   }
 }

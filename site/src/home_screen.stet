@@ -3,11 +3,13 @@ import icons { Icon }
 import router
 import widgets/dialog
 import ../../src/shortlists { Summary }
+import ../../src/team { Offer }
 import ./layout { Field, FormButtons, Shell }
 import ./stage_marks { StageBadge }
 
 view HomeScreen() at "/" in Shell {
   live summaries = await Server.shortlists.mine()
+  live offers = await Server.team.my_invitations()
   var is_starting = false
 
   <title>"Your shortlists"</title>
@@ -17,7 +19,8 @@ view HomeScreen() at "/" in Shell {
       <Icon name={icons.plus}/>"New shortlist"
     </button>
   </header>
-  if @summaries.is_empty() {
+  for offer in @offers { <OfferRow offer={offer}/> }
+  if @summaries.is_empty() and @offers.is_empty() {
     <div class="empty">
       <Icon name={icons.scale}/>
       <h2>"No shortlists yet"</h2>
@@ -30,6 +33,33 @@ view HomeScreen() at "/" in Shell {
     for summary in @summaries { <SummaryCard summary={summary}/> }
   </ul>
   if @is_starting { <StartDialog on.close={@is_starting = false}/> }
+}
+
+view OfferRow(offer: Offer) {
+  live id = offer.shortlist_id
+
+  <div class="callout">
+    <Icon name={icons.mail_open}/>
+    <p>"{offer.researcher} invites you to weigh in on " <strong>{offer.title}</strong></p>
+    <div class="row">
+      <button
+        class="ghost"
+        aria-label="Decline {offer.title}"
+        on.click={await Server.team.decline(@id)}
+      >
+        "Decline"
+      </button>
+      <button
+        aria-label="Accept {offer.title}"
+        on.click={
+          await Server.team.accept(@id)
+          router.push("/shortlists/{@id}")
+        }
+      >
+        "Accept"
+      </button>
+    </div>
+  </div>
 }
 
 view SummaryCard(summary: Summary) {

@@ -1,0 +1,78 @@
+// Who is on a shortlist's team. An invitation goes by email address, and works the same whether or
+// not that has an account, so it can't be used to find out who does.
+import calls
+import email { Email }
+import server/backend { Tx, User }
+import ./access
+import ./account
+import ./state { Invitation, Seat, State, database }
+
+const max_members = 20
+
+// All that someone sees of a shortlist before they accept.
+pub data Offer { key shortlist_id: Text, title: Text, researcher: Text }
+
+export query my_invitations(user: User) -> List<Offer> {
+  db = database.state()
+  address = account.address_of(database.members(), user.id)
+  access.shortlists_inviting(db, address).map(((id, shortlist)) => Offer {
+    shortlist_id: id,
+    title: shortlist.details.title,
+    researcher: account.name_of(db, shortlist.researcher_id),
+  })
+}
+
+export mutation invite(user: User, edit db: State, edit tx: Tx, id: Text, addresses: List<Text>) {
+  _ = access.viewer(db, user, id, :manage_team)
+  if addresses.is_empty() {
+    fail calls.invalid("Enter the email address of someone to invite.")
+  }
+
+  team_ids = db.seats.all().under(id).keys().map(key => copy key.1) + [user.id]
+  on_team = team_ids.map(user_id => account.address_of(tx.members, user_id))
+  for typed in addresses {
+    parsed = Email.read(typed.trim()) else fail calls.invalid("“{typed}” isn't an email address.")
+    address: Text = "{parsed}"
+    if on_team.has(address) { fail calls.invalid("{address} is already on the team.") }
+    db.invitations.put((id, address), Invitation { sent_at: tx.now })
+    if db.seats.count_under(id) + db.invitations.count_under(id) > max_members {
+      fail calls.invalid("A team can have up to {max_members} members, counting those invited.")
+    }
+  }
+}
+
+export mutation withdraw_invitation(user: User, edit db: State, id: Text, address: Text) {
+  _ = access.viewer(db, user, id, :manage_team)
+  if not db.invitations.has((id, address)) {
+    fail calls.not_found("That invitation has already been answered or withdrawn.")
+  }
+
+  db.invitations.remove((id, address))
+}
+
+export mutation accept(edit db: State, edit tx: Tx, id: Text) {
+  db.invitations.remove(access.own_invitation(db, tx, id))
+  db.seats.put((id, tx.user_id), Seat { joined_at: tx.now })
+}
+
+export mutation decline(edit db: State, edit tx: Tx, id: Text) {
+  db.invitations.remove(access.own_invitation(db, tx, id))
+}
+
+export mutation remove(user: User, edit db: State, id: Text, member_id: Text) {
+  _ = access.viewer(db, user, id, :manage_team)
+  if db.weights.has((id, member_id)) {
+    fail calls.forbidden("Their weights are in, so they stay on the team.")
+  }
+
+  db.seats.remove((id, member_id))
+}
+
+export mutation leave(user: User, edit db: State, id: Text) {
+  _ = access.viewer(db, user, id, :leave)
+  if db.weights.has((id, user.id)) {
+    fail calls.forbidden("You can't leave while your weights are in.")
+  }
+
+  db.seats.remove((id, user.id))
+}

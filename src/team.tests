@@ -1,0 +1,116 @@
+import test_tabs { becomes_true, css, open_tab }
+import server/scenarios { TestClient }
+import ./account { join_by_form, joined }
+import ./board
+import ./main { play }
+import ./scoring { scored_shortlist }
+
+with scenarios
+
+// Has someone make an account, and accept an invitation to this shortlist.
+pub fn seated(researcher: TestClient, id: Str, name: Str) -> TestClient {
+  member = joined(name)
+  researcher.send(Server.team.invite(id, ["{name}@example.com"]))
+  member.send(Server.team.accept(id))
+  member
+}
+
+pub fn member_id_of(client: TestClient, id: Str, name: Str) -> Text {
+  members = client.send(Server.board.get(id)).members
+  members.first_where(member => member.name == name)?.id else panic("not on the team")
+}
+
+test "an invitation works once, and only for its own address" {
+  play(() => {
+    (rita, mal) = (joined("Rita"), joined("Mal"))
+    id = scored_shortlist(rita)
+    rita.send(Server.team.invite(id, ["bo@example.com"]))
+    expect mal.send(Server.team.accept(id)) fails e and e.kind is :not_found
+
+    ann = seated(rita, id, "Ann")
+    expect ann.send(Server.board.get(id)).invited.is_empty()
+    rita.send(Server.team.remove(id, member_id_of(rita, id, "Ann")))
+    expect ann.send(Server.team.accept(id)) fails e
+      and e.message == "That invitation is no longer open."
+    expect ann.send(Server.board.get(id)) fails e and e.kind is :not_found
+  })
+}
+
+test "only the researcher manages the team, and they can't leave it or be a member too" {
+  play(() => {
+    rita = joined("Rita")
+    id = scored_shortlist(rita)
+    (ann, _) = (seated(rita, id, "Ann"), seated(rita, id, "Bo"))
+    for call in [
+      Server.team.invite(id, ["cy@example.com"]),
+      Server.team.withdraw_invitation(id, "cy@example.com"),
+      Server.team.remove(id, member_id_of(ann, id, "Bo")),
+    ] {
+      expect ann.send(call) fails e and e.message == "Only the researcher can do that."
+    }
+
+    expect rita.send(Server.team.leave(id)) fails e and e.kind is :forbidden
+    for name in ["Rita", "Ann"] {
+      expect rita.send(Server.team.invite(id, ["{name}@EXAMPLE.com"])) fails e
+        and e.message.ends_with("is already on the team.")
+    }
+  })
+}
+
+test "a team stops at twenty members, counting those who are invited" {
+  play(() => {
+    rita = joined("Rita")
+    id = scored_shortlist(rita)
+    _ = seated(rita, id, "Ann")
+    rita.send(Server.team.invite(id, List.filled_by(19, n => "{n}@example.com")))
+    expect rita.send(Server.team.invite(id, ["bo@example.com"])) fails e
+      and e.message.contains("up to 20 members")
+  })
+}
+
+// ## Through the page
+
+test "someone is invited before they have an account, accepts, and later leaves" with test_tabs {
+  play(() => {
+    rita = joined("Rita")
+    desk = rita.open_tab("/shortlists/{scored_shortlist(rita)}?tab=team")
+    desk.paste("Email addresses", "ANN@example.com, bo@example.com,")
+    desk.click("Invite")
+    desk.click("Withdraw bo@example.com")
+    expect desk.texts(css(".team small")) == ["Researcher", "Invited"]
+
+    phone = open_tab("/", browser: "phone")
+    join_by_form(phone, "Ann")
+    expect phone.is_visible("Rita invites you to weigh in on Couriers")
+    phone.click("Accept Couriers")
+    expect phone.count(css(".score")) == 9 and not phone.is_visible("Add candidate")
+    expect becomes_true(3s, () => desk.texts(css(".team small")) == ["Researcher", "Member"])
+
+    phone.click("Team")
+    phone.click("Leave")
+    phone.click("Leave it")
+    expect phone.is_visible("No shortlists yet")
+  })
+}
+
+test "a mistyped address is pointed out, and nobody is invited" with test_tabs {
+  play(() => {
+    rita = joined("Rita")
+    desk = rita.open_tab("/shortlists/{scored_shortlist(rita)}?tab=team")
+    desk.paste("Email addresses", "ann@example.com,")
+    desk.type("Email addresses", "bo")
+    desk.click("Invite")
+    expect desk.is_visible("“bo” isn't an email address.") and desk.count(css(".team li")) == 1
+  })
+}
+
+test "an invitation can be declined" with test_tabs {
+  play(() => {
+    rita = joined("Rita")
+    id = scored_shortlist(rita)
+    rita.send(Server.team.invite(id, ["ann@example.com"]))
+    joined("Ann").open_tab("/").click("Decline Couriers")
+    shown = rita.send(Server.board.get(id))
+    expect shown.invited.is_empty() and shown.members.is_empty()
+  })
+}
