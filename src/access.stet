@@ -3,21 +3,26 @@
 import calls
 import server/backend { Tx, User }
 import server/private_rows
+import ../share/points { Points, Weights }
 import ../share/sheet { Sheet }
 import ./account
 import ./state { Shortlist, Stage, State }
 
-pub type Action = see | leave | manage_team | prepare
+pub type Action = see | weigh | leave | manage_team | prepare
 
 // Says why someone on a team may not do something. The first row that matches wins.
 table refusal(action: Action, is_researcher: Bool, stage: Stage) -> Str? {
-  :see         | _     | _        => none
-  :leave       | false | _        => none
-  :leave       | true  | _        => "A researcher can't leave their own shortlist."
-  _            | false | _        => "Only the researcher can do that."
-  :manage_team | _     | _        => none
-  :prepare     | _     | :scoring => none
-  :prepare     | _     | _        => "Weighting has opened, so the shortlist and its scores are locked."
+  :see         | _     | _          => none
+  :weigh       | true  | _          => "The researcher scores the candidates, and doesn't weigh the criteria."
+  :weigh       | _     | :weighting => none
+  :weigh       | _     | :scoring   => "Weighting hasn't opened yet."
+  :weigh       | _     | _          => "Weighting has closed, so your weights can't change."
+  :leave       | false | _          => none
+  :leave       | true  | _          => "A researcher can't leave their own shortlist."
+  _            | false | _          => "Only the researcher can do that."
+  :manage_team | _     | _          => none
+  :prepare     | _     | :scoring   => none
+  :prepare     | _     | _          => "Weighting has opened, so the shortlist and its scores are locked."
 }
 
 // Someone on a shortlist's team. Only this module can make one, so an export can't skip the test.
@@ -66,6 +71,25 @@ pub fn shortlists_of(db: State, user: User) -> List<Viewer> {
 pub fn Viewer.sheet(self, db: State) -> Sheet {
   stored = db.sheets.get(@shortlist_id) else panic("every shortlist has a sheet")
   stored.read(private_rows.read_as(@shortlist_id)) else panic("a shortlist owns its sheet")
+}
+
+// ## Weights
+
+// Returns none if that member has no weights, or if they're sealed from the viewer.
+pub fn Viewer.weights_of(self, db: State, member_id: Str) -> Weights? {
+  claim if result is not none {
+    member_id == @user_id or @shortlist.stage is :comparing | :decided
+  }
+
+  if member_id != @user_id and not @shortlist.stage.shows_weights() { return none }
+  stored = try db.weights.get((@shortlist_id, member_id))
+  stored.read(private_rows.read_as(member_id))
+}
+
+// Returns the viewer's weights, or a 0 for each criterion if they've saved none.
+pub fn Viewer.own_points(self, db: State) -> List<Points> {
+  if @weights_of(db, @user_id) is some(weights) { return weights }
+  List.filled(@sheet(db).criteria.size, Points(0))
 }
 
 // ## The team

@@ -1,5 +1,6 @@
 // All that someone sees of one shortlist. It's a single query, so a screen never mixes two stages.
 import server/backend { User }
+import ../share/points { Points }
 import ../share/sheet { Sheet }
 import ./access { Action, Viewer }
 import ./account
@@ -19,6 +20,7 @@ pub data Board {
   sheet: Sheet,
   members: List<Member>,
   invited: List<Text>,
+  my_points: List<Points>,
 }
 
 export query get(user: User, db: State, id: Text) -> Board {
@@ -34,6 +36,7 @@ export query get(user: User, db: State, id: Text) -> Board {
     sheet: viewer.sheet(db),
     members: viewer.member_ids(db).map(member_id => member(db, viewer, member_id)),
     invited: viewer.invited(db),
+    my_points: viewer.own_points(db),
   }
 }
 

@@ -8,8 +8,10 @@ import ./people
 import ./reset
 import ./scoring
 import ./shortlists
+import ./stages
 import ./state { database }
 import ./team
+import ./weighing
 
 // To keep one user from filling the server, add `calls_per_tenant` (`stet doc OVERLOAD`).
 pub fn config() -> http.Config {
@@ -26,7 +28,9 @@ pub fn add(edit router: backend.Router) {
   reset.add_routes(edit router)
   scoring.add_routes(edit router)
   shortlists.add_routes(edit router)
+  stages.add_routes(edit router)
   team.add_routes(edit router)
+  weighing.add_routes(edit router)
   backend.add_sign_out(edit router, database)
   router.background(() => account_mail.send_codes(database))
   router.background(() => account_mail.send_links(database))

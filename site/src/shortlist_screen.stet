@@ -2,6 +2,7 @@
 import widgets/tabs
 import ../../src/board
 import ./layout { Shell }
+import ./next_step { NextStep }
 import ./scores_panel { ScoresPanel }
 import ./shortlist_menu { ShortlistMenu }
 import ./stage_marks { Stepper }
@@ -24,6 +25,7 @@ view ShortlistScreen(id: Text, edit tab: Tab = :scores) at "/shortlists/{id}" in
     <ShortlistMenu board={@board}/>
   </header>
   <Stepper stage={@board.stage}/>
+  <NextStep board={@board}/>
   <tabs.Tabs
     id="parts"
     aria-label="Parts of this shortlist"

@@ -1,0 +1,21 @@
+// How the researcher moves a shortlist on. Each move takes what they were looking at, and is
+// refused if that has changed.
+import calls { Seen }
+import server/backend { User }
+import ../share/sheet { Sheet }
+import ./access { Viewer }
+import ./state { Shortlist, State }
+
+// allow(mass-assignment): The sheet that was seen is only compared.
+export mutation open_weighting(user: User, edit db: State, id: Text, seen: Seen<Sheet>) {
+  viewer = access.viewer(db, user, id, :prepare)
+  sheet = viewer.sheet(db)
+  seen.check_unchanged(sheet)
+  if sheet.what_is_missing() is some(missing) { fail calls.invalid(missing) }
+  start_round(edit db, viewer)
+}
+
+fn start_round(edit db: State, viewer: Viewer) {
+  round = viewer.shortlist.round + 1
+  db.shortlists.put(viewer.shortlist_id, Shortlist { ..viewer.shortlist, stage: :weighting, round })
+}

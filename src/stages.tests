@@ -1,0 +1,103 @@
+import calls { Edit }
+import tasks
+import test_tabs { becomes_true, css }
+import server/scenarios { TestClient }
+import ../share/sheet { Candidate, Criterion }
+import ./account { joined }
+import ./main { play }
+import ./scoring { add_scored, scored_shortlist, sheet_of }
+import ./shortlists { Details }
+import ./team { seated }
+
+with scenarios
+
+pub data Team { id: Text, rita: TestClient, ann: TestClient, bo: TestClient, cy: TestClient }
+
+// Rita has scored the couriers and opened weighting, and nobody has weighed yet.
+pub fn weighting_team() -> Team {
+  rita = joined("Rita")
+  id = scored_shortlist(rita)
+  (ann, bo, cy) = (seated(rita, id, "Ann"), seated(rita, id, "Bo"), seated(rita, id, "Cy"))
+  lock_scores(rita, id)
+  Team { id, rita, ann, bo, cy }
+}
+
+pub fn lock_scores(researcher: TestClient, id: Str) {
+  researcher.send(Server.stages.open_weighting(id, Seen.of(sheet_of(researcher, id))))
+}
+
+fn expect_no_edits(client: TestClient, id: Str, message: Str) {
+  sheet = sheet_of(client, id)
+  (price, acme, details) = (sheet.criteria[0], sheet.candidates[0], Details { title: "Couriers" })
+  replies = [
+    client.post_call(Server.scoring.add_criterion(id, Criterion { name: "Reach" })),
+    client.post_call(Server.scoring.edit_criterion(id, price.id, Edit.of(price, price))),
+    client.post_call(Server.scoring.remove_criterion(id, Seen.of(price))),
+    client.post_call(Server.scoring.add_candidate(id, Candidate { ..acme, name: "Dart" })),
+    client.post_call(Server.scoring.edit_candidate(id, acme.id, Edit.of(acme, acme))),
+    client.post_call(Server.scoring.remove_candidate(id, Seen.of(acme))),
+    client.post_call(Server.shortlists.rename(id, Edit.of(details, details))),
+    client.post_call(Server.shortlists.delete(id, Seen.of(sheet))),
+    client.post_call(Server.stages.open_weighting(id, Seen.of(sheet))),
+  ]
+
+  for reply in replies { expect reply.status() == 403 and reply.contains(message) }
+}
+
+test "a member can never change the scores, and the researcher can't once weighting has opened" {
+  play(() => {
+    rita = joined("Rita")
+    id = scored_shortlist(rita)
+    expect_no_edits(seated(rita, id, "Ann"), id, "Only the researcher can do that.")
+    lock_scores(rita, id)
+    expect_no_edits(rita, id, "Weighting has opened")
+  })
+}
+
+test "weighting doesn't open while a score is missing" {
+  play(() => {
+    rita = joined("Rita")
+    id = scored_shortlist(rita)
+    add_scored(rita, id, "Dart", [5])
+    expect lock_scores(rita, id) fails e and e.message == "Fill in 2 missing scores."
+  })
+}
+
+test "if an edit races the lock, just one of them is saved" {
+  play(() => {
+    rita = joined("Rita")
+    id = scored_shortlist(rita)
+    sheet = sheet_of(rita, id)
+    racing = [
+      Server.stages.open_weighting(id, Seen.of(sheet)),
+      Server.scoring.remove_candidate(id, Seen.of(sheet.candidates[0])),
+    ]
+
+    simulate(only: [], () => {
+      replies = tasks.map_index(2, at => rita.post_call(racing[at]))
+      expect replies.count(reply => reply.status() == 200) == 1
+    })
+  })
+}
+
+// ## Through the page
+
+test "the researcher is told what's missing, and then locks the scores" with test_tabs {
+  play(() => {
+    rita = joined("Rita")
+    id = rita.send(Server.shortlists.start(Details { title: "Couriers" }))
+    add_scored(rita, id, "Acme", [1, 2, 3])
+    tab = rita.open_tab("/shortlists/{id}")
+    expect tab.is_disabled("Open weighting")
+      and tab.has_text(css(".callout"), "Add at least two candidates.")
+    tab.click("Add candidate")
+    tab.type("Name", "Bolt")
+    for name in ["Price", "Support", "Speed"] { tab.type("{name} score", "5") }
+    tab.click("Add")
+    tab.click("Open weighting")
+    tab.click("Lock the scores")
+    expect tab.texts(css(".stepper [aria-current] b")) == ["Weighting"]
+    tab.click(test_tabs.role(:tab, "Scores"))
+    expect tab.count(css(".score")) == 6 and not tab.is_visible("Edit Acme")
+  })
+}

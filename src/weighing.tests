@@ -1,0 +1,75 @@
+import tasks
+import server/scenarios { TestClient }
+import ./board
+import ./main { play }
+import ./stages { Team, weighting_team }
+import ./team { member_id_of }
+
+with scenarios
+
+pub fn weigh(member: TestClient, id: Str, given: List<Points>) {
+  _ = member.send(Server.weighing.save(id, Edit.of(points_of(member, id), given)))
+}
+
+pub fn first_save(id: Str, given: List<Points>) -> calls.ExportCall<List<Points>> {
+  Server.weighing.save(id, Edit.of(given.map(_ => Points(0)), given))
+}
+
+fn points_of(member: TestClient, id: Str) -> List<Points> {
+  member.send(Server.board.get(id)).my_points
+}
+
+test "weights have to cover every criterion, and add up to one hundred" {
+  play(() => {
+    Team { id, ann, .. } = weighting_team()
+    expect weigh(ann, id, [50, 30, 19]) fails e
+      and e.message == "Your points add up to 99, and they have to add up to 100."
+    expect weigh(ann, id, [50, 30, 21]) fails e and e.message.contains("add up to 101")
+    expect weigh(ann, id, [50, 50]) fails e and e.message == "Give a number for each criterion."
+    expect weigh(ann, id, [25, 25, 25, 25]) fails e and e.kind is :invalid
+
+    var negative = first_save(id, [100, 55, 77])
+    negative.body = negative.body.replace(",77]", ",-55]")
+    expect ann.send(negative) fails e and e.message == "Give a whole number from 0 to 100."
+    expect points_of(ann, id) == [0, 0, 0]
+  })
+}
+
+test "the researcher has no weights, and can't get rid of a member's" {
+  play(() => {
+    Team { id, rita, ann, .. } = weighting_team()
+    expect weigh(rita, id, [50, 30, 20]) fails e and e.kind is :forbidden
+    weigh(ann, id, [70, 10, 20])
+    removal = Server.team.remove(id, member_id_of(rita, id, "Ann"))
+    expect rita.send(removal) fails e
+      and e.message == "Their weights are in, so they stay on the team."
+    expect ann.send(Server.team.leave(id)) fails e and e.kind is :forbidden
+    ann.send(Server.weighing.take_back(id, Seen.of(points_of(ann, id))))
+    rita.send(removal)
+  })
+}
+
+test "members who save at once each keep their own, and one of a member's two devices is refused" {
+  play(() => {
+    Team { id, ann, bo, .. } = weighting_team()
+    senders = [copy bo, copy ann, copy ann]
+    sent: List<List<Points>> = [[100, 0, 0], [0, 100, 0], [0, 0, 100]]
+    simulate(only: [], () => {
+      is_saved =
+        tasks.map_index(3, at => senders[at].post_call(first_save(id, sent[at])).status() == 200)
+      expect is_saved[0] and is_saved[1] != is_saved[2]
+      expect points_of(bo, id) == sent[0]
+        and points_of(ann, id) == sent[if is_saved[1] { 1 } else { 2 }]
+    })
+  })
+}
+
+test "weights are saved when they're sent again, even if the server crashed or its disk failed" {
+  play(() => {
+    Team { id, ann, .. } = weighting_team()
+    same_call = ann.with_header("idempotency-key", "first-save")
+    _ = simulate(() => same_call.post_call(first_save(id, [70, 10, 20])))
+    _ = same_call.send(first_save(id, [70, 10, 20]))
+    expect points_of(ann, id) == [70, 10, 20]
+  })
+}
