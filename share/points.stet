@@ -8,3 +8,23 @@ pub type Points = Int where 0 <= it <= budget, "Give a whole number from 0 to 10
 pub type Weights = List<Points> where spent(it) == budget
 
 pub fn spent(given: [Points]) -> Int { given.sum(points => points) }
+
+pub fn as_numbers(given: [Points]) -> List<Int> { given.map(points => Int(points)) }
+
+// Keeps the proportions, as nearly as whole points can.
+pub fn scaled_to_budget(given: [Points]) -> List<Points> {
+  require spent(given) > 0
+  claim spent(result) == budget and result.size == given.size
+
+  whole = spent(given)
+  var shares = List<Points>(), carry = 0
+  for at, points in given {
+    invariant 0 <= carry < whole and spent(shares) * whole + carry == budget * spent(given[..at])
+
+    due = budget * points + carry
+    shares.push(due / whole)
+    carry = due % whole
+  }
+
+  shares
+}

@@ -1,4 +1,5 @@
 import tasks
+import test_tabs { css }
 import server/scenarios { TestClient }
 import ./board
 import ./main { play }
@@ -71,5 +72,58 @@ test "weights are saved when they're sent again, even if the server crashed or i
     _ = simulate(() => same_call.post_call(first_save(id, [70, 10, 20])))
     _ = same_call.send(first_save(id, [70, 10, 20]))
     expect points_of(ann, id) == [70, 10, 20]
+  })
+}
+
+// ## Through the page
+
+test "a member sees their balance and their ranking as they spread their points" with test_tabs {
+  play(() => {
+    Team { id, ann, .. } = weighting_team()
+    tab = ann.open_tab("/shortlists/{id}")
+    expect tab.is_visible("100 points left") and tab.count(css(".ranking")) == 0
+    tab.type("Price slider", "70")
+    tab.type("Support points", "10")
+    expect tab.value("Price points") == "70" and tab.value("Support slider") == "10"
+    expect tab.is_visible("20 points left") and tab.is_disabled("Save my weights")
+    tab.type("Speed points", "21")
+    expect tab.is_visible("1 point too many") and tab.is_disabled("Save my weights")
+    tab.type("Speed points", "20")
+    expect tab.texts(css(".ranking .name")) == ["Acme", "Cedar", "Bolt"]
+    expect tab.texts(css(".ranking .total")) == ["770", "630", "590"]
+    expect tab.attribute(css(`[data-tip="Price: 9 × 70 = 630"]`), "style") == "width: 63%;"
+    expect tab.attribute(css(`[data-tip="Speed: 20"]`), "style") == "width: 20%;"
+
+    // They look at the facts again before they save.
+    tab.click("Scores")
+    tab.click("Your weights")
+    expect tab.is_visible("All 100 spent, not saved yet")
+    tab.click("Save my weights")
+    expect tab.is_visible("All 100 saved") and tab.has_text(css(".callout"), "from 1 of 3.")
+    expect points_of(ann, id) == [70, 10, 20]
+    tab.click("Take back")
+    expect tab.is_visible("100 points left") and tab.has_text(css(".callout"), "from 0 of 3.")
+  })
+}
+
+test "points can be spread evenly or scaled, and are saved even if the reply is lost"
+    with test_tabs {
+  play(() => {
+    Team { id, ann, .. } = weighting_team()
+    tab = ann.open_tab("/shortlists/{id}")
+    tab.click("Spread evenly")
+    expect tab.value("Price points") == "33" and tab.value("Speed points") == "34"
+    for (name, typed) in [("Price", "0"), ("Support", "80"), ("Speed", "80")] {
+      tab.type("{name} points", typed)
+    }
+
+    tab.click("Scale to 100")
+    expect tab.texts(css(".ranking .name")) == ["Bolt Tied", "Cedar Tied", "Acme"]
+    expect tab.texts(css(".ranking .place")) == ["1", "1", "3"]
+
+    tab.set_network(:lost_reply(1))
+    tab.click("Save my weights")
+    test_tabs.wait(45s)
+    expect tab.is_visible("All 100 saved") and points_of(ann, id) == [0, 50, 50]
   })
 }

@@ -1,5 +1,74 @@
 // The drawings. A criterion has the same color in all of them, which goes by its position.
+import ../../share/points { budget }
+import ../../share/sheet { Criterion, Sheet, top_score }
+import ../../share/tally
 
 pub view Swatch(criterion: Int) {
   <span class="swatch criterion-{criterion}" aria-hidden="true"></span>
+}
+
+fn percent(part: Int, whole: Int) -> F64 { 100.0 * F64(part) / F64(whole) }
+
+// One criterion's part of a bar.
+view Segment(criterion: Int, part: Int, whole: Int, tip: Text) {
+  if part > 0 {
+    <span
+      class="segment criterion-{criterion}"
+      style.width="{percent(part, whole)}%"
+      role="img"
+      aria-label={tip}
+      data-tip={tip}
+    ></span>
+  }
+}
+
+// Shows how some points are spread. Any that are still to be spent leave a gap at the end.
+pub view WeightsBar(criteria: List<Criterion>, weights: List<Int>) {
+  <div class="bar weights-bar">
+    for at, criterion in criteria {
+      <Segment
+        criterion={at}
+        part={weights[at]}
+        whole={max(budget, weights.sum())}
+        tip="{criterion.name}: {weights[at]}"
+      />
+    }
+  </div>
+}
+
+// Lists the candidates from the highest total down. A full bar would be all tens.
+pub view Ranking(sheet: Sheet, weights: List<Int>) {
+  live scores = sheet.scores()
+  live totals = tally.totals(@scores, weights)
+  live order = List.filled_by(@totals.size, at => at).sorted_by(at => -@totals[at])
+
+  <ol class="ranking">
+    for candidate in @order {
+      total = @totals[candidate]
+      place = tally.place(@totals, total)
+      <li class.first={place == 1}>
+        <span class="place">"{place}"</span>
+        <span class="name">
+          {sheet.candidates[candidate].name}
+          if @totals.count(other => other == total) > 1 { " " <span class="badge">"Tied"</span> }
+        </span>
+        <b class="total">{total.with_commas()}</b>
+        <TotalBar criteria={sheet.criteria} scores={@scores[candidate]} weights={weights}/>
+      </li>
+    }
+  </ol>
+}
+
+view TotalBar(criteria: List<Criterion>, scores: List<Int>, weights: List<Int>) {
+  <div class="bar">
+    for at, criterion in criteria {
+      part = scores[at] * weights[at]
+      <Segment
+        criterion={at}
+        part={part}
+        whole={top_score * weights.sum()}
+        tip="{criterion.name}: {scores[at]} × {weights[at]} = {part.with_commas()}"
+      />
+    }
+  </div>
 }

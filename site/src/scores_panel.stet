@@ -62,7 +62,7 @@ fn score_columns(criteria: [Criterion], may_edit: Bool) -> List<data_table.Colum
 }
 
 view ScoreTable(sheet: Sheet, may_edit: Bool, on.pick: Text) {
-  live rows = sheet.candidates.map(candidate => ScoreRow { candidate })
+  live rows = sheet.candidates.map(candidate => ScoreRow { candidate: copy candidate })
   live columns = score_columns(sheet.criteria, may_edit)
   live table = data_table.table(@rows, row => row.candidate.id, @columns)
 

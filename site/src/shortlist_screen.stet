@@ -1,20 +1,33 @@
 // One shortlist, as its researcher or a member sees it.
 import widgets/tabs
-import ../../src/board
+import ../../src/board { Board }
 import ./layout { Shell }
 import ./next_step { NextStep }
 import ./scores_panel { ScoresPanel }
 import ./shortlist_menu { ShortlistMenu }
 import ./stage_marks { Stepper }
 import ./team_panel { TeamPanel }
+import ./weights_panel { WeightsPanel }
 
 table Tab | label: Str {
+  weights | "Your weights"
   scores  | "Scores"
   team    | "Team"
 }
 
-view ShortlistScreen(id: Text, edit tab: Tab = :scores) at "/shortlists/{id}" in Shell {
+// The first is the one that they need most just now.
+fn tabs_for(shown: Board) -> List<Tab> {
+  if shown.allowed.has(:weigh) { return [:weights, :scores, :team] }
+  match shown.stage {
+    :weighting => [:team, :scores]
+    else => [:scores, :team]
+  }
+}
+
+view ShortlistScreen(id: Text, edit tab: Tab? = none) at "/shortlists/{id}" in Shell {
   live board = await Server.board.get(id)
+  live offered = tabs_for(@board)
+  live selected = @offered.first_where(it => it == @tab) else @offered[0]
 
   <title>{@board.details.title}</title>
   <header class="shortlist-header">
@@ -29,16 +42,20 @@ view ShortlistScreen(id: Text, edit tab: Tab = :scores) at "/shortlists/{id}" in
   <tabs.Tabs
     id="parts"
     aria-label="Parts of this shortlist"
-    items={Tab.all}
-    selected={@tab}
+    items={@offered}
+    selected={@selected}
     on.select={@tab = value}
   >
     view label(item) { {item.label} }
   </tabs.Tabs>
   <tabs.Panel id="parts" class="panel">
-    match @tab {
-      :scores => <ScoresPanel board={@board}/>
-      :team => <TeamPanel board={@board}/>
+    // This is hidden and not removed, so that unsaved points survive a look at the scores.
+    if @offered.has(:weights) {
+      <div hidden={@selected is not :weights}>
+        <WeightsPanel id={id} sheet={@board.sheet} saved={@board.my_points}/>
+      </div>
     }
+    if @selected is :scores { <ScoresPanel board={@board}/> }
+    if @selected is :team { <TeamPanel board={@board}/> }
   </tabs.Panel>
 }

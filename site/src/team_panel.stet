@@ -96,6 +96,7 @@ view InviteForm(id: Text) {
   <form
     class="card invite"
     on.submit={
+      // allow(unchecked-edit): The form only adds, and starts empty.
       await Server.team.invite(id, form)
       @chosen = []
     }

@@ -1,0 +1,117 @@
+// Where a member spreads their points, and watches their favorite change as they do.
+import calls
+import editing { Draft }
+import widgets/toasts
+import ../../share/points { Points, budget, scaled_to_budget, spent }
+import ../../share/sheet { Criterion, Sheet }
+import ../../src/weighing
+import ./charts { Ranking, Swatch, WeightsBar }
+
+pub view WeightsPanel(id: Text, sheet: Sheet, saved: List<Points>) {
+  var draft = Draft.of(saved)
+  live given: List<Points> = @draft.map(part => part.value() else 0)
+  live left = budget - spent(@given)
+  live has_saved = spent(saved) > 0
+  live decision = calls.deciding_on(saved)
+
+  <div class="columns weighing">
+    <form
+      class="card"
+      edits={edit @draft}
+      key={id}
+      on.submit={
+        await Server.weighing.save(id, form)
+        toasts.show("Your weights are in.", kind: :success)
+      }
+    >
+      <header class="row">
+        <h2>"What matters to you?"</h2>
+        <Balance left={@left} is_saved={@given == saved}/>
+      </header>
+      <WeightsBar criteria={sheet.criteria} weights={points.as_numbers(@given)}/>
+      for at, criterion in sheet.criteria {
+        // allow(old-index): The criteria are locked, so the points never move.
+        <Slider part={edit @draft[at]} criterion={criterion} position={at}/>
+      }
+      <footer>
+        if @has_saved {
+          <button
+            type="button"
+            class="ghost"
+            on.click={
+              await Server.weighing.take_back(id, @decision.seen)
+              form.reset()
+            }
+          >
+            "Take back"
+          </button>
+        }
+        if @left == budget {
+          <button type="button" on.click={@draft.set(scaled_to_budget(@given.map(_ => Points(1))))}>
+            "Spread evenly"
+          </button>
+        } else if @left != 0 {
+          <button type="button" on.click={@draft.set(scaled_to_budget(@given))}>
+            "Scale to 100"
+          </button>
+        }
+        <button class="primary" disabled={@left != 0}>"Save my weights"</button>
+      </footer>
+    </form>
+    <Preview sheet={sheet} given={@given}/>
+  </div>
+}
+
+view Balance(left: Int, is_saved: Bool) {
+  <span
+    role="status"
+    class="balance badge end"
+    class.danger={left < 0}
+    class.success={left == 0 and is_saved}
+    class.warning={left == 0 and not is_saved}
+  >
+    if left > 0 {
+      "{left.with_noun("point", "points")} left"
+    } else if left < 0 {
+      "{(-left).with_noun("point", "points")} too many"
+    } else if is_saved {
+      "All 100 saved"
+    } else {
+      "All 100 spent, not saved yet"
+    }
+  </span>
+}
+
+view Slider(edit part: Draft<Points>, criterion: Criterion, position: Int) {
+  live current: Points = @part.value() else 0
+
+  <div class="slider criterion-{position}">
+    <div>
+      <strong><Swatch criterion={position}/>{criterion.name}</strong>
+      <small class="muted">{criterion.hint}</small>
+    </div>
+    <input
+      type="range"
+      min="0"
+      max="100"
+      aria-label="{criterion.name} slider"
+      value={@current}
+      on.input={@part.set(value)}
+    />
+    <input inputmode="numeric" aria-label="{criterion.name} points" value={edit @part}/>
+  </div>
+}
+
+view Preview(sheet: Sheet, given: List<Points>) {
+  <div class="card stack preview">
+    <hgroup>
+      <h2>"Your ranking"</h2>
+      <p>"Each total is a candidate's scores times your points."</p>
+    </hgroup>
+    if spent(given) == 0 {
+      <p class="empty">"Give out some points to see who comes first."</p>
+    } else {
+      <Ranking sheet={sheet} weights={points.as_numbers(given)}/>
+    }
+  </div>
+}
