@@ -4,11 +4,16 @@ import ../share/points { Points }
 import ../share/sheet { Sheet }
 import ./access { Action, Viewer }
 import ./account
+import ./results { Ballot, Results }
 import ./state { Details, State }
 
 pub type Stage = state.Stage
 
 pub data Member { key id: Text, name: Text, is_me: Bool, has_weighed: Bool }
+
+// What the researcher's later moves depend on. While the weights are revealed they can't change,
+// so the round stands for the results too.
+pub data Progress { stage: Stage, round: Int, weighed_ids: List<Text> }
 
 pub data Board {
   id: Text,
@@ -21,6 +26,8 @@ pub data Board {
   members: List<Member>,
   invited: List<Text>,
   my_points: List<Points>,
+  progress: Progress,
+  results: Results?,
 }
 
 export query get(user: User, db: State, id: Text) -> Board {
@@ -37,6 +44,8 @@ export query get(user: User, db: State, id: Text) -> Board {
     members: viewer.member_ids(db).map(member_id => member(db, viewer, member_id)),
     invited: viewer.invited(db),
     my_points: viewer.own_points(db),
+    progress: progress(db, viewer),
+    results: revealed_results(db, viewer),
   }
 }
 
@@ -46,5 +55,29 @@ fn member(db: State, viewer: Viewer, id: Str) -> Member {
     name: account.name_of(db, id),
     is_me: id == viewer.user_id,
     has_weighed: db.weights.has((viewer.shortlist_id, id)),
+  }
+}
+
+pub fn progress(db: State, viewer: Viewer) -> Progress {
+  Progress {
+    stage: viewer.shortlist.stage,
+    round: viewer.shortlist.round,
+    weighed_ids: viewer.member_ids(db).filter(id => db.weights.has((viewer.shortlist_id, id))),
+  }
+}
+
+pub fn revealed_results(db: State, viewer: Viewer) -> Results? {
+  if not viewer.shortlist.stage.shows_weights() { return none }
+  sheet = viewer.sheet(db)
+  ballots = viewer.member_ids(db).filter_map(member_id => ballot(db, viewer, member_id))
+  results.work_out(sheet.scores(), sheet.criteria.size, ballots)
+}
+
+fn ballot(db: State, viewer: Viewer, member_id: Str) -> Ballot? {
+  Ballot {
+    member_id,
+    name: account.name_of(db, member_id),
+    is_me: member_id == viewer.user_id,
+    weights: points.as_numbers(try viewer.weights_of(db, member_id)),
   }
 }

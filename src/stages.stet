@@ -4,6 +4,7 @@ import calls { Seen }
 import server/backend { User }
 import ../share/sheet { Sheet }
 import ./access { Viewer }
+import ./board { Progress }
 import ./state { Shortlist, State }
 
 // allow(mass-assignment): The sheet that was seen is only compared.
@@ -12,6 +13,20 @@ export mutation open_weighting(user: User, edit db: State, id: Text, seen: Seen<
   sheet = viewer.sheet(db)
   seen.check_unchanged(sheet)
   if sheet.what_is_missing() is some(missing) { fail calls.invalid(missing) }
+  start_round(edit db, viewer)
+}
+
+export mutation reveal_weights(user: User, edit db: State, id: Text, seen: Seen<Progress>) {
+  viewer = access.viewer(db, user, id, :reveal_weights)
+  progress = board.progress(db, viewer)
+  seen.check_unchanged(progress, "Who has weighed in has just changed. Check it, and try again.")
+  if progress.weighed_ids.is_empty() { fail calls.invalid("Nobody's weights are in yet.") }
+  db.shortlists.put(id, Shortlist { ..viewer.shortlist, stage: :comparing })
+}
+
+export mutation reopen_weighting(user: User, edit db: State, id: Text, seen: Seen<Progress>) {
+  viewer = access.viewer(db, user, id, :conclude)
+  seen.check_unchanged(board.progress(db, viewer))
   start_round(edit db, viewer)
 }
 

@@ -8,6 +8,7 @@ import ./main { play }
 import ./scoring { add_scored, scored_shortlist, sheet_of }
 import ./shortlists { Details }
 import ./team { seated }
+import ./weighing { first_save, weigh }
 
 with scenarios
 
@@ -24,6 +25,28 @@ pub fn weighting_team() -> Team {
 
 pub fn lock_scores(researcher: TestClient, id: Str) {
   researcher.send(Server.stages.open_weighting(id, Seen.of(sheet_of(researcher, id))))
+}
+
+pub fn seen_now(client: TestClient, id: Str) -> Seen<Progress> {
+  Seen.of(client.send(Server.board.get(id)).progress)
+}
+
+pub fn reveal_now(researcher: TestClient, id: Str) {
+  researcher.send(Server.stages.reveal_weights(id, seen_now(researcher, id)))
+}
+
+//               Price  Support  Speed       Acme   Bolt  Cedar
+//     Ann         70      10      20         770    590    630
+//     Bo          10      30      60         510    770    690
+//     Cy          20      70      10         510    610    810
+//     Together   100     110      90       1,790  1,970  2,130
+pub fn comparing_team() -> Team {
+  team = weighting_team()
+  weigh(team.ann, team.id, [70, 10, 20])
+  weigh(team.bo, team.id, [10, 30, 60])
+  weigh(team.cy, team.id, [20, 70, 10])
+  reveal_now(team.rita, team.id)
+  team
 }
 
 fn expect_no_edits(client: TestClient, id: Str, message: Str) {
@@ -75,6 +98,42 @@ test "if an edit races the lock, just one of them is saved" {
 
     simulate(only: [], () => {
       replies = tasks.map_index(2, at => rita.post_call(racing[at]))
+      expect replies.count(reply => reply.status() == 200) == 1
+    })
+  })
+}
+
+test "only the researcher reveals the weights, which are then fixed until another round" {
+  play(() => {
+    Team { id, rita, ann, bo, .. } = weighting_team()
+    expect reveal_now(rita, id) fails e and e.message == "Nobody's weights are in yet."
+    weigh(ann, id, [70, 10, 20])
+    expect reveal_now(ann, id) fails e and e.kind is :forbidden
+    reveal_now(rita, id)
+    expect weigh(bo, id, [0, 0, 100]) fails e and e.message.starts_with("Weighting has closed")
+
+    reopening = Server.stages.reopen_weighting(id, seen_now(rita, id))
+    expect ann.send(reopening) fails e and e.kind is :forbidden
+    rita.send(reopening)
+    expect bo.send(Server.board.get(id)).results is none
+    expect_no_edits(rita, id, "Weighting has opened")
+    weigh(bo, id, [0, 0, 100])
+    reveal_now(rita, id)
+    expect bo.send(Server.board.get(id)).results?.combined == some([70, 10, 120])
+    expect rita.send(reopening) fails e and e.code == "changed_elsewhere"
+  })
+}
+
+test "if a late member races the reveal, either they or the researcher is told" {
+  play(() => {
+    Team { id, rita, ann, bo, .. } = weighting_team()
+    weigh(ann, id, [70, 10, 20])
+    revealing = Server.stages.reveal_weights(id, seen_now(rita, id))
+    simulate(only: [], () => {
+      replies = tasks.map_index(2, at => {
+        if at == 0 { rita.post_call(revealing) } else { bo.post_call(first_save(id, [0, 0, 100])) }
+      })
+
       expect replies.count(reply => reply.status() == 200) == 1
     })
   })
