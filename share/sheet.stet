@@ -31,6 +31,10 @@ pub fn Sheet.blank_ratings(self) -> List<Rating> {
   @criteria.map(criterion => Rating { criterion_id: criterion.id })
 }
 
+pub fn Sheet.candidate_names(self, positions: [Int]) -> List<Text> {
+  positions.map(at => Text(@candidates[at].name))
+}
+
 pub fn Sheet.is_complete(self) -> Bool {
   @criteria.size >= 2 and @candidates.size >= 2 and @candidates.all(candidate => {
     candidate.ratings.size == @criteria.size

@@ -7,7 +7,7 @@ pub view Swatch(criterion: Int) {
   <span class="swatch criterion-{criterion}" aria-hidden="true"></span>
 }
 
-fn percent(part: Int, whole: Int) -> F64 { 100.0 * F64(part) / F64(whole) }
+pub fn percent(part: Int, whole: Int) -> F64 { 100.0 * F64(part) / F64(whole) }
 
 // One criterion's part of a bar.
 view Segment(criterion: Int, part: Int, whole: Int, tip: Text) {

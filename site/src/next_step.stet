@@ -1,6 +1,7 @@
 // Says where a shortlist stands, and gives the researcher the buttons that move it on.
 import calls
 import icons { Icon }
+import locale
 import widgets/dialog
 import ../../src/board { Board }
 import ../../src/stages
@@ -8,7 +9,8 @@ import ../../src/stages
 pub view NextStep(board: Board) {
   match board.stage {
     :scoring => <WhileScoring board={board}/>
-    else => <WhileWeighting board={board}/>
+    :weighting => <WhileWeighting board={board}/>
+    else => <WhileComparing board={board}/>
   }
 }
 
@@ -46,7 +48,16 @@ view WhileScoring(board: Board) {
 }
 
 view WhileWeighting(board: Board) {
-  live weighed = board.members.count(member => member.has_weighed)
+  live weighed = board.progress.weighed_ids.size
+
+  // Weights are expected to come in as the researcher watches, so only a change after the question
+  // was asked stops them.
+  fn reveal_weights() {
+    seen = calls.Seen.of(board.progress)
+    if await dialog.confirm("Reveal the weights?", who_is_left_out(board), accept: "Reveal them") {
+      await Server.stages.reveal_weights(board.id, seen)
+    }
+  }
 
   <div class="callout">
     <Icon name={icons.lock}/>
@@ -54,7 +65,10 @@ view WhileWeighting(board: Board) {
       if board.members.is_empty() {
         <strong>"Nobody has joined yet. "</strong> "Invite the people who have a say."
       } else {
-        <strong>"Weights are in from {@weighed} of {board.members.size}. "</strong>
+        <strong>
+          if board.progress.round > 1 { "Round {board.progress.round}. " }
+          "Weights are in from {@weighed} of {board.members.size}. "
+        </strong>
         if board.is_researcher {
           "They're sealed until you reveal them."
         } else {
@@ -62,5 +76,48 @@ view WhileWeighting(board: Board) {
         }
       }
     </p>
+    if board.allowed.has(:reveal_weights) {
+      <button class="primary" disabled={@weighed == 0} on.click={await reveal_weights()}>
+        "Reveal the weights"
+      </button>
+    }
+  </div>
+}
+
+fn who_is_left_out(board: Board) -> Text {
+  waiting = board.members.filter(member => not member.has_weighed).map(member => copy member.name)
+    + board.invited
+  if waiting.is_empty() {
+    return "Everyone has weighed in. The whole team will see the results."
+  }
+
+  "This closes weighting without {locale.list(waiting)}."
+}
+
+view WhileComparing(board: Board) {
+  live decision = calls.deciding_on(board.progress)
+
+  fn reopen() {
+    detail = "The results are hidden while members change their weights. The scores stay locked."
+    if await dialog.confirm("Start another round?", detail, accept: "Reopen weighting") {
+      await Server.stages.reopen_weighting(board.id, @decision.seen)
+    }
+  }
+
+  <div class="callout">
+    <Icon name={icons.messages_square}/>
+    <p>
+      <strong>"The weights are revealed. "</strong>
+      if board.is_researcher {
+        "Talk through where you differ, and then record the choice."
+      } else {
+        "Talk through where you differ, and then {board.researcher} records the choice."
+      }
+    </p>
+    if board.allowed.has(:conclude) {
+      <div class="row">
+        <button on.click={await reopen()}>"Another round"</button>
+      </div>
+    }
   </div>
 }

@@ -3,6 +3,7 @@ import widgets/tabs
 import ../../src/board { Board }
 import ./layout { Shell }
 import ./next_step { NextStep }
+import ./results_panel { ResultsPanel }
 import ./scores_panel { ScoresPanel }
 import ./shortlist_menu { ShortlistMenu }
 import ./stage_marks { Stepper }
@@ -10,6 +11,7 @@ import ./team_panel { TeamPanel }
 import ./weights_panel { WeightsPanel }
 
 table Tab | label: Str {
+  results | "Results"
   weights | "Your weights"
   scores  | "Scores"
   team    | "Team"
@@ -20,7 +22,8 @@ fn tabs_for(shown: Board) -> List<Tab> {
   if shown.allowed.has(:weigh) { return [:weights, :scores, :team] }
   match shown.stage {
     :weighting => [:team, :scores]
-    else => [:scores, :team]
+    :comparing | :decided => [:results, :scores, :team]
+    :scoring | :called_off => [:scores, :team]
   }
 }
 
@@ -28,6 +31,14 @@ view ShortlistScreen(id: Text, edit tab: Tab? = none) at "/shortlists/{id}" in S
   live board = await Server.board.get(id)
   live offered = tabs_for(@board)
   live selected = @offered.first_where(it => it == @tab) else @offered[0]
+  var last_stage = @board.stage
+
+  // A new stage brings everyone to its first tab.
+  task follow_stage {
+    restart on @board.stage
+
+    if @board.stage != @last_stage { (@tab, @last_stage) = (none, @board.stage) }
+  }
 
   <title>{@board.details.title}</title>
   <header class="shortlist-header">
@@ -54,6 +65,9 @@ view ShortlistScreen(id: Text, edit tab: Tab? = none) at "/shortlists/{id}" in S
       <div hidden={@selected is not :weights}>
         <WeightsPanel id={id} sheet={@board.sheet} saved={@board.my_points}/>
       </div>
+    }
+    if @selected is :results and @board.results is some(results) {
+      <ResultsPanel board={@board} results={results}/>
     }
     if @selected is :scores { <ScoresPanel board={@board}/> }
     if @selected is :team { <TeamPanel board={@board}/> }

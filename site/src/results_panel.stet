@@ -1,0 +1,128 @@
+// The team's favorite, each member's, and the totals behind them.
+import fields
+import locale
+import extra/data_table
+import ../../share/sheet { Sheet, top_score }
+import ../../share/tally
+import ../../src/board { Board }
+import ../../src/results { Results }
+import ./charts { Ranking, Swatch, WeightsBar }
+import ./outcome_card { OutcomeCard }
+
+pub view ResultsPanel(board: Board, results: Results) {
+  live absent =
+    board.members.filter(member => not member.has_weighed).map(member => copy member.name)
+
+  <div class="columns overview">
+    <Verdict sheet={board.sheet} results={results}/>
+    <CombinedWeights sheet={board.sheet} results={results}/>
+  </div>
+  <section class="stack">
+    <hgroup>
+      <h2>"Whose favorite wins, and why"</h2>
+      if not @absent.is_empty() {
+        <p>"Not counted, with no weights: {locale.list(@absent)}."</p>
+      }
+    </hgroup>
+    <ul class="tiles">
+      for outcome in results.outcomes key outcome.ballot.member_id {
+        <OutcomeCard sheet={board.sheet} outcome={outcome} is_tie={results.winners.size > 1}/>
+      }
+    </ul>
+  </section>
+  <section class="stack">
+    <hgroup>
+      <h2>"Every total"</h2>
+      <p>"The same scores, times each person's weights. Each row's favorite is marked."</p>
+    </hgroup>
+    <TotalsTable sheet={board.sheet} results={results}/>
+  </section>
+}
+
+view Verdict(sheet: Sheet, results: Results) {
+  live names = locale.list(sheet.candidate_names(results.winners))
+
+  <div class="card stack wide verdict">
+    <hgroup>
+      <h2>
+        if results.winners.size == 1 {
+          "{@names} is the team's favorite"
+        } else {
+          "{@names} tie as the team's favorite"
+        }
+      </h2>
+      <p>
+        "Totals under the combined weights, out of {(top_score * results.combined.sum()).with_commas()}."
+      </p>
+    </hgroup>
+    <Ranking sheet={sheet} weights={results.combined}/>
+  </div>
+}
+
+view CombinedWeights(sheet: Sheet, results: Results) {
+  <div class="card stack combined">
+    <hgroup>
+      <h2>"Combined weights"</h2>
+      <p>
+        "{results.combined.sum().with_commas()} points from {results.outcomes.size.with_noun("person", "people")}."
+      </p>
+    </hgroup>
+    <WeightsBar criteria={sheet.criteria} weights={results.combined}/>
+    <ul class="list">
+      for at, criterion in sheet.criteria {
+        <li>
+          <span><Swatch criterion={at}/>{criterion.name}</span> " "
+          <b class="end number">{results.combined[at].with_commas()}</b>
+        </li>
+      }
+    </ul>
+  </div>
+}
+
+data TotalsRow { id: Text, name: Text, totals: List<Int> }
+
+TotalsRow is fields.Fields
+
+fn totals_rows(sheet: Sheet, results: Results) -> List<TotalsRow> {
+  var rows = results.outcomes.map(it => TotalsRow {
+    id: it.ballot.member_id,
+    name: it.ballot.name,
+    totals: it.totals,
+  })
+
+  rows.push(TotalsRow {
+    id: "team",
+    name: "Combined",
+    totals: tally.totals(sheet.scores(), results.combined),
+  })
+
+  rows
+}
+
+fn totals_columns(sheet: Sheet) -> List<data_table.Column> {
+  var columns =
+    sheet.candidates.map(it => data_table.column(it.id, it.name, numeric: true, has_data: false))
+  columns.insert(0, data_table.column("name", "Weights", sortable: false))
+  columns
+}
+
+view TotalsTable(sheet: Sheet, results: Results) {
+  live rows = totals_rows(sheet, results)
+  live columns = totals_columns(sheet)
+  live table = data_table.table(@rows, row => row.id, @columns)
+
+  <data_table.Table table={@table} label="Every total" cards={false} class="totals pin-first">
+    view cell(row, field) {
+      if sheet.candidates.find_where(it => it.id == field) is some(at) {
+        total = row.totals[at]
+        if total == row.totals.max() {
+          <mark>{total.with_commas()}</mark>
+        } else {
+          {total.with_commas()}
+        }
+      } else {
+        <span class.team-row={row.id == "team"}>{row.name}</span>
+      }
+    }
+  </data_table.Table>
+}

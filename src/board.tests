@@ -1,0 +1,106 @@
+// These read the results back from the page. The sums are worked out beside `comparing_team`.
+import test_tabs { becomes_true, css }
+import server/scenarios
+import ./account { joined }
+import ./main { play }
+import ./scoring { add_scored }
+import ./stages { Team, comparing_team, lock_scores, reveal_now, weighting_team }
+import ./team { seated }
+import ./weighing { weigh }
+import ./shortlists
+
+with scenarios
+
+test "the team sees each favorite, the winner, and what's behind each that loses" with test_tabs {
+  play(() => {
+    Team { id, bo, .. } = comparing_team()
+    tab = bo.open_tab("/shortlists/{id}")
+    expect tab.is_visible("Cedar is the team's favorite")
+    expect tab.is_visible("Totals under the combined weights, out of 3,000.")
+    expect tab.texts(css(".ranking .name")) == ["Cedar", "Bolt", "Acme"]
+    expect tab.texts(css(".ranking .total")) == ["2,130", "1,970", "1,790"]
+    expect tab.attribute(css(`[data-tip="Support: 9 × 110 = 990"]`), "style") == "width: 33%;"
+    expect tab.is_visible("300 points from 3 people.")
+    expect tab.texts(css(".combined li")) == ["Price 100", "Support 110", "Speed 90"]
+
+    expect tab.texts(css(".outcome small")) == ["Ann", "Bo (you)", "Cy"]
+    expect tab.texts(css(".outcome h3")) == ["Acme", "Bolt", "Cedar"]
+    expect tab.texts(css(".outcome .badge")) == ["Loses", "Loses", "Wins"]
+    expect tab.texts(css(".points > span"))[3..6] == ["Price 10", "Support 30", "Speed 60"]
+    expect tab.texts(css(".explanation p")) == [
+      "Prefers Acme to Cedar by 140, mostly for Price.",
+      "Prefers Bolt to Cedar by 80, mostly for Speed.",
+    ]
+    expect tab.texts(css(".lead b")) == ["+210", "−50", "−20", "−10", "−90", "+180"]
+    expect tab.texts(css(".lead.main b")) == ["+210", "+180"]
+    expect tab.attribute(css(".outcome:nth-child(2) .criterion-1 .against"), "style")
+      == "width: 25%;"
+
+    expect tab.texts(css(".totals thead th")) == ["Weights", "Acme", "Bolt", "Cedar"]
+    expect tab.texts(css(".totals tbody tr > *")).join(" ")
+      == "Ann 770 590 630 Bo 510 770 690 Cy 510 610 810 Combined 1,790 1,970 2,130"
+    expect tab.texts(css(".totals mark")) == ["770", "770", "810", "2,130"]
+    expect not tab.is_visible("Another round")
+  })
+}
+
+// The combined weights are 90, 90 and 120, which give Acme 1,770, and Bolt and Cedar 2,070.
+test "winners that tie are shown so, and a loser is compared with each" with test_tabs {
+  play(() => {
+    Team { id, rita, ann, bo, cy } = weighting_team()
+    weigh(ann, id, [90, 0, 10])  // 860, 540 and 600
+    weigh(bo, id, [0, 50, 50])   // 450, 750 and 750
+    weigh(cy, id, [0, 40, 60])   // 460, 780 and 720
+    reveal_now(rita, id)
+    tab = rita.open_tab("/shortlists/{id}")
+    expect tab.is_visible("Bolt and Cedar tie as the team's favorite")
+    expect tab.texts(css(".ranking .name")) == ["Bolt Tied", "Cedar Tied", "Acme"]
+    expect tab.texts(css(".outcome h3")) == ["Acme", "Bolt and Cedar (tied)", "Bolt"]
+    expect tab.texts(css(".outcome .badge")) == ["Loses", "Ties for first", "Ties for first"]
+    expect tab.texts(css(".totals mark")) == ["860", "750", "750", "780", "2,070", "2,070"]
+    expect tab.texts(css(".explanation p")) == [
+      "Prefers Acme to Bolt by 320, mostly for Price.",
+      "Prefers Acme to Cedar by 260, mostly for Price.",
+    ]
+  })
+}
+
+// For Ann, Acme leads by 4 × 20 on price and 2 × 40 on support, and trails by 2 × 40 on speed.
+test "criteria that count equally are both named" with test_tabs {
+  play(() => {
+    rita = joined("Rita")
+    id = rita.send(Server.shortlists.start(Details { title: "Couriers" }))
+    add_scored(rita, id, "Acme", [8, 6, 1])
+    add_scored(rita, id, "Bolt", [4, 4, 3])
+    (ann, bo) = (seated(rita, id, "Ann"), seated(rita, id, "Bo"))
+    lock_scores(rita, id)
+    weigh(ann, id, [20, 40, 40])
+    weigh(bo, id, [0, 0, 100])
+    reveal_now(rita, id)
+    expect ann.open_tab("/shortlists/{id}").texts(css(".explanation p"))
+      == ["Prefers Acme to Bolt by 80, equally for Price and Support."]
+  })
+}
+
+test "a member's screen follows as the researcher reveals without them, and reopens"
+    with test_tabs {
+  play(() => {
+    Team { id, rita, ann, bo, .. } = weighting_team()
+    (desk, phone) = (rita.open_tab("/shortlists/{id}"), bo.open_tab("/shortlists/{id}"))
+    expect desk.is_disabled("Reveal the weights")
+    weigh(ann, id, [70, 10, 20])
+    test_tabs.wait(2s)
+    expect desk.texts(css(".team .badge")) == ["Weights in", "No weights", "No weights"]
+    desk.click("Scores")
+    desk.click("Reveal the weights")
+    expect desk.is_visible("This closes weighting without Bo and Cy.")
+    desk.click("Reveal them")
+    expect desk.is_visible("Acme is the team's favorite")
+    expect becomes_true(3s, () => phone.is_visible("Not counted, with no weights: Bo and Cy."))
+
+    desk.click("Another round")
+    desk.click("Reopen weighting")
+    expect becomes_true(3s, () => phone.is_visible("100 points left"))
+    expect phone.has_text(css(".callout"), "Round 2. Weights are in from 1 of 3.")
+  })
+}
