@@ -15,6 +15,8 @@ pub data Member { key id: Text, name: Text, is_me: Bool, has_weighed: Bool }
 // so the round stands for the results too.
 pub data Progress { stage: Stage, round: Int, weighed_ids: List<Text> }
 
+pub data RecordedChoice { candidate: Text, reason: Text, made_at: Moment, follows_weights: Bool }
+
 pub data Board {
   id: Text,
   details: Details,
@@ -28,6 +30,7 @@ pub data Board {
   my_points: List<Points>,
   progress: Progress,
   results: Results?,
+  choice: RecordedChoice?,
 }
 
 export query get(user: User, db: State, id: Text) -> Board {
@@ -46,6 +49,7 @@ export query get(user: User, db: State, id: Text) -> Board {
     my_points: viewer.own_points(db),
     progress: progress(db, viewer),
     results: revealed_results(db, viewer),
+    choice: recorded_choice(db, viewer),
   }
 }
 
@@ -66,7 +70,7 @@ pub fn progress(db: State, viewer: Viewer) -> Progress {
   }
 }
 
-pub fn revealed_results(db: State, viewer: Viewer) -> Results? {
+fn revealed_results(db: State, viewer: Viewer) -> Results? {
   if not viewer.shortlist.stage.shows_weights() { return none }
   sheet = viewer.sheet(db)
   ballots = viewer.member_ids(db).filter_map(member_id => ballot(db, viewer, member_id))
@@ -79,5 +83,26 @@ fn ballot(db: State, viewer: Viewer, member_id: Str) -> Ballot? {
     name: account.name_of(db, member_id),
     is_me: member_id == viewer.user_id,
     weights: points.as_numbers(try viewer.weights_of(db, member_id)),
+  }
+}
+
+pub fn is_winner(db: State, viewer: Viewer, candidate_id: Str) -> Bool {
+  found = revealed_results(db, viewer) else return false
+  sheet = viewer.sheet(db)
+  found.winners.any(at => sheet.candidates[at].id == candidate_id)
+}
+
+pub fn chosen_name(db: State, viewer: Viewer) -> Text? {
+  choice = try viewer.shortlist.choice
+  viewer.sheet(db).candidates.first_where(it => it.id == choice.candidate_id)?.name
+}
+
+fn recorded_choice(db: State, viewer: Viewer) -> RecordedChoice? {
+  choice = try viewer.shortlist.choice
+  RecordedChoice {
+    candidate: try chosen_name(db, viewer),
+    reason: choice.reason,
+    made_at: choice.made_at,
+    follows_weights: is_winner(db, viewer, choice.candidate_id),
   }
 }

@@ -5,6 +5,7 @@ import server/private_rows { Private }
 import ../share/sheet { Criterion, Sheet }
 import ./access
 import ./account
+import ./board
 import ./state { Shortlist, Stage, State }
 
 pub type Details = state.Details
@@ -15,6 +16,8 @@ pub data Summary {
   stage: Stage,
   researcher: Text,
   is_researcher: Bool,
+  needs_my_weights: Bool,
+  chosen: Text?,
 }
 
 export query mine(user: User, db: State) -> List<Summary> {
@@ -24,6 +27,8 @@ export query mine(user: User, db: State) -> List<Summary> {
     stage: viewer.shortlist.stage,
     researcher: account.name_of(db, viewer.shortlist.researcher_id),
     is_researcher: viewer.is_researcher(),
+    needs_my_weights: viewer.allowed().has(:weigh) and viewer.weights_of(db, user.id) is none,
+    chosen: board.chosen_name(db, viewer),
   })
 }
 

@@ -1,11 +1,12 @@
 // How the researcher moves a shortlist on. Each move takes what they were looking at, and is
 // refused if that has changed.
 import calls { Seen }
-import server/backend { User }
+import unicode
+import server/backend { Tx, User }
 import ../share/sheet { Sheet }
 import ./access { Viewer }
 import ./board { Progress }
-import ./state { Shortlist, State }
+import ./state { Choice, Reason, Shortlist, State }
 
 // allow(mass-assignment): The sheet that was seen is only compared.
 export mutation open_weighting(user: User, edit db: State, id: Text, seen: Seen<Sheet>) {
@@ -28,6 +29,29 @@ export mutation reopen_weighting(user: User, edit db: State, id: Text, seen: See
   viewer = access.viewer(db, user, id, :conclude)
   seen.check_unchanged(board.progress(db, viewer))
   start_round(edit db, viewer)
+}
+
+export mutation record_choice(
+  user: User,
+  edit db: State,
+  edit tx: Tx,
+  id: Text,
+  seen: Seen<Progress>,
+  candidate_id: Text,
+  reason: Reason,
+) {
+  viewer = access.viewer(db, user, id, :conclude)
+  seen.check_unchanged(board.progress(db, viewer))
+  if not viewer.sheet(db).candidates.any(it => it.id == candidate_id) {
+    fail calls.invalid("Choose one of the candidates.")
+  }
+
+  if unicode.trim(reason).is_empty() and not board.is_winner(db, viewer, candidate_id) {
+    fail calls.invalid("That isn't the team's favorite, so tell them why.", field: "reason")
+  }
+
+  choice = Choice { candidate_id, reason, made_at: tx.now }
+  db.shortlists.put(id, Shortlist { ..viewer.shortlist, stage: :decided, choice })
 }
 
 fn start_round(edit db: State, viewer: Viewer) {

@@ -1,7 +1,7 @@
 import calls { Edit }
 import tasks
 import test_tabs { becomes_true, css }
-import server/scenarios { TestClient }
+import server/scenarios { TestClient, kill, start }
 import ../share/sheet { Candidate, Criterion }
 import ./account { joined }
 import ./main { play }
@@ -47,6 +47,16 @@ pub fn comparing_team() -> Team {
   weigh(team.cy, team.id, [20, 70, 10])
   reveal_now(team.rita, team.id)
   team
+}
+
+pub fn choosing(
+  client: TestClient,
+  id: Str,
+  position: Int,
+  reason: Str = "",
+) -> calls.ExportCall<()> {
+  candidate_id = copy sheet_of(client, id).candidates[position].id
+  Server.stages.record_choice(id, seen_now(client, id), candidate_id, reason)
 }
 
 fn expect_no_edits(client: TestClient, id: Str, message: Str) {
@@ -139,6 +149,35 @@ test "if a late member races the reveal, either they or the researcher is told" 
   })
 }
 
+test "the choice is the researcher's, comes after the results that they saw, and is final" {
+  play(() => {
+    Team { id, rita, ann, .. } = comparing_team()
+    first_round = choosing(rita, id, 2)
+    expect ann.send(first_round) fails e and e.message == "Only the researcher can do that."
+    expect rita.send(Server.stages.record_choice(id, seen_now(rita, id), "Zed", "Why not?")) fails e
+      and e.message == "Choose one of the candidates."
+    rita.send(Server.stages.reopen_weighting(id, seen_now(rita, id)))
+    expect rita.send(choosing(rita, id, 2)) fails e and e.message == "Weighting is still open."
+    reveal_now(rita, id)
+    expect rita.send(first_round) fails e and e.code == "changed_elsewhere"
+
+    rita.send(choosing(rita, id, 2))
+    kill()
+    start([])
+    for call in [
+      choosing(rita, id, 0, "Cheaper"),
+      Server.stages.reopen_weighting(id, seen_now(rita, id)),
+    ] {
+      expect rita.send(call) fails e and e.message == "The choice has been recorded, and is final."
+    }
+
+    expect weigh(ann, id, [0, 0, 100]) fails e and e.kind is :forbidden
+    expect ann.send(Server.board.get(id)).choice is some(choice)
+      and choice.candidate == "Cedar"
+      and choice.follows_weights
+  })
+}
+
 // ## Through the page
 
 test "the researcher is told what's missing, and then locks the scores" with test_tabs {
@@ -158,5 +197,25 @@ test "the researcher is told what's missing, and then locks the scores" with tes
     expect tab.texts(css(".stepper [aria-current] b")) == ["Weighting"]
     tab.click(test_tabs.role(:tab, "Scores"))
     expect tab.count(css(".score")) == 6 and not tab.is_visible("Edit Acme")
+  })
+}
+
+test "a choice against the weights needs a reason, and the team is shown both" with test_tabs {
+  play(() => {
+    Team { id, rita, ann, .. } = comparing_team()
+    (desk, phone) = (rita.open_tab("/shortlists/{id}"), ann.open_tab("/"))
+    desk.click("Record the choice")
+    expect desk.is_checked("Cedar")
+    desk.click("Bolt")
+    desk.click("Record it")
+    expect desk.is_visible("That isn't the team's favorite, so tell them why.")
+    desk.type("Why go against the weights?", "Cedar withdrew its quote.")
+    desk.click("Record it")
+
+    expect becomes_true(3s, () => phone.is_visible("Bolt was chosen"))
+    phone.visit("/shortlists/{id}")
+    expect phone.is_visible("Bolt was chosen") and phone.is_visible("Cedar withdrew its quote.")
+    expect phone.is_visible("It goes against the combined weights.")
+    expect phone.is_visible("Cedar is the team's favorite")
   })
 }

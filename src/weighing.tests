@@ -127,3 +127,12 @@ test "points can be spread evenly or scaled, and are saved even if the reply is 
     expect tab.is_visible("All 100 saved") and points_of(ann, id) == [0, 50, 50]
   })
 }
+
+test "the home screen reminds just the members whose weights aren't in" with test_tabs {
+  play(() => {
+    Team { id, rita, ann, bo, .. } = weighting_team()
+    weigh(ann, id, [70, 10, 20])
+    is_reminded = [rita, ann, bo].map(it => it.open_tab("/").is_visible("Waiting for your weights"))
+    expect is_reminded == [false, false, true]
+  })
+}

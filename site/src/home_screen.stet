@@ -66,6 +66,8 @@ view SummaryCard(summary: Summary) {
   <li class="card stack">
     <h2><a href="/shortlists/{summary.id}">{summary.details.title}</a></h2>
     <p class="muted brief">{summary.details.brief}</p>
+    if summary.needs_my_weights { <p class="status warning">"Waiting for your weights"</p> }
+    if summary.chosen is some(name) { <p class="status success">"{name} was chosen"</p> }
     <div class="row">
       <StageBadge stage={summary.stage}/>
       <small class="muted end">

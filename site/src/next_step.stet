@@ -5,12 +5,18 @@ import locale
 import widgets/dialog
 import ../../src/board { Board }
 import ../../src/stages
+import ./choice { ChoiceDialog, ChoiceRecord }
 
 pub view NextStep(board: Board) {
   match board.stage {
     :scoring => <WhileScoring board={board}/>
     :weighting => <WhileWeighting board={board}/>
-    else => <WhileComparing board={board}/>
+    :comparing => <WhileComparing board={board}/>
+    else => {
+      if board.choice is some(choice) {
+        <ChoiceRecord choice={choice} researcher={board.researcher}/>
+      }
+    }
   }
 }
 
@@ -96,6 +102,7 @@ fn who_is_left_out(board: Board) -> Text {
 
 view WhileComparing(board: Board) {
   live decision = calls.deciding_on(board.progress)
+  var is_choosing = false
 
   fn reopen() {
     detail = "The results are hidden while members change their weights. The scores stay locked."
@@ -117,7 +124,16 @@ view WhileComparing(board: Board) {
     if board.allowed.has(:conclude) {
       <div class="row">
         <button on.click={await reopen()}>"Another round"</button>
+        <button class="primary" on.click={@is_choosing = true}>"Record the choice"</button>
       </div>
     }
   </div>
+  if @is_choosing and board.results is some(results) {
+    <ChoiceDialog
+      board={board}
+      results={results}
+      seen={@decision.seen}
+      on.close={@is_choosing = false}
+    />
+  }
 }
