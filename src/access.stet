@@ -8,28 +8,39 @@ import ../share/sheet { Sheet }
 import ./account
 import ./state { Shortlist, Stage, State }
 
-pub type Action = see | weigh | leave | manage_team | prepare | reveal_weights | conclude
+pub type Action =
+  | see
+  | weigh
+  | leave
+  | manage_team
+  | prepare
+  | reveal_weights
+  | conclude
+  | call_off
+  | start_again
 
 // Says why someone on a team may not do something. The first row that matches wins.
 table refusal(action: Action, is_researcher: Bool, stage: Stage) -> Str? {
-  :see            | _     | _           => none
-  :weigh          | true  | _           => "The researcher scores the candidates, and doesn't weigh the criteria."
-  :weigh          | _     | :weighting  => none
-  :weigh          | _     | :scoring    => "Weighting hasn't opened yet."
-  :weigh          | _     | _           => "Weighting has closed, so your weights can't change."
-  :leave          | false | _           => none
-  :leave          | true  | _           => "A researcher can't leave their own shortlist."
-  _               | false | _           => "Only the researcher can do that."
-  :manage_team    | _     | _           => none
-  :prepare        | _     | :scoring    => none
-  :prepare        | _     | _           => "Weighting has opened, so the shortlist and its scores are locked."
-  :reveal_weights | _     | :weighting  => none
-  :conclude       | _     | :comparing  => none  // They record the choice, or else reopen weighting.
-  _               | _     | :scoring    => "Weighting hasn't opened yet."
-  _               | _     | :weighting  => "Weighting is still open."
-  _               | _     | :comparing  => "The weights have already been revealed."
-  _               | _     | :decided    => "The choice has been recorded, and is final."
-  _               | _     | :called_off => "This shortlist has been called off."
+  :see            | _     | _                        => none
+  :weigh          | true  | _                        => "The researcher scores the candidates, and doesn't weigh the criteria."
+  :weigh          | _     | :weighting               => none
+  :weigh          | _     | :scoring                 => "Weighting hasn't opened yet."
+  :weigh          | _     | _                        => "Weighting has closed, so your weights can't change."
+  :leave          | false | _                        => none
+  :leave          | true  | _                        => "A researcher can't leave their own shortlist."
+  _               | false | _                        => "Only the researcher can do that."
+  :manage_team    | _     | _                        => none
+  :prepare        | _     | :scoring                 => none
+  :prepare        | _     | _                        => "Weighting has opened, so the shortlist and its scores are locked."
+  :reveal_weights | _     | :weighting               => none
+  :conclude       | _     | :comparing               => none  // They record the choice, or else reopen weighting.
+  :call_off       | _     | :weighting or :comparing => none
+  :start_again    | _     | _                        => none
+  _               | _     | :scoring                 => "Weighting hasn't opened yet."
+  _               | _     | :weighting               => "Weighting is still open."
+  _               | _     | :comparing               => "The weights have already been revealed."
+  _               | _     | :decided                 => "The choice has been recorded, and is final."
+  _               | _     | :called_off              => "This shortlist has been called off."
 }
 
 // Someone on a shortlist's team. Only this module can make one, so an export can't skip the test.

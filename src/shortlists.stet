@@ -6,7 +6,7 @@ import ../share/sheet { Criterion, Sheet }
 import ./access
 import ./account
 import ./board
-import ./state { Shortlist, Stage, State }
+import ./state { Invitation, Shortlist, Stage, State }
 
 pub type Details = state.Details
 
@@ -45,6 +45,20 @@ export mutation start(edit db: State, edit tx: Tx, details: Details) -> Text {
   ]
 
   add_shortlist(edit db, edit tx, details, Sheet { criteria })
+}
+
+// This is how a locked score is corrected. Members weighed the old facts, so they're invited
+// afresh, and their weights aren't copied. Returns the copy's id.
+export mutation start_again(user: User, edit db: State, edit tx: Tx, id: Text) -> Text {
+  viewer = access.viewer(db, user, id, :start_again)
+  seated = viewer.member_ids(db).map(member_id => account.address_of(tx.members, member_id))
+  (addresses, sheet) = (seated + viewer.invited(db), viewer.sheet(db))
+  copy_id = add_shortlist(edit db, edit tx, viewer.shortlist.details, sheet)
+  for address in addresses {
+    db.invitations.put((copy_id, address), Invitation { sent_at: tx.now })
+  }
+
+  copy_id
 }
 
 fn add_shortlist(edit db: State, edit tx: Tx, details: Details, sheet: Sheet) -> Text {

@@ -2,6 +2,8 @@ import test_tabs { css, open_tab }
 import server/scenarios
 import ./account { join_by_form, joined }
 import ./main { play }
+import ./stages { Team, choosing, comparing_team, seen_now }
+import ./team
 
 with scenarios
 
@@ -56,5 +58,28 @@ test "the researcher renames a shortlist, and then deletes it" with test_tabs {
     tab.click("Delete")
     tab.click("Delete it")
     expect tab.address() == "/" and tab.is_visible("No shortlists yet")
+  })
+}
+
+test "to correct a score, the researcher calls a shortlist off and starts again" with test_tabs {
+  play(() => {
+    Team { id, rita, ann, .. } = comparing_team()
+    expect ann.send(Server.stages.call_off(id, seen_now(ann, id))) fails e and e.kind is :forbidden
+    expect ann.send(Server.shortlists.start_again(id)) fails e and e.kind is :forbidden
+    tab = rita.open_tab("/shortlists/{id}")
+    for label in ["More", "Call off", "Call it off"] { tab.click(label) }
+    expect tab.is_visible("Rita called this off. No choice was made.")
+    expect ann.send(Server.board.get(id)).results is none
+    expect rita.send(choosing(rita, id, 2)) fails e and e.message.contains("called off")
+
+    for label in ["More", "Start again from a copy", "Make the copy"] { tab.click(label) }
+    expect tab.texts(css(".score")).join(" ") == "9 4 5 5 6 9 6 9 6" and tab.is_visible("Edit Acme")
+    copy_id = copy ann.send(Server.team.my_invitations())[0].shortlist_id
+    ann.send(Server.team.accept(copy_id))
+    expect copy_id != id and ann.send(Server.board.get(copy_id)).my_points == [0, 0, 0]
+
+    // Deleting the copy takes it off its members' home screens too.
+    for label in ["More", "Delete", "Delete it"] { tab.click(label) }
+    expect ann.send(Server.shortlists.mine()).map(it => it.stage) == [:called_off]
   })
 }

@@ -54,6 +54,12 @@ export mutation record_choice(
   db.shortlists.put(id, Shortlist { ..viewer.shortlist, stage: :decided, choice })
 }
 
+export mutation call_off(user: User, edit db: State, id: Text, seen: Seen<Progress>) {
+  viewer = access.viewer(db, user, id, :call_off)
+  seen.check_unchanged(board.progress(db, viewer))
+  db.shortlists.put(id, Shortlist { ..viewer.shortlist, stage: :called_off })
+}
+
 fn start_round(edit db: State, viewer: Viewer) {
   round = viewer.shortlist.round + 1
   db.shortlists.put(viewer.shortlist_id, Shortlist { ..viewer.shortlist, stage: :weighting, round })

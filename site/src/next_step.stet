@@ -12,7 +12,8 @@ pub view NextStep(board: Board) {
     :scoring => <WhileScoring board={board}/>
     :weighting => <WhileWeighting board={board}/>
     :comparing => <WhileComparing board={board}/>
-    else => {
+    :called_off => <CalledOff researcher={board.researcher}/>
+    :decided => {
       if board.choice is some(choice) {
         <ChoiceRecord choice={choice} researcher={board.researcher}/>
       }
@@ -136,4 +137,11 @@ view WhileComparing(board: Board) {
       on.close={@is_choosing = false}
     />
   }
+}
+
+view CalledOff(researcher: Text) {
+  <div class="callout">
+    <Icon name={icons.ban}/>
+    <p><strong>"{researcher} called this off. "</strong> "No choice was made."</p>
+  </div>
 }

@@ -7,10 +7,12 @@ import widgets/dialog
 import widgets/menus
 import ../../src/board { Board }
 import ../../src/shortlists { Details }
+import ../../src/stages
 import ./layout { Field, FormButtons }
 
 pub view ShortlistMenu(board: Board) {
   live on_sheet = calls.deciding_on(board.sheet)
+  live on_progress = calls.deciding_on(board.progress)
   var is_renaming = false
 
   fn delete() {
@@ -25,11 +27,39 @@ pub view ShortlistMenu(board: Board) {
     }
   }
 
-  if board.allowed.has(:prepare) {
+  fn call_off() {
+    detail = "No choice can be recorded after that, and the weights are hidden for good."
+    if await dialog.confirm(
+      "Call off this shortlist?",
+      detail,
+      accept: "Call it off",
+      is_destructive: true,
+    ) {
+      await Server.stages.call_off(board.id, @on_progress.seen)
+    }
+  }
+
+  fn start_again() {
+    detail = "The copy has these scores, unlocked, and no weights. Everyone here is invited to it."
+    if await dialog.confirm("Start again from a copy?", detail, accept: "Make the copy") {
+      copy_id = await Server.shortlists.start_again(board.id)
+      router.push("/shortlists/{copy_id}")
+    }
+  }
+
+  if board.is_researcher {
     <menus.Menu aria-label="More" class="icon">
       view label() { <Icon name={icons.ellipsis}/> }
-      <menus.MenuItem on.click={@is_renaming = true}>"Edit title and background"</menus.MenuItem>
-      <menus.MenuItem on.click={await delete()}>"Delete"</menus.MenuItem>
+      if board.allowed.has(:prepare) {
+        <menus.MenuItem on.click={@is_renaming = true}>"Edit title and background"</menus.MenuItem>
+      }
+      <menus.MenuItem on.click={await start_again()}>"Start again from a copy"</menus.MenuItem>
+      if board.allowed.has(:prepare) {
+        <menus.MenuItem on.click={await delete()}>"Delete"</menus.MenuItem>
+      }
+      if board.allowed.has(:call_off) {
+        <menus.MenuItem on.click={await call_off()}>"Call off"</menus.MenuItem>
+      }
     </menus.Menu>
   }
   if @is_renaming {
