@@ -5,11 +5,14 @@
 :root { --font-heading: "Iowan Old Style", Charter, "Palatino Linotype", Georgia, serif }
 
 h1, h2, h3, p, li { overflow-wrap: anywhere }
-.shell > main { max-width: 72rem }
 .shell > main > form.card { max-width: 30rem }
 
 .shortlist-header { flex-wrap: nowrap; align-items: start }
 .panel { display: grid; grid-template-columns: minmax(0, 1fr); gap: 2.5rem }
+.panel > section { padding-top: 0; border-top: 0 }
+.panel header, .panel form > p { margin: 0 }
+.panel thead th, .panel thead th * { white-space: normal }
+.headline { font: 700 1.75rem/1.2 var(--font-heading) }
 .prose-text { max-width: 48rem; white-space: pre-line }
 
 .tiles {
@@ -32,7 +35,11 @@ h1, h2, h3, p, li { overflow-wrap: anywhere }
   background: color-mix(in oklab, var(--primary) 9%, var(--background));
 }
 .callout > svg { width: 1.25rem; height: 1.25rem; color: var(--primary-text) }
-.callout > p { flex: 1 1 14rem }
+.callout > p { flex: 1 1 14rem; max-width: none; margin: 0 }
+.callout > .row > button:not(.primary, .ghost, :hover) {
+  background: var(--card);
+  box-shadow: 0 0 0 1px var(--border);
+}
 
 /* Each criterion's color. Neighbors differ in lightness as well as in hue. */
 .criterion-0 { --swatch: light-dark(#3f5bc4, #7f96ee) }

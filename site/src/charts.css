@@ -7,7 +7,13 @@
   background: var(--swatch);
 }
 
-.bar { display: flex; height: 1.125rem; border-radius: .25rem; background: var(--muted); overflow: hidden }
+.bar {
+  display: flex;
+  height: 1.125rem;
+  border-radius: .25rem;
+  background: var(--muted);
+  overflow: hidden;
+}
 .weights-bar { height: .625rem; border-radius: 1rem }
 .segment { background: var(--swatch); box-shadow: inset -1px 0 var(--card) }
 
@@ -15,8 +21,20 @@
   .segment { transition: width .15s }
 }
 
-.ranking { display: grid; gap: 1rem; padding: 0; list-style: none; font-variant-numeric: tabular-nums }
-.ranking li { display: grid; grid-template-columns: auto 1fr auto; gap: .25rem .75rem; align-items: center; margin: 0 }
+.ranking {
+  display: grid;
+  gap: 1rem;
+  padding: 0;
+  list-style: none;
+  font-variant-numeric: tabular-nums;
+}
+.ranking li {
+  display: grid;
+  grid-template-columns: auto 1fr auto;
+  gap: .25rem .75rem;
+  align-items: center;
+  margin: 0;
+}
 .ranking .bar { grid-column: 2 / -1 }
 .place {
   grid-row: span 2;

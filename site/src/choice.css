@@ -1,4 +1,3 @@
 .choice { flex-wrap: nowrap; align-items: start; padding: 1.25rem }
 .choice.callout > :global(svg) { flex: none; width: 2rem; height: 2rem }
 .choice .stack { --gap: .375rem }
-.choice h2 { font-size: 1.625rem; line-height: 1.2 }

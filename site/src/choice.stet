@@ -55,7 +55,7 @@ pub view ChoiceRecord(choice: RecordedChoice, researcher: Text) {
   <div class="callout choice">
     <Icon name={icons.badge_check}/>
     <div class="stack">
-      <h2>"{choice.candidate} was chosen"</h2>
+      <h2 class="headline">"{choice.candidate} was chosen"</h2>
       if not choice.reason.is_blank() { <p class="prose-text">{choice.reason}</p> }
       <small>
         "Recorded by {researcher} on {locale.date_time(choice.made_at)}. "

@@ -3,4 +3,9 @@
 .shortlists h2 a { color: inherit; text-decoration: none }
 .shortlists h2 a::after { content: ""; position: absolute; inset: 0 }
 .shortlists .row { margin-top: auto; padding-top: .5rem }
-.brief { display: -webkit-box; -webkit-box-orient: vertical; -webkit-line-clamp: 2; overflow: hidden }
+.brief {
+  display: -webkit-box;
+  -webkit-box-orient: vertical;
+  -webkit-line-clamp: 2;
+  overflow: hidden;
+}

@@ -1,64 +1,91 @@
 // One member's favorite and weights. If their favorite loses, it shows why they preferred it.
 import avatar { Avatar }
 import locale
-import ../../share/sheet { Sheet }
+import ../../share/sheet { Candidate, Criterion, Sheet }
 import ../../src/results { Disagreement, Outcome }
 import ./charts { Swatch, WeightsBar, percent }
 
 pub view OutcomeCard(sheet: Sheet, outcome: Outcome, is_tie: Bool) {
-  live ballot = outcome.ballot
-  live favorites = locale.list(sheet.candidate_names(outcome.favorites))
+  live weights = outcome.ballot.weights
 
-  <li class="card stack outcome">
-    <header>
-      <Avatar name={@ballot.name}/>
-      <div>
-        <small class="muted">
-          {@ballot.name} if @ballot.is_me { " (you)" }
-        </small>
-        <h3>
-          {@favorites} if outcome.favorites.size > 1 { " (tied)" }
-        </h3>
-      </div>
-      if not outcome.disagreements.is_empty() {
-        <span class="badge warning">"Loses"</span>
-      } else {
-        <span class="badge success">
-          if is_tie {
-            "Ties for first"
-          } else if outcome.favorites.size > 1 {
-            "One wins"
-          } else {
-            "Wins"
-          }
-        </span>
+  <li class="card outcome">
+    <div class="stack person">
+      <Favorite sheet={sheet} outcome={outcome} is_tie={is_tie}/>
+      <WeightsBar criteria={sheet.criteria} weights={@weights}/>
+      <p class="points">
+        for at, criterion in sheet.criteria {
+          <span><Swatch criterion={at}/>"{criterion.name} "<b>"{@weights[at]}"</b></span>
+        }
+      </p>
+    </div>
+    <div class="stack why">
+      if outcome.disagreements.is_empty() {
+        <p class="muted">"These weights and the team's put the same candidate first."</p>
       }
-    </header>
-    <WeightsBar criteria={sheet.criteria} weights={@ballot.weights}/>
-    <p class="points">
-      for at, criterion in sheet.criteria {
-        <span><Swatch criterion={at}/>"{criterion.name} {@ballot.weights[at]}"</span>
+      for at, disagreement in outcome.disagreements key at {
+        <Explanation sheet={sheet} disagreement={disagreement}/>
       }
-    </p>
-    for at, disagreement in outcome.disagreements key at {
-      <Explanation sheet={sheet} disagreement={disagreement}/>
-    }
+    </div>
   </li>
 }
 
+view Favorite(sheet: Sheet, outcome: Outcome, is_tie: Bool) {
+  (ballot, has_several) = (outcome.ballot, outcome.favorites.size > 1)
+
+  <header>
+    <Avatar name={ballot.name}/>
+    <div>
+      <small class="muted">
+        if ballot.is_me { "Your favorite" } else { "{ballot.name}'s favorite" }
+      </small>
+      <h3>
+        {locale.list(sheet.candidate_names(outcome.favorites))} if has_several { " (tied)" }
+      </h3>
+    </div>
+    if not outcome.disagreements.is_empty() {
+      <span class="badge warning">"Loses"</span>
+    } else {
+      <span class="badge success">
+        if is_tie { "Ties for first" } else if has_several { "One wins" } else { "Wins" }
+      </span>
+    }
+  </header>
+}
+
 view Explanation(sheet: Sheet, disagreement: Disagreement) {
-  Disagreement { favorite, winner, leads, main_reasons } = disagreement
-  reasons = locale.list(main_reasons.map(at => Text(sheet.criteria[at].name)))
-  widest = leads.map(lead => lead.abs()).max() else return
+  favorite = sheet.candidates[disagreement.favorite]
+  winner = sheet.candidates[disagreement.winner]
+  reasons = disagreement.main_reasons
 
   <div class="explanation">
-    <p>
-      "Prefers {sheet.candidates[favorite].name} to {sheet.candidates[winner].name} by {leads.sum().with_commas()}, "
-      if main_reasons.size > 1 { "equally for " } else { "mostly for " }
-      <strong>{reasons}</strong>
-      "."
-    </p>
-    for at, criterion in sheet.criteria {
+    <div>
+      <p>
+        "Prefers {favorite.name} to {winner.name} by {disagreement.leads.sum().with_commas()}, "
+        if reasons.size > 1 { "equally for " } else { "mostly for " }
+        <strong>{locale.list(reasons.map(at => Text(sheet.criteria[at].name)))}</strong>
+        "."
+      </p>
+      for at in reasons {
+        <div class="facts">
+          "{sheet.criteria[at].name}: {fact(favorite, at)} against {fact(winner, at)}"
+        </div>
+      }
+    </div>
+    <Leads criteria={sheet.criteria} leads={disagreement.leads} main_reasons={reasons}/>
+  </div>
+}
+
+fn fact(candidate: Candidate, criterion: Int) -> Text {
+  rating = candidate.ratings[criterion]
+  score = rating.score else panic("weighting opens only when every score is in")
+  if rating.evidence.is_blank() { "{score}" } else { "{score} ({rating.evidence})" }
+}
+
+view Leads(criteria: List<Criterion>, leads: List<Int>, main_reasons: List<Int>) {
+  widest = leads.map(lead => lead.abs()).max() else return
+
+  <div class="leads">
+    for at, criterion in criteria {
       <div class="lead criterion-{at}" class.main={main_reasons.has(at)}>
         <span>{criterion.name}</span>
         <span class="axis">

@@ -1,9 +1,9 @@
 .overview { --gap: 1rem; align-items: stretch }
 .overview > .card { align-content: start }
-.verdict h2 { font-size: 1.625rem; line-height: 1.2 }
 .combined li { min-height: 0; padding-block: .5rem }
 
 .totals :global(tr:has(.team-row)) { --row-background: var(--muted); font-weight: 600 }
+.totals :global(tr > :last-child) { padding-inline-end: .75rem }
 .totals mark {
   margin-inline: -.5rem;
   padding: .2rem .5rem;
@@ -12,3 +12,5 @@
   color: var(--primary-text);
   font-weight: 600;
 }
+
+.outcomes { --tile-width: 100% }

@@ -24,7 +24,7 @@ pub view ResultsPanel(board: Board, results: Results) {
         <p>"Not counted, with no weights: {locale.list(@absent)}."</p>
       }
     </hgroup>
-    <ul class="tiles">
+    <ul class="tiles outcomes">
       for outcome in results.outcomes key outcome.ballot.member_id {
         <OutcomeCard sheet={board.sheet} outcome={outcome} is_tie={results.winners.size > 1}/>
       }
@@ -42,9 +42,9 @@ pub view ResultsPanel(board: Board, results: Results) {
 view Verdict(sheet: Sheet, results: Results) {
   live names = locale.list(sheet.candidate_names(results.winners))
 
-  <div class="card stack wide verdict">
+  <div class="card stack wide">
     <hgroup>
-      <h2>
+      <h2 class="headline">
         if results.winners.size == 1 {
           "{@names} is the team's favorite"
         } else {

@@ -1,6 +1,9 @@
 .cell { display: grid; gap: .125rem; min-width: 6rem; align-content: start }
 .cell small { color: var(--muted-foreground); font-weight: 400; overflow-wrap: anywhere }
-.scores :global(td) { padding-block: .75rem; vertical-align: top }
+
+@media (min-width: 48rem) {
+  .scores :global(td) { padding-block: .75rem; vertical-align: top }
+}
 
 .score { display: flex; align-items: center; gap: .25rem }
 .score b { width: 1.25rem; font-variant-numeric: tabular-nums }
@@ -8,4 +11,9 @@
 .gauge span { display: block; height: 100%; border-radius: inherit; background: var(--swatch) }
 
 .criteria { --tile-width: 15rem }
-.criteria li { display: flex; justify-content: space-between; align-items: start; padding: .75rem 1rem }
+.criteria li {
+  display: flex;
+  justify-content: space-between;
+  align-items: start;
+  padding: .75rem 1rem;
+}
