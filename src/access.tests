@@ -1,9 +1,15 @@
+import calls { Edit, Seen }
 import server/access_test { Customer }
-import server/scenarios { anonymous }
+import server/scenarios { TestClient, anonymous }
 import server/two_worlds
+import ../share/sheet { Candidate, Criterion }
 import ./account { joined, signed_in }
 import ./main { play }
 import ./people { invited }
+import ./scoring { add_scored, scored_shortlist, sheet_of }
+import ./stages { Team, choosing, lock_scores, reveal_now, seen_now, weighting_team }
+import ./team { member_id_of, seated }
+import ./weighing { first_save, points_of, weigh }
 
 // This fails if a user can see or change what's another's, or use what's only for staff. It finds
 // each export by itself.
@@ -15,9 +21,8 @@ test "each route keeps users apart" with scenarios {
   ])
 }
 
-// The test above lets a `:shared` route send anything. This one plays a scene twice, changing only
-// a secret, and fails if any route then sends an outsider something different. Copy it for each
-// thing that your app hides, such as a private title or a bid.
+// Each of the next tests plays a scene twice, changing only a secret, and fails if any route then
+// sends an outsider something different.
 test "only staff can tell what a member's email address is" with scenarios {
   set_time_limit(5m)
   two_worlds.run(play, worlds => {
@@ -27,6 +32,43 @@ test "only staff can tell what a member's email address is" with scenarios {
       outsiders: [bo, anonymous()],
       () => admin.post_call(Server.people.invite("Ann", "ann@example.com", :member)),
       () => admin.post_call(Server.people.invite("Ann", "amy@example.com", :member)),
+    )
+  })
+}
+
+test "while weighting is open, nobody else can tell what a member's weights are" with scenarios {
+  set_time_limit(5m)
+  two_worlds.run(
+    play,
+    worlds => {
+      Team { id, rita, ann, bo, .. } = weighting_team()
+      weigh(bo, id, [10, 30, 60])
+      _ = worlds.secretly_either(
+        owner: ann,
+        outsiders: [copy rita, bo, signed_in("admin")],
+        () => ann.post_call(first_save(id, [100, 0, 0])),
+        () => ann.post_call(first_save(id, [0, 0, 100])),
+      )
+
+      // If this asked for a reason in just one world, it would tell Rita who is winning.
+      _ = rita.post_call(choosing(rita, id, 0))
+    },
+    except: ["POST /_calls/stages/reveal_weights"],
+  )
+}
+
+test "a stranger, an admin and an invitee can't tell what's on a score sheet" with scenarios {
+  set_time_limit(5m)
+  two_worlds.run(play, worlds => {
+    (rita, ann, mal) = (joined("Rita"), joined("Ann"), joined("Mal"))
+    id = scored_shortlist(rita)
+    rita.send(Server.team.invite(id, ["ann@example.com"]))
+    candidates = sheet_of(rita, id).candidates
+    _ = worlds.secretly_either(
+      owner: rita,
+      outsiders: [ann, mal, signed_in("admin"), anonymous()],
+      () => rita.post_call(Server.scoring.remove_candidate(id, Seen.of(candidates[0]))),
+      () => rita.post_call(Server.scoring.remove_candidate(id, Seen.of(candidates[1]))),
     )
   })
 }
@@ -44,11 +86,55 @@ fn set_up_users(name: Str) -> Customer {
   expect signed_out.post("/_calls/sign_out", "").status() == 204
   ((clerk, _), (leaver, leaver_id)) =
     (invited("clerk-{name}", :staff), invited("left-{name}", :staff))
+  id = scored_shortlist(user, "{name} scoring")
+  (member, spare) = (seated(user, id, "member-{name}"), seated(user, id, "spare-{name}"))
+  removal = user.new_call(Server.team.remove(id, member_id_of(user, id, "spare-{name}")))
+  edit_sheet(user, id, name)
+  add_later_stages(user, member, name)
   Customer {
-    people: [user],
+    people: [user, member, copy spare],
     staff: [copy admin, copy clerk],  // They may see every user's data.
     staff_only: ["/_calls/people/*"],
     refused: [(signed_out, "/_calls/account/my_name"), (clerk, only_for_admins)],
-    leavers: [(leaver, admin.new_call(Server.people.set_disabled(leaver_id, true)))],
+    leavers: [
+      (leaver, admin.new_call(Server.people.set_disabled(leaver_id, true))),
+      (spare, removal),
+    ],
   }
+}
+
+fn edit_sheet(researcher: TestClient, id: Str, name: Str) {
+  sheet = sheet_of(researcher, id)
+  (price, acme) = (sheet.criteria[0], sheet.candidates[0])
+  _ = researcher.send(Server.scoring.edit_criterion(id, price.id, Edit.of(price, Criterion {
+    ..price,
+    hint: "{name} hint",
+  })))
+
+  _ = researcher.send(Server.scoring.edit_candidate(id, acme.id, Edit.of(acme, Candidate {
+    ..acme,
+    note: "{name} note",
+  })))
+
+  researcher.send(Server.scoring.remove_candidate(id, Seen.of(sheet.candidates[2])))
+}
+
+// Leaves a shortlist at each later stage, and makes the calls that the test can't find by itself.
+fn add_later_stages(researcher: TestClient, member: TestClient, name: Str) {
+  offered = scored_shortlist(member, "{name} offered")
+  member.send(Server.team.invite(offered, ["{name}@example.com", "typo-{name}@example.com"]))
+  member.send(Server.team.withdraw_invitation(offered, "typo-{name}@example.com"))
+
+  ids = List.filled_by(3, n => scored_shortlist(researcher, "{name} {n}"))
+  for id in ids {
+    researcher.send(Server.team.invite(id, ["member-{name}@example.com"]))
+    member.send(Server.team.accept(id))
+    lock_scores(researcher, id)
+    weigh(member, id, [70, 10, 20])
+    reveal_now(researcher, id)
+  }
+
+  researcher.send(choosing(researcher, ids[0], 2, "{name} reason"))
+  researcher.send(Server.stages.reopen_weighting(ids[1], seen_now(researcher, ids[1])))
+  member.send(Server.weighing.take_back(ids[1], Seen.of(points_of(member, ids[1]))))
 }

@@ -63,7 +63,11 @@ export mutation edit_candidate(
 ) -> Candidate {
   var sheet = unlocked_sheet(db, user, id)
   at = find_candidate(sheet, candidate_id)
-  candidate = fitted(sheet, candidate_id, change.over(sheet.candidates[at]))
+  candidate = change.over(sheet.candidates[at])
+  if candidate != fitted(sheet, candidate_id, candidate) {
+    fail calls.invalid("The criteria have changed. Close this form, and open it again.")
+  }
+
   sheet.candidates[at] = candidate
   save(edit db, id, sheet)
   candidate

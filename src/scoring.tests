@@ -65,6 +65,21 @@ test "a screen that's out of date can't overwrite or remove a candidate" {
   })
 }
 
+test "an edit can't change a candidate's id, or move its scores to other criteria" {
+  play(() => {
+    rita = joined("Rita")
+    id = scored_shortlist(rita)
+    acme = copy sheet_of(rita, id).candidates[0]
+    for forged in [
+      Candidate { ..acme, id: "other" },
+      Candidate { ..acme, ratings: acme.ratings.reversed() },
+    ] {
+      expect rita.send(Server.scoring.edit_candidate(id, acme.id, Edit.of(acme, forged))) fails e
+        and e.kind is :invalid
+    }
+  })
+}
+
 test "names are distinct, whatever their case" {
   play(() => {
     rita = joined("Rita")

@@ -16,7 +16,7 @@ pub fn first_save(id: Str, given: List<Points>) -> calls.ExportCall<List<Points>
   Server.weighing.save(id, Edit.of(given.map(_ => Points(0)), given))
 }
 
-fn points_of(member: TestClient, id: Str) -> List<Points> {
+pub fn points_of(member: TestClient, id: Str) -> List<Points> {
   member.send(Server.board.get(id)).my_points
 }
 

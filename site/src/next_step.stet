@@ -57,9 +57,8 @@ view WhileScoring(board: Board) {
 view WhileWeighting(board: Board) {
   live weighed = board.progress.weighed_ids.size
 
-  // Weights are expected to come in as the researcher watches, so only a change after the question
-  // was asked stops them.
   fn reveal_weights() {
+    // allow(unchecked-edit): Weights come in as they watch, and the question says whose are missing.
     seen = calls.Seen.of(board.progress)
     if await dialog.confirm("Reveal the weights?", who_is_left_out(board), accept: "Reveal them") {
       await Server.stages.reveal_weights(board.id, seen)

@@ -38,7 +38,7 @@ view Candidates(id: Text, sheet: Sheet, may_edit: Bool) {
     <CandidateDialog id={id} sheet={sheet} saved={none} on.close={@is_adding = false}/>
   }
   if sheet.candidates.first_where(it => it.id == @editing_id) is some(candidate) {
-    <CandidateDialog id={id} sheet={sheet} saved={candidate} on.close={@editing_id = none}/>
+    <CandidateDialog id={id} sheet={sheet} saved={copy candidate} on.close={@editing_id = none}/>
   }
 }
 
@@ -62,7 +62,7 @@ fn score_columns(criteria: [Criterion], may_edit: Bool) -> List<data_table.Colum
 }
 
 view ScoreTable(sheet: Sheet, may_edit: Bool, on.pick: Text) {
-  live rows = sheet.candidates.map(candidate => ScoreRow { candidate: copy candidate })
+  live rows = sheet.candidates.map(candidate => ScoreRow { candidate })
   live columns = score_columns(sheet.criteria, may_edit)
   live table = data_table.table(@rows, row => row.candidate.id, @columns)
 
