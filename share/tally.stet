@@ -11,7 +11,7 @@ pub fn total(scores: [Int], weights: [Int]) -> Int {
   sum
 }
 
-spec fn weighted_sum(scores: [Int], weights: [Int]) -> Int {
+pub spec fn weighted_sum(scores: [Int], weights: [Int]) -> Int {
   require scores.size == weights.size
 
   range_list(0, weights.size).sum(at => scores[at] * weights[at])

@@ -25,6 +25,15 @@ pub fn work_out(scores: [List<Int>], criterion_count: Size, ballots: [Ballot]) -
 }
 
 fn outcome(scores: [List<Int>], winners: [Int], ballot: Ballot) -> Outcome {
+  require winners.all(winner => 0 <= winner < scores.size)
+
+  // Someone is told why exactly when none of their favorites wins.
+  claim if not scores.is_empty() and not winners.is_empty() {
+    result.disagreements.is_empty() == result.favorites.any(favorite => winners.has(favorite))
+  }
+
+  claim every found in result.disagreements { rings_true(found, scores, ballot.weights) }
+
   totals = tally.totals(scores, ballot.weights)
   favorites = tally.highest(totals)
   var disagreements = List<Disagreement>()
@@ -40,10 +49,28 @@ fn outcome(scores: [List<Int>], winners: [Int], ballot: Ballot) -> Outcome {
 }
 
 fn explain(scores: [List<Int>], favorite: Int, winner: Int, weights: [Int]) -> Disagreement {
+  require 0 <= favorite < scores.size and scores[favorite].size == weights.size
+  require 0 <= winner < scores.size and scores[winner].size == weights.size
+  proved require tally.weighted_sum(scores[favorite], weights)
+    > tally.weighted_sum(scores[winner], weights)
+  claim rings_true(result, scores, weights)
+
   Disagreement {
     favorite,
     winner,
     leads: tally.leads(scores[favorite], scores[winner], weights),
     main_reasons: tally.main_reasons(scores[favorite], scores[winner], weights),
   }
+}
+
+// A criterion is named, and it's one that they care about, and that their favorite does better.
+spec fn rings_true(found: Disagreement, scores: [List<Int>], weights: [Int]) -> Bool {
+  scores.get(found.favorite) is some(favorite)
+    and scores.get(found.winner) is some(winner)
+    and favorite.size == weights.size
+    and winner.size == weights.size
+    and not found.main_reasons.is_empty()
+    and (every at in found.main_reasons {
+      0 <= at < weights.size and weights[at] > 0 and favorite[at] > winner[at]
+    })
 }
