@@ -63,6 +63,26 @@ test "winners that tie are shown so, and a loser is compared with each" with tes
       "Prefers Acme to Bolt by 320, mostly for Price.",
       "Prefers Acme to Cedar by 260, mostly for Price.",
     ]
+
+    // The researcher breaks the tie, and needs no reason for either.
+    tab.click("Record the choice")
+    expect not tab.is_checked("Bolt") and not tab.is_checked("Cedar")
+    tab.click("Cedar")
+    tab.click("Record it")
+    expect tab.is_visible("Cedar was chosen")
+      and tab.has_text(css(".choice"), "It follows the combined weights.")
+  })
+}
+
+test "someone whose favorites tie hasn't lost if one of them wins" with test_tabs {
+  play(() => {
+    Team { id, rita, ann, bo, .. } = weighting_team()
+    weigh(ann, id, [0, 50, 50])
+    weigh(bo, id, [0, 100, 0])
+    reveal_now(rita, id)
+    tab = rita.open_tab("/shortlists/{id}")
+    expect tab.texts(css(".outcome .badge")) == ["One wins", "Wins"]
+      and tab.count(css(".explanation")) == 0
   })
 }
 

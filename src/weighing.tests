@@ -3,7 +3,7 @@ import test_tabs { css }
 import server/scenarios { TestClient }
 import ./board
 import ./main { play }
-import ./stages { Team, weighting_team }
+import ./stages { Team, reveal_now, weighting_team }
 import ./team { member_id_of }
 
 with scenarios
@@ -134,5 +134,36 @@ test "the home screen reminds just the members whose weights aren't in" with tes
     weigh(ann, id, [70, 10, 20])
     is_reminded = [rita, ann, bo].map(it => it.open_tab("/").is_visible("Waiting for your weights"))
     expect is_reminded == [false, false, true]
+  })
+}
+
+test "a cleared field counts as 0, and a fraction is pointed out" with test_tabs {
+  play(() => {
+    Team { id, ann, .. } = weighting_team()
+    tab = ann.open_tab("/shortlists/{id}")
+    tab.type("Price points", "")
+    tab.type("Support points", "0.5")
+    tab.type("Speed points", "100")
+    tab.click("Save my weights")
+    expect tab.count(css(".field-error")) == 1 and points_of(ann, id) == [0, 0, 0]
+    tab.type("Support points", "0")
+    tab.click("Save my weights")
+    expect points_of(ann, id) == [0, 0, 100]
+  })
+}
+
+test "a member whose save arrives after the reveal is told that it didn't count" with test_tabs {
+  play(() => {
+    Team { id, rita, ann, bo, .. } = weighting_team()
+    weigh(ann, id, [70, 10, 20])
+    tab = bo.open_tab("/shortlists/{id}")
+    tab.click("Spread evenly")
+    tab.set_network(:late_request(5s))
+    tab.click("Save my weights")
+    reveal_now(rita, id)
+    expect test_tabs.becomes_true(20s, () => tab.screen().contains("Weighting has closed"))
+    tab.set_network(:ok)
+    test_tabs.wait(30s)  // so that every try at the save has arrived
+    expect points_of(bo, id) == [0, 0, 0]
   })
 }

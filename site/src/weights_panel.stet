@@ -98,7 +98,12 @@ view Slider(edit part: Draft<Points>, criterion: Criterion, position: Int) {
       value={@current}
       on.input={@part.set(value)}
     />
-    <input inputmode="numeric" aria-label="{criterion.name} points" value={edit @part}/>
+    <input
+      inputmode="numeric"
+      aria-label="{criterion.name} points"
+      value={edit @part}
+      on.change={if @part.text().is_blank() { @part.set(0) }}
+    />
   </div>
 }
 
