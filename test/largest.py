@@ -1,0 +1,131 @@
+#!/usr/bin/env python3
+"""Takes the largest shortlist through the built server, and works its results out separately."""
+import json
+import os
+import random
+import re
+import subprocess
+import tempfile
+import time
+import urllib.request
+import uuid
+from pathlib import Path
+
+CRITERIA, CANDIDATES, MEMBERS = 8, 12, 20
+PASSWORD = "a-long-password"
+
+
+class Client:
+    cookie = ""
+
+    def call(self, export, **arguments):
+        headers = {
+            "Content-Type": "application/json",
+            "Idempotency-Key": uuid.uuid4().hex,
+            "Cookie": self.cookie,
+        }
+        url = f"{os.environ['URL']}/_calls/{export}"
+        request = urllib.request.Request(url, json.dumps(arguments).encode(), headers)
+        with urllib.request.urlopen(request, timeout=30) as reply:
+            if cookies := reply.headers.get_all("Set-Cookie"):
+                self.cookie = "; ".join(cookie.split(";")[0] for cookie in cookies)
+            return json.loads(reply.read() or "null")
+
+
+def wait_for(log, pattern, offset=0):
+    for _ in range(600):
+        if found := re.search(pattern, log.read_text()[offset:]):
+            return found
+        time.sleep(0.05)
+    raise TimeoutError(f"{pattern} isn't in the log:\n{log.read_text()[offset:]}")
+
+
+def signed_in(email):
+    client = Client()
+    client.call("account/sign_in", email=email, password=PASSWORD)
+    return client
+
+
+def seated(researcher, shortlist, name, log):
+    email, offset = f"{name}@example.com", len(log.read_text())
+    researcher.call("people/invite", name=name, email=email, role="member")
+    code = wait_for(log, r"/reset#([\w-]+)", offset)[1]
+    Client().call("reset/set_password", code=code, password=PASSWORD)
+    researcher.call("team/invite", id=shortlist, addresses=[email])
+    member = signed_in(email)
+    member.call("team/accept", id=shortlist)
+    return member
+
+
+def locked_shortlist(researcher, scores):
+    shortlist = researcher.call("shortlists/start", details={"title": "語" * 80, "brief": "語" * 500})
+    for n in range(3, CRITERIA):
+        criterion = {"name": f"{n:語<40}", "hint": "語" * 200}
+        researcher.call("scoring/add_criterion", id=shortlist, typed=criterion)
+    criteria = researcher.call("board/get", id=shortlist)["sheet"]["criteria"]
+    for n, row in enumerate(scores):
+        ratings = [
+            {"criterion_id": criterion["id"], "score": score, "evidence": "語" * 200}
+            for criterion, score in zip(criteria, row)
+        ]
+        candidate = {"name": f"{n:語<40}", "note": "語" * 200, "ratings": ratings}
+        researcher.call("scoring/add_candidate", id=shortlist, typed=candidate)
+    sheet = researcher.call("board/get", id=shortlist)["sheet"]
+    researcher.call("stages/open_weighting", id=shortlist, seen=sheet)
+    return shortlist
+
+
+def highest(values):
+    return [at for at, value in enumerate(values) if value == max(values)]
+
+
+def check(results, scores, everyones):
+    def favorites(weights):
+        return highest([sum(s * w for s, w in zip(row, weights)) for row in scores])
+
+    winners = favorites([sum(column) for column in zip(*everyones)])
+    assert results["winners"] == winners and len(results["outcomes"]) == MEMBERS
+    for outcome, weights in zip(results["outcomes"], everyones):
+        own = favorites(weights)
+        pairs = [] if set(own) & set(winners) else [(a, b) for a in own for b in winners]
+        assert outcome["favorites"] == own
+        assert [found["main_reasons"] for found in outcome["disagreements"]] == [
+            highest([(x - y) * w for x, y, w in zip(scores[a], scores[b], weights)])
+            for a, b in pairs
+        ]
+
+
+def play(log):
+    dice = random.Random(1)
+    scores = [[dice.randint(0, 10) for _ in range(CRITERIA)] for _ in range(CANDIDATES)]
+    everyones = [dice.sample([40, 25, 15, 10, 5, 5, 0, 0], CRITERIA) for _ in range(MEMBERS)]
+    researcher = signed_in("admin@example.com")
+    shortlist = locked_shortlist(researcher, scores)
+    for n, weights in enumerate(everyones):
+        member = seated(researcher, shortlist, f"member{n}", log)
+        member.call("weighing/save", id=shortlist, change={"was": [0] * CRITERIA, "now": weights})
+    progress = researcher.call("board/get", id=shortlist)["progress"]
+    researcher.call("stages/reveal_weights", id=shortlist, seen=progress)
+    check(member.call("board/get", id=shortlist)["results"], scores, everyones)
+
+
+def main():
+    with tempfile.TemporaryDirectory() as folder:
+        log = Path(folder, "server.log")
+        settings = os.environ | {
+            "DATA": f"{folder}/data",
+            "SMTP": "log",
+            "ADMIN_EMAIL": "admin@example.com",
+            "ADMIN_PASSWORD": PASSWORD,
+        }
+        with log.open("w") as out:
+            server = subprocess.Popen([os.environ["PROGRAM"]], env=settings, stdout=out, stderr=out)
+        try:
+            wait_for(log, r"ready \d+")
+            play(log)
+        finally:
+            server.terminate()
+            server.wait()
+
+
+main()
