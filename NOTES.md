@@ -34,5 +34,5 @@ The decision:
 - The researcher can reveal the weights as soon as one member's are in, and can reopen weighting for another round until the choice is recorded. Saved weights carry over.
 - An invitation is for an email address, and waits on the home screen of whoever signs in with it. The app doesn't mail it. Only the researcher sees the addresses.
 - Someone can join at any stage, and then sees what the rest of the team does.
-- A shortlist can be renamed or deleted only during scoring. After that it can be called off, which is final and hides the weights. To correct a locked score, the researcher starts again from a copy.
+- A shortlist can be renamed or deleted only during scoring. After that it can be called off, unless a choice has been recorded. Calling it off is final, and hides the weights. To correct a locked score, the researcher starts again from a copy, which has no weights and invites the team afresh.
 - The weights of someone whose account is disabled still count.
