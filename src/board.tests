@@ -22,6 +22,7 @@ test "the team sees each favorite, the winner, and what's behind each that loses
     expect tab.attribute(css(`[data-tip="Support: 9 × 110 = 990"]`), "style") == "width: 33%;"
     expect tab.is_visible("300 points from 3 people.")
     expect tab.texts(css(".combined li")) == ["Price 100", "Support 110", "Speed 90"]
+    expect tab.attribute(css(`.combined [data-tip="Speed: 90"]`), "style") == "width: 30%;"
 
     expect tab.texts(css(".outcome small")) == ["Ann's favorite", "Your favorite", "Cy's favorite"]
     expect tab.texts(css(".outcome h3")) == ["Acme", "Bolt", "Cedar"]
@@ -31,7 +32,10 @@ test "the team sees each favorite, the winner, and what's behind each that loses
       "Prefers Acme to Cedar by 140, mostly for Price.",
       "Prefers Bolt to Cedar by 80, mostly for Speed.",
     ]
-    expect tab.texts(css(".facts")) == ["Price: 9 against 6", "Speed: 9 against 6"]
+    expect tab.texts(css(".facts")) == [
+      "Price: 9 (Acme fact 1) against 6 (Cedar fact 1)",
+      "Speed: 9 (Bolt fact 3) against 6 (Cedar fact 3)",
+    ]
     expect tab.texts(css(".lead b")) == ["+210", "−50", "−20", "−10", "−90", "+180"]
     expect tab.texts(css(".lead.main b")) == ["+210", "+180"]
     expect tab.attribute(css(".outcome:nth-child(2) .criterion-1 .against"), "style")

@@ -25,7 +25,11 @@ pub fn scored_shortlist(researcher: TestClient, title: Str = "Couriers") -> Text
 
 pub fn add_scored(researcher: TestClient, id: Str, name: Str, scores: [Int]) {
   var ratings = sheet_of(researcher, id).blank_ratings()
-  for at, score in scores { ratings[at].score = score }
+  for at, score in scores {
+    ratings[at].score = score
+    ratings[at].evidence = "{name} fact {at + 1}"
+  }
+
   researcher.send(Server.scoring.add_candidate(id, Candidate { name, ratings }))
 }
 

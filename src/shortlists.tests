@@ -25,6 +25,16 @@ test "someone joins and starts two shortlists, which are listed newest first" wi
   })
 }
 
+test "the home screen gives each shortlist's stage and researcher" with test_tabs {
+  play(() => {
+    Team { ann, .. } = comparing_team()
+    _ = ann.send(Server.shortlists.start(Details { title: "Caterers" }))
+    tab = ann.open_tab("/")
+    expect tab.texts(css(".shortlists .badge")) == ["Scoring", "Comparing"]
+    expect tab.texts(css(".shortlists small")) == ["You're the researcher", "Researched by Rita"]
+  })
+}
+
 test "a shortlist is started once, whatever the network does" with test_tabs {
   play(() => {
     rita = joined("Rita")

@@ -114,3 +114,19 @@ test "an invitation can be declined" with test_tabs {
     expect shown.invited.is_empty() and shown.members.is_empty()
   })
 }
+
+test "a member who is removed loses the shortlist from their open screen" with test_tabs {
+  play(() => {
+    rita = joined("Rita")
+    id = scored_shortlist(rita)
+    phone = seated(rita, id, "Ann").open_tab("/shortlists/{id}")
+    desk = rita.open_tab("/shortlists/{id}?tab=team")
+    desk.click("Remove Ann")
+    desk.click("Remove them")
+    expect becomes_true(
+      5s,
+      () => phone.is_visible("That shortlist is gone, or you aren't on its team."),
+    )
+    expect not phone.is_visible("Acme")
+  })
+}
