@@ -64,12 +64,19 @@ test "a stranger, an admin and an invitee can't tell what's on a score sheet" wi
     id = scored_shortlist(rita)
     rita.send(Server.team.invite(id, ["ann@example.com"]))
     candidates = sheet_of(rita, id).candidates
+    outsiders = [ann, mal, signed_in("admin"), anonymous()]
     _ = worlds.secretly_either(
       owner: rita,
-      outsiders: [ann, mal, signed_in("admin"), anonymous()],
+      outsiders: outsiders,
       () => rita.post_call(Server.scoring.remove_candidate(id, Seen.of(candidates[0]))),
       () => rita.post_call(Server.scoring.remove_candidate(id, Seen.of(candidates[1]))),
     )
+
+    // Trying to edit a candidate mustn't tell them whether it's there.
+    acme = candidates[0]
+    for outsider in outsiders {
+      _ = outsider.post_call(Server.scoring.edit_candidate(id, acme.id, Edit.of(acme, acme)))
+    }
   })
 }
 
