@@ -31,6 +31,7 @@ pub fn highest(values: [Int]) -> List<Int> {
   claim every at in result { 0 <= at < values.size }
   claim every at in 0..values.size { result.has(at) == values.all(other => other <= values[at]) }
   claim result.is_empty() == values.is_empty()
+  claim is_ascending(result)
 
   top = values.max() else return []
   var positions = List<Int>()
@@ -39,6 +40,11 @@ pub fn highest(values: [Int]) -> List<Int> {
   }
 
   positions
+}
+
+// So no position comes twice, which would be shown as a tie with itself.
+pub spec fn is_ascending(positions: [Int]) -> Bool {
+  every at in 1..positions.size { positions[at - 1] < positions[at] }
 }
 
 // Equal totals share a place, so they might go 1, 2, 2, 4.
@@ -76,6 +82,7 @@ pub fn main_reasons(favorite: [Int], winner: [Int], weights: [Int]) -> List<Int>
   require favorite.size == weights.size and winner.size == weights.size
   require weights.all(points => points >= 0)
   claim result.is_empty() == weights.is_empty()
+  claim is_ascending(result)
   claim every at in result { 0 <= at < weights.size }
   claim every at in 0..weights.size {
     result.has(at) == (every other in 0..weights.size {

@@ -33,6 +33,10 @@ fn outcome(scores: [List<Int>], winners: [Int], ballot: Ballot) -> Outcome {
   }
 
   claim every found in result.disagreements { rings_true(found, scores, ballot.weights) }
+  claim result.ballot == ballot
+  claim has_true_favorites(result, scores)
+  claim explains_each_pair(result, winners)
+  claim every found in result.disagreements { names_largest_leads(found, scores, ballot.weights) }
 
   totals = tally.totals(scores, ballot.weights)
   favorites = tally.highest(totals)
@@ -53,6 +57,8 @@ fn explain(scores: [List<Int>], favorite: Int, winner: Int, weights: [Int]) -> D
   require 0 <= winner < scores.size and scores[winner].size == weights.size
   proved require tally.weighted_sum(scores[favorite], weights)
     > tally.weighted_sum(scores[winner], weights)
+  claim result.favorite == favorite and result.winner == winner
+  claim names_largest_leads(result, scores, weights)
   claim rings_true(result, scores, weights)
 
   Disagreement {
@@ -61,6 +67,62 @@ fn explain(scores: [List<Int>], favorite: Int, winner: Int, weights: [Int]) -> D
     leads: tally.leads(scores[favorite], scores[winner], weights),
     main_reasons: tally.main_reasons(scores[favorite], scores[winner], weights),
   }
+}
+
+// ## What the claims mean
+
+// `found` lists each candidate that no other beats under these weights, once, and nothing else.
+spec fn are_best(found: [Int], scores: [List<Int>], weights: [Int]) -> Bool {
+  scores.all(row => row.size == weights.size)
+    and tally.is_ascending(found)
+    and (every at in found { 0 <= at < scores.size })
+    and (every at in 0..scores.size {
+      found.has(at) == (every rival in 0..scores.size {
+        tally.weighted_sum(scores[rival], weights) <= tally.weighted_sum(scores[at], weights)
+      })
+    })
+}
+
+spec fn has_true_favorites(person: Outcome, scores: [List<Int>]) -> Bool {
+  are_best(person.favorites, scores, person.ballot.weights)
+    and person.totals.size == scores.size
+    and (every at in 0..scores.size {
+      person.totals[at] == tally.weighted_sum(scores[at], person.ballot.weights)
+    })
+}
+
+// If none of their favorites wins, each is set against each winner. No other pair ever is.
+spec fn explains_each_pair(person: Outcome, winners: [Int]) -> Bool {
+  if person.favorites.any(favorite => winners.has(favorite)) {
+    return person.disagreements.is_empty()
+  }
+
+  (every found in person.disagreements {
+    person.favorites.has(found.favorite) and winners.has(found.winner)
+  })
+    and (every favorite in person.favorites {
+      every winner in winners {
+        any found in person.disagreements { found.favorite == favorite and found.winner == winner }
+      }
+    })
+    and person.disagreements.size == person.favorites.size * winners.size
+}
+
+// A lead is the weight times the gap in scores. All of the largest are named, and no others.
+spec fn names_largest_leads(found: Disagreement, scores: [List<Int>], weights: [Int]) -> Bool {
+  scores.get(found.favorite) is some(favorite)
+    and scores.get(found.winner) is some(winner)
+    and favorite.size == weights.size
+    and winner.size == weights.size
+    and found.leads.size == weights.size
+    and (every at in 0..weights.size {
+      found.leads[at] == weights[at] * (favorite[at] - winner[at])
+    })
+    and tally.is_ascending(found.main_reasons)
+    and (every at in found.main_reasons { 0 <= at < weights.size })
+    and (every at in 0..weights.size {
+      found.main_reasons.has(at) == found.leads.all(lead => lead <= found.leads[at])
+    })
 }
 
 // A criterion is named, and it's one that they care about, and that their favorite does better.
