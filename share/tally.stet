@@ -63,6 +63,49 @@ pub fn combined(everyones: [List<Int>], criterion_count: Size) -> List<Int> {
   List.filled_by(criterion_count, at => everyones.sum(weights => weights[at]))
 }
 
+// A total under the combined weights is the sum of everyone's own totals.
+pub proof fn totals_add_up(scores: [Int], everyones: [List<Int>], together: [Int]) {
+  require together.size == scores.size and everyones.all(weights => weights.size == scores.size)
+  require every at in 0..scores.size { together[at] == everyones.sum(weights => weights[at]) }
+  claim weighted_sum(scores, together) == everyones.sum(weights => weighted_sum(scores, weights))
+
+  prove every at in 0..scores.size {
+    scores[at] * together[at] == everyones.sum(weights => scores[at] * weights[at])
+  } by {
+    sum_scaled(everyones, scores[at], weights => weights[at], weights => scores[at] * weights[at])
+  }
+
+  sums_swap(scores, everyones)
+}
+
+// Adding up by person gives the same as adding up by criterion.
+proof fn sums_swap(scores: [Int], everyones: [List<Int>]) {
+  require everyones.all(weights => weights.size == scores.size)
+  claim everyones.sum(weights => weighted_sum(scores, weights))
+    == range_list(0, scores.size).sum(at => everyones.sum(weights => scores[at] * weights[at]))
+
+  if not everyones.is_empty() { sums_swap(scores, everyones[..everyones.size - 1]) }
+}
+
+// If everyone prefers one candidate to another, so do their combined weights.
+pub proof fn unanimity_carries(
+  better: [Int],
+  worse: [Int],
+  everyones: [List<Int>],
+  together: [Int],
+) {
+  require better.size == together.size and worse.size == together.size
+  require everyones.all(weights => weights.size == together.size)
+  require every at in 0..together.size { together[at] == everyones.sum(weights => weights[at]) }
+  claim if not everyones.is_empty()
+      and everyones.all(weights => weighted_sum(better, weights) > weighted_sum(worse, weights)) {
+    weighted_sum(better, together) > weighted_sum(worse, together)
+  }
+
+  totals_add_up(better, everyones, together)
+  totals_add_up(worse, everyones, together)
+}
+
 // Returns how far each criterion puts someone's favorite ahead of the winner, by their weights.
 pub fn leads(favorite: [Int], winner: [Int], weights: [Int]) -> List<Int> {
   require favorite.size == weights.size and winner.size == weights.size

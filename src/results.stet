@@ -18,9 +18,37 @@ pub data Outcome {
 pub data Results { combined: List<Int>, winners: List<Int>, outcomes: List<Outcome> }
 
 pub fn work_out(scores: [List<Int>], criterion_count: Size, ballots: [Ballot]) -> Results {
-  combined = tally.combined(ballots.map(ballot => copy ballot.weights), criterion_count)
+  require scores.all(row => row.size == criterion_count)
+  require ballots.all(ballot => ballot.weights.size == criterion_count)
+  claim result.outcomes.map(person => person.ballot) == ballots
+  claim result.combined.size == criterion_count
+  claim follows_from(result, scores)
+
+  // A candidate never wins if the whole team would rather have the same other one.
+  claim if not ballots.is_empty() {
+    every winner in result.winners {
+      every rival in 0..scores.size {
+        any person in result.outcomes { person.totals[winner] >= person.totals[rival] }
+      }
+    }
+  }
+
+  everyones = ballots.map(ballot => copy ballot.weights)
+  combined = tally.combined(everyones, criterion_count)
   winners = tally.highest(tally.totals(scores, combined))
   outcomes = ballots.map(ballot => outcome(scores, winners, ballot))
+  prove every winner in winners {
+    every rival in 0..scores.size {
+      ballots.is_empty()
+        or everyones.any(
+          weights => tally.weighted_sum(scores[winner], weights)
+            >= tally.weighted_sum(scores[rival], weights)
+        )
+    }
+  } by {
+    tally.unanimity_carries(scores[rival], scores[winner], everyones, combined)
+  }
+
   Results { combined, winners, outcomes }
 }
 
@@ -70,6 +98,23 @@ fn explain(scores: [List<Int>], favorite: Int, winner: Int, weights: [Int]) -> D
 }
 
 // ## What the claims mean
+
+// All of the results are right for these scores, and for the ballots that they show.
+pub spec fn follows_from(found: Results, scores: [List<Int>]) -> Bool {
+  (every person in found.outcomes { person.ballot.weights.size == found.combined.size })
+    and (every at in 0..found.combined.size {
+      found.combined[at] == found.outcomes.sum(person => person.ballot.weights[at])
+    })
+    and are_best(found.winners, scores, found.combined)
+    and (every person in found.outcomes {
+      has_true_favorites(person, scores)
+        and explains_each_pair(person, found.winners)
+        and (every disagreement in person.disagreements {
+          names_largest_leads(disagreement, scores, person.ballot.weights)
+            and rings_true(disagreement, scores, person.ballot.weights)
+        })
+    })
+}
 
 // `found` lists each candidate that no other beats under these weights, once, and nothing else.
 spec fn are_best(found: [Int], scores: [List<Int>], weights: [Int]) -> Bool {
