@@ -60,6 +60,19 @@ pub fn viewer(db: State, user: User, id: Str, action: Action) -> Viewer {
       and (result.shortlist.researcher_id == user.id or db.seats.row((id, user.id)) is not none)
   }
 
+  claim succeeds
+    == (is_on_team(db, user.id, id)
+      and db.shortlists.row(id) is some(row)
+      and may(user.id, action, row))
+  claim if not is_on_team(db, user.id, id) {
+    fails error and identical(error, calls.not_found(not_on_team))
+  }
+
+  // Once a shortlist is closed, nothing is allowed that could change how it ended.
+  claim if succeeds and result.shortlist.stage is :decided | :called_off {
+    action is :see | :leave | :manage_team | :start_again
+  }
+
   shortlist = db.shortlists.get(id) else fail calls.not_found(not_on_team)
   is_researcher = shortlist.researcher_id == user.id
   if not is_researcher and not db.seats.has((id, user.id)) { fail calls.not_found(not_on_team) }
@@ -70,12 +83,34 @@ pub fn viewer(db: State, user: User, id: Str, action: Action) -> Viewer {
   Viewer { shortlist_id: id, shortlist, user_id: user.id }
 }
 
+spec fn is_on_team(db: State, user_id: Str, id: Str) -> Bool {
+  db.shortlists.row(id) is some(shortlist)
+    and (shortlist.researcher_id == user_id or db.seats.row((id, user_id)) is not none)
+}
+
+// What NOTES.md lets someone on the team do. If this called `refusal`, one slip would change both.
+spec fn may(user_id: Str, action: Action, shortlist: Shortlist) -> Bool {
+  is_researcher = shortlist.researcher_id == user_id
+  match action {
+    :see => true
+    :weigh => not is_researcher and shortlist.stage is :weighting
+    :leave => not is_researcher
+    :manage_team | :start_again => is_researcher
+    :prepare => is_researcher and shortlist.stage is :scoring
+    :reveal_weights => is_researcher and shortlist.stage is :weighting
+    :conclude => is_researcher and shortlist.stage is :comparing
+    :call_off => is_researcher and shortlist.stage is :weighting | :comparing
+  }
+}
+
 const not_on_team = "That shortlist is gone, or you aren't on its team."
 
 pub fn Viewer.is_researcher(self) -> Bool { @shortlist.researcher_id == @user_id }
 
 // The page offers just these, so it can't disagree with the server.
 pub fn Viewer.allowed(self) -> List<Action> {
+  claim every action: Action { result.has(action) == may(@user_id, action, @shortlist) }
+
   Action.all.filter(action => refusal(action, @is_researcher(), @shortlist.stage) is none)
 }
 
