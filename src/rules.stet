@@ -27,6 +27,30 @@ table may_follow(old_stage: Stage?, new_stage: Stage?) -> Bool {
   _                | _              => false
 }
 
+// A move is refused if the round isn't the one that was seen. If a round could come twice, the
+// researcher could choose by results that no longer stand.
+pub fn rounds_count_openings(before: State, after: State) -> Bool {
+  after.shortlists.all_changes(before.shortlists, (_, old_row, new_row) => {
+    now = new_row else return true
+    was = old_row else return now.round == 0
+    is_opening = was.stage is not :weighting and now.stage is :weighting
+    now.round == if is_opening { was.round + 1 } else { was.round }
+  })
+}
+
+pub fn reveals_some_weights(before: State, after: State) -> Bool {
+  after.shortlists.all_changes(before.shortlists, (id, _, new_row) => {
+    new_row?.stage != :comparing or after.weights.count_under(id) > 0
+  })
+}
+
+pub fn details_lock(before: State, after: State) -> Bool {
+  after.shortlists.all_changes(before.shortlists, (_, old_row, new_row) => {
+    was = old_row else return true
+    was.stage is :scoring or new_row?.details == was.details
+  })
+}
+
 pub fn scores_lock(before: State, after: State, user_id: Str) -> Bool {
   after.sheets.all_changes(before.sheets, (id, _, _) => {
     if before.shortlists.get(id) is some(shortlist) {

@@ -122,6 +122,22 @@ pub State is saved_state.Stored {
     )
     proved require kept_order
 
+    kept_rounds = tx.keeps_rule(
+      "the round goes up by one just when weighting opens",
+      rules.rounds_count_openings(before, after),
+    )
+    proved require kept_rounds
+
+    kept_reveal = tx.keeps_rule(
+      "someone's weights are in at the reveal",
+      rules.reveals_some_weights(before, after),
+    )
+    proved require kept_reveal
+
+    kept_details =
+      tx.keeps_rule("a shortlist is renamed only during scoring", rules.details_lock(before, after))
+    proved require kept_details
+
     kept_scores = tx.keeps_rule(
       "only the researcher changes scores, and only before weighting opens",
       rules.scores_lock(before, after, tx.user_id),

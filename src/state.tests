@@ -12,6 +12,9 @@ fn couriers(stage: Stage, chosen: Str = "Cedar") -> Shortlist {
   }
 }
 
+// The sample's shortlist as it should be once weighting has opened, or reopened.
+fn opened() -> Shortlist { Shortlist { ..couriers(:weighting), round: 1 } }
+
 const seat = Seat { joined_at: Moment.epoch() }
 const invitation = Invitation { sent_at: Moment.epoch() }
 
@@ -32,11 +35,14 @@ fn put_weights(edit db: State, member_id: Str, weights: Weights) {
 
 // Returns whether the rules let `user_id` make this edit to the sample.
 fn is_allowed(user_id: Str, stage: Stage, role: Int = 0, make_edit: fn(edit State)) -> Bool {
-  before = sample_state(stage)
+  broken_rule(user_id, sample_state(stage), role, make_edit) is none
+}
+
+fn broken_rule(user_id: Str, before: State, role: Int = 0, make_edit: fn(edit State)) -> Text? {
   var after = copy before, tx = saved_state.fake_tx(user_id, Moment.epoch(), role)
   make_edit(edit after)
   saved_state.run_rules(before, after, edit tx)
-  tx.broken_rule is none
+  "{try tx.broken_rule}"
 }
 
 test "only staff can set someone else's name" {
@@ -57,7 +63,8 @@ test "only its researcher changes a shortlist" {
 
 fn stages_after(stage: Stage) -> List<Stage> {
   Stage.all.filter(next => {
-    next != stage and is_allowed("rita", stage, db => db.shortlists.put("s", couriers(next)))
+    moved = if next is :weighting { opened() } else { couriers(next) }
+    next != stage and is_allowed("rita", stage, db => db.shortlists.put("s", moved))
   })
 }
 
@@ -67,6 +74,33 @@ test "the stages go in order, and a choice is final" {
   expect stages_after(:comparing) == [:weighting, :decided, :called_off]
   expect stages_after(:decided).is_empty() and stages_after(:called_off).is_empty()
   expect not is_allowed("rita", :decided, db => db.shortlists.put("s", couriers(:decided, "Acme")))
+}
+
+fn rounds_allowed(id: Str, stage: Stage, next: Stage) -> List<Int> {
+  [-1, 0, 1, 2].filter(round => {
+    is_allowed("rita", stage, db => db.shortlists.put(id, Shortlist { ..couriers(next), round }))
+  })
+}
+
+test "the round goes up by one just when weighting opens" {
+  expect rounds_allowed("s", each(:scoring, :comparing), :weighting) == [1]
+  expect rounds_allowed(each("s", "new"), :scoring, :scoring) == [0]
+  expect rounds_allowed("s", :weighting, each(:weighting, :comparing, :called_off)) == [0]
+  expect rounds_allowed("s", :comparing, :decided) == [0]
+}
+
+test "someone's weights are in at the reveal, and another shortlist's won't do" {
+  var before = sample_state(:weighting)
+  before.weights.remove(("s", "ann"))
+  before.weights.put(("s2", "ann"), Private<Weights>("ann", [70, 10, 20]))
+  expect broken_rule("rita", before, db => db.shortlists.put("s", couriers(:comparing)))
+    == "someone's weights are in at the reveal"
+}
+
+test "a shortlist is renamed only during scoring" (stage: Stage) {
+  details = each(Details { title: "Vans" }, Details { title: "Couriers", brief: "Urgent" })
+  renamed = Shortlist { ..couriers(stage), details }
+  expect is_allowed("rita", stage, db => db.shortlists.put("s", renamed)) == (stage is :scoring)
 }
 
 test "a shortlist is deleted only during scoring" (stage: Stage) {
@@ -88,7 +122,7 @@ test "weighting opens only when every score is in" {
   unfinished.candidates[1].ratings[2].score = none
   expect not is_allowed("rita", :scoring, db => {
     db.sheets.put("s", Private("s", unfinished))
-    db.shortlists.put("s", couriers(:weighting))
+    db.shortlists.put("s", opened())
   })
 }
 
