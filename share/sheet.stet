@@ -54,8 +54,21 @@ pub fn Sheet.what_is_missing(self) -> Text? {
 // Returns each candidate's scores, as tally.stet takes them.
 pub fn Sheet.scores(self) -> List<List<Int>> {
   require @is_complete()
+  claim @has_scores(result)
 
   @candidates.map(candidate => {
     candidate.ratings.map(rating => Int(rating.score else panic("the sheet is complete")))
   })
+}
+
+// `scores` has a row for each candidate, with each of its scores in place.
+pub spec fn Sheet.has_scores(self, scores: [List<Int>]) -> Bool {
+  scores.size == @candidates.size
+    and (every row in 0..scores.size {
+      scores[row].size == @criteria.size
+        and @candidates[row].ratings.size == @criteria.size
+        and (every at in 0..@criteria.size {
+          @candidates[row].ratings[at].score is some(score) and score == scores[row][at]
+        })
+    })
 }

@@ -6,6 +6,7 @@ import server/private_rows
 import ../share/points { Points, Weights }
 import ../share/sheet { Sheet }
 import ./account
+import ./saved
 import ./state { Shortlist, Stage, State }
 
 pub type Action =
@@ -122,6 +123,8 @@ pub fn shortlists_of(db: State, user: User) -> List<Viewer> {
 }
 
 pub fn Viewer.sheet(self, db: State) -> Sheet {
+  claim saved.sheet_of(db, @shortlist_id) == result
+
   stored = db.sheets.get(@shortlist_id) else panic("every shortlist has a sheet")
   stored.read(private_rows.read_as(@shortlist_id)) else panic("a shortlist owns its sheet")
 }
@@ -149,6 +152,9 @@ pub fn Viewer.own_points(self, db: State) -> List<Points> {
 
 // Returns the members' ids, in the order that they joined.
 pub fn Viewer.member_ids(self, db: State) -> List<Text> {
+  claim every id: Text { result.has(id) == (db.seats.row((@shortlist_id, id)) is not none) }
+  claim result.all_distinct(id => id)
+
   seats = db.seats.all().under(@shortlist_id).to_list()
   seats.sorted_by(((_, seat)) => seat.joined_at).map(((key, _)) => copy key.1)
 }

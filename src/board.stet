@@ -5,6 +5,7 @@ import ../share/sheet { Sheet }
 import ./access { Action, Viewer }
 import ./account
 import ./results { Ballot, Results }
+import ./saved
 import ./state { Details, State }
 
 pub type Stage = state.Stage
@@ -34,6 +35,13 @@ pub data Board {
 }
 
 export query get(user: User, db: State, id: Text) -> Board {
+  claim if succeeds { saved.sheet_of(db, id) == result.sheet }
+  claim if succeeds {
+    (result.results is not none) == (db.shortlists.row(id)?.stage is some(:comparing | :decided))
+  }
+
+  claim if succeeds and result.results is some(found) { are_true_results(found, db, id) }
+
   viewer = access.viewer(db, user, id, :see)
   shortlist = viewer.shortlist
   Board {
@@ -71,10 +79,19 @@ pub fn progress(db: State, viewer: Viewer) -> Progress {
 }
 
 fn revealed_results(db: State, viewer: Viewer) -> Results? {
+  claim (result is not none) == (viewer.shortlist.stage is :comparing | :decided)
+  claim if result is some(found) { are_true_results(found, db, viewer.shortlist_id) }
+
   if not viewer.shortlist.stage.shows_weights() { return none }
   sheet = viewer.sheet(db)
-  ballots = viewer.member_ids(db).filter_map(member_id => ballot(db, viewer, member_id))
-  results.work_out(sheet.scores(), sheet.criteria.size, ballots)
+  results.work_out(sheet.scores(), sheet.criteria.size, ballots(db, viewer))
+}
+
+fn ballots(db: State, viewer: Viewer) -> List<Ballot> {
+  proved require viewer.shortlist.stage.shows_weights()
+  claim are_saved_ballots(result, db, viewer.shortlist_id)
+
+  viewer.member_ids(db).filter_map(member_id => ballot(db, viewer, member_id))
 }
 
 fn ballot(db: State, viewer: Viewer, member_id: Str) -> Ballot? {
@@ -105,4 +122,27 @@ fn recorded_choice(db: State, viewer: Viewer) -> RecordedChoice? {
     made_at: choice.made_at,
     follows_weights: is_winner(db, viewer, choice.candidate_id),
   }
+}
+
+// ## What the claims mean
+
+spec fn are_true_results(found: Results, db: State, id: Str) -> Bool {
+  saved.sheet_of(db, id) is some(sheet)
+    and sheet.is_complete()
+    and results.follows_from(found, sheet.scores())
+    and are_saved_ballots(found.outcomes.map(person => person.ballot), db, id)
+}
+
+// Each member who has saved weights is counted once, with just those, and nobody else is counted.
+spec fn are_saved_ballots(counted: [Ballot], db: State, id: Str) -> Bool {
+  counted.all_distinct(it => it.member_id)
+    and (every member_id: Text {
+      counted.any(it => it.member_id == member_id)
+        == (db.seats.row((id, member_id)) is not none
+          and saved.weights_of(db, id, member_id) is not none)
+    })
+    and (every it in counted {
+      saved.weights_of(db, id, it.member_id) is some(weights)
+        and it.weights == weights.map(given => Int(given))
+    })
 }
