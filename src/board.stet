@@ -41,6 +41,14 @@ export query get(user: User, db: State, id: Text) -> Board {
   }
 
   claim if succeeds and result.results is some(found) { are_true_results(found, db, id) }
+  claim if succeeds and result.choice is some(shown) {
+    db.shortlists.row(id)?.choice is some(choice)
+      and shown.reason == choice.reason
+      and shown.follows_weights == saved.is_favorite(db, id, choice.candidate_id)
+      and result.sheet.candidates.any(
+        it => it.id == choice.candidate_id and it.name == shown.candidate
+      )
+  }
 
   viewer = access.viewer(db, user, id, :see)
   shortlist = viewer.shortlist
@@ -84,14 +92,34 @@ fn revealed_results(db: State, viewer: Viewer) -> Results? {
 
   if not viewer.shortlist.stage.shows_weights() { return none }
   sheet = viewer.sheet(db)
-  results.work_out(sheet.scores(), sheet.criteria.size, ballots(db, viewer))
+  counted = ballots(db, viewer)
+  found = results.work_out(sheet.scores(), sheet.criteria.size, counted)
+  prove every at in 0..sheet.criteria.size {
+    found.combined[at] == counted.sum(it => it.weights.get(at) else 0)
+  }
+
+  prove every at in 0..sheet.criteria.size {
+    found.combined[at] == saved.team_points(db, viewer.shortlist_id, at)
+  }
+
+  found
 }
 
 fn ballots(db: State, viewer: Viewer) -> List<Ballot> {
   proved require viewer.shortlist.stage.shows_weights()
   claim are_saved_ballots(result, db, viewer.shortlist_id)
+  claim every at: Int {
+    result.sum(it => it.weights.get(at) else 0) == saved.team_points(db, viewer.shortlist_id, at)
+  }
 
-  viewer.member_ids(db).filter_map(member_id => ballot(db, viewer, member_id))
+  member_ids = viewer.member_ids(db)
+  found = member_ids.filter_map(member_id => ballot(db, viewer, member_id))
+  prove every at: Int {
+    found.sum(it => it.weights.get(at) else 0)
+      == member_ids.sum(member_id => saved.points_from(db, viewer.shortlist_id, member_id, at))
+  }
+
+  found
 }
 
 fn ballot(db: State, viewer: Viewer, member_id: Str) -> Ballot? {
@@ -104,6 +132,10 @@ fn ballot(db: State, viewer: Viewer, member_id: Str) -> Ballot? {
 }
 
 pub fn is_winner(db: State, viewer: Viewer, candidate_id: Str) -> Bool {
+  claim result
+    == (viewer.shortlist.stage.shows_weights()
+      and saved.is_favorite(db, viewer.shortlist_id, candidate_id))
+
   found = revealed_results(db, viewer) else return false
   sheet = viewer.sheet(db)
   found.winners.any(at => sheet.candidates[at].id == candidate_id)
@@ -130,6 +162,7 @@ spec fn are_true_results(found: Results, db: State, id: Str) -> Bool {
   saved.sheet_of(db, id) is some(sheet)
     and sheet.is_complete()
     and results.follows_from(found, sheet.scores())
+    and found.combined == saved.combined(db, id, sheet.criteria.size)
     and are_saved_ballots(found.outcomes.map(person => person.ballot), db, id)
 }
 

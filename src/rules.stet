@@ -1,6 +1,9 @@
 // The tests behind `State.rules`. Each compares the saved data before and after one change.
+import unicode
 import server/private_rows
 import ../share/sheet { Sheet }
+import ../share/tally
+import ./saved
 import ./state { Stage, State }
 
 pub fn only_researcher_changes_shortlist(before: State, after: State, user_id: Str) -> Bool {
@@ -73,6 +76,38 @@ pub fn choice_is_candidate(before: State, after: State) -> Bool {
     choice = new_row?.choice else return true
     sheet_of(after, id) is some(sheet) and sheet.candidates.any(it => it.id == choice.candidate_id)
   })
+}
+
+pub fn upsets_have_reasons(before: State, after: State) -> Bool {
+  after.shortlists.all_changes(before.shortlists, (id, _, new_row) => {
+    choice = new_row?.choice else return true
+    not unicode.trim(choice.reason).is_empty() or is_favorite(before, id, choice.candidate_id)
+  })
+}
+
+// This goes by the saved rows, and not by the board's results, which are what it has to check.
+fn is_favorite(db: State, id: Str, candidate_id: Str) -> Bool {
+  claim result == saved.is_favorite(db, id, candidate_id)
+
+  sheet = sheet_of(db, id) else return false
+  if not sheet.is_complete() { return false }
+  together = List.filled_by(sheet.criteria.size, at => team_points(db, id, at))
+  prove identical(together, saved.combined(db, id, sheet.criteria.size))
+  winners = tally.highest(tally.totals(sheet.scores(), together))
+  winners.any(at => sheet.candidates[at].id == candidate_id)
+}
+
+fn team_points(db: State, id: Str, criterion: Int) -> Int {
+  claim result == saved.team_points(db, id, criterion)
+
+  member_ids = db.seats.all().under(id).keys().map(key => copy key.1)
+  proof saved.same_members(db, id, member_ids)
+  member_ids.sum(member_id => points_from(db, id, member_id, criterion))
+}
+
+fn points_from(db: State, id: Str, member_id: Str, criterion: Int) -> Int {
+  stored = db.weights.get((id, member_id)) else return 0
+  stored.read(private_rows.read_as(member_id))?.get(criterion) else 0
 }
 
 // `address` is the user's own.

@@ -154,6 +154,12 @@ pub State is saved_state.Stored {
       tx.keeps_rule("the choice is one of the candidates", rules.choice_is_candidate(before, after))
     proved require kept_choice
 
+    kept_reason = tx.keeps_rule(
+      "a choice against the weights has a reason",
+      rules.upsets_have_reasons(before, after),
+    )
+    proved require kept_reason
+
     address = account.address_of(tx.members, tx.user_id)
     kept_invitations = tx.keeps_rule(
       "only the researcher invites, and only the invited join",

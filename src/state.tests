@@ -2,8 +2,8 @@
 // would notice if a rule were weakened or removed.
 import ../share/sheet { courier_sheet }
 
-fn couriers(stage: Stage, chosen: Str = "Cedar") -> Shortlist {
-  choice = Choice { candidate_id: chosen, reason: "", made_at: Moment.epoch() }
+fn couriers(stage: Stage, chosen: Str = "Cedar", reason: Str = "It's local.") -> Shortlist {
+  choice = Choice { candidate_id: chosen, reason, made_at: Moment.epoch() }
   Shortlist {
     researcher_id: "rita",
     details: Details { title: "Couriers" },
@@ -128,6 +128,24 @@ test "weighting opens only when every score is in" {
 
 test "the choice is one of the candidates" {
   expect not is_allowed("rita", :comparing, db => db.shortlists.put("s", couriers(:decided, "Zed")))
+}
+
+fn choices_allowed(before: State, reason: Str) -> List<Text> {
+  courier_sheet().candidates.map(it => copy it.id).filter(chosen => {
+    decided = couriers(:decided, chosen, reason)
+    broken_rule("rita", before, db => db.shortlists.put("s", decided)) is none
+  })
+}
+
+test "a choice against the weights has a reason, and one that ties for first needs none" {
+  var db = sample_state(:comparing)
+  expect choices_allowed(db, each("", " \n", "\u{a0}\u{3000}")) == ["Acme"]
+  expect choices_allowed(db, "It's local.") == ["Acme", "Bolt", "Cedar"]
+
+  // Together these give Acme 1,180, and Bolt and Cedar 1,380.
+  put_weights(edit db, "ann", [60, 0, 40])
+  put_weights(edit db, "bo", [0, 60, 40])
+  expect choices_allowed(db, "") == ["Bolt", "Cedar"]
 }
 
 test "only the researcher invites, and only the invited join" {
