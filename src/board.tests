@@ -1,11 +1,12 @@
 // These read the results back from the page. The sums are worked out beside `comparing_team`.
 import test_tabs { becomes_true, css }
-import server/scenarios
-import ./account { joined }
+import server/scenarios { kill, start }
+import ./account { joined, signed_in }
 import ./main { play }
+import ./people
 import ./scoring { add_scored }
-import ./stages { Team, comparing_team, lock_scores, reveal_now, weighting_team }
-import ./team { seated }
+import ./stages { Team, choosing, comparing_team, lock_scores, reveal_now, weighting_team }
+import ./team { member_id_of, seated }
 import ./weighing { weigh }
 import ./shortlists
 
@@ -127,5 +128,62 @@ test "a member's screen follows as the researcher reveals without them, and reop
     desk.click("Reopen weighting")
     expect becomes_true(3s, () => phone.is_visible("100 points left"))
     expect phone.has_text(css(".callout"), "Round 2. Weights are in from 1 of 3.")
+  })
+}
+
+// Without Cy, Bolt would win.
+test "the weights of someone whose account is disabled still count" with test_tabs {
+  is_before_reveal = each(true, false)
+  play(() => {
+    Team { id, rita, bo, cy, .. } = weighting_team()
+    weigh(bo, id, [10, 30, 60])
+    weigh(cy, id, [20, 70, 10])
+    cy_id = member_id_of(rita, id, "Cy")
+    if not is_before_reveal { reveal_now(rita, id) }
+    signed_in("admin").send(Server.people.set_disabled(cy_id, true))
+    expect cy.send(Server.board.get(id)) fails e and e.kind is :signed_out
+    expect rita.send(Server.team.remove(id, cy_id)) fails e and e.kind is :forbidden
+    if is_before_reveal { reveal_now(rita, id) }
+
+    kill()
+    start([])
+    expect rita.send(choosing(rita, id, 1)) fails e and e.field == "reason"
+    rita.send(choosing(rita, id, 2))
+    tab = bo.open_tab("/shortlists/{id}")
+    expect tab.texts(css(".combined li")) == ["Price 30", "Support 100", "Speed 70"]
+    expect tab.texts(css(".outcome small")) == ["Your favorite", "Cy's favorite"]
+    expect tab.is_visible("Cedar is the team's favorite")
+    expect tab.has_text(css(".choice"), "It follows the combined weights.")
+  })
+}
+
+test "someone who joins after the reveal or the choice sees the results, and can't change them"
+    with test_tabs {
+  is_decided = each(false, true)
+  play(() => {
+    Team { id, rita, .. } = comparing_team()
+    if is_decided {
+      rita.send(choosing(rita, id, 1, "Cedar withdrew its quote."))
+    }
+
+    earlier = rita.send(Server.board.get(id))
+    di = seated(rita, id, "Di")
+    expect weigh(di, id, [100, 0, 0]) fails e and e.message.starts_with("Weighting has closed")
+    for client in [copy rita, copy di] {
+      later = client.send(Server.board.get(id))
+      expect later.results == earlier.results and later.choice == earlier.choice
+      expect later.progress == earlier.progress and later.sheet == earlier.sheet
+    }
+
+    tab = di.open_tab("/shortlists/{id}")
+    expect tab.texts(css(".totals tbody tr > *")).join(" ")
+      == "Ann 770 590 630 Bo 510 770 690 Cy 510 610 810 Combined 1,790 1,970 2,130"
+    expect tab.texts(css(".explanation strong")) == ["Price", "Speed"]
+    expect tab.is_visible("300 points from 3 people.")
+    expect tab.is_visible("Not counted, with no weights: Di.")
+    expect tab.is_visible("Bolt was chosen") == is_decided
+
+    di.send(Server.team.leave(id))
+    expect rita.send(Server.board.get(id)) == earlier
   })
 }
