@@ -152,7 +152,10 @@ pub fn Viewer.own_points(self, db: State) -> List<Points> {
 
 // Returns the members' ids, in the order that they joined.
 pub fn Viewer.member_ids(self, db: State) -> List<Text> {
-  claim every id: Text { result.has(id) == (db.seats.row((@shortlist_id, id)) is not none) }
+  claim every id: Text {
+    result.has(id) == (db.seats.row((@shortlist_id, id)) is not none)
+  }
+
   claim result.all_distinct(id => id)
   claim is_permutation(result, saved.member_ids(db, @shortlist_id))
 

@@ -37,6 +37,14 @@ pub data Board {
 export query get(user: User, db: State, id: Text) -> Board {
   claim if succeeds { saved.sheet_of(db, id) == result.sheet }
   claim if succeeds {
+    if saved.weights_of(db, id, user.id) is some(own) {
+      result.my_points == own
+    } else {
+      result.my_points.all(given => given == 0)
+    }
+  }
+
+  claim if succeeds {
     (result.results is not none) == (db.shortlists.row(id)?.stage is some(:comparing | :decided))
   }
 
@@ -60,13 +68,17 @@ export query get(user: User, db: State, id: Text) -> Board {
     is_researcher: viewer.is_researcher(),
     allowed: viewer.allowed(),
     sheet: viewer.sheet(db),
-    members: viewer.member_ids(db).map(member_id => member(db, viewer, member_id)),
+    members: members(db, viewer),
     invited: viewer.invited(db),
     my_points: viewer.own_points(db),
     progress: progress(db, viewer),
     results: revealed_results(db, viewer),
     choice: recorded_choice(db, viewer),
   }
+}
+
+fn members(db: State, viewer: Viewer) -> List<Member> {
+  viewer.member_ids(db).map(member_id => member(db, viewer, member_id))
 }
 
 fn member(db: State, viewer: Viewer, id: Str) -> Member {
@@ -82,7 +94,7 @@ pub fn progress(db: State, viewer: Viewer) -> Progress {
   Progress {
     stage: viewer.shortlist.stage,
     round: viewer.shortlist.round,
-    weighed_ids: viewer.member_ids(db).filter(id => db.weights.has((viewer.shortlist_id, id))),
+    weighed_ids: members(db, viewer).filter(it => it.has_weighed).map(it => copy it.id),
   }
 }
 

@@ -17,7 +17,9 @@ pub spec fn weights_of(db: State, id: Str, member_id: Str) -> Weights? {
 
 pub spec fn member_ids(db: State, id: Str) -> [Text] {
   claim result.all_distinct(member_id => member_id)
-  claim every member_id: Text { result.has(member_id) == (db.seats.row((id, member_id)) is not none) }
+  claim every member_id: Text {
+    result.has(member_id) == (db.seats.row((id, member_id)) is not none)
+  }
 
   db.seats.entries().filter(((key, _)) => key.0 == id).map(((key, _)) => key.1)
 }
@@ -25,7 +27,10 @@ pub spec fn member_ids(db: State, id: Str) -> [Text] {
 // The order of a list of members is all that can vary, so any such list gives the same sums.
 pub proof fn same_members(db: State, id: Str, listed: [Text]) {
   require listed.all_distinct(member_id => member_id)
-  require every member_id: Text { listed.has(member_id) == (db.seats.row((id, member_id)) is not none) }
+  require every member_id: Text {
+    listed.has(member_id) == (db.seats.row((id, member_id)) is not none)
+  }
+
   claim is_permutation(listed, member_ids(db, id))
 }
 
@@ -50,6 +55,8 @@ pub spec fn is_favorite(db: State, id: Str, candidate_id: Str) -> Bool {
   together = combined(db, id, sheet.criteria.size)
   any at in 0..scores.size {
     sheet.candidates[at].id == candidate_id
-      and (every rival in 0..scores.size { tally.weighted_sum(scores[rival], together) <= tally.weighted_sum(scores[at], together) })
+      and (every rival in 0..scores.size {
+        tally.weighted_sum(scores[rival], together) <= tally.weighted_sum(scores[at], together)
+      })
   }
 }

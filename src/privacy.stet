@@ -1,0 +1,66 @@
+// Proves that the board doesn't depend on what's hidden from whoever asks for it. Each function
+// asks twice, and changes the secret in between. Nothing calls them.
+import calls { CallError }
+import error
+import server/backend { User }
+import server/private_rows { Private }
+import ../share/points { Weights }
+import ../share/sheet { Sheet }
+import ./board { Board }
+import ./state { State }
+
+type Answer = shown(Board) | refused(CallError) | failed(error.Error)
+
+fn ask(user: User, db: State, id: Str) -> Answer {
+  shown = board.get(user, db, id) catch failure {
+    return match failure {
+      CallError(refusal) => :refused(refusal)
+      error.Error(fault) => :failed(fault)
+    }
+  }
+
+  :shown(shown)
+}
+
+// The team can see that a member's weights are in, so this swaps them for others. It asks for
+// the same shortlist, since the claims of `board.get` say that another's results use only its own.
+pub fn board_hides_sealed_weights(
+  edit db: State,
+  user: User,
+  id: Str,
+  member_id: Str,
+  others: Weights,
+) -> ProofOnly<Bool> fails nothing {
+  claim result
+
+  if member_id == user.id or not db.weights.has((id, member_id)) { return proof_only(true) }
+  is_revealed = db.shortlists.get(id)?.stage is some(:comparing | :decided)
+  if is_revealed and is_on_team(db, user, id) { return proof_only(true) }
+
+  before = ask(user, db, id)
+  db.weights.put((id, member_id), Private(member_id, others))
+  after = ask(user, db, id)
+  proof_only(identical(before, after))
+}
+
+pub fn board_hides_scores_from_strangers(
+  edit db: State,
+  user: User,
+  asked_id: Str,
+  id: Str,
+  other: Sheet,
+) -> ProofOnly<Bool> fails nothing {
+  claim result
+
+  if is_on_team(db, user, id) { return proof_only(true) }
+
+  before = ask(user, db, asked_id)
+  db.sheets.put(id, Private(id, other))
+  after = ask(user, db, asked_id)
+  proof_only(identical(before, after))
+}
+
+// This doesn't ask access.stet, or a slip there would change what's proved too.
+fn is_on_team(db: State, user: User, id: Str) -> Bool {
+  db.shortlists.get(id)?.researcher_id == user.id or db.seats.has((id, user.id))
+}
