@@ -2,7 +2,7 @@ import calls { Edit, Seen }
 import server/access_test { Customer }
 import server/scenarios { TestClient, anonymous }
 import server/two_worlds
-import ../share/sheet { Candidate, Criterion }
+import ../share/sheet { Candidate, Criterion, Sheet }
 import ./account { joined, signed_in }
 import ./main { play }
 import ./people { invited }
@@ -43,15 +43,17 @@ test "while weighting is open, nobody else can tell what a member's weights are"
     worlds => {
       Team { id, rita, ann, bo, .. } = weighting_team()
       weigh(bo, id, [10, 30, 60])
+      outsiders = [copy rita, bo, signed_in("admin")]
       _ = worlds.secretly_either(
         owner: ann,
-        outsiders: [copy rita, bo, signed_in("admin")],
+        outsiders: outsiders,
         () => ann.post_call(first_save(id, [100, 0, 0])),
         () => ann.post_call(first_save(id, [0, 0, 100])),
       )
 
       // If this asked for a reason in just one world, it would tell Rita who is winning.
       _ = rita.post_call(choosing(rita, id, 0))
+      try_edits(outsiders, id, sheet_of(rita, id))
     },
     except: ["POST /_calls/stages/reveal_weights"],
   )
@@ -78,6 +80,75 @@ test "a stranger, an admin and an invitee can't tell what's on a score sheet" wi
       _ = outsider.post_call(Server.scoring.edit_candidate(id, acme.id, Edit.of(acme, acme)))
     }
   })
+}
+
+test "weights that were never revealed stay hidden once a shortlist is called off" with scenarios {
+  set_time_limit(5m)
+  two_worlds.run(play, worlds => {
+    (id, rita, ann) = weighting_pair()
+    _ = worlds.secretly_either(
+      owner: ann,
+      outsiders: [copy rita],
+      () => ann.post_call(first_save(id, [100, 0, 0])),
+      () => ann.post_call(first_save(id, [0, 0, 100])),
+    )
+
+    rita.send(Server.stages.call_off(id, seen_now(rita, id)))
+    try_edits([copy rita], id, sheet_of(rita, id))
+  })
+}
+
+test "after the reveal, an admin and an invitee still can't tell anyone's weights" with scenarios {
+  set_time_limit(5m)
+  two_worlds.run(play, worlds => {
+    (id, rita, ann) = weighting_pair()
+    outsiders = [joined("Bo"), signed_in("admin")]
+    rita.send(Server.team.invite(id, ["bo@example.com"]))
+    _ = worlds.secretly_either(
+      owner: ann,
+      outsiders: outsiders,
+      () => ann.post_call(first_save(id, [100, 0, 0])),
+      () => ann.post_call(first_save(id, [0, 0, 100])),
+    )
+
+    reveal_now(rita, id)
+    try_edits(outsiders, id, sheet_of(rita, id))
+  })
+}
+
+test "a member can't tell which addresses are invited" with scenarios {
+  set_time_limit(5m)
+  two_worlds.run(play, worlds => {
+    (id, rita, ann) = weighting_pair()
+    _ = worlds.secretly(
+      owner: rita,
+      outsiders: [copy ann],
+      () => rita.post_call(Server.team.invite(id, ["bo@example.com"])),
+    )
+
+    _ = ann.post_call(Server.team.withdraw_invitation(id, "bo@example.com"))
+    try_edits([copy ann], id, sheet_of(ann, id))
+    weigh(ann, id, [70, 10, 20])
+    ann.send(Server.weighing.take_back(id, Seen.of(points_of(ann, id))))
+  })
+}
+
+// Weighting is open, and Ann is Rita's only member.
+fn weighting_pair() -> (Text, TestClient, TestClient) {
+  rita = joined("Rita")
+  id = scored_shortlist(rita)
+  ann = seated(rita, id, "Ann")
+  lock_scores(rita, id)
+  (id, rita, ann)
+}
+
+// `two_worlds` can't make up these two calls by itself.
+fn try_edits(outsiders: [TestClient], id: Str, sheet: Sheet) {
+  (price, acme) = (sheet.criteria[0], sheet.candidates[0])
+  for outsider in outsiders {
+    _ = outsider.post_call(Server.scoring.edit_criterion(id, price.id, Edit.of(price, price)))
+    _ = outsider.post_call(Server.scoring.edit_candidate(id, acme.id, Edit.of(acme, acme)))
+  }
 }
 
 // List what a lower role may use after `except`, so that a route that's added later is refused too.
