@@ -1,0 +1,190 @@
+// The rules would hold on a server that refused everything. So this takes generated steps on both
+// the server and a plain model of NOTES.md, which have to accept the same ones and show the same
+// board.
+import calls { Edit, Seen }
+import server/scenarios { TestClient, kill, start }
+import ../share/points { Points }
+import ./account { joined }
+import ./board { Stage }
+import ./main { play }
+import ./scoring { scored_shortlist }
+import ./team { member_id_of, seated }
+
+type Person = rita | ann | bo
+type Courier = acme | bolt | cedar
+type Spread = on_price | on_speed | tied | short
+
+type Move =
+  | open
+  | weigh(Spread)
+  | take_back
+  | show
+  | reopen
+  | choose(Courier, has_reason: Bool)
+  | call_off
+  | invite_bo
+  | remove_bo
+  | accept
+  | leave
+
+// Most steps are by someone in the right role, or few runs would get far.
+type Actor = usual | other_member | wrong_role
+data Step { move: Move, actor: Actor = :usual }
+type Steps = List<Step> where it.size <= 20
+
+fn Step.person(self) -> Person {
+  is_for_members = @move is :weigh(_) | :take_back | :accept | :leave
+  if is_for_members == (@actor is :wrong_role) { return :rita }
+  if @actor is :usual { :ann } else { :bo }
+}
+
+table spread_points(spread: Spread) -> List<Points> {
+  :on_price => [70, 10, 20]
+  :on_speed => [10, 30, 60]
+  :tied     => [0, 50, 50]
+  :short    => [33, 33, 33]
+}
+
+// ## The model
+
+// Each list has an item for each Person. Someone with no weights has all zeros.
+data Model {
+  stage: Stage = :scoring,
+  round: Int = 0,
+  is_seated: List<Bool> = [false, true, true],
+  weights: List<List<Points>> = [[0, 0, 0], [0, 0, 0], [0, 0, 0]],
+  is_bo_invited: Bool = false,
+  chosen: Courier? = none,
+}
+
+fn Model.has_weighed(self, person: Person) -> Bool { @weights[Int(person)] != [0, 0, 0] }
+
+fn Model.winners(self) -> List<Int> {
+  totals = [[9, 4, 5], [5, 6, 9], [6, 9, 6]].map(scores => {
+    @weights.sum(given => scores[0] * given[0] + scores[1] * given[1] + scores[2] * given[2])
+  })
+
+  [0, 1, 2].filter(at => totals[at] == totals.max())
+}
+
+fn Model.accepts(self, person: Person, move: Move) -> Bool {
+  (is_researcher, is_member) = (person is :rita, @is_seated[Int(person)])
+  match move {
+    :open => is_researcher and @stage is :scoring
+    :weigh(spread) => is_member and @stage is :weighting and spread is not :short
+    :take_back => is_member and @stage is :weighting
+    :show => is_researcher and @stage is :weighting and Person.all.any(it => @has_weighed(it))
+    :reopen => is_researcher and @stage is :comparing
+    :choose(courier, has_reason) =>
+      is_researcher and @stage is :comparing and (has_reason or @winners().has(Int(courier)))
+    :call_off => is_researcher and @stage is :weighting | :comparing
+    :invite_bo => is_researcher and not @is_seated[Int(Person.bo)]
+    :remove_bo => is_researcher and not @has_weighed(:bo)
+    :accept => person is :bo and @is_bo_invited
+    :leave => is_member and not @has_weighed(person)
+  }
+}
+
+fn Model.make(edit self, person: Person, move: Move) {
+  match move {
+    :open | :reopen => {
+      @stage = :weighting
+      @round += 1
+    }
+    :weigh(spread) => @weights[Int(person)] = spread_points(spread)
+    :take_back => @weights[Int(person)] = [0, 0, 0]
+    :show => @stage = :comparing
+    :choose(courier, _) => {
+      @stage = :decided
+      @chosen = courier
+    }
+    :call_off => @stage = :called_off
+    :invite_bo => @is_bo_invited = true
+    :remove_bo => @is_seated[Int(Person.bo)] = false
+    :accept => {
+      @is_seated[Int(person)] = true
+      @is_bo_invited = false
+    }
+    :leave => @is_seated[Int(person)] = false
+  }
+}
+
+// ## The server
+
+data Served { id: Text, clients: List<TestClient>, bo_id: Text }
+
+// Sends the move from a screen that's up to date.
+fn Served.send(self, person: Person, move: Move) {
+  (client, id) = (@clients[Int(person)], @id)
+  shown = @clients[0].send(Server.board.get(id))
+  own: List<Points> = (client.send(Server.board.get(id)).my_points) catch _ { [0, 0, 0] }
+  progress = Seen.of(shown.progress)
+  match move {
+    :open => client.send(Server.stages.open_weighting(id, Seen.of(shown.sheet)))
+    :weigh(spread) => _ = client.send(Server.weighing.save(id, Edit.of(own, spread_points(spread))))
+    :take_back => client.send(Server.weighing.take_back(id, Seen.of(own)))
+    :show => client.send(Server.stages.reveal_weights(id, progress))
+    :reopen => client.send(Server.stages.reopen_weighting(id, progress))
+    :choose(courier, has_reason) => {
+      candidate_id = shown.sheet.candidates[Int(courier)].id
+      reason = if has_reason { "It's local." } else { " " }
+      client.send(Server.stages.record_choice(id, progress, candidate_id, reason))
+    }
+    :call_off => client.send(Server.stages.call_off(id, progress))
+    :invite_bo => client.send(Server.team.invite(id, ["bo@example.com"]))
+    :remove_bo => client.send(Server.team.remove(id, @bo_id))
+    :accept => client.send(Server.team.accept(id))
+    :leave => client.send(Server.team.leave(id))
+  }
+}
+
+fn Served.expect_board(self, person: Person, model: Model) {
+  client = @clients[Int(person)]
+  if person is not :rita and not model.is_seated[Int(person)] {
+    expect client.send(Server.board.get(@id)) fails e and e.kind is :not_found
+    return
+  }
+
+  shown = client.send(Server.board.get(@id))
+  expect shown.stage == model.stage and shown.progress.round == model.round
+  expect shown.my_points == model.weights[Int(person)]
+  expect shown.members.size == model.is_seated.count(it => it)
+  expect shown.progress.weighed_ids.size == Person.all.count(it => model.has_weighed(it))
+  is_revealed = model.stage is :comparing | :decided
+  expect shown.results?.winners == if is_revealed { some(model.winners()) } else { none }
+  expect shown.choice?.candidate.lower_ascii() == model.chosen.map(it => Text(it.name))
+  expect shown.choice?.follows_weights == model.chosen.map(it => model.winners().has(Int(it)))
+}
+
+fn expect_agreement(steps: [Step]) {
+  rita = joined("Rita")
+  id = scored_shortlist(rita)
+  clients: List<TestClient> = [copy rita, seated(rita, id, "Ann"), seated(rita, id, "Bo")]
+  served = Served { id, clients, bo_id: member_id_of(rita, id, "Bo") }
+  var model = Model {}
+  for step in steps {
+    person = step.person()
+    if model.accepts(person, step.move) {
+      served.send(person, step.move)
+      model.make(person, step.move)
+    } else {
+      expect served.send(person, step.move) fails e and e.kind is :forbidden | :invalid | :not_found
+    }
+
+    served.expect_board(person, model)
+  }
+
+  kill()
+  start([])
+  for person in Person.all { served.expect_board(person, model) }
+}
+
+const to_the_reveal: List<Move> = [:open, :weigh(:on_price), :show]
+
+type HeadStart = Int where 0 <= it <= 3
+
+test "from any stage, the server agrees with a plain model" (head_start: HeadStart, steps: Steps)
+    with scenarios {
+  set_time_limit(5m)
+  play(() => expect_agreement(to_the_reveal[..head_start].map(move => Step { move }) + steps))
+}
