@@ -27,6 +27,34 @@ pub data Sheet { criteria: List<Criterion> = [], candidates: List<Candidate> = [
 // The team sees all of a sheet.
 pub Sheet is Json
 
+pub fn Sheet.is_lined_up(self) -> Bool {
+  claim result == (every candidate in @candidates {
+    candidate.ratings.size == @criteria.size
+      and (every at in 0..@criteria.size { candidate.ratings[at].criterion_id == @criteria[at].id })
+  })
+
+  criterion_ids = @criteria.map(it => copy it.id)
+  @candidates.all(candidate => candidate.ratings.map(it => copy it.criterion_id) == criterion_ids)
+}
+
+pub fn Sheet.add_criterion(edit self, criterion: Criterion) {
+  claim if (old self).is_lined_up() { @is_lined_up() }
+  claim @criteria.size == old @criteria.size + 1 and @candidates.size == old @candidates.size
+
+  @criteria.push(criterion)
+  for edit candidate in @candidates {
+    candidate.ratings.push(Rating { criterion_id: criterion.id })
+  }
+}
+
+pub fn Sheet.remove_criterion(edit self, at: Int) {
+  claim if (old self).is_lined_up() { @is_lined_up() }
+  claim @criteria.size == old @criteria.size - 1 and @candidates.size == old @candidates.size
+
+  _ = @criteria.remove(at)
+  for edit candidate in @candidates { _ = candidate.ratings.remove(at) }
+}
+
 pub fn Sheet.blank_ratings(self) -> List<Rating> {
   @criteria.map(criterion => Rating { criterion_id: criterion.id })
 }

@@ -64,6 +64,21 @@ pub fn scores_lock(before: State, after: State, user_id: Str) -> Bool {
   })
 }
 
+// The arithmetic goes by position, so a score that slid along its row would be given another
+// criterion's weight. A proof starts from any rows at all, so this asks nothing of an edit to a
+// sheet that was already out of shape.
+pub fn sheets_stay_in_shape(before: State, after: State) -> Bool {
+  after.sheets.all_changes(before.sheets, (id, _, new_row) => {
+    was = sheet_of(before, id) else return true
+    if new_row is none or not is_in_shape(was) { return true }
+    sheet_of(after, id) is some(now) and is_in_shape(now)
+  })
+}
+
+fn is_in_shape(sheet: Sheet) -> Bool {
+  sheet.criteria.size <= 8 and sheet.candidates.size <= 12 and sheet.is_lined_up()
+}
+
 pub fn opens_complete(before: State, after: State) -> Bool {
   after.shortlists.all_changes(before.shortlists, (id, old_row, new_row) => {
     is_opening = old_row?.stage == :scoring and new_row?.stage == :weighting

@@ -3,9 +3,7 @@ import calls { Edit, Seen }
 import unicode
 import server/backend { Tx, User }
 import server/private_rows { Private }
-import ../share/sheet {
-  Candidate, Criterion, Name, Note, Rating, Sheet, max_candidates, max_criteria,
-}
+import ../share/sheet { Candidate, Criterion, Name, Note, Sheet, max_candidates, max_criteria }
 import ./access
 import ./state { State }
 
@@ -15,9 +13,7 @@ export mutation add_criterion(user: User, edit db: State, edit tx: Tx, id: Text,
     fail calls.invalid("A shortlist can have up to {max_criteria} criteria.")
   }
 
-  criterion_id = tx.new_id()
-  sheet.criteria.push(Criterion { ..typed, id: criterion_id })
-  for edit candidate in sheet.candidates { candidate.ratings.push(Rating { criterion_id }) }
+  sheet.add_criterion(Criterion { ..typed, id: tx.new_id() })
   save(edit db, id, sheet)
 }
 
@@ -39,8 +35,8 @@ export mutation edit_criterion(
 export mutation remove_criterion(user: User, edit db: State, id: Text, seen: Seen<Criterion>) {
   var sheet = unlocked_sheet(db, user, id)
   at = find_criterion(sheet, seen.value.id)
-  seen.check_unchanged(sheet.criteria.remove(at))
-  for edit candidate in sheet.candidates { _ = candidate.ratings.remove(at) }
+  seen.check_unchanged(sheet.criteria[at])
+  sheet.remove_criterion(at)
   save(edit db, id, sheet)
 }
 

@@ -144,6 +144,12 @@ pub State is saved_state.Stored {
     )
     proved require kept_scores
 
+    kept_shape = tx.keeps_rule(
+      "an edit keeps each score under its criterion, and the sheet within its limits",
+      rules.sheets_stay_in_shape(before, after),
+    )
+    proved require kept_shape
+
     kept_complete = tx.keeps_rule(
       "weighting opens only when every score is in",
       rules.opens_complete(before, after),

@@ -117,6 +117,17 @@ test "only the researcher changes scores, and only before weighting opens" (stag
   }
 }
 
+test "an edit keeps each score under its criterion, and the sheet within its limits" {
+  var slid = courier_sheet(), short = courier_sheet()
+  slid.candidates[2].ratings.swap(0, 1)
+  short.criteria.truncate(2)
+  wide = Sheet { criteria: List.filled(9, short.criteria[0]) }
+  long = Sheet { ..courier_sheet(), candidates: List.filled(13, short.candidates[0]) }
+  for bad in [slid, short, wide, long] {
+    expect not is_allowed("rita", :scoring, db => db.sheets.put("s", Private("s", bad)))
+  }
+}
+
 test "weighting opens only when every score is in" {
   var unfinished = courier_sheet()
   unfinished.candidates[1].ratings[2].score = none
