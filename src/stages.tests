@@ -7,6 +7,7 @@ import ./account { joined }
 import ./main { play }
 import ./scoring { add_scored, scored_shortlist, sheet_of }
 import ./shortlists { Details }
+import ./state { Stage }
 import ./team { seated }
 import ./weighing { first_save, weigh }
 
@@ -175,6 +176,25 @@ test "the choice is the researcher's, comes after the results that they saw, and
     expect ann.send(Server.board.get(id)).choice is some(choice)
       and choice.candidate == "Cedar"
       and choice.follows_weights
+  })
+}
+
+test "if the choice races another round and calling off, just one of them is saved" {
+  play(() => {
+    Team { id, rita, .. } = comparing_team()
+    seen = seen_now(rita, id)
+    racing = [
+      (choosing(rita, id, 2), Stage.decided),
+      (Server.stages.reopen_weighting(id, seen), Stage.weighting),
+      (Server.stages.call_off(id, seen), Stage.called_off),
+    ]
+
+    simulate(only: [], () => {
+      is_saved = tasks.map_index(3, at => rita.post_call(racing[at].0).status() == 200)
+      stage = rita.send(Server.board.get(id)).stage
+      expect stage is not :comparing
+      for at in 0..3 { expect is_saved[at] == (stage == racing[at].1) }
+    })
   })
 }
 

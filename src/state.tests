@@ -190,6 +190,19 @@ test "members control only their own weights, and only while weighting is open" 
   }
 }
 
+test "the researcher has no weights, even if they've somehow got a seat" {
+  var before = sample_state(:weighting)
+  before.seats.put(("s", "rita"), seat)
+  expect broken_rule("rita", before, db => put_weights(edit db, "rita", [0, 0, 100]))
+    == "members control only their own weights, and only while weighting is open"
+}
+
+// The board couldn't read them, so they'd show as in and yet not be counted.
+test "weights can't be saved under another owner" {
+  misfiled = Private<Weights>("ann", [0, 0, 100])
+  expect not is_allowed("bo", :weighting, db => db.weights.put(("s", "bo"), misfiled))
+}
+
 test "weights cover every criterion, and add up to one hundred" {
   expect not is_allowed("bo", :weighting, db => put_weights(edit db, "bo", [50, 50]))
   expect Weights.of([50, 30, each(19, 21)]) is none
