@@ -71,8 +71,6 @@ pub proof fn totals_add_up(scores: [Int], everyones: [List<Int>], together: [Int
 
   prove every at in 0..scores.size {
     scores[at] * together[at] == everyones.sum(weights => scores[at] * weights[at])
-  } by {
-    sum_scaled(everyones, scores[at], weights => weights[at], weights => scores[at] * weights[at])
   }
 
   sums_swap(scores, everyones)

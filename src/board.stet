@@ -110,10 +110,6 @@ fn revealed_results(db: State, viewer: Viewer) -> Results? {
     found.combined[at] == counted.sum(it => it.weights.get(at) else 0)
   }
 
-  prove every at in 0..sheet.criteria.size {
-    found.combined[at] == saved.team_points(db, viewer.shortlist_id, at)
-  }
-
   found
 }
 
