@@ -174,7 +174,7 @@ spec fn are_true_results(found: Results, db: State, id: Str) -> Bool {
     and are_saved_ballots(found.outcomes.map(person => person.ballot), db, id)
 }
 
-// Each member who has saved weights is counted once, with just those, and nobody else is counted.
+// Each member who has saved weights is counted once, with those and their own name. Nobody else is.
 spec fn are_saved_ballots(counted: [Ballot], db: State, id: Str) -> Bool {
   counted.all_distinct(it => it.member_id)
     and (every member_id: Text {
@@ -185,5 +185,6 @@ spec fn are_saved_ballots(counted: [Ballot], db: State, id: Str) -> Bool {
     and (every it in counted {
       saved.weights_of(db, id, it.member_id) is some(weights)
         and it.weights == weights.map(given => Int(given))
+        and it.name == (db.names.row(it.member_id) else "")
     })
 }
