@@ -20,11 +20,12 @@ The decision:
 - Weighting opens only when there are two criteria and two candidates or more, and every score is in.
 - Once weighting has opened, nobody changes the scores, the criteria or the candidates.
 - A member's weights are whole points, one number for each criterion, and add up to one hundred.
-- Weights change only while weighting is open.
+- Weights change only while weighting is open, and someone's are in at the reveal.
+- The round goes up by one each time weighting opens, and at no other time.
 - Nobody whose weights are in can be taken off the team.
 - A candidate's total is the sum of its scores times the weights. Equal totals are shown as ties.
 - Everyone whose favorite loses has a criterion named for them, and the team can see that before the choice is recorded.
-- The choice is one of the candidates, and is final.
+- The choice is one of the candidates, and is final. If it goes against the weights, it has a reason.
 
 ## Other rules
 - A score is a whole number from 0 to 10, and higher is always better, so a cheap supplier scores high on price.

@@ -8,30 +8,46 @@ A web app for a small team that's choosing a supplier. A researcher scores the c
 Create an account with the code that it prints, start a shortlist, and invite people on its Team tab. No admin is needed. If you add one (see below), they can invite and disable accounts and give roles, and admins can demote or disable each other.
 
 ## What's proved
-No mutation can break these (`State.rules` in src/state.stet, with src/rules.stet):
-- Only the researcher changes a shortlist or its scores. Weighting opens only with every score in, and the scores never change after that.
+**No mutation can break these** (`State.rules` in src/state.stet, with src/rules.stet):
+- Only the researcher changes a shortlist or its scores. Weighting opens only with every score in, and the scores, the title and the background never change after that.
+- An edit keeps each score in its criterion's column, and a sheet within 8 criteria and 12 candidates. That a new sheet starts out so is only tested.
 - A member's weights are changed only by that member, and only while weighting is open. They have a number for each criterion, and add up to 100. Nobody whose weights are in is taken off the team.
-- The stages go in order. The choice comes after the weights are revealed, is one of the candidates, and is final.
+- The stages go in order. The round goes up by one each time weighting opens, and at no other time. Someone's weights are in at the reveal.
+- The choice comes after the reveal, is one of the candidates, and is final. If another candidate has a higher total under the combined weights, it has a reason that isn't blank.
 - Only the researcher invites, and joining takes an invitation to your address. Looking up your address is only tested.
 
-Of the arithmetic (share/tally.stet and src/results.stet):
-- A total is the sum of the scores times the weights, the combined weights are the sum of everyone's, and a search for the highest total finds all that tie.
-- Given the winners, someone gets an explanation exactly when none of their favorites is one. It names at least one criterion, and only ones that they gave points to and on which their favorite beats the winner.
-- The function that picks those criteria picks exactly the ones that add most to the favorite's lead.
+**The results that the server sends are right for the saved scores and weights** (`get` in src/board.stet, with src/results.stet and share/tally.stet):
+- A board has results just when the weights are revealed. Each member who has saved weights is counted once, under their own name, and nobody else is.
+- A total is the sum of the scores times the weights, and the combined weights are the sum of everyone's. The winners, and each member's favorites, are exactly the candidates with the highest total, ties included.
+- A candidate never wins if everyone who's counted prefers the same other one.
+- Someone gets an explanation exactly when none of their favorites wins, and then one for each pair of favorite and winner. It gives each criterion's lead, and names exactly those with the largest. They gave points to each one that's named, and their favorite beats the winner on it.
+- A choice that's shown has the saved candidate and reason, and is said to follow the weights exactly when it's a winner.
 
-Of access (src/access.stet): the function that opens a shortlist lets in only its team, and the one that reads weights gives out someone else's only while they're revealed. The compiler checks that, apart from the rules, only that file's readers look inside scores and weights.
+These stop at the board that the server returns. What the page makes of it is only tested.
+
+**Who gets in, and what they can learn** (src/access.stet and src/privacy.stet):
+- The function that opens a shortlist lets someone in exactly when they're on its team, and their role and its stage allow the action. The same actions are listed for the page to offer. A stranger is refused as if the shortlist weren't there. That each export asks for the right action is only tested.
+- A shortlist's board, or its refusal, is the same whatever another member's weights are, unless they're revealed and you're on the team. No board depends on the scores of a team that you aren't on. The other routes are only tested for such leaks, and nothing checks how long a reply takes.
+- The compiler checks that, apart from the rules, only the two readers in src/access.stet look inside scores and weights.
+
+The proofs are about calls that return, so they don't rule out a panic. They take the store's library on trust, and the rules cover this build's changes, and not rows that another release saved.
+
+## What's checked as it runs
+- Every rule in `State.rules`, at each change. The one that only staff set someone else's name has no proof.
+- The range of a score or of someone's points, and the length of each text, by their types, as a request is read.
 
 ## What's only tested
-- That people can do what they should be able to, and are told why when they can't.
-- That the arithmetic is fed the right scores, weights and winners, and everything that the page shows.
-- That no reply gives away a team's scores or a member's sealed weights.
+- That people can do what they should be able to, that what they sent is what's saved, and that they're told why when they're refused. src/routes.tests compares the server with a plain model of the stages, the weights and the team, on generated steps.
+- Everything that the page shows, including the rankings that it works out for itself.
+- That no route gives away a team's scores, a member's hidden weights or the invited addresses.
+- That disabling an account leaves its weights in the count, and that someone who joins after the reveal or the choice sees the results and leaves them as they were.
 - Screens that are out of date, people acting at once, lost replies, crashes and restarts.
-- The limits on sizes and names, and that a choice against the weights needs a reason.
+- The limit of 20 members, and that no two candidates or criteria share a name.
 
 Nothing stops a researcher from inviting a second address of their own, though the team would see the extra member. A researcher who reveals the weights and reopens weighting has seen them, as has the team, and the screen then says "Round 2".
 
 ## The code
-src/ is the server, site/ is the page, and share/ has what both use. Start with src/state.stet and src/access.stet.
+src/ is the server, site/ is the page, and share/ has what both use. Start with src/state.stet and src/access.stet. src/saved.stet and src/privacy.stet are only for proofs.
 
 The page uses Stet's look, data_table, dialog, menus, tabs, toasts, tooltips, MultiSelect, avatars and icons. It leaves data_table's grid, which edits a row's fixed fields, since here the researcher chooses the columns, and each cell has both a score and its evidence. The bars are drawn by hand, as there's no part for charts.
 
