@@ -179,6 +179,13 @@ test "the choice is the researcher's, comes after the results that they saw, and
   })
 }
 
+test "a zero-width space isn't a reason to go against the weights" {
+  play(() => {
+    Team { id, rita, .. } = comparing_team()
+    expect rita.send(choosing(rita, id, 1, "\u{200b}")) fails e and e.field == "reason"
+  })
+}
+
 test "if the choice races another round and calling off, just one of them is saved" {
   play(() => {
     Team { id, rita, .. } = comparing_team()
