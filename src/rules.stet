@@ -1,10 +1,10 @@
 // The tests behind `State.rules`. Each compares the saved data before and after one change.
-import unicode
 import server/private_rows
 import ../share/sheet { Sheet }
 import ../share/tally
 import ./saved
 import ./state { Stage, State }
+import ./visible
 
 pub fn only_researcher_changes_shortlist(before: State, after: State, user_id: Str) -> Bool {
   after.shortlists.all_old_rows(before.shortlists, row => row.researcher_id == user_id)
@@ -96,7 +96,7 @@ pub fn choice_is_candidate(before: State, after: State) -> Bool {
 pub fn upsets_have_reasons(before: State, after: State) -> Bool {
   after.shortlists.all_changes(before.shortlists, (id, _, new_row) => {
     choice = new_row?.choice else return true
-    not unicode.trim(choice.reason).is_empty() or is_favorite(before, id, choice.candidate_id)
+    visible.has_ink(choice.reason) or is_favorite(before, id, choice.candidate_id)
   })
 }
 

@@ -1,0 +1,10 @@
+// What a reader can see of a text. Pasting often brings characters that take up no room.
+import unicode
+
+pub fn has_ink(text: Str) -> Bool {
+  text.chars.any(char => not char.is_space() and not is_invisible(char))
+}
+
+fn is_invisible(char: Char) -> Bool {
+  unicode.is_default_ignorable(char) or char is '\0'..='\u{1f}' | '\u{7f}'..='\u{9f}'
+}
