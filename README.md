@@ -13,7 +13,7 @@ Create an account with the code that it prints, start a shortlist, and invite pe
 - An edit keeps each score in its criterion's column, and a sheet within 8 criteria and 12 candidates. That a new sheet starts out so is only tested.
 - A member's weights are changed only by that member, and only while weighting is open. They have a number for each criterion, and add up to 100. Nobody whose weights are in is taken off the team.
 - The stages go in order. The round goes up by one each time weighting opens, and at no other time. Someone's weights are in at the reveal.
-- The choice comes after the reveal, is one of the candidates, and is final. If another candidate has a higher total under the combined weights, it has a reason that isn't blank.
+- The choice comes after the reveal, is one of the candidates, and is final. If another candidate has a higher total under the combined weights, it has a reason with something visible in it. Which characters are visible is only tested.
 - Only the researcher invites, and joining takes an invitation to your address. Looking up your address is only tested.
 
 **The results that the server sends are right for the saved scores and weights** (`get` in src/board.stet, with src/results.stet and share/tally.stet):

@@ -1,12 +1,12 @@
 // How the researcher moves a shortlist on. Each move takes what they were looking at, and is
 // refused if that has changed.
 import calls { Seen }
-import unicode
 import server/backend { Tx, User }
 import ../share/sheet { Sheet }
 import ./access { Viewer }
 import ./board { Progress }
 import ./state { Choice, Reason, Shortlist, State }
+import ./visible
 
 // allow(mass-assignment): The sheet that was seen is only compared.
 export mutation open_weighting(user: User, edit db: State, id: Text, seen: Seen<Sheet>) {
@@ -46,7 +46,7 @@ export mutation record_choice(
     fail calls.invalid("Choose one of the candidates.")
   }
 
-  if unicode.trim(reason).is_empty() and not board.is_winner(db, viewer, candidate_id) {
+  if not visible.has_ink(reason) and not board.is_winner(db, viewer, candidate_id) {
     fail calls.invalid("That isn't the team's favorite, so tell them why.", field: "reason")
   }
 
