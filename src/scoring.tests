@@ -95,6 +95,15 @@ test "names are distinct, whatever their case" {
   })
 }
 
+test "a doubled space doesn't make a new name, and a zero-width space isn't one" {
+  play(() => {
+    rita = joined("Rita")
+    id = scored_shortlist(rita)
+    add_scored(rita, id, "Dart Ltd", [])
+    expect add_scored(rita, id, each("Dart  Ltd", "\u{200b}"), []) fails e and e.field == "name"
+  })
+}
+
 test "a sheet stops at 8 criteria and 12 candidates, even if they're added at once" {
   play(() => {
     rita = joined("Rita")
