@@ -6,6 +6,7 @@ import ./main { play }
 import ./state { Details }
 import ./shortlists
 import ./board
+import ./visible { Gap, Unseen }
 
 with scenarios
 
@@ -101,6 +102,45 @@ test "a doubled space doesn't make a new name, and a zero-width space isn't one"
     id = scored_shortlist(rita)
     add_scored(rita, id, "Dart Ltd", [])
     expect add_scored(rita, id, each("Dart  Ltd", "\u{200b}"), []) fails e and e.field == "name"
+  })
+}
+
+type Naming = add_criterion | edit_criterion | add_candidate | edit_candidate
+
+fn give_name(researcher: TestClient, id: Str, how: Naming, name: Name) {
+  sheet = sheet_of(researcher, id)
+  (price, acme) = (sheet.criteria[0], sheet.candidates[0])
+  match how {
+    :add_criterion => researcher.send(Server.scoring.add_criterion(id, Criterion { name }))
+    :add_candidate => add_scored(researcher, id, name, [])
+    :edit_criterion => {
+      change = Edit.of(price, Criterion { ..price, name })
+      _ = researcher.send(Server.scoring.edit_criterion(id, price.id, change))
+    }
+    :edit_candidate => {
+      change = Edit.of(acme, Candidate { ..acme, name })
+      _ = researcher.send(Server.scoring.edit_candidate(id, acme.id, change))
+    }
+  }
+}
+
+test "every name can be seen, and told from the others" (how: Naming, unseen: Unseen, gap: Gap) {
+  set_time_limit(2m)
+  play(() => {
+    rita = joined("Rita")
+    id = scored_shortlist(rita)
+    give_name(rita, id, :add_criterion, "Café Sol")
+    give_name(rita, id, :add_candidate, "Café Sol")
+    for name in [
+      "Café {gap.text}Sol",
+      "CAFE{unseen.text}\u{301}{gap.text}SOL",
+      "{unseen.text}{gap.text}Café Sol",
+      "\u{200b}{gap.text}{unseen.text}",
+    ] {
+      expect give_name(rita, id, how, name) fails e and e.field == "name"
+    }
+
+    give_name(rita, id, how, "Café{gap.text}Sol{unseen.text} 2")
   })
 }
 
