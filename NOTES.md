@@ -29,7 +29,7 @@ The decision:
 
 ## Other rules
 - A score is a whole number from 0 to 10, and higher is always better, so a cheap supplier scores high on price.
-- A shortlist has up to 8 criteria and 12 candidates, each with its own name, and up to 20 members, counting those who are invited.
+- A shortlist has up to 8 criteria and 12 candidates, each with its own name, and up to 20 members, counting those who are invited. Names that differ only in case, in the width of their gaps or in invisible characters are the same name.
 - The combined weights are everyone's points added together, so nothing is rounded. A member who saved no weights isn't counted.
 - If criteria tie as the reason, all of them are named. If favorites or winners tie, each pair is explained.
 - The researcher can reveal the weights as soon as one member's are in, and can reopen weighting for another round until the choice is recorded. Saved weights carry over.

@@ -6,6 +6,7 @@ import server/private_rows { Private }
 import ../share/sheet { Candidate, Criterion, Name, Note, Sheet, max_candidates, max_criteria }
 import ./access
 import ./state { State }
+import ./visible
 
 export mutation add_criterion(user: User, edit db: State, edit tx: Tx, id: Text, typed: Criterion) {
   var sheet = unlocked_sheet(db, user, id)
@@ -14,6 +15,7 @@ export mutation add_criterion(user: User, edit db: State, edit tx: Tx, id: Text,
   }
 
   sheet.add_criterion(Criterion { ..typed, id: tx.new_id() })
+  check_criterion_name(sheet, typed.name)
   save(edit db, id, sheet)
 }
 
@@ -28,6 +30,7 @@ export mutation edit_criterion(
   at = find_criterion(sheet, criterion_id)
   criterion = Criterion { ..change.over(sheet.criteria[at]), id: criterion_id }
   sheet.criteria[at] = criterion
+  check_criterion_name(sheet, criterion.name)
   save(edit db, id, sheet)
   criterion
 }
@@ -47,6 +50,7 @@ export mutation add_candidate(user: User, edit db: State, edit tx: Tx, id: Text,
   }
 
   sheet.candidates.push(fitted(sheet, tx.new_id(), typed))
+  check_candidate_name(sheet, typed.name)
   save(edit db, id, sheet)
 }
 
@@ -65,6 +69,7 @@ export mutation edit_candidate(
   }
 
   sheet.candidates[at] = candidate
+  check_candidate_name(sheet, candidate.name)
   save(edit db, id, sheet)
   candidate
 }
@@ -99,18 +104,22 @@ fn fitted(sheet: Sheet, id: Str, typed: Candidate) -> Candidate {
   Candidate { ..typed, id, ratings }
 }
 
-fn save(edit db: State, id: Str, sheet: Sheet) {
-  check_distinct(sheet.criteria.map(it => Text(it.name)), "criterion")
-  check_distinct(sheet.candidates.map(it => Text(it.name)), "candidate")
-  db.sheets.put(id, Private(id, sheet))
+fn save(edit db: State, id: Str, sheet: Sheet) { db.sheets.put(id, Private(id, sheet)) }
+
+fn check_criterion_name(edited: Sheet, name: Str) {
+  check_name(name, edited.criteria.map(it => Text(it.name)), "criterion")
 }
 
-// The results speak of candidates and criteria by name, so two that shared one would be confused.
-fn check_distinct(names: [Text], kind: Str) {
-  var taken = Set<Text>()
-  for name in names {
-    if not taken.add(unicode.name_key(name)) {
-      fail calls.invalid("There's already a {kind} called {unicode.trim(name)}.", field: "name")
-    }
+fn check_candidate_name(edited: Sheet, name: Str) {
+  check_name(name, edited.candidates.map(it => Text(it.name)), "candidate")
+}
+
+// The results speak of candidates and criteria by name, so two that looked alike would be confused.
+// Only the name that was just given is tested, so that saved clashes can be mended one at a time.
+fn check_name(name: Str, all_names: [Text], kind: Str) {
+  if not visible.has_ink(name) { fail calls.invalid("Enter a name.", field: "name") }
+  key = visible.name_key(name)
+  if all_names.count(other => visible.name_key(other) == key) > 1 {
+    fail calls.invalid("There's already a {kind} called {unicode.trim(name)}.", field: "name")
   }
 }

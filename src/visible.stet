@@ -5,6 +5,16 @@ pub fn has_ink(text: Str) -> Bool {
   text.chars.any(char => not char.is_space() and not is_invisible(char))
 }
 
+// Names share a key if they differ only in case, in the width of their gaps, or invisibly.
+pub fn name_key(name: Str) -> Text {
+  var seen = ""
+  for char in name.chars {
+    if char.is_space() or not is_invisible(char) { seen.push_char(char) }
+  }
+
+  unicode.name_key(unicode.words(seen).join(" "))
+}
+
 fn is_invisible(char: Char) -> Bool {
   unicode.is_default_ignorable(char) or char is '\0'..='\u{1f}' | '\u{7f}'..='\u{9f}'
 }
