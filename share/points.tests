@@ -1,5 +1,7 @@
 expect scaled_to_budget([1, 1, 1]) == [33, 33, 34]
 expect scaled_to_budget([100, 0, 60, 40]) == [50, 0, 30, 20]
+expect scaled_to_budget([68, 67, 66]) == [34, 33, 33]
+expect scaled_to_budget([41, 40, 40]) == [34, 33, 33]
 
 test "scaling keeps each share within a point of its proportion" (given: List<Points>) {
   whole = spent(given)
