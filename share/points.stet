@@ -16,6 +16,11 @@ pub fn scaled_to_budget(given: [Points]) -> List<Points> {
   require spent(given) > 0
   claim spent(result) == budget and result.size == given.size
 
+  // What mattered more to someone never ends up mattering less.
+  tested claim every more in 0..given.size {
+    every less in 0..given.size { given[more] <= given[less] or result[more] >= result[less] }
+  }
+
   whole = spent(given)
   var shares = List<Points>(), carry = 0
   for at, points in given {
