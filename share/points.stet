@@ -21,15 +21,9 @@ pub fn scaled_to_budget(given: [Points]) -> List<Points> {
     every less in 0..given.size { given[more] <= given[less] or result[more] >= result[less] }
   }
 
-  whole = spent(given)
-  var shares = List<Points>(), carry = 0
-  for at, points in given {
-    invariant 0 <= carry < whole and spent(shares) * whole + carry == budget * spent(given[..at])
-
-    due = budget * points + carry
-    shares.push(due / whole)
-    carry = due % whole
-  }
-
-  shares
+  shares = WholePoints.units(budget).split_by_weights(as_numbers(given))
+    else panic("some points are spent")
+  shares.map(share => Points(share.units))
 }
+
+type WholePoints = Decimal(0)

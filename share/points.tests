@@ -1,4 +1,4 @@
-expect scaled_to_budget([1, 1, 1]) == [33, 33, 34]
+expect scaled_to_budget([1, 1, 1]) == [34, 33, 33]
 expect scaled_to_budget([100, 0, 60, 40]) == [50, 0, 30, 20]
 expect scaled_to_budget([68, 67, 66]) == [34, 33, 33]
 expect scaled_to_budget([41, 40, 40]) == [34, 33, 33]

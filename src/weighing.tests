@@ -112,7 +112,7 @@ test "points can be spread evenly or scaled, and are saved even if the reply is 
     Team { id, ann, .. } = weighting_team()
     tab = ann.open_tab("/shortlists/{id}")
     tab.click("Spread evenly")
-    expect tab.value("Price points") == "33" and tab.value("Speed points") == "34"
+    expect tab.value("Price points") == "34" and tab.value("Speed points") == "33"
     for (name, typed) in [("Price", "0"), ("Support", "80"), ("Speed", "80")] {
       tab.type("{name} points", typed)
     }
