@@ -152,6 +152,21 @@ test "a cleared field counts as 0, and a fraction is pointed out" with test_tabs
   })
 }
 
+test "scaling doesn't turn 150 points into none" with test_tabs {
+  play(() => {
+    Team { id, ann, .. } = weighting_team()
+    tab = ann.open_tab("/shortlists/{id}")
+    for (name, typed) in [("Price", "150"), ("Support", "30"), ("Speed", "20")] {
+      tab.type("{name} points", typed)
+    }
+
+    expect not tab.is_visible("Scale to 100") and not tab.is_visible("50 points left")
+    tab.type("Price points", "75")
+    tab.click("Scale to 100")
+    expect tab.value("Price points") == "60"
+  })
+}
+
 test "a member whose save arrives after the reveal is told that it didn't count" with test_tabs {
   play(() => {
     Team { id, rita, ann, bo, .. } = weighting_team()
