@@ -167,6 +167,24 @@ test "scaling doesn't turn 150 points into none" with test_tabs {
   })
 }
 
+test "an entry that isn't a number of points is pointed out, and nothing is worked out from it"
+    with test_tabs {
+  play(() => {
+    Team { id, ann, .. } = weighting_team()
+    weigh(ann, id, [0, 0, 100])
+    tab = ann.open_tab("/shortlists/{id}")
+    for typed in ["101", "33.3", "-5", "40%", "ten"] {
+      for others in ["0", "60", "100"] {
+        tab.type("Price points", typed)
+        tab.type("Speed points", others)
+        expect tab.texts(css(".balance")) == ["Price needs a whole number from 0 to 100"]
+        expect tab.texts(css(".weighing footer button")) == ["Take back", "Save my weights"]
+        expect tab.count(css(".ranking")) == 0
+      }
+    }
+  })
+}
+
 test "a member whose save arrives after the reveal is told that it didn't count" with test_tabs {
   play(() => {
     Team { id, rita, ann, bo, .. } = weighting_team()
