@@ -4,3 +4,4 @@
 .slider :global(.field-error) { grid-column: 1 / -1 }
 .slider [type=range] { width: 100% }
 .slider [inputmode] { grid-area: 1 / 2 / 3; align-self: end; text-align: end; font-weight: 600 }
+.balance { white-space: normal }

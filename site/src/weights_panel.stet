@@ -9,6 +9,9 @@ import ./charts { Ranking, Swatch, WeightsBar }
 
 pub view WeightsPanel(id: Text, sheet: Sheet, saved: List<Points>) {
   var draft = Draft.of(saved)
+
+  // A blank field is 0 points. While another doesn't read, nothing may be worked out from `given`.
+  live misread = @draft.find_where(part => part.value() is none and not part.text().is_blank())
   live given: List<Points> = @draft.map(part => part.value() else 0)
   live left = budget - spent(@given)
   live has_saved = spent(saved) > 0
@@ -26,7 +29,11 @@ pub view WeightsPanel(id: Text, sheet: Sheet, saved: List<Points>) {
     >
       <header class="row">
         <h2>"What matters to you?"</h2>
-        <Balance left={@left} is_saved={@given == saved}/>
+        <Balance
+          left={@left}
+          is_saved={@given == saved}
+          misread={@misread.map(at => Text(sheet.criteria[at].name))}
+        />
       </header>
       <WeightsBar criteria={sheet.criteria} weights={points.as_numbers(@given)}/>
       for at, criterion in sheet.criteria {
@@ -46,31 +53,35 @@ pub view WeightsPanel(id: Text, sheet: Sheet, saved: List<Points>) {
             "Take back"
           </button>
         }
-        if @left == budget {
+        if @misread is none and @left == budget {
           <button type="button" on.click={@draft.set(scaled_to_budget(@given.map(_ => Points(1))))}>
             "Spread evenly"
           </button>
-        } else if @left != 0 {
+        } else if @misread is none and @left != 0 {
           <button type="button" on.click={@draft.set(scaled_to_budget(@given))}>
             "Scale to 100"
           </button>
         }
-        <button class="primary" disabled={@left != 0}>"Save my weights"</button>
+        <button class="primary" disabled={@misread is none and @left != 0}>"Save my weights"</button>
       </footer>
     </form>
-    <Preview sheet={sheet} given={@given}/>
+    <Preview sheet={sheet} given={@given} is_misread={@misread is not none}/>
   </div>
 }
 
-view Balance(left: Int, is_saved: Bool) {
+view Balance(left: Int, is_saved: Bool, misread: Text?) {
+  live is_spent = left == 0 and misread is none
+
   <span
     role="status"
     class="balance badge end"
-    class.danger={left < 0}
-    class.success={left == 0 and is_saved}
-    class.warning={left == 0 and not is_saved}
+    class.danger={left < 0 or misread is not none}
+    class.success={@is_spent and is_saved}
+    class.warning={@is_spent and not is_saved}
   >
-    if left > 0 {
+    if misread is some(name) {
+      "{name} needs a whole number from 0 to 100"
+    } else if left > 0 {
       "{left.with_noun("point", "points")} left"
     } else if left < 0 {
       "{(-left).with_noun("point", "points")} too many"
@@ -107,13 +118,15 @@ view Slider(edit part: Draft<Points>, criterion: Criterion, position: Int) {
   </div>
 }
 
-view Preview(sheet: Sheet, given: List<Points>) {
+view Preview(sheet: Sheet, given: List<Points>, is_misread: Bool) {
   <div class="card stack preview">
     <hgroup>
       <h2>"Your ranking"</h2>
       <p>"Each total is a candidate's scores times your points."</p>
     </hgroup>
-    if spent(given) == 0 {
+    if is_misread {
+      <p class="empty">"Correct your points to see who comes first."</p>
+    } else if spent(given) == 0 {
       <p class="empty">"Give out some points to see who comes first."</p>
     } else {
       <Ranking sheet={sheet} weights={points.as_numbers(given)}/>
