@@ -212,3 +212,21 @@ test "the table follows as criteria and candidates come and go" with test_tabs {
     expect tab.texts(css(".score")) == ["9", "5", "No score", "6", "6", "No score"]
   })
 }
+
+test "a candidate's scores are still there if its dialog was closed by a slip" with test_tabs {
+  play(() => {
+    rita = joined("Rita")
+    tab = rita.open_tab("/shortlists/{scored_shortlist(rita)}")
+    tab.click("Add candidate")
+    tab.type("Name", "Dart")
+    tab.type("Support score", "7")
+    tab.type("Support evidence", "Open all night")
+    tab.press("escape")
+    tab.click("Add candidate")
+    expect tab.value("Support evidence") == "Open all night"
+    tab.click("Add")
+    expect tab.texts(css(".score"))[9..] == ["No score", "7", "No score"]
+    tab.click("Add candidate")
+    expect tab.value("Name") == ""
+  })
+}
