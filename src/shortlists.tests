@@ -1,8 +1,9 @@
-import test_tabs { css, open_tab }
+import test_tabs { BrowserTab, css, open_tab }
 import server/scenarios
 import ./account { join_by_form, joined }
 import ./main { play }
-import ./stages { Team, choosing, comparing_team, seen_now }
+import ./scoring { scored_shortlist }
+import ./stages { Team, choosing, comparing_team, seen_now, weighting_team }
 import ./team
 
 with scenarios
@@ -91,5 +92,55 @@ test "to correct a score, the researcher calls a shortlist off and starts again"
     // Deleting the copy takes it off its members' home screens too.
     for label in ["More", "Delete", "Delete it"] { tab.click(label) }
     expect ann.send(Server.shortlists.mine()).map(it => it.stage) == [:called_off]
+  })
+}
+
+// ## Unsaved typing
+
+fn expect_typing_kept(tab: BrowserTab, to_open: [Str], field: Str) {
+  for label in to_open { tab.click(label) }
+  at_first = tab.value(field)
+  tab.type(field, "Half a thought")
+  for is_reloaded in [false, true] {
+    if is_reloaded { tab.reload() } else { tab.press("escape") }
+    for label in to_open { tab.click(label) }
+    expect tab.value(field) == "Half a thought"
+  }
+
+  tab.click("Cancel")
+  for label in to_open { tab.click(label) }
+  expect tab.value(field) == at_first
+  tab.click("Cancel")
+}
+
+test "each dialog keeps what was typed until it's saved or canceled" with test_tabs {
+  set_time_limit(2m)
+  play(() => {
+    Team { id, rita, .. } = comparing_team()
+    tab = rita.open_tab("/")
+    expect_typing_kept(tab, ["New shortlist"], "Background (optional)")
+    tab.visit("/shortlists/{id}")
+    expect_typing_kept(tab, ["Record the choice"], "Reason (optional)")
+    tab.visit("/shortlists/{scored_shortlist(rita)}")
+    expect_typing_kept(tab, ["More", "Edit title and background"], "Background (optional)")
+    for label in ["Add candidate", "Edit Acme", "Add criterion", "Edit Price"] {
+      expect_typing_kept(tab, [label], "Name")
+    }
+  })
+}
+
+test "unsaved points outlast a reload, and addresses a look at the scores" with test_tabs {
+  play(() => {
+    Team { id, rita, ann, .. } = weighting_team()
+    phone = ann.open_tab("/shortlists/{id}")
+    phone.click("Spread evenly")
+    phone.type("Price slider", "55")
+    phone.reload()
+    expect phone.value("Price points") == "55" and phone.value("Speed points") == "33"
+
+    desk = rita.open_tab("/shortlists/{id}")
+    desk.paste("Email addresses", "di@example.com, ed@example.com,")
+    for label in ["Scores", "Team", "Invite"] { desk.click(label) }
+    expect rita.send(Server.board.get(id)).invited == ["di@example.com", "ed@example.com"]
   })
 }
