@@ -37,3 +37,4 @@ The decision:
 - Someone can join at any stage, and then sees what the rest of the team does.
 - A shortlist can be renamed or deleted only during scoring. After that it can be called off, unless a choice has been recorded. Calling it off is final, and hides the weights. To correct a locked score, the researcher starts again from a copy, which has no weights and invites the team afresh.
 - The weights of someone whose account is disabled still count.
+- Unsaved points, and what's typed in a dialog, stay on the device until they're saved, canceled or discarded, or the person signs out. Escape and a click beside a dialog only close it.

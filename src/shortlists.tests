@@ -1,6 +1,6 @@
 import test_tabs { BrowserTab, css, open_tab }
 import server/scenarios
-import ./account { join_by_form, joined }
+import ./account { join_by_form, joined, sign_in_by_form }
 import ./main { play }
 import ./scoring { scored_shortlist }
 import ./stages { Team, choosing, comparing_team, seen_now, weighting_team }
@@ -129,7 +129,7 @@ test "each dialog keeps what was typed until it's saved or canceled" with test_t
   })
 }
 
-test "unsaved points outlast a reload, and addresses a look at the scores" with test_tabs {
+test "unsaved points last until a sign-out, and addresses outlast a change of tab" with test_tabs {
   play(() => {
     Team { id, rita, ann, .. } = weighting_team()
     phone = ann.open_tab("/shortlists/{id}")
@@ -137,6 +137,11 @@ test "unsaved points outlast a reload, and addresses a look at the scores" with 
     phone.type("Price slider", "55")
     phone.reload()
     expect phone.value("Price points") == "55" and phone.value("Speed points") == "33"
+    phone.set_allowed(:dialogs, true)
+    phone.click("Sign out")
+    sign_in_by_form(phone, "Ann", "a-password")
+    phone.visit("/shortlists/{id}")
+    expect phone.value("Price points") == "0"
 
     desk = rita.open_tab("/shortlists/{id}")
     desk.paste("Email addresses", "di@example.com, ed@example.com,")

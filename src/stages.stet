@@ -5,8 +5,10 @@ import server/backend { Tx, User }
 import ../share/sheet { Sheet }
 import ./access { Viewer }
 import ./board { Progress }
-import ./state { Choice, Reason, Shortlist, State }
+import ./state { Choice, Shortlist, State }
 import ./visible
+
+pub type Reason = state.Reason
 
 // allow(mass-assignment): The sheet that was seen is only compared.
 export mutation open_weighting(user: User, edit db: State, id: Text, seen: Seen<Sheet>) {

@@ -237,7 +237,11 @@ test "a choice against the weights needs a reason, and the team is shown both" w
     desk.click("Record it")
     expect desk.is_visible("That isn't the team's favorite, so tell them why.")
     desk.type("Why go against the weights?", "Cedar withdrew its quote.")
+    desk.press("escape")
+    desk.click("Record the choice")
     desk.click("Record it")
+    desk.reload()
+    expect desk.screen().split_text("Cedar withdrew").list().size == 2  // No draft is left over.
 
     expect becomes_true(3s, () => phone.is_visible("Bolt was chosen"))
     phone.visit("/shortlists/{id}")

@@ -10,8 +10,8 @@ import ./reset_screens
 import ./shortlist_screen
 import ./sign_in { Welcome }
 
-// The page's settings, which an ordinary app leaves as they are.
-const config = site.Config {}
+// A draft can hold sealed weights, so none is left on a device that someone has signed out of.
+const config = site.Config { erase_unsent_at_sign_out: true }
 
 // This takes a screen's place if there's no such address, or if a query that the screen awaits is
 // refused.

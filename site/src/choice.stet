@@ -1,5 +1,7 @@
 // Recording the choice, and the record that stays.
 import calls { Seen }
+import drafts
+import editing { Draft }
 import icons { Icon }
 import locale
 import widgets/dialog
@@ -8,29 +10,37 @@ import ../../src/results { Results }
 import ../../src/stages
 import ./layout { FormButtons }
 
+// These are one draft, so that a reason never comes back beside another candidate.
+data Pick { candidate_id: Text, reason: stages.Reason }
+
 pub view ChoiceDialog(board: Board, results: Results, seen: Seen<Progress>, on.close) {
   live candidates = board.sheet.candidates
 
   // Nothing is picked for them if there's a tie.
-  var picked: Text = if results.winners is [only] { board.sheet.candidates[only].id } else { "" }
+  var draft = Draft<Pick>.blank().preset((edit new) => {
+    if results.winners is [only] { new.candidate_id.set(board.sheet.candidates[only].id) }
+  })
+
+  live picked: Text = @draft.candidate_id.text()
   live needs_reason =
     not @picked.is_empty() and not results.winners.any(at => @candidates[at].id == @picked)
 
+  fn record(pick: Pick) {
+    await Server.stages.record_choice(board.id, seen, pick.candidate_id, pick.reason)
+  }
+
   <dialog.Dialog aria-label="Record the choice" on.close={on.close()}>
-    <form on.submit={await Server.stages.record_choice(board.id, seen, @picked, form)}>
+    <form
+      edits={edit @draft}
+      key={board.id}
+      on.submit={await record(form); form.reset()}
+    >
       <h2>"Which did you choose?"</h2>
       <fieldset aria-label="Candidates">
         for at, candidate in @candidates {
           <div class="row">
             <label>
-              <input
-                type="radio"
-                name="picked"
-                value={candidate.id}
-                checked={@picked == candidate.id}
-                on.change={@picked = candidate.id}
-                required
-              />
+              <input type="radio" name="picked" value={candidate.id} checked={edit @draft.candidate_id} required/>
               {candidate.name}
             </label>
             if results.winners.has(at) {
@@ -43,9 +53,10 @@ pub view ChoiceDialog(board: Board, results: Results, seen: Seen<Progress>, on.c
       </fieldset>
       <label>
         if @needs_reason { "Why go against the weights?" } else { "Reason (optional)" }
-        <textarea name="reason"></textarea>
+        <textarea value={edit @draft.reason}></textarea>
       </label>
       <p class="muted">"This is final, and the whole team will see it."</p>
+      <drafts.Autosave name="choice in round {board.progress.round}"/>
       <FormButtons submit="Record it" on.cancel={on.close()}/>
     </form>
   </dialog.Dialog>

@@ -1,8 +1,10 @@
 // The first screen, which lists the shortlists that someone is on.
+import drafts
+import editing { Draft }
 import icons { Icon }
 import router
 import widgets/dialog
-import ../../src/shortlists { Summary }
+import ../../src/shortlists { Details, Summary }
 import ../../src/team { Offer }
 import ./layout { Field, FormButtons, Shell }
 import ./stage_marks { StageBadge }
@@ -82,8 +84,12 @@ view SummaryCard(summary: Summary) {
 }
 
 view StartDialog(on.close) {
+  var draft = Draft<Details>.blank()
+
   <dialog.Dialog aria-label="Start a shortlist" on.close={on.close()}>
     <form
+      edits={edit @draft}
+      key={1}
       on.submit={
         id = await Server.shortlists.start(form)
         router.push("/shortlists/{id}")
@@ -95,12 +101,13 @@ view StartDialog(on.close) {
       </p>
       <Field
         label="What are you choosing?"
-        name="title"
+        value={edit @draft.title}
         placeholder="A courier for next year"
         required
         autofocus
       />
-      <label>"Background (optional)" <textarea name="brief"></textarea></label>
+      <label>"Background (optional)" <textarea value={edit @draft.brief}></textarea></label>
+      <drafts.Autosave name="new shortlist"/>
       <FormButtons submit="Start" on.cancel={on.close()}/>
     </form>
   </dialog.Dialog>

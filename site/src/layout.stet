@@ -1,5 +1,6 @@
 // What the screens share.
 import avatar { Avatar }
+import drafts
 import icons { Icon }
 import router
 import widgets/dialog
@@ -50,7 +51,10 @@ pub view Shell(children: view()) in Layout {
         <button class="ghost" on.click={Server.sign_out("/")}>"Sign out"</button>
       </div>
     </header>
-    <main class="flow">children()</main>
+    <main class="flow">
+      children()
+      <drafts.UnsavedDrafts/>
+    </main>
   </div>
   <dialog.ConfirmDialog/>
   <toasts.ToastList/>
@@ -66,10 +70,19 @@ pub view VisitorLayout(children: view()) in Layout {
 // the div.
 pub view Field(label: Str, ...input) {<div><label>{label} <input .../></label></div>}
 
-// The buttons at the end of a dialog's form.
+// The buttons at the end of a dialog's form. Cancel drops its draft, which closing it otherwise
+// keeps.
 pub view FormButtons(submit: Str, on.cancel) {
   <footer>
-    <button type="button" on.click={on.cancel()}>"Cancel"</button>
+    <button
+      type="button"
+      on.click={
+        form.reset()
+        on.cancel()
+      }
+    >
+      "Cancel"
+    </button>
     <button class="primary">{submit}</button>
   </footer>
 }

@@ -1,5 +1,6 @@
 // The researcher's forms for a candidate and for a criterion. `saved` is none while adding one.
 import calls
+import drafts
 import editing { Draft }
 import widgets/dialog
 import ../../share/sheet { Candidate, Criterion, Rating, Sheet }
@@ -30,6 +31,7 @@ view NewCandidate(id: Text, sheet: Sheet, on.close) {
   >
     <h2>"Add a candidate"</h2>
     <CandidateFields candidate={edit @draft} criteria={sheet.criteria}/>
+    <drafts.Autosave name="new candidate"/>
     <FormButtons submit="Add" on.cancel={on.close()}/>
   </form>
 }
@@ -51,6 +53,7 @@ view CandidateEditor(id: Text, sheet: Sheet, saved: Candidate, on.close) {
       on.remove={await Server.scoring.remove_candidate(id, @decision.seen)}
     />
     <CandidateFields candidate={edit @draft} criteria={sheet.criteria}/>
+    <drafts.Autosave name="candidate {saved.id}"/>
     <FormButtons submit="Save" on.cancel={on.close()}/>
   </form>
 }
@@ -104,6 +107,7 @@ view NewCriterion(id: Text, on.close) {
   >
     <h2>"Add a criterion"</h2>
     <CriterionFields criterion={edit @draft}/>
+    <drafts.Autosave name="new criterion"/>
     <FormButtons submit="Add" on.cancel={on.close()}/>
   </form>
 }
@@ -125,6 +129,7 @@ view CriterionEditor(id: Text, saved: Criterion, on.close) {
       on.remove={await Server.scoring.remove_criterion(id, @decision.seen)}
     />
     <CriterionFields criterion={edit @draft}/>
+    <drafts.Autosave name="criterion {saved.id}"/>
     <FormButtons submit="Save" on.cancel={on.close()}/>
   </form>
 }

@@ -1,5 +1,6 @@
 // The things that a researcher seldom does to a shortlist.
 import calls
+import drafts
 import editing { Draft }
 import icons { Icon }
 import router
@@ -82,6 +83,7 @@ view RenameDialog(id: Text, details: Details, on.close) {
       <h2>"Title and background"</h2>
       <Field label="What are you choosing?" value={edit @draft.title} required autofocus/>
       <label>"Background (optional)" <textarea value={edit @draft.brief}></textarea></label>
+      <drafts.Autosave name="details"/>
       <FormButtons submit="Save" on.cancel={on.close()}/>
     </form>
   </dialog.Dialog>

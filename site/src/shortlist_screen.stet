@@ -60,7 +60,7 @@ view ShortlistScreen(id: Text, edit tab: Tab? = none) at "/shortlists/{id}" in S
     view label(item) { {item.label} }
   </tabs.Tabs>
   <tabs.Panel id="parts" class="panel">
-    // This is hidden and not removed, so that unsaved points survive a look at the scores.
+    // A panel with a form is hidden and not removed, so that typing survives a look at the scores.
     if @offered.has(:weights) {
       <div hidden={@selected is not :weights}>
         <WeightsPanel id={id} sheet={@board.sheet} saved={@board.my_points}/>
@@ -70,6 +70,6 @@ view ShortlistScreen(id: Text, edit tab: Tab? = none) at "/shortlists/{id}" in S
       <ResultsPanel board={@board} results={results}/>
     }
     if @selected is :scores { <ScoresPanel board={@board}/> }
-    if @selected is :team { <TeamPanel board={@board}/> }
+    <div hidden={@selected is not :team}><TeamPanel board={@board}/></div>
   </tabs.Panel>
 }

@@ -1,5 +1,6 @@
 // Where a member spreads their points, and watches their favorite change as they do.
 import calls
+import drafts
 import editing { Draft }
 import widgets/toasts
 import ../../share/points { Points, budget, scaled_to_budget, spent }
@@ -40,6 +41,7 @@ pub view WeightsPanel(id: Text, sheet: Sheet, saved: List<Points>) {
         // allow(old-index): The criteria are locked, so the points never move.
         <Slider part={edit @draft[at]} criterion={criterion} position={at}/>
       }
+      <drafts.Autosave name="weights"/>
       <footer>
         if @has_saved {
           <button
@@ -62,7 +64,9 @@ pub view WeightsPanel(id: Text, sheet: Sheet, saved: List<Points>) {
             "Scale to 100"
           </button>
         }
-        <button class="primary" disabled={@misread is none and @left != 0}>"Save my weights"</button>
+        <button class="primary" disabled={@misread is none and @left != 0}>
+          "Save my weights"
+        </button>
       </footer>
     </form>
     <Preview sheet={sheet} given={@given} is_misread={@misread is not none}/>
