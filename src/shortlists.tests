@@ -1,8 +1,9 @@
+import tasks
 import test_tabs { BrowserTab, css, open_tab }
 import server/scenarios
 import ./account { join_by_form, joined, sign_in_by_form }
 import ./main { play }
-import ./scoring { scored_shortlist }
+import ./scoring { scored_shortlist, sheet_of }
 import ./stages { Team, choosing, comparing_team, seen_now, weighting_team }
 import ./team
 
@@ -92,6 +93,29 @@ test "to correct a score, the researcher calls a shortlist off and starts again"
     // Deleting the copy takes it off its members' home screens too.
     for label in ["More", "Delete", "Delete it"] { tab.click(label) }
     expect ann.send(Server.shortlists.mine()).map(it => it.stage) == [:called_off]
+  })
+}
+
+test "an account stops at 200 shortlists, even if it asks for more at once" {
+  set_time_limit(2m)
+  play(() => {
+    (rita, ann, details) = (joined("Rita"), joined("Ann"), Details { title: "Vans" })
+    id = scored_shortlist(rita)
+    for _ in 2..200 { _ = rita.send(Server.shortlists.start_again(id)) }
+    ways = [Server.shortlists.start(details), Server.shortlists.start_again(id)]
+    replies = tasks.map_index(2, at => rita.post_call(ways[at]))
+    expect replies.count(reply => reply.status() == 200) == 1
+    for call in ways {
+      expect rita.send(call) fails e and e.message.contains("up to 200 shortlists")
+    }
+
+    // She can still join a team, and deleting one of her own makes room.
+    anns = ann.send(Server.shortlists.start(details))
+    ann.send(Server.team.invite(anns, ["rita@example.com"]))
+    rita.send(Server.team.accept(anns))
+    rita.send(Server.shortlists.delete(id, Seen.of(sheet_of(rita, id))))
+    _ = rita.send(Server.shortlists.start(details))
+    expect rita.send(Server.shortlists.mine()).size == 201
   })
 }
 
