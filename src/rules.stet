@@ -15,6 +15,15 @@ pub fn only_researcher_changes_shortlist(before: State, after: State, user_id: S
     )
 }
 
+// A sheet and a team are limited too, so this bounds the rows that one account can bring about.
+pub fn starts_within_quota(before: State, after: State) -> Bool {
+  after.shortlists.all_new_values(
+    before.shortlists,
+    row => row.researcher_id,
+    id => after.shortlists.count_by(it => it.researcher, id) <= 200,
+  )
+}
+
 pub fn stages_go_in_order(before: State, after: State) -> Bool {
   after.shortlists.all_changes(before.shortlists, (_, old_row, new_row) => {
     may_follow(old_row?.stage, new_row?.stage)

@@ -116,6 +116,12 @@ pub State is saved_state.Stored {
     )
     proved require kept_researcher
 
+    kept_quota = tx.keeps_rule(
+      "nobody starts more than 200 shortlists",
+      rules.starts_within_quota(before, after),
+    )
+    proved require kept_quota
+
     kept_order = tx.keeps_rule(
       "the stages go in order, and a choice is final",
       rules.stages_go_in_order(before, after),

@@ -61,6 +61,17 @@ test "only its researcher changes a shortlist" {
   expect not is_allowed(each("rita", "ann"), :scoring, db => db.shortlists.put("s", handed_over))
 }
 
+test "nobody starts more than 200 shortlists, though any that they have can still change" {
+  var before = sample_state(:scoring)
+  for owned in 1..=201 {
+    starting = broken_rule("rita", before, db => db.shortlists.put("new", couriers(:scoring)))
+    expect (starting is none) == (owned < 200)
+    before.shortlists.put("{owned}", couriers(:scoring))
+  }
+
+  expect broken_rule("rita", before, db => db.shortlists.put("s", opened())) is none
+}
+
 fn stages_after(stage: Stage) -> List<Stage> {
   Stage.all.filter(next => {
     moved = if next is :weighting { opened() } else { couriers(next) }
