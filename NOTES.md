@@ -8,7 +8,7 @@
 
 ## Rules that always hold
 Who may see and do what:
-- Anyone with an account can start a shortlist, and is its researcher for good.
+- Anyone with an account can start a shortlist, up to 200 of them, and is its researcher for good.
 - Only a shortlist's team can see it. Someone who is invited sees just its title and its researcher. The site's staff and admins manage accounts, and see no more of a shortlist than a stranger does.
 - Only the researcher edits a shortlist, scores its candidates, invites people, moves it to another stage and records the choice.
 - Nobody is on a team unless they were invited, and accepted.

@@ -10,6 +10,7 @@ Create an account with the code that it prints, start a shortlist, and invite pe
 ## What's proved
 **No mutation can break these** (`State.rules` in src/state.stet, with src/rules.stet):
 - Only the researcher changes a shortlist or its scores. Weighting opens only with every score in, and the scores, the title and the background never change after that.
+- Nobody starts a shortlist, or copies one, if they already have 200.
 - An edit keeps each score in its criterion's column, and a sheet within 8 criteria and 12 candidates. That a new sheet starts out so is only tested.
 - A member's weights are changed only by that member, and only while weighting is open. They have a number for each criterion, and add up to 100. Nobody whose weights are in is taken off the team.
 - The stages go in order. The round goes up by one each time weighting opens, and at no other time. Someone's weights are in at the reveal.

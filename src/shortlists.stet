@@ -8,6 +8,9 @@ import ./account
 import ./board
 import ./state { Invitation, Shortlist, Stage, State }
 
+// Anyone can join, and rows are held in memory, where a full sheet takes about 100 KB.
+const max_shortlists = 200
+
 pub type Details = state.Details
 
 pub data Summary {
@@ -62,6 +65,10 @@ export mutation start_again(user: User, edit db: State, edit tx: Tx, id: Text) -
 }
 
 fn add_shortlist(edit db: State, edit tx: Tx, details: Details, sheet: Sheet) -> Text {
+  if db.shortlists.count_by(it => it.researcher, tx.user_id) >= max_shortlists {
+    fail calls.invalid("You can be the researcher of up to {max_shortlists} shortlists.")
+  }
+
   id = tx.new_id()
   db.shortlists.insert(id, Shortlist { researcher_id: tx.user_id, details })
   db.sheets.insert(id, Private(id, sheet))
