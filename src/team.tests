@@ -68,6 +68,16 @@ test "a team stops at twenty members, counting those who are invited" {
   })
 }
 
+test "one call invites up to twenty addresses, even if they're all the same" {
+  play(() => {
+    rita = joined("Rita")
+    id = scored_shortlist(rita)
+    expect rita.send(Server.team.invite(id, List.filled(21, "0@example.com"))) fails e
+      and e.message.contains("up to 20 members")
+    rita.send(Server.team.invite(id, List.filled_by(20, n => "{n}@example.com")))
+  })
+}
+
 // ## Through the page
 
 test "someone is invited before they have an account, accepts, and later leaves" with test_tabs {
