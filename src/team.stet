@@ -3,11 +3,13 @@
 import calls
 import email { Email }
 import server/backend { Tx, User }
+import ../share/joining { max_members }
 import ./access
 import ./account
 import ./state { Invitation, Seat, State, database }
 
-const max_members = 20
+// Every other change waits while these are saved, so a longer list is refused as it's read.
+pub type Addresses = List<Text> where it.size <= max_members, "A team can have up to 20 members."
 
 // All that someone sees of a shortlist before they accept.
 pub data Offer { key shortlist_id: Text, title: Text, researcher: Text }
@@ -22,7 +24,7 @@ export query my_invitations(user: User) -> List<Offer> {
   })
 }
 
-export mutation invite(user: User, edit db: State, edit tx: Tx, id: Text, addresses: List<Text>) {
+export mutation invite(user: User, edit db: State, edit tx: Tx, id: Text, addresses: Addresses) {
   _ = access.viewer(db, user, id, :manage_team)
   if addresses.is_empty() {
     fail calls.invalid("Enter the email address of someone to invite.")

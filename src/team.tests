@@ -72,8 +72,9 @@ test "one call invites up to twenty addresses, even if they're all the same" {
   play(() => {
     rita = joined("Rita")
     id = scored_shortlist(rita)
-    expect rita.send(Server.team.invite(id, List.filled(21, "0@example.com"))) fails e
-      and e.message.contains("up to 20 members")
+    var too_long = Server.team.invite(id, List.filled(20, "0@example.com"))
+    too_long.body = too_long.body.replace("[", `["0@example.com",`)
+    expect rita.send(too_long) fails e and e.message.contains("up to 20 members")
     rita.send(Server.team.invite(id, List.filled_by(20, n => "{n}@example.com")))
   })
 }
@@ -111,6 +112,16 @@ test "a mistyped address is pointed out, and nobody is invited" with test_tabs {
     desk.type("Email addresses", "bo")
     desk.click("Invite")
     expect desk.is_visible("“bo” isn't an email address.") and desk.count(css(".team li")) == 1
+  })
+}
+
+test "someone who pastes too many addresses is told the limit" with test_tabs {
+  play(() => {
+    rita = joined("Rita")
+    desk = rita.open_tab("/shortlists/{scored_shortlist(rita)}?tab=team")
+    desk.paste("Email addresses", List.filled_by(21, n => "{n}@example.com,").join(" "))
+    desk.click("Invite")
+    expect desk.screen().contains("A team can have up to 20 members.")
   })
 }
 
