@@ -50,6 +50,26 @@ test "the team sees each favorite, the winner, and what's behind each that loses
   })
 }
 
+test "the keyboard can bring up the sum behind each total" with test_tabs {
+  play(() => {
+    Team { id, bo, .. } = comparing_team()
+    tab = bo.open_tab("/shortlists/{id}")
+    tab.focus(test_tabs.role(:tab, "Results"))
+    var tips = List<Text>()
+    for _ in 0..5 {
+      tab.press("tab")
+      test_tabs.wait(1s)
+      tips.append(tab.texts(css("[role=tooltip]")))
+    }
+
+    expect tips == [
+      "Price: 6 × 100 = 600; Support: 9 × 110 = 990; Speed: 6 × 90 = 540",
+      "Price: 5 × 100 = 500; Support: 6 × 110 = 660; Speed: 9 × 90 = 810",
+      "Price: 9 × 100 = 900; Support: 4 × 110 = 440; Speed: 5 × 90 = 450",
+    ]
+  })
+}
+
 // The combined weights are 90, 90 and 120, which give Acme 1,770, and Bolt and Cedar 2,070.
 test "winners that tie are shown so, and a loser is compared with each" with test_tabs {
   play(() => {
