@@ -60,15 +60,17 @@ pub view Ranking(sheet: Sheet, weights: List<Int>) {
 }
 
 view TotalBar(criteria: List<Criterion>, scores: List<Int>, weights: List<Int>) {
-  <div class="bar">
-    for at, criterion in criteria {
-      part = scores[at] * weights[at]
-      <Segment
-        criterion={at}
-        part={part}
-        whole={top_score * weights.sum()}
-        tip="{criterion.name}: {scores[at]} × {weights[at]} = {part.with_commas()}"
-      />
+  live parts = List.filled_by(criteria.size, at => scores[at] * weights[at])
+  live tips: List<Text> = List.filled_by(criteria.size, at => {
+    "{criteria[at].name}: {scores[at]} × {weights[at]} = {@parts[at].with_commas()}"
+  })
+
+  // The keyboard stops once at each bar, and is shown all of its parts.
+  live whole_tip = @tips.join("; ")
+
+  <div class="bar" role="img" tabindex="0" aria-label={@whole_tip} data-tip={@whole_tip}>
+    for at, tip in @tips key at {
+      <Segment criterion={at} part={@parts[at]} whole={top_score * weights.sum()} tip={tip}/>
     }
   </div>
 }
