@@ -33,14 +33,23 @@ pub view ChoiceDialog(board: Board, results: Results, seen: Seen<Progress>, on.c
     <form
       edits={edit @draft}
       key={board.id}
-      on.submit={await record(form); form.reset()}
+      on.submit={
+        await record(form)
+        form.reset()
+      }
     >
       <h2>"Which did you choose?"</h2>
       <fieldset aria-label="Candidates">
         for at, candidate in @candidates {
           <div class="row">
             <label>
-              <input type="radio" name="picked" value={candidate.id} checked={edit @draft.candidate_id} required/>
+              <input
+                type="radio"
+                name="picked"
+                value={candidate.id}
+                checked={edit @draft.candidate_id}
+                required
+              />
               {candidate.name}
             </label>
             if results.winners.has(at) {
