@@ -64,6 +64,13 @@ pub fn Sheet.candidate_names(self, positions: [Int]) -> List<Text> {
 }
 
 pub fn Sheet.is_complete(self) -> Bool {
+  // Both the mutation that locks the scores and its rule ask this, so a slip would get past both.
+  claim if result {
+    every candidate in @candidates {
+      every at in 0..@criteria.size { candidate.ratings.get(at)?.score is not none }
+    }
+  }
+
   @criteria.size >= 2 and @candidates.size >= 2 and @candidates.all(candidate => {
     candidate.ratings.size == @criteria.size
       and candidate.ratings.all(rating => rating.score is not none)

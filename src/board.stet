@@ -49,6 +49,13 @@ export query get(user: User, db: State, id: Text) -> Board {
   }
 
   claim if succeeds and result.results is some(found) { are_true_results(found, db, id) }
+  claim if succeeds {
+    db.shortlists.row(id) is some(row)
+      and result.stage == row.stage
+      and result.progress.round == row.round
+      and (result.choice is none) == (row.choice is none)
+  }
+
   claim if succeeds and result.choice is some(shown) {
     db.shortlists.row(id)?.choice is some(choice)
       and shown.reason == choice.reason
@@ -152,6 +159,7 @@ pub fn is_winner(db: State, viewer: Viewer, candidate_id: Str) -> Bool {
 pub fn chosen_name(db: State, viewer: Viewer) -> Text? {
   choice = try viewer.shortlist.choice
   viewer.sheet(db).candidates.first_where(it => it.id == choice.candidate_id)?.name
+    else panic("the choice is one of the candidates")
 }
 
 fn recorded_choice(db: State, viewer: Viewer) -> RecordedChoice? {
