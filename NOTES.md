@@ -4,7 +4,12 @@
 - **Which criterion "accounts for most of their preference"?** We take it to be their preference for their favorite *over the winner*: the criterion with the largest weight × (favorite's score − winner's score). The other reading, the largest weight × score, can name a criterion on which the winner is better.
 - **Does someone lose if they have tied favorites, and one of them wins?** We say no.
 - **Must the researcher choose the team's favorite?** We say no, but any other choice needs a reason, and is shown as going against the weights.
-- **When do members see each other's weights?** We keep them sealed until the researcher reveals them, so that nobody's are swayed by anyone else's.
+- **When do members see each other's weights?** We keep them sealed until the researcher reveals them, so that nobody's are swayed by anyone else's. But the researcher can reveal after one member and then reopen, and the rest then weigh knowing that member's. The reveal could wait for everyone, at the price that one absent member holds it up.
+- **Is the researcher trusted with the team? Please settle this before a release.** We say yes. They can remove Bo before his weights are in, invite a second account of their own that's also called Bo, and weigh with it, and the others' screens look as if Bo had. Showing each member's address to the team, and who was removed, would expose that. It would also tell two real Anns apart.
+- **Should the team be fixed once the weights are revealed?** We say no. So even after the choice, the researcher can invite someone new, who then sees everyone's weights, or remove someone who wasn't counted, which takes them off the record.
+- **What if the researcher leaves?** Nobody can take over, so if their account is disabled, their open shortlists stay open for good. An admin could be allowed to hand one over or call it off.
+- **Is 200 shortlists for each researcher the right limit, and should anyone be able to join?** The limit keeps one account's rows to about 20 MB. Closed shortlists count, and can't be deleted. Someone with many addresses can still fill the server, and each can put 200 invitations on a stranger's home screen. Having staff invite everyone (share/joining.stet) would stop both.
+- **Do addresses such as josé@example.com have to work?** They can make an account, but an invitation takes only ASCII, so they can't join a team. Allowing them needs a rule for which spellings are the same address.
 
 ## Rules that always hold
 Who may see and do what:

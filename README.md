@@ -18,7 +18,7 @@ Create an account with the code that it prints, start a shortlist, and invite pe
 - Only the researcher invites, and joining takes an invitation to your address. Looking up your address is only tested.
 
 **The results that the server sends are right for the saved scores and weights** (`get` in src/board.stet, with src/results.stet and share/tally.stet):
-- A board has results just when the weights are revealed. Each member who has saved weights is counted once, under their own name, and nobody else is.
+- A board has the saved stage and round. It has results just when the weights are revealed, and a choice just when one is recorded. Each member who has saved weights is counted once, under their own name, and nobody else is.
 - A total is the sum of the scores times the weights, and the combined weights are the sum of everyone's. The winners, and each member's favorites, are exactly the candidates with the highest total, ties included.
 - A candidate never wins if everyone who's counted prefers the same other one.
 - Someone gets an explanation exactly when none of their favorites wins, and then one for each pair of favorite and winner. It gives each criterion's lead, and names exactly those with the largest. They gave points to each one that's named, and their favorite beats the winner on it.
@@ -35,17 +35,18 @@ The proofs are about calls that return, so they don't rule out a panic. They tak
 
 ## What's checked as it runs
 - Every rule in `State.rules`, at each change. The one that only staff set someone else's name has no proof.
-- The range of a score or of someone's points, and the length of each text, by their types, as a request is read.
+- The range of a score or of someone's points, the length of each text and the number of addresses to invite, by their types, as a request is read.
 
 ## What's only tested
 - That people can do what they should be able to, that what they sent is what's saved, and that they're told why when they're refused. src/routes.tests compares the server with a plain model of the stages, the weights and the team, on generated steps.
-- Everything that the page shows, including the rankings that it works out for itself.
+- Everything that the page shows, including the rankings that it works out for itself, and that it keeps unsaved typing.
+- That "Scale to 100" never turns two priorities round. That its points add up to 100 is proved.
 - That no route gives away a team's scores, a member's hidden weights or the invited addresses.
 - That disabling an account leaves its weights in the count, and that someone who joins after the reveal or the choice sees the results and leaves them as they were.
 - Screens that are out of date, people acting at once, lost replies, crashes and restarts.
-- The limit of 20 members, and that no two candidates or criteria share a name.
+- The limit of 20 members, and that no two candidates or criteria share a name. Letters of two alphabets that look alike still make two names.
 
-Nothing stops a researcher from inviting a second address of their own, though the team would see the extra member. A researcher who reveals the weights and reopens weighting has seen them, as has the team, and the screen then says "Round 2".
+The rules are about accounts, and not people. Nothing stops a researcher from weighing through a second account, and since names needn't be distinct, the team may not notice. A researcher who reveals the weights and reopens weighting has seen them, as has the team, and the screen then says "Round 2".
 
 ## The code
 src/ is the server, site/ is the page, and share/ has what both use. Start with src/state.stet and src/access.stet. src/saved.stet and src/privacy.stet are only for proofs.
