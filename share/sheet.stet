@@ -47,6 +47,14 @@ pub fn Sheet.add_criterion(edit self, criterion: Criterion) {
   }
 }
 
+// The criterion keeps its id, which is what ties its scores to it.
+pub fn Sheet.reword_criterion(edit self, at: Int, reworded: Criterion) {
+  claim if (old self).is_lined_up() { @is_lined_up() }
+  claim @criteria.size == old @criteria.size and @candidates.size == old @candidates.size
+
+  @criteria[at] = Criterion { ..reworded, id: @criteria[at].id }
+}
+
 pub fn Sheet.remove_criterion(edit self, at: Int) {
   claim if (old self).is_lined_up() { @is_lined_up() }
   claim @criteria.size == old @criteria.size - 1 and @candidates.size == old @candidates.size

@@ -28,8 +28,8 @@ export mutation edit_criterion(
 ) -> Criterion {
   var sheet = unlocked_sheet(db, user, id)
   at = find_criterion(sheet, criterion_id)
-  criterion = Criterion { ..change.over(sheet.criteria[at]), id: criterion_id }
-  sheet.criteria[at] = criterion
+  sheet.reword_criterion(at, change.over(sheet.criteria[at]))
+  criterion = sheet.criteria[at]
   check_criterion_name(sheet, criterion.name)
   save(edit db, id, sheet)
   criterion
