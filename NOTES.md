@@ -1,24 +1,18 @@
 # Notes
 
 ## Open questions
-- **Which criterion "accounts for most of their preference"?** We take it to be their preference for their favorite *over the winner*: the criterion with the largest weight × (favorite's score − winner's score). The other reading, the largest weight × score, can name a criterion on which the winner is better.
-- **Does someone lose if they have tied favorites, and one of them wins?** We say no.
-- **Must the researcher choose the team's favorite?** We say no, but any other choice needs a reason, and is shown as going against the weights.
-- **When do members see each other's weights?** We keep them sealed until the researcher reveals them, so that nobody's are swayed by anyone else's. But the researcher can reveal after one member and then reopen, and the rest then weigh knowing that member's. The reveal could wait for everyone, at the price that one absent member holds it up.
 - **Is the researcher trusted with the team? Please settle this before a release.** We say yes. They can remove Bo before his weights are in, invite a second account of their own that's also called Bo, and weigh with it, and the others' screens look as if Bo had. Showing each member's address to the team, and who was removed, would expose that. It would also tell two real Anns apart.
 - **Should the team be fixed once the weights are revealed?** We say no. So even after the choice, the researcher can invite someone new, who then sees everyone's weights, or remove someone who wasn't counted, which takes them off the record.
-- **What if the researcher leaves?** Nobody can take over, so if their account is disabled, their open shortlists stay open for good. An admin could be allowed to hand one over or call it off.
-- **Is 200 shortlists for each researcher the right limit, and should anyone be able to join?** The limit keeps one account's rows to about 20 MB. Closed shortlists count, and can't be deleted. Someone with many addresses can still fill the server, and each can put 200 invitations on a stranger's home screen. Having staff invite everyone (share/joining.stet) would stop both.
 - **Do addresses such as josé@example.com have to work?** They can make an account, but an invitation takes only ASCII, so they can't join a team. Allowing them needs a rule for which spellings are the same address.
 
 ## Rules that always hold
 Who may see and do what:
-- Anyone with an account can start a shortlist, up to 200 of them, and is its researcher for good.
+- Anyone with an account can start a shortlist, up to 200 of them, and is its researcher for good. Nobody takes over, even if that account is disabled.
 - Only a shortlist's team can see it. Someone who is invited sees just its title and its researcher. The site's staff and admins manage accounts, and see no more of a shortlist than a stranger does.
 - Only the researcher edits a shortlist, scores its candidates, invites people, moves it to another stage and records the choice.
 - Nobody is on a team unless they were invited, and accepted.
 - Members control only their own weights. The researcher has none.
-- While weighting is open, nobody sees anyone else's weights, not even the researcher.
+- Weights are sealed until the reveal: while weighting is open, nobody sees anyone else's, not even the researcher.
 
 The decision:
 - A shortlist goes from scoring to weighting to comparing to decided, and never back to scoring.
@@ -30,14 +24,17 @@ The decision:
 - Nobody whose weights are in can be taken off the team.
 - A candidate's total is the sum of its scores times the weights. Equal totals are shown as ties.
 - Everyone whose favorite loses has a criterion named for them, and the team can see that before the choice is recorded.
-- The choice is one of the candidates, and is final. If it goes against the weights, it has a reason.
+- The choice is one of the candidates, and is final. It may go against the weights, but then it has a reason.
 
 ## Other rules
+- Anyone can make an account, unless the host has made joining by invitation only.
 - A score is a whole number from 0 to 10, and higher is always better, so a cheap supplier scores high on price.
 - A shortlist has up to 8 criteria and 12 candidates, each with its own name, and up to 20 members, counting those who are invited. Names that differ only in case, in the width of their gaps or in invisible characters are the same name.
 - The combined weights are everyone's points added together, so nothing is rounded. A member who saved no weights isn't counted.
+- The criterion that's named is the one with the favorite's largest lead over the winner: weight × (favorite's score − winner's score).
+- Someone with tied favorites hasn't lost if one of them wins.
 - If criteria tie as the reason, all of them are named. If favorites or winners tie, each pair is explained.
-- The researcher can reveal the weights as soon as one member's are in, and can reopen weighting for another round until the choice is recorded. Saved weights carry over.
+- The reveal needn't wait for everyone. The researcher can reveal the weights as soon as one member's are in, and can reopen weighting for another round until the choice is recorded. Saved weights carry over.
 - An invitation is for an email address, and waits on the home screen of whoever signs in with it. The app doesn't mail it. Only the researcher sees the addresses.
 - Someone can join at any stage, and then sees what the rest of the team does.
 - A shortlist can be renamed or deleted only during scoring. After that it can be called off, unless a choice has been recorded. Calling it off is final, and hides the weights. To correct a locked score, the researcher starts again from a copy, which has no weights and invites the team afresh.

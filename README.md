@@ -48,6 +48,11 @@ The proofs are about calls that return, so they don't rule out a panic. They tak
 
 The rules are about accounts, and not people. Nothing stops a researcher from weighing through a second account, and since names needn't be distinct, the team may not notice. A researcher who reveals the weights and reopens weighting has seen them, as has the team, and the screen then says "Round 2".
 
+## Limits
+- Nobody takes over from a researcher. If their account is disabled, their open shortlists stay open for good.
+- An account can be the researcher of 200 shortlists. Closed ones count, and can't be deleted.
+- Anyone can make an account, so someone with many addresses can fill the server, or flood a person with invitations. To make joining by invitation only, set `anyone_may_join` to false in share/joining.stet, release again, and add an admin (see below). Staff then invite each person on the People screen.
+
 ## The code
 src/ is the server, site/ is the page, and share/ has what both use. Start with src/state.stet and src/access.stet. src/saved.stet and src/privacy.stet are only for proofs.
 
