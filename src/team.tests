@@ -4,6 +4,9 @@ import ./account { join_by_form, joined }
 import ./board
 import ./main { play }
 import ./scoring { scored_shortlist }
+import ./shortlists
+import ./stages { Team, weighting_team }
+import ./weighing { weigh }
 
 with scenarios
 
@@ -101,6 +104,29 @@ test "someone is invited before they have an account, accepts, and later leaves"
     phone.click("Leave")
     phone.click("Leave it")
     expect phone.is_visible("No shortlists yet")
+  })
+}
+
+test "an address with an accent is invited once, accepts, and is carried into a copy"
+    with test_tabs {
+  play(() => {
+    Team { id, rita, .. } = weighting_team()
+    desk = rita.open_tab("/shortlists/{id}")
+    for typed in ["JOSÉ@example.com", "josé@example.com", "josé"] {
+      desk.type("Email addresses", typed)
+      desk.click("Invite")
+    }
+
+    expect rita.send(Server.board.get(id)).invited == ["josé@example.com"]
+    expect desk.is_visible("“josé” isn't an email address.")
+    expect joined("jose").send(Server.team.my_invitations()).is_empty()
+
+    phone = open_tab("/", browser: "phone")
+    join_by_form(phone, "josé")
+    for label in ["Accept Couriers", "Spread evenly", "Save my weights"] { phone.click(label) }
+    expect rita.send(Server.board.get(id)).progress.weighed_ids == [member_id_of(rita, id, "josé")]
+    copy_id = rita.send(Server.shortlists.start_again(id))
+    expect rita.send(Server.board.get(copy_id)).invited.has("josé@example.com")
   })
 }
 
