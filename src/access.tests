@@ -133,6 +133,23 @@ test "a member can't tell which addresses are invited" with scenarios {
   })
 }
 
+test "inviting an address doesn't tell the researcher whether it has an account" with scenarios {
+  set_time_limit(5m)
+  two_worlds.run(play, worlds => {
+    (rita, admin) = (joined("Rita"), signed_in("admin"))
+    id = scored_shortlist(rita)
+    _ = worlds.secretly_either(
+      owner: admin,
+      outsiders: [copy rita],
+      () => admin.post_call(Server.people.invite("José", "josÉ@example.com", :member)),
+      () => admin.post_call(Server.people.invite("José", "rené@example.com", :member)),
+    )
+
+    rita.send(Server.team.invite(id, ["JOSé@example.com"]))
+    try_edits([copy rita], id, sheet_of(rita, id))
+  })
+}
+
 // Weighting is open, and Ann is Rita's only member.
 fn weighting_pair() -> (Text, TestClient, TestClient) {
   rita = joined("Rita")

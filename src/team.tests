@@ -1,5 +1,5 @@
 import test_tabs { becomes_true, css, open_tab }
-import server/scenarios { TestClient }
+import server/scenarios { TestClient, anonymous }
 import ./account { join_by_form, joined }
 import ./board
 import ./main { play }
@@ -80,6 +80,53 @@ test "one call invites up to twenty addresses, even if they're all the same" {
     expect rita.send(too_long) fails e and e.message.contains("up to 20 members")
     rita.send(Server.team.invite(id, List.filled_by(20, n => "{n}@example.com")))
   })
+}
+
+// ## Addresses
+
+// Each row's spellings could be taken for one another. Sign-in tells some of them apart.
+const look_alikes: List<List<Text>> = [
+  ["é", "É", "e\u{301}", "e"],
+  ["s", "S", "ſ", "ś"],
+  ["k", "K", "\u{212a}", "к"],
+  ["ß", "ẞ", "ss", "SS"],
+  ["σ", "ς", "Σ", "ϲ"],
+  ["i", "İ", "ı", "I\u{307}"],
+  ["ǰ", "J\u{30c}", "j\u{30c}", "j"],
+  ["`", "\u{1fef}", "\u{37e}", "?"],
+  ["a.b", "a..b", "a/b", "a+b"],
+]
+
+type Letter = Int where 0 <= it < 9
+type Spelling = Int where 0 <= it < 4
+type Letters = List<(Letter, Spelling, Spelling)> where 1 <= it.size <= 3
+
+// The first spelling has an account. Sign-in says whether the second is the same address.
+fn expect_same_as_sign_in(own: Str, other: Str) {
+  (rita, owner) = (joined("Rita"), joined(own))
+  signing_in = Server.account.sign_in("{other}@example.com", "a-password")
+  is_same = anonymous().post_call(signing_in).status() == 200
+
+  id = rita.send(Server.shortlists.start(shortlists.Details { title: "Couriers" }))
+  rita.send(Server.team.invite(id, ["{other}@example.com"]))
+  expect owner.send(Server.team.my_invitations()).size == if is_same { 1 } else { 0 }
+  rita.send(Server.team.invite(id, ["{own}@example.com"]))
+  expect rita.send(Server.board.get(id)).invited.size == if is_same { 1 } else { 2 }
+  owner.send(Server.team.accept(id))
+  owner.send(Server.team.accept(rita.send(Server.shortlists.start_again(id))))
+}
+
+test "any account can be invited, by just the spellings that sign in to it" (letters: Letters) {
+  set_time_limit(2m)
+  own = letters.map(((letter, spelling, _)) => copy look_alikes[letter][spelling]).join("")
+  other = letters.map(((letter, _, spelling)) => copy look_alikes[letter][spelling]).join("")
+  play(() => expect_same_as_sign_in(own, other))
+}
+
+test "an address that only passes for another doesn't get its invitations" {
+  (odd, plain) = each(("ſ", "s"), ("\u{212a}", "k"), ("\u{1fef}", "`"), ("\u{37e}", "?"))
+  (own, other) = each(("{odd}a", "{plain}a"), ("{odd}a", "{odd}A"), ("{odd}é", "{odd}É"))
+  play(() => expect_same_as_sign_in(own, other))
 }
 
 // ## Through the page
