@@ -3,7 +3,6 @@
 ## Open questions
 - **Is the researcher trusted with the team? Please settle this before a release.** We say yes. They can remove Bo before his weights are in, invite a second account of their own that's also called Bo, and weigh with it, and the others' screens look as if Bo had. Showing each member's address to the team, and who was removed, would expose that. It would also tell two real Anns apart.
 - **Should the team be fixed once the weights are revealed?** We say no. So even after the choice, the researcher can invite someone new, who then sees everyone's weights, or remove someone who wasn't counted, which takes them off the record.
-- **Do addresses such as josé@example.com have to work?** They can make an account, but an invitation takes only ASCII, so they can't join a team. Allowing them needs a rule for which spellings are the same address.
 
 ## Rules that always hold
 Who may see and do what:
@@ -36,6 +35,7 @@ The decision:
 - If criteria tie as the reason, all of them are named. If favorites or winners tie, each pair is explained.
 - The reveal needn't wait for everyone. The researcher can reveal the weights as soon as one member's are in, and can reopen weighting for another round until the choice is recorded. Saved weights carry over.
 - An invitation is for an email address, and waits on the home screen of whoever signs in with it. The app doesn't mail it. Only the researcher sees the addresses.
+- Any address that can have an account can be invited, and inviting doesn't tell whether it has one. Two spellings are the same address just when sign-in treats them so: case doesn't count, nor how an accent is encoded, but the accent does.
 - Someone can join at any stage, and then sees what the rest of the team does.
 - A shortlist can be renamed or deleted only during scoring. After that it can be called off, unless a choice has been recorded. Calling it off is final, and hides the weights. To correct a locked score, the researcher starts again from a copy, which has no weights and invites the team afresh.
 - The weights of someone whose account is disabled still count.

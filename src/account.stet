@@ -1,6 +1,6 @@
 // Joining, signing in, and a user's own account.
 import calls
-import email { Email }
+import unicode
 import server/backend { Password, Session, User }
 import server/members { Members }
 import ../share/joining { anyone_may_join }
@@ -12,11 +12,19 @@ pub type UserName = state.UserName
 
 pub fn name_of(db: State, user_id: Str) -> Text { db.names.get(user_id) else "" }
 
-// Returns the user's confirmed address as an invitation spells it, or "" if none could.
+// Returns the user's confirmed address as an invitation spells it, or "" if there's no such user.
 pub fn address_of(accounts: Members, user_id: Str) -> Text {
   member = accounts.get(user_id) else return ""
-  address = Email.read(member.name) else return ""
-  "{address}"
+  plain_address(member.name)
+}
+
+// Two addresses have the same plain spelling just when sign-in takes them for the same. Its library
+// only compares with accounts that exist, so its rule is repeated here, and team.tests checks that.
+pub fn plain_address(address: Str) -> Text {
+  // Folding would turn these into ASCII, and so give ſam@ the invitations that are meant for sam@.
+  passes_for_ascii = address.chars.any(char => char is 'ſ' | '\u{37e}' | '\u{1fef}' | '\u{212a}')
+  if passes_for_ascii { return address.lower_ascii() }
+  unicode.nfc(unicode.fold_simple(unicode.nfc(address)))
 }
 
 export query my_name(user: User, db: State) -> Text { name_of(db, user.id) }

@@ -1,7 +1,7 @@
 // Who is on a shortlist's team. An invitation goes by email address, and works the same whether or
 // not that has an account, so it can't be used to find out who does.
 import calls
-import email { Email }
+import server/account as sign_in
 import server/backend { Tx, User }
 import ../share/joining { max_members }
 import ./access
@@ -33,8 +33,11 @@ export mutation invite(user: User, edit db: State, edit tx: Tx, id: Text, addres
   team_ids = db.seats.all().under(id).keys().map(key => copy key.1) + [user.id]
   on_team = team_ids.map(user_id => account.address_of(tx.members, user_id))
   for typed in addresses {
-    parsed = Email.read(typed.trim()) else fail calls.invalid("“{typed}” isn't an email address.")
-    address: Text = "{parsed}"
+    if not sign_in.is_email(typed.trim()) {
+      fail calls.invalid("“{typed}” isn't an email address.")
+    }
+
+    address = account.plain_address(typed.trim())
     if on_team.has(address) { fail calls.invalid("{address} is already on the team.") }
     db.invitations.put((id, address), Invitation { sent_at: tx.now })
     if db.seats.count_under(id) + db.invitations.count_under(id) > max_members {
