@@ -3,7 +3,7 @@ import calls
 import icons { Icon }
 import ../../share/joining { anyone_may_join }
 import ../../src/account
-import ./layout { Field }
+import ./layout { EmailField, Field }
 
 pub view Welcome() {
   <main class="welcome">
@@ -30,7 +30,7 @@ view SignInForm() {
       <JoinForm/>
     } else {
       <form on.submit={await Server.account.sign_in(form)}>
-        <Field label="Email" name="email" type="email" required autocomplete="username"/>
+        <EmailField label="Email" autocomplete="username"/>
         <Field
           label="Password"
           name="password"
@@ -70,11 +70,8 @@ view JoinForm() {
   }
 
   <form on.submit={join(form)}>
-    <Field
+    <EmailField
       label="Email"
-      name="email"
-      type="email"
-      required
       readonly={@needs_code}
       autocomplete="username"
       autofocus
