@@ -5,7 +5,7 @@ import ./board
 import ./main { play }
 import ./scoring { scored_shortlist }
 import ./shortlists
-import ./stages { Team, weighting_team }
+import ./stages { Team, choosing, reveal_now, seen_now, weighting_team }
 import ./weighing { weigh }
 
 with scenarios
@@ -222,5 +222,79 @@ test "a member who is removed loses the shortlist from their open screen" with t
       () => phone.is_visible("That shortlist is gone, or you aren't on its team."),
     )
     expect not phone.is_visible("Acme")
+  })
+}
+
+// ## Once a shortlist has closed
+
+// Ed was invited before it closed, and Cy has no weights in.
+fn expect_team_is_fixed(team: Team, ed: TestClient, why: Str) {
+  Team { id, rita, cy, .. } = team
+  earlier = rita.send(Server.board.get(id))
+  for call in [
+    Server.team.invite(id, ["di@example.com"]),
+    Server.team.remove(id, member_id_of(rita, id, "Cy")),
+    Server.team.withdraw_invitation(id, "ed@example.com"),
+  ] {
+    expect rita.send(call) fails e and e.message == why
+  }
+
+  expect cy.send(Server.team.leave(id)) fails e and e.message == why
+  for call in [Server.team.accept(id), Server.team.decline(id)] {
+    expect ed.send(call) fails e and e.message == lapsed
+  }
+
+  expect rita.send(Server.board.get(id)) == earlier
+  expect ed.open_tab("/").is_visible("No shortlists yet")
+  desk = rita.open_tab("/shortlists/{id}?tab=team")
+  expect desk.has_text(css(".team li", text: "ed@example.com"), "Invitation lapsed")
+  expect desk.has_text(css(".team li", text: "Cy"), "No weights")
+  expect desk.count(css(".team button")) == 0 and not desk.is_visible("Invite")
+  expect cy.open_tab("/shortlists/{id}?tab=team").count(css(".team button")) == 0
+}
+
+const lapsed = "That shortlist has closed, so your invitation has lapsed."
+
+test "once the choice is recorded, nobody is invited, joins, leaves or is removed" with test_tabs {
+  play(() => {
+    (team, ed) = (weighting_team(), joined("Ed"))
+    Team { id, rita, ann, bo, .. } = team
+    rita.send(Server.team.invite(id, ["ed@example.com"]))
+    weigh(ann, id, [70, 10, 20])
+    weigh(bo, id, [10, 30, 60])
+    reveal_now(rita, id)
+    rita.send(choosing(rita, id, 1))
+    expect_team_is_fixed(team, ed, "The choice has been recorded, and is final.")
+  })
+}
+
+test "someone who accepts between the reveal and the choice sees the same totals" with test_tabs {
+  play(() => {
+    (Team { id, rita, ann, bo, .. }, ed) = (weighting_team(), joined("Ed"))
+    rita.send(Server.team.invite(id, ["ed@example.com"]))
+    weigh(ann, id, [70, 10, 20])
+    weigh(bo, id, [10, 30, 60])
+    reveal_now(rita, id)
+    ed.send(Server.team.accept(id))
+    for client in [rita, ed] {
+      tab = client.open_tab("/shortlists/{id}")
+      expect tab.texts(css(".ranking .name")) == ["Bolt", "Cedar", "Acme"]
+      expect tab.texts(css(".ranking .total")) == ["1,360", "1,320", "1,280"]
+    }
+  })
+}
+
+test "calling off fixes the team too, and a copy invites the lapsed addresses" with test_tabs {
+  play(() => {
+    (team, ed) = (weighting_team(), joined("Ed"))
+    Team { id, rita, .. } = team
+    rita.send(Server.team.invite(id, ["ed@example.com"]))
+    rita.send(Server.stages.call_off(id, seen_now(rita, id)))
+    expect_team_is_fixed(team, ed, "This shortlist has been called off.")
+
+    copy_id = rita.send(Server.shortlists.start_again(id))
+    expect rita.send(Server.board.get(copy_id)).invited
+      == ["ann@example.com", "bo@example.com", "cy@example.com", "ed@example.com"]
+    ed.send(Server.team.accept(copy_id))
   })
 }
