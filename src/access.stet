@@ -69,9 +69,9 @@ pub fn viewer(db: State, user: User, id: Str, action: Action) -> Viewer {
     fails error and identical(error, calls.not_found(not_on_team))
   }
 
-  // Once a shortlist is closed, nothing is allowed that could change how it ended.
+  // Once a shortlist is closed, nothing is allowed that could change how it ended, or who was there.
   claim if succeeds and result.shortlist.stage is :decided | :called_off {
-    action is :see | :leave | :manage_team | :start_again
+    action is :see | :start_again
   }
 
   shortlist = db.shortlists.get(id) else fail calls.not_found(not_on_team)
@@ -95,8 +95,9 @@ spec fn may(user_id: Str, action: Action, shortlist: Shortlist) -> Bool {
   match action {
     :see => true
     :weigh => not is_researcher and shortlist.stage is :weighting
-    :leave => not is_researcher
-    :manage_team | :start_again => is_researcher
+    :leave => not is_researcher and shortlist.stage is :scoring | :weighting | :comparing
+    :manage_team => is_researcher and shortlist.stage is :scoring | :weighting | :comparing
+    :start_again => is_researcher
     :prepare => is_researcher and shortlist.stage is :scoring
     :reveal_weights => is_researcher and shortlist.stage is :weighting
     :conclude => is_researcher and shortlist.stage is :comparing

@@ -69,6 +69,7 @@ fn Model.winners(self) -> List<Int> {
 
 fn Model.accepts(self, person: Person, move: Move) -> Bool {
   (is_researcher, is_member) = (person is :rita, @is_seated[Int(person)])
+  if @stage is :decided | :called_off { return false }
   match move {
     :open => is_researcher and @stage is :scoring
     :weigh(spread) => is_member and @stage is :weighting and spread is not :short
@@ -179,12 +180,12 @@ fn expect_agreement(steps: [Step]) {
   for person in Person.all { served.expect_board(person, model) }
 }
 
-const to_the_reveal: List<Move> = [:open, :weigh(:on_price), :show]
+const to_the_choice: List<Move> = [:open, :weigh(:on_price), :show, :choose(:acme, false)]
 
-type HeadStart = Int where 0 <= it <= 3
+type HeadStart = Int where 0 <= it <= 4
 
 test "from any stage, the server agrees with a plain model" (head_start: HeadStart, steps: Steps)
     with scenarios {
   set_time_limit(5m)
-  play(() => expect_agreement(to_the_reveal[..head_start].map(move => Step { move }) + steps))
+  play(() => expect_agreement(to_the_choice[..head_start].map(move => Step { move }) + steps))
 }

@@ -156,6 +156,15 @@ pub fn seats_are_kept(before: State, after: State, user_id: Str) -> Bool {
   })
 }
 
+pub fn closed_teams_are_fixed(before: State, after: State) -> Bool {
+  after.seats.all_changes(before.seats, (key, _, _) => not is_closed(before, key.0))
+    and after.invitations.all_changes(before.invitations, (key, _, _) => not is_closed(before, key.0))
+}
+
+fn is_closed(db: State, id: Str) -> Bool {
+  db.shortlists.get(id)?.stage is some(:decided | :called_off)
+}
+
 pub fn only_own_weights(before: State, after: State, user_id: Str) -> Bool {
   after.weights.all_changes(before.weights, (key, _, _) => {
     key.1 == user_id

@@ -185,6 +185,12 @@ pub State is saved_state.Stored {
     )
     proved require kept_seats
 
+    kept_closed_team = tx.keeps_rule(
+      "a decided or called-off shortlist's team never changes",
+      rules.closed_teams_are_fixed(before, after),
+    )
+    proved require kept_closed_team
+
     kept_own_weights = tx.keeps_rule(
       "members control only their own weights, and only while weighting is open",
       rules.only_own_weights(before, after, tx.user_id),

@@ -187,6 +187,19 @@ test "a seat is only given up or taken away while it has no weights" {
   expect not is_allowed(each("rita", "ann"), :weighting, db => db.seats.remove(("s", "ann")))
 }
 
+test "a decided or called-off shortlist's team never changes" (stage: Stage) {
+  is_open = stage is :scoring | :weighting | :comparing
+  expect is_allowed(each("rita", "bo"), stage, db => db.seats.remove(("s", "bo"))) == is_open
+  expect is_allowed("rita", stage, db => db.invitations.remove(("s", "cy@example.com"))) == is_open
+  expect is_allowed("rita", stage, db => db.invitations.put(("s", "di@example.com"), invitation))
+    == is_open
+
+  // These tests have no accounts, so everyone's address is "".
+  var before = sample_state(stage)
+  before.invitations.put(("s", ""), invitation)
+  expect (broken_rule("di", before, db => db.seats.put(("s", "di"), seat)) is none) == is_open
+}
+
 test "members control only their own weights, and only while weighting is open" (stage: Stage) {
   expect is_allowed("ann", stage, db => put_weights(edit db, "ann", [0, 0, 100]))
     == (stage is :weighting)
