@@ -2,7 +2,6 @@
 
 ## Open questions
 - **Is the researcher trusted with the team? Please settle this before a release.** We say yes. They can remove Bo before his weights are in, invite a second account of their own that's also called Bo, and weigh with it, and the others' screens look as if Bo had. Showing each member's address to the team, and who was removed, would expose that. It would also tell two real Anns apart.
-- **Should the team be fixed once the weights are revealed?** We say no. So even after the choice, the researcher can invite someone new, who then sees everyone's weights, or remove someone who wasn't counted, which takes them off the record.
 
 ## Rules that always hold
 Who may see and do what:
@@ -10,6 +9,7 @@ Who may see and do what:
 - Only a shortlist's team can see it. Someone who is invited sees just its title and its researcher. The site's staff and admins manage accounts, and see no more of a shortlist than a stranger does.
 - Only the researcher edits a shortlist, scores its candidates, invites people, moves it to another stage and records the choice.
 - Nobody is on a team unless they were invited, and accepted.
+- A decided or called-off shortlist's team never changes: nobody is invited, joins, leaves or is removed.
 - Members control only their own weights. The researcher has none.
 - Weights are sealed until the reveal: while weighting is open, nobody sees anyone else's, not even the researcher.
 
@@ -36,7 +36,8 @@ The decision:
 - The reveal needn't wait for everyone. The researcher can reveal the weights as soon as one member's are in, and can reopen weighting for another round until the choice is recorded. Saved weights carry over.
 - An invitation is for an email address, and waits on the home screen of whoever signs in with it. The app doesn't mail it. Only the researcher sees the addresses.
 - Any address that can have an account can be invited, and inviting doesn't tell whether it has one. Two spellings are the same address just when sign-in treats them so: case doesn't count, nor how an accent is encoded, but the accent does.
-- Someone can join at any stage, and then sees what the rest of the team does.
+- People can join and go until the shortlist is decided or called off, even while comparing. Someone who joins sees what the rest of the team does.
+- When a shortlist is decided or called off, waiting invitations lapse. They leave the home screen, can't be accepted, declined or withdrawn, and are marked as lapsed for the researcher. A copy still invites those addresses.
 - A shortlist can be renamed or deleted only during scoring. After that it can be called off, unless a choice has been recorded. Calling it off is final, and hides the weights. To correct a locked score, the researcher starts again from a copy, which has no weights and invites the team afresh.
 - The weights of someone whose account is disabled still count.
 - Unsaved points, and what's typed in a dialog, stay on the device until they're saved, canceled or discarded, or the person signs out. Escape and a click beside a dialog only close it.

@@ -16,6 +16,7 @@ Create an account with the code that it prints, start a shortlist, and invite pe
 - The stages go in order. The round goes up by one each time weighting opens, and at no other time. Someone's weights are in at the reveal.
 - The choice comes after the reveal, is one of the candidates, and is final. If another candidate has a higher total under the combined weights, it has a reason with something visible in it. Which characters are visible is only tested.
 - Only the researcher invites, and joining takes an invitation to your address. Looking up your address is only tested.
+- Once a shortlist is decided or called off, its members and its invitations never change.
 
 **The results that the server sends are right for the saved scores and weights** (`get` in src/board.stet, with src/results.stet and share/tally.stet):
 - A board has the saved stage and round. It has results just when the weights are revealed, and a choice just when one is recorded. Each member who has saved weights is counted once, under their own name, and nobody else is.
@@ -42,7 +43,8 @@ The proofs are about calls that return, so they don't rule out a panic. They tak
 - Everything that the page shows, including the rankings that it works out for itself, and that it keeps unsaved typing.
 - That "Scale to 100" never turns two priorities round. That its points add up to 100 is proved.
 - That no route gives away a team's scores, a member's hidden weights or the invited addresses.
-- That disabling an account leaves its weights in the count, and that someone who joins after the reveal or the choice sees the results and leaves them as they were.
+- That disabling an account leaves its weights in the count, and that someone who joins after the reveal sees the results and leaves them as they were.
+- That any account's address can be invited, by just the spellings that sign in to it, and that inviting doesn't tell who has an account.
 - Screens that are out of date, people acting at once, lost replies, crashes and restarts.
 - The limit of 20 members, and that no two candidates or criteria share a name. Letters of two alphabets that look alike still make two names.
 

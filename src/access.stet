@@ -22,27 +22,32 @@ pub type Action =
 
 // Says why someone on a team may not do something. The first row that matches wins.
 table refusal(action: Action, is_researcher: Bool, stage: Stage) -> Str? {
-  :see            | _     | _                        => none
-  :weigh          | true  | _                        => "The researcher scores the candidates, and doesn't weigh the criteria."
-  :weigh          | _     | :weighting               => none
-  :weigh          | _     | :scoring                 => "Weighting hasn't opened yet."
-  :weigh          | _     | _                        => "Weighting has closed, so your weights can't change."
-  :leave          | false | _                        => none
-  :leave          | true  | _                        => "A researcher can't leave their own shortlist."
-  _               | false | _                        => "Only the researcher can do that."
-  :manage_team    | _     | _                        => none
-  :prepare        | _     | :scoring                 => none
-  :prepare        | _     | _                        => "Weighting has opened, so the shortlist and its scores are locked."
-  :reveal_weights | _     | :weighting               => none
-  :conclude       | _     | :comparing               => none  // They record the choice, or else reopen weighting.
-  :call_off       | _     | :weighting or :comparing => none
-  :start_again    | _     | _                        => none
-  _               | _     | :scoring                 => "Weighting hasn't opened yet."
-  _               | _     | :weighting               => "Weighting is still open."
-  _               | _     | :comparing               => "The weights have already been revealed."
-  _               | _     | :decided                 => "The choice has been recorded, and is final."
-  _               | _     | :called_off              => "This shortlist has been called off."
+  :see            | _     | _                                    => none
+  :weigh          | true  | _                                    => "The researcher scores the candidates, and doesn't weigh the criteria."
+  :weigh          | _     | :weighting                           => none
+  :weigh          | _     | :scoring                             => "Weighting hasn't opened yet."
+  :weigh          | _     | _                                    => "Weighting has closed, so your weights can't change."
+  :leave          | false | :decided                             => choice_is_final
+  :leave          | false | :called_off                          => is_called_off
+  :leave          | false | _                                    => none
+  :leave          | true  | _                                    => "A researcher can't leave their own shortlist."
+  _               | false | _                                    => "Only the researcher can do that."
+  :manage_team    | _     | :scoring or :weighting or :comparing => none
+  :prepare        | _     | :scoring                             => none
+  :prepare        | _     | _                                    => "Weighting has opened, so the shortlist and its scores are locked."
+  :reveal_weights | _     | :weighting                           => none
+  :conclude       | _     | :comparing                           => none  // They record the choice, or else reopen weighting.
+  :call_off       | _     | :weighting or :comparing             => none
+  :start_again    | _     | _                                    => none
+  _               | _     | :scoring                             => "Weighting hasn't opened yet."
+  _               | _     | :weighting                           => "Weighting is still open."
+  _               | _     | :comparing                           => "The weights have already been revealed."
+  _               | _     | :decided                             => choice_is_final
+  _               | _     | :called_off                          => is_called_off
 }
+
+const choice_is_final = "The choice has been recorded, and is final."
+const is_called_off = "This shortlist has been called off."
 
 // Someone on a shortlist's team. Only this module can make one, so an export can't skip the test.
 pub check Viewer {
@@ -69,7 +74,8 @@ pub fn viewer(db: State, user: User, id: Str, action: Action) -> Viewer {
     fails error and identical(error, calls.not_found(not_on_team))
   }
 
-  // Once a shortlist is closed, nothing is allowed that could change how it ended, or who was there.
+  // Once a shortlist is closed, nothing is allowed that could change how it ended, or who was
+  // there.
   claim if succeeds and result.shortlist.stage is :decided | :called_off {
     action is :see | :start_again
   }
@@ -170,14 +176,21 @@ pub fn Viewer.invited(self, db: State) -> List<Text> {
   db.invitations.all().under(@shortlist_id).keys().map(key => copy key.1)
 }
 
+// An invitation lapses when its shortlist closes. Its row stays, for the researcher and for a copy.
 pub fn shortlists_inviting(db: State, address: Str) -> List<(Text, Shortlist)> {
+  claim every (_, shortlist) in result { shortlist.stage is :scoring | :weighting | :comparing }
+
   keys = db.invitations.all_with_key(it => it.address, address).keys()
-  db.shortlists.get_all(keys.map(key => copy key.0))
+  db.shortlists.get_all(keys.map(key => copy key.0)).filter(((_, it)) => not it.stage.is_closed())
 }
 
 // Returns the key of the caller's invitation to this shortlist.
 pub fn own_invitation(db: State, tx: Tx, id: Str) -> (Text, Text) {
   key = (Text(id), account.address_of(tx.members, tx.user_id))
   if not db.invitations.has(key) { fail calls.not_found("That invitation is no longer open.") }
+  if db.shortlists.get(id) is some(shortlist) and shortlist.stage.is_closed() {
+    fail calls.forbidden("That shortlist has closed, so your invitation has lapsed.")
+  }
+
   key
 }

@@ -177,15 +177,9 @@ test "the weights of someone whose account is disabled still count" with test_ta
   })
 }
 
-test "someone who joins after the reveal or the choice sees the results, and can't change them"
-    with test_tabs {
-  is_decided = each(false, true)
+test "someone who joins after the reveal sees the results, and can't change them" with test_tabs {
   play(() => {
     Team { id, rita, .. } = comparing_team()
-    if is_decided {
-      rita.send(choosing(rita, id, 1, "Cedar withdrew its quote."))
-    }
-
     earlier = rita.send(Server.board.get(id))
     di = seated(rita, id, "Di")
     expect weigh(di, id, [100, 0, 0]) fails e and e.message.starts_with("Weighting has closed")
@@ -201,7 +195,6 @@ test "someone who joins after the reveal or the choice sees the results, and can
     expect tab.texts(css(".explanation strong")) == ["Price", "Speed"]
     expect tab.is_visible("300 points from 3 people.")
     expect tab.is_visible("Not counted, with no weights: Di.")
-    expect tab.is_visible("Bolt was chosen") == is_decided
 
     di.send(Server.team.leave(id))
     expect rita.send(Server.board.get(id)) == earlier

@@ -158,7 +158,10 @@ pub fn seats_are_kept(before: State, after: State, user_id: Str) -> Bool {
 
 pub fn closed_teams_are_fixed(before: State, after: State) -> Bool {
   after.seats.all_changes(before.seats, (key, _, _) => not is_closed(before, key.0))
-    and after.invitations.all_changes(before.invitations, (key, _, _) => not is_closed(before, key.0))
+    and after.invitations.all_changes(
+      before.invitations,
+      (key, _, _) => not is_closed(before, key.0),
+    )
 }
 
 fn is_closed(db: State, id: Str) -> Bool {

@@ -26,6 +26,8 @@ pub type Stage = scoring | weighting | comparing | decided | called_off
 
 pub fn Stage.shows_weights(self) -> Bool { self is :comparing | :decided }
 
+pub fn Stage.is_closed(self) -> Bool { self is :decided | :called_off }
+
 pub type Reason = Text where it.char_count() <= 1_000, "Keep the reason to 1,000 characters."
 
 pub data Choice { candidate_id: Text, reason: Reason, made_at: Moment }

@@ -1,3 +1,4 @@
+import tasks
 import test_tabs { becomes_true, css, open_tab }
 import server/scenarios { TestClient, anonymous }
 import ./account { join_by_form, joined }
@@ -247,8 +248,8 @@ fn expect_team_is_fixed(team: Team, ed: TestClient, why: Str) {
   expect rita.send(Server.board.get(id)) == earlier
   expect ed.open_tab("/").is_visible("No shortlists yet")
   desk = rita.open_tab("/shortlists/{id}?tab=team")
-  expect desk.has_text(css(".team li", text: "ed@example.com"), "Invitation lapsed")
-  expect desk.has_text(css(".team li", text: "Cy"), "No weights")
+  expect desk.has_text(css(".team li", showing: "ed@example.com"), "Invitation lapsed")
+  expect desk.has_text(css(".team li", showing: "Cy"), "No weights")
   expect desk.count(css(".team button")) == 0 and not desk.is_visible("Invite")
   expect cy.open_tab("/shortlists/{id}?tab=team").count(css(".team button")) == 0
 }
@@ -296,5 +297,53 @@ test "calling off fixes the team too, and a copy invites the lapsed addresses" w
     expect rita.send(Server.board.get(copy_id)).invited
       == ["ann@example.com", "bo@example.com", "cy@example.com", "ed@example.com"]
     ed.send(Server.team.accept(copy_id))
+  })
+}
+
+test "a screen that still offers a change to the team is told why not" with test_tabs {
+  (who, labels) = each<(Int, List<Text>)>(
+    (0, ["Invite"]),
+    (0, ["Withdraw ed@example.com"]),
+    (0, ["Remove Cy", "Remove them"]),
+    (1, ["Leave", "Leave it"]),
+    (2, ["Accept Couriers"]),
+  )
+  play(() => {
+    (Team { id, rita, cy, .. }, ed) = (weighting_team(), joined("Ed"))
+    rita.send(Server.team.invite(id, ["ed@example.com"]))
+    tab = [copy rita, cy, ed][who].open_tab(
+      if who == 2 { "/" } else { "/shortlists/{id}?tab=team" }
+    )
+    if labels == ["Invite"] { tab.paste("Email addresses", "di@example.com,") }
+    tab.set_network(:offline)
+    rita.send(Server.stages.call_off(id, seen_now(rita, id)))
+    for label in labels { tab.click(label) }
+    why = if who == 2 { lapsed } else { "This shortlist has been called off." }
+    tab.set_network(:ok)
+    test_tabs.wait(10s)
+    expect tab.screen().contains(why)
+  })
+}
+
+test "if changes to the team race calling off, those that come after it are refused" {
+  play(() => {
+    (Team { id, rita, cy, .. }, ed) = (weighting_team(), joined("Ed"))
+    rita.send(Server.team.invite(id, ["ed@example.com"]))
+    racing = [
+      (copy rita, Server.stages.call_off(id, seen_now(rita, id))),
+      (ed, Server.team.accept(id)),
+      (cy, Server.team.leave(id)),
+    ]
+
+    simulate(only: [], () => {
+      ends = tasks.map_index(3, at => {
+        (racing[at].0.post_call(racing[at].1).status(), rita.send(Server.board.get(id)))
+      })
+
+      at_closing = ends[0].1
+      expect ends[0].0 == 200 and rita.send(Server.board.get(id)) == at_closing
+      expect ends[1].0 == if at_closing.members.any(it => it.name == "Ed") { 200 } else { 403 }
+      expect ends[2].0 == if at_closing.members.any(it => it.name == "Cy") { 403 } else { 200 }
+    })
   })
 }

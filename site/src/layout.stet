@@ -73,7 +73,15 @@ pub view Field(label: Str, ...input) {<div><label>{label} <input .../></label></
 // With type="email", a browser refuses josé@example.com, and may send ann@müller.de in another
 // spelling, which an invitation wouldn't match.
 pub view EmailField(label: Str, ...input) {
-  <Field label={label} name="email" inputmode="email" autocapitalize="none" spellcheck="false" required .../>
+  <Field
+    label={label}
+    name="email"
+    inputmode="email"
+    autocapitalize="none"
+    spellcheck="false"
+    required
+    ...
+  />
 }
 
 // The buttons at the end of a dialog's form. Cancel drops its draft, which closing it otherwise

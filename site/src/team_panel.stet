@@ -18,7 +18,7 @@ pub view TeamPanel(board: Board) {
           <Avatar name={board.researcher}/><div>{board.researcher}<small>"Researcher"</small></div>
         </li>
         for member in board.members { <MemberRow board={board} member={member}/> }
-        for address in board.invited { <InvitedRow id={board.id} address={address}/> }
+        for address in board.invited { <InvitedRow board={board} address={address}/> }
       </ul>
     </section>
     if board.allowed.has(:manage_team) { <InviteForm id={board.id}/> }
@@ -55,7 +55,7 @@ view MemberRow(board: Board, member: Member) {
     if member.has_weighed {
       <span class="badge success">"Weights in"</span>
     } else {
-      if member.is_me {
+      if member.is_me and board.allowed.has(:leave) {
         <button class="ghost small" on.click={await leave()}>"Leave"</button>
       } else if board.allowed.has(:manage_team) {
         <button class="ghost small" aria-label="Remove {member.name}" on.click={await remove()}>
@@ -67,17 +67,26 @@ view MemberRow(board: Board, member: Member) {
   </li>
 }
 
-view InvitedRow(id: Text, address: Text) {
+view InvitedRow(board: Board, address: Text) {
+  live has_lapsed = board.stage is :decided | :called_off
+
   <li>
     <Avatar name={address} class="invited"/>
-    <div>{address}<small>"Invited"</small></div>
-    <button
-      class="ghost small"
-      aria-label="Withdraw {address}"
-      on.click={await Server.team.withdraw_invitation(id, address)}
-    >
-      "Withdraw"
-    </button>
+    <div>
+      {address}
+      <small>
+        if @has_lapsed { "Invitation lapsed" } else { "Invited" }
+      </small>
+    </div>
+    if board.allowed.has(:manage_team) {
+      <button
+        class="ghost small"
+        aria-label="Withdraw {address}"
+        on.click={await Server.team.withdraw_invitation(board.id, address)}
+      >
+        "Withdraw"
+      </button>
+    }
   </li>
 }
 
