@@ -200,3 +200,41 @@ test "someone who joins after the reveal sees the results, and can't change them
     expect rita.send(Server.board.get(id)) == earlier
   })
 }
+
+// ## Who is on the team
+
+test "the team can see that Bo was removed, and that another Bo weighed" with test_tabs {
+  play(() => {
+    Team { id, rita, ann, bo, .. } = weighting_team()
+    weigh(ann, id, [70, 10, 20])
+    rita.send(Server.team.remove(id, member_id_of(rita, id, "Bo")))
+    rita.send(Server.team.invite(id, ["rita2@example.com"]))
+    stand_in = joined("rita2", called: "Bo")
+    stand_in.send(Server.team.accept(id))
+    weigh(stand_in, id, [100, 0, 0])
+    reveal_now(rita, id)
+    if each(false, true) {
+      kill()
+      start([])
+    }
+
+    tab = ann.open_tab("/shortlists/{id}")
+    expect tab.texts(css(".outcome small"))
+      == ["Your favorite", "Bo (rita2@example.com)'s favorite"]
+    expect tab.texts(css(".totals tbody tr > *")).join(" ")
+      == "Ann 770 590 630 Bo (rita2@example.com) 900 500 600 Combined 1,670 1,090 1,230"
+    expect tab.is_visible("Removed from the team after weighting opened: Bo (bo@example.com).")
+
+    tab.click("Team")
+    expect tab.texts(css(".team small")) == [
+      "Researcher · rita@example.com",
+      "You · ann@example.com",
+      "Member · cy@example.com",
+      "Member · rita2@example.com",
+    ]
+    expect tab.texts(css(".gone li > div")) == ["Bo Removed in round 1 · bo@example.com"]
+
+    refusals = [bo, joined("Mal")].map(client => client.post_call(Server.board.get(id)))
+    expect refusals.all(it => it.status() == 404) and refusals[0].body == refusals[1].body
+  })
+}
