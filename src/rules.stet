@@ -3,7 +3,7 @@ import server/private_rows
 import ../share/sheet { Sheet }
 import ../share/tally
 import ./saved
-import ./state { Stage, State }
+import ./state { Departure, Stage, State }
 import ./visible
 
 pub fn only_researcher_changes_shortlist(before: State, after: State, user_id: Str) -> Bool {
@@ -154,6 +154,27 @@ pub fn seats_are_kept(before: State, after: State, user_id: Str) -> Bool {
     may_remove = key.1 == user_id or is_researcher(before, key.0, user_id)
     new_row is not none or (may_remove and not after.weights.has(key))
   })
+}
+
+pub fn departures_are_listed(before: State, after: State, user_id: Str) -> Bool {
+  follows_seats = after.seats.all_changes(before.seats, (key, _, new_row) => {
+    if new_row is not none { return not after.departures.has(key) }
+    shortlist = before.shortlists.get(key.0) else return true
+    exit: state.Exit = if key.1 == user_id { :left } else { :removed }
+    shortlist.stage is :scoring
+      or after.departures.get(key) == Departure { exit, round: shortlist.round }
+  })
+
+  changes_no_other_way = after.departures.all_changes(before.departures, (key, _, _) => {
+    before.seats.has(key) != after.seats.has(key)
+      and (after.seats.has(key) or has_opened(before, key.0))
+  })
+
+  follows_seats and changes_no_other_way
+}
+
+fn has_opened(db: State, id: Str) -> Bool {
+  db.shortlists.get(id) is some(shortlist) and shortlist.stage is not :scoring
 }
 
 pub fn closed_teams_are_fixed(before: State, after: State) -> Bool {

@@ -63,6 +63,11 @@ pub SeatIndexes is store.Indexes<(Text, Text), Seat> {
   fn add_keys(edit self, key: (Text, Text), _seat: Seat) { @member.add(key.1) }
 }
 
+pub type Exit = left | removed
+
+// How someone went from a team once weighting had opened.
+pub data Departure { exit: Exit, round: Int }
+
 pub type State {
   // By user id. Show these to others, and not email addresses.
   pub names: store.Table<Text, UserName> = store.Table(),
@@ -75,8 +80,9 @@ pub type State {
   pub invitations: store.Table<(Text, Text), Invitation, store.InMemory, InvitationIndexes> =
     store.Table(),
 
-  // These two are by shortlist and member. Each member owns their weights.
+  // These three are by shortlist and member. Each member owns their weights.
   pub seats: store.Table<(Text, Text), Seat, store.InMemory, SeatIndexes> = store.Table(),
+  pub departures: store.Table<(Text, Text), Departure> = store.Table(),
   pub weights: store.Table<(Text, Text), Private<Weights>> = store.Table(),
 }
 
@@ -104,7 +110,8 @@ pub State is saved_state.Stored {
   // nothing is saved. Each `proved require` also shows that no mutation can break its rule.
   fn rules(before: State, after: State, edit tx: saved_state.Tx) {
     // A new table won't compile until it's listed here. Give it a rule in rules.stet.
-    State { names, shortlists: _, sheets: _, invitations: _, seats: _, weights: _ } = after
+    State { names, shortlists: _, sheets: _, invitations: _, seats: _, departures: _, weights: _ } =
+      after
 
     only_own_name = names.all_changes(before.names, (member_id, _, _) => member_id == tx.user_id)
     tx.guard_rule(
@@ -186,6 +193,12 @@ pub State is saved_state.Stored {
       rules.seats_are_kept(before, after, tx.user_id),
     )
     proved require kept_seats
+
+    kept_departures = tx.keeps_rule(
+      "from the opening of weighting, just those who have gone are listed, until they rejoin",
+      rules.departures_are_listed(before, after, tx.user_id),
+    )
+    proved require kept_departures
 
     kept_closed_team = tx.keeps_rule(
       "a decided or called-off shortlist's team never changes",

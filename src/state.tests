@@ -18,6 +18,9 @@ fn opened() -> Shortlist { Shortlist { ..couriers(:weighting), round: 1 } }
 const seat = Seat { joined_at: Moment.epoch() }
 const invitation = Invitation { sent_at: Moment.epoch() }
 
+// These tests have no accounts, so this is everyone's address.
+const own_address = ""
+
 // Rita is the researcher of the shortlist "s". Ann has weighed it, Bo hasn't, and Cy is invited.
 fn sample_state(stage: Stage) -> State {
   var db = State {}
@@ -182,21 +185,60 @@ test "only the researcher invites, and only the invited join" {
 }
 
 test "a seat is only given up or taken away while it has no weights" {
-  expect is_allowed(each("rita", "bo"), :weighting, db => db.seats.remove(("s", "bo")))
-  expect not is_allowed("ann", :weighting, db => db.seats.remove(("s", "bo")))
-  expect not is_allowed(each("rita", "ann"), :weighting, db => db.seats.remove(("s", "ann")))
+  expect is_allowed("rita", :weighting, db => unseat(edit db, "bo", :removed))
+  expect is_allowed("bo", :weighting, db => unseat(edit db, "bo", :left))
+  expect not is_allowed("ann", :weighting, db => unseat(edit db, "bo", :removed))
+  expect not is_allowed("rita", :weighting, db => unseat(edit db, "ann", :removed))
+  expect not is_allowed("ann", :weighting, db => unseat(edit db, "ann", :left))
+}
+
+fn unseat(edit db: State, member_id: Str, exit: Exit, round: Int = 0) {
+  db.seats.remove(("s", member_id))
+  db.departures.put(("s", member_id), Departure { exit, round })
+}
+
+test "from the opening of weighting, whoever goes is listed, with how and when" {
+  expect is_allowed(each("rita", "bo"), :scoring, db => db.seats.remove(("s", "bo")))
+  expect not is_allowed("rita", :scoring, db => unseat(edit db, "bo", :removed))
+
+  stage = each(Stage.weighting, Stage.comparing)
+  expect not is_allowed(each("rita", "bo"), stage, db => db.seats.remove(("s", "bo")))
+  expect not is_allowed("rita", stage, db => unseat(edit db, "bo", :left))
+  expect not is_allowed("bo", stage, db => unseat(edit db, "bo", :removed))
+  expect not is_allowed("rita", stage, db => unseat(edit db, "bo", :removed, round: 1))
+  expect not is_allowed("rita", stage, db => unseat(edit db, "stranger", :removed))
+}
+
+test "a departure stays as it is until that same account rejoins" {
+  var before = sample_state(:weighting)
+  unseat(edit before, "bo", :removed)
+  before.invitations.put(("s", own_address), invitation)
+  expect broken_rule(each("rita", "bo"), before, db => db.departures.remove(("s", "bo")))
+    is not none
+  expect broken_rule("bo", before, db => unseat(edit db, "bo", :left)) is not none
+  expect broken_rule("bo", before, db => db.seats.put(("s", "bo"), seat)) is not none
+  for joiner in ["bo", "di"] {
+    broken = broken_rule(joiner, before, db => {
+      db.seats.put(("s", joiner), seat)
+      db.departures.remove(("s", "bo"))
+    })
+
+    expect (broken is none) == (joiner == "bo")
+  }
 }
 
 test "a decided or called-off shortlist's team never changes" (stage: Stage) {
   is_open = stage is :scoring | :weighting | :comparing
-  expect is_allowed(each("rita", "bo"), stage, db => db.seats.remove(("s", "bo"))) == is_open
+  expect is_allowed("rita", stage, db => db.seats.remove(("s", "bo"))) == (stage is :scoring)
+  (user_id, exit) = each(("rita", Exit.removed), ("bo", Exit.left))
+  expect is_allowed(user_id, stage, db => unseat(edit db, "bo", exit))
+    == (stage is :weighting | :comparing)
   expect is_allowed("rita", stage, db => db.invitations.remove(("s", "cy@example.com"))) == is_open
   expect is_allowed("rita", stage, db => db.invitations.put(("s", "di@example.com"), invitation))
     == is_open
 
-  // These tests have no accounts, so everyone's address is "".
   var before = sample_state(stage)
-  before.invitations.put(("s", ""), invitation)
+  before.invitations.put(("s", own_address), invitation)
   expect (broken_rule("di", before, db => db.seats.put(("s", "di"), seat)) is none) == is_open
 }
 
