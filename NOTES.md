@@ -9,6 +9,7 @@ Who may see and do what:
 - Only a shortlist's team can see it. Someone who is invited sees just its title and its researcher. The site's staff and admins manage accounts, and see no more of a shortlist than a stranger does.
 - Only the researcher edits a shortlist, scores its candidates, invites people, moves it to another stage and records the choice.
 - Nobody is on a team unless they were invited, and accepted.
+- From the opening of weighting, nobody drops off a team without the rest being able to see who.
 - A decided or called-off shortlist's team never changes: nobody is invited, joins, leaves or is removed.
 - Members control only their own weights. The researcher has none.
 - Weights are sealed until the reveal: while weighting is open, nobody sees anyone else's, not even the researcher.
@@ -37,6 +38,7 @@ The decision:
 - An invitation is for an email address, and waits on the home screen of whoever signs in with it. The app doesn't mail it. Only the researcher sees the addresses.
 - Any address that can have an account can be invited, and inviting doesn't tell whether it has one. Two spellings are the same address just when sign-in treats them so: case doesn't count, nor how an accent is encoded, but the accent does.
 - People can join and go until the shortlist is decided or called off, even while comparing. Someone who joins sees what the rest of the team does.
+- The Team tab lists everyone who has gone since weighting first opened, with whether they left or were removed, and the round. Each has one line, which goes only if that same account rejoins. They aren't counted, use up no place, see nothing of the shortlist, and aren't carried into a copy. Those who went before the app kept this list aren't on it.
 - When a shortlist is decided or called off, waiting invitations lapse. They leave the home screen, can't be accepted, declined or withdrawn, and are marked as lapsed for the researcher. A copy still invites those addresses.
 - A shortlist can be renamed or deleted only during scoring. After that it can be called off, unless a choice has been recorded. Calling it off is final, and hides the weights. To correct a locked score, the researcher starts again from a copy, which has no weights and invites the team afresh.
 - The weights of someone whose account is disabled still count.

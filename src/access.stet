@@ -7,7 +7,7 @@ import ../share/points { Points, Weights }
 import ../share/sheet { Sheet }
 import ./account
 import ./saved
-import ./state { Shortlist, Stage, State }
+import ./state { Departure, Shortlist, Stage, State }
 
 pub type Action =
   | see
@@ -170,7 +170,21 @@ pub fn Viewer.member_ids(self, db: State) -> List<Text> {
   seats.sorted_by(((_, seat)) => seat.joined_at).map(((key, _)) => copy key.1)
 }
 
-// Only the researcher, who typed them, sees the addresses.
+// Returns those who have gone, with their ids, in the order of the rounds.
+pub fn Viewer.departures(self, db: State) -> List<(Text, Departure)> {
+  claim result.all_distinct(((id, _)) => id)
+  claim every (id, departure) in result { db.departures.row((@shortlist_id, id)) == departure }
+  claim every id: Text {
+    if db.departures.row((@shortlist_id, id)) is not none { result.any(it => it.0 == id) }
+  }
+
+  rows = db.departures.all().under(@shortlist_id).to_list()
+  rows
+    .sorted_by(((_, departure)) => departure.round)
+    .map(((key, departure)) => (copy key.1, departure))
+}
+
+// Only the researcher, who typed them, sees the addresses that are just invited.
 pub fn Viewer.invited(self, db: State) -> List<Text> {
   if not @is_researcher() { return [] }
   db.invitations.all().under(@shortlist_id).keys().map(key => copy key.1)

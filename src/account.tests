@@ -8,7 +8,8 @@ import ./people { invited }
 
 // `Server.FILE.NAME(…)` makes the call that the page would. A client's `send` sends it and returns
 // the result, or fails as it would on the page. `post_call` returns the whole reply.
-// The address is made from `name`, and so is the account's name unless it's `called` something else.
+// The address is made from `name`, and so is the account's name unless it's `called` something
+// else.
 pub fn joined(name: Str, called: Str? = none) -> TestClient {
   if not anyone_may_join { return invited(name, called: called).0 }
   since = checkpoint()
@@ -17,7 +18,8 @@ pub fn joined(name: Str, called: Str? = none) -> TestClient {
 }
 
 fn post_join(name: Str, code: Text?, called: Str? = none) -> Reply {
-  anonymous().post_call(Server.account.join(called else name, "{name}@example.com", "a-password", code))
+  anonymous()
+    .post_call(Server.account.join(called else name, "{name}@example.com", "a-password", code))
 }
 
 // Returns the code in the newest mail to them, which starts with that or with a link that ends in

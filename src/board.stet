@@ -9,8 +9,10 @@ import ./saved
 import ./state { Details, State }
 
 pub type Stage = state.Stage
+pub type Exit = state.Exit
 
 pub data Member { key id: Text, name: Text, is_me: Bool, has_weighed: Bool }
+pub data FormerMember { key id: Text, name: Text, exit: Exit, round: Int }
 
 // What the researcher's later moves depend on. While the weights are revealed they can't change,
 // so the round stands for the results too.
@@ -27,6 +29,7 @@ pub data Board {
   allowed: List<Action>,
   sheet: Sheet,
   members: List<Member>,
+  gone: List<FormerMember>,
   invited: List<Text>,
   my_points: List<Points>,
   progress: Progress,
@@ -65,6 +68,8 @@ export query get(user: User, db: State, id: Text) -> Board {
       )
   }
 
+  claim if succeeds { are_all_who_went(result.gone, db, id) }
+
   viewer = access.viewer(db, user, id, :see)
   shortlist = viewer.shortlist
   Board {
@@ -76,6 +81,7 @@ export query get(user: User, db: State, id: Text) -> Board {
     allowed: viewer.allowed(),
     sheet: viewer.sheet(db),
     members: members(db, viewer),
+    gone: gone(db, viewer),
     invited: viewer.invited(db),
     my_points: viewer.own_points(db),
     progress: progress(db, viewer),
@@ -95,6 +101,17 @@ fn member(db: State, viewer: Viewer, id: Str) -> Member {
     is_me: id == viewer.user_id,
     has_weighed: db.weights.has((viewer.shortlist_id, id)),
   }
+}
+
+fn gone(db: State, viewer: Viewer) -> List<FormerMember> {
+  claim are_all_who_went(result, db, viewer.shortlist_id)
+
+  viewer.departures(db).map(((id, departure)) => FormerMember {
+    id,
+    name: account.name_of(db, id),
+    exit: departure.exit,
+    round: departure.round,
+  })
 }
 
 pub fn progress(db: State, viewer: Viewer) -> Progress {
@@ -194,5 +211,19 @@ spec fn are_saved_ballots(counted: [Ballot], db: State, id: Str) -> Bool {
       saved.weights_of(db, id, it.member_id) is some(weights)
         and it.weights == weights.map(given => Int(given))
         and it.name == (db.names.row(it.member_id) else "")
+    })
+}
+
+// Everyone who has gone has one line, which says who they are, and how and when they went.
+spec fn are_all_who_went(listed: [FormerMember], db: State, id: Str) -> Bool {
+  listed.all_distinct(it => it.id)
+    and (every member_id: Text {
+      listed.any(it => it.id == member_id) == (db.departures.row((id, member_id)) is not none)
+    })
+    and (every it in listed {
+      db.departures.row((id, it.id)) is some(departure)
+        and it.exit == departure.exit
+        and it.round == departure.round
+        and it.name == (db.names.row(it.id) else "")
     })
 }

@@ -197,7 +197,9 @@ test "someone who joins after the reveal sees the results, and can't change them
     expect tab.is_visible("Not counted, with no weights: Di.")
 
     di.send(Server.team.leave(id))
-    expect rita.send(Server.board.get(id)) == earlier
+    at_last = rita.send(Server.board.get(id))
+    expect at_last.gone.map(it => copy it.name) == ["Di"]
+      and Board { ..at_last, gone: [] } == earlier
   })
 }
 

@@ -5,7 +5,7 @@ import calls { Edit, Seen }
 import server/scenarios { TestClient, kill, start }
 import ../share/points { Points }
 import ./account { joined }
-import ./board { Stage }
+import ./board { Exit, Stage }
 import ./main { play }
 import ./scoring { scored_shortlist }
 import ./team { member_id_of, seated }
@@ -53,6 +53,7 @@ data Model {
   round: Int = 0,
   is_seated: List<Bool> = [false, true, true],
   weights: List<List<Points>> = [[0, 0, 0], [0, 0, 0], [0, 0, 0]],
+  went: List<(Exit, Int)?> = [none, none, none],  // how, and in which round
   is_bo_invited: Bool = false,
   chosen: Courier? = none,
 }
@@ -101,13 +102,19 @@ fn Model.make(edit self, person: Person, move: Move) {
     }
     :call_off => @stage = :called_off
     :invite_bo => @is_bo_invited = true
-    :remove_bo => @is_seated[Int(Person.bo)] = false
+    :remove_bo => @unseat(:bo, :removed)
     :accept => {
       @is_seated[Int(person)] = true
+      @went[Int(person)] = none
       @is_bo_invited = false
     }
-    :leave => @is_seated[Int(person)] = false
+    :leave => @unseat(person, :left)
   }
+}
+
+fn Model.unseat(edit self, person: Person, exit: Exit) {
+  if @is_seated[Int(person)] and @round > 0 { @went[Int(person)] = (exit, @round) }
+  @is_seated[Int(person)] = false
 }
 
 // ## The server
@@ -151,6 +158,12 @@ fn Served.expect_board(self, person: Person, model: Model) {
   expect shown.my_points == model.weights[Int(person)]
   expect shown.members.size == model.is_seated.count(it => it)
   expect shown.progress.weighed_ids.size == Person.all.count(it => model.has_weighed(it))
+  expect shown.gone.size == model.went.count(it => it is not none)
+  for other in Person.all {
+    line = shown.gone.first_where(it => it.name.lower_ascii() == other.name)
+    expect line.map(it => (it.exit, it.round)) == model.went[Int(other)]
+  }
+
   is_revealed = model.stage is :comparing | :decided
   expect shown.results?.winners == if is_revealed { some(model.winners()) } else { none }
   expect shown.choice?.candidate.lower_ascii() == model.chosen.map(it => Text(it.name))

@@ -165,9 +165,9 @@ pub fn departures_are_listed(before: State, after: State, user_id: Str) -> Bool 
       or after.departures.get(key) == Departure { exit, round: shortlist.round }
   })
 
-  changes_no_other_way = after.departures.all_changes(before.departures, (key, _, _) => {
-    before.seats.has(key) != after.seats.has(key)
-      and (after.seats.has(key) or has_opened(before, key.0))
+  changes_no_other_way = after.departures.all_changes(before.departures, (key, _, new_row) => {
+    if new_row is none { return after.seats.has(key) }
+    before.seats.has(key) and not after.seats.has(key) and has_opened(before, key.0)
   })
 
   follows_seats and changes_no_other_way

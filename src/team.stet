@@ -4,9 +4,9 @@ import calls
 import server/account as sign_in
 import server/backend { Tx, User }
 import ../share/joining { max_members }
-import ./access
+import ./access { Viewer }
 import ./account
-import ./state { Invitation, Seat, State, database }
+import ./state { Departure, Exit, Invitation, Seat, State, database }
 
 // Every other change waits while these are saved, so a longer list is refused as it's read.
 pub type Addresses = List<Text> where it.size <= max_members, "A team can have up to 20 members."
@@ -58,6 +58,7 @@ export mutation withdraw_invitation(user: User, edit db: State, id: Text, addres
 export mutation accept(edit db: State, edit tx: Tx, id: Text) {
   db.invitations.remove(access.own_invitation(db, tx, id))
   db.seats.put((id, tx.user_id), Seat { joined_at: tx.now })
+  db.departures.remove((id, tx.user_id))
 }
 
 export mutation decline(edit db: State, edit tx: Tx, id: Text) {
@@ -65,19 +66,28 @@ export mutation decline(edit db: State, edit tx: Tx, id: Text) {
 }
 
 export mutation remove(user: User, edit db: State, id: Text, member_id: Text) {
-  _ = access.viewer(db, user, id, :manage_team)
+  viewer = access.viewer(db, user, id, :manage_team)
   if db.weights.has((id, member_id)) {
     fail calls.forbidden("Their weights are in, so they stay on the team.")
   }
 
-  db.seats.remove((id, member_id))
+  unseat(edit db, viewer, member_id)
 }
 
 export mutation leave(user: User, edit db: State, id: Text) {
-  _ = access.viewer(db, user, id, :leave)
+  viewer = access.viewer(db, user, id, :leave)
   if db.weights.has((id, user.id)) {
     fail calls.forbidden("You can't leave while your weights are in.")
   }
 
-  db.seats.remove((id, user.id))
+  unseat(edit db, viewer, user.id)
+}
+
+fn unseat(edit db: State, viewer: Viewer, member_id: Str) {
+  key = (viewer.shortlist_id, Text(member_id))
+  if not db.seats.has(key) { return }  // They may have just left, or never have been on the team.
+  db.seats.remove(key)
+  if viewer.shortlist.stage is :scoring { return }
+  exit: Exit = if member_id == viewer.user_id { :left } else { :removed }
+  db.departures.put(key, Departure { exit, round: viewer.shortlist.round })
 }

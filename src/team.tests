@@ -4,9 +4,10 @@ import server/scenarios { TestClient, anonymous }
 import ./account { join_by_form, joined }
 import ./board
 import ./main { play }
+import ./people { invited }
 import ./scoring { scored_shortlist }
 import ./shortlists
-import ./stages { Team, choosing, reveal_now, seen_now, weighting_team }
+import ./stages { Team, choosing, lock_scores, reveal_now, seen_now, weighting_team }
 import ./weighing { weigh }
 
 with scenarios
@@ -223,6 +224,60 @@ test "a member who is removed loses the shortlist from their open screen" with t
       () => phone.is_visible("That shortlist is gone, or you aren't on its team."),
     )
     expect not phone.is_visible("Acme")
+  })
+}
+
+// ## Those who have gone
+
+fn gone_lines(client: TestClient, id: Str) -> List<Text> {
+  client.open_tab("/shortlists/{id}?tab=team").texts(css(".gone li > div"))
+}
+
+test "from the opening of weighting, whoever goes has one line, until they rejoin" with test_tabs {
+  play(() => {
+    rita = joined("Rita")
+    id = scored_shortlist(rita)
+    (ann, _, cy) = (seated(rita, id, "Ann"), seated(rita, id, "Bo"), seated(rita, id, "Cy"))
+    _ = seated(rita, id, "Di")
+    rita.send(Server.team.remove(id, member_id_of(rita, id, "Di")))
+    lock_scores(rita, id)
+    expect gone_lines(ann, id).is_empty()
+
+    weigh(ann, id, [70, 10, 20])
+    reveal_now(rita, id)
+    rita.send(Server.stages.reopen_weighting(id, seen_now(rita, id)))
+    cy.send(Server.team.leave(id))
+    expect gone_lines(ann, id) == ["Cy Left in round 2"]
+    rita.send(Server.team.invite(id, ["cy@example.com"]))
+    expect gone_lines(ann, id) == ["Cy Left in round 2"]
+    cy.send(Server.team.accept(id))
+    expect gone_lines(ann, id).is_empty()
+    rita.send(Server.team.remove(id, member_id_of(rita, id, "Cy")))
+    expect gone_lines(ann, id) == ["Cy Removed in round 2"]
+    expect cy.send(Server.shortlists.mine()).is_empty()
+
+    copied = rita.send(Server.board.get(rita.send(Server.shortlists.start_again(id))))
+    expect copied.invited == ["ann@example.com", "bo@example.com"] and copied.gone.is_empty()
+  })
+}
+
+test "removing someone who isn't a member adds no line, and changes none" {
+  play(() => {
+    Team { id, rita, cy, .. } = weighting_team()
+    (cy_id, (_, stranger_id)) = (member_id_of(rita, id, "Cy"), invited("mal"))
+    cy.send(Server.team.leave(id))
+    for member_id in [cy_id, stranger_id] { rita.send(Server.team.remove(id, member_id)) }
+    expect rita.send(Server.board.get(id)).gone is [only]
+      and only.id == cy_id
+      and only.exit is :left
+  })
+}
+
+test "someone who has gone doesn't use up a place" {
+  play(() => {
+    Team { id, rita, cy, .. } = weighting_team()
+    cy.send(Server.team.leave(id))
+    rita.send(Server.team.invite(id, List.filled_by(18, n => "{n}@example.com")))
   })
 }
 

@@ -1,4 +1,4 @@
 .invite { flex-basis: 22rem; align-self: start }
-.invited { filter: grayscale(1); opacity: .6 }
-.team li { align-items: center; gap: .75rem }
+.absent { filter: grayscale(1); opacity: .6 }
+.team li, .gone li { align-items: center; gap: .75rem }
 .invite label { margin-bottom: .375rem }

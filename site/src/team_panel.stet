@@ -1,4 +1,4 @@
-// Who is on the team, and who has been invited.
+// Who is on the team, who has been invited, and who has gone.
 import avatar { Avatar }
 import browser
 import icons { Icon }
@@ -6,7 +6,7 @@ import router
 import widgets/combobox
 import widgets/dialog
 import widgets/toasts
-import ../../src/board { Board, Member }
+import ../../src/board { Board, FormerMember, Member }
 import ../../src/team
 
 pub view TeamPanel(board: Board) {
@@ -20,6 +20,12 @@ pub view TeamPanel(board: Board) {
         for member in board.members { <MemberRow board={board} member={member}/> }
         for address in board.invited { <InvitedRow board={board} address={address}/> }
       </ul>
+      if not board.gone.is_empty() {
+        <h3>"Gone since weighting opened"</h3>
+        <ul class="list gone">
+          for person in board.gone { <GoneRow person={person}/> }
+        </ul>
+      }
     </section>
     if board.allowed.has(:manage_team) { <InviteForm id={board.id}/> }
   </div>
@@ -67,11 +73,23 @@ view MemberRow(board: Board, member: Member) {
   </li>
 }
 
+view GoneRow(person: FormerMember) {
+  how = match person.exit {
+    :left => "Left"
+    :removed => "Removed"
+  }
+
+  <li>
+    <Avatar name={person.name} class="absent"/>
+    <div>{person.name}<small>"{how} in round {person.round}"</small></div>
+  </li>
+}
+
 view InvitedRow(board: Board, address: Text) {
   live has_lapsed = board.stage is :decided | :called_off
 
   <li>
-    <Avatar name={address} class="invited"/>
+    <Avatar name={address} class="absent"/>
     <div>
       {address}
       <small>
