@@ -7,6 +7,7 @@
 Who may see and do what:
 - Anyone with an account can start a shortlist, up to 200 of them, and is its researcher for good. Nobody takes over, even if that account is disabled.
 - Only a shortlist's team can see it. Someone who is invited sees just its title and its researcher. The site's staff and admins manage accounts, and see no more of a shortlist than a stranger does.
+- A shortlist shows addresses only to its current team, and those that are only invited to its researcher alone.
 - Only the researcher edits a shortlist, scores its candidates, invites people, moves it to another stage and records the choice.
 - Nobody is on a team unless they were invited, and accepted.
 - From the opening of weighting, nobody drops off a team without the rest being able to see who.
@@ -35,7 +36,8 @@ The decision:
 - Someone with tied favorites hasn't lost if one of them wins.
 - If criteria tie as the reason, all of them are named. If favorites or winners tie, each pair is explained.
 - The reveal needn't wait for everyone. The researcher can reveal the weights as soon as one member's are in, and can reopen weighting for another round until the choice is recorded. Saved weights carry over.
-- An invitation is for an email address, and waits on the home screen of whoever signs in with it. The app doesn't mail it. Only the researcher sees the addresses.
+- An invitation is for an email address, and waits on the home screen of whoever signs in with it. The app doesn't mail it. It says, before it's accepted, that the team will see that address.
+- The Team tab gives the sign-in address of the researcher, of each member and of everyone who has gone. Addresses are shown in lower case.
 - Any address that can have an account can be invited, and inviting doesn't tell whether it has one. Two spellings are the same address just when sign-in treats them so: case doesn't count, nor how an accent is encoded, but the accent does.
 - People can join and go until the shortlist is decided or called off, even while comparing. Someone who joins sees what the rest of the team does.
 - The Team tab lists everyone who has gone since weighting first opened, with whether they left or were removed, and the round. Each has one line, which goes only if that same account rejoins. They aren't counted, use up no place, see nothing of the shortlist, and aren't carried into a copy. Those who went before the app kept this list aren't on it.

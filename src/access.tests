@@ -23,7 +23,7 @@ test "each route keeps users apart" with scenarios {
 
 // Each of the next tests plays a scene twice, changing only a secret, and fails if any route then
 // sends an outsider something different.
-test "only staff can tell what a member's email address is" with scenarios {
+test "only staff can tell the address of someone who is on no team" with scenarios {
   set_time_limit(5m)
   two_worlds.run(play, worlds => {
     (admin, (bo, _)) = (signed_in("admin"), invited("bo"))
@@ -131,6 +131,29 @@ test "a member can't tell which addresses are invited" with scenarios {
     weigh(ann, id, [70, 10, 20])
     ann.send(Server.weighing.take_back(id, Seen.of(points_of(ann, id))))
   })
+}
+
+test "a stranger, an invitee and a former member can't tell a team's addresses" with scenarios {
+  set_time_limit(5m)
+  two_worlds.run(
+    play,
+    worlds => {
+      (id, rita, ann) = weighting_pair()
+      (bo, other_bo) = (joined("Bo"), joined("bo2", called: "Bo"))
+      rita.send(Server.team.invite(id, ["bo@example.com", "bo2@example.com", "ed@example.com"]))
+      ann.send(Server.team.leave(id))
+      outsiders = [joined("Mal"), joined("Ed"), ann]
+      _ = worlds.secretly_either(
+        owner: rita,
+        outsiders: outsiders,
+        () => bo.post_call(Server.team.accept(id)),
+        () => other_bo.post_call(Server.team.accept(id)),
+      )
+
+      try_edits(outsiders, id, sheet_of(rita, id))
+    },
+    except: ["POST /_calls/team/accept"],
+  )
 }
 
 test "inviting an address doesn't tell the researcher whether it has an account" with scenarios {

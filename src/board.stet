@@ -4,6 +4,7 @@ import ../share/points { Points }
 import ../share/sheet { Sheet }
 import ./access { Action, Viewer }
 import ./account
+import ./address_book
 import ./results { Ballot, Results }
 import ./saved
 import ./state { Details, State }
@@ -11,8 +12,8 @@ import ./state { Details, State }
 pub type Stage = state.Stage
 pub type Exit = state.Exit
 
-pub data Member { key id: Text, name: Text, is_me: Bool, has_weighed: Bool }
-pub data FormerMember { key id: Text, name: Text, exit: Exit, round: Int }
+pub data Member { key id: Text, name: Text, address: Text, is_me: Bool, has_weighed: Bool }
+pub data FormerMember { key id: Text, name: Text, address: Text, exit: Exit, round: Int }
 
 // What the researcher's later moves depend on. While the weights are revealed they can't change,
 // so the round stands for the results too.
@@ -25,6 +26,7 @@ pub data Board {
   details: Details,
   stage: Stage,
   researcher: Text,
+  researcher_address: Text,
   is_researcher: Bool,
   allowed: List<Action>,
   sheet: Sheet,
@@ -68,6 +70,11 @@ export query get(user: User, db: State, id: Text) -> Board {
       )
   }
 
+  claim if succeeds and db.shortlists.row(id) is some(row) {
+    is_true_identity(result.researcher, result.researcher_address, db, row.researcher_id)
+  }
+
+  claim if succeeds { are_all_members(result.members, db, id) }
   claim if succeeds { are_all_who_went(result.gone, db, id) }
 
   viewer = access.viewer(db, user, id, :see)
@@ -77,6 +84,7 @@ export query get(user: User, db: State, id: Text) -> Board {
     details: shortlist.details,
     stage: shortlist.stage,
     researcher: account.name_of(db, shortlist.researcher_id),
+    researcher_address: address_book.of(db, shortlist.researcher_id),
     is_researcher: viewer.is_researcher(),
     allowed: viewer.allowed(),
     sheet: viewer.sheet(db),
@@ -91,6 +99,8 @@ export query get(user: User, db: State, id: Text) -> Board {
 }
 
 fn members(db: State, viewer: Viewer) -> List<Member> {
+  claim are_all_members(result, db, viewer.shortlist_id)
+
   viewer.member_ids(db).map(member_id => member(db, viewer, member_id))
 }
 
@@ -98,6 +108,7 @@ fn member(db: State, viewer: Viewer, id: Str) -> Member {
   Member {
     id,
     name: account.name_of(db, id),
+    address: address_book.of(db, id),
     is_me: id == viewer.user_id,
     has_weighed: db.weights.has((viewer.shortlist_id, id)),
   }
@@ -109,6 +120,7 @@ fn gone(db: State, viewer: Viewer) -> List<FormerMember> {
   viewer.departures(db).map(((id, departure)) => FormerMember {
     id,
     name: account.name_of(db, id),
+    address: address_book.of(db, id),
     exit: departure.exit,
     round: departure.round,
   })
@@ -214,6 +226,11 @@ spec fn are_saved_ballots(counted: [Ballot], db: State, id: Str) -> Bool {
     })
 }
 
+spec fn are_all_members(listed: [Member], db: State, id: Str) -> Bool {
+  is_permutation(listed.map(it => it.id), saved.member_ids(db, id))
+    and (every it in listed { is_true_identity(it.name, it.address, db, it.id) })
+}
+
 // Everyone who has gone has one line, which says who they are, and how and when they went.
 spec fn are_all_who_went(listed: [FormerMember], db: State, id: Str) -> Bool {
   listed.all_distinct(it => it.id)
@@ -224,6 +241,10 @@ spec fn are_all_who_went(listed: [FormerMember], db: State, id: Str) -> Bool {
       db.departures.row((id, it.id)) is some(departure)
         and it.exit == departure.exit
         and it.round == departure.round
-        and it.name == (db.names.row(it.id) else "")
+        and is_true_identity(it.name, it.address, db, it.id)
     })
+}
+
+spec fn is_true_identity(name: Str, address: Str, db: State, user_id: Str) -> Bool {
+  name == (db.names.row(user_id) else "") and db.addresses.row(user_id) == address
 }

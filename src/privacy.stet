@@ -7,7 +7,7 @@ import server/private_rows { Private }
 import ../share/points { Weights }
 import ../share/sheet { Sheet }
 import ./board { Board }
-import ./state { State }
+import ./state { Invitation, State }
 
 type Answer = shown(Board) | refused(CallError) | failed(error.Error)
 
@@ -35,7 +35,7 @@ pub fn board_hides_sealed_weights(
 
   if member_id == user.id or not db.weights.has((id, member_id)) { return proof_only(true) }
   is_revealed = db.shortlists.get(id)?.stage is some(:comparing | :decided)
-  if is_revealed and is_on_team(db, user, id) { return proof_only(true) }
+  if is_revealed and is_on_team(db, user.id, id) { return proof_only(true) }
 
   before = ask(user, db, id)
   db.weights.put((id, member_id), Private(member_id, others))
@@ -52,7 +52,7 @@ pub fn board_hides_scores_from_strangers(
 ) -> ProofOnly<Bool> fails nothing {
   claim result
 
-  if is_on_team(db, user, id) { return proof_only(true) }
+  if is_on_team(db, user.id, id) { return proof_only(true) }
 
   before = ask(user, db, asked_id)
   db.sheets.put(id, Private(id, other))
@@ -60,7 +60,44 @@ pub fn board_hides_scores_from_strangers(
   proof_only(identical(before, after))
 }
 
+// An address shows only to a current team, and only if its owner is on that team or has gone from
+// it.
+pub fn board_hides_addresses(
+  edit db: State,
+  user: User,
+  id: Str,
+  owner_id: Str,
+  other: Text,
+) -> ProofOnly<Bool> fails nothing {
+  claim result
+
+  is_listed = is_on_team(db, owner_id, id) or db.departures.has((id, owner_id))
+  if is_listed and is_on_team(db, user.id, id) { return proof_only(true) }
+
+  before = ask(user, db, id)
+  db.addresses.put(owner_id, other)
+  after = ask(user, db, id)
+  proof_only(identical(before, after))
+}
+
+pub fn board_hides_invitations(
+  edit db: State,
+  user: User,
+  id: Str,
+  address: Str,
+  invitation: Invitation,
+) -> ProofOnly<Bool> fails nothing {
+  claim result
+
+  if db.shortlists.get(id)?.researcher_id == user.id { return proof_only(true) }
+
+  before = ask(user, db, id)
+  db.invitations.put((id, address), invitation)
+  after = ask(user, db, id)
+  proof_only(identical(before, after))
+}
+
 // This doesn't ask access.stet, or a slip there would change what's proved too.
-fn is_on_team(db: State, user: User, id: Str) -> Bool {
-  db.shortlists.get(id)?.researcher_id == user.id or db.seats.has((id, user.id))
+fn is_on_team(db: State, user_id: Str, id: Str) -> Bool {
+  db.shortlists.get(id)?.researcher_id == user_id or db.seats.has((id, user_id))
 }

@@ -1,7 +1,9 @@
 // The tests behind `State.rules`. Each compares the saved data before and after one change.
+import server/members { Members }
 import server/private_rows
 import ../share/sheet { Sheet }
 import ../share/tally
+import ./account
 import ./saved
 import ./state { Departure, Stage, State }
 import ./visible
@@ -147,6 +149,24 @@ pub fn joins_by_invitation(before: State, after: State, user_id: Str, address: S
   })
 
   researcher_invites and invited_join
+}
+
+pub fn addresses_are_true(before: State, after: State, accounts: Members) -> Bool {
+  are_own = after.addresses.all_changes(before.addresses, (user_id, _, new_row) => {
+    new_row == account.address_of(accounts, user_id)
+  })
+
+  members_have_one = after.seats.all_changes(before.seats, (key, _, new_row) => {
+    new_row is none or after.addresses.has(key.1)
+  })
+
+  researchers_have_one = after.shortlists.all_new_values(
+    before.shortlists,
+    row => row.researcher_id,
+    user_id => after.addresses.has(user_id),
+  )
+
+  are_own and members_have_one and researchers_have_one
 }
 
 pub fn seats_are_kept(before: State, after: State, user_id: Str) -> Bool {

@@ -5,6 +5,7 @@ import server/private_rows { Private }
 import ../share/sheet { Criterion, Sheet }
 import ./access
 import ./account
+import ./address_book
 import ./board
 import ./state { Invitation, Shortlist, Stage, State }
 
@@ -72,6 +73,7 @@ fn add_shortlist(edit db: State, edit tx: Tx, details: Details, sheet: Sheet) ->
   id = tx.new_id()
   db.shortlists.insert(id, Shortlist { researcher_id: tx.user_id, details })
   db.sheets.insert(id, Private(id, sheet))
+  address_book.remember(edit db, tx, tx.user_id)
   id
 }
 

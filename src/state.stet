@@ -69,8 +69,10 @@ pub type Exit = left | removed
 pub data Departure { exit: Exit, round: Int }
 
 pub type State {
-  // By user id. Show these to others, and not email addresses.
+  // These two are by user id. Show an address only to that person's teams.
   pub names: store.Table<Text, UserName> = store.Table(),
+  pub addresses: store.Table<Text, Text> = store.Table(),
+
   pub shortlists: store.Table<Text, Shortlist, store.InMemory, ShortlistIndexes> = store.Table(),
 
   // A sheet's key and its owner are both its shortlist's id.
@@ -110,8 +112,16 @@ pub State is saved_state.Stored {
   // nothing is saved. Each `proved require` also shows that no mutation can break its rule.
   fn rules(before: State, after: State, edit tx: saved_state.Tx) {
     // A new table won't compile until it's listed here. Give it a rule in rules.stet.
-    State { names, shortlists: _, sheets: _, invitations: _, seats: _, departures: _, weights: _ } =
-      after
+    State {
+      names,
+      addresses: _,
+      shortlists: _,
+      sheets: _,
+      invitations: _,
+      seats: _,
+      departures: _,
+      weights: _,
+    } = after
 
     only_own_name = names.all_changes(before.names, (member_id, _, _) => member_id == tx.user_id)
     tx.guard_rule(
@@ -187,6 +197,12 @@ pub State is saved_state.Stored {
       rules.joins_by_invitation(before, after, tx.user_id, address),
     )
     proved require kept_invitations
+
+    kept_addresses = tx.keeps_rule(
+      "whoever starts or joins a team has their own account's address saved",
+      rules.addresses_are_true(before, after, tx.members),
+    )
+    proved require kept_addresses
 
     kept_seats = tx.keeps_rule(
       "a seat is only given up or taken away while it has no weights",

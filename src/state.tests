@@ -28,6 +28,7 @@ fn sample_state(stage: Stage) -> State {
   db.sheets.insert("s", Private("s", courier_sheet()))
   for member_id in ["ann", "bo"] { db.seats.insert(("s", member_id), seat) }
   db.invitations.insert(("s", "cy@example.com"), invitation)
+  for user_id in ["rita", "ann", "bo", "di"] { db.addresses.insert(user_id, own_address) }
   put_weights(edit db, "ann", [70, 10, 20])
   db
 }
@@ -182,6 +183,26 @@ test "only the researcher invites, and only the invited join" {
   )
   expect not is_allowed("ann", :scoring, db => db.invitations.remove(("s", "cy@example.com")))
   expect not is_allowed(each("di", "rita"), :scoring, db => db.seats.put(("s", "di"), seat))
+}
+
+test "whoever starts or joins a team has their own account's address saved" {
+  expect not is_allowed("bo", :scoring, db => db.addresses.put("bo", "ann@example.com"))
+  expect not is_allowed("bo", :scoring, db => db.addresses.remove("bo"))
+
+  var before = sample_state(:scoring)
+  before.invitations.put(("s", own_address), invitation)
+  (is_joining, is_saved) = (each(false, true), each(false, true))
+  broken = broken_rule("ed", before, db => {
+    if is_joining {
+      db.seats.put(("s", "ed"), seat)
+    } else {
+      db.shortlists.put("new", Shortlist { ..couriers(:scoring), researcher_id: "ed" })
+    }
+
+    if is_saved { db.addresses.put("ed", own_address) }
+  })
+
+  expect (broken is none) == is_saved
 }
 
 test "a seat is only given up or taken away while it has no weights" {

@@ -6,6 +6,7 @@ import server/backend { Tx, User }
 import ../share/joining { max_members }
 import ./access { Viewer }
 import ./account
+import ./address_book
 import ./state { Departure, Exit, Invitation, Seat, State, database }
 
 // Every other change waits while these are saved, so a longer list is refused as it's read.
@@ -59,6 +60,7 @@ export mutation accept(edit db: State, edit tx: Tx, id: Text) {
   db.invitations.remove(access.own_invitation(db, tx, id))
   db.seats.put((id, tx.user_id), Seat { joined_at: tx.now })
   db.departures.remove((id, tx.user_id))
+  address_book.remember(edit db, tx, tx.user_id)
 }
 
 export mutation decline(edit db: State, edit tx: Tx, id: Text) {

@@ -140,14 +140,18 @@ test "someone is invited before they have an account, accepts, and later leaves"
     desk.paste("Email addresses", "ANN@example.com, bo@example.com,")
     desk.click("Invite")
     desk.click("Withdraw bo@example.com")
-    expect desk.texts(css(".team small")) == ["Researcher", "Invited"]
+    expect desk.texts(css(".team small")) == ["Researcher · rita@example.com", "Invited"]
 
     phone = open_tab("/", browser: "phone")
     join_by_form(phone, "Ann")
     expect phone.is_visible("Rita invites you to weigh in on Couriers")
     phone.click("Accept Couriers")
     expect phone.count(css(".score")) == 9 and not phone.is_visible("Add candidate")
-    expect becomes_true(3s, () => desk.texts(css(".team small")) == ["Researcher", "Member"])
+    expect becomes_true(
+      3s,
+      () => desk.texts(css(".team small"))
+        == ["Researcher · rita@example.com", "Member · ann@example.com"],
+    )
 
     phone.click("Team")
     phone.click("Leave")
@@ -159,7 +163,7 @@ test "someone is invited before they have an account, accepts, and later leaves"
 test "an address with an accent is invited once, accepts, and is carried into a copy"
     with test_tabs {
   play(() => {
-    Team { id, rita, .. } = weighting_team()
+    Team { id, rita, ann, .. } = weighting_team()
     desk = rita.open_tab("/shortlists/{id}")
     for typed in ["JOSÉ@example.com", "josé@example.com", "josé"] {
       desk.type("Email addresses", typed)
@@ -174,8 +178,28 @@ test "an address with an accent is invited once, accepts, and is carried into a 
     join_by_form(phone, "josé")
     for label in ["Accept Couriers", "Spread evenly", "Save my weights"] { phone.click(label) }
     expect rita.send(Server.board.get(id)).progress.weighed_ids == [member_id_of(rita, id, "josé")]
+    expect ann.open_tab("/shortlists/{id}?tab=team").is_visible("Member · josé@example.com")
     copy_id = rita.send(Server.shortlists.start_again(id))
     expect rita.send(Server.board.get(copy_id)).invited.has("josé@example.com")
+  })
+}
+
+test "the team sees an address once its owner has been told so, and has accepted" with test_tabs {
+  play(() => {
+    (Team { id, rita, ann, .. }, ed) = (weighting_team(), joined("Ed"))
+    rita.send(Server.team.invite(id, ["ed@example.com"]))
+    expect rita.open_tab("/shortlists/{id}").is_visible("ed@example.com")
+    expect not ann.post_call(Server.board.get(id)).contains("ed@example.com")
+    expect ed.send(Server.team.my_invitations())
+      == [Offer { shortlist_id: id, title: "Couriers", researcher: "Rita" }]
+
+    (desk, phone) = (ann.open_tab("/shortlists/{id}?tab=team"), ed.open_tab("/"))
+    expect phone.texts(css(".offer > *")) == [
+      "Rita invites you to weigh in on Couriers",
+      "If you accept, the team will see your email address.",
+    ]
+    phone.click("Accept Couriers")
+    expect becomes_true(1s, () => desk.is_visible("Member · ed@example.com"))
   })
 }
 
@@ -247,13 +271,13 @@ test "from the opening of weighting, whoever goes has one line, until they rejoi
     reveal_now(rita, id)
     rita.send(Server.stages.reopen_weighting(id, seen_now(rita, id)))
     cy.send(Server.team.leave(id))
-    expect gone_lines(ann, id) == ["Cy Left in round 2"]
+    expect gone_lines(ann, id) == ["Cy Left in round 2 · cy@example.com"]
     rita.send(Server.team.invite(id, ["cy@example.com"]))
-    expect gone_lines(ann, id) == ["Cy Left in round 2"]
+    expect gone_lines(ann, id) == ["Cy Left in round 2 · cy@example.com"]
     cy.send(Server.team.accept(id))
     expect gone_lines(ann, id).is_empty()
     rita.send(Server.team.remove(id, member_id_of(rita, id, "Cy")))
-    expect gone_lines(ann, id) == ["Cy Removed in round 2"]
+    expect gone_lines(ann, id) == ["Cy Removed in round 2 · cy@example.com"]
     expect cy.send(Server.shortlists.mine()).is_empty()
 
     copied = rita.send(Server.board.get(rita.send(Server.shortlists.start_again(id))))

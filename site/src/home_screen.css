@@ -9,3 +9,4 @@
   -webkit-line-clamp: 2;
   overflow: hidden;
 }
+.offer small { display: block }

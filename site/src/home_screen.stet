@@ -42,7 +42,10 @@ view OfferRow(offer: Offer) {
 
   <div class="callout">
     <Icon name={icons.mail_open}/>
-    <p>"{offer.researcher} invites you to weigh in on " <strong>{offer.title}</strong></p>
+    <p class="offer">
+      <span>"{offer.researcher} invites you to weigh in on " <strong>{offer.title}</strong></span>
+      <small>"If you accept, the team will see your email address."</small>
+    </p>
     <div class="row">
       <button
         class="ghost"

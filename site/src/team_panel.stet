@@ -15,7 +15,7 @@ pub view TeamPanel(board: Board) {
       <h2>"The team"</h2>
       <ul class="list team">
         <li>
-          <Avatar name={board.researcher}/><div>{board.researcher}<small>"Researcher"</small></div>
+          <Avatar name={board.researcher}/><div>{board.researcher}<small>"Researcher · {board.researcher_address}"</small></div>
         </li>
         for member in board.members { <MemberRow board={board} member={member}/> }
         for address in board.invited { <InvitedRow board={board} address={address}/> }
@@ -56,6 +56,7 @@ view MemberRow(board: Board, member: Member) {
       {member.name}
       <small>
         if member.is_me { "You" } else { "Member" }
+        " · {member.address}"
       </small>
     </div>
     if member.has_weighed {
@@ -81,7 +82,7 @@ view GoneRow(person: FormerMember) {
 
   <li>
     <Avatar name={person.name} class="absent"/>
-    <div>{person.name}<small>"{how} in round {person.round}"</small></div>
+    <div>{person.name}<small>"{how} in round {person.round} · {person.address}"</small></div>
   </li>
 }
 
