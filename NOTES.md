@@ -1,8 +1,5 @@
 # Notes
 
-## Open questions
-- **Is the researcher trusted with the team? Please settle this before a release.** We say yes. They can remove Bo before his weights are in, invite a second account of their own that's also called Bo, and weigh with it, and the others' screens look as if Bo had. Showing each member's address to the team, and who was removed, would expose that. It would also tell two real Anns apart.
-
 ## Rules that always hold
 Who may see and do what:
 - Anyone with an account can start a shortlist, up to 200 of them, and is its researcher for good. Nobody takes over, even if that account is disabled.
@@ -41,6 +38,7 @@ The decision:
 - Any address that can have an account can be invited, and inviting doesn't tell whether it has one. Two spellings are the same address just when sign-in treats them so: case doesn't count, nor how an accent is encoded, but the accent does.
 - People can join and go until the shortlist is decided or called off, even while comparing. Someone who joins sees what the rest of the team does.
 - The Team tab lists everyone who has gone since weighting first opened, with whether they left or were removed, and the round. Each has one line, which goes only if that same account rejoins. They aren't counted, use up no place, see nothing of the shortlist, and aren't carried into a copy. Those who went before the app kept this list aren't on it.
+- Where two people on the Team tab, present or gone, have the same name by the rule for candidates' names, the results and the record of the choice give the address beside that name. The results also name anyone who is listed as removed.
 - When a shortlist is decided or called off, waiting invitations lapse. They leave the home screen, can't be accepted, declined or withdrawn, and are marked as lapsed for the researcher. A copy still invites those addresses.
 - A shortlist can be renamed or deleted only during scoring. After that it can be called off, unless a choice has been recorded. Calling it off is final, and hides the weights. To correct a locked score, the researcher starts again from a copy, which has no weights and invites the team afresh.
 - The weights of someone whose account is disabled still count.

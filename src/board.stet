@@ -8,6 +8,7 @@ import ./address_book
 import ./results { Ballot, Results }
 import ./saved
 import ./state { Details, State }
+import ./visible
 
 pub type Stage = state.Stage
 pub type Exit = state.Exit
@@ -32,6 +33,7 @@ pub data Board {
   sheet: Sheet,
   members: List<Member>,
   gone: List<FormerMember>,
+  shared_names: List<Text>,  // The results give an address beside each of these.
   invited: List<Text>,
   my_points: List<Points>,
   progress: Progress,
@@ -79,17 +81,20 @@ export query get(user: User, db: State, id: Text) -> Board {
 
   viewer = access.viewer(db, user, id, :see)
   shortlist = viewer.shortlist
+  researcher = account.name_of(db, shortlist.researcher_id)
+  (present, former) = (members(db, viewer), gone(db, viewer))
   Board {
     id,
     details: shortlist.details,
     stage: shortlist.stage,
-    researcher: account.name_of(db, shortlist.researcher_id),
+    researcher,
     researcher_address: address_book.of(db, shortlist.researcher_id),
     is_researcher: viewer.is_researcher(),
     allowed: viewer.allowed(),
     sheet: viewer.sheet(db),
-    members: members(db, viewer),
-    gone: gone(db, viewer),
+    members: present,
+    gone: former,
+    shared_names: visible.shared_names(all_names(researcher, present, former)),
     invited: viewer.invited(db),
     my_points: viewer.own_points(db),
     progress: progress(db, viewer),
@@ -124,6 +129,10 @@ fn gone(db: State, viewer: Viewer) -> List<FormerMember> {
     exit: departure.exit,
     round: departure.round,
   })
+}
+
+fn all_names(researcher: Text, present: [Member], former: [FormerMember]) -> List<Text> {
+  present.map(it => copy it.name) + former.map(it => copy it.name) + [researcher]
 }
 
 pub fn progress(db: State, viewer: Viewer) -> Progress {

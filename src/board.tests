@@ -240,3 +240,51 @@ test "the team can see that Bo was removed, and that another Bo weighed" with te
     expect refusals.all(it => it.status() == 404) and refusals[0].body == refusals[1].body
   })
 }
+
+test "the results give an address beside just the names that are shared" with test_tabs {
+  (called, is_shared) = each(
+    ("Di", false),
+    ("Ánn", false),
+    ("aNN\u{200b}", true),
+    ("BO", true),
+    ("cy", true),
+    ("Ri\u{ad}ta", true),
+  )
+  play(() => {
+    Team { id, rita, ann, cy, .. } = weighting_team()
+    rita.send(Server.team.invite(id, ["di@example.com"]))
+    di = joined("Di", called: called)
+    di.send(Server.team.accept(id))
+    for member in [ann, di] { weigh(member, id, [70, 10, 20]) }
+    cy.send(Server.team.leave(id))
+    reveal_now(rita, id)
+    rita.send(choosing(rita, id, 0))
+
+    tab = rita.open_tab("/shortlists/{id}")
+    names: List<Text> = [
+      if called == "aNN\u{200b}" { "Ann (ann@example.com)" } else { "Ann" },
+      if is_shared { "{called} (di@example.com)" } else { called },
+    ]
+    expect tab.texts(css(".outcome small")) == names.map(name => Text("{name}'s favorite"))
+    expect tab.texts(css(".totals tbody tr > :first-child"))[..2] == names
+    absent = if called == "BO" { "Bo (bo@example.com)" } else { "Bo" }
+    expect tab.is_visible("Not counted, with no weights: {absent}.")
+    recorder = if called == "Ri\u{ad}ta" { "Rita (rita@example.com)" } else { "Rita" }
+    expect tab.has_text(css(".choice"), "Recorded by {recorder} on")
+    expect not tab.screen().contains("Removed")
+  })
+}
+
+test "the results say that someone was removed, until they rejoin" with test_tabs {
+  play(() => {
+    Team { id, rita, ann, bo, .. } = weighting_team()
+    weigh(ann, id, [70, 10, 20])
+    reveal_now(rita, id)
+    rita.send(Server.team.remove(id, member_id_of(rita, id, "Bo")))
+    rita.send(Server.team.invite(id, ["bo@example.com"]))
+    tab = ann.open_tab("/shortlists/{id}")
+    expect tab.is_visible("Removed from the team after weighting opened: Bo.")
+    bo.send(Server.team.accept(id))
+    expect becomes_true(1s, () => not tab.screen().contains("Removed"))
+  })
+}

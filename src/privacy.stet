@@ -40,6 +40,7 @@ pub fn board_hides_sealed_weights(
   before = ask(user, db, id)
   db.weights.put((id, member_id), Private(member_id, others))
   after = ask(user, db, id)
+  prove list_same_people(before, after)
   proof_only(identical(before, after))
 }
 
@@ -77,6 +78,7 @@ pub fn board_hides_addresses(
   before = ask(user, db, id)
   db.addresses.put(owner_id, other)
   after = ask(user, db, id)
+  prove list_same_people(before, after)
   proof_only(identical(before, after))
 }
 
@@ -95,6 +97,14 @@ pub fn board_hides_invitations(
   db.invitations.put((id, address), invitation)
   after = ask(user, db, id)
   proof_only(identical(before, after))
+}
+
+spec fn list_same_people(first: Answer, second: Answer) -> Bool {
+  if first is :shown(one) and second is :shown(other) {
+    identical(one.members, other.members) and identical(one.gone, other.gone)
+  } else {
+    true
+  }
 }
 
 // This doesn't ask access.stet, or a slip there would change what's proved too.

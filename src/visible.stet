@@ -15,6 +15,22 @@ pub fn name_key(name: Str) -> Text {
   unicode.name_key(unicode.words(seen).join(" "))
 }
 
+// Returns each name that could be taken for another in the list.
+pub fn shared_names(names: [Text]) -> List<Text> {
+  claim result == names.filter(name => names.count(other => name_key(other) == name_key(name)) > 1)
+
+  var counts = Map<Text, Int>()
+  for at, name in names {
+    invariant every key: Text {
+      (counts.get(key) else 0) == names[..at].count(other => name_key(other) == key)
+    }
+
+    counts.get_or_insert(name_key(name), 0) += 1
+  }
+
+  names.filter(name => counts.get(name_key(name)) is some(count) and count > 1)
+}
+
 fn is_invisible(char: Char) -> Bool {
   unicode.is_default_ignorable(char) or char is '\0'..='\u{1f}' | '\u{7f}'..='\u{9f}'
 }

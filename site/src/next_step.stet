@@ -6,6 +6,7 @@ import widgets/dialog
 import ../../src/board { Board }
 import ../../src/stages
 import ./choice { ChoiceDialog, ChoiceRecord }
+import ./names { distinct_name }
 
 pub view NextStep(board: Board) {
   match board.stage {
@@ -15,7 +16,7 @@ pub view NextStep(board: Board) {
     :called_off => <CalledOff researcher={board.researcher}/>
     :decided => {
       if board.choice is some(choice) {
-        <ChoiceRecord choice={choice} researcher={board.researcher}/>
+        <ChoiceRecord choice={choice} researcher={distinct_name(board, board.researcher, board.researcher_address)}/>
       }
     }
   }

@@ -5,12 +5,12 @@ import ../../share/sheet { Candidate, Criterion, Sheet }
 import ../../src/results { Disagreement, Outcome }
 import ./charts { Swatch, WeightsBar, percent }
 
-pub view OutcomeCard(sheet: Sheet, outcome: Outcome, is_tie: Bool) {
+pub view OutcomeCard(sheet: Sheet, name: Text, outcome: Outcome, is_tie: Bool) {
   live weights = outcome.ballot.weights
 
   <li class="card outcome">
     <div class="stack person">
-      <Favorite sheet={sheet} outcome={outcome} is_tie={is_tie}/>
+      <Favorite sheet={sheet} name={name} outcome={outcome} is_tie={is_tie}/>
       <WeightsBar criteria={sheet.criteria} weights={@weights}/>
       <p class="points">
         for at, criterion in sheet.criteria {
@@ -29,14 +29,14 @@ pub view OutcomeCard(sheet: Sheet, outcome: Outcome, is_tie: Bool) {
   </li>
 }
 
-view Favorite(sheet: Sheet, outcome: Outcome, is_tie: Bool) {
+view Favorite(sheet: Sheet, name: Text, outcome: Outcome, is_tie: Bool) {
   (ballot, has_several) = (outcome.ballot, outcome.favorites.size > 1)
 
   <header>
     <Avatar name={ballot.name}/>
     <div>
       <small class="muted">
-        if ballot.is_me { "Your favorite" } else { "{ballot.name}'s favorite" }
+        if ballot.is_me { "Your favorite" } else { "{name}'s favorite" }
       </small>
       <h3>
         {locale.list(sheet.candidate_names(outcome.favorites))} if has_several { " (tied)" }

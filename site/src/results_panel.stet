@@ -7,12 +7,18 @@ import ../../share/tally
 import ../../src/board { Board }
 import ../../src/results { Results }
 import ./charts { Ranking, Swatch, WeightsBar }
+import ./names { distinct_name, member_name }
 import ./outcome_card { OutcomeCard }
 
 pub view ResultsPanel(board: Board, results: Results) {
   live absent =
-    board.members.filter(member => not member.has_weighed).map(member => copy member.name)
+    board.members.filter(member => not member.has_weighed).map(member => member_name(board, member.id))
+  live removed =
+    board.gone.filter(it => it.exit is :removed).map(it => distinct_name(board, it.name, it.address))
 
+  if not @removed.is_empty() {
+    <p class="alert warning removed">"Removed from the team after weighting opened: {locale.list(@removed)}."</p>
+  }
   <div class="columns overview">
     <Verdict sheet={board.sheet} results={results}/>
     <CombinedWeights sheet={board.sheet} results={results}/>
@@ -26,7 +32,7 @@ pub view ResultsPanel(board: Board, results: Results) {
     </hgroup>
     <ul class="tiles outcomes">
       for outcome in results.outcomes key outcome.ballot.member_id {
-        <OutcomeCard sheet={board.sheet} outcome={outcome} is_tie={results.winners.size > 1}/>
+        <OutcomeCard sheet={board.sheet} name={member_name(board, outcome.ballot.member_id)} outcome={outcome} is_tie={results.winners.size > 1}/>
       }
     </ul>
   </section>
@@ -35,7 +41,7 @@ pub view ResultsPanel(board: Board, results: Results) {
       <h2>"Every total"</h2>
       <p>"The same scores, times each person's weights. Each row's favorite is marked."</p>
     </hgroup>
-    <TotalsTable sheet={board.sheet} results={results}/>
+    <TotalsTable board={board} results={results}/>
   </section>
 }
 
@@ -83,17 +89,17 @@ data TotalsRow { id: Text, name: Text, totals: List<Int> }
 
 TotalsRow is fields.Fields
 
-fn totals_rows(sheet: Sheet, results: Results) -> List<TotalsRow> {
+fn totals_rows(board: Board, results: Results) -> List<TotalsRow> {
   var rows = results.outcomes.map(it => TotalsRow {
     id: it.ballot.member_id,
-    name: it.ballot.name,
+    name: member_name(board, it.ballot.member_id),
     totals: it.totals,
   })
 
   rows.push(TotalsRow {
     id: "team",
     name: "Combined",
-    totals: tally.totals(sheet.scores(), results.combined),
+    totals: tally.totals(board.sheet.scores(), results.combined),
   })
 
   rows
@@ -106,14 +112,14 @@ fn totals_columns(sheet: Sheet) -> List<data_table.Column> {
   columns
 }
 
-view TotalsTable(sheet: Sheet, results: Results) {
-  live rows = totals_rows(sheet, results)
-  live columns = totals_columns(sheet)
+view TotalsTable(board: Board, results: Results) {
+  live rows = totals_rows(board, results)
+  live columns = totals_columns(board.sheet)
   live table = data_table.table(@rows, row => row.id, @columns)
 
   <data_table.Table table={@table} label="Every total" cards={false} class="totals pin-first">
     view cell(row, field) {
-      if sheet.candidates.find_where(it => it.id == field) is some(at) {
+      if board.sheet.candidates.find_where(it => it.id == field) is some(at) {
         total = row.totals[at]
         if total == row.totals.max() {
           <mark>{total.with_commas()}</mark>
@@ -121,7 +127,7 @@ view TotalsTable(sheet: Sheet, results: Results) {
           {total.with_commas()}
         }
       } else {
-        <span class.team-row={row.id == "team"}>{row.name}</span>
+        <span class="who" class.team-row={row.id == "team"}>{row.name}</span>
       }
     }
   </data_table.Table>

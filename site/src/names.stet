@@ -1,0 +1,11 @@
+// How the results name people. If two on the Team tab share a name, each has their address too.
+import ../../src/board { Board }
+
+pub fn distinct_name(board: Board, name: Str, address: Str) -> Text {
+  if board.shared_names.has(name) { "{name} ({address})" } else { name }
+}
+
+pub fn member_name(board: Board, id: Str) -> Text {
+  member = board.members.first_where(it => it.id == id) else panic("only members are counted")
+  distinct_name(board, member.name, member.address)
+}
