@@ -16,7 +16,10 @@ pub view NextStep(board: Board) {
     :called_off => <CalledOff researcher={board.researcher}/>
     :decided => {
       if board.choice is some(choice) {
-        <ChoiceRecord choice={choice} researcher={distinct_name(board, board.researcher, board.researcher_address)}/>
+        <ChoiceRecord
+          choice={choice}
+          researcher={distinct_name(board, board.researcher, board.researcher_address)}
+        />
       }
     }
   }

@@ -11,13 +11,17 @@ import ./names { distinct_name, member_name }
 import ./outcome_card { OutcomeCard }
 
 pub view ResultsPanel(board: Board, results: Results) {
-  live absent =
-    board.members.filter(member => not member.has_weighed).map(member => member_name(board, member.id))
-  live removed =
-    board.gone.filter(it => it.exit is :removed).map(it => distinct_name(board, it.name, it.address))
+  live absent = board.members
+    .filter(member => not member.has_weighed)
+    .map(member => member_name(board, member.id))
+  live removed = board.gone
+    .filter(it => it.exit is :removed)
+    .map(it => distinct_name(board, it.name, it.address))
 
   if not @removed.is_empty() {
-    <p class="alert warning removed">"Removed from the team after weighting opened: {locale.list(@removed)}."</p>
+    <p class="alert warning removed">
+      "Removed from the team after weighting opened: {locale.list(@removed)}."
+    </p>
   }
   <div class="columns overview">
     <Verdict sheet={board.sheet} results={results}/>
@@ -32,7 +36,12 @@ pub view ResultsPanel(board: Board, results: Results) {
     </hgroup>
     <ul class="tiles outcomes">
       for outcome in results.outcomes key outcome.ballot.member_id {
-        <OutcomeCard sheet={board.sheet} name={member_name(board, outcome.ballot.member_id)} outcome={outcome} is_tie={results.winners.size > 1}/>
+        <OutcomeCard
+          sheet={board.sheet}
+          name={member_name(board, outcome.ballot.member_id)}
+          outcome={outcome}
+          is_tie={results.winners.size > 1}
+        />
       }
     </ul>
   </section>

@@ -15,7 +15,8 @@ pub view TeamPanel(board: Board) {
       <h2>"The team"</h2>
       <ul class="list team">
         <li>
-          <Avatar name={board.researcher}/><div>{board.researcher}<small>"Researcher · {board.researcher_address}"</small></div>
+          <Avatar name={board.researcher}/>
+          <div>{board.researcher}<small>"Researcher · {board.researcher_address}"</small></div>
         </li>
         for member in board.members { <MemberRow board={board} member={member}/> }
         for address in board.invited { <InvitedRow board={board} address={address}/> }
