@@ -12,6 +12,7 @@ import uuid
 from pathlib import Path
 
 CRITERIA, CANDIDATES, MEMBERS = 8, 12, 20
+GONE = 25  # There's no limit on these, so this is just more than there are places.
 PASSWORD = "a-long-password"
 
 
@@ -46,9 +47,13 @@ def signed_in(email):
     return client
 
 
-def seated(researcher, shortlist, name, log):
-    email, offset = f"{name}@example.com", len(log.read_text())
-    researcher.call("people/invite", name=name, email=email, role="member")
+def longest_address(n):
+    return f"{n:02}{'é' * 31}@{'a' * 63}.{'b' * 63}.{'c' * 53}.example"
+
+
+def seated(researcher, shortlist, n, log):
+    email, offset = longest_address(n), len(log.read_text())
+    researcher.call("people/invite", name="語" * 100, email=email, role="member")
     code = wait_for(log, r"/reset#([\w-]+)", offset)[1]
     Client().call("reset/set_password", code=code, password=PASSWORD)
     researcher.call("team/invite", id=shortlist, addresses=[email])
@@ -101,12 +106,22 @@ def play(log):
     everyones = [dice.sample([40, 25, 15, 10, 5, 5, 0, 0], CRITERIA) for _ in range(MEMBERS)]
     researcher = signed_in("admin@example.com")
     shortlist = locked_shortlist(researcher, scores)
+    leavers = range(MEMBERS, MEMBERS + GONE)
+    for n in leavers:
+        seated(researcher, shortlist, n, log).call("team/leave", id=shortlist)
     for n, weights in enumerate(everyones):
-        member = seated(researcher, shortlist, f"member{n}", log)
+        member = seated(researcher, shortlist, n, log)
         member.call("weighing/save", id=shortlist, change={"was": [0] * CRITERIA, "now": weights})
     progress = researcher.call("board/get", id=shortlist)["progress"]
     researcher.call("stages/reveal_weights", id=shortlist, seen=progress)
-    check(member.call("board/get", id=shortlist)["results"], scores, everyones)
+    board = member.call("board/get", id=shortlist)
+    check(board["results"], scores, everyones)
+
+    addresses = [longest_address(n) for n in range(MEMBERS)]
+    assert [it["address"] for it in board["members"]] == addresses
+    assert sorted(it["address"] for it in board["gone"]) == [longest_address(n) for n in leavers]
+    copy = researcher.call("shortlists/start_again", id=shortlist)
+    assert researcher.call("board/get", id=copy)["invited"] == addresses
 
 
 def main():
