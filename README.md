@@ -1,6 +1,6 @@
 # Same Facts, Different Priorities
 
-A web app for a small team that's choosing a supplier. A researcher scores the candidates, and then locks the scores. Everyone else spreads 100 points over the criteria, in private. The app then shows each person's favorite, the team's, and the criterion behind each favorite that loses, and the researcher records the choice. NOTES.md has the rules, and the open questions.
+A web app for a small team that's choosing a supplier. A researcher scores the candidates, and then locks the scores. Everyone else spreads 100 points over the criteria, in private. The app then shows each person's favorite, the team's, and the criterion behind each favorite that loses, and the researcher records the choice. NOTES.md has the rules.
 
     stet run --watch    # serves it at http://127.0.0.1:8081, and needs Node 22.15 or later
     stet prove --thorough && stet test --thorough --scripts
@@ -16,10 +16,13 @@ Create an account with the code that it prints, start a shortlist, and invite pe
 - The stages go in order. The round goes up by one each time weighting opens, and at no other time. Someone's weights are in at the reveal.
 - The choice comes after the reveal, is one of the candidates, and is final. If another candidate has a higher total under the combined weights, it has a reason with something visible in it. Which characters are visible is only tested.
 - Only the researcher invites, and joining takes an invitation to your address. Looking up your address is only tested.
+- Whoever starts or joins a team has the address that was looked up for their account saved, and no other is ever saved for them.
+- Once weighting has opened, whoever goes is recorded, with the round and whether they left or were removed. Nobody else is, and the record stays as it is until that account rejoins, when it goes.
 - Once a shortlist is decided or called off, its members and its invitations never change.
 
 **The results that the server sends are right for the saved scores and weights** (`get` in src/board.stet, with src/results.stet and share/tally.stet):
 - A board has the saved stage and round. It has results just when the weights are revealed, and a choice just when one is recorded. Each member who has saved weights is counted once, under their own name, and nobody else is.
+- A board lists the researcher, each member and everyone who is recorded as gone, each once, with their own name and saved address.
 - A total is the sum of the scores times the weights, and the combined weights are the sum of everyone's. The winners, and each member's favorites, are exactly the candidates with the highest total, ties included.
 - A candidate never wins if everyone who's counted prefers the same other one.
 - Someone gets an explanation exactly when none of their favorites wins, and then one for each pair of favorite and winner. It gives each criterion's lead, and names exactly those with the largest. They gave points to each one that's named, and their favorite beats the winner on it.
@@ -30,6 +33,7 @@ These stop at the board that the server returns. What the page makes of it is on
 **Who gets in, and what they can learn** (src/access.stet and src/privacy.stet):
 - The function that opens a shortlist lets someone in exactly when they're on its team, and their role and its stage allow the action. The same actions are listed for the page to offer. A stranger is refused as if the shortlist weren't there. That each export asks for the right action is only tested.
 - A shortlist's board, or its refusal, is the same whatever another member's weights are, unless they're revealed and you're on the team. No board depends on the scores of a team that you aren't on. The other routes are only tested for such leaks, and nothing checks how long a reply takes.
+- A board doesn't depend on someone's saved address unless you're on the team, and they're on it or listed as gone. It doesn't depend on who is invited unless you're the researcher.
 - The compiler checks that, apart from the rules, only the two readers in src/access.stet look inside scores and weights.
 
 The proofs are about calls that return, so they don't rule out a panic. They take the store's library on trust, and the rules cover this build's changes, and not rows that another release saved.
@@ -42,18 +46,21 @@ The proofs are about calls that return, so they don't rule out a panic. They tak
 - That people can do what they should be able to, that what they sent is what's saved, and that they're told why when they're refused. src/routes.tests compares the server with a plain model of the stages, the weights and the team, on generated steps.
 - Everything that the page shows, including the rankings that it works out for itself, and that it keeps unsaved typing.
 - That "Scale to 100" never turns two priorities round. That its points add up to 100 is proved.
-- That no route gives away a team's scores, a member's hidden weights or the invited addresses.
+- That no route gives away a team's scores, a member's hidden weights, a team's addresses or those that are invited.
+- That the results give an address beside just the names that are shared. Picking those out of a list is proved, but not which names are alike, or that the list has everyone.
+- That teams which an earlier release saved get their addresses as the server starts.
 - That disabling an account leaves its weights in the count, and that someone who joins after the reveal sees the results and leaves them as they were.
 - That any account's address can be invited, by just the spellings that sign in to it, and that inviting doesn't tell who has an account.
 - Screens that are out of date, people acting at once, lost replies, crashes and restarts.
 - The limit of 20 members, and that no two candidates or criteria share a name. Letters of two alphabets that look alike still make two names.
 
-The rules are about accounts, and not people. Nothing stops a researcher from weighing through a second account, and since names needn't be distinct, the team may not notice. A researcher who reveals the weights and reopens weighting has seen them, as has the team, and the screen then says "Round 2".
+The rules are about accounts, and not people. Nothing stops a researcher from weighing through a second account. The team sees its address, and anyone who was removed after weighting opened, but has to look, and letters of two alphabets can make two addresses that look alike. A researcher who reveals the weights and reopens weighting has seen them, as has the team, and the screen then says "Round 2".
 
 ## Limits
 - Nobody takes over from a researcher. If their account is disabled, their open shortlists stay open for good.
 - An account can be the researcher of 200 shortlists. Closed ones count, and can't be deleted.
 - Anyone can make an account, so someone with many addresses can fill the server, or flood a person with invitations. To make joining by invitation only, set `anyone_may_join` to false in share/joining.stet, release again, and add an admin (see below). Staff then invite each person on the People screen.
+- To sign-in, and so to invitations, ann@müller.de and ann@xn--mller-kva.de are two addresses. An earlier release's forms let the browser turn the first into the second, so an account that was made then may need the second spelling.
 
 ## The code
 src/ is the server, site/ is the page, and share/ has what both use. Start with src/state.stet and src/access.stet. src/saved.stet and src/privacy.stet are only for proofs.
