@@ -125,6 +125,11 @@ test "any account can be invited, by just the spellings that sign in to it" (let
   play(() => expect_same_as_sign_in(own, other))
 }
 
+test "an account with odd punctuation in its address can be invited" {
+  own = each("a..b", "a/b", "a?b")
+  play(() => expect_same_as_sign_in(own, "a.b"))
+}
+
 test "an address that only passes for another doesn't get its invitations" {
   (odd, plain) = each(("ſ", "s"), ("\u{212a}", "k"), ("\u{1fef}", "`"), ("\u{37e}", "?"))
   (own, other) = each(("{odd}a", "{plain}a"), ("{odd}a", "{odd}A"), ("{odd}é", "{odd}É"))
