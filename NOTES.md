@@ -1,11 +1,15 @@
 # Notes
 
+## Open questions
+- Does another round need two candidates in the running? For now only the first opening does, since drops can leave just one while weighting is open anyway.
+- Should revealing, reopening or calling off also be refused from a screen that missed a drop or return? For now only recording the choice is.
+
 ## Rules that always hold
 Who may see and do what:
 - Anyone with an account can start a shortlist, up to 200 of them, and is its researcher for good. Nobody takes over, even if that account is disabled.
 - Only a shortlist's team can see it. Someone who is invited sees just its title and its researcher. The site's staff and admins manage accounts, and see no more of a shortlist than a stranger does.
 - A shortlist shows addresses only to its current team, and those that are only invited to its researcher alone.
-- Only the researcher edits a shortlist, scores its candidates, invites people, moves it to another stage and records the choice.
+- Only the researcher edits a shortlist, scores its candidates, sets minimums, drops candidates and brings them back, invites people, moves it to another stage and records the choice.
 - Nobody is on a team unless they were invited, and accepted.
 - From the opening of weighting, nobody drops off a team without the rest being able to see who.
 - A decided or called-off shortlist's team never changes: nobody is invited, joins, leaves or is removed.
@@ -14,8 +18,8 @@ Who may see and do what:
 
 The decision:
 - A shortlist goes from scoring to weighting to comparing to decided, and never back to scoring.
-- Weighting opens only when there are two criteria and two candidates or more, and every score is in.
-- Once weighting has opened, nobody changes the scores, the criteria or the candidates.
+- Weighting first opens only when there are two criteria or more, every score is in, and two candidates or more are in the running.
+- Once weighting has opened, nobody changes the scores, the criteria, their minimums or the candidates.
 - A member's weights are whole points, one number for each criterion, and add up to one hundred.
 - Weights change only while weighting is open, and someone's are in at the reveal.
 - The round goes up by one each time weighting opens, and at no other time.
@@ -24,10 +28,21 @@ The decision:
 - Everyone whose favorite loses has a criterion named for them, and the team can see that before the choice is recorded.
 - The choice is one of the candidates, and is final. It may go against the weights, but then it has a reason.
 
+The running:
+- A candidate that's out is never a favorite, a winner or the choice, and from the opening of weighting at least one is in the running.
+- After the lock, who is in the running changes only by the researcher's drop or return, which the team can always see, and never once the shortlist is closed.
+- Minimums, drops and returns never change a score, a weight or a total.
+
 ## Other rules
 - Anyone can make an account, unless the host has made joining by invitation only.
 - A score is a whole number from 0 to 10, and higher is always better, so a cheap supplier scores high on price.
 - A shortlist has up to 8 criteria and 12 candidates, each with its own name, and up to 20 members, counting those who are invited. Names that differ only in case, in the width of their gaps or in invisible characters are the same name.
+- A criterion may have a minimum, a whole number from 1 to 10. A candidate that scores below any minimum is ruled out. An equal score passes, and a missing one rules nobody out. The team sees the minimums beside the scores and the sliders, with each failing score marked in words.
+- While weighting or comparing, the researcher can drop a candidate that's in the running, with a visible reason of up to 200 characters, and can bring a dropped one back. Neither changes the stage or the round, and the results follow at once. The last one in the running can't be dropped, and the refusal suggests calling the shortlist off. A shortlist allows 24 drops in all, and returns don't count.
+- The Scores tab lists every drop and return for good, oldest first, with the candidate, the time, the round and a drop's reason. It marks those made once any weights had been revealed, in any round.
+- Ranks, favorites, winners, ties and explanations count only candidates in the running, as does a member's own ranking. If only one is left, the results say so. Those that are out come last, highest total first, muted and unranked, with their totals and every minimum missed or the drop's reason. The table of totals marks them as out.
+- Beside the winner, the results name each candidate that's out and would have led or tied, and by how much it would have led. Each member's card does the same against their own favorite, and that alone isn't losing.
+- Recording the choice from a screen that missed a drop or return is refused as out of date, even if the same candidates are in the running again. The record of the choice names each candidate that stands dropped, with the reason.
 - The combined weights are everyone's points added together, so nothing is rounded. A member who saved no weights isn't counted.
 - The criterion that's named is the one with the favorite's largest lead over the winner: weight × (favorite's score − winner's score).
 - Someone with tied favorites hasn't lost if one of them wins.
@@ -40,6 +55,6 @@ The decision:
 - The Team tab lists everyone who has gone since weighting first opened, with whether they left or were removed, and the round. Each has one line, which goes only if that same account rejoins. They aren't counted, use up no place, see nothing of the shortlist, and aren't carried into a copy. Those who went before the app kept this list aren't on it.
 - Where two people on the Team tab, present or gone, have the same name by the rule for candidates' names, the results and the record of the choice give the address beside that name. The results also name anyone who is listed as removed.
 - When a shortlist is decided or called off, waiting invitations lapse. They leave the home screen, can't be accepted, declined or withdrawn, and are marked as lapsed for the researcher. A copy still invites those addresses.
-- A shortlist can be renamed or deleted only during scoring. After that it can be called off, unless a choice has been recorded. Calling it off is final, and hides the weights. To correct a locked score, the researcher starts again from a copy, which has no weights and invites the team afresh.
+- A shortlist can be renamed or deleted only during scoring. After that it can be called off, unless a choice has been recorded. Calling it off is final, and hides the weights. To correct a locked score, the researcher starts again from a copy, which keeps the minimums and every candidate, has no weights or drops, and invites the team afresh.
 - The weights of someone whose account is disabled still count.
 - Unsaved points, and what's typed in a dialog, stay on the device until they're saved, canceled or discarded, or the person signs out. Escape and a click beside a dialog only close it.
