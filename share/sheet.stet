@@ -8,13 +8,16 @@ pub const max_candidates = 12
 
 pub type Score = Int where 0 <= it <= top_score, "Give a whole score from 0 to 10."
 
+pub type Minimum = Int
+  where 1 <= it <= top_score, "Give a whole number from 1 to 10, or leave it blank."
+
 pub type Name = Text
   where not unicode.trim(it).is_empty() and it.char_count() <= 40,
     "Enter a name of up to 40 characters."
 
 pub type Note = Text where it.char_count() <= 200, "Keep this to 200 characters."
 
-pub data Criterion { key id: Text = "", name: Name, hint: Note = "" }
+pub data Criterion { key id: Text = "", name: Name, hint: Note = "", minimum: Minimum? = none }
 
 // `evidence` is the fact behind the score, such as a quoted price.
 pub data Rating { key criterion_id: Text, score: Score? = none, evidence: Note = "" }
@@ -50,7 +53,10 @@ pub fn Sheet.add_criterion(edit self, criterion: Criterion) {
 // The criterion keeps its id, which is what ties its scores to it.
 pub fn Sheet.reword_criterion(edit self, at: Int, reworded: Criterion) {
   claim if (old self).is_lined_up() { @is_lined_up() }
-  claim @criteria.size == old @criteria.size and @candidates.size == old @candidates.size
+  claim @criteria.size == old @criteria.size
+
+  // So setting a minimum never changes a score.
+  claim identical(@candidates, old @candidates)
 
   @criteria[at] = Criterion { ..reworded, id: @criteria[at].id }
 }
@@ -85,9 +91,42 @@ pub fn Sheet.is_complete(self) -> Bool {
   })
 }
 
-// Says what the researcher has to do next to complete the sheet.
+pub fn Criterion.rules_out(self, score: Score?) -> Bool {
+  @minimum is some(minimum) and score is some(given) and given < minimum
+}
+
+// Returns the position of each criterion whose minimum rules the candidate out.
+pub fn Sheet.missed_minimums(self, candidate: Candidate) -> List<Int> {
+  claim result.is_empty() == @meets_minimums(candidate)
+  claim every at: Int { result.has(at) == @is_below_minimum(candidate, at) }
+
+  List
+    .filled_by(@criteria.size, at => at)
+    .filter(at => @criteria[at].rules_out(candidate.ratings.get(at)?.score))
+}
+
+pub spec fn Sheet.meets_minimums(self, candidate: Candidate) -> Bool {
+  every at in 0..@criteria.size { not @is_below_minimum(candidate, at) }
+}
+
+// An equal score passes, and a missing one rules nobody out.
+pub spec fn Sheet.is_below_minimum(self, candidate: Candidate, criterion: Int) -> Bool {
+  minimum = @criteria.get(criterion)?.minimum else return false
+  score = candidate.ratings.get(criterion)?.score else return false
+  not (score >= minimum)
+}
+
+// Says what the researcher has to do next before weighting can open.
 pub fn Sheet.what_is_missing(self) -> Text? {
-  if @is_complete() { return none }
+  claim (result is none) == (@is_complete() and @candidates.count(it => @meets_minimums(it)) >= 2)
+
+  if @is_complete() {
+    left = @candidates.count(it => @missed_minimums(it).is_empty())
+    if left >= 2 { return none }
+    who = if left == 0 { "No candidate" } else { "Only one candidate" }
+    return "{who} meets the minimums, and weighting needs two in the running."
+  }
+
   if @criteria.size < 2 { return "Add at least two criteria." }
   if @candidates.size < 2 { return "Add at least two candidates." }
   blanks = @candidates.sum(candidate => candidate.ratings.count(rating => rating.score is none))

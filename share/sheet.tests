@@ -28,3 +28,28 @@ test "a sheet says what it's missing, and a score of 0 isn't missing" {
   sheet.criteria.truncate(1)
   expect sheet.what_is_missing() == "Add at least two criteria."
 }
+
+pub fn with_minimums(minimums: [Minimum?]) -> Sheet {
+  var sheet = courier_sheet()
+  for at, minimum in minimums { sheet.criteria[at].minimum = minimum }
+  sheet
+}
+
+fn misses(sheet: Sheet) -> List<List<Int>> { sheet.candidates.map(it => sheet.missed_minimums(it)) }
+
+test "a score below a minimum misses it, and an equal or a missing one doesn't" {
+  var sheet = with_minimums([6, 5, 6])
+  expect misses(sheet) == [[1, 2], [0], []]
+  sheet.candidates[0].ratings[2].score = none
+  sheet.candidates[2].ratings[0].score = 0
+  expect misses(sheet) == [[1], [0], [0]]
+  expect misses(with_minimums([none, 4, none])) == [[], [], []]
+}
+
+test "weighting needs two candidates that meet the minimums" {
+  expect with_minimums([none, 6, none]).what_is_missing() is none
+  expect with_minimums([none, 7, none]).what_is_missing()
+    == "Only one candidate meets the minimums, and weighting needs two in the running."
+  expect with_minimums([none, 10, none]).what_is_missing()
+    == "No candidate meets the minimums, and weighting needs two in the running."
+}

@@ -97,6 +97,14 @@ pub fn opens_complete(before: State, after: State) -> Bool {
   })
 }
 
+pub fn opens_with_two_running(before: State, after: State) -> Bool {
+  after.shortlists.all_changes(before.shortlists, (id, old_row, new_row) => {
+    if old_row?.stage != :scoring or new_row?.stage != :weighting { return true }
+    sheet = sheet_of(after, id) else return false
+    sheet.candidates.count(it => sheet.missed_minimums(it).is_empty()) >= 2
+  })
+}
+
 pub fn choice_is_candidate(before: State, after: State) -> Bool {
   after.shortlists.all_changes(before.shortlists, (id, _, new_row) => {
     choice = new_row?.choice else return true

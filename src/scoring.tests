@@ -1,9 +1,12 @@
 import tasks
 import test_tabs { css }
 import server/scenarios { TestClient }
+import ../share/sheet { Minimum }
 import ./account { joined }
 import ./main { play }
+import ./stages { lock_scores }
 import ./state { Details }
+import ./team { seated }
 import ./shortlists
 import ./board
 import ./visible { Gap, Unseen }
@@ -35,6 +38,22 @@ pub fn add_scored(researcher: TestClient, id: Str, name: Str, scores: [Int]) {
 }
 
 pub fn sheet_of(client: TestClient, id: Str) -> Sheet { client.send(Server.board.get(id)).sheet }
+
+pub fn setting_minimum(
+  client: TestClient,
+  id: Str,
+  at: Int,
+  minimum: Minimum?,
+) -> calls.ExportCall<Criterion> {
+  saved = copy sheet_of(client, id).criteria[at]
+  Server.scoring.edit_criterion(id, saved.id, Edit.of(saved, Criterion { ..saved, minimum }))
+}
+
+pub fn set_minimums(researcher: TestClient, id: Str, minimums: [Minimum?]) {
+  for at, minimum in minimums {
+    _ = researcher.send(setting_minimum(researcher, id, at, minimum))
+  }
+}
 
 test "scores stay with their criteria, even from a form that was opened before those changed" {
   play(() => {
@@ -159,7 +178,80 @@ test "a sheet stops at 8 criteria and 12 candidates, even if they're added at on
   })
 }
 
+test "only the researcher sets minimums, from 1 to 10, and they lock with the scores" {
+  play(() => {
+    rita = joined("Rita")
+    id = scored_shortlist(rita)
+    ann = seated(rita, id, "Ann")
+    set_minimums(rita, id, [6, 5, 6])
+    expect lock_scores(rita, id) fails e and e.message.starts_with("Only one candidate meets")
+    for typed in ["0", "11", "5.5"] {
+      var call = setting_minimum(rita, id, 1, 7)
+      call.body = call.body.replace(`"minimum":7`, `"minimum":` + typed)
+
+      // The page never sends a fraction, so the server takes that for another release's page.
+      reply = rita.post_call(call)
+      expect reply.status() == 400
+        and reply.contains(if typed == "5.5" { "out_of_date" } else { "from 1 to 10" })
+    }
+
+    expect ann.send(setting_minimum(ann, id, 1, 7)) fails e and e.kind is :forbidden
+
+    _ = rita.send(setting_minimum(rita, id, 0, none))
+    acme = copy sheet_of(rita, id).candidates[0]
+    var unscored = copy acme
+    unscored.ratings[2].score = none
+    _ = rita.send(Server.scoring.edit_candidate(id, acme.id, Edit.of(acme, unscored)))
+    expect sheet_of(ann, id).missed_minimums(unscored) == [1]
+    expect lock_scores(rita, id) fails e and e.message == "Fill in 1 missing score."
+    _ = rita.send(Server.scoring.edit_candidate(id, acme.id, Edit.of(unscored, acme)))
+    lock_scores(rita, id)
+
+    for (at, minimum) in [(1, some(4)), (0, some(4)), (1, none)] {
+      expect rita.send(setting_minimum(rita, id, at, minimum)) fails e
+        and e.message.starts_with("Weighting has opened")
+    }
+
+    expect sheet_of(ann, id).criteria.map(it => it.minimum) == [none, some(5), some(6)]
+    expect sheet_of(ann, id).scores() == [[9, 4, 5], [5, 6, 9], [6, 9, 6]]
+  })
+}
+
 // ## Through the page
+
+test "the team sees the minimums, and each score that misses one" with test_tabs {
+  play(() => {
+    rita = joined("Rita")
+    id = scored_shortlist(rita)
+    ann = seated(rita, id, "Ann")
+    desk = rita.open_tab("/shortlists/{id}")
+    for (name, minimum) in [("Price", "6"), ("Support", "5"), ("Speed", "6")] {
+      desk.click("Edit {name}")
+      for typed in ["0", "11", "5.5", minimum] {
+        desk.type("Minimum score (optional)", typed)
+        desk.click("Save")
+        expect desk.count(css(".field-error")) == if typed == minimum { 0 } else { 1 }
+      }
+    }
+
+    phone = ann.open_tab("/shortlists/{id}")
+    expect phone.texts(css(".scores thead th"))
+      == ["Candidate", "Price (minimum 6)", "Support (minimum 5)", "Speed (minimum 6)"]
+    expect phone.texts(css(".scores .cell:has(.danger)")) == [
+      "4 Below minimum Acme fact 2",
+      "5 Below minimum Acme fact 3",
+      "5 Below minimum Bolt fact 1",
+    ]
+    expect desk.is_disabled("Open weighting") and desk.has_text(css(".callout"), "Only one")
+
+    desk.click("Edit Price")
+    desk.type("Minimum score (optional)", "")
+    for label in ["Save", "Open weighting", "Lock the scores"] { desk.click(label) }
+    phone.reload()
+    expect phone.texts(css(".slider .minimum"))
+      == ["Minimum 5, missed by Acme (4)", "Minimum 6, missed by Acme (5)"]
+  })
+}
 
 test "the researcher adds a candidate, mends a bad score and fills in a blank one" with test_tabs {
   play(() => {

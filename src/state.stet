@@ -181,6 +181,12 @@ pub State is saved_state.Stored {
     )
     proved require kept_complete
 
+    kept_two = tx.keeps_rule(
+      "weighting first opens only with two candidates in the running",
+      rules.opens_with_two_running(before, after),
+    )
+    proved require kept_two
+
     kept_choice =
       tx.keeps_rule("the choice is one of the candidates", rules.choice_is_candidate(before, after))
     proved require kept_choice

@@ -1,6 +1,6 @@
 // These tests break each rule in `State.rules` on purpose. The mutations never do, so nothing else
 // would notice if a rule were weakened or removed.
-import ../share/sheet { courier_sheet }
+import ../share/sheet { courier_sheet, with_minimums }
 
 fn couriers(stage: Stage, chosen: Str = "Cedar", reason: Str = "It's local.") -> Shortlist {
   choice = Choice { candidate_id: chosen, reason, made_at: Moment.epoch() }
@@ -150,6 +150,13 @@ test "weighting opens only when every score is in" {
     db.sheets.put("s", Private("s", unfinished))
     db.shortlists.put("s", opened())
   })
+}
+
+test "weighting first opens only with two candidates in the running" {
+  (minimum, may) = each((6, true), (7, false), (10, false))
+  var before = sample_state(:scoring)
+  before.sheets.put("s", Private("s", with_minimums([none, minimum, none])))
+  expect (broken_rule("rita", before, db => db.shortlists.put("s", opened())) is none) == may
 }
 
 test "the choice is one of the candidates" {

@@ -30,7 +30,7 @@ view WhileScoring(board: Board) {
   live decision = calls.deciding_on(board.sheet)
 
   fn open_weighting() {
-    detail = "This locks the criteria, the candidates and their scores for good."
+    detail = "This locks the criteria, their minimums, the candidates and their scores for good."
     if await dialog.confirm("Open weighting?", detail, accept: "Lock the scores") {
       await Server.stages.open_weighting(board.id, @decision.seen)
     }

@@ -52,9 +52,9 @@ fn score_columns(criteria: [Criterion], may_edit: Bool) -> List<data_table.Colum
   ]
 
   for criterion in criteria {
-    columns.push(
-      data_table.column(criterion.id, criterion.name, cell_class: "wrap", has_data: false)
-    )
+    var label = Text(criterion.name)
+    if criterion.minimum is some(minimum) { label += " (minimum {minimum})" }
+    columns.push(data_table.column(criterion.id, label, cell_class: "wrap", has_data: false))
   }
 
   if may_edit { columns.push(data_table.actions_column("Edit")) }
@@ -75,7 +75,7 @@ view ScoreTable(sheet: Sheet, may_edit: Bool, on.pick: Text) {
     view cell(row, field) {
       candidate = row.candidate
       if candidate.ratings.find_where(it => it.criterion_id == field) is some(at) {
-        <ScoreCell rating={candidate.ratings[at]} criterion={at}/>
+        <ScoreCell rating={candidate.ratings[at]} criterion={sheet.criteria[at]} position={at}/>
       } else if field == "actions" {
         <button
           class="ghost icon"
@@ -91,8 +91,8 @@ view ScoreTable(sheet: Sheet, may_edit: Bool, on.pick: Text) {
   </data_table.Table>
 }
 
-view ScoreCell(rating: Rating, criterion: Int) {
-  <div class="cell criterion-{criterion}">
+view ScoreCell(rating: Rating, criterion: Criterion, position: Int) {
+  <div class="cell criterion-{position}">
     if rating.score is some(score) {
       <span class="score">
         <b>"{score}"</b>
@@ -101,6 +101,7 @@ view ScoreCell(rating: Rating, criterion: Int) {
     } else {
       <span class="score"><span class="badge warning">"No score"</span></span>
     }
+    if criterion.rules_out(rating.score) { <span class="badge danger">"Below minimum"</span> }
     <small>{rating.evidence}</small>
   </div>
 }
@@ -123,6 +124,9 @@ view Criteria(id: Text, sheet: Sheet, may_edit: Bool) {
         <li class="card">
           <div class="cell">
             <strong><Swatch criterion={at}/>{criterion.name}</strong>
+            if criterion.minimum is some(minimum) {
+              <span class="minimum">"Minimum {minimum}"</span>
+            }
             <small>{criterion.hint}</small>
           </div>
           if may_edit {

@@ -137,6 +137,14 @@ view CriterionEditor(id: Text, saved: Criterion, on.close) {
 view CriterionFields(edit criterion: Draft<Criterion>) {
   <Field label="Name" value={edit @criterion.name} required autofocus/>
   <Field label="What earns a high score? (optional)" value={edit @criterion.hint}/>
+  <Field
+    label="Minimum score (optional)"
+    inputmode="numeric"
+    placeholder="1–10"
+    aria-describedby="minimum-help"
+    value={edit @criterion.minimum}
+  />
+  <p id="minimum-help" class="muted">"A candidate that scores below the minimum is ruled out."</p>
 }
 
 view EditorHeading(name: Text, on.remove) {

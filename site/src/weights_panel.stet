@@ -2,9 +2,10 @@
 import calls
 import drafts
 import editing { Draft }
+import locale
 import widgets/toasts
 import ../../share/points { Points, budget, scaled_to_budget, spent }
-import ../../share/sheet { Criterion, Sheet }
+import ../../share/sheet { Sheet }
 import ../../src/weighing
 import ./charts { Ranking, Swatch, WeightsBar }
 
@@ -39,7 +40,7 @@ pub view WeightsPanel(id: Text, sheet: Sheet, saved: List<Points>) {
       <WeightsBar criteria={sheet.criteria} weights={points.as_numbers(@given)}/>
       for at, criterion in sheet.criteria {
         // allow(old-index): The criteria are locked, so the points never move.
-        <Slider part={edit @draft[at]} criterion={criterion} position={at}/>
+        <Slider part={edit @draft[at]} sheet={sheet} position={at}/>
       }
       <drafts.Autosave name="weights"/>
       <footer>
@@ -97,29 +98,43 @@ view Balance(left: Int, is_saved: Bool, misread: Text?) {
   </span>
 }
 
-view Slider(edit part: Draft<Points>, criterion: Criterion, position: Int) {
+view Slider(edit part: Draft<Points>, sheet: Sheet, position: Int) {
+  live criterion = sheet.criteria[position]
   live current: Points = @part.value() else 0
 
   <div class="slider criterion-{position}">
     <div>
-      <strong><Swatch criterion={position}/>{criterion.name}</strong>
-      <small class="muted">{criterion.hint}</small>
+      <strong><Swatch criterion={position}/>{@criterion.name}</strong>
+      <small class="muted">{@criterion.hint}</small>
+      if minimum_in_words(sheet, position) is some(words) { <small class="minimum">{words}</small> }
     </div>
     <input
       type="range"
       min="0"
       max="100"
-      aria-label="{criterion.name} slider"
+      aria-label="{@criterion.name} slider"
       value={@current}
       on.input={@part.set(value)}
     />
     <input
       inputmode="numeric"
-      aria-label="{criterion.name} points"
+      aria-label="{@criterion.name} points"
       value={edit @part}
       on.change={if @part.text().is_blank() { @part.set(0) }}
     />
   </div>
+}
+
+fn minimum_in_words(sheet: Sheet, at: Int) -> Text? {
+  criterion = sheet.criteria[at]
+  minimum = try criterion.minimum
+  failing: List<Text> = sheet.candidates.filter_map(candidate => {
+    score = try candidate.ratings[at].score
+    if criterion.rules_out(score) { some("{candidate.name} ({score})") } else { none }
+  })
+
+  if failing.is_empty() { return "Minimum {minimum}" }
+  "Minimum {minimum}, missed by {locale.list(failing)}"
 }
 
 view Preview(sheet: Sheet, given: List<Points>, is_misread: Bool) {
