@@ -42,6 +42,26 @@ pub fn highest(values: [Int]) -> List<Int> {
   positions
 }
 
+// Returns the position of the highest total that's in the running, or all of theirs if they tie.
+pub fn leaders(all_totals: [Int], is_running: [Bool]) -> List<Int> {
+  require is_running.size == all_totals.size
+  claim every at in result { 0 <= at < all_totals.size }
+  claim every at in 0..all_totals.size {
+    result.has(at)
+      == (is_running[at]
+        and (every rival in 0..all_totals.size {
+          not is_running[rival] or all_totals[rival] <= all_totals[at]
+        }))
+  }
+
+  claim result.is_empty() == not is_running.has(true)
+  claim is_ascending(result)
+
+  runners = List.filled_by(all_totals.size, at => at).filter(at => is_running[at])
+  top = runners.map(at => all_totals[at]).max() else return []
+  runners.filter(at => all_totals[at] == top)
+}
+
 // So no position comes twice, which would be shown as a tie with itself.
 pub spec fn is_ascending(positions: [Int]) -> Bool {
   every at in 1..positions.size { positions[at - 1] < positions[at] }

@@ -10,6 +10,11 @@ test "equal totals tie, and share a place" {
   expect highest([0, 0]) == [0, 1]
 }
 
+test "a candidate that's out neither leads nor ties" {
+  expect leaders([900, 700, 300, 700, 700], [false, true, true, false, true]) == [1, 4]
+  expect leaders([900, 0], [false, true]) == [1]
+}
+
 test "the main reason needn't be the heaviest weight, the best score or the widest gap" {
   (favorite, winner, weights) = ([10, 6, 9], [10, 2, 1], [60, 30, 10])
   expect leads(favorite, winner, weights) == [0, 120, 80]

@@ -1,6 +1,7 @@
 // All that someone sees of one shortlist. It's a single query, so a screen never mixes two stages.
 import server/backend { User }
 import ../share/points { Points }
+import ../share/running { Standing }
 import ../share/sheet { Sheet }
 import ./access { Action, Viewer }
 import ./account
@@ -31,6 +32,7 @@ pub data Board {
   is_researcher: Bool,
   allowed: List<Action>,
   sheet: Sheet,
+  standings: List<Standing>,  // one for each candidate
   members: List<Member>,
   gone: List<FormerMember>,
   shared_names: List<Text>,  // The results give an address beside each of these.
@@ -43,6 +45,7 @@ pub data Board {
 
 export query get(user: User, db: State, id: Text) -> Board {
   claim if succeeds { saved.sheet_of(db, id) == result.sheet }
+  claim if succeeds { running.are_true_standings(result.standings, result.sheet) }
   claim if succeeds {
     if saved.weights_of(db, id, user.id) is some(own) {
       result.my_points == own
@@ -81,6 +84,7 @@ export query get(user: User, db: State, id: Text) -> Board {
 
   viewer = access.viewer(db, user, id, :see)
   shortlist = viewer.shortlist
+  sheet = viewer.sheet(db)
   researcher = account.name_of(db, shortlist.researcher_id)
   (present, former) = (members(db, viewer), gone(db, viewer))
   Board {
@@ -91,7 +95,8 @@ export query get(user: User, db: State, id: Text) -> Board {
     researcher_address: address_book.of(db, shortlist.researcher_id),
     is_researcher: viewer.is_researcher(),
     allowed: viewer.allowed(),
-    sheet: viewer.sheet(db),
+    standings: running.standings(sheet),
+    sheet,
     members: present,
     gone: former,
     shared_names: visible.shared_names(all_names(researcher, present, former)),
@@ -150,7 +155,8 @@ fn revealed_results(db: State, viewer: Viewer) -> Results? {
   if not viewer.shortlist.stage.shows_weights() { return none }
   sheet = viewer.sheet(db)
   counted = ballots(db, viewer)
-  found = results.work_out(sheet.scores(), sheet.criteria.size, counted)
+  is_running = running.mask(running.standings(sheet))
+  found = results.work_out(sheet.scores(), is_running, sheet.criteria.size, counted)
   prove every at in 0..sheet.criteria.size {
     found.combined[at] == counted.sum(it => it.weights.get(at) else 0)
   }
@@ -215,7 +221,7 @@ fn recorded_choice(db: State, viewer: Viewer) -> RecordedChoice? {
 spec fn are_true_results(found: Results, db: State, id: Str) -> Bool {
   saved.sheet_of(db, id) is some(sheet)
     and sheet.is_complete()
-    and results.follows_from(found, sheet.scores())
+    and results.follows_from(found, sheet.scores(), running.true_mask(sheet))
     and found.combined == saved.combined(db, id, sheet.criteria.size)
     and are_saved_ballots(found.outcomes.map(person => person.ballot), db, id)
 }

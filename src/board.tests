@@ -1,4 +1,4 @@
-// These read the results back from the page. The sums are worked out beside `comparing_team`.
+// These read the results back from the page. The sums are worked out beside `weighed_team`.
 import test_tabs { becomes_true, css }
 import server/scenarios { kill, start }
 import ./account { joined, signed_in }

@@ -1,5 +1,5 @@
 // Whose favorite wins, and why the others preferred theirs. Candidates and criteria are given by
-// their positions in the sheet.
+// their positions in the sheet. Every candidate has a total, but only those in the running compete.
 import ../share/tally
 
 // One member's weights, once they've been revealed.
@@ -17,29 +17,45 @@ pub data Outcome {
 
 pub data Results { combined: List<Int>, winners: List<Int>, outcomes: List<Outcome> }
 
-pub fn work_out(scores: [List<Int>], criterion_count: Size, ballots: [Ballot]) -> Results {
+pub fn work_out(
+  scores: [List<Int>],
+  is_running: [Bool],
+  criterion_count: Size,
+  ballots: [Ballot],
+) -> Results {
+  require is_running.size == scores.size
   require scores.all(row => row.size == criterion_count)
   require ballots.all(ballot => ballot.weights.size == criterion_count)
   claim result.outcomes.map(person => person.ballot) == ballots
   claim result.combined.size == criterion_count
-  claim follows_from(result, scores)
+  claim follows_from(result, scores, is_running)
 
-  // A candidate never wins if the whole team would rather have the same other one.
+  // Nobody is recommended a candidate that's out, or left with none while one is in the running.
+  claim every at in result.winners { is_running[at] }
+  claim every person in result.outcomes {
+    every at in person.favorites { is_running[at] }
+  }
+
+  claim result.winners.is_empty() == not is_running.has(true)
+
+  // A candidate never wins if the whole team would rather have the same other one in the running.
   claim if not ballots.is_empty() {
     every winner in result.winners {
       every rival in 0..scores.size {
-        any person in result.outcomes { person.totals[winner] >= person.totals[rival] }
+        not is_running[rival]
+          or any person in result.outcomes { person.totals[winner] >= person.totals[rival] }
       }
     }
   }
 
   everyones = ballots.map(ballot => copy ballot.weights)
   combined = tally.combined(everyones, criterion_count)
-  winners = tally.highest(tally.totals(scores, combined))
-  outcomes = ballots.map(ballot => outcome(scores, winners, ballot))
+  winners = tally.leaders(tally.totals(scores, combined), is_running)
+  outcomes = ballots.map(ballot => outcome(scores, is_running, winners, ballot))
   prove every winner in winners {
     every rival in 0..scores.size {
       ballots.is_empty()
+        or not is_running[rival]
         or everyones.any(
           weights => tally.weighted_sum(scores[winner], weights)
             >= tally.weighted_sum(scores[rival], weights)
@@ -52,8 +68,9 @@ pub fn work_out(scores: [List<Int>], criterion_count: Size, ballots: [Ballot]) -
   Results { combined, winners, outcomes }
 }
 
-fn outcome(scores: [List<Int>], winners: [Int], ballot: Ballot) -> Outcome {
-  require winners.all(winner => 0 <= winner < scores.size)
+fn outcome(scores: [List<Int>], is_running: [Bool], winners: [Int], ballot: Ballot) -> Outcome {
+  require is_running.size == scores.size
+  require winners.all(winner => 0 <= winner < scores.size and is_running[winner])
 
   // Someone is told why exactly when none of their favorites wins.
   claim if not scores.is_empty() and not winners.is_empty() {
@@ -62,12 +79,12 @@ fn outcome(scores: [List<Int>], winners: [Int], ballot: Ballot) -> Outcome {
 
   claim every found in result.disagreements { rings_true(found, scores, ballot.weights) }
   claim result.ballot == ballot
-  claim has_true_favorites(result, scores)
+  claim has_true_favorites(result, scores, is_running)
   claim explains_each_pair(result, winners)
   claim every found in result.disagreements { names_largest_leads(found, scores, ballot.weights) }
 
   totals = tally.totals(scores, ballot.weights)
-  favorites = tally.highest(totals)
+  favorites = tally.leaders(totals, is_running)
   var disagreements = List<Disagreement>()
   if tally.has_lost(favorites, winners) {
     for favorite in favorites {
@@ -100,14 +117,14 @@ fn explain(scores: [List<Int>], favorite: Int, winner: Int, weights: [Int]) -> D
 // ## What the claims mean
 
 // All of the results are right for these scores, and for the ballots that they show.
-pub spec fn follows_from(found: Results, scores: [List<Int>]) -> Bool {
+pub spec fn follows_from(found: Results, scores: [List<Int>], is_running: [Bool]) -> Bool {
   (every person in found.outcomes { person.ballot.weights.size == found.combined.size })
     and (every at in 0..found.combined.size {
       found.combined[at] == found.outcomes.sum(person => person.ballot.weights[at])
     })
-    and are_best(found.winners, scores, found.combined)
+    and are_best(found.winners, scores, is_running, found.combined)
     and (every person in found.outcomes {
-      has_true_favorites(person, scores)
+      has_true_favorites(person, scores, is_running)
         and explains_each_pair(person, found.winners)
         and (every disagreement in person.disagreements {
           names_largest_leads(disagreement, scores, person.ballot.weights)
@@ -116,20 +133,26 @@ pub spec fn follows_from(found: Results, scores: [List<Int>]) -> Bool {
     })
 }
 
-// `found` lists each candidate that no other beats under these weights, once, and nothing else.
-spec fn are_best(found: [Int], scores: [List<Int>], weights: [Int]) -> Bool {
+// `found` lists each candidate in the running that no other there beats under these weights, once,
+// and nothing else.
+spec fn are_best(found: [Int], scores: [List<Int>], is_running: [Bool], weights: [Int]) -> Bool {
   scores.all(row => row.size == weights.size)
+    and is_running.size == scores.size
     and tally.is_ascending(found)
     and (every at in found { 0 <= at < scores.size })
     and (every at in 0..scores.size {
-      found.has(at) == (every rival in 0..scores.size {
-        tally.weighted_sum(scores[rival], weights) <= tally.weighted_sum(scores[at], weights)
-      })
+      found.has(at)
+        == (is_running[at]
+          and (every rival in 0..scores.size {
+            not is_running[rival]
+              or tally.weighted_sum(scores[rival], weights)
+                <= tally.weighted_sum(scores[at], weights)
+          }))
     })
 }
 
-spec fn has_true_favorites(person: Outcome, scores: [List<Int>]) -> Bool {
-  are_best(person.favorites, scores, person.ballot.weights)
+spec fn has_true_favorites(person: Outcome, scores: [List<Int>], is_running: [Bool]) -> Bool {
+  are_best(person.favorites, scores, is_running, person.ballot.weights)
     and person.totals.size == scores.size
     and (every at in 0..scores.size {
       person.totals[at] == tally.weighted_sum(scores[at], person.ballot.weights)

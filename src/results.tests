@@ -12,16 +12,23 @@ fn ballot(halves: (Level, Level)) -> Ballot {
 test "everyone who would rather have had another candidate is told why, and nobody else is" (
   sheet: [[Level; 3]; 4],
   team: [(Level, Level); 3],
+  are_out: [Bool; 4],
 ) {
+  // With all four out, which can't happen, this tries all four in.
+  is_running = are_out.map(is_out => not is_out or not are_out.has(false))
+  runners = [0, 1, 2, 3].filter(at => is_running[at])
   scores = sheet.map(row => row.map(level => 5 * level))
-  found = work_out(scores, 3, team.map(halves => ballot(halves)))
+  found = work_out(scores, is_running, 3, team.map(halves => ballot(halves)))
   together = List.filled_by(4, at => found.outcomes.sum(person => person.totals[at]))
   for at in 0..4 {
-    expect found.winners.has(at) == (together[at] == together.max())
+    expect found.winners.has(at)
+      == (is_running[at] and together[at] == runners.map(it => together[it]).max())
   }
 
   for person in found.outcomes {
-    is_content = found.winners.any(winner => person.totals[winner] == person.totals.max())
+    best = runners.map(at => person.totals[at]).max()
+    expect person.favorites == runners.filter(at => person.totals[at] == best)
+    is_content = found.winners.any(winner => person.totals[winner] == best)
     pairs = person.favorites.size * found.winners.size
     expect person.disagreements.size == if is_content { 0 } else { pairs }
     for Disagreement { favorite, winner, leads, main_reasons } in person.disagreements {

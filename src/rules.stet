@@ -1,6 +1,7 @@
 // The tests behind `State.rules`. Each compares the saved data before and after one change.
 import server/members { Members }
 import server/private_rows
+import ../share/running
 import ../share/sheet { Sheet }
 import ../share/tally
 import ./account
@@ -105,10 +106,11 @@ pub fn opens_with_two_running(before: State, after: State) -> Bool {
   })
 }
 
-pub fn choice_is_candidate(before: State, after: State) -> Bool {
+pub fn choice_is_in_the_running(before: State, after: State) -> Bool {
   after.shortlists.all_changes(before.shortlists, (id, _, new_row) => {
     choice = new_row?.choice else return true
-    sheet_of(after, id) is some(sheet) and sheet.candidates.any(it => it.id == choice.candidate_id)
+    sheet = sheet_of(after, id) else return false
+    sheet.candidates.any(it => it.id == choice.candidate_id and running.standing(sheet, it) is :running)
   })
 }
 
@@ -127,7 +129,8 @@ fn is_favorite(db: State, id: Str, candidate_id: Str) -> Bool {
   if not sheet.is_complete() { return false }
   together = List.filled_by(sheet.criteria.size, at => team_points(db, id, at))
   prove identical(together, saved.combined(db, id, sheet.criteria.size))
-  winners = tally.highest(tally.totals(sheet.scores(), together))
+  is_running = running.mask(running.standings(sheet))
+  winners = tally.leaders(tally.totals(sheet.scores(), together), is_running)
   winners.any(at => sheet.candidates[at].id == candidate_id)
 }
 

@@ -1,6 +1,7 @@
 // What's saved, as claims speak of it. None of this is built, so it can't give away a private row.
 import server/private_rows
 import ../share/points { Weights }
+import ../share/running
 import ../share/sheet { Sheet }
 import ../share/tally
 import ./state { State }
@@ -47,16 +48,17 @@ pub spec fn combined(db: State, id: Str, criterion_count: Size) -> [Int] {
   range_list(0, criterion_count).map(at => team_points(db, id, at))
 }
 
-// No other candidate has a higher total under the whole team's points.
+// It's in the running, where no other candidate has a higher total under the whole team's points.
 pub spec fn is_favorite(db: State, id: Str, candidate_id: Str) -> Bool {
   sheet = sheet_of(db, id) else return false
   if not sheet.is_complete() { return false }
   scores = sheet.scores()
   together = combined(db, id, sheet.criteria.size)
+  is_running = running.true_mask(sheet)
   any at in 0..scores.size {
-    sheet.candidates[at].id == candidate_id
+    sheet.candidates[at].id == candidate_id and is_running[at]
       and (every rival in 0..scores.size {
-        tally.weighted_sum(scores[rival], together) <= tally.weighted_sum(scores[at], together)
+        not is_running[rival] or tally.weighted_sum(scores[rival], together) <= tally.weighted_sum(scores[at], together)
       })
   }
 }

@@ -2,6 +2,7 @@
 // refused if that has changed.
 import calls { Seen }
 import server/backend { Tx, User }
+import ../share/running
 import ../share/sheet { Sheet }
 import ./access { Viewer }
 import ./board { Progress }
@@ -44,8 +45,11 @@ export mutation record_choice(
 ) {
   viewer = access.viewer(db, user, id, :conclude)
   seen.check_unchanged(board.progress(db, viewer))
-  if not viewer.sheet(db).candidates.any(it => it.id == candidate_id) {
-    fail calls.invalid("Choose one of the candidates.")
+  sheet = viewer.sheet(db)
+  candidate = sheet.candidates.first_where(it => it.id == candidate_id)
+    else fail calls.invalid("Choose one of the candidates.")
+  if running.standing(sheet, candidate) is not :running {
+    fail calls.invalid("{candidate.name} is out of the running, so it can't be chosen.")
   }
 
   if not visible.has_ink(reason) and not board.is_winner(db, viewer, candidate_id) {

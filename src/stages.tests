@@ -2,10 +2,10 @@ import calls { Edit }
 import tasks
 import test_tabs { becomes_true, css }
 import server/scenarios { TestClient, kill, start }
-import ../share/sheet { Candidate, Criterion }
+import ../share/sheet { Candidate, Criterion, Minimum }
 import ./account { joined }
 import ./main { play }
-import ./scoring { add_scored, scored_shortlist, sheet_of }
+import ./scoring { add_scored, scored_shortlist, set_minimums, sheet_of }
 import ./shortlists { Details }
 import ./state { Stage }
 import ./team { seated }
@@ -16,9 +16,10 @@ with scenarios
 pub data Team { id: Text, rita: TestClient, ann: TestClient, bo: TestClient, cy: TestClient }
 
 // Rita has scored the couriers and opened weighting, and nobody has weighed yet.
-pub fn weighting_team() -> Team {
+pub fn weighting_team(support_minimum: Minimum? = none) -> Team {
   rita = joined("Rita")
   id = scored_shortlist(rita)
+  if support_minimum is not none { set_minimums(rita, id, [none, support_minimum]) }
   (ann, bo, cy) = (seated(rita, id, "Ann"), seated(rita, id, "Bo"), seated(rita, id, "Cy"))
   lock_scores(rita, id)
   Team { id, rita, ann, bo, cy }
@@ -41,11 +42,16 @@ pub fn reveal_now(researcher: TestClient, id: Str) {
 //     Bo          10      30      60         510    770    690
 //     Cy          20      70      10         510    610    810
 //     Together   100     110      90       1,790  1,970  2,130
-pub fn comparing_team() -> Team {
-  team = weighting_team()
+pub fn weighed_team(support_minimum: Minimum? = none) -> Team {
+  team = weighting_team(support_minimum)
   weigh(team.ann, team.id, [70, 10, 20])
   weigh(team.bo, team.id, [10, 30, 60])
   weigh(team.cy, team.id, [20, 70, 10])
+  team
+}
+
+pub fn comparing_team(support_minimum: Minimum? = none) -> Team {
+  team = weighed_team(support_minimum)
   reveal_now(team.rita, team.id)
   team
 }
@@ -176,6 +182,27 @@ test "the choice is the researcher's, comes after the results that they saw, and
     expect ann.send(Server.board.get(id)).choice is some(choice)
       and choice.candidate == "Cedar"
       and choice.follows_weights
+  })
+}
+
+test "a candidate that's ruled out can't be chosen, even with a reason" {
+  play(() => {
+    Team { id, rita, .. } = comparing_team(support_minimum: 5)
+    expect rita.send(choosing(rita, id, 0, each("", "It's the cheapest."))) fails e
+      and e.message == "Acme is out of the running, so it can't be chosen."
+  })
+}
+
+test "the best in the running needs no reason, though one that's ruled out has a higher total" {
+  play(() => {
+    Team { id, rita, ann, .. } = weighting_team(support_minimum: 5)
+    weigh(ann, id, [70, 10, 20])
+    reveal_now(rita, id)
+    expect rita.send(choosing(rita, id, 1)) fails e and e.field == "reason"
+    rita.send(choosing(rita, id, 2))
+    shown = ann.send(Server.board.get(id))
+    expect shown.choice?.follows_weights == true and shown.results?.winners == some([2])
+    expect shown.standings == [:ruled_out([1]), :running, :running]
   })
 }
 

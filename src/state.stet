@@ -187,8 +187,10 @@ pub State is saved_state.Stored {
     )
     proved require kept_two
 
-    kept_choice =
-      tx.keeps_rule("the choice is one of the candidates", rules.choice_is_candidate(before, after))
+    kept_choice = tx.keeps_rule(
+      "the choice is a candidate that's in the running",
+      rules.choice_is_in_the_running(before, after),
+    )
     proved require kept_choice
 
     kept_reason = tx.keeps_rule(

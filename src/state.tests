@@ -181,6 +181,13 @@ test "a choice against the weights has a reason, and one that ties for first nee
   expect choices_allowed(db, "") == ["Bolt", "Cedar"]
 }
 
+test "a candidate that's ruled out can't be chosen, and the best of the rest needs no reason" {
+  var db = sample_state(:comparing)
+  db.sheets.put("s", Private("s", with_minimums([none, 5, none])))
+  expect choices_allowed(db, "It's local.") == ["Bolt", "Cedar"]
+  expect choices_allowed(db, "") == ["Cedar"]
+}
+
 test "only the researcher invites, and only the invited join" {
   expect is_allowed("rita", :scoring, db => db.invitations.put(("s", "di@example.com"), invitation))
   expect not is_allowed(
