@@ -5,7 +5,9 @@ import ./account { joined, signed_in }
 import ./main { play }
 import ./people
 import ./scoring { add_scored }
-import ./stages { Team, choosing, comparing_team, lock_scores, reveal_now, weighting_team }
+import ./stages {
+  Team, choosing, comparing_team, lock_scores, reveal_now, weighed_team, weighting_team,
+}
 import ./team { member_id_of, seated }
 import ./weighing { weigh }
 import ./shortlists
@@ -200,6 +202,56 @@ test "someone who joins after the reveal sees the results, and can't change them
     at_last = rita.send(Server.board.get(id))
     expect at_last.gone.map(it => copy it.name) == ["Di"]
       and Board { ..at_last, gone: [] } == earlier
+  })
+}
+
+// ## Candidates that are ruled out
+
+test "a candidate that's ruled out comes last, keeps its totals and is nobody's favorite"
+    with test_tabs {
+  play(() => {
+    Team { id, rita, ann, .. } = weighed_team(support_minimum: 5)
+    tab = ann.open_tab("/shortlists/{id}")
+    expect tab.texts(css(".ranking li"))
+      == ["1 Cedar 630", "2 Bolt 590", "Out Acme 770 Ruled out: Support 4, needs 5"]
+    expect tab.texts(css(".ranking .first .name")) == ["Cedar"]
+
+    reveal_now(rita, id)
+    expect becomes_true(3s, () => tab.is_visible("Cedar is the team's favorite"))
+    expect tab.texts(css(".ranking li"))
+      == ["1 Cedar 2,130", "2 Bolt 1,970", "Out Acme 1,790 Ruled out: Support 4, needs 5"]
+    expect tab.texts(css(".outcome h3")) == ["Cedar", "Bolt", "Cedar"]
+    expect tab.texts(css(".outcome .badge")) == ["Wins", "Loses", "Wins"]
+    expect tab.texts(css(".explanation p")) == ["Prefers Bolt to Cedar by 80, mostly for Speed."]
+    expect tab.texts(css(".totals thead th")) == ["Weights", "Acme (out)", "Bolt", "Cedar"]
+    expect tab.texts(css(".totals tbody tr > *")).join(" ")
+      == "Ann 770 590 630 Bo 510 770 690 Cy 510 610 810 Combined 1,790 1,970 2,130"
+    expect tab.texts(css(".totals mark")) == ["630", "770", "810", "2,130"]
+
+    desk = rita.open_tab("/shortlists/{id}")
+    desk.click("Record the choice")
+    expect desk.is_disabled(css("fieldset .row:first-child input")) and desk.is_checked("Cedar")
+    expect desk.texts(css("fieldset .badge")) == ["Ruled out", "Team's favorite"]
+  })
+}
+
+test "a score that equals its minimum changes nothing" with test_tabs {
+  play(() => {
+    Team { id, ann, .. } = comparing_team(support_minimum: 4)
+    tab = ann.open_tab("/shortlists/{id}")
+    expect tab.texts(css(".ranking li")) == ["1 Cedar 2,130", "2 Bolt 1,970", "3 Acme 1,790"]
+    expect tab.texts(css(".explanation p"))[0] == "Prefers Acme to Cedar by 140, mostly for Price."
+  })
+}
+
+test "a candidate that's out doesn't make a tie" with test_tabs {
+  play(() => {
+    Team { id, ann, .. } = weighting_team(support_minimum: 5)
+    tab = ann.open_tab("/shortlists/{id}")
+    tab.type("Price points", "50")
+    tab.type("Support points", "30")
+    expect tab.texts(css(".ranking .total")) == ["570", "430", "570"]
+    expect tab.texts(css(".ranking .name")) == ["Cedar", "Bolt", "Acme"]
   })
 }
 

@@ -242,6 +242,8 @@ test "the team sees the minimums, and each score that misses one" with test_tabs
       "5 Below minimum Acme fact 3",
       "5 Below minimum Bolt fact 1",
     ]
+    expect phone.texts(css(".scores .why-out"))
+      == ["Ruled out: Support 4, needs 5; Speed 5, needs 6", "Ruled out: Price 5, needs 6"]
     expect desk.is_disabled("Open weighting") and desk.has_text(css(".callout"), "Only one")
 
     desk.click("Edit Price")

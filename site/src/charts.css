@@ -48,3 +48,9 @@
 }
 .first .place { background: var(--foreground); color: var(--background); print-color-adjust: exact }
 .first .name { font-weight: 600 }
+
+.out { color: var(--muted-foreground) }
+.out .place { border: 1px dashed; background: none; font-size: .6875rem }
+.out .total { font-weight: 400 }
+.out .bar > * { filter: grayscale(1); opacity: .45 }
+.why-out { grid-column: 2 / -1 }

@@ -1,7 +1,9 @@
 // The drawings. A criterion has the same color in all of them, which goes by its position.
 import ../../share/points { budget }
+import ../../share/running { Standing }
 import ../../share/sheet { Criterion, Sheet, top_score }
 import ../../share/tally
+import ./standings { why_out }
 
 pub view Swatch(criterion: Int) {
   <span class="swatch criterion-{criterion}" aria-hidden="true"></span>
@@ -36,24 +38,30 @@ pub view WeightsBar(criteria: List<Criterion>, weights: List<Int>) {
   </div>
 }
 
-// Lists the candidates from the highest total down. A full bar would be all tens.
-pub view Ranking(sheet: Sheet, weights: List<Int>) {
+// Lists the candidates from the highest total down, with those that are out last. A full bar would
+// be all tens.
+pub view Ranking(sheet: Sheet, standings: List<Standing>, weights: List<Int>) {
   live scores = sheet.scores()
   live totals = tally.totals(@scores, weights)
-  live order = List.filled_by(@totals.size, at => at).sorted_by(at => -@totals[at])
+  live order = List.filled_by(@totals.size, at => at).sorted_by(at => (standings[at] is not :running, -@totals[at]))
+  live ranked_totals = @order.filter(at => standings[at] is :running).map(at => @totals[at])
 
   <ol class="ranking">
     for candidate in @order {
       total = @totals[candidate]
-      place = tally.place(@totals, total)
-      <li class.first={place == 1}>
-        <span class="place">"{place}"</span>
+      is_out = standings[candidate] is not :running
+      place = tally.place(@ranked_totals, total)
+      <li class.first={not is_out and place == 1} class.out={is_out}>
+        <span class="place">if is_out { "Out" } else { "{place}" }</span>
         <span class="name">
           {sheet.candidates[candidate].name}
-          if @totals.count(other => other == total) > 1 { " " <span class="badge">"Tied"</span> }
+          if not is_out and @ranked_totals.count(other => other == total) > 1 { " " <span class="badge">"Tied"</span> }
         </span>
         <b class="total">{total.with_commas()}</b>
         <TotalBar criteria={sheet.criteria} scores={@scores[candidate]} weights={weights}/>
+        if why_out(sheet, sheet.candidates[candidate], standings[candidate]) is some(why) {
+          <small class="why-out">{why}</small>
+        }
       </li>
     }
   </ol>

@@ -9,6 +9,7 @@ import ../../src/board { Board, Progress, RecordedChoice }
 import ../../src/results { Results }
 import ../../src/stages
 import ./layout { FormButtons }
+import ./standings { OutBadge }
 
 // These are one draft, so that a reason never comes back beside another candidate.
 data Pick { candidate_id: Text, reason: stages.Reason }
@@ -48,10 +49,12 @@ pub view ChoiceDialog(board: Board, results: Results, seen: Seen<Progress>, on.c
                 name="picked"
                 value={candidate.id}
                 checked={edit @draft.candidate_id}
+                disabled={board.standings[at] is not :running}
                 required
               />
               {candidate.name}
             </label>
+            <OutBadge standing={board.standings[at]}/>
             if results.winners.has(at) {
               <span class="badge success">
                 if results.winners.size > 1 { "Tied for first" } else { "Team's favorite" }

@@ -5,7 +5,7 @@ import ../../share/sheet { Candidate, Criterion, Sheet }
 import ../../src/results { Disagreement, Outcome }
 import ./charts { Swatch, WeightsBar, percent }
 
-pub view OutcomeCard(sheet: Sheet, name: Text, outcome: Outcome, is_tie: Bool) {
+pub view OutcomeCard(sheet: Sheet, name: Text, outcome: Outcome, is_tie: Bool, is_any_out: Bool) {
   live weights = outcome.ballot.weights
 
   <li class="card outcome">
@@ -20,7 +20,10 @@ pub view OutcomeCard(sheet: Sheet, name: Text, outcome: Outcome, is_tie: Bool) {
     </div>
     <div class="stack why">
       if outcome.disagreements.is_empty() {
-        <p class="muted">"These weights and the team's put the same candidate first."</p>
+        <p class="muted">
+          "These weights and the team's put the same candidate first"
+          if is_any_out { ", of those in the running." } else { "." }
+        </p>
       }
       for at, disagreement in outcome.disagreements key at {
         <Explanation sheet={sheet} disagreement={disagreement}/>

@@ -2,6 +2,7 @@
 import fields
 import locale
 import extra/data_table
+import ../../share/running { Standing }
 import ../../share/sheet { Sheet, top_score }
 import ../../share/tally
 import ../../src/board { Board }
@@ -24,7 +25,7 @@ pub view ResultsPanel(board: Board, results: Results) {
     </p>
   }
   <div class="columns overview">
-    <Verdict sheet={board.sheet} results={results}/>
+    <Verdict sheet={board.sheet} standings={board.standings} results={results}/>
     <CombinedWeights sheet={board.sheet} results={results}/>
   </div>
   <section class="stack">
@@ -41,6 +42,7 @@ pub view ResultsPanel(board: Board, results: Results) {
           name={member_name(board, outcome.ballot.member_id)}
           outcome={outcome}
           is_tie={results.winners.size > 1}
+          is_any_out={board.standings.any(it => it is not :running)}
         />
       }
     </ul>
@@ -54,13 +56,15 @@ pub view ResultsPanel(board: Board, results: Results) {
   </section>
 }
 
-view Verdict(sheet: Sheet, results: Results) {
+view Verdict(sheet: Sheet, standings: List<Standing>, results: Results) {
   live names = locale.list(sheet.candidate_names(results.winners))
 
   <div class="card stack wide">
     <hgroup>
       <h2 class="headline">
-        if results.winners.size == 1 {
+        if standings.count(it => it is :running) == 1 {
+          "{@names} is the only one left in the running"
+        } else if results.winners.size == 1 {
           "{@names} is the team's favorite"
         } else {
           "{@names} tie as the team's favorite"
@@ -70,7 +74,7 @@ view Verdict(sheet: Sheet, results: Results) {
         "Totals under the combined weights, out of {(top_score * results.combined.sum()).with_commas()}."
       </p>
     </hgroup>
-    <Ranking sheet={sheet} weights={results.combined}/>
+    <Ranking sheet={sheet} standings={standings} weights={results.combined}/>
   </div>
 }
 
@@ -94,7 +98,7 @@ view CombinedWeights(sheet: Sheet, results: Results) {
   </div>
 }
 
-data TotalsRow { id: Text, name: Text, totals: List<Int> }
+data TotalsRow { id: Text, name: Text, totals: List<Int>, favorites: List<Int> }
 
 TotalsRow is fields.Fields
 
@@ -103,37 +107,43 @@ fn totals_rows(board: Board, results: Results) -> List<TotalsRow> {
     id: it.ballot.member_id,
     name: member_name(board, it.ballot.member_id),
     totals: it.totals,
+    favorites: it.favorites,
   })
 
   rows.push(TotalsRow {
     id: "team",
     name: "Combined",
     totals: tally.totals(board.sheet.scores(), results.combined),
+    favorites: results.winners,
   })
 
   rows
 }
 
-fn totals_columns(sheet: Sheet) -> List<data_table.Column> {
-  var columns =
-    sheet.candidates.map(it => data_table.column(it.id, it.name, numeric: true, has_data: false))
-  columns.insert(0, data_table.column("name", "Weights", sortable: false))
+fn totals_columns(board: Board) -> List<data_table.Column> {
+  var columns: List<data_table.Column> = [data_table.column("name", "Weights", sortable: false)]
+  for at, candidate in board.sheet.candidates {
+    var label = Text(candidate.name)
+    if board.standings[at] is not :running { label += " (out)" }
+    columns.push(data_table.column(candidate.id, label, numeric: true, has_data: false))
+  }
+
   columns
 }
 
 view TotalsTable(board: Board, results: Results) {
   live rows = totals_rows(board, results)
-  live columns = totals_columns(board.sheet)
+  live columns = totals_columns(board)
   live table = data_table.table(@rows, row => row.id, @columns)
 
   <data_table.Table table={@table} label="Every total" cards={false} class="totals pin-first">
     view cell(row, field) {
       if board.sheet.candidates.find_where(it => it.id == field) is some(at) {
         total = row.totals[at]
-        if total == row.totals.max() {
+        if row.favorites.has(at) {
           <mark>{total.with_commas()}</mark>
         } else {
-          {total.with_commas()}
+          <span class.muted={board.standings[at] is not :running}>{total.with_commas()}</span>
         }
       } else {
         <span class="who" class.team-row={row.id == "team"}>{row.name}</span>

@@ -1,5 +1,6 @@
 .cell { display: grid; gap: .125rem; min-width: 6rem; align-content: start }
 .cell small { color: var(--muted-foreground); font-weight: 400; overflow-wrap: anywhere }
+.cell .why-out { color: var(--foreground) }
 .cell .badge { justify-self: start }
 
 @media (min-width: 48rem) {

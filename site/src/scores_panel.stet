@@ -2,21 +2,23 @@
 import fields
 import icons { Icon }
 import extra/data_table
+import ../../share/running { Standing }
 import ../../share/sheet {
   Candidate, Criterion, Rating, Sheet, max_candidates, max_criteria, top_score,
 }
 import ../../src/board { Board }
 import ./charts { Swatch }
 import ./sheet_dialogs { CandidateDialog, CriterionDialog }
+import ./standings { why_out }
 
 pub view ScoresPanel(board: Board) {
   live may_edit = board.allowed.has(:prepare)
 
-  <Candidates id={board.id} sheet={board.sheet} may_edit={@may_edit}/>
+  <Candidates id={board.id} sheet={board.sheet} standings={board.standings} may_edit={@may_edit}/>
   <Criteria id={board.id} sheet={board.sheet} may_edit={@may_edit}/>
 }
 
-view Candidates(id: Text, sheet: Sheet, may_edit: Bool) {
+view Candidates(id: Text, sheet: Sheet, standings: List<Standing>, may_edit: Bool) {
   var is_adding = false
   var editing_id: Text? = none
 
@@ -32,7 +34,7 @@ view Candidates(id: Text, sheet: Sheet, may_edit: Bool) {
         </button>
       }
     </header>
-    <ScoreTable sheet={sheet} may_edit={may_edit} on.pick={@editing_id = value}/>
+    <ScoreTable sheet={sheet} standings={standings} may_edit={may_edit} on.pick={@editing_id = value}/>
   </section>
   if @is_adding {
     <CandidateDialog id={id} sheet={sheet} saved={none} on.close={@is_adding = false}/>
@@ -42,7 +44,7 @@ view Candidates(id: Text, sheet: Sheet, may_edit: Bool) {
   }
 }
 
-data ScoreRow { candidate: Candidate }
+data ScoreRow { candidate: Candidate, why_out: Text? }
 
 ScoreRow is fields.Fields
 
@@ -61,8 +63,12 @@ fn score_columns(criteria: [Criterion], may_edit: Bool) -> List<data_table.Colum
   columns
 }
 
-view ScoreTable(sheet: Sheet, may_edit: Bool, on.pick: Text) {
-  live rows = sheet.candidates.map(candidate => ScoreRow { candidate })
+view ScoreTable(sheet: Sheet, standings: List<Standing>, may_edit: Bool, on.pick: Text) {
+  live rows = List.filled_by(sheet.candidates.size, at => ScoreRow {
+    candidate: sheet.candidates[at],
+    why_out: why_out(sheet, sheet.candidates[at], standings[at]),
+  })
+
   live columns = score_columns(sheet.criteria, may_edit)
   live table = data_table.table(@rows, row => row.candidate.id, @columns)
 
@@ -85,7 +91,11 @@ view ScoreTable(sheet: Sheet, may_edit: Bool, on.pick: Text) {
           <Icon name={icons.pencil}/>
         </button>
       } else {
-        <div class="cell"><strong>{candidate.name}</strong><small>{candidate.note}</small></div>
+        <div class="cell">
+          <strong>{candidate.name}</strong>
+          if row.why_out is some(why) { <small class="why-out">{why}</small> }
+          <small>{candidate.note}</small>
+        </div>
       }
     }
   </data_table.Table>

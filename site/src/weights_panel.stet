@@ -5,11 +5,12 @@ import editing { Draft }
 import locale
 import widgets/toasts
 import ../../share/points { Points, budget, scaled_to_budget, spent }
+import ../../share/running { Standing }
 import ../../share/sheet { Sheet }
 import ../../src/weighing
 import ./charts { Ranking, Swatch, WeightsBar }
 
-pub view WeightsPanel(id: Text, sheet: Sheet, saved: List<Points>) {
+pub view WeightsPanel(id: Text, sheet: Sheet, standings: List<Standing>, saved: List<Points>) {
   var draft = Draft.of(saved)
 
   // A blank field is 0 points. While another doesn't read, nothing may be worked out from `given`.
@@ -70,7 +71,7 @@ pub view WeightsPanel(id: Text, sheet: Sheet, saved: List<Points>) {
         </button>
       </footer>
     </form>
-    <Preview sheet={sheet} given={@given} is_misread={@misread is not none}/>
+    <Preview sheet={sheet} standings={standings} given={@given} is_misread={@misread is not none}/>
   </div>
 }
 
@@ -137,7 +138,7 @@ fn minimum_in_words(sheet: Sheet, at: Int) -> Text? {
   "Minimum {minimum}, missed by {locale.list(failing)}"
 }
 
-view Preview(sheet: Sheet, given: List<Points>, is_misread: Bool) {
+view Preview(sheet: Sheet, standings: List<Standing>, given: List<Points>, is_misread: Bool) {
   <div class="card stack preview">
     <hgroup>
       <h2>"Your ranking"</h2>
@@ -148,7 +149,7 @@ view Preview(sheet: Sheet, given: List<Points>, is_misread: Bool) {
     } else if spent(given) == 0 {
       <p class="empty">"Give out some points to see who comes first."</p>
     } else {
-      <Ranking sheet={sheet} weights={points.as_numbers(given)}/>
+      <Ranking sheet={sheet} standings={standings} weights={points.as_numbers(given)}/>
     }
   </div>
 }
