@@ -223,6 +223,8 @@ test "a candidate that's ruled out comes last, keeps its totals and is nobody's 
     expect tab.texts(css(".outcome h3")) == ["Cedar", "Bolt", "Cedar"]
     expect tab.texts(css(".outcome .badge")) == ["Wins", "Loses", "Wins"]
     expect tab.texts(css(".explanation p")) == ["Prefers Bolt to Cedar by 80, mostly for Speed."]
+    expect tab.texts(css(".costs")) == ["Acme would have led by 140."]
+      and tab.count(css(".outcome:first-child .costs")) == 1
     expect tab.texts(css(".totals thead th")) == ["Weights", "Acme (out)", "Bolt", "Cedar"]
     expect tab.texts(css(".totals tbody tr > *")).join(" ")
       == "Ann 770 590 630 Bo 510 770 690 Cy 510 610 810 Combined 1,790 1,970 2,130"
@@ -241,6 +243,19 @@ test "a score that equals its minimum changes nothing" with test_tabs {
     tab = ann.open_tab("/shortlists/{id}")
     expect tab.texts(css(".ranking li")) == ["1 Cedar 2,130", "2 Bolt 1,970", "3 Acme 1,790"]
     expect tab.texts(css(".explanation p"))[0] == "Prefers Acme to Cedar by 140, mostly for Price."
+  })
+}
+
+test "what a minimum cost is shown beside winners that tie" with test_tabs {
+  play(() => {
+    Team { id, rita, ann, .. } = weighting_team(support_minimum: 5)
+    weigh(ann, id, [60, 10, 30])
+    reveal_now(rita, id)
+    tab = ann.open_tab("/shortlists/{id}")
+    expect tab.texts(css(".ranking li"))
+      == ["1 Bolt Tied 630", "1 Cedar Tied 630", "Out Acme 730 Ruled out: Support 4, needs 5"]
+    expect tab.texts(css(".overview .costs li")) == ["Acme would have led by 100."]
+    expect tab.texts(css(".outcome .badge")) == ["Ties for first"]
   })
 }
 

@@ -8,14 +8,23 @@ pub data Ballot { member_id: Text, name: Text, is_me: Bool, weights: List<Int> }
 // Why someone prefers `favorite` to `winner`.
 pub data Disagreement { favorite: Int, winner: Int, leads: List<Int>, main_reasons: List<Int> }
 
+// A candidate that's out, and would have led those in the running by `lead`, or tied if that's 0.
+pub data Cost { key candidate: Int, lead: Int }
+
 pub data Outcome {
   ballot: Ballot,
   totals: List<Int>,
   favorites: List<Int>,
   disagreements: List<Disagreement>,  // none if one of their favorites wins
+  costs: List<Cost>,
 }
 
-pub data Results { combined: List<Int>, winners: List<Int>, outcomes: List<Outcome> }
+pub data Results {
+  combined: List<Int>,
+  winners: List<Int>,
+  costs: List<Cost>,
+  outcomes: List<Outcome>,
+}
 
 pub fn work_out(
   scores: [List<Int>],
@@ -50,7 +59,8 @@ pub fn work_out(
 
   everyones = ballots.map(ballot => copy ballot.weights)
   combined = tally.combined(everyones, criterion_count)
-  winners = tally.leaders(tally.totals(scores, combined), is_running)
+  totals = tally.totals(scores, combined)
+  winners = tally.leaders(totals, is_running)
   outcomes = ballots.map(ballot => outcome(scores, is_running, winners, ballot))
   prove every winner in winners {
     every rival in 0..scores.size {
@@ -65,7 +75,7 @@ pub fn work_out(
     tally.unanimity_carries(scores[rival], scores[winner], everyones, combined)
   }
 
-  Results { combined, winners, outcomes }
+  Results { combined, winners, costs: costs(totals, is_running, winners), outcomes }
 }
 
 fn outcome(scores: [List<Int>], is_running: [Bool], winners: [Int], ballot: Ballot) -> Outcome {
@@ -80,6 +90,7 @@ fn outcome(scores: [List<Int>], is_running: [Bool], winners: [Int], ballot: Ball
   claim every found in result.disagreements { rings_true(found, scores, ballot.weights) }
   claim result.ballot == ballot
   claim has_true_favorites(result, scores, is_running)
+  claim are_true_costs(result.costs, result.favorites, scores, is_running, ballot.weights)
   claim explains_each_pair(result, winners)
   claim every found in result.disagreements { names_largest_leads(found, scores, ballot.weights) }
 
@@ -94,7 +105,18 @@ fn outcome(scores: [List<Int>], is_running: [Bool], winners: [Int], ballot: Ball
     }
   }
 
-  Outcome { ballot, totals, favorites, disagreements }
+  Outcome { ballot, totals, costs: costs(totals, is_running, favorites), favorites, disagreements }
+}
+
+fn costs(totals: [Int], is_running: [Bool], leaders: [Int]) -> List<Cost> {
+  require is_running.size == totals.size
+  require leaders.all(at => 0 <= at < totals.size)
+
+  leader = leaders.first() else return []
+  List
+    .filled_by(totals.size, at => at)
+    .filter(at => not is_running[at] and totals[at] >= totals[leader])
+    .map(at => Cost { candidate: at, lead: totals[at] - totals[leader] })
 }
 
 fn explain(scores: [List<Int>], favorite: Int, winner: Int, weights: [Int]) -> Disagreement {
@@ -123,8 +145,12 @@ pub spec fn follows_from(found: Results, scores: [List<Int>], is_running: [Bool]
       found.combined[at] == found.outcomes.sum(person => person.ballot.weights[at])
     })
     and are_best(found.winners, scores, is_running, found.combined)
+    and are_true_costs(found.costs, found.winners, scores, is_running, found.combined)
     and (every person in found.outcomes {
       has_true_favorites(person, scores, is_running)
+        and are_true_costs(
+          person.costs, person.favorites, scores, is_running, person.ballot.weights,
+        )
         and explains_each_pair(person, found.winners)
         and (every disagreement in person.disagreements {
           names_largest_leads(disagreement, scores, person.ballot.weights)
@@ -156,6 +182,30 @@ spec fn has_true_favorites(person: Outcome, scores: [List<Int>], is_running: [Bo
     and person.totals.size == scores.size
     and (every at in 0..scores.size {
       person.totals[at] == tally.weighted_sum(scores[at], person.ballot.weights)
+    })
+}
+
+// Each candidate that's out and does at least as well as the best is named once, with the gap. No
+// other is.
+spec fn are_true_costs(
+  found: [Cost],
+  best: [Int],
+  scores: [List<Int>],
+  is_running: [Bool],
+  weights: [Int],
+) -> Bool {
+  totals =
+    scores.map(row => if row.size == weights.size { tally.weighted_sum(row, weights) } else { 0 })
+  is_running.size == scores.size
+    and found.all_distinct(cost => cost.candidate)
+    and (every cost in found { 0 <= cost.candidate < scores.size })
+    and (every leader in best {
+      0 <= leader < scores.size
+        and (every cost in found { cost.lead == totals[cost.candidate] - totals[leader] })
+        and (every at in 0..scores.size {
+          found.any(cost => cost.candidate == at)
+            == (not is_running[at] and totals[at] >= totals[leader])
+        })
     })
 }
 

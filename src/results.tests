@@ -9,6 +9,16 @@ fn ballot(halves: (Level, Level)) -> Ballot {
   Ballot { member_id: "", name: "", is_me: false, weights }
 }
 
+fn expect_costs(found: [Cost], totals: [Int], runners: [Int]) {
+  var expected = List<Cost>()
+  for at, total in totals {
+    lead = runners.map(runner => total - totals[runner]).min() else panic("one is in the running")
+    if not runners.has(at) and lead >= 0 { expected.push(Cost { candidate: at, lead }) }
+  }
+
+  expect found == expected
+}
+
 test "everyone who would rather have had another candidate is told why, and nobody else is" (
   sheet: [[Level; 3]; 4],
   team: [(Level, Level); 3],
@@ -25,7 +35,9 @@ test "everyone who would rather have had another candidate is told why, and nobo
       == (is_running[at] and together[at] == runners.map(it => together[it]).max())
   }
 
+  expect_costs(found.costs, together, runners)
   for person in found.outcomes {
+    expect_costs(person.costs, person.totals, runners)
     best = runners.map(at => person.totals[at]).max()
     expect person.favorites == runners.filter(at => person.totals[at] == best)
     is_content = found.winners.any(winner => person.totals[winner] == best)

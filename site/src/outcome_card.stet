@@ -4,6 +4,7 @@ import locale
 import ../../share/sheet { Candidate, Criterion, Sheet }
 import ../../src/results { Disagreement, Outcome }
 import ./charts { Swatch, WeightsBar, percent }
+import ./standings { Costs }
 
 pub view OutcomeCard(sheet: Sheet, name: Text, outcome: Outcome, is_tie: Bool, is_any_out: Bool) {
   live weights = outcome.ballot.weights
@@ -19,6 +20,7 @@ pub view OutcomeCard(sheet: Sheet, name: Text, outcome: Outcome, is_tie: Bool, i
       </p>
     </div>
     <div class="stack why">
+      <Costs sheet={sheet} costs={outcome.costs}/>
       if outcome.disagreements.is_empty() {
         <p class="muted">
           "These weights and the team's put the same candidate first"

@@ -10,6 +10,7 @@ import ../../src/results { Results }
 import ./charts { Ranking, Swatch, WeightsBar }
 import ./names { distinct_name, member_name }
 import ./outcome_card { OutcomeCard }
+import ./standings { Costs }
 
 pub view ResultsPanel(board: Board, results: Results) {
   live absent = board.members
@@ -74,6 +75,7 @@ view Verdict(sheet: Sheet, standings: List<Standing>, results: Results) {
         "Totals under the combined weights, out of {(top_score * results.combined.sum()).with_commas()}."
       </p>
     </hgroup>
+    <Costs sheet={sheet} costs={results.costs}/>
     <Ranking sheet={sheet} standings={standings} weights={results.combined}/>
   </div>
 }

@@ -1,11 +1,25 @@
-// How the page says that a candidate is out of the running.
+// How the page says that a candidate is out of the running, and what that cost.
 import ../../share/running { Standing }
 import ../../share/sheet { Candidate, Sheet }
+import ../../src/results { Cost }
 
 pub view OutBadge(standing: Standing) {
   match standing {
     :running => {}
     :ruled_out(_) => <span class="badge">"Ruled out"</span>
+  }
+}
+
+pub view Costs(sheet: Sheet, costs: List<Cost>) {
+  if not costs.is_empty() {
+    <ul class="costs">
+      for cost in costs.sorted_by(it => -it.lead) {
+        <li>
+          "{sheet.candidates[cost.candidate].name} would have "
+          if cost.lead == 0 { "tied." } else { "led by {cost.lead.with_commas()}." }
+        </li>
+      }
+    </ul>
   }
 }
 
