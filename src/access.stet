@@ -15,6 +15,7 @@ pub type Action =
   | leave
   | manage_team
   | prepare
+  | drop_or_return
   | reveal_weights
   | conclude
   | call_off
@@ -35,6 +36,7 @@ table refusal(action: Action, is_researcher: Bool, stage: Stage) -> Str? {
   :manage_team    | _     | :scoring or :weighting or :comparing => none
   :prepare        | _     | :scoring                             => none
   :prepare        | _     | _                                    => "Weighting has opened, so the shortlist and its scores are locked."
+  :drop_or_return | _ | :weighting or :comparing => none
   :reveal_weights | _     | :weighting                           => none
   :conclude       | _     | :comparing                           => none  // They record the choice, or else reopen weighting.
   :call_off       | _     | :weighting or :comparing             => none
@@ -107,7 +109,7 @@ spec fn may(user_id: Str, action: Action, shortlist: Shortlist) -> Bool {
     :prepare => is_researcher and shortlist.stage is :scoring
     :reveal_weights => is_researcher and shortlist.stage is :weighting
     :conclude => is_researcher and shortlist.stage is :comparing
-    :call_off => is_researcher and shortlist.stage is :weighting | :comparing
+    :drop_or_return | :call_off => is_researcher and shortlist.stage is :weighting | :comparing
   }
 }
 

@@ -4,6 +4,7 @@ import server/scenarios { TestClient, anonymous }
 import server/two_worlds
 import ../share/sheet { Candidate, Criterion, Sheet }
 import ./account { joined, signed_in }
+import ./drops { dropping, returning }
 import ./main { play }
 import ./people { invited }
 import ./scoring { add_scored, scored_shortlist, sheet_of }
@@ -252,6 +253,8 @@ fn add_later_stages(researcher: TestClient, member: TestClient, name: Str) {
     reveal_now(researcher, id)
   }
 
+  researcher.send(dropping(researcher, ids[2], 1, "{name} drop"))
+  researcher.send(returning(researcher, ids[2], 1))
   researcher.send(choosing(researcher, ids[0], 2, "{name} reason"))
   researcher.send(Server.stages.reopen_weighting(ids[1], seen_now(researcher, ids[1])))
   member.send(Server.weighing.take_back(ids[1], Seen.of(points_of(member, ids[1]))))

@@ -1,7 +1,7 @@
 // All that someone sees of one shortlist. It's a single query, so a screen never mixes two stages.
 import server/backend { User }
 import ../share/points { Points }
-import ../share/running { Standing }
+import ../share/running { LogEntry, Standing }
 import ../share/sheet { Sheet }
 import ./access { Action, Viewer }
 import ./account
@@ -33,6 +33,7 @@ pub data Board {
   allowed: List<Action>,
   sheet: Sheet,
   standings: List<Standing>,  // one for each candidate
+  drop_log: List<LogEntry>,
   members: List<Member>,
   gone: List<FormerMember>,
   shared_names: List<Text>,  // The results give an address beside each of these.
@@ -45,7 +46,11 @@ pub data Board {
 
 export query get(user: User, db: State, id: Text) -> Board {
   claim if succeeds { saved.sheet_of(db, id) == result.sheet }
-  claim if succeeds { running.are_true_standings(result.standings, result.sheet) }
+  claim if succeeds { db.shortlists.row(id)?.drop_log == some(result.drop_log) }
+  claim if succeeds {
+    running.are_true_standings(result.standings, result.sheet, result.drop_log)
+  }
+
   claim if succeeds {
     if saved.weights_of(db, id, user.id) is some(own) {
       result.my_points == own
@@ -95,8 +100,9 @@ export query get(user: User, db: State, id: Text) -> Board {
     researcher_address: address_book.of(db, shortlist.researcher_id),
     is_researcher: viewer.is_researcher(),
     allowed: viewer.allowed(),
-    standings: running.standings(sheet),
+    standings: running.standings(sheet, shortlist.drop_log),
     sheet,
+    drop_log: shortlist.drop_log,
     members: present,
     gone: former,
     shared_names: visible.shared_names(all_names(researcher, present, former)),
@@ -149,13 +155,14 @@ pub fn progress(db: State, viewer: Viewer) -> Progress {
 }
 
 fn revealed_results(db: State, viewer: Viewer) -> Results? {
+  proved require db.shortlists.row(viewer.shortlist_id) == viewer.shortlist
   claim (result is not none) == (viewer.shortlist.stage is :comparing | :decided)
   claim if result is some(found) { are_true_results(found, db, viewer.shortlist_id) }
 
   if not viewer.shortlist.stage.shows_weights() { return none }
   sheet = viewer.sheet(db)
   counted = ballots(db, viewer)
-  is_running = running.mask(running.standings(sheet))
+  is_running = running.mask(sheet, viewer.shortlist.drop_log)
   found = results.work_out(sheet.scores(), is_running, sheet.criteria.size, counted)
   prove every at in 0..sheet.criteria.size {
     found.combined[at] == counted.sum(it => it.weights.get(at) else 0)
@@ -191,6 +198,7 @@ fn ballot(db: State, viewer: Viewer, member_id: Str) -> Ballot? {
 }
 
 pub fn is_winner(db: State, viewer: Viewer, candidate_id: Str) -> Bool {
+  proved require db.shortlists.row(viewer.shortlist_id) == viewer.shortlist
   claim result
     == (viewer.shortlist.stage.shows_weights()
       and saved.is_favorite(db, viewer.shortlist_id, candidate_id))
@@ -207,6 +215,8 @@ pub fn chosen_name(db: State, viewer: Viewer) -> Text? {
 }
 
 fn recorded_choice(db: State, viewer: Viewer) -> RecordedChoice? {
+  proved require db.shortlists.row(viewer.shortlist_id) == viewer.shortlist
+
   choice = try viewer.shortlist.choice
   RecordedChoice {
     candidate: try chosen_name(db, viewer),
@@ -219,9 +229,10 @@ fn recorded_choice(db: State, viewer: Viewer) -> RecordedChoice? {
 // ## What the claims mean
 
 spec fn are_true_results(found: Results, db: State, id: Str) -> Bool {
-  saved.sheet_of(db, id) is some(sheet)
+  db.shortlists.row(id) is some(shortlist)
+    and saved.sheet_of(db, id) is some(sheet)
     and sheet.is_complete()
-    and results.follows_from(found, sheet.scores(), running.true_mask(sheet))
+    and results.follows_from(found, sheet.scores(), running.true_mask(sheet, shortlist.drop_log))
     and found.combined == saved.combined(db, id, sheet.criteria.size)
     and are_saved_ballots(found.outcomes.map(person => person.ballot), db, id)
 }

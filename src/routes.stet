@@ -4,6 +4,7 @@ import server/http
 import ./account
 import ./account_mail
 import ./board
+import ./drops
 import ./people
 import ./reset
 import ./scoring
@@ -24,6 +25,7 @@ pub fn config() -> http.Config {
 pub fn add(edit router: backend.Router) {
   account.add_routes(edit router)
   board.add_routes(edit router)
+  drops.add_routes(edit router)
   people.add_routes(edit router)
   reset.add_routes(edit router)
   scoring.add_routes(edit router)

@@ -6,7 +6,7 @@ import ../share/sheet { Sheet }
 import ../share/tally
 import ./account
 import ./saved
-import ./state { Departure, Stage, State }
+import ./state { Departure, Shortlist, Stage, State }
 import ./visible
 
 pub fn only_researcher_changes_shortlist(before: State, after: State, user_id: Str) -> Bool {
@@ -106,11 +106,55 @@ pub fn opens_with_two_running(before: State, after: State) -> Bool {
   })
 }
 
+// The sheet is locked, so this log is all that can change who is in the running.
+pub fn drop_log_only_grows(before: State, after: State, time: Moment) -> Bool {
+  after.shortlists.all_changes(before.shortlists, (_, old_row, new_row) => {
+    (some(was), some(now)) = (old_row, new_row) else return true
+    if now.drop_log == was.drop_log { return true }
+    entry = now.drop_log.last() else return false
+    was.stage is :weighting | :comparing
+      and now == Shortlist { ..was, drop_log: was.drop_log + [entry] }
+      and entry.made_at == time
+      and entry.round == was.round
+      and entry.is_after_reveal == not (was.stage is :weighting and was.round <= 1)
+  })
+}
+
+pub fn drops_and_returns_fit(before: State, after: State) -> Bool {
+  after.shortlists.all_changes(before.shortlists, (id, old_row, new_row) => {
+    (some(was), some(now)) = (old_row, new_row) else return true
+    if now.drop_log == was.drop_log { return true }
+    entry = now.drop_log.last() else return false
+    sheet = sheet_of(before, id) else return false
+    candidate = sheet.candidates.first_where(it => it.id == entry.candidate_id) else return false
+    match (running.standing(sheet, was.drop_log, candidate), entry.event) {
+      (:running, :drop(reason)) => visible.has_ink(reason) and now.drop_log.count(it => it.event is :drop(_)) <= 24
+      (:dropped(_), :bring_back) => true
+      else => false
+    }
+  })
+}
+
+// A proof starts from any rows at all, so this asks nothing where there was already nobody.
+pub fn someone_is_running(before: State, after: State) -> Bool {
+  after.shortlists.all_changes(before.shortlists, (id, _, _) => {
+    lacks_runner(before, id) or not lacks_runner(after, id)
+  })
+}
+
+fn lacks_runner(db: State, id: Str) -> Bool {
+  shortlist = db.shortlists.get(id) else return false
+  if shortlist.stage is :scoring { return false }
+  sheet = sheet_of(db, id) else return true
+  not sheet.candidates.any(it => running.standing(sheet, shortlist.drop_log, it) is :running)
+}
+
 pub fn choice_is_in_the_running(before: State, after: State) -> Bool {
   after.shortlists.all_changes(before.shortlists, (id, _, new_row) => {
-    choice = new_row?.choice else return true
+    now = new_row else return true
+    choice = now.choice else return true
     sheet = sheet_of(after, id) else return false
-    sheet.candidates.any(it => it.id == choice.candidate_id and running.standing(sheet, it) is :running)
+    sheet.candidates.any(it => it.id == choice.candidate_id and running.standing(sheet, now.drop_log, it) is :running)
   })
 }
 
@@ -125,11 +169,12 @@ pub fn upsets_have_reasons(before: State, after: State) -> Bool {
 fn is_favorite(db: State, id: Str, candidate_id: Str) -> Bool {
   claim result == saved.is_favorite(db, id, candidate_id)
 
+  shortlist = db.shortlists.get(id) else return false
   sheet = sheet_of(db, id) else return false
   if not sheet.is_complete() { return false }
   together = List.filled_by(sheet.criteria.size, at => team_points(db, id, at))
   prove identical(together, saved.combined(db, id, sheet.criteria.size))
-  is_running = running.mask(running.standings(sheet))
+  is_running = running.mask(sheet, shortlist.drop_log)
   winners = tally.leaders(tally.totals(sheet.scores(), together), is_running)
   winners.any(at => sheet.candidates[at].id == candidate_id)
 }

@@ -50,11 +50,12 @@ pub spec fn combined(db: State, id: Str, criterion_count: Size) -> [Int] {
 
 // It's in the running, where no other candidate has a higher total under the whole team's points.
 pub spec fn is_favorite(db: State, id: Str, candidate_id: Str) -> Bool {
+  shortlist = db.shortlists.row(id) else return false
   sheet = sheet_of(db, id) else return false
   if not sheet.is_complete() { return false }
   scores = sheet.scores()
   together = combined(db, id, sheet.criteria.size)
-  is_running = running.true_mask(sheet)
+  is_running = running.true_mask(sheet, shortlist.drop_log)
   any at in 0..scores.size {
     sheet.candidates[at].id == candidate_id and is_running[at]
       and (every rival in 0..scores.size {

@@ -48,7 +48,7 @@ export mutation record_choice(
   sheet = viewer.sheet(db)
   candidate = sheet.candidates.first_where(it => it.id == candidate_id)
     else fail calls.invalid("Choose one of the candidates.")
-  if running.standing(sheet, candidate) is not :running {
+  if running.standing(sheet, viewer.shortlist.drop_log, candidate) is not :running {
     fail calls.invalid("{candidate.name} is out of the running, so it can't be chosen.")
   }
 

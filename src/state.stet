@@ -5,6 +5,7 @@ import server/private_rows { Private }
 import server/saved_state
 import server/store
 import ../share/points { Weights }
+import ../share/running { LogEntry }
 import ../share/sheet { Sheet }
 import ./account
 import ./roles { Role }
@@ -38,7 +39,10 @@ pub data Shortlist {
   stage: Stage = :scoring,
   round: Int = 0,  // how many times weighting has opened
   choice: Choice? = none,
-} where (stage is :decided) == (choice is not none)
+  drop_log: List<LogEntry> = [],  // oldest first
+}
+  where (stage is :decided) == (choice is not none)
+    and (stage is not :scoring or drop_log.is_empty())
 
 pub data ShortlistIndexes { researcher: store.Index<Text> }
 
@@ -186,6 +190,24 @@ pub State is saved_state.Stored {
       rules.opens_with_two_running(before, after),
     )
     proved require kept_two
+
+    kept_log = tx.keeps_rule(
+      "each drop and return is logged for good, while weighting or comparing, and does nothing else",
+      rules.drop_log_only_grows(before, after, tx.now),
+    )
+    proved require kept_log
+
+    kept_drops = tx.keeps_rule(
+      "up to 24 drops, each with a reason, take from the running, and a return undoes one",
+      rules.drops_and_returns_fit(before, after),
+    )
+    proved require kept_drops
+
+    kept_runner = tx.keeps_rule(
+      "from the opening of weighting, at least one candidate is in the running",
+      rules.someone_is_running(before, after),
+    )
+    proved require kept_runner
 
     kept_choice = tx.keeps_rule(
       "the choice is a candidate that's in the running",

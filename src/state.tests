@@ -1,5 +1,6 @@
 // These tests break each rule in `State.rules` on purpose. The mutations never do, so nothing else
 // would notice if a rule were weakened or removed.
+import ../share/running { Event }
 import ../share/sheet { courier_sheet, with_minimums }
 
 fn couriers(stage: Stage, chosen: Str = "Cedar", reason: Str = "It's local.") -> Shortlist {
@@ -164,8 +165,14 @@ test "the choice is one of the candidates" {
 }
 
 fn choices_allowed(before: State, reason: Str) -> List<Text> {
+  was = before.shortlists.get("s") else panic("the sample has it")
   courier_sheet().candidates.map(it => copy it.id).filter(chosen => {
-    decided = couriers(:decided, chosen, reason)
+    decided = Shortlist {
+      ..couriers(:decided, chosen, reason),
+      round: was.round,
+      drop_log: was.drop_log,
+    }
+
     broken_rule("rita", before, db => db.shortlists.put("s", decided)) is none
   })
 }
@@ -187,6 +194,92 @@ test "a candidate that's ruled out can't be chosen, and the best of the rest nee
   expect choices_allowed(db, "It's local.") == ["Bolt", "Cedar"]
   expect choices_allowed(db, "") == ["Cedar"]
 }
+
+// ## Drops and returns
+
+fn entry(candidate_id: Str, event: Event = :drop("Withdrew")) -> LogEntry {
+  LogEntry { candidate_id, event, made_at: Moment.epoch(), round: 1, is_after_reveal: false }
+}
+
+// The sample in its first round, with this log.
+fn logged(log: List<LogEntry>, stage: Stage = :weighting) -> State {
+  var db = sample_state(stage)
+  db.shortlists.put("s", Shortlist { ..couriers(stage), round: 1, drop_log: log })
+  db
+}
+
+fn may_log(before: State, added: LogEntry, user_id: Str = "rita") -> Bool {
+  var row = before.shortlists.get("s") else panic("the sample has it")
+  row.drop_log.push(added)
+  broken_rule(user_id, before, db => db.shortlists.put("s", row)) is none
+}
+
+test "only the researcher drops and returns, and never once the shortlist has closed" {
+  stage = each(Stage.weighting, Stage.comparing, Stage.decided, Stage.called_off)
+  added = LogEntry {
+    ..each(entry("Bolt"), entry("Acme", :bring_back)),
+    is_after_reveal: stage is not :weighting,
+  }
+
+  expect may_log(logged([entry("Acme")], stage), added) == (stage is :weighting | :comparing)
+  expect not may_log(logged([entry("Acme")], stage), added, "ann")
+}
+
+test "the log gives the true time and round, and whether any weights had been revealed" {
+  expect not may_log(logged([]), LogEntry { ..entry("Bolt"), made_at: Moment.epoch() + 1s })
+  expect not may_log(logged([]), LogEntry { ..entry("Bolt"), round: 2 })
+  expect not may_log(logged([]), LogEntry { ..entry("Bolt"), is_after_reveal: true })
+  expect not may_log(logged([], :comparing), entry("Bolt"))
+
+  var reopened = logged([])
+  reopened.shortlists.put("s", Shortlist { ..opened(), round: 2 })
+  is_after_reveal = each(false, true)
+  expect may_log(reopened, LogEntry { ..entry("Bolt"), round: 2, is_after_reveal })
+    == is_after_reveal
+}
+
+test "no line of the log is edited or removed, and adding one does nothing else" {
+  (out, back) = (entry("Acme"), entry("Acme", :bring_back))
+  for changed in [
+    Shortlist { ..opened(), drop_log: [] },
+    Shortlist { ..opened(), drop_log: [back] },
+    Shortlist { ..opened(), drop_log: [entry("Acme", :drop("Too slow")), back] },
+    Shortlist { ..opened(), drop_log: [out, back], stage: :comparing },
+  ] {
+    expect broken_rule("rita", logged([out]), db => db.shortlists.put("s", changed)) is not none
+  }
+}
+
+test "a drop has a reason and takes from the running, and a return undoes one" {
+  var db = logged([entry("Cedar"), entry("Cedar", :bring_back)])
+  db.sheets.put("s", Private("s", with_minimums([none, 5, none])))
+  expect may_log(db, entry(each("Bolt", "Cedar")))
+  expect not may_log(db, entry("Bolt", :drop(each("", " \u{200b}"))))
+  for id in ["Acme", "Zed"] { expect not may_log(db, entry(id)) }
+  for id in ["Acme", "Bolt", "Cedar"] { expect not may_log(db, entry(id, :bring_back)) }
+  expect not may_log(logged([entry("Acme")]), entry("Acme"))
+}
+
+test "a shortlist has up to 24 drops" {
+  var log = List<LogEntry>()
+  for made in 0..=24 {
+    expect may_log(logged(log), entry("Bolt")) == (made < 24)
+    expect may_log(logged(log + [entry("Bolt")]), entry("Bolt", :bring_back))
+    log += [entry("Bolt"), entry("Bolt", :bring_back)]
+  }
+}
+
+test "the last candidate in the running stays in it" {
+  expect not may_log(logged([entry("Acme"), entry("Bolt")]), entry("Cedar"))
+}
+
+test "a dropped candidate can't be chosen, and the best of the rest needs no reason" {
+  before = logged([entry("Acme")], :comparing)
+  (reason, allowed) = each(("It's local.", "Bolt Cedar"), ("", "Cedar"))
+  expect choices_allowed(before, reason).join(" ") == allowed
+}
+
+// ## The team
 
 test "only the researcher invites, and only the invited join" {
   expect is_allowed("rita", :scoring, db => db.invitations.put(("s", "di@example.com"), invitation))

@@ -7,6 +7,7 @@ pub view OutBadge(standing: Standing) {
   match standing {
     :running => {}
     :ruled_out(_) => <span class="badge">"Ruled out"</span>
+    :dropped(_) => <span class="badge">"Dropped"</span>
   }
 }
 
@@ -28,6 +29,7 @@ pub fn why_out(sheet: Sheet, candidate: Candidate, standing: Standing) -> Text? 
   match standing {
     :running => none
     :ruled_out(missed) => "Ruled out: {missed.map(at => shortfall(sheet, candidate, at)).join("; ")}"
+    :dropped(reason) => "Dropped: {reason}"
   }
 }
 
