@@ -1,12 +1,14 @@
 // The totals are worked out beside `weighed_team`.
 import tasks
+import test_tabs { BrowserTab, becomes_true, css, role }
 import server/scenarios { TestClient }
 import ./account { joined }
 import ./board { Board }
 import ./main { play }
 import ./scoring { scored_shortlist, set_minimums, sheet_of }
 import ./shortlists
-import ./stages { Team, seen_now, weighed_team, weighting_team }
+import ./stages { Team, reveal_now, seen_now, weighed_team, weighting_team }
+import ./weighing { weigh }
 
 with scenarios
 
@@ -115,5 +117,103 @@ test "if the last two are dropped at once, one stays in the running" {
       expect is_saved[0] != is_saved[1]
       expect standings[1..].map(it => it is not :running) == is_saved
     })
+  })
+}
+
+// ## Through the page
+
+fn drop_by_form(tab: BrowserTab, name: Str, reason: Str) {
+  tab.click(role(:tab, "Scores"))
+  tab.click("Drop {name}")
+  tab.type("Why is it out of the running?", reason)
+  tab.click("Drop it")
+}
+
+fn return_by_button(tab: BrowserTab, name: Str) {
+  tab.click(role(:tab, "Scores"))
+  tab.click("Bring back {name}")
+  tab.click("Bring it back")
+}
+
+test "the team sees every drop and return, and which came after a reveal" with test_tabs {
+  play(() => {
+    Team { id, rita, ann, .. } = weighed_team()
+    (desk, phone) = (rita.open_tab("/shortlists/{id}"), ann.open_tab("/shortlists/{id}"))
+    drop_by_form(desk, "Cedar", "Withdrew its bid")
+    expect becomes_true(
+      3s,
+      () => phone.texts(css(".ranking li"))
+        == ["1 Acme 770", "2 Bolt 590", "Out Cedar 630 Dropped: Withdrew its bid"],
+    )
+    for label in ["Reveal the weights", "Reveal them"] { desk.click(label) }
+    test_tabs.wait(1m)
+    return_by_button(desk, "Cedar")
+    for label in ["Another round", "Reopen weighting"] { desk.click(label) }
+    test_tabs.wait(1m)
+    drop_by_form(desk, "Acme", "Failed the audit")
+    if each(false, true) {
+      for label in ["More", "Call off", "Call it off"] { desk.click(label) }
+      expect not desk.is_visible("Bring back Acme")
+    }
+
+    phone.visit("/shortlists/{id}?tab=scores")
+    expect phone.texts(css(".drop-log p"))
+      == ["Cedar dropped: Withdrew its bid", "Cedar brought back", "Acme dropped: Failed the audit"]
+    expect phone.texts(css(".drop-log small")) == [
+      "Round 1 · Mar 1, 2027, 9:00 AM",
+      "Round 1 · Mar 1, 2027, 9:01 AM",
+      "Round 2 · Mar 1, 2027, 9:02 AM",
+    ]
+    expect phone.texts(css(".drop-log li")).map(it => it.ends_with("After a reveal"))
+      == [false, true, true]
+    expect phone.texts(css(".scores .why-out")) == ["Dropped: Failed the audit"]
+    expect phone.count(css(".scores tbody button")) == 0
+  })
+}
+
+test "if only one is left, the results say so, and nobody loses" with test_tabs {
+  play(() => {
+    Team { id, rita, .. } = weighed_team(support_minimum: 5)
+    tab = rita.open_tab("/shortlists/{id}")
+    drop_by_form(tab, "Bolt", "\u{200b}")
+    expect tab.is_visible("Tell the team why.")
+    tab.click("Cancel")
+    drop_by_form(tab, "Bolt", "Withdrew its bid")
+    expect tab.texts(css(".scores tbody button")) == ["Bring back", "Drop"]
+    drop_by_form(tab, "Cedar", "Too dear")
+    expect tab.has_text(css("dialog form"), "call the shortlist off")
+    tab.click("Cancel")
+    expect tab.has_text(css(".callout"), "Weights are in from 3 of 3.")
+
+    for label in ["Reveal the weights", "Reveal them"] { tab.click(label) }
+    expect tab.is_visible("Cedar is the only one left in the running")
+    expect tab.texts(css(".outcome .badge")) == ["Wins", "Wins", "Wins"]
+    expect [1, 2, 3].map(n => tab.texts(css(".outcome:nth-child({n}) .costs li")).join(" "))
+      == ["Acme would have led by 140.", "Bolt would have led by 80.", ""]
+  })
+}
+
+test "dropping one of two winners leaves the other alone, and says that it would have tied"
+    with test_tabs {
+  play(() => {
+    Team { id, rita, ann, .. } = weighting_team(support_minimum: 5)
+    weigh(ann, id, [60, 10, 30])
+    reveal_now(rita, id)
+    tab = ann.open_tab("/shortlists/{id}")
+    rita.send(dropping(rita, id, bolt))
+    expect becomes_true(
+      3s,
+      () => tab.texts(css(".ranking li")) == [
+        "1 Cedar 630",
+        "Out Acme 730 Ruled out: Support 4, needs 5",
+        "Out Bolt 630 Dropped: Withdrew its bid",
+      ],
+    )
+    for part in [".overview", ".outcome"] {
+      expect tab.texts(css("{part} .costs li"))
+        == ["Acme would have led by 100.", "Bolt would have tied."]
+    }
+
+    expect tab.texts(css(".outcome .badge")) == ["Wins"] and tab.count(css(".totals mark")) == 2
   })
 }

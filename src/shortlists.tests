@@ -145,6 +145,8 @@ test "each dialog keeps what was typed until it's saved or canceled" with test_t
     expect_typing_kept(tab, ["New shortlist"], "Background (optional)")
     tab.visit("/shortlists/{id}")
     expect_typing_kept(tab, ["Record the choice"], "Reason (optional)")
+    tab.visit("/shortlists/{id}?tab=scores")
+    expect_typing_kept(tab, ["Drop Bolt"], "Why is it out of the running?")
     tab.visit("/shortlists/{scored_shortlist(rita)}")
     expect_typing_kept(tab, ["More", "Edit title and background"], "Background (optional)")
     for label in ["Add candidate", "Edit Acme", "Add criterion", "Edit Price"] {

@@ -8,19 +8,23 @@ import ../../share/sheet {
 }
 import ../../src/board { Board }
 import ./charts { Swatch }
+import ./drops_panel { DropDialog, DropLog, DropOrReturnButton }
 import ./sheet_dialogs { CandidateDialog, CriterionDialog }
 import ./standings { why_out }
 
 pub view ScoresPanel(board: Board) {
   live may_edit = board.allowed.has(:prepare)
 
-  <Candidates id={board.id} sheet={board.sheet} standings={board.standings} may_edit={@may_edit}/>
+  <Candidates board={board} may_edit={@may_edit}/>
+  if not board.drop_log.is_empty() { <DropLog sheet={board.sheet} log={board.drop_log}/> }
   <Criteria id={board.id} sheet={board.sheet} may_edit={@may_edit}/>
 }
 
-view Candidates(id: Text, sheet: Sheet, standings: List<Standing>, may_edit: Bool) {
+view Candidates(board: Board, may_edit: Bool) {
   var is_adding = false
   var editing_id: Text? = none
+  var dropping_id: Text? = none
+  (id, sheet) = (board.id, board.sheet)
 
   <section class="stack">
     <header class="row">
@@ -34,7 +38,7 @@ view Candidates(id: Text, sheet: Sheet, standings: List<Standing>, may_edit: Boo
         </button>
       }
     </header>
-    <ScoreTable sheet={sheet} standings={standings} may_edit={may_edit} on.pick={@editing_id = value}/>
+    <ScoreTable board={board} on.pick={@editing_id = value} on.drop={@dropping_id = value}/>
   </section>
   if @is_adding {
     <CandidateDialog id={id} sheet={sheet} saved={none} on.close={@is_adding = false}/>
@@ -42,34 +46,38 @@ view Candidates(id: Text, sheet: Sheet, standings: List<Standing>, may_edit: Boo
   if sheet.candidates.first_where(it => it.id == @editing_id) is some(candidate) {
     <CandidateDialog id={id} sheet={sheet} saved={copy candidate} on.close={@editing_id = none}/>
   }
+  if sheet.candidates.first_where(it => it.id == @dropping_id) is some(candidate) {
+    <DropDialog id={id} candidate={candidate} on.close={@dropping_id = none}/>
+  }
 }
 
-data ScoreRow { candidate: Candidate, why_out: Text? }
+data ScoreRow { candidate: Candidate, standing: Standing }
 
 ScoreRow is fields.Fields
 
-fn score_columns(criteria: [Criterion], may_edit: Bool) -> List<data_table.Column> {
+fn score_columns(board: Board) -> List<data_table.Column> {
   var columns: List<data_table.Column> = [
     data_table.column("candidate.name", "Candidate", sortable: false, cell_class: "wrap"),
   ]
 
-  for criterion in criteria {
+  for criterion in board.sheet.criteria {
     var label = Text(criterion.name)
     if criterion.minimum is some(minimum) { label += " (minimum {minimum})" }
     columns.push(data_table.column(criterion.id, label, cell_class: "wrap", has_data: false))
   }
 
-  if may_edit { columns.push(data_table.actions_column("Edit")) }
+  if board.allowed.has(:prepare) { columns.push(data_table.actions_column("Edit")) }
+  if board.allowed.has(:drop_or_return) { columns.push(data_table.actions_column("Drop or bring back")) }
   columns
 }
 
-view ScoreTable(sheet: Sheet, standings: List<Standing>, may_edit: Bool, on.pick: Text) {
-  live rows = List.filled_by(sheet.candidates.size, at => ScoreRow {
-    candidate: sheet.candidates[at],
-    why_out: why_out(sheet, sheet.candidates[at], standings[at]),
+view ScoreTable(board: Board, on.pick: Text, on.drop: Text) {
+  live rows = List.filled_by(board.sheet.candidates.size, at => ScoreRow {
+    candidate: board.sheet.candidates[at],
+    standing: board.standings[at],
   })
 
-  live columns = score_columns(sheet.criteria, may_edit)
+  live columns = score_columns(board)
   live table = data_table.table(@rows, row => row.candidate.id, @columns)
 
   <data_table.Table
@@ -81,7 +89,9 @@ view ScoreTable(sheet: Sheet, standings: List<Standing>, may_edit: Bool, on.pick
     view cell(row, field) {
       candidate = row.candidate
       if candidate.ratings.find_where(it => it.criterion_id == field) is some(at) {
-        <ScoreCell rating={candidate.ratings[at]} criterion={sheet.criteria[at]} position={at}/>
+        <ScoreCell rating={candidate.ratings[at]} criterion={board.sheet.criteria[at]} position={at}/>
+      } else if field == "actions" and board.allowed.has(:drop_or_return) {
+        <DropOrReturnButton id={board.id} candidate={candidate} standing={row.standing} on.drop={on.drop(candidate.id)}/>
       } else if field == "actions" {
         <button
           class="ghost icon"
@@ -93,7 +103,7 @@ view ScoreTable(sheet: Sheet, standings: List<Standing>, may_edit: Bool, on.pick
       } else {
         <div class="cell">
           <strong>{candidate.name}</strong>
-          if row.why_out is some(why) { <small class="why-out">{why}</small> }
+          if why_out(board.sheet, candidate, row.standing) is some(why) { <small class="why-out">{why}</small> }
           <small>{candidate.note}</small>
         </div>
       }
