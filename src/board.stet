@@ -18,8 +18,11 @@ pub data Member { key id: Text, name: Text, address: Text, is_me: Bool, has_weig
 pub data FormerMember { key id: Text, name: Text, address: Text, exit: Exit, round: Int }
 
 // What the researcher's later moves depend on. While the weights are revealed they can't change,
-// so the round stands for the results too.
+// so the round stands for them too.
 pub data Progress { stage: Stage, round: Int, weighed_ids: List<Text> }
+
+// The choice also depends on who is in the running. The log only grows, so its size stands for that.
+pub data ChoiceBasis { progress: Progress, drop_log_size: Int }
 
 pub data RecordedChoice { candidate: Text, reason: Text, made_at: Moment, follows_weights: Bool }
 

@@ -1,13 +1,15 @@
 // The totals are worked out beside `weighed_team`.
 import tasks
 import test_tabs { BrowserTab, becomes_true, css, role }
-import server/scenarios { TestClient }
+import server/scenarios { TestClient, kill, start }
 import ./account { joined }
 import ./board { Board }
 import ./main { play }
 import ./scoring { scored_shortlist, set_minimums, sheet_of }
 import ./shortlists
-import ./stages { Team, reveal_now, seen_now, weighed_team, weighting_team }
+import ./stages {
+  Team, choosing, comparing_team, reveal_now, seen_now, weighed_team, weighting_team,
+}
 import ./weighing { weigh }
 
 with scenarios
@@ -120,6 +122,30 @@ test "if the last two are dropped at once, one stays in the running" {
   })
 }
 
+test "a choice from before a drop is out of date, even once the drop is undone" {
+  play(() => {
+    Team { id, rita, .. } = comparing_team()
+    earlier = choosing(rita, id, cedar, "It's local.")
+    rita.send(dropping(rita, id, acme))
+    expect rita.send(earlier) fails e and e.code == "changed_elsewhere"
+    rita.send(returning(rita, id, acme))
+    expect rita.send(earlier) fails e and e.code == "changed_elsewhere"
+  })
+}
+
+test "if the choice races a drop of that candidate, just one of them is saved" {
+  play(() => {
+    Team { id, rita, .. } = comparing_team()
+    racing = [choosing(rita, id, cedar), dropping(rita, id, cedar)]
+    simulate(only: [], () => {
+      is_saved = tasks.map_index(2, at => rita.post_call(racing[at]).status() == 200)
+      shown = rita.send(Server.board.get(id))
+      expect is_saved[0] != is_saved[1]
+      expect (shown.choice is not none) == is_saved[0] and shown.drop_log.is_empty() == is_saved[0]
+    })
+  })
+}
+
 // ## Through the page
 
 fn drop_by_form(tab: BrowserTab, name: Str, reason: Str) {
@@ -215,5 +241,67 @@ test "dropping one of two winners leaves the other alone, and says that it would
     }
 
     expect tab.texts(css(".outcome .badge")) == ["Wins"] and tab.count(css(".totals mark")) == 2
+  })
+}
+
+test "when the winner pulls out, the next one is chosen with no reason and no new round"
+    with test_tabs {
+  play(() => {
+    Team { id, rita, ann, .. } = comparing_team()
+    desk = rita.open_tab("/shortlists/{id}")
+    drop_by_form(desk, "Cedar", "Withdrew its bid")
+    shown = ann.send(Server.board.get(id))
+    expect shown.stage is :comparing and shown.progress.round == 1
+    expect rita.send(choosing(rita, id, cedar, "We insist.")) fails e
+      and e.message == "Cedar is out of the running, so it can't be chosen."
+    expect rita.send(choosing(rita, id, acme)) fails e and e.field == "reason"
+    desk.click("Record the choice")
+    expect desk.is_checked("Bolt")
+      and desk.texts(css("fieldset .badge")) == ["Team's favorite", "Dropped"]
+    desk.click("Record it")
+    if each(false, true) {
+      kill()
+      start([])
+    }
+
+    tab = ann.open_tab("/shortlists/{id}")
+    expect tab.is_visible("Bolt was chosen")
+      and tab.has_text(css(".choice"), "It follows the combined weights.")
+    expect tab.texts(css(".choice .dropped")) == ["Cedar was dropped: Withdrew its bid"]
+    expect tab.texts(css(".ranking li"))
+      == ["1 Bolt 1,970", "2 Acme 1,790", "Out Cedar 2,130 Dropped: Withdrew its bid"]
+    expect tab.texts(css(".overview .costs li")) == ["Cedar would have led by 160."]
+    expect tab.texts(css(".outcome h3")) == ["Acme", "Bolt", "Bolt"]
+    expect tab.texts(css(".outcome .badge")) == ["Loses", "Wins", "Wins"]
+    expect tab.texts(css(".explanation p")) == ["Prefers Acme to Bolt by 180, mostly for Price."]
+    expect tab.texts(css(".lead.main b")) == ["+280"]
+    expect [1, 2, 3].map(n => tab.texts(css(".outcome:nth-child({n}) .costs li")).join(" "))
+      == ["", "", "Cedar would have led by 200."]
+    expect tab.texts(css(".totals mark")) == ["770", "770", "610", "1,970"]
+    for call in [dropping(rita, id, acme), returning(rita, id, cedar)] {
+      expect rita.send(call) fails e and e.message == "The choice has been recorded, and is final."
+    }
+  })
+}
+
+test "a choice from a dialog that was opened before a return is refused" with test_tabs {
+  has_heard = each(false, true)
+  play(() => {
+    Team { id, rita, .. } = weighed_team()
+    first = rita.open_tab("/shortlists/{id}")
+    drop_by_form(first, "Cedar", "Withdrew its bid")
+    for label in ["Reveal the weights", "Reveal them", "Record the choice"] { first.click(label) }
+    first.type("Reason (optional)", "It's the best that's left.")
+    return_by_button(rita.open_tab("/shortlists/{id}"), "Cedar")
+    if has_heard { test_tabs.wait(5s) }
+    expect first.is_visible("Cedar is the team's favorite") == has_heard
+    first.click("Record it")
+    expect first.has_text(css("dialog form"), "changed")
+    expect rita.send(Server.board.get(id)).choice is none
+    expect becomes_true(30s, () => first.texts(css(".ranking li"))[0] == "1 Cedar 2,130")
+
+    // Having been told, she can choose, and the record doesn't name a drop that was undone.
+    for label in ["Cedar", "Record it"] { first.click(label) }
+    expect first.is_visible("Cedar was chosen") and first.count(css(".choice .dropped")) == 0
   })
 }

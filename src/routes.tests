@@ -8,6 +8,7 @@ import ./account { joined }
 import ./board { Exit, Stage }
 import ./main { play }
 import ./scoring { scored_shortlist }
+import ./stages { basis_now }
 import ./team { member_id_of, seated }
 
 type Person = rita | ann | bo
@@ -136,7 +137,7 @@ fn Served.send(self, person: Person, move: Move) {
     :choose(courier, has_reason) => {
       candidate_id = shown.sheet.candidates[Int(courier)].id
       reason = if has_reason { "It's local." } else { " " }
-      client.send(Server.stages.record_choice(id, progress, candidate_id, reason))
+      client.send(Server.stages.record_choice(id, basis_now(@clients[0], id), candidate_id, reason))
     }
     :call_off => client.send(Server.stages.call_off(id, progress))
     :invite_bo => client.send(Server.team.invite(id, ["bo@example.com"]))

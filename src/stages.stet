@@ -5,7 +5,7 @@ import server/backend { Tx, User }
 import ../share/running
 import ../share/sheet { Sheet }
 import ./access { Viewer }
-import ./board { Progress }
+import ./board { ChoiceBasis, Progress }
 import ./state { Choice, Shortlist, State }
 import ./visible
 
@@ -39,16 +39,21 @@ export mutation record_choice(
   edit db: State,
   edit tx: Tx,
   id: Text,
-  seen: Seen<Progress>,
+  seen: Seen<ChoiceBasis>,
   candidate_id: Text,
   reason: Reason,
 ) {
   viewer = access.viewer(db, user, id, :conclude)
-  seen.check_unchanged(board.progress(db, viewer))
+  log = viewer.shortlist.drop_log
+  seen.check_unchanged(ChoiceBasis {
+    progress: board.progress(db, viewer),
+    drop_log_size: log.size,
+  })
+
   sheet = viewer.sheet(db)
   candidate = sheet.candidates.first_where(it => it.id == candidate_id)
     else fail calls.invalid("Choose one of the candidates.")
-  if running.standing(sheet, viewer.shortlist.drop_log, candidate) is not :running {
+  if running.standing(sheet, log, candidate) is not :running {
     fail calls.invalid("{candidate.name} is out of the running, so it can't be chosen.")
   }
 

@@ -63,7 +63,12 @@ pub fn choosing(
   reason: Str = "",
 ) -> calls.ExportCall<()> {
   candidate_id = copy sheet_of(client, id).candidates[position].id
-  Server.stages.record_choice(id, seen_now(client, id), candidate_id, reason)
+  Server.stages.record_choice(id, basis_now(client, id), candidate_id, reason)
+}
+
+pub fn basis_now(client: TestClient, id: Str) -> Seen<ChoiceBasis> {
+  shown = client.send(Server.board.get(id))
+  Seen.of(ChoiceBasis { progress: shown.progress, drop_log_size: shown.drop_log.size })
 }
 
 fn expect_no_edits(client: TestClient, id: Str, message: Str) {
@@ -161,8 +166,9 @@ test "the choice is the researcher's, comes after the results that they saw, and
     Team { id, rita, ann, .. } = comparing_team()
     first_round = choosing(rita, id, 2)
     expect ann.send(first_round) fails e and e.message == "Only the researcher can do that."
-    expect rita.send(Server.stages.record_choice(id, seen_now(rita, id), "Zed", "Why not?")) fails e
-      and e.message == "Choose one of the candidates."
+    expect rita.send(
+      Server.stages.record_choice(id, basis_now(rita, id), "Zed", "Why not?")
+    ) fails e and e.message == "Choose one of the candidates."
     rita.send(Server.stages.reopen_weighting(id, seen_now(rita, id)))
     expect rita.send(choosing(rita, id, 2)) fails e and e.message == "Weighting is still open."
     reveal_now(rita, id)

@@ -5,7 +5,7 @@ import editing { Draft }
 import icons { Icon }
 import locale
 import widgets/dialog
-import ../../src/board { Board, Progress, RecordedChoice }
+import ../../src/board { Board, ChoiceBasis, RecordedChoice }
 import ../../src/results { Results }
 import ../../src/stages
 import ./layout { FormButtons }
@@ -14,7 +14,7 @@ import ./standings { OutBadge }
 // These are one draft, so that a reason never comes back beside another candidate.
 data Pick { candidate_id: Text, reason: stages.Reason }
 
-pub view ChoiceDialog(board: Board, results: Results, seen: Seen<Progress>, on.close) {
+pub view ChoiceDialog(board: Board, results: Results, seen: Seen<ChoiceBasis>, on.close) {
   live candidates = board.sheet.candidates
 
   // Nothing is picked for them if there's a tie.
@@ -74,12 +74,17 @@ pub view ChoiceDialog(board: Board, results: Results, seen: Seen<Progress>, on.c
   </dialog.Dialog>
 }
 
-pub view ChoiceRecord(choice: RecordedChoice, researcher: Text) {
+pub view ChoiceRecord(board: Board, choice: RecordedChoice, researcher: Text) {
   <div class="callout choice">
     <Icon name={icons.badge_check}/>
     <div class="stack">
       <h2 class="headline">"{choice.candidate} was chosen"</h2>
       if not choice.reason.is_blank() { <p class="prose-text">{choice.reason}</p> }
+      for at, candidate in board.sheet.candidates {
+        if board.standings[at] is :dropped(reason) {
+          <p class="dropped">"{candidate.name} was dropped: {reason}"</p>
+        }
+      }
       <small>
         "Recorded by {researcher} on {locale.date_time(choice.made_at)}. "
         if choice.follows_weights {

@@ -3,7 +3,7 @@ import calls
 import icons { Icon }
 import locale
 import widgets/dialog
-import ../../src/board { Board }
+import ../../src/board { Board, ChoiceBasis }
 import ../../src/stages
 import ./choice { ChoiceDialog, ChoiceRecord }
 import ./names { distinct_name }
@@ -17,6 +17,7 @@ pub view NextStep(board: Board) {
     :decided => {
       if board.choice is some(choice) {
         <ChoiceRecord
+          board={board}
           choice={choice}
           researcher={distinct_name(board, board.researcher, board.researcher_address)}
         />
@@ -106,6 +107,7 @@ fn who_is_left_out(board: Board) -> Text {
 
 view WhileComparing(board: Board) {
   live decision = calls.deciding_on(board.progress)
+  live choosing = calls.deciding_on(ChoiceBasis { progress: board.progress, drop_log_size: board.drop_log.size })
   var is_choosing = false
 
   fn reopen() {
@@ -136,7 +138,7 @@ view WhileComparing(board: Board) {
     <ChoiceDialog
       board={board}
       results={results}
-      seen={@decision.seen}
+      seen={@choosing.seen}
       on.close={@is_choosing = false}
     />
   }
