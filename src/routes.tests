@@ -4,10 +4,12 @@
 import calls { Edit, Seen }
 import server/scenarios { TestClient, kill, start }
 import ../share/points { Points }
+import ../share/sheet { Minimum }
 import ./account { joined }
 import ./board { Exit, Stage }
+import ./drops { dropping, returning }
 import ./main { play }
-import ./scoring { scored_shortlist }
+import ./scoring { scored_shortlist, setting_minimum }
 import ./stages { basis_now }
 import ./team { member_id_of, seated }
 
@@ -15,7 +17,18 @@ type Person = rita | ann | bo
 type Courier = acme | bolt | cedar
 type Spread = on_price | on_speed | tied | short
 
+// Support's minimum rules out nobody, then Acme, and then all but Cedar.
+table Bar | minimum: Minimum? {
+  unset   | none
+  equal   | 4
+  mild    | 5
+  harsh   | 7
+}
+
 type Move =
+  | set_minimum(Bar)
+  | drop(Courier, has_reason: Bool)
+  | bring_back(Courier)
   | open
   | weigh(Spread)
   | take_back
@@ -57,6 +70,16 @@ data Model {
   went: List<(Exit, Int)?> = [none, none, none],  // how, and in which round
   is_bo_invited: Bool = false,
   chosen: Courier? = none,
+  minimum: Int = 0,
+  dropped: List<Courier> = [],
+  was_revealed: Bool = false,
+  lines: List<Line> = [],
+}
+
+data Line { courier: Text, is_drop: Bool, round: Int, is_marked: Bool }
+
+fn Model.runners(self) -> List<Courier> {
+  Courier.all.filter(it => [4, 6, 9][Int(it)] >= @minimum and not @dropped.has(it))
 }
 
 fn Model.has_weighed(self, person: Person) -> Bool { @weights[Int(person)] != [0, 0, 0] }
@@ -66,20 +89,30 @@ fn Model.winners(self) -> List<Int> {
     @weights.sum(given => scores[0] * given[0] + scores[1] * given[1] + scores[2] * given[2])
   })
 
-  [0, 1, 2].filter(at => totals[at] == totals.max())
+  runners = @runners().map(it => Int(it))
+  runners.filter(at => runners.all(rival => totals[rival] <= totals[at]))
 }
 
 fn Model.accepts(self, person: Person, move: Move) -> Bool {
   (is_researcher, is_member) = (person is :rita, @is_seated[Int(person)])
   if @stage is :decided | :called_off { return false }
   match move {
-    :open => is_researcher and @stage is :scoring
+    :set_minimum(_) => is_researcher and @stage is :scoring
+    :drop(courier, has_reason) => is_researcher
+      and @stage is not :scoring
+      and has_reason
+      and @runners().has(courier)
+      and @runners().size > 1
+    :bring_back(courier) => is_researcher and @dropped.has(courier)
+    :open => is_researcher and @stage is :scoring and @runners().size >= 2
     :weigh(spread) => is_member and @stage is :weighting and spread is not :short
     :take_back => is_member and @stage is :weighting
     :show => is_researcher and @stage is :weighting and Person.all.any(it => @has_weighed(it))
     :reopen => is_researcher and @stage is :comparing
-    :choose(courier, has_reason) =>
-      is_researcher and @stage is :comparing and (has_reason or @winners().has(Int(courier)))
+    :choose(courier, has_reason) => is_researcher
+      and @stage is :comparing
+      and @runners().has(courier)
+      and (has_reason or @winners().has(Int(courier)))
     :call_off => is_researcher and @stage is :weighting | :comparing
     :invite_bo => is_researcher and not @is_seated[Int(Person.bo)]
     :remove_bo => is_researcher and not @has_weighed(:bo)
@@ -90,13 +123,25 @@ fn Model.accepts(self, person: Person, move: Move) -> Bool {
 
 fn Model.make(edit self, person: Person, move: Move) {
   match move {
+    :set_minimum(bar) => @minimum = bar.minimum else 0
+    :drop(courier, _) => {
+      @dropped.push(courier)
+      @add_line(courier, is_drop: true)
+    }
+    :bring_back(courier) => {
+      @dropped.retain(it => it != courier)
+      @add_line(courier, is_drop: false)
+    }
     :open | :reopen => {
       @stage = :weighting
       @round += 1
     }
     :weigh(spread) => @weights[Int(person)] = spread_points(spread)
     :take_back => @weights[Int(person)] = [0, 0, 0]
-    :show => @stage = :comparing
+    :show => {
+      @stage = :comparing
+      @was_revealed = true
+    }
     :choose(courier, _) => {
       @stage = :decided
       @chosen = courier
@@ -111,6 +156,10 @@ fn Model.make(edit self, person: Person, move: Move) {
     }
     :leave => @unseat(person, :left)
   }
+}
+
+fn Model.add_line(edit self, courier: Courier, is_drop: Bool) {
+  @lines.push(Line { courier: courier.name, is_drop, round: @round, is_marked: @was_revealed })
 }
 
 fn Model.unseat(edit self, person: Person, exit: Exit) {
@@ -129,6 +178,10 @@ fn Served.send(self, person: Person, move: Move) {
   own: List<Points> = (client.send(Server.board.get(id)).my_points) catch _ { [0, 0, 0] }
   progress = Seen.of(shown.progress)
   match move {
+    :set_minimum(bar) => _ = client.send(setting_minimum(@clients[0], id, 1, bar.minimum))
+    :drop(courier, has_reason) =>
+      client.send(dropping(@clients[0], id, Int(courier), if has_reason { "Gone" } else { " " }))
+    :bring_back(courier) => client.send(returning(@clients[0], id, Int(courier)))
     :open => client.send(Server.stages.open_weighting(id, Seen.of(shown.sheet)))
     :weigh(spread) => _ = client.send(Server.weighing.save(id, Edit.of(own, spread_points(spread))))
     :take_back => client.send(Server.weighing.take_back(id, Seen.of(own)))
@@ -164,6 +217,18 @@ fn Served.expect_board(self, person: Person, model: Model) {
     line = shown.gone.first_where(it => it.name.lower_ascii() == other.name)
     expect line.map(it => (it.exit, it.round)) == model.went[Int(other)]
   }
+
+  expect shown.sheet.scores() == [[9, 4, 5], [5, 6, 9], [6, 9, 6]]
+  expect Courier.all.filter(it => shown.standings[Int(it)] is :running) == model.runners()
+  expect model.lines == shown.drop_log.map(entry => Line {
+    courier: shown.sheet.candidates
+        .first_where(it => it.id == entry.candidate_id)?.name
+        .lower_ascii()
+      else "",
+    is_drop: entry.event is :drop(_),
+    round: entry.round,
+    is_marked: entry.is_after_reveal,
+  })
 
   is_revealed = model.stage is :comparing | :decided
   expect shown.results?.winners == if is_revealed { some(model.winners()) } else { none }
@@ -202,4 +267,34 @@ test "from any stage, the server agrees with a plain model" (head_start: HeadSta
     with scenarios {
   set_time_limit(5m)
   play(() => expect_agreement(to_the_choice[..head_start].map(move => Step { move }) + steps))
+}
+
+// Few of the runs above get as far as a return, so these steps are all about the running.
+type Turn = drop(Courier) | bring_back(Courier) | next_stage
+type Turns = List<Turn> where it.size <= 12
+
+test "through drops, returns and rounds, the server agrees with a plain model" (
+  has_minimum: Bool,
+  turns: Turns,
+  chosen: Courier,
+) with scenarios {
+  set_time_limit(5m)
+  var moves: List<Move> = [
+    :set_minimum(if has_minimum { :mild } else { :equal }),
+    :open,
+    :weigh(:on_price),
+  ]
+  var is_revealed = false
+  for turn in turns {
+    moves.push(match turn {
+      :drop(courier) => :drop(courier, true)
+      :bring_back(courier) => :bring_back(courier)
+      :next_stage => if is_revealed { :reopen } else { :show }
+    })
+
+    if turn is :next_stage { is_revealed = not is_revealed }
+  }
+
+  moves += [:show, :choose(chosen, false), :choose(chosen, true), :bring_back(chosen)]
+  play(() => expect_agreement(moves.map(move => Step { move })))
 }
