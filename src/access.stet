@@ -36,7 +36,7 @@ table refusal(action: Action, is_researcher: Bool, stage: Stage) -> Str? {
   :manage_team    | _     | :scoring or :weighting or :comparing => none
   :prepare        | _     | :scoring                             => none
   :prepare        | _     | _                                    => "Weighting has opened, so the shortlist and its scores are locked."
-  :drop_or_return | _ | :weighting or :comparing => none
+  :drop_or_return | _     | :weighting or :comparing             => none
   :reveal_weights | _     | :weighting                           => none
   :conclude       | _     | :comparing                           => none  // They record the choice, or else reopen weighting.
   :call_off       | _     | :weighting or :comparing             => none

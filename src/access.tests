@@ -30,10 +30,13 @@ test "only staff can tell the address of someone who is on no team" with scenari
     (admin, (bo, _)) = (signed_in("admin"), invited("bo"))
     _ = worlds.secretly_either(
       owner: admin,
-      outsiders: [bo, anonymous()],
+      outsiders: [copy bo, anonymous()],
       () => admin.post_call(Server.people.invite("Ann", "ann@example.com", :member)),
       () => admin.post_call(Server.people.invite("Ann", "amy@example.com", :member)),
     )
+
+    id = scored_shortlist(bo)
+    try_edits([bo, anonymous()], id, sheet_of(bo, id))
   })
 }
 
@@ -54,6 +57,10 @@ test "while weighting is open, nobody else can tell what a member's weights are"
 
       // If this asked for a reason in just one world, it would tell Rita who is winning.
       _ = rita.post_call(choosing(rita, id, 0))
+
+      // Nor may dropping one of Ann's two possible favorites, or the last one in the running.
+      for position in 0..3 { _ = rita.post_call(dropping(rita, id, position)) }
+      rita.send(returning(rita, id, 1))
       try_edits(outsiders, id, sheet_of(rita, id))
     },
     except: ["POST /_calls/stages/reveal_weights"],
@@ -66,7 +73,8 @@ test "a stranger, an admin and an invitee can't tell what's on a score sheet" wi
     (rita, ann, mal) = (joined("Rita"), joined("Ann"), joined("Mal"))
     id = scored_shortlist(rita)
     rita.send(Server.team.invite(id, ["ann@example.com"]))
-    candidates = sheet_of(rita, id).candidates
+    sheet = sheet_of(rita, id)
+    candidates = sheet.candidates
     outsiders = [ann, mal, signed_in("admin"), anonymous()]
     _ = worlds.secretly_either(
       owner: rita,
@@ -76,10 +84,7 @@ test "a stranger, an admin and an invitee can't tell what's on a score sheet" wi
     )
 
     // Trying to edit a candidate mustn't tell them whether it's there.
-    acme = candidates[0]
-    for outsider in outsiders {
-      _ = outsider.post_call(Server.scoring.edit_candidate(id, acme.id, Edit.of(acme, acme)))
-    }
+    try_edits(outsiders, id, sheet)
   })
 }
 
@@ -113,6 +118,28 @@ test "after the reveal, an admin and an invitee still can't tell anyone's weight
     )
 
     reveal_now(rita, id)
+    try_edits(outsiders, id, sheet_of(rita, id))
+  })
+}
+
+test "a stranger, an admin and an invitee can't tell what was dropped, or why" with scenarios {
+  set_time_limit(5m)
+  two_worlds.run(play, worlds => {
+    (id, rita, _) = weighting_pair()
+    outsiders = [joined("Mal"), joined("Bo"), signed_in("admin")]
+    rita.send(Server.team.invite(id, ["bo@example.com"]))
+    (one, other) = (dropping(rita, id, 0, "Went bust"), dropping(rita, id, 1, "Too slow"))
+    _ = worlds.secretly_either(
+      owner: rita,
+      outsiders: outsiders,
+      () => rita.post_call(one),
+      () => rita.post_call(other),
+    )
+
+    for call in [one, returning(rita, id, 0)] {
+      for outsider in outsiders { _ = outsider.post_call(call) }
+    }
+
     try_edits(outsiders, id, sheet_of(rita, id))
   })
 }
@@ -183,10 +210,12 @@ fn weighting_pair() -> (Text, TestClient, TestClient) {
   (id, rita, ann)
 }
 
-// `two_worlds` can't make up these two calls by itself.
+// `two_worlds` can't make up these calls by itself.
 fn try_edits(outsiders: [TestClient], id: Str, sheet: Sheet) {
   (price, acme) = (sheet.criteria[0], sheet.candidates[0])
   for outsider in outsiders {
+    _ = outsider.post_call(Server.stages.open_weighting(id, Seen.of(sheet)))
+    _ = outsider.post_call(Server.scoring.add_criterion(id, price))
     _ = outsider.post_call(Server.scoring.edit_criterion(id, price.id, Edit.of(price, price)))
     _ = outsider.post_call(Server.scoring.edit_candidate(id, acme.id, Edit.of(acme, acme)))
   }
@@ -228,6 +257,7 @@ fn edit_sheet(researcher: TestClient, id: Str, name: Str) {
   _ = researcher.send(Server.scoring.edit_criterion(id, price.id, Edit.of(price, Criterion {
     ..price,
     hint: "{name} hint",
+    minimum: 2,
   })))
 
   _ = researcher.send(Server.scoring.edit_candidate(id, acme.id, Edit.of(acme, Candidate {
@@ -244,7 +274,7 @@ fn add_later_stages(researcher: TestClient, member: TestClient, name: Str) {
   member.send(Server.team.invite(offered, ["{name}@example.com", "typo-{name}@example.com"]))
   member.send(Server.team.withdraw_invitation(offered, "typo-{name}@example.com"))
 
-  ids = List.filled_by(3, n => scored_shortlist(researcher, "{name} {n}"))
+  ids = List.filled_by(4, n => scored_shortlist(researcher, "{name} {n}"))
   for id in ids {
     researcher.send(Server.team.invite(id, ["member-{name}@example.com"]))
     member.send(Server.team.accept(id))
@@ -255,6 +285,7 @@ fn add_later_stages(researcher: TestClient, member: TestClient, name: Str) {
 
   researcher.send(dropping(researcher, ids[2], 1, "{name} drop"))
   researcher.send(returning(researcher, ids[2], 1))
+  researcher.send(Server.stages.call_off(ids[3], seen_now(researcher, ids[3])))
   researcher.send(choosing(researcher, ids[0], 2, "{name} reason"))
   researcher.send(Server.stages.reopen_weighting(ids[1], seen_now(researcher, ids[1])))
   member.send(Server.weighing.take_back(ids[1], Seen.of(points_of(member, ids[1]))))
