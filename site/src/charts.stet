@@ -43,7 +43,9 @@ pub view WeightsBar(criteria: List<Criterion>, weights: List<Int>) {
 pub view Ranking(sheet: Sheet, standings: List<Standing>, weights: List<Int>) {
   live scores = sheet.scores()
   live totals = tally.totals(@scores, weights)
-  live order = List.filled_by(@totals.size, at => at).sorted_by(at => (standings[at] is not :running, -@totals[at]))
+  live order = List
+    .filled_by(@totals.size, at => at)
+    .sorted_by(at => (standings[at] is not :running, -@totals[at]))
   live ranked_totals = @order.filter(at => standings[at] is :running).map(at => @totals[at])
 
   <ol class="ranking">
@@ -52,10 +54,14 @@ pub view Ranking(sheet: Sheet, standings: List<Standing>, weights: List<Int>) {
       is_out = standings[candidate] is not :running
       place = tally.place(@ranked_totals, total)
       <li class.first={not is_out and place == 1} class.out={is_out}>
-        <span class="place">if is_out { "Out" } else { "{place}" }</span>
+        <span class="place">
+          if is_out { "Out" } else { "{place}" }
+        </span>
         <span class="name">
           {sheet.candidates[candidate].name}
-          if not is_out and @ranked_totals.count(other => other == total) > 1 { " " <span class="badge">"Tied"</span> }
+          if not is_out and @ranked_totals.count(other => other == total) > 1 {
+            " " <span class="badge">"Tied"</span>
+          }
         </span>
         <b class="total">{total.with_commas()}</b>
         <TotalBar criteria={sheet.criteria} scores={@scores[candidate]} weights={weights}/>

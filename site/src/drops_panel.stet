@@ -17,7 +17,9 @@ pub view DropOrReturnButton(id: Text, candidate: Candidate, standing: Standing, 
   }
 
   match standing {
-    :running => <button class="small" aria-label="Drop {candidate.name}" on.click={on.drop()}>"Drop"</button>
+    :running => <button class="small" aria-label="Drop {candidate.name}" on.click={on.drop()}>
+      "Drop"
+    </button>
     :dropped(_) => {
       <button class="small" aria-label="Bring back {candidate.name}" on.click={await bring_back()}>
         "Bring back"

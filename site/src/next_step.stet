@@ -107,7 +107,8 @@ fn who_is_left_out(board: Board) -> Text {
 
 view WhileComparing(board: Board) {
   live decision = calls.deciding_on(board.progress)
-  live choosing = calls.deciding_on(ChoiceBasis { progress: board.progress, drop_log_size: board.drop_log.size })
+  live choosing =
+    calls.deciding_on(ChoiceBasis { progress: board.progress, drop_log_size: board.drop_log.size })
   var is_choosing = false
 
   fn reopen() {

@@ -67,7 +67,10 @@ fn score_columns(board: Board) -> List<data_table.Column> {
   }
 
   if board.allowed.has(:prepare) { columns.push(data_table.actions_column("Edit")) }
-  if board.allowed.has(:drop_or_return) { columns.push(data_table.actions_column("Drop or bring back")) }
+  if board.allowed.has(:drop_or_return) {
+    columns.push(data_table.actions_column("Drop or bring back", width: 120))
+  }
+
   columns
 }
 
@@ -89,9 +92,18 @@ view ScoreTable(board: Board, on.pick: Text, on.drop: Text) {
     view cell(row, field) {
       candidate = row.candidate
       if candidate.ratings.find_where(it => it.criterion_id == field) is some(at) {
-        <ScoreCell rating={candidate.ratings[at]} criterion={board.sheet.criteria[at]} position={at}/>
+        <ScoreCell
+          rating={candidate.ratings[at]}
+          criterion={board.sheet.criteria[at]}
+          position={at}
+        />
       } else if field == "actions" and board.allowed.has(:drop_or_return) {
-        <DropOrReturnButton id={board.id} candidate={candidate} standing={row.standing} on.drop={on.drop(candidate.id)}/>
+        <DropOrReturnButton
+          id={board.id}
+          candidate={candidate}
+          standing={row.standing}
+          on.drop={on.drop(candidate.id)}
+        />
       } else if field == "actions" {
         <button
           class="ghost icon"
@@ -103,7 +115,9 @@ view ScoreTable(board: Board, on.pick: Text, on.drop: Text) {
       } else {
         <div class="cell">
           <strong>{candidate.name}</strong>
-          if why_out(board.sheet, candidate, row.standing) is some(why) { <small class="why-out">{why}</small> }
+          if why_out(board.sheet, candidate, row.standing) is some(why) {
+            <small class="why-out">{why}</small>
+          }
           <small>{candidate.note}</small>
         </div>
       }

@@ -63,7 +63,12 @@ view ShortlistScreen(id: Text, edit tab: Tab? = none) at "/shortlists/{id}" in S
     // A panel with a form is hidden and not removed, so that typing survives a look at the scores.
     if @offered.has(:weights) {
       <div hidden={@selected is not :weights}>
-        <WeightsPanel id={id} sheet={@board.sheet} standings={@board.standings} saved={@board.my_points}/>
+        <WeightsPanel
+          id={id}
+          sheet={@board.sheet}
+          standings={@board.standings}
+          saved={@board.my_points}
+        />
       </div>
     }
     if @selected is :results and @board.results is some(results) {

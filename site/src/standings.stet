@@ -28,7 +28,8 @@ pub view Costs(sheet: Sheet, costs: List<Cost>) {
 pub fn why_out(sheet: Sheet, candidate: Candidate, standing: Standing) -> Text? {
   match standing {
     :running => none
-    :ruled_out(missed) => "Ruled out: {missed.map(at => shortfall(sheet, candidate, at)).join("; ")}"
+    :ruled_out(missed) =>
+      "Ruled out: {missed.map(at => shortfall(sheet, candidate, at)).join("; ")}"
     :dropped(reason) => "Dropped: {reason}"
   }
 }
