@@ -255,6 +255,19 @@ test "the team sees the minimums, and each score that misses one" with test_tabs
   })
 }
 
+test "removing a criterion puts those that it ruled out back in the running" with test_tabs {
+  play(() => {
+    rita = joined("Rita")
+    id = scored_shortlist(rita)
+    set_minimums(rita, id, [6, none, 6])
+    tab = rita.open_tab("/shortlists/{id}")
+    for label in ["Edit Price", "Remove", "Remove it"] { tab.click(label) }
+    expect tab.texts(css(".scores .why-out")) == ["Ruled out: Speed 5, needs 6"]
+    for label in ["Edit Speed", "Remove", "Remove it"] { tab.click(label) }
+    expect tab.count(css(".scores .why-out")) == 0 and tab.texts(css(".score")) == ["4", "6", "9"]
+  })
+}
+
 test "the researcher adds a candidate, mends a bad score and fills in a blank one" with test_tabs {
   play(() => {
     rita = joined("Rita")
