@@ -67,15 +67,24 @@ pub spec fn true_mask(sheet: Sheet, log: [LogEntry]) -> [Bool] {
 
 pub spec fn are_true_standings(found: [Standing], sheet: Sheet, log: [LogEntry]) -> Bool {
   found.size == sheet.candidates.size
-    and (every at in 0..found.size { is_true_standing(found[at], sheet, log, sheet.candidates[at]) })
+    and (every at in 0..found.size {
+      is_true_standing(found[at], sheet, log, sheet.candidates[at])
+    })
 }
 
-spec fn is_true_standing(found: Standing, sheet: Sheet, log: [LogEntry], candidate: Candidate) -> Bool {
+spec fn is_true_standing(
+  found: Standing,
+  sheet: Sheet,
+  log: [LogEntry],
+  candidate: Candidate,
+) -> Bool {
   (found is :running) == is_in(sheet, log, candidate) and match found {
     :running => true
     :ruled_out(missed) => not missed.is_empty()
       and (every at: Int { missed.has(at) == sheet.is_below_minimum(candidate, at) })
     :dropped(reason) => sheet.meets_minimums(candidate)
-      and (any at in 0..log.size { is_last_word(log, at, candidate.id) and log[at].event == :drop(reason) })
+      and (any at in 0..log.size {
+        is_last_word(log, at, candidate.id) and log[at].event == :drop(reason)
+      })
   }
 }

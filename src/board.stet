@@ -21,7 +21,8 @@ pub data FormerMember { key id: Text, name: Text, address: Text, exit: Exit, rou
 // so the round stands for them too.
 pub data Progress { stage: Stage, round: Int, weighed_ids: List<Text> }
 
-// The choice also depends on who is in the running. The log only grows, so its size stands for that.
+// The choice also depends on who is in the running. The log only grows, so its size stands for
+// that.
 pub data ChoiceBasis { progress: Progress, drop_log_size: Int }
 
 pub data RecordedChoice { candidate: Text, reason: Text, made_at: Moment, follows_weights: Bool }

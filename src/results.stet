@@ -90,7 +90,7 @@ fn outcome(scores: [List<Int>], is_running: [Bool], winners: [Int], ballot: Ball
   claim every found in result.disagreements { rings_true(found, scores, ballot.weights) }
   claim result.ballot == ballot
   claim has_true_favorites(result, scores, is_running)
-  claim are_true_costs(result.costs, result.favorites, scores, is_running, ballot.weights)
+  claim are_true_costs(result.costs, result.favorites, result.totals, is_running)
   claim explains_each_pair(result, winners)
   claim every found in result.disagreements { names_largest_leads(found, scores, ballot.weights) }
 
@@ -110,7 +110,8 @@ fn outcome(scores: [List<Int>], is_running: [Bool], winners: [Int], ballot: Ball
 
 fn costs(totals: [Int], is_running: [Bool], leaders: [Int]) -> List<Cost> {
   require is_running.size == totals.size
-  require leaders.all(at => 0 <= at < totals.size)
+  require leaders.all(at => 0 <= at < totals.size and totals[at] == totals[leaders[0]])
+  claim are_true_costs(result, leaders, totals, is_running)
 
   leader = leaders.first() else return []
   List
@@ -145,12 +146,15 @@ pub spec fn follows_from(found: Results, scores: [List<Int>], is_running: [Bool]
       found.combined[at] == found.outcomes.sum(person => person.ballot.weights[at])
     })
     and are_best(found.winners, scores, is_running, found.combined)
-    and are_true_costs(found.costs, found.winners, scores, is_running, found.combined)
+    and are_true_costs(
+      found.costs,
+      found.winners,
+      scores.map(row => tally.weighted_sum(row, found.combined)),
+      is_running,
+    )
     and (every person in found.outcomes {
       has_true_favorites(person, scores, is_running)
-        and are_true_costs(
-          person.costs, person.favorites, scores, is_running, person.ballot.weights,
-        )
+        and are_true_costs(person.costs, person.favorites, person.totals, is_running)
         and explains_each_pair(person, found.winners)
         and (every disagreement in person.disagreements {
           names_largest_leads(disagreement, scores, person.ballot.weights)
@@ -187,22 +191,14 @@ spec fn has_true_favorites(person: Outcome, scores: [List<Int>], is_running: [Bo
 
 // Each candidate that's out and does at least as well as the best is named once, with the gap. No
 // other is.
-spec fn are_true_costs(
-  found: [Cost],
-  best: [Int],
-  scores: [List<Int>],
-  is_running: [Bool],
-  weights: [Int],
-) -> Bool {
-  totals =
-    scores.map(row => if row.size == weights.size { tally.weighted_sum(row, weights) } else { 0 })
-  is_running.size == scores.size
+spec fn are_true_costs(found: [Cost], best: [Int], totals: [Int], is_running: [Bool]) -> Bool {
+  is_running.size == totals.size
     and found.all_distinct(cost => cost.candidate)
-    and (every cost in found { 0 <= cost.candidate < scores.size })
+    and (every cost in found { 0 <= cost.candidate < totals.size })
     and (every leader in best {
-      0 <= leader < scores.size
+      0 <= leader < totals.size
         and (every cost in found { cost.lead == totals[cost.candidate] - totals[leader] })
-        and (every at in 0..scores.size {
+        and (every at in 0..totals.size {
           found.any(cost => cost.candidate == at)
             == (not is_running[at] and totals[at] >= totals[leader])
         })

@@ -54,8 +54,9 @@ pub fn rounds_count_openings(before: State, after: State) -> Bool {
 }
 
 pub fn reveals_some_weights(before: State, after: State) -> Bool {
-  after.shortlists.all_changes(before.shortlists, (id, _, new_row) => {
-    new_row?.stage != :comparing or after.weights.count_under(id) > 0
+  after.shortlists.all_changes(before.shortlists, (id, old_row, new_row) => {
+    is_reveal = old_row?.stage != :comparing and new_row?.stage == :comparing
+    not is_reveal or after.weights.count_under(id) > 0
   })
 }
 
@@ -128,7 +129,8 @@ pub fn drops_and_returns_fit(before: State, after: State) -> Bool {
     sheet = sheet_of(before, id) else return false
     candidate = sheet.candidates.first_where(it => it.id == entry.candidate_id) else return false
     match (running.standing(sheet, was.drop_log, candidate), entry.event) {
-      (:running, :drop(reason)) => visible.has_ink(reason) and now.drop_log.count(it => it.event is :drop(_)) <= 24
+      (:running, :drop(reason)) =>
+        visible.has_ink(reason) and now.drop_log.count(it => it.event is :drop(_)) <= 24
       (:dropped(_), :bring_back) => true
       else => false
     }
@@ -154,7 +156,9 @@ pub fn choice_is_in_the_running(before: State, after: State) -> Bool {
     now = new_row else return true
     choice = now.choice else return true
     sheet = sheet_of(after, id) else return false
-    sheet.candidates.any(it => it.id == choice.candidate_id and running.standing(sheet, now.drop_log, it) is :running)
+    sheet.candidates.any(
+      it => it.id == choice.candidate_id and running.standing(sheet, now.drop_log, it) is :running
+    )
   })
 }
 

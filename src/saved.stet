@@ -57,9 +57,11 @@ pub spec fn is_favorite(db: State, id: Str, candidate_id: Str) -> Bool {
   together = combined(db, id, sheet.criteria.size)
   is_running = running.true_mask(sheet, shortlist.drop_log)
   any at in 0..scores.size {
-    sheet.candidates[at].id == candidate_id and is_running[at]
+    sheet.candidates[at].id == candidate_id
+      and is_running[at]
       and (every rival in 0..scores.size {
-        not is_running[rival] or tally.weighted_sum(scores[rival], together) <= tally.weighted_sum(scores[at], together)
+        not is_running[rival]
+          or tally.weighted_sum(scores[rival], together) <= tally.weighted_sum(scores[at], together)
       })
   }
 }
