@@ -13,6 +13,7 @@ from pathlib import Path
 
 CRITERIA, CANDIDATES, MEMBERS = 8, 12, 20
 GONE = 25  # There's no limit on these, so this is just more than there are places.
+DROPS, MINIMUM = 24, 1
 PASSWORD = "a-long-password"
 
 
@@ -65,7 +66,7 @@ def seated(researcher, shortlist, n, log):
 def locked_shortlist(researcher, scores):
     shortlist = researcher.call("shortlists/start", details={"title": "語" * 80, "brief": "語" * 500})
     for n in range(3, CRITERIA):
-        criterion = {"name": f"{n:語<40}", "hint": "語" * 200}
+        criterion = {"name": f"{n:語<40}", "hint": "語" * 200, "minimum": MINIMUM}
         researcher.call("scoring/add_criterion", id=shortlist, typed=criterion)
     criteria = researcher.call("board/get", id=shortlist)["sheet"]["criteria"]
     for n, row in enumerate(scores):
@@ -84,16 +85,29 @@ def highest(values):
     return [at for at, value in enumerate(values) if value == max(values)]
 
 
-def check(results, scores, everyones):
-    def favorites(weights):
-        return highest([sum(s * w for s, w in zip(row, weights)) for row in scores])
+def check(results, scores, everyones, running):
+    def totals(weights):
+        return [sum(s * w for s, w in zip(row, weights)) for row in scores]
 
-    winners = favorites([sum(column) for column in zip(*everyones)])
+    def favorites(weights):
+        return [running[at] for at in highest([totals(weights)[it] for it in running])]
+
+    def costs(weights):
+        best = totals(weights)[favorites(weights)[0]]
+        return [
+            {"candidate": at, "lead": total - best}
+            for at, total in enumerate(totals(weights))
+            if at not in running and total >= best
+        ]
+
+    together = [sum(column) for column in zip(*everyones)]
+    winners = favorites(together)
     assert results["winners"] == winners and len(results["outcomes"]) == MEMBERS
+    assert results["costs"] == costs(together)
     for outcome, weights in zip(results["outcomes"], everyones):
         own = favorites(weights)
         pairs = [] if set(own) & set(winners) else [(a, b) for a in own for b in winners]
-        assert outcome["favorites"] == own
+        assert outcome["favorites"] == own and outcome["costs"] == costs(weights)
         assert [found["main_reasons"] for found in outcome["disagreements"]] == [
             highest([(x - y) * w for x, y, w in zip(scores[a], scores[b], weights)])
             for a, b in pairs
@@ -115,7 +129,27 @@ def play(log):
     progress = researcher.call("board/get", id=shortlist)["progress"]
     researcher.call("stages/reveal_weights", id=shortlist, seen=progress)
     board = member.call("board/get", id=shortlist)
-    check(board["results"], scores, everyones)
+    running = [at for at, row in enumerate(scores) if min(row[3:]) >= MINIMUM]
+    assert 2 < len(running) < CANDIDATES
+    check(board["results"], scores, everyones, running)
+
+    # Each winner in turn is dropped, and all but the last two are brought back.
+    for n in range(DROPS):
+        winner = board["results"]["winners"][0]
+        which = {"id": shortlist, "candidate_id": board["sheet"]["candidates"][winner]["id"]}
+        researcher.call("drops/drop", **which, reason="語" * 200)
+        if n < DROPS - 2:
+            researcher.call("drops/bring_back", **which)
+        else:
+            running.remove(winner)
+        board = member.call("board/get", id=shortlist)
+        check(board["results"], scores, everyones, running)
+    assert len(board["drop_log"]) == 2 * DROPS - 2
+
+    chosen = board["sheet"]["candidates"][board["results"]["winners"][0]]["id"]
+    seen = {"progress": board["progress"], "drop_log_size": len(board["drop_log"])}
+    researcher.call("stages/record_choice", id=shortlist, seen=seen, candidate_id=chosen, reason="")
+    assert member.call("board/get", id=shortlist)["choice"]["follows_weights"]
 
     addresses = [longest_address(n) for n in range(MEMBERS)]
     assert [it["address"] for it in board["members"]] == addresses
