@@ -41,7 +41,7 @@ pub view ShortlistMenu(board: Board) {
   }
 
   fn start_again() {
-    detail = "The copy has these scores, unlocked, and no weights. Everyone who is on the team or has an invitation is invited to it."
+    detail = "The copy has these scores and minimums, unlocked, and no weights or drops. Everyone who is on the team or has an invitation is invited to it."
     if await dialog.confirm("Start again from a copy?", detail, accept: "Make the copy") {
       copy_id = await Server.shortlists.start_again(board.id)
       router.push("/shortlists/{copy_id}")
