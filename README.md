@@ -1,6 +1,6 @@
 # Same Facts, Different Priorities
 
-A web app for a small team that's choosing a supplier. A researcher scores the candidates, and then locks the scores. Everyone else spreads 100 points over the criteria, in private. The app then shows each person's favorite, the team's, and the criterion behind each favorite that loses, and the researcher records the choice. NOTES.md has the rules.
+A web app for a small team that's choosing a supplier. A researcher scores the candidates, and then locks the scores. Everyone else spreads 100 points over the criteria, in private. The app then shows each person's favorite, the team's, and the criterion behind each favorite that loses, and the researcher records the choice. A candidate can be out of the running, because it misses a minimum or the researcher has dropped it, and the results then show what that cost. NOTES.md has the rules.
 
     stet run --watch    # serves it at http://127.0.0.1:8081, and needs Node 22.15 or later
     stet prove --thorough && stet test --thorough --scripts
@@ -9,22 +9,26 @@ Create an account with the code that it prints, start a shortlist, and invite pe
 
 ## What's proved
 **No mutation can break these** (`State.rules` in src/state.stet, with src/rules.stet):
-- Only the researcher changes a shortlist or its scores. Weighting opens only with every score in, and the scores, the title and the background never change after that.
+- Only the researcher changes a shortlist or its scores. Weighting first opens only with every score in and two candidates that meet the minimums. The scores, the minimums, the title and the background never change after that.
 - Nobody starts a shortlist, or copies one, if they already have 200.
 - An edit keeps each score in its criterion's column, and a sheet within 8 criteria and 12 candidates. That a new sheet starts out so is only tested.
 - A member's weights are changed only by that member, and only while weighting is open. They have a number for each criterion, and add up to 100. Nobody whose weights are in is taken off the team.
 - The stages go in order. The round goes up by one each time weighting opens, and at no other time. Someone's weights are in at the reveal.
-- The choice comes after the reveal, is one of the candidates, and is final. If another candidate has a higher total under the combined weights, it has a reason with something visible in it. Which characters are visible is only tested.
+- From the opening of weighting, at least one candidate is in the running. Who is changes only by a line that the researcher adds to the shortlist's log, while weighting or comparing. No line is ever edited or removed, and each has the true time and round, and says whether it follows a reveal. Adding one changes no score, weight, stage or round.
+- A drop is of a candidate in the running, and has a reason with something visible in it. A return is of a dropped one. A shortlist has at most 24 drops.
+- The choice comes after the reveal, is a candidate in the running, and is final. If another in the running has a higher total under the combined weights, it has a reason with something visible in it. Which characters are visible is only tested.
 - Only the researcher invites, and joining takes an invitation to your address. Looking up your address is only tested.
 - Whoever starts or joins a team has the address that was looked up for their account saved, and no other is ever saved for them.
 - Once weighting has opened, whoever goes is recorded, with the round and whether they left or were removed. Nobody else is, and the record stays as it is until that account rejoins, when it goes.
 - Once a shortlist is decided or called off, its members and its invitations never change.
 
-**The results that the server sends are right for the saved scores and weights** (`get` in src/board.stet, with src/results.stet and share/tally.stet):
+**The results that the server sends are right for the saved scores and weights** (`get` in src/board.stet, with src/results.stet, share/running.stet and share/tally.stet):
 - A board has the saved stage and round. It has results just when the weights are revealed, and a choice just when one is recorded. Each member who has saved weights is counted once, under their own name, and nobody else is.
 - A board lists the researcher, each member and everyone who is recorded as gone, each once, with their own name and saved address.
-- A total is the sum of the scores times the weights, and the combined weights are the sum of everyone's. The winners, and each member's favorites, are exactly the candidates with the highest total, ties included.
-- A candidate never wins if everyone who's counted prefers the same other one.
+- A board has the whole log of drops and returns, at every stage. It has a candidate in the running exactly when no score is below its minimum and its last line, if any, is a return. Otherwise it gives just the minimums missed, or that drop's reason.
+- A total is the sum of the scores times the weights, whether or not the candidate is out, and the combined weights are the sum of everyone's. The winners, and each member's favorites, are exactly the candidates with the highest total of those in the running, ties included.
+- Beside the winners, and beside each member's favorites, the results name exactly the candidates that are out and have at least that total, each with its lead.
+- A candidate never wins if everyone who's counted prefers the same other one in the running.
 - Someone gets an explanation exactly when none of their favorites wins, and then one for each pair of favorite and winner. It gives each criterion's lead, and names exactly those with the largest. They gave points to each one that's named, and their favorite beats the winner on it.
 - A choice that's shown has the saved candidate and reason, and is said to follow the weights exactly when it's a winner.
 
@@ -40,21 +44,22 @@ The proofs are about calls that return, so they don't rule out a panic. They tak
 
 ## What's checked as it runs
 - Every rule in `State.rules`, at each change. The one that only staff set someone else's name has no proof.
-- The range of a score or of someone's points, the length of each text and the number of addresses to invite, by their types, as a request is read.
+- The range of a score, a minimum or someone's points, the length of each text and the number of addresses to invite, by their types, as a request is read.
 
 ## What's only tested
-- That people can do what they should be able to, that what they sent is what's saved, and that they're told why when they're refused. src/routes.tests compares the server with a plain model of the stages, the weights and the team, on generated steps.
+- That people can do what they should be able to, that what they sent is what's saved, and that they're told why when they're refused. src/routes.tests compares the server with a plain model of the stages, the weights, the running and the team, on generated steps.
 - Everything that the page shows, including the rankings that it works out for itself, and that it keeps unsaved typing.
 - That "Scale to 100" never turns two priorities round. That its points add up to 100 is proved.
-- That no route gives away a team's scores, a member's hidden weights, a team's addresses or those that are invited.
+- That no route gives away a team's scores or drops, a member's hidden weights, a team's addresses or those that are invited.
 - That the results give an address beside just the names that are shared. Picking those out of a list is proved, but not which names are alike, or that the list has everyone.
+- That a copy keeps the minimums and every candidate, and that a choice is refused from a screen that missed a drop or return.
 - That teams which an earlier release saved get their addresses as the server starts.
 - That disabling an account leaves its weights in the count, and that someone who joins after the reveal sees the results and leaves them as they were.
 - That any account's address can be invited, by just the spellings that sign in to it, and that inviting doesn't tell who has an account.
 - Screens that are out of date, people acting at once, lost replies, crashes and restarts.
 - The limit of 20 members, and that no two candidates or criteria share a name. Letters of two alphabets that look alike still make two names.
 
-The rules are about accounts, and not people. Nothing stops a researcher from weighing through a second account. The team sees its address, and anyone who was removed after weighting opened, but has to look, and letters of two alphabets can make two addresses that look alike. A researcher who reveals the weights and reopens weighting has seen them, as has the team, and the screen then says "Round 2".
+The rules are about accounts, and not people. Nothing stops a researcher from weighing through a second account. The team sees its address, and anyone who was removed after weighting opened, but has to look, and letters of two alphabets can make two addresses that look alike. A researcher who reveals the weights and reopens weighting has seen them, as has the team, and the screen then says "Round 2". A researcher can also steer the result by dropping candidates. The team sees each drop, whether it followed a reveal and what it cost, but can't stop it.
 
 ## Limits
 - Nobody takes over from a researcher. If their account is disabled, their open shortlists stay open for good.
