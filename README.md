@@ -14,7 +14,7 @@ Create an account with the code that it prints, start a shortlist, and invite pe
 - An edit keeps each score in its criterion's column, and a sheet within 8 criteria and 12 candidates. That a new sheet starts out so is only tested.
 - A member's weights are changed only by that member, and only while weighting is open. They have a number for each criterion, and add up to 100. Nobody whose weights are in is taken off the team.
 - The stages go in order. The round goes up by one each time weighting opens, and at no other time. Someone's weights are in at the reveal.
-- From the opening of weighting, at least one candidate is in the running. Who is changes only by a line that the researcher adds to the shortlist's log, while weighting or comparing. No line is ever edited or removed, and each has the true time and round, and says whether it follows a reveal. Adding one changes no score, weight, stage or round.
+- From the opening of weighting, at least one candidate is in the running. Who is in it then changes only by a line that the researcher adds to the shortlist's log, while weighting or comparing. No line is ever edited or removed, and each has the true time and round, and says whether it follows a reveal. Adding one changes no score, weight, stage or round.
 - A drop is of a candidate in the running, and has a reason with something visible in it. A return is of a dropped one. A shortlist has at most 24 drops.
 - The choice comes after the reveal, is a candidate in the running, and is final. If another in the running has a higher total under the combined weights, it has a reason with something visible in it. Which characters are visible is only tested.
 - Only the researcher invites, and joining takes an invitation to your address. Looking up your address is only tested.
