@@ -1,20 +1,21 @@
 # Notes
 
 ## Open questions
-- Does another round need two candidates in the running? For now only the first opening does, since drops can leave just one while weighting is open anyway.
-- Should revealing, reopening or calling off also be refused from a screen that missed a drop or return? For now only recording the choice is.
+- Should a download list everyone's weights while they're sealed? The ticket asks for a row for each member who has saved weights, at every stage, but sealed weights outrank that. For now, while weighting is open, a member's file has just their own row, and no "Combined", from which the others' could be worked out. The researcher's has no weights.
+- Should a called-off shortlist's file have any weights? For now it has none, not even the member's own, since calling it off hides them.
 
 ## Rules that always hold
 Who may see and do what:
 - Anyone with an account can start a shortlist, up to 200 of them, and is its researcher for good. Nobody takes over, even if that account is disabled.
 - Only a shortlist's team can see it. Someone who is invited sees just its title and its researcher. The site's staff and admins manage accounts, and see no more of a shortlist than a stranger does.
+- Only a shortlist's team can download it, and downloading changes nothing.
 - A shortlist shows addresses only to its current team, and those that are only invited to its researcher alone.
 - Only the researcher edits a shortlist, scores its candidates, sets minimums, drops candidates and brings them back, invites people, moves it to another stage and records the choice.
 - Nobody is on a team unless they were invited, and accepted.
 - From the opening of weighting, nobody drops off a team without the rest being able to see who.
 - A decided or called-off shortlist's team never changes: nobody is invited, joins, leaves or is removed.
 - Members control only their own weights. The researcher has none.
-- Weights are sealed until the reveal: while weighting is open, nobody sees anyone else's, not even the researcher.
+- Weights are sealed until the reveal: while weighting is open, nobody sees anyone else's, on a screen or in a file, not even the researcher.
 
 The decision:
 - A shortlist goes from scoring to weighting to comparing to decided, and never back to scoring.
@@ -27,6 +28,7 @@ The decision:
 - A candidate's total is the sum of its scores times the weights. Equal totals are shown as ties.
 - Everyone whose favorite loses has a criterion named for them, and the team can see that before the choice is recorded.
 - The choice is one of the candidates, and is final. It may go against the weights, but then it has a reason.
+- Every score, weight, total and favorite in a downloaded file is the same as the app's own.
 
 The running:
 - A candidate that's out is never a favorite, a winner or the choice, and from the opening of weighting at least one is in the running.
@@ -42,12 +44,12 @@ The running:
 - The Scores tab lists every drop and return for good, oldest first, with the candidate, the time, the round and a drop's reason. It marks those made once any weights had been revealed, in any round.
 - Ranks, favorites, winners, ties and explanations count only candidates in the running, as does a member's own ranking. If only one is left, the results say so. Those that are out come last, highest total first, muted and unranked, with their totals and every minimum missed or the drop's reason. The table of totals marks them as out.
 - Beside the winner, the results name each candidate that's out and would have led or tied, and by how much it would have led. Each member's card does the same against their own favorite, and that alone isn't losing.
-- Recording the choice from a screen that missed a drop or return is refused as out of date, even if the same candidates are in the running again. The record of the choice names each candidate that stands dropped, with the reason.
+- Recording the choice from a screen that missed a drop or return is refused as out of date, even if the same candidates are in the running again. No other move is refused for that. The record of the choice names each candidate that stands dropped, with the reason.
 - The combined weights are everyone's points added together, so nothing is rounded. A member who saved no weights isn't counted.
 - The criterion that's named is the one with the favorite's largest lead over the winner: weight × (favorite's score − winner's score).
 - Someone with tied favorites hasn't lost if one of them wins.
 - If criteria tie as the reason, all of them are named. If favorites or winners tie, each pair is explained.
-- The reveal needn't wait for everyone. The researcher can reveal the weights as soon as one member's are in, and can reopen weighting for another round until the choice is recorded. Saved weights carry over.
+- The reveal needn't wait for everyone. The researcher can reveal the weights as soon as one member's are in, and can reopen weighting for another round until the choice is recorded, even with one candidate in the running. Saved weights carry over.
 - An invitation is for an email address, and waits on the home screen of whoever signs in with it. The app doesn't mail it. It says, before it's accepted, that the team will see that address.
 - The Team tab gives the sign-in address of the researcher, of each member and of everyone who has gone. Addresses are shown in lower case.
 - Any address that can have an account can be invited, and inviting doesn't tell whether it has one. Two spellings are the same address just when sign-in treats them so: case doesn't count, nor how an accent is encoded, but the accent does.
@@ -56,5 +58,10 @@ The running:
 - Where two people on the Team tab, present or gone, have the same name by the rule for candidates' names, the results and the record of the choice give the address beside that name. The results also name anyone who is listed as removed.
 - When a shortlist is decided or called off, waiting invitations lapse. They leave the home screen, can't be accepted, declined or withdrawn, and are marked as lapsed for the researcher. A copy still invites those addresses.
 - A shortlist can be renamed or deleted only during scoring. After that it can be called off, unless a choice has been recorded. Calling it off is final, and hides the weights. To correct a locked score, the researcher starts again from a copy, which keeps the minimums and every candidate, has no weights or drops, and invites the team afresh.
+- Everyone on the team has a Download button by the title, at every stage. It saves a CSV file, named for the title, of what's saved at that moment, without notes or evidence. The file has up to three blocks, with an empty row between them:
+  1. "Shortlist" and the title, "Stage" as the home screen words it, and once decided, "Choice", the candidate and any reason.
+  2. "Candidate", each criterion as the Scores tab heads it, and "Standing". Each candidate follows in that tab's order, with its scores, and "In the running" or the app's words for why it's out. A missing score is an empty cell.
+  3. "Weights", each criterion's name, each candidate's name, with " (out)" if it's out, and "Favorite". Each member who has saved weights follows, named and ordered as in the results, and then "Combined", each with the points, every total and the favorite. Tied favorites are joined by " / ", in the candidates' order. While weighting is open, the only row is the downloader's own, and once called off there's none. With no rows, the block is left out.
+- In the file, numbers are plain digits. Commas, quotes, line breaks and accents survive in a spreadsheet. Text that it would run as a formula or change as a number, such as =1+1 or 007, gets an apostrophe in front. So does a formula's sign after a comma, a semicolon, a tab or a line break, since some spreadsheets start a new cell there.
 - The weights of someone whose account is disabled still count.
 - Unsaved points, and what's typed in a dialog, stay on the device until they're saved, canceled or discarded, or the person signs out. Escape and a click beside a dialog only close it.
