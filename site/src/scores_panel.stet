@@ -55,14 +55,18 @@ data ScoreRow { candidate: Candidate, standing: Standing }
 
 ScoreRow is fields.Fields
 
+pub fn criterion_heading(criterion: Criterion) -> Text {
+  minimum = criterion.minimum else return criterion.name
+  "{criterion.name} (minimum {minimum})"
+}
+
 fn score_columns(board: Board) -> List<data_table.Column> {
   var columns: List<data_table.Column> = [
     data_table.column("candidate.name", "Candidate", sortable: false, cell_class: "wrap"),
   ]
 
   for criterion in board.sheet.criteria {
-    var label = Text(criterion.name)
-    if criterion.minimum is some(minimum) { label += " (minimum {minimum})" }
+    label = criterion_heading(criterion)
     columns.push(data_table.column(criterion.id, label, cell_class: "wrap", has_data: false))
   }
 

@@ -6,6 +6,7 @@ import ./next_step { NextStep }
 import ./results_panel { ResultsPanel }
 import ./scores_panel { ScoresPanel }
 import ./shortlist_menu { ShortlistMenu }
+import ./spreadsheet { DownloadButton }
 import ./stage_marks { Stepper }
 import ./team_panel { TeamPanel }
 import ./weights_panel { WeightsPanel }
@@ -46,6 +47,7 @@ view ShortlistScreen(id: Text, edit tab: Tab? = none) at "/shortlists/{id}" in S
       <h1>{@board.details.title}</h1>
       if not @board.details.brief.is_blank() { <p class="prose-text">{@board.details.brief}</p> }
     </hgroup>
+    <DownloadButton id={id}/>
     <ShortlistMenu board={@board}/>
   </header>
   <Stepper stage={@board.stage}/>

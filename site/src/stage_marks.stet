@@ -2,7 +2,7 @@
 import icons { Icon }
 import ../../src/board { Stage }
 
-table label(stage: Stage) -> Str {
+pub table label(stage: Stage) -> Str {
   :scoring    => "Scoring"
   :weighting  => "Weighting"
   :comparing  => "Comparing"

@@ -1,0 +1,78 @@
+// The file that a team downloads. It's made from the board alone, so it can't tell anyone more than
+// the server lets them see.
+import browser
+import csv
+import icons { Icon }
+import unicode
+import ../../share/running { Standing }
+import ../../share/sheet { Candidate, Score, Sheet }
+import ../../src/board { Board }
+import ./scores_panel { criterion_heading }
+import ./stage_marks
+import ./standings { why_out }
+
+pub view DownloadButton(id: Text) {
+  // On a phone, the word would leave little room for the title.
+  <button aria-label="Download" on.click={await download(id)}>
+    <Icon name={icons.download}/><span class="wide-only">"Download"</span>
+  </button>
+}
+
+// The screen may be out of date, or its viewer off the team by now, so this asks the server again.
+fn download(id: Text) {
+  shown = await Server.board.get(id)
+  name = "{shown.details.title}.csv"
+  Files.download(File([as_csv(rows(shown))], name, type: "text/csv"))
+}
+
+type Row = List<Text>
+
+fn as_csv(all_rows: [Row]) -> Text {
+  // Any column can hold a name, which has to stay as it's written. Plain digits are still numbers.
+  width = all_rows.map(row => row.size).max() else 0
+  var writer = csv.Writer.for_people(',', List.filled(width, csv.ColumnFormat.words))
+  for row in all_rows { writer.write_row(row.map(uncovered)) }
+
+  // Without this mark, Excel garbles accents.
+  "\u{feff}{writer.take_text()}"
+}
+
+// A spreadsheet may skip NULs and leading spaces, and find a formula behind them that the writer
+// didn't mark.
+fn uncovered(cell: Text) -> Text { unicode.trim(cell.replace("\0", "")) }
+
+const empty_row: Row = []
+
+fn rows(shown: Board) -> List<Row> { summary_block(shown) + [empty_row] + scores_block(shown) }
+
+fn summary_block(shown: Board) -> List<Row> {
+  var block: List<Row> = [
+    ["Shortlist", shown.details.title],
+    ["Stage", stage_marks.label(shown.stage)],
+  ]
+
+  if shown.choice is some(choice) {
+    var row: Row = ["Choice", choice.candidate]
+    if not choice.reason.is_blank() { row.push(choice.reason) }
+    block.push(row)
+  }
+
+  block
+}
+
+fn scores_block(shown: Board) -> List<Row> {
+  sheet = shown.sheet
+  heading: Row = ["Candidate"] + sheet.criteria.map(criterion_heading) + ["Standing"]
+  [heading] + List.filled_by(sheet.candidates.size, at => {
+    candidate_row(sheet, sheet.candidates[at], shown.standings[at])
+  })
+}
+
+fn candidate_row(sheet: Sheet, candidate: Candidate, standing: Standing) -> Row {
+  scores = candidate.ratings.map(rating => score_cell(rating.score))
+  [Text(candidate.name)] + scores + [why_out(sheet, candidate, standing) else "In the running"]
+}
+
+fn score_cell(score: Score?) -> Text {
+  if score is some(given) { "{given}" } else { "" }
+}
