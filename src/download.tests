@@ -3,13 +3,17 @@ import calls { Edit }
 import csv
 import test_tabs { BrowserTab, css }
 import server/scenarios { TestClient }
+import ../share/points { Points }
 import ../share/sheet { Candidate }
-import ./account { joined }
+import ./account { joined, signed_in }
+import ./drops { dropping }
 import ./main { play }
 import ./scoring { add_scored, scored_shortlist, sheet_of }
 import ./shortlists { Details }
-import ./stages { Team, lock_scores, weighting_team }
+import ./stages { Team, choosing, comparing_team, lock_scores, reveal_now, weighting_team }
 import ./team { member_id_of, seated }
+import ./weighing { weigh }
+import ./board
 
 with scenarios
 with test_tabs
@@ -37,6 +41,135 @@ fn change_candidate(researcher: TestClient, id: Str, at: Int, change: fn(edit Ca
   var changed = copy saved
   change(edit changed)
   _ = researcher.send(Server.scoring.edit_candidate(id, saved.id, Edit.of(saved, changed)))
+}
+
+fn weights_lines(file: Str) -> List<Text> {
+  block = file.cut_text("\r\n\r\nWeights,").1 else return []
+  block.lines()[1..].map(line => Text(line))
+}
+
+// Has each of these, given as the start of an address and a name, join and weigh as Ann, Bo and Cy
+// do elsewhere.
+fn weigh_and_reveal(rita: TestClient, id: Str, people: [(Text, Text)]) {
+  lock_scores(rita, id)
+  spreads: List<List<Points>> = [[70, 10, 20], [10, 30, 60], [20, 70, 10]]
+  for at, (mailbox, name) in people {
+    member = joined(mailbox, called: name)
+    rita.send(Server.team.invite(id, ["{mailbox}@example.com"]))
+    member.send(Server.team.accept(id))
+    weigh(member, id, spreads[at])
+  }
+
+  reveal_now(rita, id)
+}
+
+test "after the reveal, the researcher and a member get the same file, and nothing changes" {
+  play(() => {
+    Team { id, rita, bo, .. } = comparing_team()
+    before = rita.send(Server.board.get(id))
+    for client in [copy rita, bo] {
+      expect file_of(client, id) == as_file("""
+        Shortlist,Couriers
+        Stage,Comparing
+
+        Candidate,Price,Support,Speed,Standing
+        Acme,9,4,5,In the running
+        Bolt,5,6,9,In the running
+        Cedar,6,9,6,In the running
+
+        Weights,Price,Support,Speed,Acme,Bolt,Cedar,Favorite
+        Ann,70,10,20,770,590,630,Acme
+        Bo,10,30,60,510,770,690,Bolt
+        Cy,20,70,10,510,610,810,Cedar
+        Combined,100,110,90,1790,1970,2130,Cedar
+        """)
+    }
+
+    expect rita.send(Server.board.get(id)) == before
+  })
+}
+
+test "a decided shortlist's file has the choice, and says who is out and why" {
+  play(() => {
+    Team { id, rita, ann, .. } = comparing_team(support_minimum: 5)
+    rita.send(dropping(rita, id, 2, "Withdrew its bid"))
+    rita.send(choosing(rita, id, 1, `Fast, and "good enough"`))
+    expect file_of(ann, id) == as_file("""
+      Shortlist,Couriers
+      Stage,Decided
+      Choice,Bolt,"Fast, and \"\"good enough\"\"\"
+
+      Candidate,Price,Support (minimum 5),Speed,Standing
+      Acme,9,4,5,"Ruled out: Support 4, needs 5"
+      Bolt,5,6,9,In the running
+      Cedar,6,9,6,Dropped: Withdrew its bid
+
+      Weights,Price,Support,Speed,Acme (out),Bolt,Cedar (out),Favorite
+      Ann,70,10,20,770,590,630,Bolt
+      Bo,10,30,60,510,770,690,Bolt
+      Cy,20,70,10,510,610,810,Bolt
+      Combined,100,110,90,1790,1970,2130,Bolt
+      """)
+  })
+}
+
+test "a choice with no reason has no cell for one" {
+  play(() => {
+    Team { id, rita, .. } = comparing_team()
+    rita.send(choosing(rita, id, 2, " "))
+    expect file_of(rita, id).lines()[2] == "Choice,Cedar"
+  })
+}
+
+test "tied favorites share a cell, and a member with no weights has no row" {
+  play(() => {
+    Team { id, rita, ann, bo, .. } = weighting_team(support_minimum: 5)
+    weigh(ann, id, [60, 10, 30])
+    reveal_now(rita, id)
+    expect weights_lines(file_of(bo, id))
+      == ["Ann,60,10,30,730,630,630,Bolt / Cedar", "Combined,60,10,30,730,630,630,Bolt / Cedar"]
+  })
+}
+
+test "formulas are text wherever they come, and commas, accents and line breaks survive" {
+  play(() => {
+    rita = joined("Rita")
+    id = scored_shortlist(rita)
+    change_candidate(rita, id, 0, (edit acme) => { acme.name = "=1+1" })
+    change_candidate(rita, id, 1, (edit bolt) => { bolt.name = "Müller, Söhne" })
+    weigh_and_reveal(rita, id, [("ann", "Ann"), ("bo", "Bo"), ("cy", "@Cy")])
+    rita.send(choosing(rita, id, 2, "Best support.\nGood enough otherwise."))
+    expect csv.rows(file_of(rita, id), ',')[2..] == [
+      ["Choice", "Cedar", "Best support.\nGood enough otherwise."],
+      ["Candidate", "Price", "Support", "Speed", "Standing"],
+      ["'=1+1", "9", "4", "5", "In the running"],
+      ["Müller, Söhne", "5", "6", "9", "In the running"],
+      ["Cedar", "6", "9", "6", "In the running"],
+      ["Weights", "Price", "Support", "Speed", "'=1+1", "Müller, Söhne", "Cedar", "Favorite"],
+      ["Ann", "70", "10", "20", "770", "590", "630", "'=1+1"],
+      ["Bo", "10", "30", "60", "510", "770", "690", "Müller, Söhne"],
+      ["'@Cy", "20", "70", "10", "510", "610", "810", "Cedar"],
+      ["Combined", "100", "110", "90", "1790", "1970", "2130", "Cedar"],
+    ]
+  })
+}
+
+test "members who share a name have their addresses, and an invitee and an admin get no file" {
+  play(() => {
+    rita = joined("Rita")
+    id = scored_shortlist(rita)
+    weigh_and_reveal(rita, id, [("ann", "Ann"), ("bo", "Ann"), ("cy", "Cy")])
+    expect csv.rows(file_of(rita, id), ',')[7..].map(row => copy row[0])
+      == ["Ann (ann@example.com)", "Ann (bo@example.com)", "Cy", "Combined"]
+
+    rita.send(Server.team.invite(id, ["di@example.com"]))
+    for outsider in [joined("Di"), signed_in("admin")] {
+      tab = outsider.open_tab("/shortlists/{id}")
+      expect tab.is_visible("That shortlist is gone, or you aren't on its team.")
+      expect not tab.is_visible("Download")
+      expect outsider.send(Server.board.get(id)) fails e and e.kind is :not_found
+    }
+  })
 }
 
 test "a missing score is an empty cell, and a file has no weights until someone has weighed" {

@@ -100,14 +100,22 @@ view CombinedWeights(sheet: Sheet, results: Results) {
   </div>
 }
 
-data TotalsRow { id: Text, name: Text, totals: List<Int>, favorites: List<Int> }
+// The download has these rows too.
+pub data TotalsRow {
+  id: Text,
+  name: Text,
+  weights: List<Int>,
+  totals: List<Int>,
+  favorites: List<Int>,
+}
 
 TotalsRow is fields.Fields
 
-fn totals_rows(board: Board, results: Results) -> List<TotalsRow> {
+pub fn totals_rows(board: Board, results: Results) -> List<TotalsRow> {
   var rows = results.outcomes.map(it => TotalsRow {
     id: it.ballot.member_id,
     name: member_name(board, it.ballot.member_id),
+    weights: it.ballot.weights,
     totals: it.totals,
     favorites: it.favorites,
   })
@@ -115,6 +123,7 @@ fn totals_rows(board: Board, results: Results) -> List<TotalsRow> {
   rows.push(TotalsRow {
     id: "team",
     name: "Combined",
+    weights: results.combined,
     totals: tally.totals(board.sheet.scores(), results.combined),
     favorites: results.winners,
   })
@@ -122,11 +131,15 @@ fn totals_rows(board: Board, results: Results) -> List<TotalsRow> {
   rows
 }
 
+pub fn candidate_heading(board: Board, at: Int) -> Text {
+  name = board.sheet.candidates[at].name
+  if board.standings[at] is :running { name } else { "{name} (out)" }
+}
+
 fn totals_columns(board: Board) -> List<data_table.Column> {
   var columns: List<data_table.Column> = [data_table.column("name", "Weights", sortable: false)]
   for at, candidate in board.sheet.candidates {
-    var label = Text(candidate.name)
-    if board.standings[at] is not :running { label += " (out)" }
+    label = candidate_heading(board, at)
     columns.push(data_table.column(candidate.id, label, numeric: true, has_data: false))
   }
 

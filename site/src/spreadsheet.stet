@@ -7,6 +7,7 @@ import unicode
 import ../../share/running { Standing }
 import ../../share/sheet { Candidate, Score, Sheet }
 import ../../src/board { Board }
+import ./results_panel { TotalsRow, candidate_heading, totals_rows }
 import ./scores_panel { criterion_heading }
 import ./stage_marks
 import ./standings { why_out }
@@ -43,7 +44,11 @@ fn uncovered(cell: Text) -> Text { unicode.trim(cell.replace("\0", "")) }
 
 const empty_row: Row = []
 
-fn rows(shown: Board) -> List<Row> { summary_block(shown) + [empty_row] + scores_block(shown) }
+fn rows(shown: Board) -> List<Row> {
+  facts = summary_block(shown) + [empty_row] + scores_block(shown)
+  listed = listed_weights(shown)
+  if listed.is_empty() { facts } else { facts + [empty_row] + weights_block(shown, listed) }
+}
 
 fn summary_block(shown: Board) -> List<Row> {
   var block: List<Row> = [
@@ -75,4 +80,22 @@ fn candidate_row(sheet: Sheet, candidate: Candidate, standing: Standing) -> Row 
 
 fn score_cell(score: Score?) -> Text {
   if score is some(given) { "{given}" } else { "" }
+}
+
+fn listed_weights(shown: Board) -> List<TotalsRow> {
+  results = shown.results else return []
+  totals_rows(shown, results)
+}
+
+fn weights_block(shown: Board, listed: [TotalsRow]) -> List<Row> {
+  sheet = shown.sheet
+  criteria = sheet.criteria.map(it => Text(it.name))
+  candidates = List.filled_by(sheet.candidates.size, at => candidate_heading(shown, at))
+  heading: Row = ["Weights"] + criteria + candidates + ["Favorite"]
+  [heading] + listed.map(it => weights_row(sheet, it))
+}
+
+fn weights_row(sheet: Sheet, whose: TotalsRow) -> Row {
+  numbers: Row = (whose.weights + whose.totals).map(number => "{number}")
+  [whose.name] + numbers + [sheet.candidate_names(whose.favorites).join(" / ")]
 }
