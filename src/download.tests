@@ -1,5 +1,5 @@
 // The file that site/src/spreadsheet.stet makes. The totals are worked out beside `weighed_team`.
-import calls { Edit }
+import calls { Edit, Seen }
 import csv
 import test_tabs { BrowserTab, css }
 import server/scenarios { TestClient }
@@ -10,9 +10,11 @@ import ./drops { dropping }
 import ./main { play }
 import ./scoring { add_scored, scored_shortlist, sheet_of }
 import ./shortlists { Details }
-import ./stages { Team, choosing, comparing_team, lock_scores, reveal_now, weighting_team }
+import ./stages {
+  Team, choosing, comparing_team, lock_scores, reveal_now, seen_now, weighed_team, weighting_team,
+}
 import ./team { member_id_of, seated }
-import ./weighing { weigh }
+import ./weighing { points_of, weigh }
 import ./board
 
 with scenarios
@@ -209,12 +211,75 @@ test "a missing score is an empty cell, and a file has no weights until someone 
   })
 }
 
+test "while weighting is open, in any round, a file has nobody's weights but the downloader's" {
+  is_second_round = each(false, true)
+  play(() => {
+    Team { id, rita, ann, bo, cy } = weighed_team(support_minimum: 5)
+    if is_second_round {
+      reveal_now(rita, id)
+      rita.send(Server.stages.reopen_weighting(id, seen_now(rita, id)))
+    }
+
+    cy.send(Server.weighing.take_back(id, Seen.of(points_of(cy, id))))
+    facts = as_file("""
+      Shortlist,Couriers
+      Stage,Weighting
+
+      Candidate,Price,Support (minimum 5),Speed,Standing
+      Acme,9,4,5,"Ruled out: Support 4, needs 5"
+      Bolt,5,6,9,In the running
+      Cedar,6,9,6,In the running
+      """)
+    heading = as_file("\nWeights,Price,Support,Speed,Acme (out),Bolt,Cedar,Favorite")
+    expect file_of(rita, id) == facts and file_of(cy, id) == facts
+    expect file_of(ann, id) == facts + heading + as_file("Ann,70,10,20,770,590,630,Cedar")
+    expect file_of(bo, id) == facts + heading + as_file("Bo,10,30,60,510,770,690,Bolt")
+  })
+}
+
+test "points that aren't saved stay on the screen, and out of the file" {
+  play(() => {
+    Team { id, ann, .. } = weighting_team()
+    tab = ann.open_tab("/shortlists/{id}")
+    for (name, given) in [("Price", "0"), ("Support", "50"), ("Speed", "50")] {
+      tab.type("{name} points", given)
+    }
+
+    expect weights_lines(press_download(tab)).is_empty()
+    tab.click("Save my weights")
+    tab.type("Price points", "50")
+    tab.type("Speed points", "0")
+    expect weights_lines(press_download(tab)) == ["Ann,0,50,50,450,750,750,Bolt / Cedar"]
+    expect tab.value("Price points") == "50" and points_of(ann, id) == [0, 50, 50]
+  })
+}
+
+test "once a shortlist is called off, its file has no weights, even if they had been revealed" {
+  was_revealed = each(false, true)
+  play(() => {
+    Team { id, rita, ann, .. } = weighed_team()
+    if was_revealed { reveal_now(rita, id) }
+    rita.send(Server.stages.call_off(id, seen_now(rita, id)))
+    for client in [rita, ann] {
+      expect file_of(client, id) == as_file("""
+        Shortlist,Couriers
+        Stage,Called off
+
+        Candidate,Price,Support,Speed,Standing
+        Acme,9,4,5,In the running
+        Bolt,5,6,9,In the running
+        Cedar,6,9,6,In the running
+        """)
+    }
+  })
+}
+
 test "a shortlist with no candidates or criteria still has its headings" {
   play(() => {
     rita = joined("Rita")
     id = rita.send(Server.shortlists.start(Details { title: "Couriers", brief: "For next year" }))
     for criterion in sheet_of(rita, id).criteria {
-      rita.send(Server.scoring.remove_criterion(id, calls.Seen.of(criterion)))
+      rita.send(Server.scoring.remove_criterion(id, Seen.of(criterion)))
     }
 
     expect file_of(rita, id) == as_file("Shortlist,Couriers\nStage,Scoring\n\nCandidate,Standing")

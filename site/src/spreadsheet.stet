@@ -4,9 +4,12 @@ import browser
 import csv
 import icons { Icon }
 import unicode
+import ../../share/points
 import ../../share/running { Standing }
 import ../../share/sheet { Candidate, Score, Sheet }
+import ../../share/tally
 import ../../src/board { Board }
+import ./names { member_name }
 import ./results_panel { TotalsRow, candidate_heading, totals_rows }
 import ./scores_panel { criterion_heading }
 import ./stage_marks
@@ -82,9 +85,19 @@ fn score_cell(score: Score?) -> Text {
   if score is some(given) { "{given}" } else { "" }
 }
 
+// Until the reveal a member has only their own weights, and calling off hides even those.
 fn listed_weights(shown: Board) -> List<TotalsRow> {
-  results = shown.results else return []
-  totals_rows(shown, results)
+  if shown.results is some(results) { return totals_rows(shown, results) }
+  if shown.stage is not :weighting { return [] }
+  me = shown.members.first_where(it => it.is_me and it.has_weighed) else return []
+  [own_row(shown, me.id)]
+}
+
+fn own_row(shown: Board, id: Str) -> TotalsRow {
+  weights = points.as_numbers(shown.my_points)
+  totals = tally.totals(shown.sheet.scores(), weights)
+  favorites = tally.leaders(totals, shown.standings.map(it => it is :running))
+  TotalsRow { id, name: member_name(shown, id), weights, totals, favorites }
 }
 
 fn weights_block(shown: Board, listed: [TotalsRow]) -> List<Row> {
