@@ -1,12 +1,15 @@
 // The rules would hold on a server that refused everything. So this takes generated steps on both
 // the server and a plain model of NOTES.md, which have to accept the same ones and show the same
-// board.
+// board. At the end, everyone's download has to match the model too.
 import calls { Edit, Seen }
+import csv
+import test_tabs
 import server/scenarios { TestClient, kill, start }
 import ../share/points { Points }
 import ../share/sheet { Minimum }
 import ./account { joined }
 import ./board { Exit, Stage }
+import ./download { file_of }
 import ./drops { dropping, returning }
 import ./main { play }
 import ./scoring { scored_shortlist, setting_minimum }
@@ -70,6 +73,7 @@ data Model {
   went: List<(Exit, Int)?> = [none, none, none],  // how, and in which round
   is_bo_invited: Bool = false,
   chosen: Courier? = none,
+  has_reason: Bool = false,
   minimum: Int = 0,
   dropped: List<Courier> = [],
   was_revealed: Bool = false,
@@ -142,8 +146,9 @@ fn Model.make(edit self, person: Person, move: Move) {
       @stage = :comparing
       @was_revealed = true
     }
-    :choose(courier, _) => {
+    :choose(courier, has_reason) => {
       @stage = :decided
+      @has_reason = has_reason
       @chosen = courier
     }
     :call_off => @stage = :called_off
@@ -165,6 +170,61 @@ fn Model.add_line(edit self, courier: Courier, is_drop: Bool) {
 fn Model.unseat(edit self, person: Person, exit: Exit) {
   if @is_seated[Int(person)] and @round > 0 { @went[Int(person)] = (exit, @round) }
   @is_seated[Int(person)] = false
+}
+
+// The rows of someone's download, in lower case and without the empty ones.
+fn Model.file(self, reader: Person) -> List<List<Text>> {
+  var rows: List<List<Text>> = [["shortlist", "couriers"], ["stage", @stage.name.replace("_", " ")]]
+
+  if @chosen is some(courier) {
+    rows.push(["choice", courier.name])
+    if @has_reason { rows[2].push("it's local.") }
+  }
+
+  support: Text = if @minimum == 0 { "support" } else { "support (minimum {@minimum})" }
+  rows.push(["candidate", "price", support, "speed", "standing"])
+  var heading: List<Text> = ["weights", "price", "support", "speed"]
+  for courier in Courier.all {
+    own = courier.scores()
+    standing: Text = if own[1] < @minimum {
+      "ruled out: support {own[1]}, needs {@minimum}"
+    } else if @dropped.has(courier) {
+      "dropped: gone"
+    } else {
+      "in the running"
+    }
+
+    rows.push([courier.name, "{own[0]}", "{own[1]}", "{own[2]}", standing])
+    heading.push(if @runners().has(courier) { "{courier.name}" } else { "{courier.name} (out)" })
+  }
+
+  is_revealed = @stage is :comparing | :decided
+
+  // Only Bo can rejoin, so this is also the order in which they joined.
+  listed = Person.all.filter(
+    it => @has_weighed(it) and (is_revealed or (@stage is :weighting and it == reader))
+  )
+  if listed.is_empty() { return rows }
+  rows.push(heading + ["favorite"])
+  for person in listed { rows.push(@weights_row(person.name, [person])) }
+  if is_revealed { rows.push(@weights_row("combined", listed)) }
+  rows
+}
+
+fn Model.weights_row(self, name: Str, people: [Person]) -> List<Text> {
+  given = List.filled_by(3, at => people.sum(it => Int(@weights[Int(it)][at])))
+  totals = Courier.all.map(it => {
+    it.scores()[0] * given[0] + it.scores()[1] * given[1] + it.scores()[2] * given[2]
+  })
+
+  best = @runners().filter(it => @runners().all(rival => totals[Int(rival)] <= totals[Int(it)]))
+  [Text(name)] + (given + totals).map(it => "{it}") + [best.map(it => Text(it.name)).join(" / ")]
+}
+
+table Courier.scores(self) -> List<Int> {
+  :acme  => [9, 4, 5]
+  :bolt  => [5, 6, 9]
+  :cedar => [6, 9, 6]
 }
 
 // ## The server
@@ -254,6 +314,12 @@ fn expect_agreement(steps: [Step]) {
     served.expect_board(person, model)
   }
 
+  for person in Person.all {
+    if person is not :rita and not model.is_seated[Int(person)] { continue }
+    file = file_of(served.clients[Int(person)], id)
+    expect csv.rows(file.lower_ascii(), ',') == model.file(person)
+  }
+
   kill()
   start([])
   for person in Person.all { served.expect_board(person, model) }
@@ -264,7 +330,7 @@ const to_the_choice: List<Move> = [:open, :weigh(:on_price), :show, :choose(:acm
 type HeadStart = Int where 0 <= it <= 4
 
 test "from any stage, the server agrees with a plain model" (head_start: HeadStart, steps: Steps)
-    with scenarios {
+    with scenarios, test_tabs {
   set_time_limit(5m)
   play(() => expect_agreement(to_the_choice[..head_start].map(move => Step { move }) + steps))
 }
@@ -277,7 +343,7 @@ test "through drops, returns and rounds, the server agrees with a plain model" (
   has_minimum: Bool,
   turns: Turns,
   chosen: Courier,
-) with scenarios {
+) with scenarios, test_tabs {
   set_time_limit(5m)
   var moves: List<Move> = [
     :set_minimum(if has_minimum { :mild } else { :equal }),
