@@ -133,6 +133,26 @@ test "a choice from before a drop is out of date, even once the drop is undone" 
   })
 }
 
+test "with one left, a screen that missed the drops can still reveal, reopen and call off" {
+  play(() => {
+    Team { id, rita, .. } = weighed_team(support_minimum: 5)
+    revealing = Server.stages.reveal_weights(id, seen_now(rita, id))
+    rita.send(dropping(rita, id, bolt))
+    rita.send(revealing)
+
+    reopening = Server.stages.reopen_weighting(id, seen_now(rita, id))
+    rita.send(returning(rita, id, bolt))
+    rita.send(dropping(rita, id, cedar))
+    rita.send(reopening)
+
+    calling_off = Server.stages.call_off(id, seen_now(rita, id))
+    rita.send(returning(rita, id, cedar))
+    rita.send(calling_off)
+    shown = rita.send(Server.board.get(id))
+    expect shown.stage is :called_off and shown.progress.round == 2
+  })
+}
+
 test "if the choice races a drop of that candidate, just one of them is saved" {
   play(() => {
     Team { id, rita, .. } = comparing_team()
