@@ -4,7 +4,7 @@ import csv
 import test_tabs { BrowserTab, css }
 import server/scenarios { TestClient }
 import ../share/points { Points }
-import ../share/sheet { Candidate }
+import ../share/sheet { Candidate, Criterion, max_candidates, max_criteria }
 import ./account { joined, signed_in }
 import ./drops { dropping }
 import ./main { play }
@@ -50,17 +50,19 @@ fn weights_lines(file: Str) -> List<Text> {
   block.lines()[1..].map(line => Text(line))
 }
 
+fn seated_as(rita: TestClient, id: Str, mailbox: Str, name: Str) -> TestClient {
+  member = joined(mailbox, called: name)
+  rita.send(Server.team.invite(id, ["{mailbox}@example.com"]))
+  member.send(Server.team.accept(id))
+  member
+}
+
 // Has each of these, given as the start of an address and a name, join and weigh as Ann, Bo and Cy
 // do elsewhere.
 fn weigh_and_reveal(rita: TestClient, id: Str, people: [(Text, Text)]) {
   lock_scores(rita, id)
   spreads: List<List<Points>> = [[70, 10, 20], [10, 30, 60], [20, 70, 10]]
-  for at, (mailbox, name) in people {
-    member = joined(mailbox, called: name)
-    rita.send(Server.team.invite(id, ["{mailbox}@example.com"]))
-    member.send(Server.team.accept(id))
-    weigh(member, id, spreads[at])
-  }
+  for at, (mailbox, name) in people { weigh(seated_as(rita, id, mailbox, name), id, spreads[at]) }
 
   reveal_now(rita, id)
 }
@@ -332,5 +334,40 @@ test "a member and the researcher can download on a phone" {
       tab.resize(340, 700)
       expect press_download(tab).starts_with("Shortlist,Couriers\r\n")
     }
+  })
+}
+
+test "the largest shortlist's file is whole, and has the totals that the page shows" {
+  set_time_limit(5m)
+  play(() => {
+    rita = joined("Rita")
+    id = rita.send(Server.shortlists.start(Details { title: "語".repeat(80) }))
+    for n in 3..max_criteria {
+      rita.send(Server.scoring.add_criterion(id, Criterion { name: "{n}{"語".repeat(39)}" }))
+    }
+
+    for n in 0..max_candidates {
+      scores = List.filled_by(max_criteria, at => (n * n + n * at + at) % 11)
+      add_scored(rita, id, "{n.zero_pad(2)}{"語".repeat(38)}", scores)
+    }
+
+    lock_scores(rita, id)
+    for n in 0..20 {
+      var given = List.filled(max_criteria, Points(5))
+      given[n % max_criteria] = 65
+      weigh(seated_as(rita, id, "member{n}", "語".repeat(100)), id, given)
+    }
+
+    reveal_now(rita, id)
+    rita.send(dropping(rita, id, 0, "語".repeat(200)))
+    rita.send(choosing(rita, id, 1, "語\n".repeat(499) + "語語"))
+    tab = rita.open_tab("/shortlists/{id}")
+    rows = csv.rows(press_download(tab), ',')
+    expect rows.map(row => Int(row.size)) == [2, 2, 3] + List.filled(13, 10) + List.filled(22, 22)
+    expect rows[2][2].char_count() == 1_000 and rows[4][9] == "Dropped: {"語".repeat(200)}"
+    expect rows[37][..9] == ["Combined", "280", "280", "280", "280", "220", "220", "220", "220"]
+
+    on_page = tab.texts(css(".totals tbody :is(td, th)")).map(cell => cell.replace(",", ""))
+    expect on_page == rows[17..].flat_map(row => [copy row[0]] + row[9..21])
   })
 }
