@@ -1,6 +1,6 @@
 # Same Facts, Different Priorities
 
-A web app for a small team that's choosing a supplier. A researcher scores the candidates, and then locks the scores. Everyone else spreads 100 points over the criteria, in private. The app then shows each person's favorite, the team's, and the criterion behind each favorite that loses, and the researcher records the choice. A candidate can be out of the running, because it misses a minimum or the researcher has dropped it, and the results then show what that cost. NOTES.md has the rules.
+A web app for a small team that's choosing a supplier. A researcher scores the candidates, and then locks the scores. Everyone else spreads 100 points over the criteria, in private. The app then shows each person's favorite, the team's, and the criterion behind each favorite that loses, and the researcher records the choice. A candidate can be out of the running, because it misses a minimum or the researcher has dropped it, and the results then show what that cost. Anyone on the team can download the numbers as a CSV file, for a spreadsheet. NOTES.md has the rules.
 
     stet run --watch    # serves it at http://127.0.0.1:8081, and needs Node 22.15 or later
     stet prove --thorough && stet test --thorough --scripts
@@ -32,7 +32,14 @@ Create an account with the code that it prints, start a shortlist, and invite pe
 - Someone gets an explanation exactly when none of their favorites wins, and then one for each pair of favorite and winner. It gives each criterion's lead, and names exactly those with the largest. They gave points to each one that's named, and their favorite beats the winner on it.
 - A choice that's shown has the saved candidate and reason, and is said to follow the weights exactly when it's a winner.
 
-These stop at the board that the server returns. What the page makes of it is only tested.
+These stop at the board that the server returns. What the page makes of it is only tested, apart from this.
+
+**The download's rows have the board's numbers** (site/src/spreadsheet.stet). The page fetches the board afresh, with the query above, and makes the file from that alone.
+- Each candidate has a row, in order, with its name and its scores, and an empty cell for a missing one.
+- With results, each person who's counted has a row, in order, with their points, totals and favorites. The last row has the combined weights, the totals under those and the winners.
+- Without results, there's a row only while weighting is open and the downloader's own weights are in. It has their points, the totals under those, and the best in the running.
+
+The headings, the members' names, the stage, the choice and the standings are only tested. So is putting the rows together and writing them as CSV.
 
 **Who gets in, and what they can learn** (src/access.stet and src/privacy.stet):
 - The function that opens a shortlist lets someone in exactly when they're on its team, and their role and its stage allow the action. The same actions are listed for the page to offer. A stranger is refused as if the shortlist weren't there. That each export asks for the right action is only tested.
@@ -47,8 +54,10 @@ The proofs are about calls that return, so they don't rule out a panic. They tak
 - The range of a score, a minimum or someone's points, the length of each text and the number of addresses to invite, by their types, as a request is read.
 
 ## What's only tested
-- That people can do what they should be able to, that what they sent is what's saved, and that they're told why when they're refused. src/routes.tests compares the server with a plain model of the stages, the weights, the running and the team, on generated steps.
+- That people can do what they should be able to, that what they sent is what's saved, and that they're told why when they're refused. src/routes.tests compares the server with a plain model of the stages, the weights, the running, the team and each person's download, on generated steps.
 - Everything that the page shows, including the rankings that it works out for itself, and that it keeps unsaved typing.
+- That only the team gets a file, and that downloading changes nothing.
+- That the file keeps commas, quotes, line breaks and accents, and marks formulas as text. The tests read it with a CSV parser, and not with a spreadsheet.
 - That "Scale to 100" never turns two priorities round. That its points add up to 100 is proved.
 - That no route gives away a team's scores or drops, a member's hidden weights, a team's addresses or those that are invited.
 - That the results give an address beside just the names that are shared. Picking those out of a list is proved, but not which names are alike, or that the list has everyone.
@@ -65,6 +74,7 @@ The rules are about accounts, and not people. Nothing stops a researcher from we
 - Nobody takes over from a researcher. If their account is disabled, their open shortlists stay open for good.
 - An account can be the researcher of 200 shortlists. Closed ones count, and can't be deleted.
 - Anyone can make an account, so someone with many addresses can fill the server, or flood a person with invitations. To make joining by invitation only, set `anyone_may_join` to false in share/joining.stet, release again, and add an admin (see below). Staff then invite each person on the People screen.
+- CSV has no way to say that a cell is text, so most spreadsheets show the apostrophe before a name such as =1+1, and may still read one such as May 5 as a date. One that's set to expect semicolons has to be told that the file has commas.
 - To sign-in, and so to invitations, ann@müller.de and ann@xn--mller-kva.de are two addresses. An earlier release's forms let the browser turn the first into the second, so an account that was made then may need the second spelling.
 
 ## The code
