@@ -288,6 +288,22 @@ test "a shortlist with no candidates or criteria still has its headings" {
   })
 }
 
+test "the file is named for the title, as far as a device can save that" {
+  play(() => {
+    rita = joined("Rita")
+    for (title, name) in [
+      ("Müller v2.0", "Müller v2.0.csv"),
+      ("😀".repeat(80), "{"😀".repeat(57)}.csv"),
+      ("...", "Shortlist.csv"),
+    ] {
+      id = rita.send(Server.shortlists.start(Details { title }))
+      tab = rita.open_tab("/shortlists/{id}")
+      expect csv.rows(press_download(tab), ',')[0] == ["Shortlist", title]
+      expect tab.downloads().last()?.name == name
+    }
+  })
+}
+
 test "a name is kept from running as a formula, or turning into a number" {
   play(() => {
     rita = joined("Rita")

@@ -26,8 +26,18 @@ pub view DownloadButton(id: Text) {
 // The screen may be out of date, or its viewer off the team by now, so this asks the server again.
 fn download(id: Text) {
   shown = await Server.board.get(id)
-  name = "{shown.details.title}.csv"
+  name = file_name(shown.details.title)
   Files.download(File([as_csv(rows(shown))], name, type: "text/csv"))
+}
+
+// A disk allows 255 bytes, and a browser adds to the name, as in " (2)" and ".crdownload".
+const max_name_bytes = 230
+
+fn file_name(title: Str) -> Text {
+  stem = title.first_bytes(max_name_bytes)
+
+  // A browser strips leading dots, which would leave just "csv".
+  if stem.replace(".", "").is_blank() { "Shortlist.csv" } else { "{stem}.csv" }
 }
 
 type Row = List<Text>
