@@ -8,44 +8,50 @@ A web app for a small team that's choosing a supplier. A researcher scores the c
 Create an account with the code that it prints, start a shortlist, and invite people on its Team tab. No admin is needed. If you add one (see below), they can invite and disable accounts and give roles, and admins can demote or disable each other.
 
 ## What's proved
-**No mutation can break these** (`State.rules` in src/state.stet, with src/rules.stet):
+**No request to the server can break these** (`State.rules` in src/state.stet, with src/rules.stet):
 - Only the researcher changes a shortlist or its scores. Weighting first opens only with every score in and two candidates that meet the minimums. The scores, the minimums, the title and the background never change after that.
 - Nobody starts a shortlist, or copies one, if they already have 200.
-- An edit keeps each score in its criterion's column, and a sheet within 8 criteria and 12 candidates. That a new sheet starts out so is only tested.
+- An edit keeps each score in its criterion's column, and a shortlist within 8 criteria and 12 candidates. That a new shortlist starts out so is only tested.
 - A member's weights are changed only by that member, and only while weighting is open. They have a number for each criterion, and add up to 100. Nobody whose weights are in is taken off the team.
 - The stages go in order. The round goes up by one each time weighting opens, and at no other time. Someone's weights are in at the reveal.
-- From the opening of weighting, at least one candidate is in the running. Who is in it then changes only by a line that the researcher adds to the shortlist's log, while weighting or comparing. No line is ever edited or removed, and each has the true time and round, and says whether it follows a reveal. Adding one changes no score, weight, stage or round.
-- A drop is of a candidate in the running, and has a reason with something visible in it. A return is of a dropped one. A shortlist has at most 24 drops.
-- The choice comes after the reveal, is a candidate in the running, and is final. If another in the running has a higher total under the combined weights, it has a reason with something visible in it. Which characters are visible is only tested.
-- Only the researcher invites, and joining takes an invitation to your address. Looking up your address is only tested.
-- Whoever starts or joins a team has the address that was looked up for their account saved, and no other is ever saved for them.
-- Once weighting has opened, whoever goes is recorded, with the round and whether they left or were removed. Nobody else is, and the record stays as it is until that account rejoins, when it goes.
+- From the opening of weighting, at least one candidate is in the running. Who is in it then changes only by the researcher's drop or return, while weighting or comparing. Each is logged for good, with the true time, the round and whether it follows a reveal. It changes no score, weight, stage or round.
+- A drop is of a candidate in the running, and has a reason that isn't blank. A return is of a dropped one. A shortlist has at most 24 drops.
+- The choice comes after the reveal, is a candidate in the running, and is final. If another in the running has a higher total under the combined weights, it has a reason that isn't blank.
+- Only the researcher invites, and joining takes an invitation to your address.
+- Whoever starts or joins a team has their account's address saved, and never any other.
+- Once weighting has opened, whoever goes is recorded, with the round and whether they left or were removed. Nobody else is. The record never changes, and is removed only if that account rejoins.
 - Once a shortlist is decided or called off, its members and its invitations never change.
 
-**The results that the server sends are right for the saved scores and weights** (`get` in src/board.stet, with src/results.stet, share/running.stet and share/tally.stet):
-- A board has the saved stage and round. It has results just when the weights are revealed, and a choice just when one is recorded. Each member who has saved weights is counted once, under their own name, and nobody else is.
+Two things that these rely on are only tested: looking up an account's address, and telling whether a text is blank. The second misses the Braille blank, U+2800, so a reason can still look empty (see REVIEWS.md).
+
+**The results that the server sends are right for the saved scores and weights** (`get` in src/board.stet, with src/results.stet, share/running.stet and share/tally.stet). A *board* is all that the server sends one person about one shortlist.
+- A board has the saved scores, stage and round, and the reader's own weights. It has results just when the weights are revealed, and a choice just when one is recorded. Each member who has saved weights is counted once, under their own name, and nobody else is.
 - A board lists the researcher, each member and everyone who is recorded as gone, each once, with their own name and saved address.
-- A board has the whole log of drops and returns, at every stage. It has a candidate in the running exactly when no score is below its minimum and its last line, if any, is a return. Otherwise it gives just the minimums missed, or that drop's reason.
+- A board has the whole log of drops and returns, at every stage. A candidate is out exactly when it misses a minimum, or was dropped and hasn't been brought back. The board then gives just the minimums that it missed, or that drop's reason.
 - A total is the sum of the scores times the weights, whether or not the candidate is out, and the combined weights are the sum of everyone's. The winners, and each member's favorites, are exactly the candidates with the highest total of those in the running, ties included.
 - Beside the winners, and beside each member's favorites, the results name exactly the candidates that are out and have at least that total, each with its lead.
 - A candidate never wins if everyone who's counted prefers the same other one in the running.
 - Someone gets an explanation exactly when none of their favorites wins, and then one for each pair of favorite and winner. It gives each criterion's lead, and names exactly those with the largest. They gave points to each one that's named, and their favorite beats the winner on it.
 - A choice that's shown has the saved candidate and reason, and is said to follow the weights exactly when it's a winner.
 
-These stop at the board that the server returns. What the page makes of it is only tested, apart from this.
+The rest of a board is only tested, including its title, which member is marked as you, and whose weights are marked as in. So is what the page makes of a board, apart from the download's rows.
 
-**The download's rows have the board's numbers** (site/src/spreadsheet.stet). The page fetches the board afresh, with the query above, and makes the file from that alone.
+**The download's rows have the board's numbers** (site/src/spreadsheet.stet):
 - Each candidate has a row, in order, with its name and its scores, and an empty cell for a missing one.
 - With results, each person who's counted has a row, in order, with their points, totals and favorites. The last row has the combined weights, the totals under those and the winners.
-- Without results, there's a row only while weighting is open and the downloader's own weights are in. It has their points, the totals under those, and the best in the running.
+- Without results, there's one row of weights if weighting is open and the board marks the downloader's as in, and otherwise none. It has their own points, totals and favorites.
 
-The headings, the members' names, the stage, the choice and the standings are only tested. So is putting the rows together and writing them as CSV.
+The headings, the members' names, the stage, the choice and the standings are only tested. So are fetching a fresh board, putting the rows together and writing them as CSV.
 
 **Who gets in, and what they can learn** (src/access.stet and src/privacy.stet):
-- The function that opens a shortlist lets someone in exactly when they're on its team, and their role and its stage allow the action. The same actions are listed for the page to offer. A stranger is refused as if the shortlist weren't there. That each export asks for the right action is only tested.
-- A shortlist's board, or its refusal, is the same whatever another member's weights are, unless they're revealed and you're on the team. No board depends on the scores of a team that you aren't on. The other routes are only tested for such leaks, and nothing checks how long a reply takes.
-- A board doesn't depend on someone's saved address unless you're on the team, and they're on it or listed as gone. It doesn't depend on who is invited unless you're the researcher.
+- The function that opens a shortlist lets someone in exactly when they're on its team, and their role and its stage allow the action. The same actions are listed for the page to offer. A stranger is refused as if the shortlist weren't there. That each route asks for the right action is only tested.
+- A shortlist's board tells you nothing of another member's weights except that they're in, unless they're revealed and you're on the team.
+- No board tells you anything of the scores of a team that you aren't on.
+- Only the researcher's board tells which addresses are invited.
+- Apart from those, a board gives away someone's saved address only if you're on the team, and they're on it or listed as gone.
 - The compiler checks that, apart from the rules, only the two readers in src/access.stet look inside scores and weights.
+
+A refusal to send a board gives none of that away either. The other routes are only tested for such leaks, and nothing checks how long a reply takes.
 
 The proofs are about calls that return, so they don't rule out a panic. They take the store's library on trust, and the rules cover this build's changes, and not rows that another release saved.
 
@@ -66,9 +72,9 @@ The proofs are about calls that return, so they don't rule out a panic. They tak
 - That disabling an account leaves its weights in the count, and that someone who joins after the reveal sees the results and leaves them as they were.
 - That any account's address can be invited, by just the spellings that sign in to it, and that inviting doesn't tell who has an account.
 - Screens that are out of date, people acting at once, lost replies, crashes and restarts.
-- The limit of 20 members, and that no two candidates or criteria share a name. Letters of two alphabets that look alike still make two names.
+- The limit of 20 members, and that no two candidates or criteria share a name. Letters of two alphabets that look alike still make two names, as does adding a Braille blank.
 
-The rules are about accounts, and not people. Nothing stops a researcher from weighing through a second account. The team sees its address, and anyone who was removed after weighting opened, but has to look, and letters of two alphabets can make two addresses that look alike. A researcher who reveals the weights and reopens weighting has seen them, as has the team, and the screen then says "Round 2". A researcher can also steer the result by dropping candidates. The team sees each drop, whether it followed a reveal and what it cost, but can't stop it.
+The rules are about accounts, and not people. Nothing stops a researcher from weighing through a second account. The team sees its address, and anyone who was removed after weighting opened, but has to look, and letters of two alphabets can make two addresses that look alike. A researcher who reveals the weights and reopens weighting has seen them, as has the team, and the screen says "Round 2" while that round is open. The results and the download don't give the round. A researcher can also steer the result by dropping candidates. The team sees each drop, whether it followed a reveal and what it cost, but can't stop it.
 
 ## Limits
 - Nobody takes over from a researcher. If their account is disabled, their open shortlists stay open for good.
