@@ -1,0 +1,115 @@
+// Weights that are carried over from one round to the next. The totals are worked out beside
+// `weighed_team`.
+import calls { Seen }
+import test_tabs { BrowserTab, css }
+import server/scenarios { TestClient, kill, start }
+import ./download { file_of }
+import ./main { play }
+import ./stages { Team, comparing_team, reveal_now, seen_now }
+import ./team { member_id_of }
+import ./weighing { points_of, weigh }
+
+with scenarios
+with test_tabs
+
+fn reopen_now(researcher: TestClient, id: Str) {
+  researcher.send(Server.stages.reopen_weighting(id, seen_now(researcher, id)))
+}
+
+fn second_round() -> Team {
+  team = comparing_team()
+  reopen_now(team.rita, team.id)
+  team
+}
+
+pub fn count_shown(tab: BrowserTab) -> Text { tab.texts(css(".callout strong")).join("") }
+pub fn marks_shown(tab: BrowserTab) -> List<Text> { tab.texts(css(".team .badge")) }
+
+// Presses the button, and returns what its question says under the heading, which it leaves open.
+pub fn question_before(tab: BrowserTab, button: Str) -> Text {
+  tab.click(button)
+  tab.texts(css("dialog p")).join(" ")
+}
+
+fn are_reminded(members: [TestClient]) -> List<Bool> {
+  members.map(member => {
+    tab = member.open_tab("/")
+    is_reminded = tab.is_visible("Waiting for your weights")
+    tab.close()
+    is_reminded
+  })
+}
+
+const saving_keeps_them = "These points are carried over from an earlier round. Saving keeps them, and counts you as having weighed in."
+
+test "a new round waits for everyone again, and their earlier weights are still in" {
+  set_time_limit(2m)
+  play(() => {
+    Team { id, rita, ann, bo, cy } = second_round()
+    members: List<TestClient> = [copy ann, copy bo, copy cy]
+    for client in members + [copy rita] {
+      tab = client.open_tab("/shortlists/{id}?tab=team")
+      expect count_shown(tab) == "Round 2. Weights are in from 0 of 3, with 3 carried over."
+      expect marks_shown(tab) == ["Carried over", "Carried over", "Carried over"]
+      expect tab.count(css(".team button")) == 0
+      tab.close()
+    }
+
+    expect are_reminded(members) == [true, true, true]
+
+    phone = ann.open_tab("/shortlists/{id}")
+    expect phone.is_visible(saving_keeps_them) and phone.is_visible("All 100 carried over")
+    phone.click("Save my weights")
+    expect not phone.is_visible(saving_keeps_them) and phone.is_visible("All 100 saved")
+    expect count_shown(phone) == "Round 2. Weights are in from 1 of 3, with 2 carried over."
+    expect points_of(ann, id) == [70, 10, 20]
+    phone.close()
+
+    kill()
+    start([])
+    expect are_reminded(members) == [false, true, true]
+    expect rita.send(Server.team.remove(id, member_id_of(rita, id, "Bo"))) fails e
+      and e.message == "Their weights are in, so they stay on the team."
+    expect file_of(bo, id).ends_with("Favorite\r\nBo,10,30,60,510,770,690,Bolt\r\n")
+
+    desk = rita.open_tab("/shortlists/{id}")
+    expect count_shown(desk) == "Round 2. Weights are in from 1 of 3, with 2 carried over."
+    expect question_before(desk, "Reveal the weights")
+      == "Weights are carried over for Bo and Cy, so their earlier weights will count."
+    desk.click("Reveal them")
+    expect desk.texts(css(".ranking li"))[0] == "1 Cedar 2,130"
+    expect desk.is_visible("300 points from 3 people.")
+
+    desk.click("Team")
+    expect marks_shown(desk) == ["Weights in", "Carried over", "Carried over"]
+    expect are_reminded(members) == [false, false, false]
+  })
+}
+
+test "any save counts in its own round, and in no later one" {
+  set_time_limit(2m)
+  play(() => {
+    Team { id, rita, ann, bo, cy } = second_round()
+    weigh(ann, id, [70, 10, 20])
+    weigh(bo, id, [0, 0, 100])
+    cy.send(Server.weighing.take_back(id, Seen.of(points_of(cy, id))))
+    desk = rita.open_tab("/shortlists/{id}")
+    expect count_shown(desk) == "Round 2. Weights are in from 2 of 3."
+    expect marks_shown(desk) == ["Weights in", "Weights in", "No weights"]
+    expect question_before(desk, "Reveal the weights") == "This closes weighting without Cy."
+    desk.click("Cancel")
+
+    weigh(cy, id, [20, 70, 10])
+    test_tabs.wait(2s)
+    expect question_before(desk, "Reveal the weights")
+      == "Everyone has weighed in. The whole team will see the results."
+    desk.click("Reveal them")
+    ranking: List<Text> = ["1 Bolt 2,100", "2 Cedar 2,040", "3 Acme 1,780"]
+    expect desk.texts(css(".ranking li")) == ranking
+
+    for label in ["Another round", "Reopen weighting"] { desk.click(label) }
+    expect count_shown(desk) == "Round 3. Weights are in from 0 of 3, with 3 carried over."
+    for label in ["Reveal the weights", "Reveal them"] { desk.click(label) }
+    expect desk.texts(css(".ranking li")) == ranking
+  })
+}
