@@ -1,6 +1,7 @@
 // The rules would hold on a server that refused everything. So this takes generated steps on both
 // the server and a plain model of NOTES.md, which have to accept the same ones and show the same
-// board. At the end, everyone's download has to match the model too.
+// board. At the end, everyone's download has to match the model too, as does who the page says has
+// weighed in.
 import calls { Edit, Seen }
 import csv
 import test_tabs
@@ -12,6 +13,7 @@ import ./board { Exit, Stage }
 import ./download { file_of }
 import ./drops { dropping, returning }
 import ./main { play }
+import ./rounds { count_shown, marks_shown, question_before }
 import ./scoring { scored_shortlist, setting_minimum }
 import ./stages { basis_now }
 import ./team { member_id_of, seated }
@@ -70,6 +72,7 @@ data Model {
   round: Int = 0,
   is_seated: List<Bool> = [false, true, true],
   weights: List<List<Points>> = [[0, 0, 0], [0, 0, 0], [0, 0, 0]],
+  saved_in: List<Int> = [0, 0, 0],                // the round of their last save
   went: List<(Exit, Int)?> = [none, none, none],  // how, and in which round
   is_bo_invited: Bool = false,
   chosen: Courier? = none,
@@ -87,6 +90,18 @@ fn Model.runners(self) -> List<Courier> {
 }
 
 fn Model.has_weighed(self, person: Person) -> Bool { @weights[Int(person)] != [0, 0, 0] }
+
+fn Model.has_weighed_this_round(self, person: Person) -> Bool {
+  @has_weighed(person) and @saved_in[Int(person)] == @round
+}
+
+fn Model.mark(self, person: Person) -> Text {
+  if not @has_weighed(person) { return "No weights" }
+  if @has_weighed_this_round(person) { "Weights in" } else { "Carried over" }
+}
+
+// Only Bo can rejoin, so this is also the order in which they joined.
+fn Model.members(self) -> List<Person> { Person.all.filter(it => @is_seated[Int(it)]) }
 
 fn Model.winners(self) -> List<Int> {
   totals = [[9, 4, 5], [5, 6, 9], [6, 9, 6]].map(scores => {
@@ -140,7 +155,10 @@ fn Model.make(edit self, person: Person, move: Move) {
       @stage = :weighting
       @round += 1
     }
-    :weigh(spread) => @weights[Int(person)] = spread_points(spread)
+    :weigh(spread) => {
+      @weights[Int(person)] = spread_points(spread)
+      @saved_in[Int(person)] = @round
+    }
     :take_back => @weights[Int(person)] = [0, 0, 0]
     :show => {
       @stage = :comparing
@@ -199,11 +217,8 @@ fn Model.file(self, reader: Person) -> List<List<Text>> {
   }
 
   is_revealed = @stage is :comparing | :decided
-
-  // Only Bo can rejoin, so this is also the order in which they joined.
-  listed = Person.all.filter(
-    it => @has_weighed(it) and (is_revealed or (@stage is :weighting and it == reader))
-  )
+  listed = @members()
+    .filter(it => @has_weighed(it) and (is_revealed or (@stage is :weighting and it == reader)))
   if listed.is_empty() { return rows }
   rows.push(heading + ["favorite"])
   for person in listed { rows.push(@weights_row(person.name, [person])) }
@@ -272,6 +287,10 @@ fn Served.expect_board(self, person: Person, model: Model) {
   expect shown.my_points == model.weights[Int(person)]
   expect shown.members.size == model.is_seated.count(it => it)
   expect shown.progress.weighed_ids.size == Person.all.count(it => model.has_weighed(it))
+  expect client.send(Server.shortlists.mine())[0].needs_my_weights
+    == (person is not :rita
+      and model.stage is :weighting
+      and not model.has_weighed_this_round(person))
   expect shown.gone.size == model.went.count(it => it is not none)
   for other in Person.all {
     line = shown.gone.first_where(it => it.name.lower_ascii() == other.name)
@@ -294,6 +313,30 @@ fn Served.expect_board(self, person: Person, model: Model) {
   expect shown.results?.winners == if is_revealed { some(model.winners()) } else { none }
   expect shown.choice?.candidate.lower_ascii() == model.chosen.map(it => Text(it.name))
   expect shown.choice?.follows_weights == model.chosen.map(it => model.winners().has(Int(it)))
+}
+
+fn Served.expect_who_has_weighed(self, model: Model) {
+  members = model.members()
+  if model.stage is :scoring or members.is_empty() { return }
+  fresh = members.filter(it => model.has_weighed_this_round(it))
+  carried = members.filter(it => model.has_weighed(it) and not fresh.has(it))
+  tab = @clients[0].open_tab("/shortlists/{@id}?tab=team")
+  expect marks_shown(tab) == members.map(it => model.mark(it))
+  if model.stage is :weighting {
+    rest: Text = if carried.is_empty() { "" } else { ", with {carried.size} carried over" }
+    expect count_shown(tab).ends_with("Weights are in from {fresh.size} of {members.size}{rest}.")
+  }
+
+  if model.accepts(:rita, :show) {
+    question = question_before(tab, "Reveal the weights").lower_ascii()
+    is_everyone = fresh == members and not model.is_bo_invited
+    expect question.contains("everyone has weighed in") == is_everyone
+    names = carried.map(it => Text(it.name)).join(" and ")
+    expect question.contains("carried over") == not carried.is_empty()
+    expect carried.is_empty() or question.contains("carried over for {names},")
+  }
+
+  tab.close()
 }
 
 fn expect_agreement(steps: [Step]) {
@@ -320,6 +363,7 @@ fn expect_agreement(steps: [Step]) {
     expect csv.rows(file.lower_ascii(), ',') == model.file(person)
   }
 
+  served.expect_who_has_weighed(model)
   kill()
   start([])
   for person in Person.all { served.expect_board(person, model) }
@@ -363,4 +407,33 @@ test "through drops, returns and rounds, the server agrees with a plain model" (
 
   moves += [:show, :choose(chosen, false), :choose(chosen, true), :bring_back(chosen)]
   play(() => expect_agreement(moves.map(move => Step { move })))
+}
+
+// Nor do many reach a second round. With two spreads, a member often saves the same points again.
+type Visit = same_save | other_save | take_back
+type Round = List<(Visit, Bool)> where it.size <= 3  // with whether it's Ann's or Bo's
+type Rounds = List<Round> where 1 <= it.size <= 3
+
+test "through saves in several rounds, the server agrees with a plain model" (rounds: Rounds)
+    with scenarios, test_tabs {
+  set_time_limit(5m)
+  var steps: List<Step> = [
+    Step { move: :open },
+    Step { move: :weigh(:on_price) },
+    Step { move: :weigh(:on_price), actor: :other_member },
+  ]
+  for visits in rounds {
+    steps += [Step { move: :show }, Step { move: :reopen }]
+    for (visit, is_anns) in visits {
+      move: Move = match visit {
+        :same_save => :weigh(:on_price)
+        :other_save => :weigh(:on_speed)
+        :take_back => :take_back
+      }
+
+      steps.push(Step { move, actor: if is_anns { :usual } else { :other_member } })
+    }
+  }
+
+  play(() => expect_agreement(steps))
 }
