@@ -24,6 +24,7 @@ The decision:
 - A member's weights are whole points, one number for each criterion, and add up to one hundred.
 - Weights change only while weighting is open, and someone's are in at the reveal.
 - The round goes up by one each time weighting opens, and at no other time.
+- Nobody is counted as having weighed in a round unless they saved in it, and the count never tells whether their points changed.
 - Nobody whose weights are in can be taken off the team.
 - A candidate's total is the sum of its scores times the weights. Equal totals are shown as ties.
 - Everyone whose favorite loses has a criterion named for them, and the team can see that before the choice is recorded.
@@ -49,7 +50,9 @@ The running:
 - The criterion that's named is the one with the favorite's largest lead over the winner: weight × (favorite's score − winner's score).
 - Someone with tied favorites hasn't lost if one of them wins.
 - If criteria tie as the reason, all of them are named. If favorites or winners tie, each pair is explained.
-- The reveal needn't wait for everyone. The researcher can reveal the weights as soon as one member's are in, and can reopen weighting for another round until the choice is recorded, even with one candidate in the running. Saved weights carry over.
+- The reveal needn't wait for everyone. The researcher can reveal the weights as soon as one member's are in, and can reopen weighting for another round until the choice is recorded, even with one candidate in the running.
+- Weights from an earlier round are "carried over" until their member saves in this one, even the same points. The count gives them apart, as in "Weights are in from 1 of 3, with 2 carried over." The Team tab marks the member "Carried over", even after the reveal. While weighting is open, their home screen reminds them, and their form says that saving keeps the points. The question before the reveal names them, and says that their earlier weights will count. For every other rule, those weights are in. Any that an earlier release saved count as saved in the shortlist's current round.
+- Revealing or calling off is refused as out of date if who has weighed in has changed since the screen showed it. That includes a first save of weights that were carried over.
 - An invitation is for an email address, and waits on the home screen of whoever signs in with it. The app doesn't mail it. It says, before it's accepted, that the team will see that address.
 - The Team tab gives the sign-in address of the researcher, of each member and of everyone who has gone. Addresses are shown in lower case.
 - Any address that can have an account can be invited, and inviting doesn't tell whether it has one. Two spellings are the same address just when sign-in treats them so: case doesn't count, nor how an accent is encoded, but the accent does.

@@ -13,6 +13,7 @@ Create an account with the code that it prints, start a shortlist, and invite pe
 - Nobody starts a shortlist, or copies one, if they already have 200.
 - An edit keeps each score in its criterion's column, and a shortlist within 8 criteria and 12 candidates. That a new shortlist starts out so is only tested.
 - A member's weights are changed only by that member, and only while weighting is open. They have a number for each criterion, and add up to 100. Nobody whose weights are in is taken off the team.
+- Opening a round marks all the weights that are in as carried over, and nothing else marks any. Only that member takes the mark off, while weighting is open. Saving always does, even with the same points.
 - The stages go in order. The round goes up by one each time weighting opens, and at no other time. Someone's weights are in at the reveal.
 - From the opening of weighting, at least one candidate is in the running. Who is in it then changes only by the researcher's drop or return, while weighting or comparing. Each is logged for good, with the true time, the round and whether it follows a reveal. It changes no score, weight, stage or round.
 - A drop is of a candidate in the running, and has a reason that isn't blank. A return is of a dropped one. A shortlist has at most 24 drops.
@@ -26,7 +27,7 @@ Two things that these rely on are only tested: looking up an account's address, 
 
 **The results that the server sends are right for the saved scores and weights** (`get` in src/board.stet, with src/results.stet, share/running.stet and share/tally.stet). A *board* is all that the server sends one person about one shortlist.
 - A board has the saved scores, stage and round, and the reader's own weights. It has results just when the weights are revealed, and a choice just when one is recorded. Each member who has saved weights is counted once, under their own name, and nobody else is.
-- A board lists the researcher, each member and everyone who is recorded as gone, each once, with their own name and saved address.
+- A board lists the researcher, each member and everyone who is recorded as gone, each once, with their own name and saved address. It marks just the members whose weights are in, and just those whose weights are carried over.
 - A board has the whole log of drops and returns, at every stage. A candidate is out exactly when it misses a minimum, or was dropped and hasn't been brought back. The board then gives just the minimums that it missed, or that drop's reason.
 - A total is the sum of the scores times the weights, whether or not the candidate is out, and the combined weights are the sum of everyone's. The winners, and each member's favorites, are exactly the candidates with the highest total of those in the running, ties included.
 - Beside the winners, and beside each member's favorites, the results name exactly the candidates that are out and have at least that total, each with its lead.
@@ -34,7 +35,7 @@ Two things that these rely on are only tested: looking up an account's address, 
 - Someone gets an explanation exactly when none of their favorites wins, and then one for each pair of favorite and winner. It gives each criterion's lead, and names exactly those with the largest. They gave points to each one that's named, and their favorite beats the winner on it.
 - A choice that's shown has the saved candidate and reason, and is said to follow the weights exactly when it's a winner.
 
-The rest of a board is only tested, including its title, which member is marked as you, and whose weights are marked as in. So is what the page makes of a board, apart from the download's rows.
+The rest of a board is only tested, including its title, which member is marked as you, and the lists that the count of weights is made from. So is what the page makes of a board, apart from the download's rows.
 
 **The download's rows have the board's numbers** (site/src/spreadsheet.stet):
 - Each candidate has a row, in order, with its name and its scores, and an empty cell for a missing one.
@@ -45,7 +46,7 @@ The headings, the members' names, the stage, the choice and the standings are on
 
 **Who gets in, and what they can learn** (src/access.stet and src/privacy.stet):
 - The function that opens a shortlist lets someone in exactly when they're on its team, and their role and its stage allow the action. The same actions are listed for the page to offer. A stranger is refused as if the shortlist weren't there. That each route asks for the right action is only tested.
-- A shortlist's board tells you nothing of another member's weights except that they're in, unless they're revealed and you're on the team.
+- A shortlist's board tells you nothing of another member's weights except that they're in, and whether they're carried over, unless they're revealed and you're on the team.
 - No board tells you anything of the scores of a team that you aren't on.
 - Only the researcher's board tells which addresses are invited.
 - Apart from those, a board gives away someone's saved address only if you're on the team, and they're on it or listed as gone.
@@ -60,15 +61,15 @@ The proofs are about calls that return, so they don't rule out a panic. They tak
 - The range of a score, a minimum or someone's points, the length of each text and the number of addresses to invite, by their types, as a request is read.
 
 ## What's only tested
-- That people can do what they should be able to, that what they sent is what's saved, and that they're told why when they're refused. src/routes.tests compares the server with a plain model of the stages, the weights, the running, the team and each person's download, on generated steps.
+- That people can do what they should be able to, that what they sent is what's saved, and that they're told why when they're refused. src/routes.tests compares the server with a plain model of the stages, the weights, who has weighed in this round, the running, the team and each person's download, on generated steps.
 - Everything that the page shows, including the rankings that it works out for itself, and that it keeps unsaved typing.
 - That only the team gets a file, and that downloading changes nothing.
 - That the file keeps commas, quotes, line breaks and accents, and marks formulas as text. The tests read it with a CSV parser, and not with a spreadsheet.
 - That "Scale to 100" never turns two priorities round. That its points add up to 100 is proved.
-- That no route gives away a team's scores or drops, a member's hidden weights, a team's addresses or those that are invited.
+- That no route gives away a team's scores or drops, a member's hidden weights, whether their points changed in a new round, a team's addresses or those that are invited.
 - That the results give an address beside just the names that are shared. Picking those out of a list is proved, but not which names are alike, or that the list has everyone.
 - That a copy keeps the minimums and every candidate, and that a choice is refused from a screen that missed a drop or return.
-- That teams which an earlier release saved get their addresses as the server starts.
+- That teams which an earlier release saved get their addresses as the server starts, and that their weights count as saved in the current round.
 - That disabling an account leaves its weights in the count, and that someone who joins after the reveal sees the results and leaves them as they were.
 - That any account's address can be invited, by just the spellings that sign in to it, and that inviting doesn't tell who has an account.
 - Screens that are out of date, people acting at once, lost replies, crashes and restarts.

@@ -67,6 +67,29 @@ test "while weighting is open, nobody else can tell what a member's weights are"
   )
 }
 
+test "in a new round, nobody else can tell whether a member's points changed" with scenarios {
+  set_time_limit(5m)
+  two_worlds.run(
+    play,
+    worlds => {
+      (id, rita, ann) = weighting_pair()
+      weigh(ann, id, [70, 10, 20])
+      reveal_now(rita, id)
+      rita.send(Server.stages.reopen_weighting(id, seen_now(rita, id)))
+      earlier = points_of(ann, id)
+      _ = worlds.secretly_either(
+        owner: ann,
+        outsiders: [copy rita],
+        () => ann.post_call(Server.weighing.save(id, Edit.of(earlier, earlier))),
+        () => ann.post_call(Server.weighing.save(id, Edit.of(earlier, [0, 0, 100]))),
+      )
+
+      try_edits([copy rita], id, sheet_of(rita, id))
+    },
+    except: ["POST /_calls/stages/reveal_weights"],
+  )
+}
+
 test "a stranger, an admin and an invitee can't tell what's on a score sheet" with scenarios {
   set_time_limit(5m)
   two_worlds.run(play, worlds => {

@@ -14,12 +14,25 @@ import ./visible
 pub type Stage = state.Stage
 pub type Exit = state.Exit
 
-pub data Member { key id: Text, name: Text, address: Text, is_me: Bool, has_weighed: Bool }
+pub data Member {
+  key id: Text,
+  name: Text,
+  address: Text,
+  is_me: Bool,
+  has_weighed: Bool,  // in this round or an earlier one
+  is_carried_over: Bool,
+}
+
 pub data FormerMember { key id: Text, name: Text, address: Text, exit: Exit, round: Int }
 
 // What the researcher's later moves depend on. While the weights are revealed they can't change,
 // so the round stands for them too.
-pub data Progress { stage: Stage, round: Int, weighed_ids: List<Text> }
+pub data Progress {
+  stage: Stage,
+  round: Int,
+  weighed_ids: List<Text>,
+  carried_over_ids: List<Text>,
+}
 
 // The choice also depends on who is in the running. The log only grows, so its size stands for
 // that.
@@ -131,6 +144,7 @@ fn member(db: State, viewer: Viewer, id: Str) -> Member {
     address: address_book.of(db, id),
     is_me: id == viewer.user_id,
     has_weighed: db.weights.has((viewer.shortlist_id, id)),
+    is_carried_over: db.carried_over.has((viewer.shortlist_id, id)),
   }
 }
 
@@ -151,10 +165,12 @@ fn all_names(researcher: Text, present: [Member], former: [FormerMember]) -> Lis
 }
 
 pub fn progress(db: State, viewer: Viewer) -> Progress {
+  present = members(db, viewer)
   Progress {
     stage: viewer.shortlist.stage,
     round: viewer.shortlist.round,
-    weighed_ids: members(db, viewer).filter(it => it.has_weighed).map(it => copy it.id),
+    weighed_ids: present.filter(it => it.has_weighed).map(it => copy it.id),
+    carried_over_ids: present.filter(it => it.is_carried_over).map(it => copy it.id),
   }
 }
 
@@ -258,7 +274,11 @@ spec fn are_saved_ballots(counted: [Ballot], db: State, id: Str) -> Bool {
 
 spec fn are_all_members(listed: [Member], db: State, id: Str) -> Bool {
   is_permutation(listed.map(it => it.id), saved.member_ids(db, id))
-    and (every it in listed { is_true_identity(it.name, it.address, db, it.id) })
+    and (every it in listed {
+      is_true_identity(it.name, it.address, db, it.id)
+        and it.has_weighed == (db.weights.row((id, it.id)) is not none)
+        and it.is_carried_over == (db.carried_over.row((id, it.id)) is not none)
+    })
 }
 
 // Everyone who has gone has one line, which says who they are, and how and when they went.

@@ -149,7 +149,10 @@ test "a member's screen follows as the researcher reveals without them, and reop
     desk.click("Another round")
     desk.click("Reopen weighting")
     expect becomes_true(3s, () => phone.is_visible("100 points left"))
-    expect phone.has_text(css(".callout"), "Round 2. Weights are in from 1 of 3.")
+    expect phone.has_text(
+      css(".callout"),
+      "Round 2. Weights are in from 0 of 3, with 1 carried over.",
+    )
   })
 }
 

@@ -1,6 +1,7 @@
 // Weights that are carried over from one round to the next. The totals are worked out beside
 // `weighed_team`.
-import calls { Seen }
+import calls { Edit, Seen }
+import tasks
 import test_tabs { BrowserTab, css }
 import server/scenarios { TestClient, kill, start }
 import ./download { file_of }
@@ -40,7 +41,7 @@ fn are_reminded(members: [TestClient]) -> List<Bool> {
   })
 }
 
-const saving_keeps_them = "These points are carried over from an earlier round. Saving keeps them, and counts you as having weighed in."
+const saving_keeps_them = "Your points are carried over from an earlier round. Saving keeps the points shown here, and counts you as having weighed in."
 
 test "a new round waits for everyone again, and their earlier weights are still in" {
   set_time_limit(2m)
@@ -111,5 +112,29 @@ test "any save counts in its own round, and in no later one" {
     expect count_shown(desk) == "Round 3. Weights are in from 0 of 3, with 3 carried over."
     for label in ["Reveal the weights", "Reveal them"] { desk.click(label) }
     expect desk.texts(css(".ranking li")) == ranking
+  })
+}
+
+test "the question names both those with no weights and those who are carried over" {
+  play(() => {
+    Team { id, rita, cy, .. } = second_round()
+    cy.send(Server.weighing.take_back(id, Seen.of(points_of(cy, id))))
+    expect question_before(rita.open_tab("/shortlists/{id}"), "Reveal the weights")
+      == "This closes weighting without Cy. Weights are carried over for Ann and Bo, so their earlier weights will count."
+  })
+}
+
+test "if a member who is carried over races the reveal, either they or the researcher is told" {
+  play(() => {
+    Team { id, rita, bo, .. } = second_round()
+    revealing = Server.stages.reveal_weights(id, seen_now(rita, id))
+    saving = Server.weighing.save(id, Edit.of(points_of(bo, id), [0, 0, 100]))
+    simulate(only: [], () => {
+      replies = tasks.map_index(2, at => {
+        if at == 0 { rita.post_call(revealing) } else { bo.post_call(saving) }
+      })
+
+      expect replies.count(reply => reply.status() == 200) == 1
+    })
   })
 }

@@ -279,6 +279,31 @@ pub fn only_own_weights(before: State, after: State, user_id: Str) -> Bool {
   })
 }
 
+pub fn weights_carry_over(before: State, after: State, user_id: Str) -> Bool {
+  all_are_marked = after.shortlists.all_changes(before.shortlists, (id, _, _) => {
+    not opens_round(before, after, id)
+      or after.weights.all().under(id).keys().all(key => after.carried_over.has(key))
+  })
+
+  marks_change_no_other_way =
+    after.carried_over.all_changes(before.carried_over, (key, _, new_row) => {
+      if new_row is none {
+        key.1 == user_id and before.shortlists.get(key.0)?.stage == :weighting
+      } else {
+        opens_round(before, after, key.0) and after.weights.has(key)
+      }
+    })
+
+  changes_leave_no_mark =
+    after.weights.all_changes(before.weights, (key, _, _) => not after.carried_over.has(key))
+
+  all_are_marked and marks_change_no_other_way and changes_leave_no_mark
+}
+
+fn opens_round(before: State, after: State, id: Str) -> Bool {
+  before.shortlists.get(id)?.stage != :weighting and after.shortlists.get(id)?.stage == :weighting
+}
+
 // Like `sheet_of`, this is only for `State.rules`.
 pub fn weights_add_up(before: State, after: State) -> Bool {
   after.weights.all_changes(before.weights, (key, _, new_row) => {

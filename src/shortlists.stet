@@ -31,7 +31,7 @@ export query mine(user: User, db: State) -> List<Summary> {
     stage: viewer.shortlist.stage,
     researcher: account.name_of(db, viewer.shortlist.researcher_id),
     is_researcher: viewer.is_researcher(),
-    needs_my_weights: viewer.allowed().has(:weigh) and viewer.weights_of(db, user.id) is none,
+    needs_my_weights: viewer.allowed().has(:weigh) and (viewer.weights_of(db, user.id) is none or db.carried_over.has((viewer.shortlist_id, user.id))),
     chosen: board.chosen_name(db, viewer),
   })
 }

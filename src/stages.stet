@@ -74,4 +74,13 @@ export mutation call_off(user: User, edit db: State, id: Text, seen: Seen<Progre
 fn start_round(edit db: State, viewer: Viewer) {
   round = viewer.shortlist.round + 1
   db.shortlists.put(viewer.shortlist_id, Shortlist { ..viewer.shortlist, stage: :weighting, round })
+  weighed = db.weights.all().under(viewer.shortlist_id).keys()
+  for at, key in weighed {
+    invariant every other: (Text, Text) {
+      (db.carried_over.row(other) is not none)
+        == (weighed[..at].has(other) or (old db).carried_over.row(other) is not none)
+    }
+
+    db.carried_over.put(key, ())
+  }
 }

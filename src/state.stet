@@ -86,10 +86,13 @@ pub type State {
   pub invitations: store.Table<(Text, Text), Invitation, store.InMemory, InvitationIndexes> =
     store.Table(),
 
-  // These three are by shortlist and member. Each member owns their weights.
+  // These four are by shortlist and member. Each member owns their weights.
   pub seats: store.Table<(Text, Text), Seat, store.InMemory, SeatIndexes> = store.Table(),
   pub departures: store.Table<(Text, Text), Departure> = store.Table(),
   pub weights: store.Table<(Text, Text), Private<Weights>> = store.Table(),
+
+  // Marks the weights that their member hasn't saved since the round opened.
+  pub carried_over: store.Table<(Text, Text), ()> = store.Table(),
 }
 
 pub State is store.Tables
@@ -125,6 +128,7 @@ pub State is saved_state.Stored {
       seats: _,
       departures: _,
       weights: _,
+      carried_over: _,
     } = after
 
     only_own_name = names.all_changes(before.names, (member_id, _, _) => member_id == tx.user_id)
@@ -257,6 +261,12 @@ pub State is saved_state.Stored {
       rules.only_own_weights(before, after, tx.user_id),
     )
     proved require kept_own_weights
+
+    kept_carried = tx.keeps_rule(
+      "a new round carries all weights over, each until its member saves or takes them back",
+      rules.weights_carry_over(before, after, tx.user_id),
+    )
+    proved require kept_carried
 
     kept_hundred = tx.keeps_rule(
       "weights cover every criterion, and add up to one hundred",

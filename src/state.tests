@@ -74,13 +74,22 @@ test "nobody starts more than 200 shortlists, though any that they have can stil
     before.shortlists.put("{owned}", couriers(:scoring))
   }
 
-  expect broken_rule("rita", before, db => db.shortlists.put("s", opened())) is none
+  expect broken_rule("rita", before, db => move_on(edit db, "s", opened())) is none
+}
+
+// Puts the row, and if that opens a round, carries the sample's weights over as it should.
+fn move_on(edit db: State, id: Str, moved: Shortlist) {
+  if db.shortlists.get(id)?.stage != :weighting and moved.stage is :weighting {
+    db.carried_over.put((id, "ann"), ())
+  }
+
+  db.shortlists.put(id, moved)
 }
 
 fn stages_after(stage: Stage) -> List<Stage> {
   Stage.all.filter(next => {
     moved = if next is :weighting { opened() } else { couriers(next) }
-    next != stage and is_allowed("rita", stage, db => db.shortlists.put("s", moved))
+    next != stage and is_allowed("rita", stage, db => move_on(edit db, "s", moved))
   })
 }
 
@@ -94,7 +103,7 @@ test "the stages go in order, and a choice is final" {
 
 fn rounds_allowed(id: Str, stage: Stage, next: Stage) -> List<Int> {
   [-1, 0, 1, 2].filter(round => {
-    is_allowed("rita", stage, db => db.shortlists.put(id, Shortlist { ..couriers(next), round }))
+    is_allowed("rita", stage, db => move_on(edit db, id, Shortlist { ..couriers(next), round }))
   })
 }
 
@@ -149,7 +158,7 @@ test "weighting opens only when every score is in" {
   unfinished.candidates[1].ratings[2].score = none
   expect not is_allowed("rita", :scoring, db => {
     db.sheets.put("s", Private("s", unfinished))
-    db.shortlists.put("s", opened())
+    move_on(edit db, "s", opened())
   })
 }
 
@@ -157,7 +166,7 @@ test "weighting first opens only with two candidates in the running" {
   (minimum, may) = each((6, true), (7, false), (10, false))
   var before = sample_state(:scoring)
   before.sheets.put("s", Private("s", with_minimums([none, minimum, none])))
-  expect (broken_rule("rita", before, db => db.shortlists.put("s", opened())) is none) == may
+  expect (broken_rule("rita", before, db => move_on(edit db, "s", opened())) is none) == may
 }
 
 test "the choice is one of the candidates" {
@@ -382,6 +391,35 @@ test "members control only their own weights, and only while weighting is open" 
   for seatless in ["rita", "cy"] {
     expect not is_allowed(seatless, stage, db => put_weights(edit db, seatless, [0, 0, 100]))
   }
+}
+
+test "a new round carries all weights over, and nothing else carries any" {
+  expect is_allowed("rita", :comparing, db => move_on(edit db, "s", opened()))
+  expect not is_allowed("rita", :comparing, db => db.shortlists.put("s", opened()))
+  expect not is_allowed("rita", :comparing, db => {
+    move_on(edit db, "s", opened())
+    db.carried_over.put(("s", "bo"), ())
+  })
+
+  expect not is_allowed(
+    each("rita", "ann"),
+    :weighting,
+    db => db.carried_over.put(("s", "ann"), ()),
+  )
+}
+
+test "weights are carried over until their own member acts, while weighting is open" (
+  stage: Stage,
+) {
+  var before = sample_state(stage)
+  before.carried_over.put(("s", "ann"), ())
+  for user_id in ["rita", "ann", "bo"] {
+    expect (broken_rule(user_id, before, db => db.carried_over.remove(("s", "ann"))) is none)
+      == (user_id == "ann" and stage is :weighting)
+  }
+
+  expect broken_rule("ann", before, db => put_weights(edit db, "ann", [0, 0, 100])) is not none
+  expect broken_rule("ann", before, db => db.weights.remove(("s", "ann"))) is not none
 }
 
 test "the researcher has no weights, even if they've somehow got a seat" {

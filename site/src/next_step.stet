@@ -6,7 +6,7 @@ import widgets/dialog
 import ../../src/board { Board, ChoiceBasis }
 import ../../src/stages
 import ./choice { ChoiceDialog, ChoiceRecord }
-import ./names { distinct_name }
+import ./names { distinct_name, member_name }
 
 pub view NextStep(board: Board) {
   match board.stage {
@@ -61,11 +61,12 @@ view WhileScoring(board: Board) {
 
 view WhileWeighting(board: Board) {
   live weighed = board.progress.weighed_ids.size
+  live carried = board.progress.carried_over_ids.size
 
   fn reveal_weights() {
     // allow(unchecked-edit): Weights come in as they watch, and the question says whose are missing.
     seen = calls.Seen.of(board.progress)
-    if await dialog.confirm("Reveal the weights?", who_is_left_out(board), accept: "Reveal them") {
+    if await dialog.confirm("Reveal the weights?", who_has_not_weighed_in(board), accept: "Reveal them") {
       await Server.stages.reveal_weights(board.id, seen)
     }
   }
@@ -78,7 +79,9 @@ view WhileWeighting(board: Board) {
       } else {
         <strong>
           if board.progress.round > 1 { "Round {board.progress.round}. " }
-          "Weights are in from {@weighed} of {board.members.size}. "
+          "Weights are in from {@weighed - @carried} of {board.members.size}"
+          if @carried > 0 { ", with {@carried} carried over" }
+          ". "
         </strong>
         if board.is_researcher {
           "They're sealed until you reveal them."
@@ -95,14 +98,21 @@ view WhileWeighting(board: Board) {
   </div>
 }
 
-fn who_is_left_out(board: Board) -> Text {
+fn who_has_not_weighed_in(board: Board) -> Text {
   waiting = board.members.filter(member => not member.has_weighed).map(member => copy member.name)
     + board.invited
-  if waiting.is_empty() {
+  carried = board.progress.carried_over_ids.map(id => member_name(board, id))
+  if waiting.is_empty() and carried.is_empty() {
     return "Everyone has weighed in. The whole team will see the results."
   }
 
-  "This closes weighting without {locale.list(waiting)}."
+  var sentences = List<Text>()
+  if not waiting.is_empty() { sentences.push("This closes weighting without {locale.list(waiting)}.") }
+  if not carried.is_empty() {
+    sentences.push("Weights are carried over for {locale.list(carried)}, so their earlier weights will count.")
+  }
+
+  sentences.join(" ")
 }
 
 view WhileComparing(board: Board) {

@@ -70,6 +70,7 @@ view ShortlistScreen(id: Text, edit tab: Tab? = none) at "/shortlists/{id}" in S
           sheet={@board.sheet}
           standings={@board.standings}
           saved={@board.my_points}
+          is_carried_over={@board.members.any(it => it.is_me and it.is_carried_over)}
         />
       </div>
     }

@@ -60,7 +60,9 @@ view MemberRow(board: Board, member: Member) {
         " · {member.address}"
       </small>
     </div>
-    if member.has_weighed {
+    if member.is_carried_over {
+      <span class="badge warning">"Carried over"</span>
+    } else if member.has_weighed {
       <span class="badge success">"Weights in"</span>
     } else {
       if member.is_me and board.allowed.has(:leave) {

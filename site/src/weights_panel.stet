@@ -10,7 +10,7 @@ import ../../share/sheet { Sheet }
 import ../../src/weighing
 import ./charts { Ranking, Swatch, WeightsBar }
 
-pub view WeightsPanel(id: Text, sheet: Sheet, standings: List<Standing>, saved: List<Points>) {
+pub view WeightsPanel(id: Text, sheet: Sheet, standings: List<Standing>, saved: List<Points>, is_carried_over: Bool) {
   var draft = Draft.of(saved)
 
   // A blank field is 0 points. While another doesn't read, nothing may be worked out from `given`.
@@ -35,9 +35,15 @@ pub view WeightsPanel(id: Text, sheet: Sheet, standings: List<Standing>, saved: 
         <Balance
           left={@left}
           is_saved={@given == saved}
+          is_carried_over={is_carried_over}
           misread={@misread.map(at => Text(sheet.criteria[at].name))}
         />
       </header>
+      if is_carried_over {
+        <p class="muted">
+          "Your points are carried over from an earlier round. Saving keeps the points shown here, and counts you as having weighed in."
+        </p>
+      }
       <WeightsBar criteria={sheet.criteria} weights={points.as_numbers(@given)}/>
       for at, criterion in sheet.criteria {
         // allow(old-index): The criteria are locked, so the points never move.
@@ -75,15 +81,16 @@ pub view WeightsPanel(id: Text, sheet: Sheet, standings: List<Standing>, saved: 
   </div>
 }
 
-view Balance(left: Int, is_saved: Bool, misread: Text?) {
+view Balance(left: Int, is_saved: Bool, is_carried_over: Bool, misread: Text?) {
   live is_spent = left == 0 and misread is none
+  live is_done = is_saved and not is_carried_over
 
   <span
     role="status"
     class="balance badge end"
     class.danger={left < 0 or misread is not none}
-    class.success={@is_spent and is_saved}
-    class.warning={@is_spent and not is_saved}
+    class.success={@is_spent and @is_done}
+    class.warning={@is_spent and not @is_done}
   >
     if misread is some(name) {
       "{name} needs a whole number from 0 to 100"
@@ -91,8 +98,10 @@ view Balance(left: Int, is_saved: Bool, misread: Text?) {
       "{left.with_noun("point", "points")} left"
     } else if left < 0 {
       "{(-left).with_noun("point", "points")} too many"
-    } else if is_saved {
+    } else if @is_done {
       "All 100 saved"
+    } else if is_saved {
+      "All 100 carried over"
     } else {
       "All 100 spent, not saved yet"
     }

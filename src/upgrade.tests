@@ -1,0 +1,85 @@
+// Shortlists that an earlier release saved, before weights were marked as carried over.
+import test_tabs
+import server/members
+import server/private_rows { Private }
+import server/rules
+import server/saved_state
+import server/scenarios
+import server/store
+import ../share/points { Weights }
+import ../share/sheet { Sheet, courier_sheet }
+import ./account { signed_in }
+import ./main
+import ./rounds { count_shown }
+import ./stages { reveal_now, seen_now }
+import ./state { Details, Seat, Shortlist, store_options }
+
+with scenarios
+with test_tabs
+
+type EarlierState {
+  names: store.Table<Text, Text> = store.Table(),
+  shortlists: store.Table<Text, Shortlist> = store.Table(),
+  sheets: store.Table<Text, Private<Sheet>> = store.Table(),
+  seats: store.Table<(Text, Text), Seat> = store.Table(),
+  weights: store.Table<(Text, Text), Private<Weights>> = store.Table(),
+}
+
+EarlierState is store.Tables
+
+EarlierState is saved_state.Stored {
+  keeps_members = true
+
+  fn rules(_before: EarlierState, _after: EarlierState, edit _tx: saved_state.Tx) {}
+}
+
+// Saves this as Rita's shortlist "s", and then runs today's server. Its one member is at
+// ann@example.com, and has weights unless it's still being scored.
+fn upgrade_from(shortlist: Shortlist, sheet: Sheet, member_name: Str = "Ann") -> u8 {
+  save_earlier_data(shortlist, sheet, member_name) catch e {
+    panic("the earlier data wasn't saved: {e}")
+  }
+
+  main.main()
+}
+
+fn save_earlier_data(shortlist: Shortlist, sheet: Sheet, member_name: Str) {
+  earlier = saved_state.Database<EarlierState>.new()
+  with saved_state.Store = earlier.open(store_options) {
+    password = members.hash_password("a-password", earlier)
+    earlier.change(rules.no_caller(), (db, tx) => {
+      rita = members.add_account(edit tx, "rita@example.com", password, earlier).id
+      ann = members.add_account(edit tx, "ann@example.com", password, earlier).id
+      db.names.insert(rita, "Rita")
+      db.names.insert(ann, member_name)
+      db.shortlists.insert("s", Shortlist { ..shortlist, researcher_id: rita })
+      db.sheets.insert("s", Private("s", sheet))
+      db.seats.insert(("s", ann), Seat { joined_at: tx.now })
+      if shortlist.stage is not :scoring {
+        db.weights.insert(("s", ann), Private<Weights>(ann, [70, 10, 20]))
+      }
+    })
+
+    earlier.close()
+  }
+}
+
+fn titled(title: Str) -> Shortlist { Shortlist { researcher_id: "", details: Details { title } } }
+
+fn in_second_round() -> u8 {
+  upgrade_from(Shortlist { ..titled("Couriers"), stage: :weighting, round: 2 }, courier_sheet())
+}
+
+test "an earlier release's weights count as saved in the current round, and then carry over" {
+  scenarios.run(in_second_round, () => {
+    (rita, ann) = (signed_in("Rita"), signed_in("Ann"))
+    expect count_shown(rita.open_tab("/shortlists/s")) == "Round 2. Weights are in from 1 of 1."
+    expect not ann.open_tab("/").is_visible("Waiting for your weights")
+
+    reveal_now(rita, "s")
+    rita.send(Server.stages.reopen_weighting("s", seen_now(rita, "s")))
+    expect count_shown(rita.open_tab("/shortlists/s"))
+      == "Round 3. Weights are in from 0 of 1, with 1 carried over."
+    expect ann.open_tab("/").is_visible("Waiting for your weights")
+  })
+}
