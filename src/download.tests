@@ -59,7 +59,7 @@ fn seated_as(rita: TestClient, id: Str, mailbox: Str, name: Str) -> TestClient {
 
 // Has each of these, given as the start of an address and a name, join and weigh as Ann, Bo and Cy
 // do elsewhere.
-fn weigh_and_reveal(rita: TestClient, id: Str, people: [(Text, Text)]) {
+pub fn weigh_and_reveal(rita: TestClient, id: Str, people: [(Text, Text)]) {
   lock_scores(rita, id)
   spreads: List<List<Points>> = [[70, 10, 20], [10, 30, 60], [20, 70, 10]]
   for at, (mailbox, name) in people { weigh(seated_as(rita, id, mailbox, name), id, spreads[at]) }
