@@ -38,7 +38,7 @@ pub fn file_of(client: TestClient, id: Str) -> Text {
 
 fn as_file(lines: Str) -> Text { "{lines}\n".replace("\n", "\r\n") }
 
-fn change_candidate(researcher: TestClient, id: Str, at: Int, change: fn(edit Candidate)) {
+pub fn change_candidate(researcher: TestClient, id: Str, at: Int, change: fn(edit Candidate)) {
   saved = copy sheet_of(researcher, id).candidates[at]
   var changed = copy saved
   change(edit changed)

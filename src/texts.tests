@@ -1,14 +1,20 @@
 // Characters that can't be seen, in the texts that people save.
+import calls { Edit }
 import csv
+import json
 import test_tabs { css }
-import server/scenarios
-import ./account { joined }
-import ./download { file_of, weigh_and_reveal }
+import server/scenarios { anonymous }
+import ../share/sheet { Candidate, Criterion }
+import ./account { joined, signed_in }
+import ./download { change_candidate, file_of, press_download, weigh_and_reveal }
 import ./drops { dropping }
 import ./main { play }
-import ./scoring { add_scored, scored_shortlist }
-import ./stages { Team, choosing, comparing_team }
+import ./scoring { add_scored, scored_shortlist, sheet_of }
+import ./shortlists { Details }
+import ./stages { Team, choosing, comparing_team, weighting_team }
+import ./visible { Gap, Unseen, filler }
 import ./board
+import ./people
 
 with scenarios
 with test_tabs
@@ -46,5 +52,78 @@ test "a Braille blank doesn't make a new name" {
     labels: List<Text> = ["Ann (ann@example.com)", "Ann\u{2800} (bo@example.com)", "Cy", "Combined"]
     expect rita.open_tab("/shortlists/{id}").texts(css(".totals .who")) == labels
     expect csv.rows(file_of(rita, id), ',')[8..].map(row => copy row[0]) == labels
+  })
+}
+
+type Filler = List<(Unseen, Gap?)> where it.size <= 3
+
+// Puts the text where the call has "TEXT", whether or not it fits that parameter's type.
+fn with_text<T: Owned>(take call: calls.ExportCall<T>, text: Str) -> calls.ExportCall<T> {
+  call.body = call.body.replace(`"TEXT"`, json.encode(Text(text)))
+  call
+}
+
+test "nothing that shows as blank will do wherever a text is needed" (gap: Gap, parts: Filler) {
+  set_time_limit(2m)
+  blank = gap.text + filler(parts)
+  play(() => {
+    Team { id: compared, rita, .. } = comparing_team()
+    id = scored_shortlist(rita)
+    (price, acme) = (copy sheet_of(rita, id).criteria[0], copy sheet_of(rita, id).candidates[0])
+    (details, admin) = (Details { title: "TEXT" }, signed_in("admin"))
+    (criterion, candidate) =
+      (Criterion { ..price, name: "TEXT" }, Candidate { ..acme, name: "TEXT" })
+    renaming = Server.shortlists.rename(id, Edit.of(Details { title: "Couriers" }, details))
+    joining = Server.account.join("TEXT", "di@example.com", "a-password", none)
+    replies = [
+      rita.post_call(with_text(Server.shortlists.start(details), blank)),
+      rita.post_call(with_text(renaming, blank)),
+      rita.post_call(with_text(Server.scoring.add_criterion(id, criterion), blank)),
+      rita.post_call(
+        with_text(Server.scoring.edit_criterion(id, price.id, Edit.of(price, criterion)), blank)
+      ),
+      rita.post_call(with_text(Server.scoring.add_candidate(id, candidate), blank)),
+      rita.post_call(
+        with_text(Server.scoring.edit_candidate(id, acme.id, Edit.of(acme, candidate)), blank)
+      ),
+      rita.post_call(dropping(rita, compared, 1, blank)),
+      rita.post_call(choosing(rita, compared, 0, blank)),
+      anonymous().post_call(with_text(joining, blank)),
+      admin.post_call(with_text(Server.people.invite("TEXT", "ed@example.com", :member), blank)),
+    ]
+
+    requests = ["Say what you're choosing", "Enter a name", "Tell the team why", "tell them why"]
+    expect replies.map(reply => requests.any(it => reply.contains(it))) == List.filled(10, true)
+  })
+}
+
+test "an optional text that shows as blank is left out" (gap: Gap, parts: Filler) {
+  set_time_limit(2m)
+  blank = gap.text + filler(parts)
+  play(() => {
+    rita = joined("Rita")
+    id = scored_shortlist(rita)
+    details = Details { title: "..{blank}", brief: blank }
+    _ = rita.send(Server.shortlists.rename(id, Edit.of(Details { title: "Couriers" }, details)))
+    change_candidate(rita, id, 0, (edit acme) => { acme.ratings[0].evidence = blank })
+    weigh_and_reveal(rita, id, [("ann", "Ann"), ("bo", "Bo"), ("cy", "Cy")])
+    rita.send(choosing(rita, id, 2, blank))
+
+    tab = rita.open_tab("/shortlists/{id}")
+    expect tab.texts(css(".facts"))[0] == "Price: 9 against 6 (Cedar fact 1)"
+    expect tab.count(css(".prose-text")) == 0
+    expect csv.rows(press_download(tab), ',')[2] == ["Choice", "Cedar"]
+    expect tab.downloads()[0].name == "Shortlist.csv"
+  })
+}
+
+test "a field of points that shows as blank counts as 0" {
+  play(() => {
+    Team { id, ann, .. } = weighting_team()
+    tab = ann.open_tab("/shortlists/{id}")
+    for gap in Gap.all.filter(it => it is not :line) {  // The field has just one line.
+      tab.type("Price points", gap.text)
+      expect tab.is_visible("100 points left")
+    }
   })
 }
