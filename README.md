@@ -23,7 +23,7 @@ Create an account with the code that it prints, start a shortlist, and invite pe
 - Once weighting has opened, whoever goes is recorded, with the round and whether they left or were removed. Nobody else is. The record never changes, and is removed only if that account rejoins.
 - Once a shortlist is decided or called off, its members and its invitations never change.
 
-Two things that these rely on are only tested: looking up an account's address, and telling whether a text is blank. The second misses the Braille blank, U+2800, so a reason can still look empty (see REVIEWS.md).
+Two things that these rely on are only tested: looking up an account's address, and telling whether a text is blank.
 
 **The results that the server sends are right for the saved scores and weights** (`get` in src/board.stet, with src/results.stet, share/running.stet and share/tally.stet). A *board* is all that the server sends one person about one shortlist.
 - A board has the saved scores, stage and round, and the reader's own weights. It has results just when the weights are revealed, and a choice just when one is recorded. Each member who has saved weights is counted once, under their own name, and nobody else is.
@@ -73,7 +73,7 @@ The proofs are about calls that return, so they don't rule out a panic. They tak
 - That disabling an account leaves its weights in the count, and that someone who joins after the reveal sees the results and leaves them as they were.
 - That any account's address can be invited, by just the spellings that sign in to it, and that inviting doesn't tell who has an account.
 - Screens that are out of date, people acting at once, lost replies, crashes and restarts.
-- The limit of 20 members, and that no two candidates or criteria share a name. Letters of two alphabets that look alike still make two names, as does adding a Braille blank.
+- The limit of 20 members, and that no two candidates or criteria share a name. Letters of two alphabets that look alike still make two names.
 
 The rules are about accounts, and not people. Nothing stops a researcher from weighing through a second account. The team sees its address, and anyone who was removed after weighting opened, but has to look, and letters of two alphabets can make two addresses that look alike. A researcher who reveals the weights and reopens weighting has seen them, as has the team, and the screen says "Round 2" while that round is open. The results and the download don't give the round. A researcher can also steer the result by dropping candidates. The team sees each drop, whether it followed a reveal and what it cost, but can't stop it.
 
@@ -81,6 +81,7 @@ The rules are about accounts, and not people. Nothing stops a researcher from we
 - Nobody takes over from a researcher. If their account is disabled, their open shortlists stay open for good.
 - An account can be the researcher of 200 shortlists. Closed ones count, and can't be deleted.
 - Anyone can make an account, so someone with many addresses can fill the server, or flood a person with invitations. To make joining by invitation only, set `anyone_may_join` to false in share/joining.stet, release again, and add an admin (see below). Staff then invite each person on the People screen.
+- A text is blank if it has only spaces, Braille blanks (U+2800), control characters and those that Unicode says to ignore. A font may draw other characters as nothing, so a reason can still look empty, or two names the same.
 - CSV has no way to say that a cell is text, so most spreadsheets show the apostrophe before a name such as =1+1, and may still read one such as May 5 as a date. One that's set to expect semicolons has to be told that the file has commas.
 - To sign-in, and so to invitations, ann@müller.de and ann@xn--mller-kva.de are two addresses. An earlier release's forms let the browser turn the first into the second, so an account that was made then may need the second spelling.
 

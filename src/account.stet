@@ -4,11 +4,14 @@ import unicode
 import server/backend { Password, Session, User }
 import server/members { Members }
 import ../share/joining { anyone_may_join }
+import ../share/visible
 import ./account_mail
 import ./roles { Role }
 import ./state { database, State }
 
-pub type UserName = state.UserName
+// The saved type can't ask this much, since it has to read the names that earlier releases took.
+pub type UserName = Text
+  where visible.has_ink(it) and it.char_count() <= 100, "Enter a name of up to 100 characters."
 
 pub fn name_of(db: State, user_id: Str) -> Text { db.names.get(user_id) else "" }
 

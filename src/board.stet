@@ -3,13 +3,13 @@ import server/backend { User }
 import ../share/points { Points }
 import ../share/running { LogEntry, Standing }
 import ../share/sheet { Sheet }
+import ../share/visible
 import ./access { Action, Viewer }
 import ./account
 import ./address_book
 import ./results { Ballot, Results }
 import ./saved
 import ./state { Details, State }
-import ./visible
 
 pub type Stage = state.Stage
 pub type Exit = state.Exit

@@ -4,9 +4,9 @@ import calls
 import server/backend { Tx, User }
 import ../share/running { DropReason, Event, LogEntry }
 import ../share/sheet { Candidate, Sheet }
+import ../share/visible
 import ./access { Viewer }
 import ./state { State }
-import ./visible
 
 const max_drops = 24
 

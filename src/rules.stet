@@ -4,10 +4,10 @@ import server/private_rows
 import ../share/running
 import ../share/sheet { Sheet }
 import ../share/tally
+import ../share/visible
 import ./account
 import ./saved
 import ./state { Departure, Shortlist, Stage, State }
-import ./visible
 
 pub fn only_researcher_changes_shortlist(before: State, after: State, user_id: Str) -> Bool {
   after.shortlists.all_old_rows(before.shortlists, row => row.researcher_id == user_id)
@@ -285,14 +285,16 @@ pub fn weights_carry_over(before: State, after: State, user_id: Str) -> Bool {
       or after.weights.all().under(id).keys().all(key => after.carried_over.has(key))
   })
 
-  marks_change_no_other_way =
-    after.carried_over.all_changes(before.carried_over, (key, _, new_row) => {
+  marks_change_no_other_way = after.carried_over.all_changes(
+    before.carried_over,
+    (key, _, new_row) => {
       if new_row is none {
         key.1 == user_id and before.shortlists.get(key.0)?.stage == :weighting
       } else {
         opens_round(before, after, key.0) and after.weights.has(key)
       }
-    })
+    },
+  )
 
   changes_leave_no_mark =
     after.weights.all_changes(before.weights, (key, _, _) => not after.carried_over.has(key))

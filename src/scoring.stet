@@ -4,9 +4,9 @@ import unicode
 import server/backend { Tx, User }
 import server/private_rows { Private }
 import ../share/sheet { Candidate, Criterion, Name, Note, Sheet, max_candidates, max_criteria }
+import ../share/visible
 import ./access
 import ./state { State }
-import ./visible
 
 export mutation add_criterion(user: User, edit db: State, edit tx: Tx, id: Text, typed: Criterion) {
   var sheet = unlocked_sheet(db, user, id)
@@ -28,9 +28,10 @@ export mutation edit_criterion(
 ) -> Criterion {
   var sheet = unlocked_sheet(db, user, id)
   at = find_criterion(sheet, criterion_id)
+  old_name = sheet.criteria[at].name
   sheet.reword_criterion(at, change.over(sheet.criteria[at]))
   criterion = sheet.criteria[at]
-  check_criterion_name(sheet, criterion.name)
+  if criterion.name != old_name { check_criterion_name(sheet, criterion.name) }
   save(edit db, id, sheet)
   criterion
 }
@@ -68,8 +69,9 @@ export mutation edit_candidate(
     fail calls.invalid("The criteria have changed. Close this form, and open it again.")
   }
 
+  old_name = sheet.candidates[at].name
   sheet.candidates[at] = candidate
-  check_candidate_name(sheet, candidate.name)
+  if candidate.name != old_name { check_candidate_name(sheet, candidate.name) }
   save(edit db, id, sheet)
   candidate
 }
@@ -115,7 +117,7 @@ fn check_candidate_name(edited: Sheet, name: Str) {
 }
 
 // The results speak of candidates and criteria by name, so two that looked alike would be confused.
-// Only the name that was just given is tested, so that saved clashes can be mended one at a time.
+// Only a new name is tested, so that a clash that an earlier release saved holds nothing up.
 fn check_name(name: Str, all_names: [Text], kind: Str) {
   if not visible.has_ink(name) { fail calls.invalid("Enter a name.", field: "name") }
   key = visible.name_key(name)

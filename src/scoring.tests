@@ -2,6 +2,7 @@ import tasks
 import test_tabs { css }
 import server/scenarios { TestClient }
 import ../share/sheet { Minimum }
+import ../share/visible { Gap, Unseen }
 import ./account { joined }
 import ./main { play }
 import ./stages { lock_scores }
@@ -9,7 +10,6 @@ import ./state { Details }
 import ./team { seated }
 import ./shortlists
 import ./board
-import ./visible { Gap, Unseen }
 
 with scenarios
 

@@ -3,6 +3,7 @@ import calls { Edit, Seen }
 import server/backend { Tx, User }
 import server/private_rows { Private }
 import ../share/sheet { Criterion, Sheet }
+import ../share/visible
 import ./access
 import ./account
 import ./address_book
@@ -31,13 +32,16 @@ export query mine(user: User, db: State) -> List<Summary> {
     stage: viewer.shortlist.stage,
     researcher: account.name_of(db, viewer.shortlist.researcher_id),
     is_researcher: viewer.is_researcher(),
-    needs_my_weights: viewer.allowed().has(:weigh) and (viewer.weights_of(db, user.id) is none or db.carried_over.has((viewer.shortlist_id, user.id))),
+    needs_my_weights: viewer.allowed().has(:weigh)
+      and (viewer.weights_of(db, user.id) is none
+        or db.carried_over.has((viewer.shortlist_id, user.id))),
     chosen: board.chosen_name(db, viewer),
   })
 }
 
 // Returns the new shortlist's id. It begins with the usual criteria, which can be changed.
 export mutation start(edit db: State, edit tx: Tx, details: Details) -> Text {
+  check_title(details.title)
   criteria: List<Criterion> = [
     Criterion { id: tx.new_id(), name: "Price", hint: "The cheaper, the higher the score." },
     Criterion {
@@ -80,8 +84,16 @@ fn add_shortlist(edit db: State, edit tx: Tx, details: Details, sheet: Sheet) ->
 export mutation rename(user: User, edit db: State, id: Text, change: Edit<Details>) -> Details {
   viewer = access.viewer(db, user, id, :prepare)
   details = change.over(viewer.shortlist.details)
+  if details.title != viewer.shortlist.details.title { check_title(details.title) }
   db.shortlists.put(id, Shortlist { ..viewer.shortlist, details })
   details
+}
+
+// The type can't ask this much, since it has to read the titles that earlier releases took.
+fn check_title(title: Str) {
+  if not visible.has_ink(title) {
+    fail calls.invalid("Say what you're choosing.", field: "title")
+  }
 }
 
 // allow(mass-assignment): The sheet that was seen is only compared.

@@ -4,10 +4,10 @@ import calls { Seen }
 import server/backend { Tx, User }
 import ../share/running
 import ../share/sheet { Sheet }
+import ../share/visible
 import ./access { Viewer }
 import ./board { ChoiceBasis, Progress }
 import ./state { Choice, Shortlist, State }
-import ./visible
 
 pub type Reason = state.Reason
 

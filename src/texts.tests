@@ -5,6 +5,7 @@ import json
 import test_tabs { css }
 import server/scenarios { anonymous }
 import ../share/sheet { Candidate, Criterion }
+import ../share/visible { Gap, Unseen, filler }
 import ./account { joined, signed_in }
 import ./download { change_candidate, file_of, press_download, weigh_and_reveal }
 import ./drops { dropping }
@@ -12,7 +13,6 @@ import ./main { play }
 import ./scoring { add_scored, scored_shortlist, sheet_of }
 import ./shortlists { Details }
 import ./stages { Team, choosing, comparing_team, weighting_team }
-import ./visible { Gap, Unseen, filler }
 import ./board
 import ./people
 

@@ -1,4 +1,6 @@
-// Shortlists that an earlier release saved, before weights were marked as carried over.
+// Shortlists that an earlier release saved. It didn't mark weights as carried over, and took texts
+// that today's refuses.
+import calls { Edit }
 import test_tabs
 import server/members
 import server/private_rows { Private }
@@ -7,12 +9,17 @@ import server/saved_state
 import server/scenarios
 import server/store
 import ../share/points { Weights }
+import ../share/running { LogEntry }
 import ../share/sheet { Sheet, courier_sheet }
 import ./account { signed_in }
+import ./download { change_candidate, file_of }
 import ./main
 import ./rounds { count_shown }
-import ./stages { reveal_now, seen_now }
-import ./state { Details, Seat, Shortlist, store_options }
+import ./scoring { set_minimums, sheet_of }
+import ./stages { choosing, lock_scores, reveal_now, seen_now }
+import ./state { Choice, Details, Seat, Shortlist, store_options }
+import ./weighing { weigh }
+import ./shortlists
 
 with scenarios
 with test_tabs
@@ -81,5 +88,59 @@ test "an earlier release's weights count as saved in the current round, and then
     expect count_shown(rita.open_tab("/shortlists/s"))
       == "Round 3. Weights are in from 0 of 1, with 1 carried over."
     expect ann.open_tab("/").is_visible("Waiting for your weights")
+  })
+}
+
+const blank = "\u{2800}"
+
+fn with_blank_names() -> u8 {
+  var sheet = courier_sheet()
+  sheet.criteria[1].name = blank
+  sheet.candidates[1].name = "Acme{blank}"
+  upgrade_from(titled(blank), sheet, member_name: blank)
+}
+
+test "a shortlist with blank and matching names can be edited, copied and taken to its choice" {
+  scenarios.run(with_blank_names, () => {
+    (rita, ann) = (signed_in("Rita"), signed_in("Ann"))
+    details = Details { title: blank }
+    _ = rita.send(Server.shortlists.rename("s", Edit.of(details, Details {
+      ..details,
+      brief: "Soon",
+    })))
+
+    set_minimums(rita, "s", [none, 2])
+    change_candidate(rita, "s", 0, (edit acme) => { acme.ratings[0].score = 10 })
+    expect sheet_of(rita, rita.send(Server.shortlists.start_again("s"))) == sheet_of(rita, "s")
+
+    lock_scores(rita, "s")
+    weigh(ann, "s", [70, 10, 20])
+    reveal_now(rita, "s")
+    rita.send(choosing(rita, "s", 0))
+    expect file_of(ann, "s").ends_with("Combined,70,10,20,840,590,630,Acme\r\n")
+  })
+}
+
+fn with_blank_reasons() -> u8 {
+  made_at = Moment.epoch()
+  drop = LogEntry {
+    candidate_id: "Bolt",
+    event: :drop(blank),
+    made_at,
+    round: 1,
+    is_after_reveal: true,
+  }
+
+  choice = Choice { candidate_id: "Cedar", reason: blank, made_at }
+  upgrade_from(
+    Shortlist { ..titled("Couriers"), stage: :decided, round: 1, choice, drop_log: [drop] },
+    courier_sheet(),
+  )
+}
+
+test "a drop and a choice whose reasons are blank still stand" {
+  scenarios.run(with_blank_reasons, () => {
+    tab = signed_in("Ann").open_tab("/shortlists/s")
+    expect tab.is_visible("Cedar was chosen") and tab.is_visible("Bolt was dropped: {blank}")
   })
 }

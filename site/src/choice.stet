@@ -5,6 +5,7 @@ import editing { Draft }
 import icons { Icon }
 import locale
 import widgets/dialog
+import ../../share/visible
 import ../../src/board { Board, ChoiceBasis, RecordedChoice }
 import ../../src/results { Results }
 import ../../src/stages
@@ -79,7 +80,7 @@ pub view ChoiceRecord(board: Board, choice: RecordedChoice, researcher: Text) {
     <Icon name={icons.badge_check}/>
     <div class="stack">
       <h2 class="headline">"{choice.candidate} was chosen"</h2>
-      if not choice.reason.is_blank() { <p class="prose-text">{choice.reason}</p> }
+      if visible.has_ink(choice.reason) { <p class="prose-text">{choice.reason}</p> }
       for at, candidate in board.sheet.candidates {
         if board.standings[at] is :dropped(reason) {
           <p class="dropped">"{candidate.name} was dropped: {reason}"</p>

@@ -66,7 +66,11 @@ view WhileWeighting(board: Board) {
   fn reveal_weights() {
     // allow(unchecked-edit): Weights come in as they watch, and the question says whose are missing.
     seen = calls.Seen.of(board.progress)
-    if await dialog.confirm("Reveal the weights?", who_has_not_weighed_in(board), accept: "Reveal them") {
+    if await dialog.confirm(
+      "Reveal the weights?",
+      who_has_not_weighed_in(board),
+      accept: "Reveal them",
+    ) {
       await Server.stages.reveal_weights(board.id, seen)
     }
   }
@@ -107,9 +111,14 @@ fn who_has_not_weighed_in(board: Board) -> Text {
   }
 
   var sentences = List<Text>()
-  if not waiting.is_empty() { sentences.push("This closes weighting without {locale.list(waiting)}.") }
+  if not waiting.is_empty() {
+    sentences.push("This closes weighting without {locale.list(waiting)}.")
+  }
+
   if not carried.is_empty() {
-    sentences.push("Weights are carried over for {locale.list(carried)}, so their earlier weights will count.")
+    sentences.push(
+      "Weights are carried over for {locale.list(carried)}, so their earlier weights will count."
+    )
   }
 
   sentences.join(" ")

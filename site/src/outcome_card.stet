@@ -2,6 +2,7 @@
 import avatar { Avatar }
 import locale
 import ../../share/sheet { Candidate, Criterion, Sheet }
+import ../../share/visible
 import ../../src/results { Disagreement, Outcome }
 import ./charts { Swatch, WeightsBar, percent }
 import ./standings { Costs }
@@ -83,7 +84,7 @@ view Explanation(sheet: Sheet, disagreement: Disagreement) {
 fn fact(candidate: Candidate, criterion: Int) -> Text {
   rating = candidate.ratings[criterion]
   score = rating.score else panic("weighting opens only when every score is in")
-  if rating.evidence.is_blank() { "{score}" } else { "{score} ({rating.evidence})" }
+  if visible.has_ink(rating.evidence) { "{score} ({rating.evidence})" } else { "{score}" }
 }
 
 view Leads(criteria: List<Criterion>, leads: List<Int>, main_reasons: List<Int>) {

@@ -1,5 +1,6 @@
 // One shortlist, as its researcher or a member sees it.
 import widgets/tabs
+import ../../share/visible
 import ../../src/board { Board }
 import ./layout { Shell }
 import ./next_step { NextStep }
@@ -45,7 +46,7 @@ view ShortlistScreen(id: Text, edit tab: Tab? = none) at "/shortlists/{id}" in S
   <header class="shortlist-header">
     <hgroup>
       <h1>{@board.details.title}</h1>
-      if not @board.details.brief.is_blank() { <p class="prose-text">{@board.details.brief}</p> }
+      if visible.has_ink(@board.details.brief) { <p class="prose-text">{@board.details.brief}</p> }
     </hgroup>
     <DownloadButton id={id}/>
     <ShortlistMenu board={@board}/>

@@ -8,6 +8,7 @@ import ../../share/points
 import ../../share/running { Standing }
 import ../../share/sheet { Candidate, Score, Sheet }
 import ../../share/tally
+import ../../share/visible
 import ../../src/board { Board }
 import ../../src/results { Results }
 import ./names { member_name }
@@ -37,7 +38,7 @@ fn file_name(title: Str) -> Text {
   stem = title.first_bytes(max_name_bytes)
 
   // A browser strips leading dots, which would leave just "csv".
-  if stem.replace(".", "").is_blank() { "Shortlist.csv" } else { "{stem}.csv" }
+  if visible.has_ink(stem.replace(".", "")) { "{stem}.csv" } else { "Shortlist.csv" }
 }
 
 type Row = List<Text>
@@ -72,7 +73,7 @@ fn summary_block(shown: Board) -> List<Row> {
 
   if shown.choice is some(choice) {
     var row: Row = ["Choice", choice.candidate]
-    if not choice.reason.is_blank() { row.push(choice.reason) }
+    if visible.has_ink(choice.reason) { row.push(choice.reason) }
     block.push(row)
   }
 

@@ -7,14 +7,21 @@ import widgets/toasts
 import ../../share/points { Points, budget, scaled_to_budget, spent }
 import ../../share/running { Standing }
 import ../../share/sheet { Sheet }
+import ../../share/visible
 import ../../src/weighing
 import ./charts { Ranking, Swatch, WeightsBar }
 
-pub view WeightsPanel(id: Text, sheet: Sheet, standings: List<Standing>, saved: List<Points>, is_carried_over: Bool) {
+pub view WeightsPanel(
+  id: Text,
+  sheet: Sheet,
+  standings: List<Standing>,
+  saved: List<Points>,
+  is_carried_over: Bool,
+) {
   var draft = Draft.of(saved)
 
   // A blank field is 0 points. While another doesn't read, nothing may be worked out from `given`.
-  live misread = @draft.find_where(part => part.value() is none and not part.text().is_blank())
+  live misread = @draft.find_where(part => part.value() is none and visible.has_ink(part.text()))
   live given: List<Points> = @draft.map(part => part.value() else 0)
   live left = budget - spent(@given)
   live has_saved = spent(saved) > 0
@@ -130,7 +137,7 @@ view Slider(edit part: Draft<Points>, sheet: Sheet, position: Int) {
       inputmode="numeric"
       aria-label="{@criterion.name} points"
       value={edit @part}
-      on.change={if @part.text().is_blank() { @part.set(0) }}
+      on.change={if not visible.has_ink(@part.text()) { @part.set(0) }}
     />
   </div>
 }
