@@ -127,3 +127,29 @@ test "a field of points that shows as blank counts as 0" {
     }
   })
 }
+
+// ## Direction controls
+
+// The simulated browser doesn't draw, so these tests expect the very text that reads properly.
+test "a direction control in a name turns nothing around" {
+  play(() => {
+    rita = joined("Rita")
+    id = scored_shortlist(rita)
+    tab = rita.open_tab("/shortlists/{id}")
+    tab.click("Edit Acme")
+    tab.type("Name", "Acme\u{202e}")
+    tab.click("Save")
+    expect tab.count(css("dialog")) == 0
+    add_scored(rita, id, "\u{202e}tloB\u{202c}", [1, 1, 1])
+    weigh_and_reveal(rita, id, [("ann", "Ann"), ("bo", "Bo\u{202b}"), ("cy", "Cy")])
+
+    tab.reload()
+    expect tab.texts(css(".explanation p"))[0] == "Prefers Acme to Cedar by 140, mostly for Price."
+    expect tab.texts(css(".outcome small"))[1] == "Bo's favorite"
+    expect tab.texts(css(".ranking .name")) == ["Cedar", "Bolt", "Acme", "tloB"]
+    expect not press_download(tab).chars.any(char => char is '\u{202a}'..='\u{202e}')
+
+    _ = joined("u9", called: "\u{202e}Ann")
+    expect signed_in("admin").open_tab("/people").screen().contains("\nAnn (u9@example.com)")
+  })
+}
