@@ -16,6 +16,11 @@ pub table Gap | text: Str {
   braille     | "\u{2800}"
 }
 
+pub const direction_controls: [Str] = [
+  "\u{202a}", "\u{202b}", "\u{202c}", "\u{202d}", "\u{202e}",
+  "\u{2066}", "\u{2067}", "\u{2068}", "\u{2069}",
+]
+
 // Returns a text that shows as nothing but white space.
 pub fn filler(parts: [(Unseen, Gap?)]) -> Text {
   parts.map(((unseen, gap)) => unseen.text + (gap?.text else "")).join("")

@@ -2,17 +2,19 @@
 import calls { Edit }
 import csv
 import json
-import test_tabs { css }
-import server/scenarios { anonymous }
+import test_tabs { BrowserTab, css }
+import server/scenarios { TestClient, anonymous }
 import ../share/sheet { Candidate, Criterion }
-import ../share/visible { Gap, Unseen, filler }
+import ../share/visible { Gap, Unseen, direction_controls, filler }
 import ./account { joined, signed_in }
 import ./download { change_candidate, file_of, press_download, weigh_and_reveal }
-import ./drops { dropping }
+import ./drops { dropping, returning }
 import ./main { play }
 import ./scoring { add_scored, scored_shortlist, sheet_of }
 import ./shortlists { Details }
-import ./stages { Team, choosing, comparing_team, weighting_team }
+import ./team
+import ./weighing { weigh }
+import ./stages { Team, choosing, comparing_team, reveal_now, weighting_team }
 import ./board
 import ./people
 
@@ -152,4 +154,112 @@ test "a direction control in a name turns nothing around" {
     _ = joined("u9", called: "\u{202e}Ann")
     expect signed_in("admin").open_tab("/people").screen().contains("\nAnn (u9@example.com)")
   })
+}
+
+// The first line is the address, which has an id.
+fn look_at(tab: BrowserTab) -> Text { "{tab.title()}\n{tab.screen().cut('\n').1 else ""}" }
+
+fn refusal_of(client: TestClient, call: calls.ExportCall<()>) -> Text {
+  _ = client.send(call) catch error { return error.message }
+  panic("the call was accepted")
+}
+
+// Takes a shortlist from its start to its choice, with the same marks around every text that anyone
+// saves, and keeps each screen, refusal and file on the way.
+type Tour { before: Text, after: Text, shown: List<Text> = [] }
+
+fn Tour.marked(self, text: Str) -> Text { "{@before}{text}{@after}" }
+
+fn tour(before: Str, after: Str) -> List<Text> {
+  var taken = Tour { before, after }
+  play(() => {
+    (rita, ann) =
+      (joined("Rita", called: taken.marked("Rita")), joined("Ann", called: taken.marked("Ann")))
+    id = taken.score(rita)
+    taken.invite(rita, ann, id)
+    taken.decide(rita, ann, id)
+  })
+
+  taken.shown
+}
+
+fn Tour.score(edit self, rita: TestClient) -> Text {
+  details = Details { title: @marked("Couriers"), brief: @marked("For May") }
+  id = rita.send(Server.shortlists.start(details))
+  reach = Criterion { name: @marked("Reach"), hint: @marked("How far"), minimum: 2 }
+  rita.send(Server.scoring.add_criterion(id, reach))
+  for name in ["Acme", "Bolt"] { add_scored(rita, id, @marked(name), [9, 4, 5, 5]) }
+  add_scored(rita, id, @marked("Cedar"), [6, 9, 6, 5])
+  add_scored(rita, id, @marked("Dart"), [9, 9, 9, 1])
+  change_candidate(rita, id, 3, (edit dart) => { dart.note = @marked("Local") })
+  @shown.push(refusal_of(rita, Server.scoring.add_criterion(id, reach)))
+
+  desk = rita.open_tab("/shortlists/{id}")
+  for label in ["More", "Edit title and background"] { desk.click(label) }
+  @shown.push(look_at(desk))
+  desk.type("What are you choosing?", @marked("Vans"))
+  desk.click("Save")
+  for (pencil, name) in [(".criteria li:last-child", "Range"), (".scores tr:last-child", "Dash")] {
+    desk.click(css("{pencil} button"))
+    @shown.push(look_at(desk))
+    desk.type("Name", @marked(name))
+    desk.click("Save")
+  }
+
+  @shown.push(look_at(desk))
+  for label in ["Open weighting", "Lock the scores"] { desk.click(label) }
+  desk.close()
+  id
+}
+
+fn Tour.invite(edit self, rita: TestClient, ann: TestClient, id: Str) {
+  admin = signed_in("admin")
+  admin.send(Server.people.invite(@marked("Ed"), "ed@example.com", :member))
+  @shown.push(look_at(admin.open_tab("/people")))
+
+  @shown.push(refusal_of(rita, Server.team.invite(id, [@marked("ann")])))
+  rita.send(Server.team.invite(id, ["ann@example.com"]))
+  @shown.push(look_at(ann.open_tab("/")))
+  ann.send(Server.team.accept(id))
+}
+
+fn Tour.decide(edit self, rita: TestClient, ann: TestClient, id: Str) {
+  weigh(ann, id, [70, 10, 20, 0])
+  rita.send(dropping(rita, id, 0, @marked("Withdrew")))
+  phone = ann.open_tab("/shortlists/{id}")
+  @shown += [look_at(phone), press_download(phone)]
+
+  reveal_now(rita, id)
+  for call in [
+    dropping(rita, id, 0),
+    returning(rita, id, 1),
+    returning(rita, id, 3),
+    choosing(rita, id, 3),
+  ] {
+    @shown.push(refusal_of(rita, call))
+  }
+
+  rita.send(choosing(rita, id, 2, @marked("Best support")))
+  for path in [
+    "/",
+    "/shortlists/{id}",
+    "/shortlists/{id}?tab=scores",
+    "/shortlists/{id}?tab=team",
+  ] {
+    phone.visit(path)
+    @shown.push(look_at(phone))
+  }
+
+  @shown += [press_download(phone), phone.downloads()[1].name]
+}
+
+type Control = Int where 0 <= it < 9
+
+test "with direction controls in every text, all that's shown is as it is without them" (
+  before: Control,
+  after: Control,
+) {
+  set_time_limit(5m)
+  (plain, marked) = (tour("", ""), tour(direction_controls[before], direction_controls[after]))
+  for at, text in plain { expect marked[at] == text }
 }
