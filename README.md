@@ -25,7 +25,7 @@ Create an account with the code that it prints, start a shortlist, and invite pe
 
 Two things that these rely on are only tested: looking up an account's address, and telling whether a text is blank.
 
-**The results that the server sends are right for the saved scores and weights** (`get` in src/board.stet, with src/results.stet, share/running.stet and share/tally.stet). A *board* is all that the server sends one person about one shortlist.
+**The results that the server sends are right for the saved scores and weights** (`get` in src/board.stet, with src/results.stet, share/running.stet and share/tally.stet). A *board* is all that the server sends one person about one shortlist. Its names and reasons are the saved ones, passed through the function that takes out direction controls.
 - A board has the saved scores, stage and round, and the reader's own weights. It has results just when the weights are revealed, and a choice just when one is recorded. Each member who has saved weights is counted once, under their own name, and nobody else is.
 - A board lists the researcher, each member and everyone who is recorded as gone, each once, with their own name and saved address. It marks just the members whose weights are in, and just those whose weights are carried over.
 - A board has the whole log of drops and returns, at every stage. A candidate is out exactly when it misses a minimum, or was dropped and hasn't been brought back. The board then gives just the minimums that it missed, or that drop's reason.
@@ -63,13 +63,14 @@ The proofs are about calls that return, so they don't rule out a panic. They tak
 ## What's only tested
 - That people can do what they should be able to, that what they sent is what's saved, and that they're told why when they're refused. src/routes.tests compares the server with a plain model of the stages, the weights, who has weighed in this round, the running, the team and each person's download, on generated steps.
 - Everything that the page shows, including the rankings that it works out for itself, and that it keeps unsaved typing.
+- That direction controls are taken out of every screen, refusal and file, and that nothing else is. That this changes no score or minimum is proved.
 - That only the team gets a file, and that downloading changes nothing.
 - That the file keeps commas, quotes, line breaks and accents, and marks formulas as text. The tests read it with a CSV parser, and not with a spreadsheet.
 - That "Scale to 100" never turns two priorities round. That its points add up to 100 is proved.
 - That no route gives away a team's scores or drops, a member's hidden weights, whether their points changed in a new round, a team's addresses or those that are invited.
 - That the results give an address beside just the names that are shared. Picking those out of a list is proved, but not which names are alike, or that the list has everyone.
 - That a copy keeps the minimums and every candidate, and that a choice is refused from a screen that missed a drop or return.
-- That teams which an earlier release saved get their addresses as the server starts, and that their weights count as saved in the current round.
+- That teams which an earlier release saved get their addresses as the server starts, and that their weights count as saved in the current round. Also that its shortlists go on working if they have blank or matching names, or direction controls.
 - That disabling an account leaves its weights in the count, and that someone who joins after the reveal sees the results and leaves them as they were.
 - That any account's address can be invited, by just the spellings that sign in to it, and that inviting doesn't tell who has an account.
 - Screens that are out of date, people acting at once, lost replies, crashes and restarts.

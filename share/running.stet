@@ -1,6 +1,7 @@
 // Which candidates are still in the running, and why the others aren't.
 import json { Json }
 import ./sheet { Candidate, Sheet }
+import ./visible
 
 pub type DropReason = Text where it.char_count() <= 200, "Keep the reason to 200 characters."
 
@@ -22,6 +23,11 @@ pub type Standing = running | ruled_out(missed: List<Int>) | dropped(reason: Dro
 pub Event is Json
 pub LogEntry is Json
 pub Standing is Json
+
+pub fn LogEntry.undirected(self) -> LogEntry {
+  :drop(reason) = @event else return self
+  LogEntry { ..self, event: :drop(visible.undirected(reason)) }
+}
 
 pub fn standings(sheet: Sheet, log: [LogEntry]) -> List<Standing> {
   claim are_true_standings(result, sheet, log)

@@ -1,6 +1,7 @@
 // The facts that a team shares: the criteria, the candidates and their scores.
 import json { Json }
 import unicode
+import ./visible
 
 pub const top_score = 10
 pub const max_criteria = 8
@@ -29,6 +30,58 @@ pub data Sheet { criteria: List<Criterion> = [], candidates: List<Candidate> = [
 
 // The team sees all of a sheet.
 pub Sheet is Json
+
+// Returns the sheet as people are shown it, with no direction controls in any of its texts.
+pub fn Sheet.undirected(self) -> Sheet {
+  claim @has_same_facts(result)
+  claim result.criteria.size == @criteria.size and result.candidates.size == @candidates.size
+  claim if @is_lined_up() { result.is_lined_up() }
+  claim result.is_complete() == @is_complete()
+  claim if @is_complete() { result.scores() == @scores() }
+  claim every at in 0..@candidates.size {
+    result.meets_minimums(result.candidates[at]) == @meets_minimums(@candidates[at])
+  }
+
+  Sheet {
+    criteria: @criteria.map(it => it.undirected()),
+    candidates: @candidates.map(it => it.undirected()),
+  }
+}
+
+fn Criterion.undirected(self) -> Criterion {
+  claim result.id == @id and result.minimum == @minimum
+
+  Criterion { ..self, name: undirected_name(@name), hint: visible.undirected(@hint) }
+}
+
+fn Candidate.undirected(self) -> Candidate {
+  claim @has_same_facts(result)
+
+  ratings = @ratings.map(it => Rating { ..it, evidence: visible.undirected(it.evidence) })
+  Candidate { ..self, name: undirected_name(@name), note: visible.undirected(@note), ratings }
+}
+
+fn undirected_name(name: Name) -> Name { Name.of(visible.undirected(name)) else visible.blank_name }
+
+// Each id, minimum and score is the same in both, and in the same place.
+pub spec fn Sheet.has_same_facts(self, other: Sheet) -> Bool {
+  other.criteria.size == @criteria.size
+    and (every at in 0..@criteria.size {
+      other.criteria[at].id == @criteria[at].id
+        and other.criteria[at].minimum == @criteria[at].minimum
+    })
+    and other.candidates.size == @candidates.size
+    and (every at in 0..@candidates.size { @candidates[at].has_same_facts(other.candidates[at]) })
+}
+
+spec fn Candidate.has_same_facts(self, other: Candidate) -> Bool {
+  other.id == @id
+    and other.ratings.size == @ratings.size
+    and (every at in 0..@ratings.size {
+      other.ratings[at].criterion_id == @ratings[at].criterion_id
+        and other.ratings[at].score == @ratings[at].score
+    })
+}
 
 pub fn Sheet.is_lined_up(self) -> Bool {
   claim result == (every candidate in @candidates {

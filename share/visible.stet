@@ -32,6 +32,24 @@ pub fn shared_names(names: [Text]) -> List<Text> {
   names.filter(name => counts.get(name_key(name)) is some(count) and count > 1)
 }
 
+// Returns the text without its direction controls, which would turn around whatever is drawn after
+// them. Hebrew and Arabic letters have their own direction, and need none.
+pub fn undirected(text: Str) -> Text {
+  var kept = ""
+  for char in text.chars {
+    if not is_direction_control(char) { kept.push_char(char) }
+  }
+
+  kept
+}
+
+// Stands for a name that an earlier release took, and that's blank without its controls.
+pub const blank_name = "\u{2800}"
+
+fn is_direction_control(char: Char) -> Bool {
+  char is '\u{202a}'..='\u{202e}' | '\u{2066}'..='\u{2069}'
+}
+
 // Unicode calls the Braille blank a symbol, but it's drawn as a space.
 fn is_gap(char: Char) -> Bool { char.is_space() or char == '\u{2800}' }
 

@@ -44,3 +44,11 @@ test "whatever the page leaves out as blank has no ink" {
     if Char.of(code) is some(char) and "{char}".is_blank() { expect not has_ink("{char}") }
   }
 }
+
+test "just the direction controls are taken out of a text" {
+  for code in 0..=0xffff {
+    char = Char.of(code) else continue
+    kept: Text = if direction_controls.has("{char}") { "" } else { "{char}" }
+    expect undirected("שלום{char}🚚{char}") == "שלום{kept}🚚{kept}"
+  }
+}

@@ -7,7 +7,7 @@ import ../share/points { Points, Weights }
 import ../share/sheet { Sheet }
 import ./account
 import ./saved
-import ./state { Departure, Shortlist, Stage, State }
+import ./state { Departure, Details, Shortlist, Stage, State }
 
 pub type Action =
   | see
@@ -131,11 +131,16 @@ pub fn shortlists_of(db: State, user: User) -> List<Viewer> {
   (researching + seated).sorted().reversed().map(id => viewer(db, user, id, :see))
 }
 
+// Texts are saved as they came, and lose their direction controls as they're read. That covers what
+// earlier releases saved too.
+pub fn Viewer.details(self) -> Details { @shortlist.details.undirected() }
+
 pub fn Viewer.sheet(self, db: State) -> Sheet {
-  claim saved.sheet_of(db, @shortlist_id) == result
+  claim saved.sheet_of(db, @shortlist_id)?.undirected() == result
 
   stored = db.sheets.get(@shortlist_id) else panic("every shortlist has a sheet")
-  stored.read(private_rows.read_as(@shortlist_id)) else panic("a shortlist owns its sheet")
+  sheet = stored.read(private_rows.read_as(@shortlist_id)) else panic("a shortlist owns its sheet")
+  sheet.undirected()
 }
 
 // ## Weights

@@ -13,7 +13,9 @@ import ./state { database, State }
 pub type UserName = Text
   where visible.has_ink(it) and it.char_count() <= 100, "Enter a name of up to 100 characters."
 
-pub fn name_of(db: State, user_id: Str) -> Text { db.names.get(user_id) else "" }
+pub fn name_of(db: State, user_id: Str) -> Text {
+  visible.undirected(db.names.get(user_id) else "")
+}
 
 // Returns the user's confirmed address as an invitation spells it, or "" if there's no such user.
 pub fn address_of(accounts: Members, user_id: Str) -> Text {

@@ -62,8 +62,12 @@ pub data Board {
 }
 
 export query get(user: User, db: State, id: Text) -> Board {
-  claim if succeeds { saved.sheet_of(db, id) == result.sheet }
-  claim if succeeds { db.shortlists.row(id)?.drop_log == some(result.drop_log) }
+  claim if succeeds { saved.sheet_of(db, id)?.undirected() == result.sheet }
+  claim if succeeds {
+    db.shortlists.row(id) is some(row)
+      and result.drop_log == row.drop_log.map(it => it.undirected())
+  }
+
   claim if succeeds {
     running.are_true_standings(result.standings, result.sheet, result.drop_log)
   }
@@ -90,7 +94,7 @@ export query get(user: User, db: State, id: Text) -> Board {
 
   claim if succeeds and result.choice is some(shown) {
     db.shortlists.row(id)?.choice is some(choice)
-      and shown.reason == choice.reason
+      and shown.reason == visible.undirected(choice.reason)
       and shown.follows_weights == saved.is_favorite(db, id, choice.candidate_id)
       and result.sheet.candidates.any(
         it => it.id == choice.candidate_id and it.name == shown.candidate
@@ -107,19 +111,20 @@ export query get(user: User, db: State, id: Text) -> Board {
   viewer = access.viewer(db, user, id, :see)
   shortlist = viewer.shortlist
   sheet = viewer.sheet(db)
+  drop_log = shortlist.drop_log.map(it => it.undirected())
   researcher = account.name_of(db, shortlist.researcher_id)
   (present, former) = (members(db, viewer), gone(db, viewer))
   Board {
     id,
-    details: shortlist.details,
+    details: viewer.details(),
     stage: shortlist.stage,
     researcher,
     researcher_address: address_book.of(db, shortlist.researcher_id),
     is_researcher: viewer.is_researcher(),
     allowed: viewer.allowed(),
-    standings: running.standings(sheet, shortlist.drop_log),
+    standings: running.standings(sheet, drop_log),
     sheet,
-    drop_log: shortlist.drop_log,
+    drop_log,
     members: present,
     gone: former,
     shared_names: visible.shared_names(all_names(researcher, present, former)),
@@ -240,7 +245,7 @@ fn recorded_choice(db: State, viewer: Viewer) -> RecordedChoice? {
   choice = try viewer.shortlist.choice
   RecordedChoice {
     candidate: try chosen_name(db, viewer),
-    reason: choice.reason,
+    reason: visible.undirected(choice.reason),
     made_at: choice.made_at,
     follows_weights: is_winner(db, viewer, choice.candidate_id),
   }
@@ -268,7 +273,7 @@ spec fn are_saved_ballots(counted: [Ballot], db: State, id: Str) -> Bool {
     and (every it in counted {
       saved.weights_of(db, id, it.member_id) is some(weights)
         and it.weights == weights.map(given => Int(given))
-        and it.name == (db.names.row(it.member_id) else "")
+        and it.name == visible.undirected(db.names.row(it.member_id) else "")
     })
 }
 
@@ -296,5 +301,5 @@ spec fn are_all_who_went(listed: [FormerMember], db: State, id: Str) -> Bool {
 }
 
 spec fn is_true_identity(name: Str, address: Str, db: State, user_id: Str) -> Bool {
-  name == (db.names.row(user_id) else "") and db.addresses.row(user_id) == address
+  name == visible.undirected(db.names.row(user_id) else "") and db.addresses.row(user_id) == address
 }

@@ -6,6 +6,7 @@ import server/private_rows { Private }
 import ../share/sheet { Candidate, Criterion, Name, Note, Sheet, max_candidates, max_criteria }
 import ../share/visible
 import ./access
+import ./saved
 import ./state { State }
 
 export mutation add_criterion(user: User, edit db: State, edit tx: Tx, id: Text, typed: Criterion) {
@@ -26,6 +27,8 @@ export mutation edit_criterion(
   criterion_id: Text,
   change: Edit<Criterion>,
 ) -> Criterion {
+  claim if succeeds { keeps_shape(old db, db, id) }
+
   var sheet = unlocked_sheet(db, user, id)
   at = find_criterion(sheet, criterion_id)
   old_name = sheet.criteria[at].name
@@ -62,6 +65,8 @@ export mutation edit_candidate(
   candidate_id: Text,
   change: Edit<Candidate>,
 ) -> Candidate {
+  claim if succeeds { keeps_shape(old db, db, id) }
+
   var sheet = unlocked_sheet(db, user, id)
   at = find_candidate(sheet, candidate_id)
   candidate = change.over(sheet.candidates[at])
@@ -99,6 +104,11 @@ fn find_candidate(sheet: Sheet, id: Str) -> Int {
 
 // The criteria may have changed since the form was opened, so its ratings are matched by id.
 fn fitted(sheet: Sheet, id: Str, typed: Candidate) -> Candidate {
+  claim result.ratings.size == sheet.criteria.size
+  claim every at in 0..sheet.criteria.size {
+    result.ratings[at].criterion_id == sheet.criteria[at].id
+  }
+
   ratings = sheet.blank_ratings().map(blank => {
     copy (typed.ratings.first_where(it => it.criterion_id == blank.criterion_id) else blank)
   })
@@ -122,6 +132,16 @@ fn check_name(name: Str, all_names: [Text], kind: Str) {
   if not visible.has_ink(name) { fail calls.invalid("Enter a name.", field: "name") }
   key = visible.name_key(name)
   if all_names.count(other => visible.name_key(other) == key) > 1 {
-    fail calls.invalid("There's already a {kind} called {unicode.trim(name)}.", field: "name")
+    shown = visible.undirected(name)
+    fail calls.invalid("There's already a {kind} called {unicode.trim(shown)}.", field: "name")
   }
+}
+
+// This is a step toward `rules.sheets_stay_in_shape`, for the two edits that need one.
+spec fn keeps_shape(before: State, after: State, id: Str) -> Bool {
+  saved.sheet_of(before, id) is some(was)
+    and saved.sheet_of(after, id) is some(now)
+    and now.criteria.size == was.criteria.size
+    and now.candidates.size == was.candidates.size
+    and (not was.is_lined_up() or now.is_lined_up())
 }

@@ -28,7 +28,7 @@ pub data Summary {
 export query mine(user: User, db: State) -> List<Summary> {
   access.shortlists_of(db, user).map(viewer => Summary {
     id: viewer.shortlist_id,
-    details: viewer.shortlist.details,
+    details: viewer.details(),
     stage: viewer.shortlist.stage,
     researcher: account.name_of(db, viewer.shortlist.researcher_id),
     is_researcher: viewer.is_researcher(),
@@ -83,8 +83,8 @@ fn add_shortlist(edit db: State, edit tx: Tx, details: Details, sheet: Sheet) ->
 
 export mutation rename(user: User, edit db: State, id: Text, change: Edit<Details>) -> Details {
   viewer = access.viewer(db, user, id, :prepare)
-  details = change.over(viewer.shortlist.details)
-  if details.title != viewer.shortlist.details.title { check_title(details.title) }
+  details = change.over(viewer.details())
+  if details.title != viewer.details().title { check_title(details.title) }
   db.shortlists.put(id, Shortlist { ..viewer.shortlist, details })
   details
 }

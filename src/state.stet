@@ -7,6 +7,7 @@ import server/store
 import ../share/points { Weights }
 import ../share/running { LogEntry }
 import ../share/sheet { Sheet }
+import ../share/visible
 import ./account
 import ./roles { Role }
 import ./rules
@@ -22,6 +23,13 @@ pub type Title = Text
 pub type Brief = Text where it.char_count() <= 500, "Keep the background to 500 characters."
 
 pub data Details { title: Title, brief: Brief = "" }
+
+pub fn Details.undirected(self) -> Details {
+  Details {
+    title: Title.of(visible.undirected(@title)) else visible.blank_name,
+    brief: visible.undirected(@brief),
+  }
+}
 
 pub type Stage = scoring | weighting | comparing | decided | called_off
 

@@ -4,6 +4,7 @@ import calls
 import server/account as sign_in
 import server/backend { Tx, User }
 import ../share/joining { max_members }
+import ../share/visible
 import ./access { Viewer }
 import ./account
 import ./address_book
@@ -20,7 +21,7 @@ export query my_invitations(user: User) -> List<Offer> {
   address = account.address_of(database.members(), user.id)
   access.shortlists_inviting(db, address).map(((id, shortlist)) => Offer {
     shortlist_id: id,
-    title: shortlist.details.title,
+    title: shortlist.details.undirected().title,
     researcher: account.name_of(db, shortlist.researcher_id),
   })
 }
@@ -33,7 +34,7 @@ export mutation invite(user: User, edit db: State, edit tx: Tx, id: Text, addres
 
   team_ids = db.seats.all().under(id).keys().map(key => copy key.1) + [user.id]
   on_team = team_ids.map(user_id => account.address_of(tx.members, user_id))
-  for typed in addresses {
+  for typed in addresses.map(it => visible.undirected(it)) {
     if not sign_in.is_email(typed.trim()) {
       fail calls.invalid("“{typed}” isn't an email address.")
     }

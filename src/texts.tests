@@ -166,12 +166,12 @@ fn refusal_of(client: TestClient, call: calls.ExportCall<()>) -> Text {
 
 // Takes a shortlist from its start to its choice, with the same marks around every text that anyone
 // saves, and keeps each screen, refusal and file on the way.
-type Tour { before: Text, after: Text, shown: List<Text> = [] }
+type Tour { marks: Text, shown: List<Text> = [] }
 
-fn Tour.marked(self, text: Str) -> Text { "{@before}{text}{@after}" }
+fn Tour.marked(self, text: Str) -> Text { "{@marks}{text}{@marks}" }
 
-fn tour(before: Str, after: Str) -> List<Text> {
-  var taken = Tour { before, after }
+fn tour(marks: Str) -> List<Text> {
+  var taken = Tour { marks }
   play(() => {
     (rita, ann) =
       (joined("Rita", called: taken.marked("Rita")), joined("Ann", called: taken.marked("Ann")))
@@ -218,7 +218,7 @@ fn Tour.invite(edit self, rita: TestClient, ann: TestClient, id: Str) {
   @shown.push(look_at(admin.open_tab("/people")))
 
   @shown.push(refusal_of(rita, Server.team.invite(id, [@marked("ann")])))
-  rita.send(Server.team.invite(id, ["ann@example.com"]))
+  rita.send(Server.team.invite(id, [@marked("ann@example.com")]))
   @shown.push(look_at(ann.open_tab("/")))
   ann.send(Server.team.accept(id))
 }
@@ -253,13 +253,8 @@ fn Tour.decide(edit self, rita: TestClient, ann: TestClient, id: Str) {
   @shown += [press_download(phone), phone.downloads()[1].name]
 }
 
-type Control = Int where 0 <= it < 9
-
-test "with direction controls in every text, all that's shown is as it is without them" (
-  before: Control,
-  after: Control,
-) {
+test "with direction controls in every text, all that's shown is as it is without them" {
   set_time_limit(5m)
-  (plain, marked) = (tour("", ""), tour(direction_controls[before], direction_controls[after]))
+  (plain, marked) = (tour(""), tour(direction_controls.join("")))
   for at, text in plain { expect marked[at] == text }
 }

@@ -20,6 +20,7 @@ import ./stages { choosing, lock_scores, reveal_now, seen_now }
 import ./state { Choice, Details, Seat, Shortlist, store_options }
 import ./weighing { weigh }
 import ./shortlists
+import ./board
 
 with scenarios
 with test_tabs
@@ -142,5 +143,31 @@ test "a drop and a choice whose reasons are blank still stand" {
   scenarios.run(with_blank_reasons, () => {
     tab = signed_in("Ann").open_tab("/shortlists/s")
     expect tab.is_visible("Cedar was chosen") and tab.is_visible("Bolt was dropped: {blank}")
+  })
+}
+
+// The title, the member's name and a criterion's are nothing but controls.
+fn with_direction_controls() -> u8 {
+  var sheet = courier_sheet()
+  sheet.criteria[1].name = "\u{2067}"
+  sheet.candidates[0].name = "Acme\u{202e}"
+  upgrade_from(titled("\u{202e}"), sheet, member_name: "\u{202b}")
+}
+
+test "direction controls that were saved earlier aren't shown, and hold nothing up" {
+  scenarios.run(with_direction_controls, () => {
+    (rita, ann) = (signed_in("Rita"), signed_in("Ann"))
+    details = rita.send(Server.board.get("s")).details
+    _ = rita.send(Server.shortlists.rename("s", Edit.of(details, Details {
+      ..details,
+      brief: "Soon",
+    })))
+
+    lock_scores(rita, "s")
+    weigh(ann, "s", [70, 10, 20])
+    reveal_now(rita, "s")
+    expect rita.open_tab("/shortlists/s").is_visible("Acme is the team's favorite")
+    expect file_of(ann, "s")
+      .contains("Weights,Price,{blank},Speed,Acme,Bolt,Cedar,Favorite\r\n,70,")
   })
 }
