@@ -44,7 +44,7 @@ Text:
 - A score is a whole number from 0 to 10, and higher is always better, so a cheap supplier scores high on price.
 - A shortlist has up to 8 criteria and 12 candidates, each with its own name, and up to 20 members, counting those who are invited. Names that differ only in case, in the width of their gaps or in invisible characters are the same name.
 - The Braille blank, U+2800, counts as a space wherever the app asks whether a text is blank, or two names are the same. Real Braille is text. A title, a name or a needed reason that has only gaps and invisible characters is refused. One that an earlier release saved stays, and an edit that leaves it alone isn't refused for it.
-- Direction controls (U+202A to U+202E, and U+2066 to U+2069) are accepted in any text, and left out wherever it's shown or downloaded, whichever release saved it. They're left out of an address that's pasted into an invitation too. Hebrew and Arabic are drawn in their own direction.
+- Direction controls (U+202A to U+202E, and U+2066 to U+2069) are accepted in any text, and left out wherever it's shown or downloaded, whichever release saved it. They don't count toward its limit on length, up to that many of them. They're left out of an address that's pasted into an invitation too. Hebrew and Arabic are drawn in their own direction.
 - A criterion may have a minimum, a whole number from 1 to 10. A candidate that scores below any minimum is ruled out. An equal score passes, and a missing one rules nobody out. The team sees the minimums beside the scores and the sliders, with each failing score marked in words.
 - While weighting or comparing, the researcher can drop a candidate that's in the running, with a visible reason of up to 200 characters, and can bring a dropped one back. Neither changes the stage or the round, and the results follow at once. The last one in the running can't be dropped, and the refusal suggests calling the shortlist off. A shortlist allows 24 drops in all, and returns don't count.
 - The Scores tab lists every drop and return for good, oldest first, with the candidate, the time, the round and a drop's reason. It marks those made once any weights had been revealed, in any round.

@@ -3,7 +3,7 @@ import json { Json }
 import ./sheet { Candidate, Sheet }
 import ./visible
 
-pub type DropReason = Text where it.char_count() <= 200, "Keep the reason to 200 characters."
+pub type DropReason = Text where visible.fits(it, 200), "Keep the reason to 200 characters."
 
 pub type Event = drop(reason: DropReason) | bring_back
 

@@ -13,10 +13,10 @@ pub type Minimum = Int
   where 1 <= it <= top_score, "Give a whole number from 1 to 10, or leave it blank."
 
 pub type Name = Text
-  where not unicode.trim(it).is_empty() and it.char_count() <= 40,
+  where not unicode.trim(it).is_empty() and visible.fits(it, 40),
     "Enter a name of up to 40 characters."
 
-pub type Note = Text where it.char_count() <= 200, "Keep this to 200 characters."
+pub type Note = Text where visible.fits(it, 200), "Keep this to 200 characters."
 
 pub data Criterion { key id: Text = "", name: Name, hint: Note = "", minimum: Minimum? = none }
 

@@ -43,6 +43,13 @@ pub fn undirected(text: Str) -> Text {
   kept
 }
 
+// Direction controls don't count toward a text's limit. They're saved, though, so they get the same
+// allowance again.
+pub fn fits(text: Str, limit: Size) -> Bool {
+  size = text.char_count()
+  size <= limit or (size <= 2 * limit and undirected(text).char_count() <= limit)
+}
+
 // Stands for a name that an earlier release took, and that's blank without its controls.
 pub const blank_name = "\u{2800}"
 

@@ -52,3 +52,10 @@ test "just the direction controls are taken out of a text" {
     expect undirected("שלום{char}🚚{char}") == "שלום{kept}🚚{kept}"
   }
 }
+
+test "a text has room for its limit of characters, and as many direction controls" {
+  for control in direction_controls {
+    expect fits("語語語{control}", 3) and fits("語{control}".repeat(3), 3)
+    expect not fits("語語語語{control}", 3) and not fits("語語語{control.repeat(4)}", 3)
+  }
+}

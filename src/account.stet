@@ -11,7 +11,7 @@ import ./state { database, State }
 
 // The saved type can't ask this much, since it has to read the names that earlier releases took.
 pub type UserName = Text
-  where visible.has_ink(it) and it.char_count() <= 100, "Enter a name of up to 100 characters."
+  where visible.has_ink(it) and visible.fits(it, 100), "Enter a name of up to 100 characters."
 
 pub fn name_of(db: State, user_id: Str) -> Text {
   visible.undirected(db.names.get(user_id) else "")

@@ -99,8 +99,19 @@ fn check_title(title: Str) {
 // allow(mass-assignment): The sheet that was seen is only compared.
 export mutation delete(user: User, edit db: State, id: Text, seen: Seen<Sheet>) {
   seen.check_unchanged(access.viewer(db, user, id, :prepare).sheet(db))
-  for key in db.invitations.all().under(id).keys() { db.invitations.remove(key) }
+  for key in db.invitations.all().under(id).keys() {
+    invariant every other: (Text, Text) {
+      other.0 == id or db.invitations.row(other) == (old db).invitations.row(other)
+    }
+
+    db.invitations.remove(key)
+  }
+
   for key in db.seats.all().under(id).keys() {
+    invariant every other: (Text, Text) {
+      other.0 == id or db.seats.row(other) == (old db).seats.row(other)
+    }
+
     if db.weights.has(key) { panic("nobody has weights before weighting opens") }
     db.seats.remove(key)
   }

@@ -14,13 +14,13 @@ import ./rules
 
 // A form shows the message that follows each `where`.
 pub type UserName = Text
-  where not it.is_blank() and it.char_count() <= 100, "Enter a name of up to 100 characters."
+  where not it.is_blank() and visible.fits(it, 100), "Enter a name of up to 100 characters."
 
 pub type Title = Text
-  where not it.is_blank() and it.char_count() <= 80,
+  where not it.is_blank() and visible.fits(it, 80),
     "Say what you're choosing, in up to 80 characters."
 
-pub type Brief = Text where it.char_count() <= 500, "Keep the background to 500 characters."
+pub type Brief = Text where visible.fits(it, 500), "Keep the background to 500 characters."
 
 pub data Details { title: Title, brief: Brief = "" }
 
@@ -37,7 +37,7 @@ pub fn Stage.shows_weights(self) -> Bool { self is :comparing | :decided }
 
 pub fn Stage.is_closed(self) -> Bool { self is :decided | :called_off }
 
-pub type Reason = Text where it.char_count() <= 1_000, "Keep the reason to 1,000 characters."
+pub type Reason = Text where visible.fits(it, 1_000), "Keep the reason to 1,000 characters."
 
 pub data Choice { candidate_id: Text, reason: Reason, made_at: Moment }
 

@@ -156,6 +156,20 @@ test "a direction control in a name turns nothing around" {
   })
 }
 
+fn pasted(size: Int) -> Text { "\u{202a}{"a".repeat(size)}\u{202c}" }
+
+test "a text of the greatest length isn't refused for the direction controls that came with it" {
+  play(() => {
+    Team { id: compared, rita, .. } = comparing_team()
+    rita.send(dropping(rita, compared, 1, pasted(200)))
+    rita.send(choosing(rita, compared, 0, pasted(1_000)))
+    di = joined("Di", called: pasted(100))
+    id = di.send(Server.shortlists.start(Details { title: pasted(80), brief: pasted(500) }))
+    di.send(Server.scoring.add_criterion(id, Criterion { name: pasted(40), hint: pasted(200) }))
+    expect sheet_of(di, id).criteria[3].name == "a".repeat(40)
+  })
+}
+
 // The first line is the address, which has an id.
 fn look_at(tab: BrowserTab) -> Text { "{tab.title()}\n{tab.screen().cut('\n').1 else ""}" }
 
