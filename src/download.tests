@@ -387,3 +387,39 @@ test "the largest shortlist's file is whole, and has the totals that the page sh
     expect on_page == rows[17..].flat_map(row => [copy row[0]] + row[9..21])
   })
 }
+
+// ## Labels
+
+// Returns the file's rows of weights, once their labels have been compared with the table of
+// totals. These are the names of ann@, bo@ and cy@example.com.
+fn rows_for_names(names: [Text]) -> List<List<Text>> {
+  rita = joined("Rita")
+  id = scored_shortlist(rita)
+  weigh_and_reveal(rita, id, [("ann", names[0]), ("bo", names[1]), ("cy", names[2])])
+  tab = rita.open_tab("/shortlists/{id}")
+  rows = csv.rows(press_download(tab), ',')[7..]
+  expect tab.texts(css(".totals .who")) == rows.map(row => Text(csv.unescape_formula(row[0])))
+  rows
+}
+
+test "a member who is named Combined has their address beside that" {
+  play(() => {
+    rows = rows_for_names(["Ann", "Combined", "Cy"]).map(row => row.join(","))
+    expect rows[1] == "Combined (bo@example.com),10,30,60,510,770,690,Bolt"
+    expect rows[3..] == ["Combined,100,110,90,1790,1970,2130,Cedar"]
+  })
+}
+
+test "a name gets an address if it could pass for a label, and not if it's only near one" {
+  (names, labels) = each<(List<Text>, List<Text>)>(
+    (["combined", "Combined Ops", "@Cy"], ["combined (ann@example.com)", "Combined Ops", "'@Cy"]),
+    (["Ann (Ops)", "Bo (@home)", "Cy"], ["Ann (Ops)", "Bo (@home) (bo@example.com)", "Cy"]),
+    (
+      ["Ann", "Ann", "Ann (ann@example.com)"],
+      ["Ann (ann@example.com)", "Ann (bo@example.com)", "Ann (ann@example.com) (cy@example.com)"],
+    ),
+  )
+  play(() => {
+    expect rows_for_names(names).map(row => copy row[0]) == labels + ["Combined"]
+  })
+}
