@@ -5,6 +5,7 @@ import test_tabs { BrowserTab, css }
 import server/scenarios { TestClient }
 import ../share/points { Points }
 import ../share/sheet { Candidate, Criterion, max_candidates, max_criteria }
+import ../share/visible { Gap, Unseen }
 import ./account { joined, signed_in }
 import ./drops { dropping }
 import ./main { play }
@@ -422,4 +423,44 @@ test "a name gets an address if it could pass for a label, and not if it's only 
   play(() => {
     expect rows_for_names(names).map(row => copy row[0]) == labels + ["Combined"]
   })
+}
+
+type Disguise = as_it_is | in_capitals | after_gap(Gap) | before_unseen(Unseen)
+
+fn Disguise.of(self, label: Str) -> Text {
+  match self {
+    :as_it_is => label
+    :in_capitals => label.upper_ascii()
+    :after_gap(gap) => "{gap.text}{label}"
+    :before_unseen(unseen) => "{label}{unseen.text}"
+  }
+}
+
+// In each round, a new member takes each label of the round before as their name.
+test "no two rows of weights have the same label, whichever labels are copied" (
+  disguise: Disguise,
+) {
+  set_time_limit(5m)
+  play(() => {
+    rita = joined("Rita")
+    id = scored_shortlist(rita)
+    weigh_and_reveal(rita, id, [("ann", "Ann")])
+    var labels = weights_labels(rita, id)
+    for round in 2..=3 {
+      rita.send(Server.stages.reopen_weighting(id, seen_now(rita, id)))
+      for at, label in labels {
+        weigh(seated_as(rita, id, "copy{round}{at}", disguise.of(label)), id, [10, 30, 60])
+      }
+
+      reveal_now(rita, id)
+      labels = weights_labels(rita, id)
+      expect visible.shared_names(labels) == []
+    }
+
+    expect labels.size == 8
+  })
+}
+
+fn weights_labels(client: TestClient, id: Str) -> List<Text> {
+  csv.rows(file_of(client, id), ',')[7..].map(row => copy row[0])
 }
