@@ -38,6 +38,7 @@ The running:
 
 Text:
 - Gaps and direction controls never pass for a reason, make a new name or turn the app's words around.
+- No two rows of weights have the same label.
 
 ## Other rules
 - Anyone can make an account, unless the host has made joining by invitation only.
@@ -63,7 +64,7 @@ Text:
 - Any address that can have an account can be invited, and inviting doesn't tell whether it has one. Two spellings are the same address just when sign-in treats them so: case doesn't count, nor how an accent is encoded, but the accent does.
 - People can join and go until the shortlist is decided or called off, even while comparing. Someone who joins sees what the rest of the team does.
 - The Team tab lists everyone who has gone since weighting first opened, with whether they left or were removed, and the round. Each has one line, which goes only if that same account rejoins. They aren't counted, use up no place, see nothing of the shortlist, and aren't carried into a copy. Those who went before the app kept this list aren't on it.
-- Where two people on the Team tab, present or gone, have the same name by the rule for candidates' names, the results and the record of the choice give the address beside that name. The results also name anyone who is listed as removed.
+- Where two people on the Team tab, present or gone, have the same name by the rule for candidates' names, the results and the record of the choice give the address beside that name. So do the download, and the reveal's question for those who are carried over. The same goes for a name that's the same as "Combined", or has both "(" and "@" in it. The results also name anyone who is listed as removed.
 - When a shortlist is decided or called off, waiting invitations lapse. They leave the home screen, can't be accepted, declined or withdrawn, and are marked as lapsed for the researcher. A copy still invites those addresses.
 - A shortlist can be renamed or deleted only during scoring. After that it can be called off, unless a choice has been recorded. Calling it off is final, and hides the weights. To correct a locked score, the researcher starts again from a copy, which keeps the minimums and every candidate, has no weights or drops, and invites the team afresh.
 - Everyone on the team has a Download button by the title, at every stage. It saves a CSV file, named for the title, of what's saved at that moment, without notes or evidence. The file has up to three blocks, with an empty row between them:

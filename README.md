@@ -68,7 +68,7 @@ The proofs are about calls that return, so they don't rule out a panic. They tak
 - That the file keeps commas, quotes, line breaks and accents, and marks formulas as text. The tests read it with a CSV parser, and not with a spreadsheet.
 - That "Scale to 100" never turns two priorities round. That its points add up to 100 is proved.
 - That no route gives away a team's scores or drops, a member's hidden weights, whether their points changed in a new round, a team's addresses or those that are invited.
-- That the results give an address beside just the names that are shared. Picking those out of a list is proved, but not which names are alike, or that the list has everyone.
+- That the results give an address beside just the names that are shared or could pass for a label, and so that no two rows of weights have the same label. Picking those names out of a list is proved, but not which names are alike, or that the list has everyone.
 - That a copy keeps the minimums and every candidate, and that a choice is refused from a screen that missed a drop or return.
 - That teams which an earlier release saved get their addresses as the server starts, and that their weights count as saved in the current round. Also that its shortlists go on working if they have blank or matching names, or direction controls.
 - That disabling an account leaves its weights in the count, and that someone who joins after the reveal sees the results and leaves them as they were.

@@ -16,6 +16,22 @@ pub fn name_key(name: Str) -> Text {
   unicode.name_key(unicode.words(seen).join(" "))
 }
 
+// The label of the team's row of weights.
+pub const combined_label = "Combined"
+
+// Returns the people's names that need an address beside them. Those could be taken for each other,
+// for the team's row, or for a name that has its address already.
+pub fn ambiguous_names(names: [Text]) -> List<Text> {
+  claim every name in names {
+    result.has(name)
+      == (names.count(other => name_key(other) == name_key(name)) > 1
+        or name_key(name) == name_key(combined_label)
+        or (name.has('(') and name.has('@')))
+  }
+
+  shared_names(names + [combined_label]) + names.filter(name => name.has('(') and name.has('@'))
+}
+
 // Returns each name that could be taken for another in the list.
 pub fn shared_names(names: [Text]) -> List<Text> {
   claim result == names.filter(name => names.count(other => name_key(other) == name_key(name)) > 1)

@@ -53,7 +53,10 @@ pub data Board {
   drop_log: List<LogEntry>,
   members: List<Member>,
   gone: List<FormerMember>,
-  shared_names: List<Text>,  // The results give an address beside each of these.
+
+  // The results give an address beside each of these, which is like another name or like a label.
+  shared_names: List<Text>,
+
   invited: List<Text>,
   my_points: List<Points>,
   progress: Progress,
@@ -127,7 +130,7 @@ export query get(user: User, db: State, id: Text) -> Board {
     drop_log,
     members: present,
     gone: former,
-    shared_names: visible.shared_names(all_names(researcher, present, former)),
+    shared_names: visible.ambiguous_names(all_names(researcher, present, former)),
     invited: viewer.invited(db),
     my_points: viewer.own_points(db),
     progress: progress(db, viewer),

@@ -1,4 +1,5 @@
-// How the results name people. If two on the Team tab share a name, each has their address too.
+// How the results name people. A name that could be taken for another, or for one of the app's
+// labels, has its address too.
 import ../../src/board { Board }
 
 pub fn distinct_name(board: Board, name: Str, address: Str) -> Text {
