@@ -4,7 +4,7 @@ import server/scenarios
 import ./account { joined }
 import ./main { play }
 import ./rounds { question_before }
-import ./scoring { scored_shortlist, sheet_of }
+import ./scoring { scored_shortlist }
 import ./board
 
 with scenarios
@@ -50,4 +50,99 @@ test "the question before the lock names what's unsaved, and she can still lock"
     expect shown.stage is :weighting and shown.sheet.scores()[0] == [2, 4, 5]
     expect shown.sheet.criteria[1].minimum is none
   })
+}
+
+// Each dialog whose values the lock makes final, in the order that the question names them.
+table Form      | field: Str                            | called: Str {
+  acme          | "Price evidence"                      | "Acme"
+  cedar         | "Note (optional)"                     | "Cedar"
+  speed         | "What earns a high score? (optional)" | "Speed"
+  new_candidate | "Name"                                | "a new candidate"
+  new_criterion | "Name"                                | "a new criterion"
+  details       | "Background (optional)"               | "the title or background"
+}
+
+fn Form.open(self, tab: BrowserTab) {
+  match self {
+    :acme | :cedar | :speed => tab.click("Edit {@called}")
+    :new_candidate => tab.click("Add candidate")
+    :new_criterion => tab.click("Add criterion")
+    :details => for label in ["More", "Edit title and background"] { tab.click(label) }
+  }
+}
+
+type Ending = only_looked | escaped | canceled | saved | undone
+type Visits = List<(Form, Ending)> where it.size <= 6
+
+type Asking =
+  | at_once
+  | after_reload
+  | from_team_tab
+  | in_second_tab
+  | after_closing
+  | on_other_shortlist
+
+// Returns the forms that are left with unsaved typing.
+fn make_visits(tab: BrowserTab, visits: Visits) -> List<Form> {
+  var unsaved = Set<Form>()
+  for at, (form, ending) in visits {
+    form.open(tab)
+    at_first = tab.value(form.field)
+    if ending is not :only_looked { tab.type(form.field, "Typed {at}") }
+    if ending is :undone { tab.type(form.field, at_first) }
+
+    // Adding either would leave scores to fill in before the lock.
+    if ending is :saved and form is not :new_candidate | :new_criterion {
+      tab.click("Save")
+      _ = unsaved.swap_remove(form)
+    } else if ending is :saved | :canceled {
+      tab.click("Cancel")
+      _ = unsaved.swap_remove(form)
+    } else {
+      tab.press("escape")
+      if ending is :escaped { _ = unsaved.add(form) }
+    }
+  }
+
+  Form.all.filter(form => unsaved.has(form))
+}
+
+fn expect_just_the_unsaved(visits: Visits, asking: Asking) {
+  rita = joined("Rita")
+  (id, other) = (scored_shortlist(rita), scored_shortlist(rita, "Vans"))
+  var tab = rita.open_tab("/shortlists/{id}")
+  unsaved = make_visits(tab, visits)
+  if asking is :after_closing { tab.close() }
+  match asking {
+    :at_once => {}
+    :after_reload => tab.reload()
+    :from_team_tab => tab.visit("/shortlists/{id}?tab=team")
+    :in_second_tab | :after_closing => tab = rita.open_tab("/shortlists/{id}")
+    :on_other_shortlist => tab.visit("/shortlists/{other}")
+  }
+
+  question = ask_and_cancel(tab)
+  expected = if asking is :on_other_shortlist { [] } else { unsaved }
+  expect Form.all.filter(form => question.contains(form.called)) == expected
+  expect (question == usual) == expected.is_empty()
+}
+
+test "after any typing, the question before the lock names just what's unsaved" (
+  visits: Visits,
+  asking: Asking,
+) {
+  set_time_limit(5m)
+  play(() => expect_just_the_unsaved(visits, asking))
+}
+
+test "every dialog's typing is named, however she comes back to the lock" {
+  set_time_limit(5m)
+  asking = each(Asking.all)
+  play(() => expect_just_the_unsaved(Form.all.map(form => (form, Ending.escaped)), asking))
+}
+
+test "a dialog that was only looked at, or whose typing was dealt with, isn't named" {
+  set_time_limit(5m)
+  ending = each(Ending.only_looked, Ending.canceled, Ending.saved, Ending.undone)
+  play(() => expect_just_the_unsaved(Form.all.map(form => (form, ending)), :after_reload))
 }
