@@ -75,3 +75,4 @@ Text:
 - In the file, numbers are plain digits. Commas, quotes, line breaks and accents survive in a spreadsheet. Text that it would run as a formula or change as a number, such as =1+1 or 007, gets an apostrophe in front. So does a formula's sign straight after a comma, a semicolon, a tab or a line break, since some spreadsheets start a new cell there. NULs and the spaces around a text, which could hide such a sign, are left out.
 - The weights of someone whose account is disabled still count.
 - Unsaved points, and what's typed in a dialog, stay on the device until they're saved, canceled or discarded, or the person signs out. Escape and a click beside a dialog only close it.
+- The question before the lock names each of that shortlist's candidates and criteria that has unsaved typing on this device, in any tab, and says that it won't count. It also mentions a new one that was begun, and the title or background, which lock too. The researcher can still lock, and canceling keeps the typing.

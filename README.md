@@ -62,7 +62,7 @@ The proofs are about calls that return, so they don't rule out a panic. They tak
 
 ## What's only tested
 - That people can do what they should be able to, that what they sent is what's saved, and that they're told why when they're refused. src/routes.tests compares the server with a plain model of the stages, the weights, who has weighed in this round, the running, the team and each person's download, on generated steps.
-- Everything that the page shows, including the rankings that it works out for itself, and that it keeps unsaved typing.
+- Everything that the page shows, including the rankings that it works out for itself, that it keeps unsaved typing, and that the question before the lock names it.
 - That direction controls are taken out of every screen, refusal and file, and that nothing else is. That this changes no score or minimum is proved.
 - That only the team gets a file, and that downloading changes nothing.
 - That the file keeps commas, quotes, line breaks and accents, and marks formulas as text. The tests read it with a CSV parser, and not with a spreadsheet.

@@ -146,3 +146,30 @@ test "a dialog that was only looked at, or whose typing was dealt with, isn't na
   ending = each(Ending.only_looked, Ending.canceled, Ending.saved, Ending.undone)
   play(() => expect_just_the_unsaved(Form.all.map(form => (form, ending)), :after_reload))
 }
+
+test "typing is named if it's still open in another tab, was refused, or no longer fits its form" {
+  set_time_limit(2m)
+  play(() => {
+    rita = joined("Rita")
+    id = scored_shortlist(rita)
+    (tab, second) = (rita.open_tab("/shortlists/{id}"), rita.open_tab("/shortlists/{id}"))
+    second.click("Edit Bolt")
+    second.type("Speed score", "1")
+    test_tabs.wait(2s)
+    expect ask_and_cancel(tab) == warning_of("Bolt")
+
+    tab.click("Edit Cedar")
+    tab.type("Name", "Acme")
+    tab.click("Save")
+    tab.press("escape")
+    expect ask_and_cancel(tab) == warning_of("Bolt and Cedar")
+
+    second.close()
+    for label in ["Edit Speed", "Remove", "Remove it"] { tab.click(label) }
+    expect ask_and_cancel(tab) == warning_of("Bolt and Cedar")
+
+    // What was typed for a candidate that has gone can't be locked out.
+    for label in ["Edit Cedar", "Remove", "Remove it"] { tab.click(label) }
+    expect ask_and_cancel(tab) == warning_of("Bolt")
+  })
+}

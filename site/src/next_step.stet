@@ -7,6 +7,7 @@ import ../../src/board { Board, ChoiceBasis }
 import ../../src/stages
 import ./choice { ChoiceDialog, ChoiceRecord }
 import ./names { distinct_name, member_name }
+import ./unsaved { unsaved_parts }
 
 pub view NextStep(board: Board) {
   match board.stage {
@@ -31,7 +32,13 @@ view WhileScoring(board: Board) {
   live decision = calls.deciding_on(board.sheet)
 
   fn open_weighting() {
-    detail = "This locks the criteria, their minimums, the candidates and their scores for good."
+    var detail =
+      "This locks the criteria, their minimums, the candidates and their scores for good."
+    parts = unsaved_parts(board.sheet)
+    if not parts.is_empty() {
+      detail += " You have unsaved changes to {locale.list(parts)} on this device, and they won't count."
+    }
+
     if await dialog.confirm("Open weighting?", detail, accept: "Lock the scores") {
       await Server.stages.open_weighting(board.id, @decision.seen)
     }

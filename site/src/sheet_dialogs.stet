@@ -7,6 +7,7 @@ import ../../share/sheet { Candidate, Criterion, Rating, Sheet }
 import ../../src/scoring
 import ./charts { Swatch }
 import ./layout { Field, FormButtons }
+import ./unsaved
 
 pub view CandidateDialog(id: Text, sheet: Sheet, saved: Candidate?, on.close) {
   <dialog.Dialog aria-label="Candidate" class="candidate" on.close={on.close()}>
@@ -31,7 +32,7 @@ view NewCandidate(id: Text, sheet: Sheet, on.close) {
   >
     <h2>"Add a candidate"</h2>
     <CandidateFields candidate={edit @draft} criteria={sheet.criteria}/>
-    <drafts.Autosave name="new candidate"/>
+    <drafts.Autosave name={unsaved.new_candidate_draft}/>
     <FormButtons submit="Add" on.cancel={on.close()}/>
   </form>
 }
@@ -53,7 +54,7 @@ view CandidateEditor(id: Text, sheet: Sheet, saved: Candidate, on.close) {
       on.remove={await Server.scoring.remove_candidate(id, @decision.seen)}
     />
     <CandidateFields candidate={edit @draft} criteria={sheet.criteria}/>
-    <drafts.Autosave name="candidate {saved.id}"/>
+    <drafts.Autosave name={unsaved.candidate_draft(saved.id)}/>
     <FormButtons submit="Save" on.cancel={on.close()}/>
   </form>
 }
@@ -107,7 +108,7 @@ view NewCriterion(id: Text, on.close) {
   >
     <h2>"Add a criterion"</h2>
     <CriterionFields criterion={edit @draft}/>
-    <drafts.Autosave name="new criterion"/>
+    <drafts.Autosave name={unsaved.new_criterion_draft}/>
     <FormButtons submit="Add" on.cancel={on.close()}/>
   </form>
 }
@@ -129,7 +130,7 @@ view CriterionEditor(id: Text, saved: Criterion, on.close) {
       on.remove={await Server.scoring.remove_criterion(id, @decision.seen)}
     />
     <CriterionFields criterion={edit @draft}/>
-    <drafts.Autosave name="criterion {saved.id}"/>
+    <drafts.Autosave name={unsaved.criterion_draft(saved.id)}/>
     <FormButtons submit="Save" on.cancel={on.close()}/>
   </form>
 }

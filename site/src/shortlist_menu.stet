@@ -10,6 +10,7 @@ import ../../src/board { Board }
 import ../../src/shortlists { Details }
 import ../../src/stages
 import ./layout { Field, FormButtons }
+import ./unsaved
 
 pub view ShortlistMenu(board: Board) {
   live on_sheet = calls.deciding_on(board.sheet)
@@ -83,7 +84,7 @@ view RenameDialog(id: Text, details: Details, on.close) {
       <h2>"Title and background"</h2>
       <Field label="What are you choosing?" value={edit @draft.title} required autofocus/>
       <label>"Background (optional)" <textarea value={edit @draft.brief}></textarea></label>
-      <drafts.Autosave name="details"/>
+      <drafts.Autosave name={unsaved.details_draft}/>
       <FormButtons submit="Save" on.cancel={on.close()}/>
     </form>
   </dialog.Dialog>
