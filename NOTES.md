@@ -1,8 +1,7 @@
 # Notes
 
 ## Open questions
-- Should a download list everyone's weights while they're sealed? The ticket asks for a row for each member who has saved weights, at every stage, but sealed weights outrank that. For now, while weighting is open, a member's file has just their own row, and no "Combined", from which the others' could be worked out. The researcher's has no weights.
-- Should a called-off shortlist's file have any weights? For now it has none, not even the member's own, since calling it off hides them.
+None.
 
 ## Rules that always hold
 Who may see and do what:
@@ -70,7 +69,7 @@ Text:
 - Everyone on the team has a Download button by the title, at every stage. It saves a CSV file, named for the title, of what's saved at that moment, without notes or evidence. The file has up to three blocks, with an empty row between them:
   1. "Shortlist" and the title, "Stage" as the home screen words it, and once decided, "Choice", the candidate and any reason.
   2. "Candidate", each criterion as the Scores tab heads it, and "Standing". Each candidate follows in that tab's order, with its scores, and "In the running" or the app's words for why it's out. A missing score is an empty cell.
-  3. "Weights", each criterion's name, each candidate's name, with " (out)" if it's out, and "Favorite". Each member who has saved weights follows, named and ordered as in the results, and then "Combined", each with the points, every total and the favorite. Tied favorites are joined by " / ", in the candidates' order. While weighting is open, the only row is the downloader's own, and once called off there's none. With no rows, the block is left out.
+  3. "Weights", each criterion's name, each candidate's name, with " (out)" if it's out, and "Favorite". Each member who has saved weights follows, named and ordered as in the results, and then "Combined", each with the points, every total and the favorite. Tied favorites are joined by " / ", in the candidates' order. While weighting is open, the only row is the downloader's own, with no "Combined", from which the others' could be worked out. Once called off there's none, not even their own. With no rows, the block is left out.
 - A title that's too long for a file's name is cut to 230 bytes there, and one of nothing but dots gives Shortlist.csv. The browser replaces characters that the device doesn't allow.
 - In the file, numbers are plain digits. Commas, quotes, line breaks and accents survive in a spreadsheet. Text that it would run as a formula or change as a number, such as =1+1 or 007, gets an apostrophe in front. So does a formula's sign straight after a comma, a semicolon, a tab or a line break, since some spreadsheets start a new cell there. NULs and the spaces around a text, which could hide such a sign, are left out.
 - The weights of someone whose account is disabled still count.
