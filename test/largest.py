@@ -48,13 +48,21 @@ def signed_in(email):
     return client
 
 
+def padded(text):
+    """Adds as many direction controls as a text of the greatest length may have."""
+    return "".join(f"{char}\u202e" for char in text)
+
+
+NOTE = padded("語" * 200)
+
+
 def longest_address(n):
     return f"{n:02}{'é' * 31}@{'a' * 63}.{'b' * 63}.{'c' * 53}.example"
 
 
 def seated(researcher, shortlist, n, log):
     email, offset = longest_address(n), len(log.read_text())
-    researcher.call("people/invite", name="語" * 100, email=email, role="member")
+    researcher.call("people/invite", name=padded("語" * 100), email=email, role="member")
     code = wait_for(log, r"/reset#([\w-]+)", offset)[1]
     Client().call("reset/set_password", code=code, password=PASSWORD)
     researcher.call("team/invite", id=shortlist, addresses=[email])
@@ -64,17 +72,18 @@ def seated(researcher, shortlist, n, log):
 
 
 def locked_shortlist(researcher, scores):
-    shortlist = researcher.call("shortlists/start", details={"title": "語" * 80, "brief": "語" * 500})
+    details = {"title": padded("語" * 80), "brief": padded("語" * 500)}
+    shortlist = researcher.call("shortlists/start", details=details)
     for n in range(3, CRITERIA):
-        criterion = {"name": f"{n:語<40}", "hint": "語" * 200, "minimum": MINIMUM}
+        criterion = {"name": padded(f"{n:語<40}"), "hint": NOTE, "minimum": MINIMUM}
         researcher.call("scoring/add_criterion", id=shortlist, typed=criterion)
     criteria = researcher.call("board/get", id=shortlist)["sheet"]["criteria"]
     for n, row in enumerate(scores):
         ratings = [
-            {"criterion_id": criterion["id"], "score": score, "evidence": "語" * 200}
+            {"criterion_id": criterion["id"], "score": score, "evidence": NOTE}
             for criterion, score in zip(criteria, row)
         ]
-        candidate = {"name": f"{n:語<40}", "note": "語" * 200, "ratings": ratings}
+        candidate = {"name": padded(f"{n:語<40}"), "note": NOTE, "ratings": ratings}
         researcher.call("scoring/add_candidate", id=shortlist, typed=candidate)
     sheet = researcher.call("board/get", id=shortlist)["sheet"]
     researcher.call("stages/open_weighting", id=shortlist, seen=sheet)
@@ -126,7 +135,14 @@ def play(log):
     for n, weights in enumerate(everyones):
         member = seated(researcher, shortlist, n, log)
         member.call("weighing/save", id=shortlist, change={"was": [0] * CRITERIA, "now": weights})
+
+    # In a second round, only the last member saves again.
+    for move in ["reveal_weights", "reopen_weighting"]:
+        progress = researcher.call("board/get", id=shortlist)["progress"]
+        researcher.call(f"stages/{move}", id=shortlist, seen=progress)
+    member.call("weighing/save", id=shortlist, change={"was": weights, "now": weights})
     progress = researcher.call("board/get", id=shortlist)["progress"]
+    assert progress["carried_over_ids"] == progress["weighed_ids"][: MEMBERS - 1]
     researcher.call("stages/reveal_weights", id=shortlist, seen=progress)
     board = member.call("board/get", id=shortlist)
     running = [at for at, row in enumerate(scores) if min(row[3:]) >= MINIMUM]
@@ -137,7 +153,7 @@ def play(log):
     for n in range(DROPS):
         winner = board["results"]["winners"][0]
         which = {"id": shortlist, "candidate_id": board["sheet"]["candidates"][winner]["id"]}
-        researcher.call("drops/drop", **which, reason="語" * 200)
+        researcher.call("drops/drop", **which, reason=NOTE)
         if n < DROPS - 2:
             researcher.call("drops/bring_back", **which)
         else:
@@ -150,6 +166,7 @@ def play(log):
     seen = {"progress": board["progress"], "drop_log_size": len(board["drop_log"])}
     researcher.call("stages/record_choice", id=shortlist, seen=seen, candidate_id=chosen, reason="")
     assert member.call("board/get", id=shortlist)["choice"]["follows_weights"]
+    assert "\u202e" not in json.dumps(board, ensure_ascii=False)
 
     addresses = [longest_address(n) for n in range(MEMBERS)]
     assert [it["address"] for it in board["members"]] == addresses
