@@ -51,6 +51,9 @@ pub fn shared_names(names: [Text]) -> List<Text> {
 // Returns the text without its direction controls, which would turn around whatever is drawn after
 // them. Hebrew and Arabic letters have their own direction, and need none.
 pub fn undirected(text: Str) -> Text {
+  // Every control starts with this byte. A home screen can bring 200 whole sheets through here.
+  if not text.bytes.has(0xe2) { return text }
+
   var kept = ""
   for char in text.chars {
     if not is_direction_control(char) { kept.push_char(char) }
