@@ -13,7 +13,7 @@ Create an account with the code that it prints, start a shortlist, and invite pe
 - Nobody starts a shortlist, or copies one, if they already have 200.
 - An edit keeps each score in its criterion's column, and a shortlist within 8 criteria and 12 candidates. That a new shortlist starts out so is only tested.
 - A member's weights are changed only by that member, and only while weighting is open. They have a number for each criterion, and add up to 100. Nobody whose weights are in is taken off the team.
-- Opening a round marks all the weights that are in as carried over, and nothing else marks any. Only that member takes the mark off, while weighting is open. Saving always does, even with the same points.
+- Opening a round marks all the weights that are in as carried over, and nothing else marks any. Only that member takes the mark off, while weighting is open. Saving always does, even with the same points. That they can't do it except by saving or taking their weights back is only tested.
 - The stages go in order. The round goes up by one each time weighting opens, and at no other time. Someone's weights are in at the reveal.
 - From the opening of weighting, at least one candidate is in the running. Who is in it then changes only by the researcher's drop or return, while weighting or comparing. Each is logged for good, with the true time, the round and whether it follows a reveal. It changes no score, weight, stage or round.
 - A drop is of a candidate in the running, and has a reason that isn't blank. A return is of a dropped one. A shortlist has at most 24 drops.
@@ -25,7 +25,7 @@ Create an account with the code that it prints, start a shortlist, and invite pe
 
 Two things that these rely on are only tested: looking up an account's address, and telling whether a text is blank.
 
-**The results that the server sends are right for the saved scores and weights** (`get` in src/board.stet, with src/results.stet, share/running.stet and share/tally.stet). A *board* is all that the server sends one person about one shortlist. Its names and reasons are the saved ones, passed through the function that takes out direction controls.
+**The results that the server sends are right for the saved scores and weights** (`get` in src/board.stet, with src/results.stet, share/running.stet and share/tally.stet). A *board* is all that the server sends one person about one shortlist. Its texts have their direction controls taken out. That this changes no score, minimum, drop or return is proved, but that it leaves the rest of each text alone is only tested.
 - A board has the saved scores, stage and round, and the reader's own weights. It has results just when the weights are revealed, and a choice just when one is recorded. Each member who has saved weights is counted once, under their own name, and nobody else is.
 - A board lists the researcher, each member and everyone who is recorded as gone, each once, with their own name and saved address. It marks just the members whose weights are in, and just those whose weights are carried over.
 - A board has the whole log of drops and returns, at every stage. A candidate is out exactly when it misses a minimum, or was dropped and hasn't been brought back. The board then gives just the minimums that it missed, or that drop's reason.
@@ -63,7 +63,7 @@ The proofs are about calls that return, so they don't rule out a panic. They tak
 ## What's only tested
 - That people can do what they should be able to, that what they sent is what's saved, and that they're told why when they're refused. src/routes.tests compares the server with a plain model of the stages, the weights, who has weighed in this round, the running, the team and each person's download, on generated steps.
 - Everything that the page shows, including the rankings that it works out for itself, that it keeps unsaved typing, and that the question before the lock names it.
-- That direction controls are taken out of every screen, refusal and file, and that nothing else is. That this changes no score or minimum is proved.
+- That direction controls are taken out of every screen, refusal and file, and that nothing else is.
 - That only the team gets a file, and that downloading changes nothing.
 - That the file keeps commas, quotes, line breaks and accents, and marks formulas as text. The tests read it with a CSV parser, and not with a spreadsheet.
 - That "Scale to 100" never turns two priorities round. That its points add up to 100 is proved.

@@ -25,6 +25,12 @@ pub LogEntry is Json
 pub Standing is Json
 
 pub fn LogEntry.undirected(self) -> LogEntry {
+  claim result == LogEntry { ..self, event: result.event }
+  claim match @event {
+    :drop(reason) => result.event is :drop(shown) and shown == visible.undirected(reason)
+    :bring_back => result.event is :bring_back
+  }
+
   :drop(reason) = @event else return self
   LogEntry { ..self, event: :drop(visible.undirected(reason)) }
 }
