@@ -4,13 +4,17 @@ import server/scenarios { TestClient, anonymous }
 import server/two_worlds
 import ../share/sheet { Candidate, Criterion, Sheet }
 import ./account { joined, signed_in }
-import ./drops { dropping, returning }
+import ./helpers/couriers { Team, scored_shortlist, weighting_team }
+import ./helpers/moves {
+  choosing, dropping, first_save, lock_scores, member_id_of, points_of, reopen_now, returning,
+  reveal_now, seated, seen_now, sheet_of, weigh,
+}
 import ./main { play }
 import ./people { invited }
-import ./scoring { add_scored, scored_shortlist, sheet_of }
-import ./stages { Team, choosing, lock_scores, reveal_now, seen_now, weighting_team }
-import ./team { member_id_of, seated }
-import ./weighing { first_save, points_of, weigh }
+import ./scoring
+import ./stages
+import ./team
+import ./weighing
 
 // This fails if a user can see or change what's another's, or use what's only for staff. It finds
 // each export by itself.
@@ -75,7 +79,7 @@ test "in a new round, nobody else can tell whether a member's points changed" wi
       (id, rita, ann) = weighting_pair()
       weigh(ann, id, [70, 10, 20])
       reveal_now(rita, id)
-      rita.send(Server.stages.reopen_weighting(id, seen_now(rita, id)))
+      reopen_now(rita, id)
       earlier = points_of(ann, id)
       _ = worlds.secretly_either(
         owner: ann,
@@ -310,6 +314,6 @@ fn add_later_stages(researcher: TestClient, member: TestClient, name: Str) {
   researcher.send(returning(researcher, ids[2], 1))
   researcher.send(Server.stages.call_off(ids[3], seen_now(researcher, ids[3])))
   researcher.send(choosing(researcher, ids[0], 2, "{name} reason"))
-  researcher.send(Server.stages.reopen_weighting(ids[1], seen_now(researcher, ids[1])))
+  reopen_now(researcher, ids[1])
   member.send(Server.weighing.take_back(ids[1], Seen.of(points_of(member, ids[1]))))
 }

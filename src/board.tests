@@ -2,15 +2,14 @@
 import test_tabs { becomes_true, css }
 import server/scenarios { kill, start }
 import ./account { joined, signed_in }
+import ./helpers/couriers { Team, comparing_team, weighed_team, weighting_team }
+import ./helpers/moves {
+  add_scored, choosing, lock_scores, member_id_of, reveal_now, seated, weigh,
+}
 import ./main { play }
 import ./people
-import ./scoring { add_scored }
-import ./stages {
-  Team, choosing, comparing_team, lock_scores, reveal_now, weighed_team, weighting_team,
-}
-import ./team { member_id_of, seated }
-import ./weighing { weigh }
 import ./shortlists
+import ./team
 
 with scenarios
 

@@ -7,65 +7,30 @@ import ../share/points { Points }
 import ../share/sheet { Candidate, Criterion, max_candidates, max_criteria }
 import ../share/visible { Gap, Unseen }
 import ./account { joined, signed_in }
-import ./drops { dropping }
-import ./main { play }
-import ./scoring { add_scored, scored_shortlist, sheet_of }
-import ./shortlists { Details }
-import ./stages {
-  Team, choosing, comparing_team, lock_scores, reveal_now, seen_now, weighed_team, weighting_team,
-}
-import ./team { member_id_of, seated }
-import ./weighing { points_of, weigh }
 import ./board
+import ./helpers/couriers {
+  Team, comparing_team, scored_shortlist, weigh_and_reveal, weighed_team, weighting_team,
+}
+import ./helpers/moves {
+  add_scored, change_candidate, choosing, dropping, lock_scores, member_id_of, points_of,
+  reopen_now, reveal_now, seated, seen_now, sheet_of, weigh,
+}
+import ./helpers/screens { file_of, press_download }
+import ./main { play }
+import ./scoring
+import ./shortlists { Details }
+import ./stages
+import ./team
+import ./weighing
 
 with scenarios
 with test_tabs
 
-// Presses Download, and returns the file's text after the mark that tells Excel it's UTF-8.
-pub fn press_download(tab: BrowserTab) -> Text {
-  earlier = tab.downloads().size
-  tab.click("Download")
-  files = tab.downloads()
-  expect files.size == earlier + 1
-  files[earlier].body.utf8()?.strip_prefix("\u{feff}") else panic("the file has no byte-order mark")
-}
-
-pub fn file_of(client: TestClient, id: Str) -> Text {
-  tab = client.open_tab("/shortlists/{id}")
-  text = press_download(tab)
-  tab.close()
-  text
-}
-
 fn as_file(lines: Str) -> Text { "{lines}\n".replace("\n", "\r\n") }
-
-pub fn change_candidate(researcher: TestClient, id: Str, at: Int, change: fn(edit Candidate)) {
-  saved = copy sheet_of(researcher, id).candidates[at]
-  var changed = copy saved
-  change(edit changed)
-  _ = researcher.send(Server.scoring.edit_candidate(id, saved.id, Edit.of(saved, changed)))
-}
 
 fn weights_lines(file: Str) -> List<Text> {
   block = file.cut_text("\r\n\r\nWeights,").1 else return []
   block.lines()[1..].map(line => Text(line))
-}
-
-fn seated_as(rita: TestClient, id: Str, mailbox: Str, name: Str) -> TestClient {
-  member = joined(mailbox, called: name)
-  rita.send(Server.team.invite(id, ["{mailbox}@example.com"]))
-  member.send(Server.team.accept(id))
-  member
-}
-
-// Has each of these, given as the start of an address and a name, join and weigh as Ann, Bo and Cy
-// do elsewhere.
-pub fn weigh_and_reveal(rita: TestClient, id: Str, people: [(Text, Text)]) {
-  lock_scores(rita, id)
-  spreads: List<List<Points>> = [[70, 10, 20], [10, 30, 60], [20, 70, 10]]
-  for at, (mailbox, name) in people { weigh(seated_as(rita, id, mailbox, name), id, spreads[at]) }
-
-  reveal_now(rita, id)
 }
 
 test "after the reveal, the researcher and a member get the same file, and nothing changes" {
@@ -220,7 +185,7 @@ test "while weighting is open, in any round, a file has nobody's weights but the
     Team { id, rita, ann, bo, cy } = weighed_team(support_minimum: 5)
     if is_second_round {
       reveal_now(rita, id)
-      rita.send(Server.stages.reopen_weighting(id, seen_now(rita, id)))
+      reopen_now(rita, id)
     }
 
     cy.send(Server.weighing.take_back(id, Seen.of(points_of(cy, id))))
@@ -372,7 +337,7 @@ test "the largest shortlist's file is whole, and has the totals that the page sh
     for n in 0..20 {
       var given = List.filled(max_criteria, Points(5))
       given[n % max_criteria] = 65
-      weigh(seated_as(rita, id, "member{n}", "語".repeat(100)), id, given)
+      weigh(seated(rita, id, "member{n}", called: "語".repeat(100)), id, given)
     }
 
     reveal_now(rita, id)
@@ -447,9 +412,9 @@ test "no two rows of weights have the same label, whichever labels are copied" (
     weigh_and_reveal(rita, id, [("ann", "Ann")])
     var labels = weights_labels(rita, id)
     for round in 2..=3 {
-      rita.send(Server.stages.reopen_weighting(id, seen_now(rita, id)))
+      reopen_now(rita, id)
       for at, label in labels {
-        weigh(seated_as(rita, id, "copy{round}{at}", disguise.of(label)), id, [10, 30, 60])
+        weigh(seated(rita, id, "copy{round}{at}", called: disguise.of(label)), id, [10, 30, 60])
       }
 
       reveal_now(rita, id)

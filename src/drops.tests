@@ -4,32 +4,19 @@ import test_tabs { BrowserTab, becomes_true, css, role }
 import server/scenarios { TestClient, kill, start }
 import ./account { joined }
 import ./board { Board }
-import ./main { play }
-import ./scoring { scored_shortlist, set_minimums, sheet_of }
-import ./shortlists
-import ./stages {
-  Team, choosing, comparing_team, reveal_now, seen_now, weighed_team, weighting_team,
+import ./helpers/couriers { Team, comparing_team, scored_shortlist, weighed_team, weighting_team }
+import ./helpers/moves {
+  choosing, dropping, returning, reveal_now, seen_now, set_minimums, sheet_of, weigh,
 }
-import ./weighing { weigh }
+import ./main { play }
+import ./shortlists
+import ./stages
 
 with scenarios
 
 const acme = 0
 const bolt = 1
 const cedar = 2
-
-pub fn dropping(
-  client: TestClient,
-  id: Str,
-  position: Int,
-  reason: DropReason = "Withdrew its bid",
-) -> calls.ExportCall<()> {
-  Server.drops.drop(id, sheet_of(client, id).candidates[position].id, reason)
-}
-
-pub fn returning(client: TestClient, id: Str, position: Int) -> calls.ExportCall<()> {
-  Server.drops.bring_back(id, sheet_of(client, id).candidates[position].id)
-}
 
 test "nothing is dropped during scoring" {
   play(() => {

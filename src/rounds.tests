@@ -4,33 +4,16 @@ import calls { Edit, Seen }
 import tasks
 import test_tabs { BrowserTab, css }
 import server/scenarios { TestClient, kill, start }
-import ./download { file_of }
+import ./helpers/couriers { Team, second_round_team }
+import ./helpers/moves { member_id_of, points_of, seen_now, weigh }
+import ./helpers/screens { count_shown, file_of, marks_shown, question_before }
 import ./main { play }
-import ./stages { Team, comparing_team, reveal_now, seen_now }
-import ./team { member_id_of }
-import ./weighing { points_of, weigh }
+import ./stages
+import ./team
+import ./weighing
 
 with scenarios
 with test_tabs
-
-fn reopen_now(researcher: TestClient, id: Str) {
-  researcher.send(Server.stages.reopen_weighting(id, seen_now(researcher, id)))
-}
-
-fn second_round() -> Team {
-  team = comparing_team()
-  reopen_now(team.rita, team.id)
-  team
-}
-
-pub fn count_shown(tab: BrowserTab) -> Text { tab.texts(css(".callout strong")).join("") }
-pub fn marks_shown(tab: BrowserTab) -> List<Text> { tab.texts(css(".team .badge")) }
-
-// Presses the button, and returns what its question says under the heading, which it leaves open.
-pub fn question_before(tab: BrowserTab, button: Str) -> Text {
-  tab.click(button)
-  tab.texts(css("dialog p")).join(" ")
-}
 
 fn are_reminded(members: [TestClient]) -> List<Bool> {
   members.map(member => {
@@ -46,7 +29,7 @@ const saving_keeps_them = "Your points are carried over from an earlier round. S
 test "a new round waits for everyone again, and their earlier weights are still in" {
   set_time_limit(2m)
   play(() => {
-    Team { id, rita, ann, bo, cy } = second_round()
+    Team { id, rita, ann, bo, cy } = second_round_team()
     members: List<TestClient> = [copy ann, copy bo, copy cy]
     for client in members + [copy rita] {
       tab = client.open_tab("/shortlists/{id}?tab=team")
@@ -90,7 +73,7 @@ test "a new round waits for everyone again, and their earlier weights are still 
 test "any save counts in its own round, and in no later one" {
   set_time_limit(2m)
   play(() => {
-    Team { id, rita, ann, bo, cy } = second_round()
+    Team { id, rita, ann, bo, cy } = second_round_team()
     weigh(ann, id, [70, 10, 20])
     weigh(bo, id, [0, 0, 100])
     cy.send(Server.weighing.take_back(id, Seen.of(points_of(cy, id))))
@@ -117,7 +100,7 @@ test "any save counts in its own round, and in no later one" {
 
 test "the question names both those with no weights and those who are carried over" {
   play(() => {
-    Team { id, rita, cy, .. } = second_round()
+    Team { id, rita, cy, .. } = second_round_team()
     cy.send(Server.weighing.take_back(id, Seen.of(points_of(cy, id))))
     expect question_before(rita.open_tab("/shortlists/{id}"), "Reveal the weights")
       == "This closes weighting without Cy. Weights are carried over for Ann and Bo, so their earlier weights will count."
@@ -126,7 +109,7 @@ test "the question names both those with no weights and those who are carried ov
 
 test "if a member who is carried over races the reveal, either they or the researcher is told" {
   play(() => {
-    Team { id, rita, bo, .. } = second_round()
+    Team { id, rita, bo, .. } = second_round_team()
     revealing = Server.stages.reveal_weights(id, seen_now(rita, id))
     saving = Server.weighing.save(id, Edit.of(points_of(bo, id), [0, 0, 100]))
     simulate(only: [], () => {

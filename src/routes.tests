@@ -10,13 +10,10 @@ import ../share/points { Points }
 import ../share/sheet { Minimum }
 import ./account { joined }
 import ./board { Exit, Stage }
-import ./download { file_of }
-import ./drops { dropping, returning }
+import ./helpers/couriers { scored_shortlist }
+import ./helpers/moves { basis_now, dropping, member_id_of, returning, seated, setting_minimum }
+import ./helpers/screens { count_shown, file_of, marks_shown, question_before }
 import ./main { play }
-import ./rounds { count_shown, marks_shown, question_before }
-import ./scoring { scored_shortlist, setting_minimum }
-import ./stages { basis_now }
-import ./team { member_id_of, seated }
 
 type Person = rita | ann | bo
 type Courier = acme | bolt | cedar

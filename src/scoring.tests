@@ -1,59 +1,16 @@
 import tasks
 import test_tabs { css }
 import server/scenarios { TestClient }
-import ../share/sheet { Minimum }
+import ../share/sheet
 import ../share/visible { Gap, Unseen }
 import ./account { joined }
+import ./helpers/couriers { scored_shortlist }
+import ./helpers/moves { add_scored, lock_scores, seated, set_minimums, setting_minimum, sheet_of }
 import ./main { play }
-import ./stages { lock_scores }
-import ./state { Details }
-import ./team { seated }
 import ./shortlists
-import ./board
+import ./state { Details }
 
 with scenarios
-
-// Starts a shortlist with these scores, which most scenes work their answers out from.
-//
-//            Price  Support  Speed
-//     Acme     9       4       5
-//     Bolt     5       6       9
-//     Cedar    6       9       6
-pub fn scored_shortlist(researcher: TestClient, title: Str = "Couriers") -> Text {
-  id = researcher.send(Server.shortlists.start(Details { title }))
-  add_scored(researcher, id, "Acme", [9, 4, 5])
-  add_scored(researcher, id, "Bolt", [5, 6, 9])
-  add_scored(researcher, id, "Cedar", [6, 9, 6])
-  id
-}
-
-pub fn add_scored(researcher: TestClient, id: Str, name: Str, scores: [Int]) {
-  var ratings = sheet_of(researcher, id).blank_ratings()
-  for at, score in scores {
-    ratings[at].score = score
-    ratings[at].evidence = "{name} fact {at + 1}"
-  }
-
-  researcher.send(Server.scoring.add_candidate(id, Candidate { name, ratings }))
-}
-
-pub fn sheet_of(client: TestClient, id: Str) -> Sheet { client.send(Server.board.get(id)).sheet }
-
-pub fn setting_minimum(
-  client: TestClient,
-  id: Str,
-  at: Int,
-  minimum: Minimum?,
-) -> calls.ExportCall<Criterion> {
-  saved = copy sheet_of(client, id).criteria[at]
-  Server.scoring.edit_criterion(id, saved.id, Edit.of(saved, Criterion { ..saved, minimum }))
-}
-
-pub fn set_minimums(researcher: TestClient, id: Str, minimums: [Minimum?]) {
-  for at, minimum in minimums {
-    _ = researcher.send(setting_minimum(researcher, id, at, minimum))
-  }
-}
 
 test "scores stay with their criteria, even from a form that was opened before those changed" {
   play(() => {

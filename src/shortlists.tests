@@ -2,9 +2,10 @@ import tasks
 import test_tabs { BrowserTab, css, open_tab }
 import server/scenarios
 import ./account { join_by_form, joined, sign_in_by_form }
+import ./helpers/couriers { Team, comparing_team, scored_shortlist, weighting_team }
+import ./helpers/moves { choosing, seen_now, sheet_of }
 import ./main { play }
-import ./scoring { scored_shortlist, sheet_of }
-import ./stages { Team, choosing, comparing_team, seen_now, weighting_team }
+import ./stages
 import ./team
 
 with scenarios

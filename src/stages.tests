@@ -2,74 +2,19 @@ import calls { Edit }
 import tasks
 import test_tabs { becomes_true, css }
 import server/scenarios { TestClient, kill, start }
-import ../share/sheet { Candidate, Criterion, Minimum }
+import ../share/sheet { Candidate, Criterion }
 import ./account { joined }
+import ./helpers/couriers { Team, comparing_team, scored_shortlist, weighting_team }
+import ./helpers/moves {
+  add_scored, basis_now, choosing, first_save, lock_scores, reopen_now, reveal_now, seated,
+  seen_now, sheet_of, weigh,
+}
 import ./main { play }
-import ./scoring { add_scored, scored_shortlist, set_minimums, sheet_of }
+import ./scoring
 import ./shortlists { Details }
 import ./state { Stage }
-import ./team { seated }
-import ./weighing { first_save, weigh }
 
 with scenarios
-
-pub data Team { id: Text, rita: TestClient, ann: TestClient, bo: TestClient, cy: TestClient }
-
-// Rita has scored the couriers and opened weighting, and nobody has weighed yet.
-pub fn weighting_team(support_minimum: Minimum? = none) -> Team {
-  rita = joined("Rita")
-  id = scored_shortlist(rita)
-  if support_minimum is not none { set_minimums(rita, id, [none, support_minimum]) }
-  (ann, bo, cy) = (seated(rita, id, "Ann"), seated(rita, id, "Bo"), seated(rita, id, "Cy"))
-  lock_scores(rita, id)
-  Team { id, rita, ann, bo, cy }
-}
-
-pub fn lock_scores(researcher: TestClient, id: Str) {
-  researcher.send(Server.stages.open_weighting(id, Seen.of(sheet_of(researcher, id))))
-}
-
-pub fn seen_now(client: TestClient, id: Str) -> Seen<Progress> {
-  Seen.of(client.send(Server.board.get(id)).progress)
-}
-
-pub fn reveal_now(researcher: TestClient, id: Str) {
-  researcher.send(Server.stages.reveal_weights(id, seen_now(researcher, id)))
-}
-
-//               Price  Support  Speed       Acme   Bolt  Cedar
-//     Ann         70      10      20         770    590    630
-//     Bo          10      30      60         510    770    690
-//     Cy          20      70      10         510    610    810
-//     Together   100     110      90       1,790  1,970  2,130
-pub fn weighed_team(support_minimum: Minimum? = none) -> Team {
-  team = weighting_team(support_minimum)
-  weigh(team.ann, team.id, [70, 10, 20])
-  weigh(team.bo, team.id, [10, 30, 60])
-  weigh(team.cy, team.id, [20, 70, 10])
-  team
-}
-
-pub fn comparing_team(support_minimum: Minimum? = none) -> Team {
-  team = weighed_team(support_minimum)
-  reveal_now(team.rita, team.id)
-  team
-}
-
-pub fn choosing(
-  client: TestClient,
-  id: Str,
-  position: Int,
-  reason: Str = "",
-) -> calls.ExportCall<()> {
-  candidate_id = copy sheet_of(client, id).candidates[position].id
-  Server.stages.record_choice(id, basis_now(client, id), candidate_id, reason)
-}
-
-pub fn basis_now(client: TestClient, id: Str) -> Seen<ChoiceBasis> {
-  shown = client.send(Server.board.get(id))
-  Seen.of(ChoiceBasis { progress: shown.progress, drop_log_size: shown.drop_log.size })
-}
 
 fn expect_no_edits(client: TestClient, id: Str, message: Str) {
   sheet = sheet_of(client, id)
@@ -169,7 +114,7 @@ test "the choice is the researcher's, comes after the results that they saw, and
     expect rita.send(
       Server.stages.record_choice(id, basis_now(rita, id), "Zed", "Why not?")
     ) fails e and e.message == "Choose one of the candidates."
-    rita.send(Server.stages.reopen_weighting(id, seen_now(rita, id)))
+    reopen_now(rita, id)
     expect rita.send(choosing(rita, id, 2)) fails e and e.message == "Weighting is still open."
     reveal_now(rita, id)
     expect rita.send(first_round) fails e and e.code == "changed_elsewhere"

@@ -3,27 +3,16 @@ import test_tabs { becomes_true, css, open_tab }
 import server/scenarios { TestClient, anonymous }
 import ./account { join_by_form, joined }
 import ./board
+import ./helpers/couriers { Team, scored_shortlist, weighting_team }
+import ./helpers/moves {
+  choosing, lock_scores, member_id_of, reopen_now, reveal_now, seated, seen_now, weigh,
+}
 import ./main { play }
 import ./people { invited }
-import ./scoring { scored_shortlist }
 import ./shortlists
-import ./stages { Team, choosing, lock_scores, reveal_now, seen_now, weighting_team }
-import ./weighing { weigh }
+import ./stages
 
 with scenarios
-
-// Has someone make an account, and accept an invitation to this shortlist.
-pub fn seated(researcher: TestClient, id: Str, name: Str) -> TestClient {
-  member = joined(name)
-  researcher.send(Server.team.invite(id, ["{name}@example.com"]))
-  member.send(Server.team.accept(id))
-  member
-}
-
-pub fn member_id_of(client: TestClient, id: Str, name: Str) -> Text {
-  members = client.send(Server.board.get(id)).members
-  members.first_where(member => member.name == name)?.id else panic("not on the team")
-}
 
 test "an invitation works once, and only for its own address" {
   play(() => {
@@ -274,7 +263,7 @@ test "from the opening of weighting, whoever goes has one line, until they rejoi
 
     weigh(ann, id, [70, 10, 20])
     reveal_now(rita, id)
-    rita.send(Server.stages.reopen_weighting(id, seen_now(rita, id)))
+    reopen_now(rita, id)
     cy.send(Server.team.leave(id))
     expect gone_lines(ann, id) == ["Cy Left in round 2 · cy@example.com"]
     rita.send(Server.team.invite(id, ["cy@example.com"]))

@@ -7,16 +7,19 @@ import server/scenarios { TestClient, anonymous }
 import ../share/sheet { Candidate, Criterion }
 import ../share/visible { Gap, Unseen, direction_controls, filler }
 import ./account { joined, signed_in }
-import ./download { change_candidate, file_of, press_download, weigh_and_reveal }
-import ./drops { dropping, returning }
+import ./board
+import ./helpers/couriers {
+  Team, comparing_team, scored_shortlist, weigh_and_reveal, weighting_team,
+}
+import ./helpers/moves {
+  add_scored, change_candidate, choosing, dropping, returning, reveal_now, sheet_of, weigh,
+}
+import ./helpers/screens { file_of, press_download }
 import ./main { play }
-import ./scoring { add_scored, scored_shortlist, sheet_of }
+import ./people
+import ./scoring
 import ./shortlists { Details }
 import ./team
-import ./weighing { weigh }
-import ./stages { Team, choosing, comparing_team, reveal_now, weighting_team }
-import ./board
-import ./people
 
 with scenarios
 with test_tabs

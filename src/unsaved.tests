@@ -2,10 +2,10 @@
 import test_tabs { BrowserTab }
 import server/scenarios
 import ./account { joined }
-import ./main { play }
-import ./rounds { question_before }
-import ./scoring { scored_shortlist }
 import ./board
+import ./helpers/couriers { scored_shortlist }
+import ./helpers/screens { question_before }
+import ./main { play }
 
 with scenarios
 with test_tabs

@@ -12,15 +12,14 @@ import ../share/points { Weights }
 import ../share/running { LogEntry }
 import ../share/sheet { Sheet, courier_sheet }
 import ./account { signed_in }
-import ./download { change_candidate, file_of }
-import ./main
-import ./rounds { count_shown }
-import ./scoring { set_minimums, sheet_of }
-import ./stages { choosing, lock_scores, reveal_now, seen_now }
-import ./state { Choice, Details, Seat, Shortlist, store_options }
-import ./weighing { weigh }
-import ./shortlists
 import ./board
+import ./helpers/moves {
+  change_candidate, choosing, lock_scores, reopen_now, reveal_now, set_minimums, sheet_of, weigh,
+}
+import ./helpers/screens { count_shown, file_of }
+import ./main
+import ./shortlists
+import ./state { Choice, Details, Seat, Shortlist, store_options }
 
 with scenarios
 with test_tabs
@@ -85,7 +84,7 @@ test "an earlier release's weights count as saved in the current round, and then
     expect not ann.open_tab("/").is_visible("Waiting for your weights")
 
     reveal_now(rita, "s")
-    rita.send(Server.stages.reopen_weighting("s", seen_now(rita, "s")))
+    reopen_now(rita, "s")
     expect count_shown(rita.open_tab("/shortlists/s"))
       == "Round 3. Weights are in from 0 of 1, with 1 carried over."
     expect ann.open_tab("/").is_visible("Waiting for your weights")

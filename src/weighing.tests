@@ -1,24 +1,12 @@
 import tasks
 import test_tabs { css }
 import server/scenarios { TestClient }
-import ./board
+import ./helpers/couriers { Team, weighting_team }
+import ./helpers/moves { first_save, member_id_of, points_of, reveal_now, weigh }
 import ./main { play }
-import ./stages { Team, reveal_now, weighting_team }
-import ./team { member_id_of }
+import ./team
 
 with scenarios
-
-pub fn weigh(member: TestClient, id: Str, given: List<Points>) {
-  _ = member.send(Server.weighing.save(id, Edit.of(points_of(member, id), given)))
-}
-
-pub fn first_save(id: Str, given: List<Points>) -> calls.ExportCall<List<Points>> {
-  Server.weighing.save(id, Edit.of(given.map(_ => Points(0)), given))
-}
-
-pub fn points_of(member: TestClient, id: Str) -> List<Points> {
-  member.send(Server.board.get(id)).my_points
-}
 
 test "weights have to cover every criterion, and add up to one hundred" {
   play(() => {
