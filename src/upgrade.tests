@@ -2,79 +2,25 @@
 // that today's refuses.
 import calls { Edit }
 import test_tabs
-import server/members
-import server/private_rows { Private }
-import server/rules
-import server/saved_state
 import server/scenarios
-import server/store
-import ../share/points { Weights }
 import ../share/running { LogEntry }
-import ../share/sheet { Sheet, courier_sheet }
+import ../share/sheet { courier_sheet }
 import ./account { signed_in }
 import ./board
+import ./helpers/earlier_release { EarlierData, titled, upgrade_from }
 import ./helpers/moves {
   change_candidate, choosing, lock_scores, reopen_now, reveal_now, set_minimums, sheet_of, weigh,
 }
 import ./helpers/screens { count_shown, file_of }
-import ./main
 import ./shortlists
-import ./state { Choice, Details, Seat, Shortlist, store_options }
+import ./state { Choice, Details, Shortlist }
 
 with scenarios
 with test_tabs
 
-type EarlierState {
-  names: store.Table<Text, Text> = store.Table(),
-  shortlists: store.Table<Text, Shortlist> = store.Table(),
-  sheets: store.Table<Text, Private<Sheet>> = store.Table(),
-  seats: store.Table<(Text, Text), Seat> = store.Table(),
-  weights: store.Table<(Text, Text), Private<Weights>> = store.Table(),
-}
-
-EarlierState is store.Tables
-
-EarlierState is saved_state.Stored {
-  keeps_members = true
-
-  fn rules(_before: EarlierState, _after: EarlierState, edit _tx: saved_state.Tx) {}
-}
-
-// Saves this as Rita's shortlist "s", and then runs today's server. Its one member is at
-// ann@example.com, and has weights unless it's still being scored.
-fn upgrade_from(shortlist: Shortlist, sheet: Sheet, member_name: Str = "Ann") -> u8 {
-  save_earlier_data(shortlist, sheet, member_name) catch e {
-    panic("the earlier data wasn't saved: {e}")
-  }
-
-  main.main()
-}
-
-fn save_earlier_data(shortlist: Shortlist, sheet: Sheet, member_name: Str) {
-  earlier = saved_state.Database<EarlierState>.new()
-  with saved_state.Store = earlier.open(store_options) {
-    password = members.hash_password("a-password", earlier)
-    earlier.change(rules.no_caller(), (db, tx) => {
-      rita = members.add_account(edit tx, "rita@example.com", password, earlier).id
-      ann = members.add_account(edit tx, "ann@example.com", password, earlier).id
-      db.names.insert(rita, "Rita")
-      db.names.insert(ann, member_name)
-      db.shortlists.insert("s", Shortlist { ..shortlist, researcher_id: rita })
-      db.sheets.insert("s", Private("s", sheet))
-      db.seats.insert(("s", ann), Seat { joined_at: tx.now })
-      if shortlist.stage is not :scoring {
-        db.weights.insert(("s", ann), Private<Weights>(ann, [70, 10, 20]))
-      }
-    })
-
-    earlier.close()
-  }
-}
-
-fn titled(title: Str) -> Shortlist { Shortlist { researcher_id: "", details: Details { title } } }
-
 fn in_second_round() -> u8 {
-  upgrade_from(Shortlist { ..titled("Couriers"), stage: :weighting, round: 2 }, courier_sheet())
+  shortlist = Shortlist { ..titled("Couriers"), stage: :weighting, round: 2 }
+  upgrade_from(EarlierData { shortlist, member_weights: [70, 10, 20] })
 }
 
 test "an earlier release's weights count as saved in the current round, and then carry over" {
@@ -97,7 +43,7 @@ fn with_blank_names() -> u8 {
   var sheet = courier_sheet()
   sheet.criteria[1].name = blank
   sheet.candidates[1].name = "Acme{blank}"
-  upgrade_from(titled(blank), sheet, member_name: blank)
+  upgrade_from(EarlierData { shortlist: titled(blank), sheet, member_name: blank })
 }
 
 test "a shortlist with blank and matching names can be edited, copied and taken to its choice" {
@@ -132,10 +78,15 @@ fn with_blank_reasons() -> u8 {
   }
 
   choice = Choice { candidate_id: "Cedar", reason: blank, made_at }
-  upgrade_from(
-    Shortlist { ..titled("Couriers"), stage: :decided, round: 1, choice, drop_log: [drop] },
-    courier_sheet(),
-  )
+  shortlist = Shortlist {
+    ..titled("Couriers"),
+    stage: :decided,
+    round: 1,
+    choice,
+    drop_log: [drop],
+  }
+
+  upgrade_from(EarlierData { shortlist, member_weights: [70, 10, 20] })
 }
 
 test "a drop and a choice whose reasons are blank still stand" {
@@ -150,7 +101,7 @@ fn with_direction_controls() -> u8 {
   var sheet = courier_sheet()
   sheet.criteria[1].name = "\u{2067}"
   sheet.candidates[0].name = "Acme\u{202e}"
-  upgrade_from(titled("\u{202e}"), sheet, member_name: "\u{202b}")
+  upgrade_from(EarlierData { shortlist: titled("\u{202e}"), sheet, member_name: "\u{202b}" })
 }
 
 test "direction controls that were saved earlier aren't shown, and hold nothing up" {
