@@ -63,6 +63,13 @@ table spread_points(spread: Spread) -> List<Points> {
 
 // ## The model
 
+// On Price, Support and Speed.
+table Courier.scores(self) -> List<Int> {
+  :acme  => [9, 4, 5]
+  :bolt  => [5, 6, 9]
+  :cedar => [6, 9, 6]
+}
+
 // Each list has an item for each Person. Someone with no weights has all zeros.
 data Model {
   stage: Stage = :scoring,
@@ -83,7 +90,7 @@ data Model {
 data Line { courier: Text, is_drop: Bool, round: Int, is_marked: Bool }
 
 fn Model.runners(self) -> List<Courier> {
-  Courier.all.filter(it => [4, 6, 9][Int(it)] >= @minimum and not @dropped.has(it))
+  Courier.all.filter(it => it.scores()[1] >= @minimum and not @dropped.has(it))
 }
 
 fn Model.has_weighed(self, person: Person) -> Bool { @weights[Int(person)] != [0, 0, 0] }
@@ -100,14 +107,20 @@ fn Model.mark(self, person: Person) -> Text {
 // Only Bo can rejoin, so this is also the order in which they joined.
 fn Model.members(self) -> List<Person> { Person.all.filter(it => @is_seated[Int(it)]) }
 
-fn Model.winners(self) -> List<Int> {
-  totals = [[9, 4, 5], [5, 6, 9], [6, 9, 6]].map(scores => {
-    @weights.sum(given => scores[0] * given[0] + scores[1] * given[1] + scores[2] * given[2])
-  })
-
-  runners = @runners().map(it => Int(it))
-  runners.filter(at => runners.all(rival => totals[rival] <= totals[at]))
+fn Model.points_from(self, people: [Person]) -> List<Int> {
+  List.filled_by(3, at => people.sum(it => Int(@weights[Int(it)][at])))
 }
+
+fn Model.total(self, courier: Courier, people: [Person]) -> Int {
+  (scores, given) = (courier.scores(), @points_from(people))
+  scores[0] * given[0] + scores[1] * given[1] + scores[2] * given[2]
+}
+
+fn Model.favorites(self, people: [Person]) -> List<Courier> {
+  @runners().filter(it => @runners().all(rival => @total(rival, people) <= @total(it, people)))
+}
+
+fn Model.winners(self) -> List<Int> { @favorites(Person.all).map(it => Int(it)) }
 
 fn Model.accepts(self, person: Person, move: Move) -> Bool {
   (is_researcher, is_member) = (person is :rita, @is_seated[Int(person)])
@@ -224,19 +237,9 @@ fn Model.file(self, reader: Person) -> List<List<Text>> {
 }
 
 fn Model.weights_row(self, name: Str, people: [Person]) -> List<Text> {
-  given = List.filled_by(3, at => people.sum(it => Int(@weights[Int(it)][at])))
-  totals = Courier.all.map(it => {
-    it.scores()[0] * given[0] + it.scores()[1] * given[1] + it.scores()[2] * given[2]
-  })
-
-  best = @runners().filter(it => @runners().all(rival => totals[Int(rival)] <= totals[Int(it)]))
-  [Text(name)] + (given + totals).map(it => "{it}") + [best.map(it => Text(it.name)).join(" / ")]
-}
-
-table Courier.scores(self) -> List<Int> {
-  :acme  => [9, 4, 5]
-  :bolt  => [5, 6, 9]
-  :cedar => [6, 9, 6]
+  numbers = @points_from(people) + Courier.all.map(it => @total(it, people))
+  favorites = @favorites(people).map(it => Text(it.name))
+  [Text(name)] + numbers.map(it => "{it}") + [favorites.join(" / ")]
 }
 
 // ## The server
@@ -294,7 +297,7 @@ fn Served.expect_board(self, person: Person, model: Model) {
     expect line.map(it => (it.exit, it.round)) == model.went[Int(other)]
   }
 
-  expect shown.sheet.scores() == [[9, 4, 5], [5, 6, 9], [6, 9, 6]]
+  expect shown.sheet.scores() == Courier.all.map(it => it.scores())
   expect Courier.all.filter(it => shown.standings[Int(it)] is :running) == model.runners()
   expect model.lines == shown.drop_log.map(entry => Line {
     courier: shown.sheet.candidates
