@@ -4,10 +4,14 @@ import calls { Edit, Seen }
 import tasks
 import test_tabs { BrowserTab, css }
 import server/scenarios { TestClient, kill, start }
-import ./helpers/couriers { Team, second_round_team }
-import ./helpers/moves { member_id_of, points_of, seen_now, weigh }
-import ./helpers/screens { count_shown, file_of, marks_shown, question_before }
+import ./account { joined, signed_in }
+import ./helpers/couriers { Team, scored_shortlist, second_round_team, weigh_and_reveal }
+import ./helpers/moves {
+  dropping, lock_scores, member_id_of, points_of, reopen_now, seen_now, weigh,
+}
+import ./helpers/screens { count_shown, file_of, marks_shown, press_download, question_before }
 import ./main { play }
+import ./shortlists
 import ./stages
 import ./team
 import ./weighing
@@ -119,5 +123,90 @@ test "if a member who is carried over races the reveal, either they or the resea
 
       expect replies.count(reply => reply.status() == 200) == 1
     })
+  })
+}
+
+test "a member who is carried over takes their weights back to leave, and isn't counted" {
+  play(() => {
+    Team { id, rita, cy, .. } = second_round_team()
+    expect cy.send(Server.team.leave(id)) fails e
+      and e.message == "You can't leave while your weights are in."
+    cy.open_tab("/shortlists/{id}").click("Take back")
+    cy.send(Server.team.leave(id))
+
+    desk = rita.open_tab("/shortlists/{id}")
+    expect count_shown(desk) == "Round 2. Weights are in from 0 of 2, with 2 carried over."
+    expect desk.texts(css(".gone li > div")) == ["Cy Left in round 2 · cy@example.com"]
+    for label in ["Reveal the weights", "Reveal them"] { desk.click(label) }
+    expect desk.texts(css(".ranking li")) == ["1 Bolt 1,360", "2 Cedar 1,320", "3 Acme 1,280"]
+    expect desk.texts(css(".explanation p")) == ["Prefers Acme to Bolt by 180, mostly for Price."]
+  })
+}
+
+test "calling off is out of date after a member's first save of the round, but not their second" {
+  play(() => {
+    Team { id, rita, ann, bo, .. } = second_round_team()
+    before_first = Server.stages.call_off(id, seen_now(rita, id))
+    weigh(ann, id, [70, 10, 20])
+    expect rita.send(before_first) fails e and e.code == "changed_elsewhere"
+    before_second = Server.stages.call_off(id, seen_now(rita, id))
+    weigh(ann, id, [0, 0, 100])
+    rita.send(before_second)
+
+    expect marks_shown(rita.open_tab("/shortlists/{id}?tab=team"))
+      == ["Weights in", "Carried over", "Carried over"]
+    expect are_reminded([copy bo]) == [false]
+    expect file_of(bo, id).ends_with("Cedar,6,9,6,In the running\r\n")
+  })
+}
+
+test "a copy starts from its first round, with nothing carried over" {
+  play(() => {
+    Team { id, rita, bo, .. } = second_round_team()
+    rita.send(Server.stages.call_off(id, seen_now(rita, id)))
+    copy_id = rita.send(Server.shortlists.start_again(id))
+    bo.send(Server.team.accept(copy_id))
+    lock_scores(rita, copy_id)
+    desk = rita.open_tab("/shortlists/{copy_id}")
+    expect count_shown(desk) == "Weights are in from 0 of 1."
+    expect marks_shown(desk) == ["No weights"]
+  })
+}
+
+test "the question and the record give an address beside a name that could be mistaken" {
+  play(() => {
+    rita = joined("Rita", called: "Combined")
+    id = scored_shortlist(rita)
+    weigh_and_reveal(rita, id, [("ann", "Ann"), ("bo", "Ann"), ("cy", "Cy")])
+    reopen_now(rita, id)
+    weigh(signed_in("cy"), id, [20, 70, 10])
+    rita.send(Server.team.invite(id, ["di@example.com"]))
+
+    desk = rita.open_tab("/shortlists/{id}")
+    expect question_before(desk, "Reveal the weights")
+      == "This closes weighting without di@example.com. Weights are carried over for Ann (ann@example.com) and Ann (bo@example.com), so their earlier weights will count."
+    for label in ["Reveal them", "Record the choice", "Record it"] { desk.click(label) }
+    expect desk.is_visible("Cedar was chosen")
+    expect desk.has_text(css(".choice"), "Recorded by Combined (rita@example.com) on")
+    expect desk.texts(css(".totals .who"))
+      == ["Ann (ann@example.com)", "Ann (bo@example.com)", "Cy", "Combined"]
+    expect desk.texts(css(".totals .team-row")) == ["Combined"]
+  })
+}
+
+test "a drop leaves weights carried over, and so does typing that isn't saved" {
+  play(() => {
+    Team { id, rita, cy, .. } = second_round_team()
+    rita.send(dropping(rita, id, 2, "Withdrew\u{202e}"))
+    phone = cy.open_tab("/shortlists/{id}")
+    expect count_shown(phone) == "Round 2. Weights are in from 0 of 3, with 3 carried over."
+    expect phone.is_visible("All 100 carried over")
+    expect phone.texts(css(".ranking li"))
+      == ["1 Bolt 610", "2 Acme 510", "Out Cedar 810 Dropped: Withdrew"]
+
+    phone.type("Price points", "30")
+    phone.type("Support points", "60")
+    expect phone.is_visible("All 100 spent, not saved yet")
+    expect press_download(phone).ends_with("\r\nCy,20,70,10,510,610,810,Bolt\r\n")
   })
 }

@@ -159,6 +159,20 @@ test "a direction control in a name turns nothing around" {
   })
 }
 
+test "direction controls don't make a new name, and a copy has none" {
+  play(() => {
+    rita = joined("Rita")
+    id = scored_shortlist(rita)
+    change_candidate(rita, id, 0, (edit acme) => { acme.name = "Acme\u{202e}" })
+    expect add_scored(rita, id, "\u{2066}acme\u{2069}", []) fails e
+      and e.message == "There's already a candidate called acme."
+    expect add_scored(rita, id, "\u{202e}", []) fails e and e.message == "Enter a name."
+
+    copy_id = rita.send(Server.shortlists.start_again(id))
+    expect file_of(rita, copy_id).lines()[4] == "Acme,9,4,5,In the running"
+  })
+}
+
 fn pasted(size: Int) -> Text { "\u{202a}{"a".repeat(size)}\u{202c}" }
 
 test "a text of the greatest length isn't refused for the direction controls that came with it" {

@@ -62,7 +62,10 @@ fn save_earlier_data(saved: EarlierData) {
       db.shortlists.insert("s", Shortlist { ..saved.shortlist, researcher_id: rita })
       db.sheets.insert("s", Private("s", saved.sheet))
       db.seats.insert(("s", ann), Seat { joined_at: tx.now })
-      if saved.member_weights is some(weights) { db.weights.insert(("s", ann), Private(ann, weights)) }
+      if saved.member_weights is some(weights) {
+        db.weights.insert(("s", ann), Private(ann, weights))
+      }
+
       if saved.is_ed_invited {
         db.invitations.insert(("s", "ed@example.com"), Invitation { sent_at: tx.now })
       }
