@@ -5,6 +5,7 @@ import server/backend { Tx, User }
 import server/private_rows
 import ../share/points { Points, Weights }
 import ../share/sheet { Sheet }
+import ../share/weights_status { WeightsStatus }
 import ./account
 import ./saved
 import ./state { Departure, Details, Shortlist, Stage, State }
@@ -144,6 +145,11 @@ pub fn Viewer.sheet(self, db: State) -> Sheet {
 }
 
 // ## Weights
+
+pub fn Viewer.weights_status(self, db: State, member_id: Str) -> WeightsStatus {
+  if not db.weights.has((@shortlist_id, member_id)) { return :missing }
+  if db.carried_over.has((@shortlist_id, member_id)) { :carried_over } else { :saved_this_round }
+}
 
 // Returns none if that member has no weights, or if they're sealed from the viewer.
 pub fn Viewer.weights_of(self, db: State, member_id: Str) -> Weights? {

@@ -4,6 +4,7 @@ import ../share/points { Points }
 import ../share/running { LogEntry, Standing }
 import ../share/sheet { Sheet }
 import ../share/visible
+import ../share/weights_status { WeightsStatus }
 import ./access { Action, Viewer }
 import ./account
 import ./address_book
@@ -14,14 +15,7 @@ import ./state { Details, State }
 pub type Stage = state.Stage
 pub type Exit = state.Exit
 
-pub data Member {
-  key id: Text,
-  name: Text,
-  address: Text,
-  is_me: Bool,
-  has_weighed: Bool,  // in this round or an earlier one
-  is_carried_over: Bool,
-}
+pub data Member { key id: Text, name: Text, address: Text, is_me: Bool, weights: WeightsStatus }
 
 pub data FormerMember { key id: Text, name: Text, address: Text, exit: Exit, round: Int }
 
@@ -30,8 +24,9 @@ pub data FormerMember { key id: Text, name: Text, address: Text, exit: Exit, rou
 pub data Progress {
   stage: Stage,
   round: Int,
-  weighed_ids: List<Text>,
-  carried_over_ids: List<Text>,
+
+  // By member id. It leaves out those with no weights, who can join and go without spoiling a move.
+  counted: List<(Text, WeightsStatus)>,
 }
 
 // The choice also depends on who is in the running. The log only grows, so its size stands for
@@ -151,8 +146,7 @@ fn member(db: State, viewer: Viewer, id: Str) -> Member {
     name: account.name_of(db, id),
     address: address_book.of(db, id),
     is_me: id == viewer.user_id,
-    has_weighed: db.weights.has((viewer.shortlist_id, id)),
-    is_carried_over: db.carried_over.has((viewer.shortlist_id, id)),
+    weights: viewer.weights_status(db, id),
   }
 }
 
@@ -173,12 +167,11 @@ fn all_names(researcher: Text, present: [Member], former: [FormerMember]) -> Lis
 }
 
 pub fn progress(db: State, viewer: Viewer) -> Progress {
-  present = members(db, viewer)
+  statuses = viewer.member_ids(db).map(id => (copy id, viewer.weights_status(db, id)))
   Progress {
     stage: viewer.shortlist.stage,
     round: viewer.shortlist.round,
-    weighed_ids: present.filter(it => it.has_weighed).map(it => copy it.id),
-    carried_over_ids: present.filter(it => it.is_carried_over).map(it => copy it.id),
+    counted: statuses.filter(((_, status)) => status.is_counted()),
   }
 }
 
@@ -283,10 +276,18 @@ spec fn are_saved_ballots(counted: [Ballot], db: State, id: Str) -> Bool {
 spec fn are_all_members(listed: [Member], db: State, id: Str) -> Bool {
   is_permutation(listed.map(it => it.id), saved.member_ids(db, id))
     and (every it in listed {
-      is_true_identity(it.name, it.address, db, it.id)
-        and it.has_weighed == (db.weights.row((id, it.id)) is not none)
-        and it.is_carried_over == (db.carried_over.row((id, it.id)) is not none)
+      is_true_identity(it.name, it.address, db, it.id) and is_true_status(it.weights, db, id, it.id)
     })
+}
+
+spec fn is_true_status(status: WeightsStatus, db: State, id: Str, member_id: Str) -> Bool {
+  has_weights = db.weights.row((id, member_id)) is not none
+  is_marked = db.carried_over.row((id, member_id)) is not none
+  match status {
+    :missing => not has_weights
+    :carried_over => has_weights and is_marked
+    :saved_this_round => has_weights and not is_marked
+  }
 }
 
 // Everyone who has gone has one line, which says who they are, and how and when they went.

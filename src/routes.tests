@@ -286,7 +286,7 @@ fn Served.expect_board(self, person: Person, model: Model) {
   expect shown.stage == model.stage and shown.progress.round == model.round
   expect shown.my_points == model.weights[Int(person)]
   expect shown.members.size == model.is_seated.count(it => it)
-  expect shown.progress.weighed_ids.size == Person.all.count(it => model.has_weighed(it))
+  expect shown.progress.counted.size == Person.all.count(it => model.has_weighed(it))
   expect client.send(Server.shortlists.mine())[0].needs_my_weights
     == (person is not :rita
       and model.stage is :weighting

@@ -33,8 +33,7 @@ export query mine(user: User, db: State) -> List<Summary> {
     researcher: account.name_of(db, viewer.shortlist.researcher_id),
     is_researcher: viewer.is_researcher(),
     needs_my_weights: viewer.allowed().has(:weigh)
-      and (viewer.weights_of(db, user.id) is none
-        or db.carried_over.has((viewer.shortlist_id, user.id))),
+      and viewer.weights_status(db, user.id) is not :saved_this_round,
     chosen: board.chosen_name(db, viewer),
   })
 }

@@ -24,7 +24,7 @@ export mutation reveal_weights(user: User, edit db: State, id: Text, seen: Seen<
   viewer = access.viewer(db, user, id, :reveal_weights)
   progress = board.progress(db, viewer)
   seen.check_unchanged(progress, "Who has weighed in has just changed. Check it, and try again.")
-  if progress.weighed_ids.is_empty() { fail calls.invalid("Nobody's weights are in yet.") }
+  if progress.counted.is_empty() { fail calls.invalid("Nobody's weights are in yet.") }
   db.shortlists.put(id, Shortlist { ..viewer.shortlist, stage: :comparing })
 }
 

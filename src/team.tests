@@ -171,7 +171,8 @@ test "an address with an accent is invited once, accepts, and is carried into a 
     phone = open_tab("/", browser: "phone")
     join_by_form(phone, "josé")
     for label in ["Accept Couriers", "Spread evenly", "Save my weights"] { phone.click(label) }
-    expect rita.send(Server.board.get(id)).progress.weighed_ids == [member_id_of(rita, id, "josé")]
+    expect rita.send(Server.board.get(id)).progress.counted
+      == [(member_id_of(rita, id, "josé"), :saved_this_round)]
     expect ann.open_tab("/shortlists/{id}?tab=team").is_visible("Member · josé@example.com")
     copy_id = rita.send(Server.shortlists.start_again(id))
     expect rita.send(Server.board.get(copy_id)).invited.has("josé@example.com")

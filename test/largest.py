@@ -142,7 +142,8 @@ def play(log):
         researcher.call(f"stages/{move}", id=shortlist, seen=progress)
     member.call("weighing/save", id=shortlist, change={"was": weights, "now": weights})
     progress = researcher.call("board/get", id=shortlist)["progress"]
-    assert progress["carried_over_ids"] == progress["weighed_ids"][: MEMBERS - 1]
+    statuses = [status for _, status in progress["counted"]]
+    assert statuses == ["carried_over"] * (MEMBERS - 1) + ["saved_this_round"]
     researcher.call("stages/reveal_weights", id=shortlist, seen=progress)
     board = member.call("board/get", id=shortlist)
     running = [at for at, row in enumerate(scores) if min(row[3:]) >= MINIMUM]

@@ -67,8 +67,8 @@ view WhileScoring(board: Board) {
 }
 
 view WhileWeighting(board: Board) {
-  live weighed = board.progress.weighed_ids.size
-  live carried = board.progress.carried_over_ids.size
+  live weighed = board.members.count(it => it.weights is :saved_this_round)
+  live carried = board.members.count(it => it.weights is :carried_over)
 
   fn reveal_weights() {
     // allow(unchecked-edit): Weights come in as they watch, and the question says whose are missing.
@@ -90,7 +90,7 @@ view WhileWeighting(board: Board) {
       } else {
         <strong>
           if board.progress.round > 1 { "Round {board.progress.round}. " }
-          "Weights are in from {@weighed - @carried} of {board.members.size}"
+          "Weights are in from {@weighed} of {board.members.size}"
           if @carried > 0 { ", with {@carried} carried over" }
           ". "
         </strong>
@@ -102,7 +102,11 @@ view WhileWeighting(board: Board) {
       }
     </p>
     if board.allowed.has(:reveal_weights) {
-      <button class="primary" disabled={@weighed == 0} on.click={await reveal_weights()}>
+      <button
+        class="primary"
+        disabled={board.progress.counted.is_empty()}
+        on.click={await reveal_weights()}
+      >
         "Reveal the weights"
       </button>
     }
@@ -110,9 +114,10 @@ view WhileWeighting(board: Board) {
 }
 
 fn who_has_not_weighed_in(board: Board) -> Text {
-  waiting = board.members.filter(member => not member.has_weighed).map(member => copy member.name)
-    + board.invited
-  carried = board.progress.carried_over_ids.map(id => member_name(board, id))
+  waiting =
+    board.members.filter(it => it.weights is :missing).map(it => copy it.name) + board.invited
+  carried =
+    board.members.filter(it => it.weights is :carried_over).map(it => member_name(board, it.id))
   if waiting.is_empty() and carried.is_empty() {
     return "Everyone has weighed in. The whole team will see the results."
   }

@@ -15,7 +15,7 @@ import ./standings { Costs }
 
 pub view ResultsPanel(board: Board, results: Results) {
   live absent = board.members
-    .filter(member => not member.has_weighed)
+    .filter(member => member.weights is :missing)
     .map(member => member_name(board, member.id))
   live removed = board.gone
     .filter(it => it.exit is :removed)

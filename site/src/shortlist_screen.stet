@@ -64,14 +64,14 @@ view ShortlistScreen(id: Text, edit tab: Tab? = none) at "/shortlists/{id}" in S
   </tabs.Tabs>
   <tabs.Panel id="parts" class="panel">
     // A panel with a form is hidden and not removed, so that typing survives a look at the scores.
-    if @offered.has(:weights) {
+    if @offered.has(:weights) and @board.members.first_where(it => it.is_me) is some(me) {
       <div hidden={@selected is not :weights}>
         <WeightsPanel
           id={id}
           sheet={@board.sheet}
           standings={@board.standings}
           saved={@board.my_points}
-          is_carried_over={@board.members.any(it => it.is_me and it.is_carried_over)}
+          status={me.weights}
         />
       </div>
     }

@@ -113,7 +113,7 @@ fn listed_weights(shown: Board) -> List<TotalsRow> {
 
   if shown.results is some(results) { return totals_rows(shown, results) }
   if shown.stage is not :weighting { return [] }
-  me = shown.members.first_where(it => it.is_me and it.has_weighed) else return []
+  me = shown.members.first_where(it => it.is_me and it.weights.is_counted()) else return []
   [own_row(shown, me.id)]
 }
 
@@ -169,7 +169,9 @@ spec fn are_the_results(listed: [TotalsRow], results: Results, sheet: Sheet) -> 
 }
 
 spec fn has_own_weights(shown: Board) -> Bool {
-  any member in shown.members { member.is_me and member.has_weighed }
+  any member in shown.members {
+    member.is_me and member.weights is :carried_over | :saved_this_round
+  }
 }
 
 spec fn is_own(whose: TotalsRow, shown: Board) -> Bool {

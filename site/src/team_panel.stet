@@ -60,19 +60,19 @@ view MemberRow(board: Board, member: Member) {
         " · {member.address}"
       </small>
     </div>
-    if member.is_carried_over {
-      <span class="badge warning">"Carried over"</span>
-    } else if member.has_weighed {
-      <span class="badge success">"Weights in"</span>
-    } else {
-      if member.is_me and board.allowed.has(:leave) {
-        <button class="ghost small" on.click={await leave()}>"Leave"</button>
-      } else if board.allowed.has(:manage_team) {
-        <button class="ghost small" aria-label="Remove {member.name}" on.click={await remove()}>
-          "Remove"
-        </button>
+    match member.weights {
+      :carried_over => <span class="badge warning">"Carried over"</span>
+      :saved_this_round => <span class="badge success">"Weights in"</span>
+      :missing => {
+        if member.is_me and board.allowed.has(:leave) {
+          <button class="ghost small" on.click={await leave()}>"Leave"</button>
+        } else if board.allowed.has(:manage_team) {
+          <button class="ghost small" aria-label="Remove {member.name}" on.click={await remove()}>
+            "Remove"
+          </button>
+        }
+        if board.stage is not :scoring { <span class="badge">"No weights"</span> }
       }
-      if board.stage is not :scoring { <span class="badge">"No weights"</span> }
     }
   </li>
 }

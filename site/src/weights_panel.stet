@@ -8,6 +8,7 @@ import ../../share/points { Points, budget, scaled_to_budget, spent }
 import ../../share/running { Standing }
 import ../../share/sheet { Sheet }
 import ../../share/visible
+import ../../share/weights_status { WeightsStatus }
 import ../../src/weighing
 import ./charts { Ranking, Swatch, WeightsBar }
 
@@ -16,7 +17,7 @@ pub view WeightsPanel(
   sheet: Sheet,
   standings: List<Standing>,
   saved: List<Points>,
-  is_carried_over: Bool,
+  status: WeightsStatus,
 ) {
   var draft = Draft.of(saved)
 
@@ -24,7 +25,6 @@ pub view WeightsPanel(
   live misread = @draft.find_where(part => part.value() is none and visible.has_ink(part.text()))
   live given: List<Points> = @draft.map(part => part.value() else 0)
   live left = budget - spent(@given)
-  live has_saved = spent(saved) > 0
   live decision = calls.deciding_on(saved)
 
   <div class="columns weighing">
@@ -42,11 +42,11 @@ pub view WeightsPanel(
         <Balance
           left={@left}
           is_saved={@given == saved}
-          is_carried_over={is_carried_over}
+          status={status}
           misread={@misread.map(at => Text(sheet.criteria[at].name))}
         />
       </header>
-      if is_carried_over {
+      if status is :carried_over {
         <p class="muted">
           "Your points are carried over from an earlier round. Saving keeps the points shown here, and counts you as having weighed in."
         </p>
@@ -58,7 +58,7 @@ pub view WeightsPanel(
       }
       <drafts.Autosave name="weights"/>
       <footer>
-        if @has_saved {
+        if status.is_counted() {
           <button
             type="button"
             class="ghost"
@@ -88,9 +88,9 @@ pub view WeightsPanel(
   </div>
 }
 
-view Balance(left: Int, is_saved: Bool, is_carried_over: Bool, misread: Text?) {
+view Balance(left: Int, is_saved: Bool, status: WeightsStatus, misread: Text?) {
   live is_spent = left == 0 and misread is none
-  live is_done = is_saved and not is_carried_over
+  live is_done = is_saved and status is not :carried_over
 
   <span
     role="status"
