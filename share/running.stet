@@ -1,9 +1,10 @@
 // Which candidates are still in the running, and why the others aren't.
 import json { Json }
+import ./direction
 import ./sheet { Candidate, Sheet }
-import ./visible
+import ./text_length
 
-pub type DropReason = Text where visible.fits(it, 200), "Keep the reason to 200 characters."
+pub type DropReason = Text where text_length.fits(it, 200), "Keep the reason to 200 characters."
 
 pub type Event = drop(reason: DropReason) | bring_back
 
@@ -27,12 +28,12 @@ pub Standing is Json
 pub fn LogEntry.undirected(self) -> LogEntry {
   claim result == LogEntry { ..self, event: result.event }
   claim match @event {
-    :drop(reason) => result.event is :drop(shown) and shown == visible.undirected(reason)
+    :drop(reason) => result.event is :drop(shown) and shown == direction.undirected(reason)
     :bring_back => result.event is :bring_back
   }
 
   :drop(reason) = @event else return self
-  LogEntry { ..self, event: :drop(visible.undirected(reason)) }
+  LogEntry { ..self, event: :drop(direction.undirected(reason)) }
 }
 
 pub fn standings(sheet: Sheet, log: [LogEntry]) -> List<Standing> {

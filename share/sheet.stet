@@ -1,7 +1,8 @@
 // The facts that a team shares: the criteria, the candidates and their scores.
 import json { Json }
 import unicode
-import ./visible
+import ./direction
+import ./text_length
 
 pub const top_score = 10
 pub const max_criteria = 8
@@ -13,10 +14,10 @@ pub type Minimum = Int
   where 1 <= it <= top_score, "Give a whole number from 1 to 10, or leave it blank."
 
 pub type Name = Text
-  where not unicode.trim(it).is_empty() and visible.fits(it, 40),
+  where not unicode.trim(it).is_empty() and text_length.fits(it, 40),
     "Enter a name of up to 40 characters."
 
-pub type Note = Text where visible.fits(it, 200), "Keep this to 200 characters."
+pub type Note = Text where text_length.fits(it, 200), "Keep this to 200 characters."
 
 pub data Criterion { key id: Text = "", name: Name, hint: Note = "", minimum: Minimum? = none }
 
@@ -51,17 +52,19 @@ pub fn Sheet.undirected(self) -> Sheet {
 fn Criterion.undirected(self) -> Criterion {
   claim result.id == @id and result.minimum == @minimum
 
-  Criterion { ..self, name: undirected_name(@name), hint: visible.undirected(@hint) }
+  Criterion { ..self, name: undirected_name(@name), hint: direction.undirected(@hint) }
 }
 
 fn Candidate.undirected(self) -> Candidate {
   claim @has_same_facts(result)
 
-  ratings = @ratings.map(it => Rating { ..it, evidence: visible.undirected(it.evidence) })
-  Candidate { ..self, name: undirected_name(@name), note: visible.undirected(@note), ratings }
+  ratings = @ratings.map(it => Rating { ..it, evidence: direction.undirected(it.evidence) })
+  Candidate { ..self, name: undirected_name(@name), note: direction.undirected(@note), ratings }
 }
 
-fn undirected_name(name: Name) -> Name { Name.of(visible.undirected(name)) else visible.blank_name }
+fn undirected_name(name: Name) -> Name {
+  Name.of(direction.undirected(name)) else direction.blank_name
+}
 
 // Each id, minimum and score is the same in both, and in the same place.
 pub spec fn Sheet.has_same_facts(self, other: Sheet) -> Bool {

@@ -16,11 +16,6 @@ pub table Gap | text: Str {
   braille     | "\u{2800}"
 }
 
-pub const direction_controls: [Str] = [
-  "\u{202a}", "\u{202b}", "\u{202c}", "\u{202d}", "\u{202e}",
-  "\u{2066}", "\u{2067}", "\u{2068}", "\u{2069}",
-]
-
 // Returns a text that shows as nothing but white space.
 pub fn filler(parts: [(Unseen, Gap?)]) -> Text {
   parts.map(((unseen, gap)) => unseen.text + (gap?.text else "")).join("")
@@ -42,20 +37,5 @@ test "any gap can stand for a space in a name, and no other Braille can" (gap: G
 test "whatever the page leaves out as blank has no ink" {
   for code in 0..=0xffff {
     if Char.of(code) is some(char) and "{char}".is_blank() { expect not has_ink("{char}") }
-  }
-}
-
-test "just the direction controls are taken out of a text" {
-  for code in 0..=0xffff {
-    char = Char.of(code) else continue
-    kept: Text = if direction_controls.has("{char}") { "" } else { "{char}" }
-    expect undirected("שלום{char}🚚{char}") == "שלום{kept}🚚{kept}"
-  }
-}
-
-test "a text has room for its limit of characters, and as many direction controls" {
-  for control in direction_controls {
-    expect fits("語語語{control}", 3) and fits("語{control}".repeat(3), 3)
-    expect not fits("語語語語{control}", 3) and not fits("語語語{control.repeat(4)}", 3)
   }
 }

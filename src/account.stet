@@ -3,7 +3,9 @@ import calls
 import unicode
 import server/backend { Password, Session, User }
 import server/members { Members }
+import ../share/direction
 import ../share/joining { anyone_may_join }
+import ../share/text_length
 import ../share/visible
 import ./account_mail
 import ./roles { Role }
@@ -11,10 +13,10 @@ import ./state { database, State }
 
 // The saved type can't ask this much, since it has to read the names that earlier releases took.
 pub type UserName = Text
-  where visible.has_ink(it) and visible.fits(it, 100), "Enter a name of up to 100 characters."
+  where visible.has_ink(it) and text_length.fits(it, 100), "Enter a name of up to 100 characters."
 
 pub fn name_of(db: State, user_id: Str) -> Text {
-  visible.undirected(db.names.get(user_id) else "")
+  direction.undirected(db.names.get(user_id) else "")
 }
 
 // Returns the user's confirmed address as an invitation spells it, or "" if there's no such user.

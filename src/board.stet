@@ -1,9 +1,10 @@
 // All that someone sees of one shortlist. It's a single query, so a screen never mixes two stages.
 import server/backend { User }
+import ../share/direction
+import ../share/labels
 import ../share/points { Points }
 import ../share/running { LogEntry, Standing }
 import ../share/sheet { Sheet }
-import ../share/visible
 import ../share/weights_status { WeightsStatus }
 import ./access { Action, Viewer }
 import ./account
@@ -50,7 +51,7 @@ pub data Board {
   gone: List<FormerMember>,
 
   // The results give an address beside each of these, which is like another name or like a label.
-  shared_names: List<Text>,
+  ambiguous_names: List<Text>,
 
   invited: List<Text>,
   my_points: List<Points>,
@@ -92,7 +93,7 @@ export query get(user: User, db: State, id: Text) -> Board {
 
   claim if succeeds and result.choice is some(shown) {
     db.shortlists.row(id)?.choice is some(choice)
-      and shown.reason == visible.undirected(choice.reason)
+      and shown.reason == direction.undirected(choice.reason)
       and shown.follows_weights == saved.is_favorite(db, id, choice.candidate_id)
       and result.sheet.candidates.any(
         it => it.id == choice.candidate_id and it.name == shown.candidate
@@ -125,7 +126,7 @@ export query get(user: User, db: State, id: Text) -> Board {
     drop_log,
     members: present,
     gone: former,
-    shared_names: visible.ambiguous_names(all_names(researcher, present, former)),
+    ambiguous_names: labels.ambiguous_names(all_names(researcher, present, former)),
     invited: viewer.invited(db),
     my_points: viewer.own_points(db),
     progress: progress(db, viewer),
@@ -241,7 +242,7 @@ fn recorded_choice(db: State, viewer: Viewer) -> RecordedChoice? {
   choice = try viewer.shortlist.choice
   RecordedChoice {
     candidate: try chosen_name(db, viewer),
-    reason: visible.undirected(choice.reason),
+    reason: direction.undirected(choice.reason),
     made_at: choice.made_at,
     follows_weights: is_winner(db, viewer, choice.candidate_id),
   }
@@ -269,7 +270,7 @@ spec fn are_saved_ballots(counted: [Ballot], db: State, id: Str) -> Bool {
     and (every it in counted {
       saved.weights_of(db, id, it.member_id) is some(weights)
         and it.weights == weights.map(given => Int(given))
-        and it.name == visible.undirected(db.names.row(it.member_id) else "")
+        and it.name == direction.undirected(db.names.row(it.member_id) else "")
     })
 }
 
@@ -305,5 +306,6 @@ spec fn are_all_who_went(listed: [FormerMember], db: State, id: Str) -> Bool {
 }
 
 spec fn is_true_identity(name: Str, address: Str, db: State, user_id: Str) -> Bool {
-  name == visible.undirected(db.names.row(user_id) else "") and db.addresses.row(user_id) == address
+  name == direction.undirected(db.names.row(user_id) else "")
+    and db.addresses.row(user_id) == address
 }

@@ -3,6 +3,7 @@ import calls { Edit, Seen }
 import csv
 import test_tabs { BrowserTab, css }
 import server/scenarios { TestClient }
+import ../share/labels { matching_names }
 import ../share/points { Points }
 import ../share/sheet { Candidate, Criterion, max_candidates, max_criteria }
 import ../share/visible { Gap, Unseen }
@@ -419,7 +420,7 @@ test "no two rows of weights have the same label, whichever labels are copied" (
 
       reveal_now(rita, id)
       labels = weights_labels(rita, id)
-      expect visible.shared_names(labels) == []
+      expect matching_names(labels) == []
     }
 
     expect labels.size == 8

@@ -3,7 +3,8 @@ import calls { Edit, Seen }
 import unicode
 import server/backend { Tx, User }
 import server/private_rows { Private }
-import ../share/sheet { Candidate, Criterion, Name, Note, Sheet, max_candidates, max_criteria }
+import ../share/direction
+import ../share/sheet { Candidate, Criterion, Sheet, max_candidates, max_criteria }
 import ../share/visible
 import ./access
 import ./saved
@@ -132,7 +133,7 @@ fn check_name(name: Str, all_names: [Text], kind: Str) {
   if not visible.has_ink(name) { fail calls.invalid("Enter a name.", field: "name") }
   key = visible.name_key(name)
   if all_names.count(other => visible.name_key(other) == key) > 1 {
-    shown = visible.undirected(name)
+    shown = direction.undirected(name)
     fail calls.invalid("There's already a {kind} called {unicode.trim(shown)}.", field: "name")
   }
 }

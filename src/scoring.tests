@@ -1,7 +1,7 @@
 import tasks
 import test_tabs { css }
 import server/scenarios { TestClient }
-import ../share/sheet
+import ../share/sheet { Name }
 import ../share/visible { Gap, Unseen }
 import ./account { joined }
 import ./helpers/couriers { scored_shortlist }

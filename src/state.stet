@@ -4,30 +4,31 @@ import server/members
 import server/private_rows { Private }
 import server/saved_state
 import server/store
+import ../share/direction
 import ../share/points { Weights }
 import ../share/running { LogEntry }
 import ../share/sheet { Sheet }
-import ../share/visible
+import ../share/text_length
 import ./account
 import ./roles { Role }
 import ./rules
 
 // A form shows the message that follows each `where`.
 pub type UserName = Text
-  where not it.is_blank() and visible.fits(it, 100), "Enter a name of up to 100 characters."
+  where not it.is_blank() and text_length.fits(it, 100), "Enter a name of up to 100 characters."
 
 pub type Title = Text
-  where not it.is_blank() and visible.fits(it, 80),
+  where not it.is_blank() and text_length.fits(it, 80),
     "Say what you're choosing, in up to 80 characters."
 
-pub type Brief = Text where visible.fits(it, 500), "Keep the background to 500 characters."
+pub type Brief = Text where text_length.fits(it, 500), "Keep the background to 500 characters."
 
 pub data Details { title: Title, brief: Brief = "" }
 
 pub fn Details.undirected(self) -> Details {
   Details {
-    title: Title.of(visible.undirected(@title)) else visible.blank_name,
-    brief: visible.undirected(@brief),
+    title: Title.of(direction.undirected(@title)) else direction.blank_name,
+    brief: direction.undirected(@brief),
   }
 }
 
@@ -37,7 +38,7 @@ pub fn Stage.shows_weights(self) -> Bool { self is :comparing | :decided }
 
 pub fn Stage.is_closed(self) -> Bool { self is :decided | :called_off }
 
-pub type Reason = Text where visible.fits(it, 1_000), "Keep the reason to 1,000 characters."
+pub type Reason = Text where text_length.fits(it, 1_000), "Keep the reason to 1,000 characters."
 
 pub data Choice { candidate_id: Text, reason: Reason, made_at: Moment }
 

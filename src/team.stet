@@ -3,8 +3,8 @@
 import calls
 import server/account as sign_in
 import server/backend { Tx, User }
+import ../share/direction
 import ../share/joining { max_members }
-import ../share/visible
 import ./access { Viewer }
 import ./account
 import ./address_book
@@ -34,7 +34,7 @@ export mutation invite(user: User, edit db: State, edit tx: Tx, id: Text, addres
 
   team_ids = db.seats.all().under(id).keys().map(key => copy key.1) + [user.id]
   on_team = team_ids.map(user_id => account.address_of(tx.members, user_id))
-  for typed in addresses.map(it => visible.undirected(it)) {
+  for typed in addresses.map(it => direction.undirected(it)) {
     if not sign_in.is_email(typed.trim()) {
       fail calls.invalid("“{typed}” isn't an email address.")
     }

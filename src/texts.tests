@@ -4,8 +4,9 @@ import csv
 import json
 import test_tabs { BrowserTab, css }
 import server/scenarios { TestClient, anonymous }
+import ../share/direction { direction_controls }
 import ../share/sheet { Candidate, Criterion }
-import ../share/visible { Gap, Unseen, direction_controls, filler }
+import ../share/visible { Gap, Unseen, filler }
 import ./account { joined, signed_in }
 import ./board
 import ./helpers/couriers {

@@ -3,7 +3,7 @@
 import ../../src/board { Board }
 
 pub fn distinct_name(board: Board, name: Str, address: Str) -> Text {
-  if board.shared_names.has(name) { "{name} ({address})" } else { name }
+  if board.ambiguous_names.has(name) { "{name} ({address})" } else { name }
 }
 
 pub fn member_name(board: Board, id: Str) -> Text {

@@ -2,10 +2,10 @@
 import fields
 import locale
 import extra/data_table
+import ../../share/labels
 import ../../share/running { Standing }
 import ../../share/sheet { Sheet, top_score }
 import ../../share/tally
-import ../../share/visible
 import ../../src/board { Board }
 import ../../src/results { Results }
 import ./charts { Ranking, Swatch, WeightsBar }
@@ -123,7 +123,7 @@ pub fn totals_rows(board: Board, results: Results) -> List<TotalsRow> {
 
   rows.push(TotalsRow {
     id: "team",
-    name: visible.combined_label,
+    name: labels.combined_label,
     weights: results.combined,
     totals: tally.totals(board.sheet.scores(), results.combined),
     favorites: results.winners,
