@@ -4,11 +4,12 @@ import calls
 import server/backend { Tx, User }
 import server/private_rows
 import ../share/points { Points, Weights }
+import ../share/running { LogEntry }
 import ../share/sheet { Sheet }
 import ../share/weights_status { WeightsStatus }
 import ./account
 import ./saved
-import ./state { Departure, Details, Shortlist, Stage, State }
+import ./state { Choice, Departure, Details, Shortlist, Stage, State }
 
 pub type Action =
   | see
@@ -55,7 +56,10 @@ const is_called_off = "This shortlist has been called off."
 // Someone on a shortlist's team. Only this module can make one, so an export can't skip the test.
 pub check Viewer {
   pub readonly shortlist_id: Text,
+
+  // As it's saved, so that a mutation can put it back. To show its texts, use the methods below.
   pub readonly shortlist: Shortlist,
+
   pub readonly user_id: Text,
 }
 
@@ -132,9 +136,16 @@ pub fn shortlists_of(db: State, user: User) -> List<Viewer> {
   (researching + seated).sorted().reversed().map(id => viewer(db, user, id, :see))
 }
 
+// ## Texts that are safe to show
+
 // Texts are saved as they came, and lose their direction controls as they're read. That covers what
-// earlier releases saved too.
+// earlier releases saved too. A shortlist's all come through here, and people's names through
+// `account.name_of`.
 pub fn Viewer.details(self) -> Details { @shortlist.details.undirected() }
+
+pub fn Viewer.drop_log(self) -> List<LogEntry> { @shortlist.drop_log.map(it => it.undirected()) }
+
+pub fn Viewer.choice(self) -> Choice? { @shortlist.choice?.undirected() }
 
 pub fn Viewer.sheet(self, db: State) -> Sheet {
   claim saved.sheet_of(db, @shortlist_id)?.undirected() == result
@@ -142,6 +153,17 @@ pub fn Viewer.sheet(self, db: State) -> Sheet {
   stored = db.sheets.get(@shortlist_id) else panic("every shortlist has a sheet")
   sheet = stored.read(private_rows.read_as(@shortlist_id)) else panic("a shortlist owns its sheet")
   sheet.undirected()
+}
+
+// All that someone sees of a shortlist before they accept.
+pub data Offer { key shortlist_id: Text, title: Text, researcher: Text }
+
+pub fn offers_to(db: State, address: Str) -> List<Offer> {
+  shortlists_inviting(db, address).map(((id, shortlist)) => Offer {
+    shortlist_id: id,
+    title: shortlist.details.undirected().title,
+    researcher: account.name_of(db, shortlist.researcher_id),
+  })
 }
 
 // ## Weights
@@ -204,7 +226,7 @@ pub fn Viewer.invited(self, db: State) -> List<Text> {
 }
 
 // An invitation lapses when its shortlist closes. Its row stays, for the researcher and for a copy.
-pub fn shortlists_inviting(db: State, address: Str) -> List<(Text, Shortlist)> {
+fn shortlists_inviting(db: State, address: Str) -> List<(Text, Shortlist)> {
   claim every (_, shortlist) in result { shortlist.stage is :scoring | :weighting | :comparing }
 
   keys = db.invitations.all_with_key(it => it.address, address).keys()

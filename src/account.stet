@@ -11,8 +11,9 @@ import ./account_mail
 import ./roles { Role }
 import ./state { database, State }
 
-// The saved type can't ask this much, since it has to read the names that earlier releases took.
-pub type UserName = Text
+// A name as it's typed. The saved `state.UserName` can't ask this much, since it has to read the
+// names that earlier releases took.
+pub type NewUserName = Text
   where visible.has_ink(it) and text_length.fits(it, 100), "Enter a name of up to 100 characters."
 
 pub fn name_of(db: State, user_id: Str) -> Text {
@@ -45,7 +46,7 @@ export query is_admin(user: User) -> Bool { user.role >= Role.admin.rank() }
 // save rows.
 export mutation join(
   edit session: Session,
-  name: UserName,
+  name: NewUserName,
   email: Text,
   password: Password,
   code: Text?,

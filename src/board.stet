@@ -110,7 +110,7 @@ export query get(user: User, db: State, id: Text) -> Board {
   viewer = access.viewer(db, user, id, :see)
   shortlist = viewer.shortlist
   sheet = viewer.sheet(db)
-  drop_log = shortlist.drop_log.map(it => it.undirected())
+  drop_log = viewer.drop_log()
   researcher = account.name_of(db, shortlist.researcher_id)
   (present, former) = (members(db, viewer), gone(db, viewer))
   Board {
@@ -239,10 +239,10 @@ pub fn chosen_name(db: State, viewer: Viewer) -> Text? {
 fn recorded_choice(db: State, viewer: Viewer) -> RecordedChoice? {
   proved require db.shortlists.row(viewer.shortlist_id) == viewer.shortlist
 
-  choice = try viewer.shortlist.choice
+  choice = try viewer.choice()
   RecordedChoice {
     candidate: try chosen_name(db, viewer),
-    reason: direction.undirected(choice.reason),
+    reason: choice.reason,
     made_at: choice.made_at,
     follows_weights: is_winner(db, viewer, choice.candidate_id),
   }

@@ -42,6 +42,10 @@ pub type Reason = Text where text_length.fits(it, 1_000), "Keep the reason to 1,
 
 pub data Choice { candidate_id: Text, reason: Reason, made_at: Moment }
 
+pub fn Choice.undirected(self) -> Choice {
+  Choice { ..self, reason: direction.undirected(@reason) }
+}
+
 pub data Shortlist {
   researcher_id: Text,
   details: Details,

@@ -5,7 +5,7 @@ import server/account as sign_in
 import server/backend { Tx, User }
 import ../share/direction
 import ../share/joining { max_members }
-import ./access { Viewer }
+import ./access { Offer, Viewer }
 import ./account
 import ./address_book
 import ./state { Departure, Exit, Invitation, Seat, State, database }
@@ -13,17 +13,8 @@ import ./state { Departure, Exit, Invitation, Seat, State, database }
 // Every other change waits while these are saved, so a longer list is refused as it's read.
 pub type Addresses = List<Text> where it.size <= max_members, "A team can have up to 20 members."
 
-// All that someone sees of a shortlist before they accept.
-pub data Offer { key shortlist_id: Text, title: Text, researcher: Text }
-
 export query my_invitations(user: User) -> List<Offer> {
-  db = database.state()
-  address = account.address_of(database.members(), user.id)
-  access.shortlists_inviting(db, address).map(((id, shortlist)) => Offer {
-    shortlist_id: id,
-    title: shortlist.details.undirected().title,
-    researcher: account.name_of(db, shortlist.researcher_id),
-  })
+  access.offers_to(database.state(), account.address_of(database.members(), user.id))
 }
 
 export mutation invite(user: User, edit db: State, edit tx: Tx, id: Text, addresses: Addresses) {

@@ -4,8 +4,9 @@ import editing { Draft }
 import icons { Icon }
 import router
 import widgets/dialog
+import ../../src/access { Offer }
 import ../../src/shortlists { Details, Summary }
-import ../../src/team { Offer }
+import ../../src/team
 import ./layout { Field, FormButtons, Shell }
 import ./stage_marks { StageBadge }
 
