@@ -1,17 +1,16 @@
 // The team's favorite, each member's, and the totals behind them.
-import fields
 import locale
 import extra/data_table
-import ../../share/labels
 import ../../share/running { Standing }
 import ../../share/sheet { Sheet, top_score }
-import ../../share/tally
 import ../../src/board { Board }
 import ../../src/results { Results }
 import ./charts { Ranking, Swatch, WeightsBar }
+import ./headings { candidate_heading }
 import ./names { distinct_name, member_name }
 import ./outcome_card { OutcomeCard }
 import ./standings { Costs }
+import ./totals { totals_rows }
 
 pub view ResultsPanel(board: Board, results: Results) {
   live absent = board.members
@@ -101,42 +100,6 @@ view CombinedWeights(sheet: Sheet, results: Results) {
   </div>
 }
 
-// The download has these rows too.
-pub data TotalsRow {
-  id: Text,
-  name: Text,
-  weights: List<Int>,
-  totals: List<Int>,
-  favorites: List<Int>,
-}
-
-TotalsRow is fields.Fields
-
-pub fn totals_rows(board: Board, results: Results) -> List<TotalsRow> {
-  var rows = results.outcomes.map(it => TotalsRow {
-    id: it.ballot.member_id,
-    name: member_name(board, it.ballot.member_id),
-    weights: it.ballot.weights,
-    totals: it.totals,
-    favorites: it.favorites,
-  })
-
-  rows.push(TotalsRow {
-    id: "team",
-    name: labels.combined_label,
-    weights: results.combined,
-    totals: tally.totals(board.sheet.scores(), results.combined),
-    favorites: results.winners,
-  })
-
-  rows
-}
-
-pub fn candidate_heading(board: Board, at: Int) -> Text {
-  name = board.sheet.candidates[at].name
-  if board.standings[at] is :running { name } else { "{name} (out)" }
-}
-
 fn totals_columns(board: Board) -> List<data_table.Column> {
   var columns: List<data_table.Column> = [data_table.column("name", "Weights", sortable: false)]
   for at, candidate in board.sheet.candidates {
@@ -150,7 +113,7 @@ fn totals_columns(board: Board) -> List<data_table.Column> {
 view TotalsTable(board: Board, results: Results) {
   live rows = totals_rows(board, results)
   live columns = totals_columns(board)
-  live table = data_table.table(@rows, row => row.id, @columns)
+  live table = data_table.table(@rows, row => row.member_id else row.name, @columns)
 
   <data_table.Table table={@table} label="Every total" cards={false} class="totals pin-first">
     view cell(row, field) {
@@ -162,7 +125,7 @@ view TotalsTable(board: Board, results: Results) {
           <span class.muted={board.standings[at] is not :running}>{total.with_commas()}</span>
         }
       } else {
-        <span class="who" class.team-row={row.id == "team"}>{row.name}</span>
+        <span class="who" class.team-row={row.member_id is none}>{row.name}</span>
       }
     }
   </data_table.Table>

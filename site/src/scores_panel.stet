@@ -9,6 +9,7 @@ import ../../share/sheet {
 import ../../src/board { Board }
 import ./charts { Swatch }
 import ./drops_panel { DropDialog, DropLog, DropOrReturnButton }
+import ./headings { criterion_heading }
 import ./sheet_dialogs { CandidateDialog, CriterionDialog }
 import ./standings { why_out }
 
@@ -54,11 +55,6 @@ view Candidates(board: Board, may_edit: Bool) {
 data ScoreRow { candidate: Candidate, standing: Standing }
 
 ScoreRow is fields.Fields
-
-pub fn criterion_heading(criterion: Criterion) -> Text {
-  minimum = criterion.minimum else return criterion.name
-  "{criterion.name} (minimum {minimum})"
-}
 
 fn score_columns(board: Board) -> List<data_table.Column> {
   var columns: List<data_table.Column> = [

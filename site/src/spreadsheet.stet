@@ -4,18 +4,16 @@ import browser
 import csv
 import icons { Icon }
 import unicode
-import ../../share/points
 import ../../share/running { Standing }
 import ../../share/sheet { Candidate, Score, Sheet }
 import ../../share/tally
 import ../../share/visible
 import ../../src/board { Board }
 import ../../src/results { Results }
-import ./names { member_name }
-import ./results_panel { TotalsRow, candidate_heading, totals_rows }
-import ./scores_panel { criterion_heading }
+import ./headings { candidate_heading, criterion_heading }
 import ./stage_marks
 import ./standings { why_out }
+import ./totals { TotalsRow, own_row, totals_rows }
 
 pub view DownloadButton(id: Text) {
   // On a phone, the word would leave little room for the title.
@@ -115,13 +113,6 @@ fn listed_weights(shown: Board) -> List<TotalsRow> {
   if shown.stage is not :weighting { return [] }
   me = shown.members.first_where(it => it.is_me and it.weights.is_counted()) else return []
   [own_row(shown, me.id)]
-}
-
-fn own_row(shown: Board, id: Str) -> TotalsRow {
-  weights = points.as_numbers(shown.my_points)
-  totals = tally.totals(shown.sheet.scores(), weights)
-  favorites = tally.leaders(totals, shown.standings.map(it => it is :running))
-  TotalsRow { id, name: member_name(shown, id), weights, totals, favorites }
 }
 
 fn weights_block(shown: Board, listed: [TotalsRow]) -> List<Row> {
