@@ -1,4 +1,4 @@
-// The file that site/src/spreadsheet.stet makes. The totals are worked out beside `weighed_team`.
+// The file that site/src/download.stet saves. The totals are worked out beside `weighed_team`.
 import calls { Edit, Seen }
 import csv
 import test_tabs { BrowserTab, css }

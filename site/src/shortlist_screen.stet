@@ -2,12 +2,12 @@
 import widgets/tabs
 import ../../share/visible
 import ../../src/board { Board }
+import ./download { DownloadButton }
 import ./layout { Shell }
 import ./next_step { NextStep }
 import ./results_panel { ResultsPanel }
 import ./scores_panel { ScoresPanel }
 import ./shortlist_menu { ShortlistMenu }
-import ./spreadsheet { DownloadButton }
 import ./stage_marks { Stepper }
 import ./team_panel { TeamPanel }
 import ./weights_panel { WeightsPanel }

@@ -1,63 +1,20 @@
-// The file that a team downloads. It's made from the board alone, so it can't tell anyone more than
-// the server lets them see.
-import browser
-import csv
-import icons { Icon }
-import unicode
+// The rows of the file that a team downloads. They're made from the board alone, so they can't tell
+// anyone more than the server lets them see.
 import ../../share/running { Standing }
 import ../../share/sheet { Candidate, Score, Sheet }
 import ../../share/tally
 import ../../share/visible
 import ../../src/board { Board }
 import ../../src/results { Results }
+import ./csv_file { Row }
 import ./headings { candidate_heading, criterion_heading }
 import ./stage_marks
 import ./standings { why_out }
 import ./totals { TotalsRow, own_row, totals_rows }
 
-pub view DownloadButton(id: Text) {
-  // On a phone, the word would leave little room for the title.
-  <button aria-label="Download" on.click={await download(id)}>
-    <Icon name={icons.download}/><span class="wide-only">"Download"</span>
-  </button>
-}
-
-// The screen may be out of date, or its viewer off the team by now, so this asks the server again.
-fn download(id: Text) {
-  shown = await Server.board.get(id)
-  name = file_name(shown.details.title)
-  Files.download(File([as_csv(rows(shown))], name, type: "text/csv"))
-}
-
-// A disk allows 255 bytes, and a browser adds to the name, as in " (2)" and ".crdownload".
-const max_name_bytes = 230
-
-fn file_name(title: Str) -> Text {
-  stem = title.first_bytes(max_name_bytes)
-
-  // A browser strips leading dots, which would leave just "csv".
-  if visible.has_ink(stem.replace(".", "")) { "{stem}.csv" } else { "Shortlist.csv" }
-}
-
-type Row = List<Text>
-
-fn as_csv(all_rows: [Row]) -> Text {
-  // Any column can hold a name, which has to stay as it's written. Plain digits are still numbers.
-  width = all_rows.map(row => row.size).max() else 0
-  var writer = csv.Writer.for_people(',', List.filled(width, csv.ColumnFormat.words))
-  for row in all_rows { writer.write_row(row.map(uncovered)) }
-
-  // Without this mark, Excel garbles accents.
-  "\u{feff}{writer.take_text()}"
-}
-
-// A spreadsheet may skip NULs and leading spaces, and find a formula behind them that the writer
-// didn't mark.
-fn uncovered(cell: Text) -> Text { unicode.trim(cell.replace("\0", "")) }
-
 const empty_row: Row = []
 
-fn rows(shown: Board) -> List<Row> {
+pub fn rows(shown: Board) -> List<Row> {
   facts = summary_block(shown) + [empty_row] + scores_block(shown)
   listed = listed_weights(shown)
   if listed.is_empty() { facts } else { facts + [empty_row] + weights_block(shown, listed) }
