@@ -1,4 +1,6 @@
-// The tests behind `State.rules`. Each compares the saved data before and after one change.
+// The tests behind `State.rules`, in the same groups. Each compares the saved data before and after
+// one change. Some read any team's scores or any member's weights, so the claim in main.stet lets
+// only `State.rules` reach those.
 import server/members { Members }
 import server/private_rows
 import ../share/running
@@ -8,6 +10,23 @@ import ../share/visible
 import ./account
 import ./saved
 import ./state { Departure, Shortlist, Stage, State }
+
+// ## What several groups ask
+
+fn opens_first_round(old_stage: Stage?, new_stage: Stage?) -> Bool {
+  old_stage == :scoring and new_stage == :weighting
+}
+
+fn opens_any_round(old_stage: Stage?, new_stage: Stage?) -> Bool {
+  old_stage != :weighting and new_stage == :weighting
+}
+
+fn sheet_of(db: State, id: Str) -> Sheet? {
+  stored = try db.sheets.get(id)
+  stored.read(private_rows.read_as(id))
+}
+
+// ## The shortlist and its stages
 
 pub fn only_researcher_changes_shortlist(before: State, after: State, user_id: Str) -> Bool {
   after.shortlists.all_old_rows(before.shortlists, row => row.researcher_id == user_id)
@@ -48,8 +67,7 @@ pub fn rounds_count_openings(before: State, after: State) -> Bool {
   after.shortlists.all_changes(before.shortlists, (_, old_row, new_row) => {
     now = new_row else return true
     was = old_row else return now.round == 0
-    is_opening = was.stage is not :weighting and now.stage is :weighting
-    now.round == if is_opening { was.round + 1 } else { was.round }
+    now.round == if opens_any_round(was.stage, now.stage) { was.round + 1 } else { was.round }
   })
 }
 
@@ -66,6 +84,8 @@ pub fn details_lock(before: State, after: State) -> Bool {
     was.stage is :scoring or new_row?.details == was.details
   })
 }
+
+// ## The scores
 
 pub fn scores_lock(before: State, after: State, user_id: Str) -> Bool {
   after.sheets.all_changes(before.sheets, (id, _, _) => {
@@ -92,20 +112,22 @@ fn is_in_shape(sheet: Sheet) -> Bool {
   sheet.criteria.size <= 8 and sheet.candidates.size <= 12 and sheet.is_lined_up()
 }
 
-pub fn opens_complete(before: State, after: State) -> Bool {
+pub fn first_opens_complete(before: State, after: State) -> Bool {
   after.shortlists.all_changes(before.shortlists, (id, old_row, new_row) => {
-    is_opening = old_row?.stage == :scoring and new_row?.stage == :weighting
-    not is_opening or (sheet_of(after, id) is some(sheet) and sheet.is_complete())
+    if not opens_first_round(old_row?.stage, new_row?.stage) { return true }
+    sheet_of(after, id) is some(sheet) and sheet.is_complete()
   })
 }
 
-pub fn opens_with_two_running(before: State, after: State) -> Bool {
+pub fn first_opens_with_two_running(before: State, after: State) -> Bool {
   after.shortlists.all_changes(before.shortlists, (id, old_row, new_row) => {
-    if old_row?.stage != :scoring or new_row?.stage != :weighting { return true }
+    if not opens_first_round(old_row?.stage, new_row?.stage) { return true }
     sheet = sheet_of(after, id) else return false
     sheet.candidates.count(it => sheet.missed_minimums(it).is_empty()) >= 2
   })
 }
+
+// ## The running
 
 // The sheet is locked, so this log is all that can change who is in the running.
 pub fn drop_log_only_grows(before: State, after: State, time: Moment) -> Bool {
@@ -150,6 +172,8 @@ fn lacks_runner(db: State, id: Str) -> Bool {
   sheet = sheet_of(db, id) else return true
   not sheet.candidates.any(it => running.standing(sheet, shortlist.drop_log, it) is :running)
 }
+
+// ## The choice
 
 pub fn choice_is_in_the_running(before: State, after: State) -> Bool {
   after.shortlists.all_changes(before.shortlists, (id, _, new_row) => {
@@ -196,6 +220,8 @@ fn points_from(db: State, id: Str, member_id: Str, criterion: Int) -> Int {
   stored.read(private_rows.read_as(member_id))?.get(criterion) else 0
 }
 
+// ## The team
+
 // `address` is the user's own.
 pub fn joins_by_invitation(before: State, after: State, user_id: Str, address: Str) -> Bool {
   researcher_invites = after.invitations.all_changes(before.invitations, (key, _, new_row) => {
@@ -209,6 +235,10 @@ pub fn joins_by_invitation(before: State, after: State, user_id: Str, address: S
   })
 
   researcher_invites and invited_join
+}
+
+fn is_researcher(db: State, id: Str, user_id: Str) -> Bool {
+  db.shortlists.get(id) is some(shortlist) and shortlist.researcher_id == user_id
 }
 
 pub fn addresses_are_true(before: State, after: State, accounts: Members) -> Bool {
@@ -269,6 +299,8 @@ fn is_closed(db: State, id: Str) -> Bool {
   db.shortlists.get(id)?.stage is some(:decided | :called_off)
 }
 
+// ## Weights
+
 pub fn only_own_weights(before: State, after: State, user_id: Str) -> Bool {
   after.weights.all_changes(before.weights, (key, _, _) => {
     key.1 == user_id
@@ -280,18 +312,19 @@ pub fn only_own_weights(before: State, after: State, user_id: Str) -> Bool {
 }
 
 pub fn weights_carry_over(before: State, after: State, user_id: Str) -> Bool {
-  all_are_marked = after.shortlists.all_changes(before.shortlists, (id, _, _) => {
-    not opens_round(before, after, id)
+  all_are_marked = after.shortlists.all_changes(before.shortlists, (id, old_row, new_row) => {
+    not opens_any_round(old_row?.stage, new_row?.stage)
       or after.weights.all().under(id).keys().all(key => after.carried_over.has(key))
   })
 
   marks_change_no_other_way = after.carried_over.all_changes(
     before.carried_over,
     (key, _, new_row) => {
+      old_stage = before.shortlists.get(key.0)?.stage
       if new_row is none {
-        key.1 == user_id and before.shortlists.get(key.0)?.stage == :weighting
+        key.1 == user_id and old_stage == :weighting
       } else {
-        opens_round(before, after, key.0) and after.weights.has(key)
+        opens_any_round(old_stage, after.shortlists.get(key.0)?.stage) and after.weights.has(key)
       }
     },
   )
@@ -302,11 +335,6 @@ pub fn weights_carry_over(before: State, after: State, user_id: Str) -> Bool {
   all_are_marked and marks_change_no_other_way and changes_leave_no_mark
 }
 
-fn opens_round(before: State, after: State, id: Str) -> Bool {
-  before.shortlists.get(id)?.stage != :weighting and after.shortlists.get(id)?.stage == :weighting
-}
-
-// Like `sheet_of`, this is only for `State.rules`.
 pub fn weights_add_up(before: State, after: State) -> Bool {
   after.weights.all_changes(before.weights, (key, _, new_row) => {
     stored = new_row else return true
@@ -314,14 +342,4 @@ pub fn weights_add_up(before: State, after: State) -> Bool {
       and weights.sum(points => points) == 100
       and sheet_of(after, key.0)?.criteria.size == weights.size
   })
-}
-
-fn is_researcher(db: State, id: Str, user_id: Str) -> Bool {
-  db.shortlists.get(id) is some(shortlist) and shortlist.researcher_id == user_id
-}
-
-// This reads any team's sheet, so the claim in main.stet lets only `State.rules` reach it.
-fn sheet_of(db: State, id: Str) -> Sheet? {
-  stored = try db.sheets.get(id)
-  stored.read(private_rows.read_as(id))
 }

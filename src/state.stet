@@ -144,11 +144,15 @@ pub State is saved_state.Stored {
       carried_over: _,
     } = after
 
+    // ## Accounts
+
     only_own_name = names.all_changes(before.names, (member_id, _, _) => member_id == tx.user_id)
     tx.guard_rule(
       "only staff can set someone else's name",
       only_own_name or tx.role >= Role.staff.rank(),
     )
+
+    // ## The shortlist and its stages
 
     kept_researcher = tx.keeps_rule(
       "only its researcher changes a shortlist",
@@ -184,6 +188,8 @@ pub State is saved_state.Stored {
       tx.keeps_rule("a shortlist is renamed only during scoring", rules.details_lock(before, after))
     proved require kept_details
 
+    // ## The scores
+
     kept_scores = tx.keeps_rule(
       "only the researcher changes scores, and only before weighting opens",
       rules.scores_lock(before, after, tx.user_id),
@@ -198,15 +204,17 @@ pub State is saved_state.Stored {
 
     kept_complete = tx.keeps_rule(
       "weighting opens only when every score is in",
-      rules.opens_complete(before, after),
+      rules.first_opens_complete(before, after),
     )
     proved require kept_complete
 
     kept_two = tx.keeps_rule(
       "weighting first opens only with two candidates in the running",
-      rules.opens_with_two_running(before, after),
+      rules.first_opens_with_two_running(before, after),
     )
     proved require kept_two
+
+    // ## The running
 
     kept_log = tx.keeps_rule(
       "each drop and return is logged for good, while weighting or comparing, and does nothing else",
@@ -226,6 +234,8 @@ pub State is saved_state.Stored {
     )
     proved require kept_runner
 
+    // ## The choice
+
     kept_choice = tx.keeps_rule(
       "the choice is a candidate that's in the running",
       rules.choice_is_in_the_running(before, after),
@@ -237,6 +247,8 @@ pub State is saved_state.Stored {
       rules.upsets_have_reasons(before, after),
     )
     proved require kept_reason
+
+    // ## The team
 
     address = account.address_of(tx.members, tx.user_id)
     kept_invitations = tx.keeps_rule(
@@ -268,6 +280,8 @@ pub State is saved_state.Stored {
       rules.closed_teams_are_fixed(before, after),
     )
     proved require kept_closed_team
+
+    // ## Weights
 
     kept_own_weights = tx.keeps_rule(
       "members control only their own weights, and only while weighting is open",
