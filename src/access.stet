@@ -169,6 +169,8 @@ pub fn offers_to(db: State, address: Str) -> List<Offer> {
 // ## Weights
 
 pub fn Viewer.weights_status(self, db: State, member_id: Str) -> WeightsStatus {
+  claim result == saved.weights_status(db, @shortlist_id, member_id)
+
   if not db.weights.has((@shortlist_id, member_id)) { return :missing }
   if db.carried_over.has((@shortlist_id, member_id)) { :carried_over } else { :saved_this_round }
 }

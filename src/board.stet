@@ -277,18 +277,9 @@ spec fn are_saved_ballots(counted: [Ballot], db: State, id: Str) -> Bool {
 spec fn are_all_members(listed: [Member], db: State, id: Str) -> Bool {
   is_permutation(listed.map(it => it.id), saved.member_ids(db, id))
     and (every it in listed {
-      is_true_identity(it.name, it.address, db, it.id) and is_true_status(it.weights, db, id, it.id)
+      is_true_identity(it.name, it.address, db, it.id)
+        and it.weights == saved.weights_status(db, id, it.id)
     })
-}
-
-spec fn is_true_status(status: WeightsStatus, db: State, id: Str, member_id: Str) -> Bool {
-  has_weights = db.weights.row((id, member_id)) is not none
-  is_marked = db.carried_over.row((id, member_id)) is not none
-  match status {
-    :missing => not has_weights
-    :carried_over => has_weights and is_marked
-    :saved_this_round => has_weights and not is_marked
-  }
 }
 
 // Everyone who has gone has one line, which says who they are, and how and when they went.

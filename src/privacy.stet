@@ -7,6 +7,7 @@ import server/private_rows { Private }
 import ../share/points { Weights }
 import ../share/sheet { Sheet }
 import ./board { Board }
+import ./saved
 import ./state { Invitation, State }
 
 type Answer = shown(Board) | refused(CallError) | failed(error.Error)
@@ -38,8 +39,14 @@ pub fn board_hides_sealed_weights(
   if is_revealed and is_on_team(db, user.id, id) { return proof_only(true) }
 
   before = ask(user, db, id)
+  spec earlier = db
   db.weights.put((id, member_id), Private(member_id, others))
+  prove every anyone: Text {
+    saved.weights_status(db, id, anyone) == saved.weights_status(earlier, id, anyone)
+  }
+
   after = ask(user, db, id)
+  prove match_member_by_member(before, after)
   prove list_same_people(before, after)
   proof_only(identical(before, after))
 }
@@ -58,6 +65,7 @@ pub fn board_hides_scores_from_strangers(
   before = ask(user, db, asked_id)
   db.sheets.put(id, Private(id, other))
   after = ask(user, db, asked_id)
+  prove list_same_people(before, after)
   proof_only(identical(before, after))
 }
 
@@ -97,6 +105,13 @@ pub fn board_hides_invitations(
   db.invitations.put((id, address), invitation)
   after = ask(user, db, id)
   proof_only(identical(before, after))
+}
+
+spec fn match_member_by_member(first: Answer, second: Answer) -> Bool {
+  (:shown(one), :shown(other)) = (first, second) else return true
+  one.members.size == other.members.size
+    and (every at in 0..one.members.size { one.members[at].id == other.members[at].id })
+    and (every at in 0..one.members.size { identical(one.members[at], other.members[at]) })
 }
 
 spec fn list_same_people(first: Answer, second: Answer) -> Bool {

@@ -4,6 +4,7 @@ import ../share/points { Weights }
 import ../share/running
 import ../share/sheet { Sheet }
 import ../share/tally
+import ../share/weights_status { WeightsStatus }
 import ./state { State }
 
 pub spec fn sheet_of(db: State, id: Str) -> Sheet? {
@@ -14,6 +15,14 @@ pub spec fn sheet_of(db: State, id: Str) -> Sheet? {
 pub spec fn weights_of(db: State, id: Str, member_id: Str) -> Weights? {
   stored = try db.weights.row((id, member_id))
   stored.read(private_rows.read_as(member_id))
+}
+
+pub spec fn weights_status(db: State, id: Str, member_id: Str) -> WeightsStatus {
+  match (db.weights.row((id, member_id)), db.carried_over.row((id, member_id))) {
+    (none, _) => :missing
+    (some(_), some(_)) => :carried_over
+    (some(_), none) => :saved_this_round
+  }
 }
 
 pub spec fn member_ids(db: State, id: Str) -> [Text] {
