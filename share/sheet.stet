@@ -35,7 +35,8 @@ pub Sheet is Json
 // Returns the sheet as people are shown it, with no direction controls in any of its texts.
 pub fn Sheet.undirected(self) -> Sheet {
   claim @has_same_facts(result)
-  claim result.criteria.size == @criteria.size and result.candidates.size == @candidates.size
+
+  // The rest follow from that. They're steps, which spare each caller's proof from finding them.
   claim if @is_lined_up() { result.is_lined_up() }
   claim result.is_complete() == @is_complete()
   claim if @is_complete() { result.scores() == @scores() }

@@ -196,15 +196,12 @@ pub fn Viewer.own_points(self, db: State) -> List<Points> {
 
 // Returns the members' ids, in the order that they joined.
 pub fn Viewer.member_ids(self, db: State) -> List<Text> {
-  claim every id: Text {
-    result.has(id) == (db.seats.row((@shortlist_id, id)) is not none)
-  }
-
-  claim result.all_distinct(id => id)
   claim is_permutation(result, saved.member_ids(db, @shortlist_id))
 
   seats = db.seats.all().under(@shortlist_id).to_list()
-  seats.sorted_by(((_, seat)) => seat.joined_at).map(((key, _)) => copy key.1)
+  ids = seats.sorted_by(((_, seat)) => seat.joined_at).map(((key, _)) => copy key.1)
+  proof saved.same_members(db, @shortlist_id, ids)
+  ids
 }
 
 // Returns those who have gone, with their ids, in the order of the rounds.

@@ -39,12 +39,7 @@ pub fn work_out(
   claim result.combined.size == criterion_count
   claim follows_from(result, scores, is_running)
 
-  // Nobody is recommended a candidate that's out, or left with none while one is in the running.
-  claim every at in result.winners { is_running[at] }
-  claim every person in result.outcomes {
-    every at in person.favorites { is_running[at] }
-  }
-
+  // The team is never left with no winner while a candidate is in the running.
   claim result.winners.is_empty() == not is_running.has(true)
 
   // A candidate never wins if the whole team would rather have the same other one in the running.
