@@ -39,14 +39,13 @@ Text:
 
 ## Other rules
 Scoring:
-- A shortlist has up to 8 criteria and 12 candidates, and up to 20 members, counting those who are invited.
-- A score is a whole number from 0 to 10, and higher is always better, so a cheap supplier scores high on price.
+- A shortlist has up to 8 criteria and 12 candidates, and up to 20 members, counting those who are invited. Scores are whole numbers.
 - A criterion may have a minimum, a whole number from 1 to 10. A candidate that scores below any minimum is ruled out. An equal score passes, and a missing one rules nobody out. The team sees the minimums beside the scores and the sliders, with each failing score marked in words.
 - Unsaved points, and what's typed in a dialog, stay on the device until they're saved, canceled or discarded, or the person signs out. Escape and a click beside a dialog only close it.
 - The question before the lock says that unsaved typing won't count, and names each part of that shortlist that has some in any tab on this device: a candidate, a criterion, a new one of either, or the title or background. The researcher can still lock, and canceling keeps the typing.
 
 Names and other texts:
-- A title, a name or a needed reason can't be blank, and no two candidates or criteria can have the same name. Names are the same if they differ only in case, in the width of their gaps or in invisible characters, and the Braille blank counts as a gap. A blank or matching text that an earlier release saved stays, and doesn't block an edit that leaves it alone.
+- A title, a name or a needed reason can't be blank, and no two candidates or criteria can have the same name. Names are the same if they differ only in case, in the width of their gaps or in invisible characters, with a Braille blank counting as a gap. A blank or matching text that an earlier release saved stays, and doesn't block an edit that leaves it alone.
 - Direction controls (U+202A to U+202E, and U+2066 to U+2069) are accepted in any text, and left out wherever it's shown or downloaded, whichever release saved it. They don't count toward its limit on length, up to that many of them. They're left out of an address that's pasted into an invitation too.
 - A person's address goes beside their name if it's the same as another on the Team tab, present or gone, is the same as "Combined", or has both "(" and "@" in it. That's done in the results, the record of the choice, the download, and the reveal's question for those who are carried over.
 
